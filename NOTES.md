@@ -1,0 +1,42 @@
+# Notes
+
+## Open questions
+
+The brief leaves these open. Each says what the app does today.
+
+- **Does the day of delivery count as one of a food's days?** No. A food that keeps 3 days and comes on Monday is good through Thursday. Some food codes count Monday as day 1, and a chef who works under one should enter a day less.
+- **When the chef changes how long a food keeps, does that reach what's already on the shelves?** Yes, whether it's made longer or shorter, and it reaches every mixture that the food is in.
+- **Does a mixture have a shelf life of its own?** Only if it's given the name of a listed food when it's mixed. Those days count from the day that it's entered. Otherwise only its ingredients limit it.
+- **May a cook correct a delivery that someone else recorded?** Yes, since whoever notices a wrong date should be able to mend it. The correction is kept under their name.
+
+## Rules that must always hold
+
+### Who may do what
+
+- A visitor sees nothing of the kitchen. People get in by invitation.
+- A **cook** sees everything about the food. They record and correct deliveries, and split, mix, use, throw out, move and relabel containers. They can take back their own entries.
+- A **chef** also keeps the list of foods, sets the kitchen's time zone, can take back anyone's entry, and invites and disables cooks.
+- A **manager** also gives out roles.
+- Only chefs and managers see email addresses.
+
+### Dates
+
+- A mixture never outlasts its earliest ingredient, and a portion has the same date as the container that it came from.
+- Correcting a delivery corrects everything that was made from it, however many steps away.
+- The ingredient that's named for a date is really in that container, and really runs out on that day.
+- A delivery is never dated later than the day it was first recorded, so old food can't be passed off as new.
+- Food that's past its last good day is never used, split or mixed.
+
+### Weights
+
+- Splitting and mixing keep the weight to the gram.
+- Nobody takes more from a container than it holds, even when two cooks draw from it at once.
+- Every gram that has left a container is on record: in another container, used, thrown out or found missing.
+
+### The record
+
+- Every entry has the name of the person who made it, and the time.
+- Nothing is erased. An entry that's taken back stays in the history, and so does what a delivery said before it was corrected.
+- A container's number is never given to another.
+
+## Other rules
