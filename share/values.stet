@@ -1,0 +1,6 @@
+// What people type into forms. A form shows the message that follows each `where`.
+
+pub type FoodName = Text
+  where not it.is_blank() and it.char_count() <= 60, "Enter a name of up to 60 characters."
+
+pub type KeepsDays = Int where 0 <= it <= 3650, "Enter from 0 to 3,650 days."

@@ -1,0 +1,66 @@
+// The chef's list of foods, and how many days each keeps.
+import calls { Edit }
+import fields
+import unicode
+import server/backend { Staff, Tx, User }
+import ../share/values { FoodName, KeepsDays }
+import ./access
+import ./records { Food }
+import ./state { State }
+
+pub data FoodDetails { name: FoodName, keeps_days: KeepsDays }
+pub data ListedFood { key id: Text, name: FoodName, keeps_days: KeepsDays, is_retired: Bool }
+
+pub ListedFood is fields.Fields
+
+// In alphabetical order.
+export query list(_user: User, db: State) -> List<ListedFood> {
+  db.foods.all_by(it => it.name).map(row => {
+    Food { name, keeps_days, is_retired } = row.value()
+    ListedFood { id: row.key(), name, keeps_days, is_retired }
+  })
+}
+
+export mutation add(_chef: Staff, edit db: State, edit tx: Tx, details: FoodDetails) -> Text {
+  id = tx.new_id()
+  name = free_name(db, id, details.name)
+  db.foods.insert(id, Food { name, keeps_days: details.keeps_days })
+  id
+}
+
+export mutation update(
+  chef: Staff,
+  edit db: State,
+  id: Text,
+  change: Edit<FoodDetails>,
+) -> FoodDetails {
+  saved = access.food_to_change(db, chef, id)
+  typed = change.over(FoodDetails { name: saved.name, keeps_days: saved.keeps_days })
+  name = free_name(db, id, typed.name)
+  db.foods.put(id, Food { ..saved, name, keeps_days: typed.keeps_days })
+  FoodDetails { name, keeps_days: typed.keeps_days }
+}
+
+export mutation set_retired(chef: Staff, edit db: State, id: Text, is_retired: Bool) {
+  saved = access.food_to_change(db, chef, id)
+  db.foods.put(id, Food { ..saved, is_retired })
+}
+
+// Finds a food and its id, whatever the name's case and spacing.
+pub fn named(db: State, name: Str) -> (Text, Food)? {
+  db.foods.find(it => it.name, unicode.name_key(name))
+}
+
+pub fn trimmed(name: Str) -> FoodName {
+  FoodName.of(unicode.trim(name)) else fail calls.invalid("Enter a name.", field: "name")
+}
+
+// Returns the name to save for the food `id`, unless another food has it.
+fn free_name(db: State, id: Str, typed: Str) -> FoodName {
+  name = trimmed(typed)
+  if named(db, name) is some((other_id, other)) and other_id != id {
+    fail calls.invalid("{other.name} is already on the list.", field: "name")
+  }
+
+  name
+}
