@@ -4,3 +4,6 @@ pub type FoodName = Text
   where not it.is_blank() and it.char_count() <= 60, "Enter a name of up to 60 characters."
 
 pub type KeepsDays = Int where 0 <= it <= 3650, "Enter from 0 to 3,650 days."
+
+// A supplier, or a place such as "Walk-in, shelf 2". It may be blank.
+pub type ShortText = Text where it.char_count() <= 60, "Keep this to 60 characters."

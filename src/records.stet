@@ -1,5 +1,91 @@
 // The rows that the server saves.
-import ../share/values { FoodName, KeepsDays }
+import time { Date }
+import ../share/values { FoodName, KeepsDays, ShortText }
+import ../share/weights { Grams }
 
 // A retired food takes no new deliveries, and still dates the containers that it's in.
 pub data Food { name: FoodName, keeps_days: KeepsDays, is_retired: Bool = false }
+
+// Who made an entry, and when.
+pub data Stamp { user_id: Text, at: Moment }
+
+// `printed_date` is the use-by date on the supplier's pack, if it has one.
+pub data Delivery {
+  food_id: Text,
+  grams: Grams,
+  delivered_on: Date,
+  printed_date: Date? = none,
+  supplier: ShortText = "",
+}
+
+// A mixture has a `food_id` if it's one of the listed foods.
+pub data Mixture { name: FoodName, food_id: Text? }
+
+// A portion has the number of the delivery or the mixture that it's a part of, however many splits
+// lie between them.
+pub type Origin = delivery(Delivery) | mixture(Mixture) | portion(Int)
+
+// A container is filled once, when it's made. After that, food only leaves it.
+pub data Container {
+  origin: Origin,
+
+  // The numbers of all the deliveries and mixtures whose food is in here, with its own if it's one
+  // of those. Its last good day is worked out from them, and is never saved.
+  sources: List<Int>,
+  made: Stamp,
+  made_on: Date,
+  poured_in: Size = 0,
+  taken: Size = 0,
+  place: ShortText = "",
+  taken_back: Stamp? = none,
+}
+  where taken <= delivered_grams(origin) + poured_in
+    and (taken_back is none or taken + poured_in == 0)
+    and had_arrived(origin, made_on)
+
+fn delivered_grams(origin: Origin) -> Size {
+  if origin is :delivery(delivery) { delivery.grams } else { 0 }
+}
+
+fn had_arrived(origin: Origin, day: Date) -> Bool {
+  if origin is :delivery(delivery) { delivery.delivered_on <= day } else { true }
+}
+
+pub fn Container.grams_at_first(self) -> Int {
+  if @taken_back is none { delivered_grams(@origin) + @poured_in } else { 0 }
+}
+
+pub fn Container.grams_left(self) -> Int {
+  claim result >= 0
+
+  @grams_at_first() - @taken
+}
+
+pub table Loss | label: Str {
+  past_date    | "Past its date"
+  spoiled      | "Spoiled early"
+  spilled      | "Dropped or spilled"
+  trimmings    | "Trimmings"
+  unwanted     | "Not needed"
+  missing      | "Found missing"
+}
+
+pub type Destination = container(Int) | used | lost(Loss)
+
+// Some food that left a container.
+pub data Draw {
+  from: Int,
+  to: Destination,
+  grams: Grams,
+  made: Stamp,
+  made_on: Date,
+  taken_back: Stamp? = none,
+}
+
+pub fn Draw.counted_grams(self) -> Int {
+  if @taken_back is none { @grams } else { 0 }
+}
+
+pub fn Draw.into(self) -> Int? {
+  if @to is :container(number) { number } else { none }
+}

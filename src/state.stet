@@ -4,7 +4,8 @@ import unicode
 import server/members
 import server/saved_state
 import server/store
-import ./records { Food }
+import ./history_rules
+import ./records { Container, Draw, Food }
 import ./roles { Role }
 
 pub type UserName = Text
@@ -15,6 +16,10 @@ pub type State {
   // By user id. These are shown to others in place of email addresses.
   pub names: store.Table<Text, UserName> = store.Table(),
   pub foods: store.Table<Text, Food, store.InMemory, FoodIndexes> = store.Table(),  // by id
+
+  // By the number that's written on the container's label.
+  pub containers: store.Table<Int, Container> = store.Table(),
+  pub draws: store.Table<Text, Draw> = store.Table(),  // by id, and so oldest first
 }
 
 pub State is store.Tables
@@ -45,7 +50,7 @@ pub State is saved_state.Stored {
   // This runs after every change. If a rule is broken, nothing is saved.
   fn rules(before: State, after: State, edit tx: saved_state.Tx) {
     // A new table won't compile until it's listed here.
-    State { names, foods } = after
+    State { names, foods, containers, draws } = after
     is_chef = tx.role >= Role.chef.rank()
 
     only_own_name = names.all_changes(before.names, (member_id, _, _) => member_id == tx.user_id)
@@ -53,5 +58,44 @@ pub State is saved_state.Stored {
 
     chef_lists_foods = foods.all_changes(before.foods, (_, _, food) => is_chef and food is not none)
     tx.guard_rule("only a chef changes the foods, and none is erased", chef_lists_foods)
+
+    stamp = records.Stamp { user_id: tx.user_id, at: tx.now }
+    containers_stay = containers.all_changes(before.containers, (_, was, now) => {
+      history_rules.allows_container(was, now, stamp, is_chef)
+    })
+
+    tx.guard_rule("a container is signed, and how it was made is never rewritten", containers_stay)
+
+    draws_stay = draws.all_changes(before.draws, (_, was, now) => {
+      history_rules.allows_draw(was, now, stamp, is_chef)
+    })
+
+    tx.guard_rule("a draw is signed, and is never rewritten", draws_stay)
+  }
+
+  // These are true of all the rows, and a new release tests them on those that it starts with.
+  // With the `where` on Container, they mean that no gram is made, lost or taken twice.
+  fn invariants(before: State, after: State, edit checks: saved_state.Checks) {
+    State { containers, draws, .. } = after
+
+    taken_adds_up = draws.totals_match(
+      before.draws,
+      key: draw => draw.from,
+      amount: draw => draw.counted_grams(),
+      totals: containers,
+      totals_before: before.containers,
+      total: container => container.taken,
+    )
+    checks.guard_rule("every gram that has left a container is on record", taken_adds_up)
+
+    poured_adds_up = draws.totals_match(
+      before.draws,
+      key: draw => draw.into() else 0,
+      amount: draw => if draw.into() is none { 0 } else { draw.counted_grams() },
+      totals: containers,
+      totals_before: before.containers,
+      total: container => container.poured_in,
+    )
+    checks.guard_rule("every gram that's poured into a container came from one", poured_adds_up)
   }
 }

@@ -1,15 +1,62 @@
 // These tests break each rule on purpose. The mutations never do, so nothing else would notice if a
 // rule were weakened or removed.
+import time { Date }
+import ./records { Delivery, Destination, Stamp }
 
+fn march(day: Int) -> Date { Date.of(2027, 3, day) else never }
+fn by(user_id: Str) -> Stamp { Stamp { user_id, at: march(10).start_of_day() } }
+
+// It's March 10. Ann has recorded a kilogram of cream as #1, and has used 100 g of it.
 fn sample_state() -> State {
   var sample = State {}
   sample.foods.insert("cream", Food { name: "Cream", keeps_days: 3 })
+  sample.containers.insert(1, cream(1, "ann"))
+  force_draw(edit sample, "first", "ann", :used)
   sample
+}
+
+fn cream(number: Int, user_id: Str, day: Int = 9) -> Container {
+  delivery = Delivery { food_id: "cream", grams: 1000, delivered_on: march(day) }
+  Container {
+    origin: :delivery(delivery),
+    sources: [number],
+    made: by(user_id),
+    made_on: march(10),
+  }
+}
+
+// Takes 100 g, with none of a mutation's checks.
+fn force_draw(edit db: State, id: Str, user_id: Str, to: Destination, from: Int = 1) {
+  db.draws.insert(id, Draw { from, to, grams: 100, made: by(user_id), made_on: march(10) })
+  change(edit db, from, container => { container.taken += 100 })
+}
+
+// Takes 100 g from #1, and saves a portion that says what it's told to.
+fn force_portion(edit db: State, poured_in: Size = 100, sources: List<Int> = [1]) {
+  force_draw(edit db, "pour", "ann", :container(2))
+  portion = Container {
+    origin: :portion(1),
+    sources,
+    made: by("ann"),
+    made_on: march(10),
+    poured_in,
+  }
+
+  db.containers.insert(2, portion)
+}
+
+fn force_take_back(edit db: State, user_id: Str) {
+  _ = db.draws.update("first", draw => { draw.taken_back = by(user_id) })
+  change(edit db, 1, container => { container.taken = 0 })
+}
+
+fn change(edit db: State, number: Int, make_edit: fn(edit Container)) {
+  expect db.containers.update(number, container => make_edit(edit container))
 }
 
 fn is_allowed(user_id: Str, role: Role = :cook, make_edit: fn(edit State)) -> Bool {
   before = sample_state()
-  var after = copy before, tx = saved_state.fake_tx(user_id, Moment.epoch(), role.rank())
+  var after = copy before, tx = saved_state.fake_tx(user_id, by(user_id).at, role.rank())
   make_edit(edit after)
   saved_state.run_rules(before, after, edit tx)
   tx.broken_rule is none
@@ -26,4 +73,42 @@ test "only a chef changes the foods, and none is erased" {
   expect is_allowed("ann", :chef, db => db.foods.put("cream", longer))
   expect not is_allowed("ann", db => db.foods.put("cream", longer))
   expect not is_allowed("ann", :chef, db => db.foods.remove("cream"))
+}
+
+test "a container is signed, and how it was made is never rewritten" {
+  expect is_allowed("bo", db => db.containers.put(2, cream(2, "bo")))
+  expect not is_allowed("bo", db => db.containers.put(2, cream(2, "ann")))
+  expect is_allowed("bo", db => change(edit db, 1, it => { it.place = "Walk-in" }))
+  expect not is_allowed("bo", :chef, db => change(edit db, 1, it => { it.sources = [] }))
+  expect not is_allowed("bo", :chef, db => change(edit db, 1, it => { it.made = by("bo") }))
+  expect not is_allowed("bo", :chef, db => change(edit db, 1, it => { it.made_on = march(11) }))
+}
+
+test "a draw is signed, and is never rewritten" {
+  expect is_allowed("bo", db => force_draw(edit db, "next", "bo", :used))
+  expect not is_allowed("bo", db => force_draw(edit db, "next", "ann", :used))
+  expect not is_allowed("ann", db => {
+    _ = db.draws.update("first", it => { it.to = :lost(:spilled) })
+  })
+
+  expect not is_allowed("ann", :chef, db => {
+    db.draws.remove("first")
+    change(edit db, 1, it => { it.taken = 0 })
+  })
+}
+
+test "only its author or a chef takes an entry back, and under their own name" {
+  expect is_allowed("ann", db => force_take_back(edit db, "ann"))
+  expect is_allowed("bo", :chef, db => force_take_back(edit db, "bo"))
+  expect not is_allowed("bo", db => force_take_back(edit db, "bo"))
+  expect not is_allowed("bo", :chef, db => force_take_back(edit db, "ann"))
+}
+
+test "every gram that has left a container is on record" {
+  expect not is_allowed("ann", db => change(edit db, 1, it => { it.taken = each(99, 101) }))
+}
+
+test "every gram that's poured into a container came from one" {
+  expect is_allowed("ann", db => force_portion(edit db))
+  expect not is_allowed("ann", db => force_portion(edit db, poured_in: each(99, 101)))
 }

@@ -1,0 +1,15 @@
+// Weights are whole grams, so nothing is ever rounded.
+
+// The limit of a tonne catches grams that were typed where kilograms were meant.
+pub type Grams = Int where 1 <= it <= 1_000_000, "Enter from 1 to 1,000,000 grams."
+
+// Shows every gram, as in "750 g", "2.5 kg" and "1.001 kg".
+pub fn weight_text(grams: Int) -> Text {
+  if grams < 1000 { return "{grams} g" }
+  var fraction = (grams % 1000).zero_pad(3)
+  while fraction.ends_with("0") { fraction.truncate(fraction.size - 1) }
+  if fraction.is_empty() { "{grams / 1000} kg" } else { "{grams / 1000}.{fraction} kg" }
+}
+
+expect [0, 999, 1000, 1001, 1050, 2500, 10_000].map(weight_text)
+  == ["0 g", "999 g", "1 kg", "1.001 kg", "1.05 kg", "2.5 kg", "10 kg"]
