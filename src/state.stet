@@ -4,7 +4,9 @@ import unicode
 import server/members
 import server/saved_state
 import server/store
+import ./dates
 import ./history_rules
+import ./kitchen
 import ./records { Container, Draw, Food }
 import ./roles { Role }
 
@@ -20,6 +22,9 @@ pub type State {
   // By the number that's written on the container's label.
   pub containers: store.Table<Int, Container> = store.Table(),
   pub draws: store.Table<Text, Draw> = store.Table(),  // by id, and so oldest first
+
+  // A name such as "Europe/Lisbon". It's none until a chef has chosen.
+  pub time_zone: Text? = none,
 }
 
 pub State is store.Tables
@@ -50,7 +55,7 @@ pub State is saved_state.Stored {
   // This runs after every change. If a rule is broken, nothing is saved.
   fn rules(before: State, after: State, edit tx: saved_state.Tx) {
     // A new table won't compile until it's listed here.
-    State { names, foods, containers, draws } = after
+    State { names, foods, containers, draws, time_zone } = after
     is_chef = tx.role >= Role.chef.rank()
 
     only_own_name = names.all_changes(before.names, (member_id, _, _) => member_id == tx.user_id)
@@ -58,6 +63,7 @@ pub State is saved_state.Stored {
 
     chef_lists_foods = foods.all_changes(before.foods, (_, _, food) => is_chef and food is not none)
     tx.guard_rule("only a chef changes the foods, and none is erased", chef_lists_foods)
+    tx.guard_rule("only a chef sets the time zone", is_chef or time_zone == before.time_zone)
 
     stamp = records.Stamp { user_id: tx.user_id, at: tx.now }
     containers_stay = containers.all_changes(before.containers, (_, was, now) => {
@@ -71,6 +77,22 @@ pub State is saved_state.Stored {
     })
 
     tx.guard_rule("a draw is signed, and is never rewritten", draws_stay)
+
+    only_good_food = draws.all_new_values(
+      before.draws,
+      draw => (draw.from, draw.to),
+      ((from, to)) => {
+        to is :lost(_) or dates.is_good_on(before, from, kitchen.today(before, tx.now))
+      },
+    )
+    tx.guard_rule("food that's past its date is never used, split or mixed", only_good_food)
+
+    made_today = containers.all_new_values(
+      before.containers,
+      container => container.made_on,
+      day => day == kitchen.today(before, tx.now),
+    )
+    tx.guard_rule("a container has the day that it was entered", made_today)
   }
 
   // These are true of all the rows, and a new release tests them on those that it starts with.
@@ -97,5 +119,12 @@ pub State is saved_state.Stored {
       total: container => container.poured_in,
     )
     checks.guard_rule("every gram that's poured into a container came from one", poured_adds_up)
+
+    dates_follow_food = draws.all_new_values(
+      before.draws,
+      draw => (draw.from, draw.into()),
+      ((from, into)) => { dates.inherits(after, from, into else return true) },
+    )
+    checks.guard_rule("a container has the sources of all that went into it", dates_follow_food)
   }
 }

@@ -1,16 +1,18 @@
 // These tests break each rule on purpose. The mutations never do, so nothing else would notice if a
 // rule were weakened or removed.
-import time { Date }
+import ./dates { march }
 import ./records { Delivery, Destination, Stamp }
 
-fn march(day: Int) -> Date { Date.of(2027, 3, day) else never }
 fn by(user_id: Str) -> Stamp { Stamp { user_id, at: march(10).start_of_day() } }
 
 // It's March 10. Ann has recorded a kilogram of cream as #1, and has used 100 g of it.
+// The cream in #8 is on its last day, and that in #9 is a day past it.
 fn sample_state() -> State {
   var sample = State {}
   sample.foods.insert("cream", Food { name: "Cream", keeps_days: 3 })
   sample.containers.insert(1, cream(1, "ann"))
+  sample.containers.insert(8, cream(8, "ann", day: 7))
+  sample.containers.insert(9, cream(9, "ann", day: 6))
   force_draw(edit sample, "first", "ann", :used)
   sample
 }
@@ -31,11 +33,11 @@ fn force_draw(edit db: State, id: Str, user_id: Str, to: Destination, from: Int 
   change(edit db, from, container => { container.taken += 100 })
 }
 
-// Takes 100 g from #1, and saves a portion that says what it's told to.
-fn force_portion(edit db: State, poured_in: Size = 100, sources: List<Int> = [1]) {
-  force_draw(edit db, "pour", "ann", :container(2))
+// Takes 100 g, and saves a portion that says what it's told to.
+fn force_portion(edit db: State, from: Int = 1, poured_in: Size = 100, sources: List<Int> = [1]) {
+  force_draw(edit db, "pour", "ann", :container(2), from)
   portion = Container {
-    origin: :portion(1),
+    origin: :portion(from),
     sources,
     made: by("ann"),
     made_on: march(10),
@@ -111,4 +113,26 @@ test "every gram that has left a container is on record" {
 test "every gram that's poured into a container came from one" {
   expect is_allowed("ann", db => force_portion(edit db))
   expect not is_allowed("ann", db => force_portion(edit db, poured_in: each(99, 101)))
+}
+
+test "only a chef sets the time zone" {
+  expect is_allowed("ann", :chef, db => { db.time_zone = "Asia/Tokyo" })
+  expect not is_allowed("ann", db => { db.time_zone = "Asia/Tokyo" })
+}
+
+test "food that's past its date is never used, split or mixed" {
+  expect is_allowed("ann", db => force_draw(edit db, "next", "ann", :used, from: 8))
+  expect not is_allowed("ann", db => force_draw(edit db, "next", "ann", :used, from: 9))
+  expect is_allowed("ann", db => force_draw(edit db, "next", "ann", :lost(:past_date), from: 9))
+  expect is_allowed("ann", db => force_portion(edit db, from: 8, sources: [8]))
+  expect not is_allowed("ann", db => force_portion(edit db, from: 9, sources: [9]))
+}
+
+test "a container has the day that it was entered" {
+  postdated = Container { ..cream(2, "ann"), made_on: march(11) }
+  expect not is_allowed("ann", db => db.containers.put(2, postdated))
+}
+
+test "a container has the sources of all that went into it" {
+  expect not is_allowed("ann", db => force_portion(edit db, from: 8, sources: [1]))
 }

@@ -1,0 +1,84 @@
+// Works out last good days. None is saved, so a corrected delivery or a new shelf life reaches
+// everything that was made from it, with nothing to bring up to date.
+import time { Date }
+import ./records { Container, Delivery, Food }
+import ./state { State }
+
+// A last good day, and the number of the delivery or mixture that's responsible for it.
+pub data Deadline { day: Date, source: Int }
+
+// The earliest limit among `sources`. Of several on one day it names the oldest entry, so that an
+// ingredient is named before the mixture that it went into.
+pub fn earliest(db: State, sources: [Int]) -> Deadline? {
+  claim every source in sources {
+    if own_limit(db, source) is some(limit) { result is some(found) and found.day <= limit }
+  }
+
+  claim if result is some(found) {
+    sources.has(found.source) and own_limit(db, found.source) == found.day
+  }
+
+  var first: Deadline? = none
+  for source in sources {
+    day = own_limit(db, source) else continue
+    if first is some(so_far) and (so_far.day, so_far.source) < (day, source) { continue }
+    first = Deadline { day, source }
+  }
+
+  first
+}
+
+pub fn deadline(db: State, container: Container) -> Deadline {
+  earliest(db, container.sources) else panic("all food comes from a delivery")
+}
+
+// The limit that a delivery or a mixture sets by itself, whatever it was made from. It's none for a
+// mixture that isn't a listed food.
+pub fn own_limit(db: State, number: Int) -> Date? {
+  container = try db.containers.get(number)
+  match container.origin {
+    :delivery(delivery) => delivery_limit(delivery, try db.foods.get(delivery.food_id))
+    :mixture(mixture) => keeps_until(container.made_on, try db.foods.get(try mixture.food_id))
+    :portion(_) => none
+  }
+}
+
+// A date on the pack can shorten the chef's shelf life, and never lengthens it.
+fn delivery_limit(delivery: Delivery, food: Food) -> Date {
+  spec by_shelf_life = keeps_until(delivery.delivered_on, food)
+  claim result <= by_shelf_life and result <= (delivery.printed_date else by_shelf_life)
+  claim result == by_shelf_life or result == delivery.printed_date
+
+  last_day = keeps_until(delivery.delivered_on, food)
+  if delivery.printed_date is some(printed) and printed < last_day { printed } else { last_day }
+}
+
+pub fn keeps_until(start: Date, food: Food) -> Date {
+  start.plus_days(food.keeps_days) else last_date
+}
+
+const last_date = Date { year: 9999, month: 12, day: 31 }
+
+pub fn is_good_on(db: State, number: Int, day: Date) -> Bool {
+  db.containers.get(number) is some(container)
+    and earliest(db, container.sources) is some(found)
+    and day <= found.day
+}
+
+// Whether container `into` has all the sources of container `from`.
+pub fn inherits(db: State, from: Int, into: Int) -> Bool {
+  db.containers.get(from) is some(ingredient)
+    and db.containers.get(into) is some(mixture)
+    and ingredient.sources.all(source => mixture.sources.has(source))
+}
+
+// This holds in any State, and so whatever has been corrected since the two were mixed.
+pub proof fn never_outlasts_an_ingredient(db: State, from: Int, into: Int) {
+  require inherits(db, from, into)
+  claim if db.containers.get(from) is some(ingredient)
+      and earliest(db, ingredient.sources) is some(limit) {
+    db.containers.get(into) is some(mixture)
+      and earliest(db, mixture.sources) is some(found)
+      and found.day <= limit.day
+  }
+}

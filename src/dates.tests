@@ -1,0 +1,54 @@
+import ./records { Mixture, Origin, Stamp }
+
+pub fn march(day: Int) -> Date { Date.of(2027, 3, day) else never }
+
+fn add(edit db: State, origin: Origin, sources: List<Int>) {
+  made = Stamp { user_id: "ann", at: Moment.epoch() }
+  db.containers.insert(db.containers.size() + 1, Container {
+    origin,
+    sources,
+    made,
+    made_on: march(10),
+  })
+}
+
+fn delivered(food_id: Str, day: Int, printed_date: Date? = none) -> Origin {
+  :delivery(Delivery { food_id, grams: 500, delivered_on: march(day), printed_date })
+}
+
+fn with_foods() -> State {
+  var db = State {}
+  db.foods.insert("cream", Food { name: "Cream", keeps_days: 5 })
+  db.foods.insert("dill", Food { name: "Dill", keeps_days: 3 })
+  db.foods.insert("dip", Food { name: "Dip", keeps_days: 2 })
+  db
+}
+
+test "a printed date counts only if it's sooner than the shelf life's" {
+  (printed, expected) = each((12, 12), (14, 14), (30, 14))
+  var db = with_foods()
+  add(edit db, delivered("cream", 9, march(printed)), [1])
+  expect earliest(db, [1])?.day == march(expected)
+}
+
+test "a mixture's own days count only if they end before every ingredient's" {
+  (dill_day, expected, source) = each((8, 11, 2), (9, 12, 2), (10, 12, 3))
+  var db = with_foods()
+  add(edit db, delivered("cream", 9), [1])
+  add(edit db, delivered("dill", dill_day), [2])
+  add(edit db, :mixture(Mixture { name: "Dip", food_id: "dip" }), [1, 2, 3])
+  expect earliest(db, each([1, 2, 3], [3, 2, 1])) == Deadline { day: march(expected), source }
+}
+
+test "a mixture that isn't listed sets no limit" {
+  var db = with_foods()
+  add(edit db, delivered("cream", 9), [1])
+  add(edit db, :mixture(Mixture { name: "Special", food_id: none }), [1, 2])
+  expect earliest(db, [1, 2]) == Deadline { day: march(14), source: 1 }
+}
+
+test "days are counted across a leap day and a new year" {
+  (start, expected) = each(("2028-02-27", "2028-03-01"), ("2027-12-30", "2028-01-02"))
+  dill = Food { name: "Dill", keeps_days: 3 }
+  expect "{keeps_until(Date.parse(start) else never, dill)}" == expected
+}
