@@ -3,6 +3,10 @@
 // The limit of a tonne catches grams that were typed where kilograms were meant.
 pub type Grams = Int where 1 <= it <= 1_000_000, "Enter from 1 to 1,000,000 grams."
 
+pub type Kilograms = Decimal(3) where 0.001 <= it <= 1000, "Enter from 0.001 to 1,000 kg."
+
+pub fn kilograms(grams: Grams) -> Kilograms { Kilograms.units(grams) }
+
 // Shows every gram, as in "750 g", "2.5 kg" and "1.001 kg".
 pub fn weight_text(grams: Int) -> Text {
   if grams < 1000 { return "{grams} g" }

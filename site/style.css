@@ -6,6 +6,8 @@
 
 .short-form { max-width: 30rem }
 .fields { display: grid; grid-template-columns: repeat(auto-fit, minmax(11rem, 1fr)); gap: 1rem; align-items: start }
+.fields.three { grid-template-columns: repeat(auto-fit, minmax(max(11rem, 30%), 1fr)) }
+.full-width { max-width: none }
 .form-dialog { width: 32rem }
 .form-dialog > hgroup { margin-block-end: 1.25rem }
 
@@ -23,3 +25,22 @@ fieldset[name=code] { display: contents }
 .inline-form > div { flex: 1 1 8rem }
 .inline-form > div:first-child { flex: 3 1 14rem }
 .inline-form > button { margin-block-start: 1.75rem }
+
+/* A container's name and number, and its day. */
+.container-link { color: inherit; font-weight: 600; text-decoration: none }
+.container-link:hover { text-decoration: underline }
+.tag { color: var(--muted-foreground); font-weight: 500; font-variant-numeric: tabular-nums }
+.day { white-space: nowrap }
+.day-dot {
+  display: inline-block; min-width: 2.9rem; padding: 0.15rem 0.4rem; border-radius: 1rem;
+  background: var(--day-color); color: white; print-color-adjust: exact;
+  font-size: 0.7rem; font-weight: 700; letter-spacing: 0.04em; line-height: 1.4;
+  text-align: center; text-transform: uppercase; vertical-align: 0.1em;
+}
+.weekday-1 { --day-color: #1d63c9 }
+.weekday-2 { --day-color: #f5c91d; color: #2a2200 }
+.weekday-3 { --day-color: #cf2b2b }
+.weekday-4 { --day-color: #7d4e2a }
+.weekday-5 { --day-color: #1f8040 }
+.weekday-6 { --day-color: #f58a1f; color: #2e1600 }
+.weekday-7 { --day-color: #1c1c1c; box-shadow: 0 0 0 1px #777 inset }

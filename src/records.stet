@@ -51,6 +51,10 @@ fn had_arrived(origin: Origin, day: Date) -> Bool {
   if origin is :delivery(delivery) { delivery.delivered_on <= day } else { true }
 }
 
+pub fn Container.delivery(self) -> Delivery? {
+  if @origin is :delivery(delivery) { delivery } else { none }
+}
+
 pub fn Container.grams_at_first(self) -> Int {
   if @taken_back is none { delivered_grams(@origin) + @poured_in } else { 0 }
 }

@@ -20,7 +20,7 @@ pub type State {
   pub foods: store.Table<Text, Food, store.InMemory, FoodIndexes> = store.Table(),  // by id
 
   // By the number that's written on the container's label.
-  pub containers: store.Table<Int, Container> = store.Table(),
+  pub containers: store.Table<Int, Container, store.InMemory, ContainerIndexes> = store.Table(),
   pub draws: store.Table<Text, Draw> = store.Table(),  // by id, and so oldest first
 
   // A name such as "Europe/Lisbon". It's none until a chef has chosen.
@@ -29,10 +29,25 @@ pub type State {
 
 pub State is store.Tables
 
+// These two follow a reference from another row. For an id that a caller sent, use access.stet.
+pub fn State.food(self, id: Str) -> Food { @foods.get(id) else panic("no food is erased") }
+
+pub fn State.container(self, number: Int) -> Container {
+  @containers.get(number) else panic("no container is erased")
+}
+
 pub data FoodIndexes { name: store.Index<Text> }
 
 pub FoodIndexes is store.Indexes<Text, Food> {
   fn add_keys(edit self, _id: Text, food: Food) { @name.add_unique(unicode.name_key(food.name)) }
+}
+
+pub data ContainerIndexes { delivered: store.Index<Int> }
+
+pub ContainerIndexes is store.Indexes<Int, Container> {
+  fn add_keys(edit self, number: Int, container: Container) {
+    if container.origin is :delivery(_) and container.taken_back is none { @delivered.add(number) }
+  }
 }
 
 pub const database = saved_state.Database<State>.new()

@@ -2,9 +2,10 @@
 // import that file here.
 import calls { CallError }
 import site
-import ./layout { Doorway }
 import ./account_screen
+import ./deliveries_screen
 import ./foods_screen
+import ./layout { Doorway }
 import ./people_screen
 import ./reset_screens
 import ./sign_in { SignInForm }

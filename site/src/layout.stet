@@ -35,6 +35,9 @@ pub view Shell(children: view()) in Layout {
     <header>
       <a class="brand" href="/"><Icon name={icons.chef_hat}/>"Use-By"</a>
       <nav>
+        <a href="/deliveries" aria-current={current("deliveries")}>
+          <Icon name={icons.truck}/>"Deliveries"
+        </a>
         <a href="/" aria-current={current("")}><Icon name={icons.carrot}/>"Foods"</a>
       </nav>
       <div class="row"><AccountMenu me={@me}/></div>

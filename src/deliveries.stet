@@ -1,0 +1,93 @@
+// Recording what comes in at the door.
+import calls
+import fields
+import time { Date }
+import extra/data_table { Query, ServerPage }
+import server/backend { Tx, User }
+import ../share/values { ShortText }
+import ../share/weights { Kilograms }
+import ./kitchen
+import ./ledger
+import ./records { Delivery }
+import ./state { State }
+import ./summaries { Summary }
+
+// A delivery as its form has it.
+pub data DeliveryDetails {
+  food_id: Text?,
+  weight: Kilograms,
+  delivered_on: Date,
+  printed_date: Date? = none,
+  supplier: ShortText = "",
+}
+
+pub data ListedDelivery { container: Summary, grams: Int, delivered_on: Date, supplier: Text }
+
+pub ListedDelivery is fields.Fields
+
+// Returns the new container, for its label.
+export mutation record(
+  _user: User,
+  edit db: State,
+  edit tx: Tx,
+  details: DeliveryDetails,
+  place: ShortText,
+) -> Summary {
+  delivery = read_details(db, details)
+  check_in_use(db, delivery.food_id)
+  if delivery.delivered_on > kitchen.today(db, tx.now) {
+    fail calls.invalid("A delivery can't be dated later than today.", field: "delivered_on")
+  }
+
+  number = ledger.add_container(edit db, tx, :delivery(delivery), [], place)
+  summaries.summarize(db, number, db.container(number))
+}
+
+fn read_details(db: State, details: DeliveryDetails) -> Delivery {
+  food_id = details.food_id else ""
+  if not db.foods.has(food_id) {
+    fail calls.invalid("Choose a listed food.", field: "food_id")
+  }
+
+  Delivery {
+    food_id,
+    grams: details.weight.units,
+    delivered_on: details.delivered_on,
+    printed_date: details.printed_date,
+    supplier: values.trimmed(details.supplier),
+  }
+}
+
+fn check_in_use(db: State, food_id: Str) {
+  food = db.food(food_id)
+  if food.is_retired {
+    fail calls.invalid(
+      "{food.name} has been retired. Ask the chef to bring it back.",
+      field: "food_id",
+    )
+  }
+}
+
+// The newest entries come first.
+export query list(_user: User, db: State, query: Query) -> ServerPage<ListedDelivery> {
+  words = query.search_words()
+  var numbers = db.containers.all_by(it => it.delivered).reversed().keys()
+  numbers.retain(number => summaries.has_words(db, number, words))
+  page = query.page_of(numbers)
+  ServerPage {
+    rows: page.rows.filter_map(number => listed(db, number)),
+    total: page.total,
+    query: page.query,
+  }
+}
+
+fn listed(db: State, number: Int) -> ListedDelivery? {
+  container = db.container(number)
+  Delivery { grams, delivered_on, supplier, .. } = try container.delivery()
+  ListedDelivery {
+    container: summaries.summarize(db, number, container),
+    grams,
+    delivered_on,
+    supplier,
+  }
+}

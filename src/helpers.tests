@@ -1,0 +1,46 @@
+// What the scenes share. Each starts on Monday, March 1, 2027, just after 09:00 UTC.
+import test_tabs { BrowserTab, css }
+import server/scenarios { TestClient }
+import ../share/weights { Grams }
+import ./account { new_cook, signed_in }
+import ./deliveries { DeliveryDetails }
+import ./foods { FoodDetails }
+import ./kitchen
+
+// Lists a few foods, and returns a cook called Ann.
+pub fn open_kitchen() -> TestClient {
+  manager = signed_in("manager")
+  for (name, keeps_days) in [("Cream", 5), ("Dill", 3), ("Mustard", 90), ("Herb dip", 2)] {
+    _ = manager.send(Server.foods.add(FoodDetails { name, keeps_days }))
+  }
+
+  new_cook("Ann")
+}
+
+pub fn food_id(cook: TestClient, name: Str) -> Text {
+  (cook.send(Server.foods.list()).first_where(food => food.name == name) else never).id
+}
+
+pub fn delivery_of(
+  cook: TestClient,
+  name: Str,
+  grams: Grams,
+  days_ago: Int = 0,
+) -> DeliveryDetails {
+  today = cook.send(Server.kitchen.calendar()).today
+  DeliveryDetails {
+    food_id: food_id(cook, name),
+    weight: weights.kilograms(grams),
+    delivered_on: today.plus_days(-days_ago) else never,
+  }
+}
+
+// Returns the new container's number.
+pub fn deliver(cook: TestClient, name: Str, grams: Grams, days_ago: Int = 0) -> Int {
+  cook.send(Server.deliveries.record(delivery_of(cook, name, grams, days_ago), "")).number
+}
+
+// The texts in one column of the screen's table, counting from 1.
+pub fn column(tab: BrowserTab, position: Int) -> List<Text> {
+  tab.texts(css("tbody tr > :nth-child({position})"))
+}

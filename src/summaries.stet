@@ -1,0 +1,70 @@
+// A container as the lists show it, with its last good day and the reason for that.
+import fields
+import text_search
+import time { Date }
+import ./dates { Deadline }
+import ./records { Container, Food }
+import ./state { State }
+
+pub data Summary {
+  key number: Int,
+  name: Text,
+  grams_left: Int,
+  place: Text,
+  last_day: Date,
+  cause: Cause,
+}
+
+// The delivery or mixture that's responsible for a date.
+pub data Cause { number: Int, name: Text, basis: Basis, since: Date, keeps_days: Int }
+
+// A date is counted from the day of a delivery or a mixing, unless it's the one on the pack.
+pub type Basis = delivered | mixed | printed
+
+pub Summary is fields.Fields
+
+pub fn summarize(db: State, number: Int, container: Container) -> Summary {
+  deadline = dates.deadline(db, container)
+  Summary {
+    number,
+    name: name_of(db, container),
+    grams_left: container.grams_left(),
+    place: container.place,
+    last_day: deadline.day,
+    cause: cause_of(db, deadline),
+  }
+}
+
+pub fn name_of(db: State, container: Container) -> Text {
+  match container.origin {
+    :delivery(delivery) => db.food(delivery.food_id).name
+    :mixture(mixture) => if mixture.food_id is some(id) { db.food(id).name } else { mixture.name }
+    :portion(whole) => name_of(db, db.container(whole))
+  }
+}
+
+pub fn cause_of(db: State, deadline: Deadline) -> Cause {
+  source = db.container(deadline.source)
+  (basis, since, food_id) = match source.origin {
+    :delivery(delivery) => (Basis.delivered, delivery.delivered_on, delivery.food_id)
+    :mixture(mixture) if mixture.food_id is some(id) => (Basis.mixed, source.made_on, id)
+    else => panic("only a delivery or a listed mixture sets a date")
+  }
+
+  food = db.food(food_id)
+  Cause {
+    number: deadline.source,
+    name: food.name,
+    basis: if deadline.day < dates.keeps_until(since, food) { :printed } else { basis },
+    since,
+    keeps_days: food.keeps_days,
+  }
+}
+
+// Whether each word of a search is in a container's number, name or supplier.
+pub fn has_words(db: State, number: Int, words: [Text]) -> Bool {
+  if words.is_empty() { return true }
+  container = db.container(number)
+  text = "#{number} {name_of(db, container)} {container.delivery()?.supplier else ""}"
+  words.all(word => text_search.contains(text, word))
+}
