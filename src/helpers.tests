@@ -1,4 +1,5 @@
 // What the scenes share. Each starts on Monday, March 1, 2027, just after 09:00 UTC.
+import calls { Seen }
 import test_tabs { BrowserTab, css }
 import server/scenarios { TestClient }
 import ../share/weights { Grams }
@@ -6,6 +7,7 @@ import ./account { new_cook, signed_in }
 import ./deliveries { DeliveryDetails }
 import ./foods { FoodDetails }
 import ./kitchen
+import ./stock { Contents }
 
 // Lists a few foods, and returns a cook called Ann.
 pub fn open_kitchen() -> TestClient {
@@ -43,4 +45,14 @@ pub fn deliver(cook: TestClient, name: Str, grams: Grams, days_ago: Int = 0) -> 
 // The texts in one column of the screen's table, counting from 1.
 pub fn column(tab: BrowserTab, position: Int) -> List<Text> {
   tab.texts(css("tbody tr > :nth-child({position})"))
+}
+
+// The number and the weight of each container that holds something.
+pub fn weights_left(cook: TestClient) -> List<(Int, Int)> {
+  cook.send(Server.stock.on_shelves()).map(it => (it.number, it.grams_left)).sorted()
+}
+
+pub fn seen_contents(cook: TestClient, number: Int) -> Seen<Contents> {
+  shown = cook.send(Server.stock.on_shelves()).first_where(it => it.number == number) else never
+  Seen.of(Contents { number, grams_left: shown.grams_left, last_day: shown.last_day })
 }

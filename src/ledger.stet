@@ -2,8 +2,9 @@
 // draws.
 import server/backend { Tx }
 import ../share/values { ShortText }
+import ../share/weights { Grams }
 import ./kitchen
-import ./records { Container, Origin, Stamp }
+import ./records { Container, Destination, Draw, Origin, Stamp }
 import ./state { State }
 
 pub fn stamp(tx: Tx) -> Stamp { Stamp { user_id: tx.user_id, at: tx.now } }
@@ -31,4 +32,18 @@ pub fn add_container(
   })
 
   number
+}
+
+// Takes food from a container, and returns the draw's id. The caller has checked that it's there.
+pub fn draw(edit db: State, edit tx: Tx, from: Int, grams: Grams, to: Destination) -> Text {
+  source = db.container(from)
+  db.containers.put(from, Container { ..source, taken: source.taken + grams })
+  if to is :container(into) {
+    target = db.container(into)
+    db.containers.put(into, Container { ..target, poured_in: target.poured_in + grams })
+  }
+
+  (id, made_on) = (tx.new_id(), kitchen.today(db, tx.now))
+  db.draws.insert(id, Draw { from, to, grams, made: stamp(tx), made_on })
+  id
 }

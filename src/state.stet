@@ -42,11 +42,16 @@ pub FoodIndexes is store.Indexes<Text, Food> {
   fn add_keys(edit self, _id: Text, food: Food) { @name.add_unique(unicode.name_key(food.name)) }
 }
 
-pub data ContainerIndexes { delivered: store.Index<Int> }
+pub data ContainerIndexes {
+  delivered: store.Index<Int>,
+  in_stock: store.Index<Int>,
+  emptied: store.Index<Int>,
+}
 
 pub ContainerIndexes is store.Indexes<Int, Container> {
   fn add_keys(edit self, number: Int, container: Container) {
     if container.origin is :delivery(_) and container.taken_back is none { @delivered.add(number) }
+    if container.grams_left() > 0 { @in_stock.add(number) } else { @emptied.add(number) }
   }
 }
 

@@ -23,6 +23,8 @@ pub type Basis = delivered | mixed | printed
 
 pub Summary is fields.Fields
 
+pub fn Summary.title(self) -> Text { "{@name} #{@number}" }
+
 pub fn summarize(db: State, number: Int, container: Container) -> Summary {
   deadline = dates.deadline(db, container)
   Summary {

@@ -35,6 +35,9 @@ pub view Shell(children: view()) in Layout {
     <header>
       <a class="brand" href="/"><Icon name={icons.chef_hat}/>"Use-By"</a>
       <nav>
+        <a href="/containers" aria-current={current("containers")}>
+          <Icon name={icons.refrigerator}/>"Containers"
+        </a>
         <a href="/deliveries" aria-current={current("deliveries")}>
           <Icon name={icons.truck}/>"Deliveries"
         </a>

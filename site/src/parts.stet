@@ -1,6 +1,7 @@
 // The small pieces that show a container, its day and the reason for that, on every screen.
 import locale
 import time { Date }
+import ../../src/summaries { Cause, Summary }
 
 // As in "Thu, Mar 4". The year is added if it isn't this one.
 pub fn day_text(day: Date, today: Date) -> Text {
@@ -24,4 +25,39 @@ pub view ContainerLink(name: Str, number: Int) {
   <a class="container-link" href="/containers/{number}">
     {name} " " <span class="tag">"#{number}"</span>
   </a>
+}
+
+// A badge for a container that's out of time, or nearly.
+pub view Urgency(container: Summary, today: Date) {
+  days_left = container.last_day.day_number() - today.day_number()
+
+  if container.grams_left == 0 or days_left > 1 { return }
+  " "
+  match days_left {
+    0 => <span class="badge warning">"Today"</span>
+    1 => <span class="badge">"Tomorrow"</span>
+    else => <span class="badge danger">"Discard"</span>
+  }
+}
+
+pub view CauseText(cause: Cause, today: Date) {
+  <span class="cause">
+    <ContainerLink name={cause.name} number={cause.number}/>
+    " "
+    <small>{basis_text(cause, today)}</small>
+  </span>
+}
+
+pub fn basis_text(cause: Cause, today: Date) -> Text {
+  keeps: Text = if cause.keeps_days == 0 {
+    "same day only"
+  } else {
+    "keeps {cause.keeps_days.with_noun("day", "days")}"
+  }
+
+  match cause.basis {
+    :delivered => "delivered {date_text(cause.since, today)}, {keeps}"
+    :mixed => "mixed {date_text(cause.since, today)}, {keeps}"
+    :printed => "use-by on the pack"
+  }
 }

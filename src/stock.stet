@@ -1,0 +1,77 @@
+// What's on the shelves, and food that leaves them by being used or thrown out.
+import calls { Seen }
+import time { Date }
+import extra/data_table { Query, ServerPage }
+import server/backend { Tx, User }
+import ../share/weights { Grams }
+import ./access
+import ./kitchen
+import ./ledger
+import ./records { Destination, Loss }
+import ./refusals
+import ./state { State }
+import ./summaries { Summary, summarize }
+
+pub type Fate = used | lost(Loss)
+
+// What a cook goes by in deciding that all of a container is gone.
+pub data Contents { number: Int, grams_left: Int, last_day: Date }
+
+// The containers that hold something, with the soonest date first.
+pub fn by_date(db: State) -> List<Summary> {
+  db.containers
+    .all_by(it => it.in_stock)
+    .map(row => summarize(db, row.key(), row.value()))
+    .sorted_by(container => (container.last_day, container.number))
+}
+
+export query on_shelves(_user: User, db: State) -> List<Summary> { by_date(db) }
+
+// The containers that are finished with, newest first.
+export query emptied(_user: User, db: State, query: Query) -> ServerPage<Summary> {
+  words = query.search_words()
+  var numbers = db.containers.all_by(it => it.emptied).reversed().keys()
+  numbers.retain(number => summaries.has_words(db, number, words))
+  page = query.page_of(numbers)
+  rows = page.rows.map(number => summarize(db, number, db.container(number)))
+  ServerPage { rows, total: page.total, query: page.query }
+}
+
+// A weight means the same however old the cook's screen is, so this only asks that it's there.
+export mutation take_some(
+  user: User,
+  edit db: State,
+  edit tx: Tx,
+  number: Int,
+  fate: Fate,
+  grams: Grams,
+) {
+  container = summarize(db, number, access.container(db, user, number))
+  refusals.check_holds(container, grams)
+  if fate is :used { refusals.check_in_date(container, kitchen.today(db, tx.now)) }
+  _ = ledger.draw(edit db, edit tx, number, grams, fate.destination())
+}
+
+// Takes all that's left, and returns the draw's id.
+export mutation finish(
+  user: User,
+  edit db: State,
+  edit tx: Tx,
+  seen: Seen<Contents>,
+  fate: Fate,
+) -> Text {
+  number = seen.value.number
+  container = summarize(db, number, access.container(db, user, number))
+  grams =
+    Grams.of(container.grams_left) else fail calls.invalid("{container.title()} is already empty.")
+  seen.check_unchanged(Contents { number, grams_left: grams, last_day: container.last_day })
+  if fate is :used { refusals.check_in_date(container, kitchen.today(db, tx.now)) }
+  ledger.draw(edit db, edit tx, number, grams, fate.destination())
+}
+
+fn Fate.destination(self) -> Destination {
+  match self {
+    :used => :used
+    :lost(loss) => :lost(loss)
+  }
+}
