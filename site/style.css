@@ -44,3 +44,12 @@ fieldset[name=code] { display: contents }
 .weekday-5 { --day-color: #1f8040 }
 .weekday-6 { --day-color: #f58a1f; color: #2e1600 }
 .weekday-7 { --day-color: #1c1c1c; box-shadow: 0 0 0 1px #777 inset }
+.cause > small { display: block; color: var(--muted-foreground) }
+
+/* A container's screen. */
+.facts { display: grid; grid-template-columns: repeat(auto-fit, minmax(12rem, 1fr)); gap: 1.25rem 2rem }
+.facts.expired { border-color: var(--destructive) }
+.facts :is(dt, dd) { margin: 0 }
+.facts :is(dt, dd:not(.figure, .danger)) { color: var(--muted-foreground) }
+.figure { font-size: 1.5rem; font-weight: 600; line-height: 1.5 }
+.figure .day-dot { min-width: 3.6rem; font-size: 0.9rem; vertical-align: 0.2em }

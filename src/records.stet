@@ -1,5 +1,6 @@
 // The rows that the server saves.
 import time { Date }
+import ../share/losses { Loss }
 import ../share/values { FoodName, KeepsDays, ShortText }
 import ../share/weights { Grams }
 
@@ -63,15 +64,6 @@ pub fn Container.grams_left(self) -> Int {
   claim result >= 0
 
   @grams_at_first() - @taken
-}
-
-pub table Loss | label: Str {
-  past_date    | "Past its date"
-  spoiled      | "Spoiled early"
-  spilled      | "Dropped or spilled"
-  trimmings    | "Trimmings"
-  unwanted     | "Not needed"
-  missing      | "Found missing"
 }
 
 pub type Destination = container(Int) | used | lost(Loss)

@@ -5,6 +5,7 @@ import ./account
 import ./account_mail
 import ./deliveries
 import ./foods
+import ./history
 import ./kitchen
 import ./people
 import ./reset
@@ -23,6 +24,7 @@ pub fn add(edit router: backend.Router) {
   account.add_routes(edit router)
   deliveries.add_routes(edit router)
   foods.add_routes(edit router)
+  history.add_routes(edit router)
   kitchen.add_routes(edit router)
   people.add_routes(edit router)
   reset.add_routes(edit router)

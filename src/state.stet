@@ -21,7 +21,9 @@ pub type State {
 
   // By the number that's written on the container's label.
   pub containers: store.Table<Int, Container, store.InMemory, ContainerIndexes> = store.Table(),
-  pub draws: store.Table<Text, Draw> = store.Table(),  // by id, and so oldest first
+
+  // By id, and so oldest first.
+  pub draws: store.Table<Text, Draw, store.InMemory, DrawIndexes> = store.Table(),
 
   // A name such as "Europe/Lisbon". It's none until a chef has chosen.
   pub time_zone: Text? = none,
@@ -52,6 +54,16 @@ pub ContainerIndexes is store.Indexes<Int, Container> {
   fn add_keys(edit self, number: Int, container: Container) {
     if container.origin is :delivery(_) and container.taken_back is none { @delivered.add(number) }
     if container.grams_left() > 0 { @in_stock.add(number) } else { @emptied.add(number) }
+  }
+}
+
+// `container` has a draw under both the container that it left and the one that it went into.
+pub data DrawIndexes { container: store.Index<Int> }
+
+pub DrawIndexes is store.Indexes<Text, Draw> {
+  fn add_keys(edit self, _id: Text, draw: Draw) {
+    @container.add(draw.from)
+    if draw.to is :container(into) { @container.add(into) }
   }
 }
 

@@ -1,13 +1,15 @@
 // What's on the shelves, and food that leaves them by being used or thrown out.
-import calls { Seen }
+import calls { Edit, Seen }
 import time { Date }
 import extra/data_table { Query, ServerPage }
 import server/backend { Tx, User }
+import ../share/losses { Loss }
+import ../share/values { ShortText }
 import ../share/weights { Grams }
 import ./access
 import ./kitchen
 import ./ledger
-import ./records { Destination, Loss }
+import ./records { Container, Destination }
 import ./refusals
 import ./state { State }
 import ./summaries { Summary, summarize }
@@ -37,19 +39,34 @@ export query emptied(_user: User, db: State, query: Query) -> ServerPage<Summary
   ServerPage { rows, total: page.total, query: page.query }
 }
 
-// A weight means the same however old the cook's screen is, so this only asks that it's there.
-export mutation take_some(
+export query one(user: User, db: State, number: Int) -> Summary {
+  summarize(db, number, access.container(db, user, number))
+}
+
+// The places that are in use, for the forms to suggest.
+export query places(_user: User, db: State) -> List<Text> {
+  all = db.containers.all_by(it => it.in_stock).map(row => Text(row.value().place))
+  Set.of(all.filter(place => not place.is_empty())).into_list().sorted()
+}
+
+// A weight means the same however old the cook's screen is, so these two only ask that it's there.
+export mutation use_some(user: User, edit db: State, edit tx: Tx, number: Int, grams: Grams) {
+  container = summarize(db, number, access.container(db, user, number))
+  refusals.check_holds(container, grams)
+  refusals.check_in_date(container, kitchen.today(db, tx.now))
+  _ = ledger.draw(edit db, edit tx, number, grams, :used)
+}
+
+export mutation throw_out(
   user: User,
   edit db: State,
   edit tx: Tx,
   number: Int,
-  fate: Fate,
   grams: Grams,
+  loss: Loss,
 ) {
-  container = summarize(db, number, access.container(db, user, number))
-  refusals.check_holds(container, grams)
-  if fate is :used { refusals.check_in_date(container, kitchen.today(db, tx.now)) }
-  _ = ledger.draw(edit db, edit tx, number, grams, fate.destination())
+  refusals.check_holds(summarize(db, number, access.container(db, user, number)), grams)
+  _ = ledger.draw(edit db, edit tx, number, grams, :lost(loss))
 }
 
 // Takes all that's left, and returns the draw's id.
@@ -74,4 +91,16 @@ fn Fate.destination(self) -> Destination {
     :used => :used
     :lost(loss) => :lost(loss)
   }
+}
+
+export mutation move_to(
+  user: User,
+  edit db: State,
+  number: Int,
+  change: Edit<ShortText>,
+) -> ShortText {
+  saved = access.container(db, user, number)
+  place = values.trimmed(change.over(saved.place))
+  db.containers.put(number, Container { ..saved, place })
+  place
 }

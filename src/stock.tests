@@ -14,7 +14,7 @@ test "the shelves are listed by date, and what's finished is listed apart" with 
       _ = deliver(ann, name, 1500, days_ago)
     }
 
-    ann.send(Server.stock.take_some(2, :used, 501))
+    ann.send(Server.stock.use_some(2, 501))
     _ = ann.send(Server.stock.finish(seen_contents(ann, 5), :used))
     tab = ann.open_tab("/containers")
     expect column(tab, 1) == ["Dill #4", "Dill #3", "Cream #2", "Mustard #1"]
@@ -34,7 +34,7 @@ test "five cooks each draw 300 g from a kilogram at once, and exactly three get 
     cream = deliver(ann, "Cream", 1000)
     cooks = ["Bo", "Cy", "Di", "Ed", "Flo"].map(name => new_cook(name))
     simulate(only: [], () => {
-      drawing = Server.stock.take_some(cream, :used, 300)
+      drawing = Server.stock.use_some(cream, 300)
       replies = tasks.map_index(cooks.size, i => cooks[i].post_call(drawing))
       expect replies.count(reply => reply.status() == 200) == 3
       expect replies.count(reply => reply.contains("Cream #1 has only 100 g left")) == 2
@@ -47,13 +47,12 @@ test "the last gram can be taken, and no more" {
   play(() => {
     ann = open_kitchen()
     cream = deliver(ann, "Cream", 1000)
-    expect ann.send(Server.stock.take_some(cream, :used, 1001)) fails e
+    expect ann.send(Server.stock.use_some(cream, 1001)) fails e
       and e.message == "Cream #1 has only 1 kg left, and you asked for 1.001 kg."
-    ann.send(Server.stock.take_some(cream, :used, 1000))
-    expect ann.send(Server.stock.take_some(cream, :lost(:spilled), 1)) fails e
+    ann.send(Server.stock.use_some(cream, 1000))
+    expect ann.send(Server.stock.throw_out(cream, 1, :spilled)) fails e
       and e.message == "Cream #1 is already empty."
-    expect ann.send(Server.stock.take_some(2, :used, 1)) fails e
-      and e.message == "There's no container #2."
+    expect ann.send(Server.stock.use_some(2, 1)) fails e and e.message == "There's no container #2."
   })
 }
 
@@ -62,10 +61,10 @@ test "food is used on its last day, and after that can only be thrown out" {
     ann = open_kitchen()
     (last_day, too_old) =
       (deliver(ann, "Dill", 100, days_ago: 3), deliver(ann, "Dill", 100, days_ago: 4))
-    ann.send(Server.stock.take_some(last_day, :used, 10))
+    ann.send(Server.stock.use_some(last_day, 10))
     refusal = "Dill #2 is past its last good day, and has to be thrown out."
     seen = seen_contents(ann, too_old)
-    expect ann.send(Server.stock.take_some(too_old, :used, 10)) fails e and e.message == refusal
+    expect ann.send(Server.stock.use_some(too_old, 10)) fails e and e.message == refusal
     expect ann.send(Server.stock.finish(seen, :used)) fails e and e.message == refusal
     _ = ann.send(Server.stock.finish(seen, :lost(:past_date)))
     expect weights_left(ann) == [(last_day, 90)]
@@ -77,7 +76,7 @@ test "a container isn't finished from a screen that's out of date" {
     ann = open_kitchen()
     cream = deliver(ann, "Cream", 1000)
     seen = seen_contents(ann, cream)
-    new_cook("Bo").send(Server.stock.take_some(cream, :used, 400))
+    new_cook("Bo").send(Server.stock.use_some(cream, 400))
     expect ann.send(Server.stock.finish(seen, :lost(:spoiled))) fails e
       and e.code == "changed_elsewhere"
     expect weights_left(ann) == [(cream, 600)]

@@ -2,6 +2,7 @@
 import fields
 import text_search
 import time { Date }
+import ../share/values { ShortText }
 import ./dates { Deadline }
 import ./records { Container, Food }
 import ./state { State }
@@ -10,7 +11,7 @@ pub data Summary {
   key number: Int,
   name: Text,
   grams_left: Int,
-  place: Text,
+  place: ShortText,
   last_day: Date,
   cause: Cause,
 }

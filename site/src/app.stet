@@ -3,6 +3,7 @@
 import calls { CallError }
 import site
 import ./account_screen
+import ./container_screen
 import ./containers_screen
 import ./deliveries_screen
 import ./foods_screen

@@ -82,7 +82,13 @@ view NewDeliveryForm(listed: [ListedFood], today: Date) {
   >
     <div class="fields three">
       <DeliveryFields delivery={edit @draft} listed={listed}/>
-      <Field label="Where it's kept" name="place" placeholder="Optional"/>
+      <Field
+        label="Where it's kept"
+        name="place"
+        list="places"
+        autocomplete="off"
+        placeholder="Optional"
+      />
     </div>
     <div class="row">
       <button class="primary">"Record delivery"</button>

@@ -7,6 +7,7 @@ import widgets/menus
 import widgets/toasts
 import ../../src/account { Me }
 import ./sign_in { SignInAgain }
+import ../../src/stock
 
 // Goes around every screen.
 pub view Layout(children: view()) {
@@ -28,6 +29,7 @@ pub view Doorway(children: view()) in Layout { <main class="flow narrow">childre
 // Goes around the kitchen's screens, and keeps them up to date with what the other cooks do.
 pub view Shell(children: view()) in Layout {
   live me = await Server.account.me()
+  live places = await Server.stock.places()
 
   task live { await Server.follow_changes() }
 
@@ -47,6 +49,11 @@ pub view Shell(children: view()) in Layout {
     </header>
     <main class="flow">children()</main>
   </div>
+
+  // Any field can suggest these, by saying `list="places"`.
+  <datalist id="places">
+    for place in @places { <option value={place}></option> }
+  </datalist>
 }
 
 fn current(section: Str) -> Literal? {

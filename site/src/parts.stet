@@ -21,6 +21,8 @@ pub view Day(day: Date, today: Date) {
   <span class="day"><DayDot day={day}/>" {date_text(day, today)}"</span>
 }
 
+pub fn title_of(container: Summary) -> Text { "{container.name} #{container.number}" }
+
 pub view ContainerLink(name: Str, number: Int) {
   <a class="container-link" href="/containers/{number}">
     {name} " " <span class="tag">"#{number}"</span>

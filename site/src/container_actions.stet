@@ -1,0 +1,140 @@
+// The buttons on a container's screen, and the short forms that they open.
+import calls
+import editing { Draft }
+import icons { Icon }
+import time { Date }
+import widgets/toasts
+import ../../share/losses { Loss }
+import ../../share/weights { weight_text }
+import ../../src/stock { Contents, Fate }
+import ../../src/summaries { Summary }
+import ./layout { Field, FormButtons, FormDialog }
+import ./parts { title_of }
+
+type OpenForm = using | throwing_out | moving
+
+pub view ContainerActions(container: Summary, today: Date) {
+  var open: OpenForm? = none
+  live is_good = today <= container.last_day
+
+  if container.grams_left > 0 {
+    <div class="row">
+      if @is_good {
+        <button class="primary" on.click={@open = :using}>
+          <Icon name={icons.scale}/>"Use some"
+        </button>
+        <FinishButton container={container} fate={:used}/>
+      }
+      <button class.danger={not @is_good} on.click={@open = :throwing_out}>
+        <Icon name={icons.trash_2}/>"Throw out"
+      </button>
+      <button class="ghost" on.click={@open = :moving}><Icon name={icons.map_pin}/>"Move"</button>
+    </div>
+  }
+
+  opened = @open else return
+
+  match opened {
+    :using => <UseForm container={container} on.close={@open = none}/>
+    :throwing_out => <ThrowOutForm
+      container={container}
+      is_good={@is_good}
+      on.close={@open = none}
+    />
+    :moving => <MoveForm container={container} on.close={@open = none}/>
+  }
+}
+
+// Says in one press that all of a container is gone.
+pub view FinishButton(container: Summary, fate: Fate) {
+  live decision = calls.deciding_on(Contents {
+    number: container.number,
+    grams_left: container.grams_left,
+    last_day: container.last_day,
+  })
+
+  live words: Text = if fate is :used { "Used up" } else { "Thrown out" }
+
+  <button
+    aria-label="{@words}: {title_of(container)}"
+    on.click={
+      notice: Text = "{@words}: {title_of(container)}"
+      _ = await Server.stock.finish(@decision.seen, fate)
+      toasts.show(notice)
+    }
+  >
+    <Icon name={if fate is :used { icons.check } else { icons.trash_2 }}/>
+    {@words}
+  </button>
+}
+
+pub fn holds_text(container: Summary) -> Text { "It holds {weight_text(container.grams_left)}." }
+
+view UseForm(container: Summary, on.close) {
+  <FormDialog
+    title="Use some {title_of(container)}"
+    detail={holds_text(container)}
+    on.close={on.close()}
+  >
+    <form
+      on.submit={
+        await Server.stock.use_some(container.number, form)
+        on.close()
+      }
+    >
+      <Field label="Grams used" name="grams" inputmode="numeric" required autocomplete="off"/>
+      <FormButtons submit="Record" on.cancel={on.close()}/>
+    </form>
+  </FormDialog>
+}
+
+view ThrowOutForm(container: Summary, is_good: Bool, on.close) {
+  <FormDialog
+    title="Throw out {title_of(container)}"
+    detail={holds_text(container)}
+    on.close={on.close()}
+  >
+    <form
+      on.submit={
+        await Server.stock.throw_out(container.number, form)
+        on.close()
+      }
+    >
+      <div class="fields">
+        <Field
+          label="Grams thrown out"
+          name="grams"
+          value={container.grams_left}
+          inputmode="numeric"
+          required
+          autocomplete="off"
+        />
+        <label>
+          "Reason"
+          <select name="loss" value={if is_good { "spoiled" } else { "past_date" }}>
+            for loss in Loss.all { <option value={loss.name}>{loss.label}</option> }
+          </select>
+        </label>
+      </div>
+      <FormButtons submit="Record" on.cancel={on.close()}/>
+    </form>
+  </FormDialog>
+}
+
+view MoveForm(container: Summary, on.close) {
+  var draft = Draft.of(container.place)
+
+  <FormDialog title="Move {title_of(container)}" on.close={on.close()}>
+    <form
+      edits={edit @draft}
+      key={container.number}
+      on.submit={
+        await Server.stock.move_to(container.number, form)
+        on.close()
+      }
+    >
+      <Field label="Where it's kept" value={edit @draft} list="places" autocomplete="off"/>
+      <FormButtons submit="Save" on.cancel={on.close()}/>
+    </form>
+  </FormDialog>
+}

@@ -1,0 +1,66 @@
+// One container: its date and the reason for it, what can be done with it, and its history.
+import time { Date }
+import ../../share/weights { weight_text }
+import ../../src/history
+import ../../src/kitchen
+import ../../src/stock
+import ../../src/summaries { Summary }
+import ./container_actions { ContainerActions }
+import ./history_list { HistoryList }
+import ./layout { Shell }
+import ./parts { ContainerLink, Day, basis_text }
+
+view ContainerScreen(number: Int) at "/containers/{number}" in Shell {
+  live calendar = await Server.kitchen.calendar()
+  live container = await Server.stock.one(number)
+  live entries = await Server.history.entries(number)
+
+  <title>"{@container.name} #{number}"</title>
+  <header>
+    <hgroup>
+      <h1>{@container.name} " " <span class="tag">"#{number}"</span></h1>
+      if not @container.place.is_empty() { <p>{@container.place}</p> }
+    </hgroup>
+  </header>
+  <Facts container={@container} today={@calendar.today}/>
+  <ContainerActions container={@container} today={@calendar.today}/>
+  <section>
+    <h2>"History"</h2>
+    <HistoryList entries={@entries} calendar={@calendar}/>
+  </section>
+}
+
+view Facts(container: Summary, today: Date) {
+  cause = container.cause
+  is_expired = container.grams_left > 0 and container.last_day < today
+
+  <dl class="card facts" class.expired={is_expired}>
+    <div>
+      <dt>"Last good day"</dt>
+      <dd class="figure"><Day day={container.last_day} today={today}/></dd>
+      if container.grams_left > 0 {
+        <dd class.danger={is_expired}>{time_left_text(container.last_day, today)}</dd>
+      }
+    </div>
+    <div>
+      <dt>"Because of"</dt>
+      <dd class="figure"><ContainerLink name={cause.name} number={cause.number}/></dd>
+      <dd>{basis_text(cause, today)}</dd>
+    </div>
+    <div>
+      <dt>"Left"</dt>
+      <dd class="figure">
+        if container.grams_left == 0 { "Empty" } else { {weight_text(container.grams_left)} }
+      </dd>
+    </div>
+  </dl>
+}
+
+fn time_left_text(last_day: Date, today: Date) -> Text {
+  days = last_day.day_number() - today.day_number()
+  if days < 0 {
+    return "{(-days).with_noun("day", "days")} past, so throw it out"
+  }
+
+  if days == 0 { "use it today" } else { "{days.with_noun("more day", "more days")} after today" }
+}

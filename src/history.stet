@@ -1,0 +1,59 @@
+// All that has happened to one container.
+import server/backend { User }
+import ../share/losses { Loss }
+import ./access
+import ./account
+import ./records { Draw, Stamp }
+import ./state { State }
+import ./summaries
+
+pub data Link { number: Int, name: Text }
+
+pub type Event = delivered(Text) | came_from(Link) | went_into(Link) | used | lost(Loss)
+
+pub data Signature { name: Text, at: Moment }
+
+// `grams` is negative for food that left.
+pub data Entry { key id: Text, event: Event, grams: Int, by: Signature }
+
+// Oldest first. A container is filled before anything leaves it, so these need no sorting.
+export query entries(user: User, db: State, number: Int) -> List<Entry> {
+  container = access.container(db, user, number)
+  var found = List<Entry>()
+  if container.delivery() is some(delivery) {
+    event = Event.delivered(delivery.supplier)
+    found.push(Entry { id: "delivery", event, grams: delivery.grams, by: sign(db, container.made) })
+  }
+
+  for row in db.draws.all_with_key(it => it.container, number) {
+    found.push(describe(db, number, row.key(), row.value()))
+  }
+
+  found
+}
+
+// Describes a draw from the side of container `number`.
+fn describe(db: State, number: Int, id: Str, draw: Draw) -> Entry {
+  is_leaving = draw.from == number
+  event: Event = match draw.to {
+    :container(into) if is_leaving => :went_into(link(db, into))
+    :container(_) => :came_from(link(db, draw.from))
+    :used => :used
+    :lost(loss) => :lost(loss)
+  }
+
+  Entry {
+    id,
+    event,
+    grams: if is_leaving { -draw.grams } else { draw.grams },
+    by: sign(db, draw.made),
+  }
+}
+
+pub fn link(db: State, number: Int) -> Link {
+  Link { number, name: summaries.name_of(db, db.container(number)) }
+}
+
+pub fn sign(db: State, stamp: Stamp) -> Signature {
+  Signature { name: account.name_of(db, stamp.user_id), at: stamp.at }
+}

@@ -1,0 +1,73 @@
+import test_tabs { css }
+import server/scenarios { becomes_true }
+import ./account { new_cook }
+import ./helpers { deliver, open_kitchen, weights_left }
+import ./main { play }
+
+with scenarios, test_tabs
+
+test "a container's screen shows what's left, and who took the rest" {
+  play(() => {
+    ann = open_kitchen()
+    tab = new_cook("Bo").open_tab("/containers/{deliver(ann, "Cream", 2000, days_ago: 1)}")
+    tab.click("Use some")
+    tab.type("Grams used", "750")
+    tab.click("Record")
+    tab.click("Throw out")
+    expect tab.value("Grams thrown out") == "1250"
+    tab.type("Grams thrown out", "49")
+    tab.type("Reason", "spilled")
+    tab.click("Record")
+    tab.click("Move")
+    tab.type("Where it's kept", " Walk-in ")
+    tab.click("Save")
+    expect tab.is_visible("Walk-in")
+    expect tab.texts(css(".facts dd")) == [
+      "Fri Mar 5",
+      "4 more days after today",
+      "Cream #1",
+      "delivered Feb 28, keeps 5 days",
+      "1.201 kg",
+    ]
+
+    tab.click("Used up: Cream #1")
+    expect tab.is_visible("Empty") and not tab.is_visible("Use some")
+    expect tab.texts(css(".history .event"))
+      == ["Delivered", "Used", "Thrown out: dropped or spilled", "Used"]
+    expect tab.texts(css(".history .number")) == ["+2 kg", "−750 g", "−49 g", "−1.201 kg"]
+    expect tab.texts(css(".history small")).map(it => Text(it.cut(',').0))
+      == ["Ann", "Bo", "Bo", "Bo"]
+  })
+}
+
+test "a container that's past its date offers no way to use it" {
+  play(() => {
+    ann = open_kitchen()
+    tab = ann.open_tab("/containers/{deliver(ann, "Dill", 80, days_ago: 5)}")
+    expect tab.is_visible("2 days past, so throw it out")
+    expect not tab.is_visible("Use some") and not tab.is_visible("Used up: Dill #1")
+    tab.click("Throw out")
+    tab.click("Record")
+    expect tab.is_visible("Thrown out: past its date") and weights_left(ann) == []
+  })
+}
+
+test "of two cooks who both see enough, the slower is told what's left" {
+  play(() => {
+    ann = open_kitchen()
+    address: Text = "/containers/{deliver(ann, "Cream", 1000)}"
+    (slow, quick) = (ann.open_tab(address), new_cook("Bo").open_tab(address))
+    slow.set_network(:late_request(2s))
+    for tab in [slow, quick] {
+      tab.click("Use some")
+      tab.type("Grams used", "600")
+      tab.click("Record")
+    }
+
+    expect becomes_true(
+      10s,
+      () => slow.is_visible("Cream #1 has only 400 g left, and you asked for 600 g."),
+    )
+    expect weights_left(ann) == [(1, 400)]
+  })
+}
