@@ -17,3 +17,24 @@ pub fn weight_text(grams: Int) -> Text {
 
 expect [0, 999, 1000, 1001, 1050, 2500, 10_000].map(weight_text)
   == ["0 g", "999 g", "1 kg", "1.001 kg", "1.05 kg", "2.5 kg", "10 kg"]
+
+pub const max_portions = 40
+
+pub type Portions = List<Grams> where 1 <= it.size <= max_portions, "Make from 1 to 40 portions."
+
+// Divides a weight as evenly as whole grams allow. The first shares get the odd grams.
+pub fn even_shares(grams: Size, count: Size) -> List<Int> {
+  require count >= 1
+  claim result.size == count and result.sum() == grams
+  claim every share in result { grams / count <= share <= grams / count + 1 }
+
+  (least, odd_grams) = (grams / count, grams % count)
+  var shares = List<Int>()
+  for i in 0..count {
+    shares.push(if i < odd_grams { least + 1 } else { least })
+  }
+
+  shares
+}
+
+expect even_shares(1001, 3) == [334, 334, 333]

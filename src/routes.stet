@@ -9,6 +9,7 @@ import ./history
 import ./kitchen
 import ./people
 import ./reset
+import ./splitting
 import ./state { database }
 import ./stock
 
@@ -28,6 +29,7 @@ pub fn add(edit router: backend.Router) {
   kitchen.add_routes(edit router)
   people.add_routes(edit router)
   reset.add_routes(edit router)
+  splitting.add_routes(edit router)
   stock.add_routes(edit router)
   backend.add_sign_out(edit router, database)
   router.background(() => account_mail.send_links(database))

@@ -5,13 +5,13 @@ import icons { Icon }
 import time { Date }
 import widgets/toasts
 import ../../share/losses { Loss }
-import ../../share/weights { weight_text }
 import ../../src/stock { Contents, Fate }
 import ../../src/summaries { Summary }
 import ./layout { Field, FormButtons, FormDialog }
-import ./parts { title_of }
+import ./parts { holds_text, title_of }
+import ./split_form { SplitForm }
 
-type OpenForm = using | throwing_out | moving
+type OpenForm = using | splitting | throwing_out | moving
 
 pub view ContainerActions(container: Summary, today: Date) {
   var open: OpenForm? = none
@@ -23,6 +23,7 @@ pub view ContainerActions(container: Summary, today: Date) {
         <button class="primary" on.click={@open = :using}>
           <Icon name={icons.scale}/>"Use some"
         </button>
+        <button on.click={@open = :splitting}><Icon name={icons.split}/>"Split"</button>
         <FinishButton container={container} fate={:used}/>
       }
       <button class.danger={not @is_good} on.click={@open = :throwing_out}>
@@ -36,6 +37,7 @@ pub view ContainerActions(container: Summary, today: Date) {
 
   match opened {
     :using => <UseForm container={container} on.close={@open = none}/>
+    :splitting => <SplitForm container={container} on.split={@open = none} on.close={@open = none}/>
     :throwing_out => <ThrowOutForm
       container={container}
       is_good={@is_good}
@@ -67,8 +69,6 @@ pub view FinishButton(container: Summary, fate: Fate) {
     {@words}
   </button>
 }
-
-pub fn holds_text(container: Summary) -> Text { "It holds {weight_text(container.grams_left)}." }
 
 view UseForm(container: Summary, on.close) {
   <FormDialog

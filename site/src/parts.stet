@@ -1,6 +1,7 @@
 // The small pieces that show a container, its day and the reason for that, on every screen.
 import locale
 import time { Date }
+import ../../share/weights { weight_text }
 import ../../src/summaries { Cause, Summary }
 
 // As in "Thu, Mar 4". The year is added if it isn't this one.
@@ -22,6 +23,8 @@ pub view Day(day: Date, today: Date) {
 }
 
 pub fn title_of(container: Summary) -> Text { "{container.name} #{container.number}" }
+
+pub fn holds_text(container: Summary) -> Text { "It holds {weight_text(container.grams_left)}." }
 
 pub view ContainerLink(name: Str, number: Int) {
   <a class="container-link" href="/containers/{number}">
