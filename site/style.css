@@ -53,3 +53,17 @@ fieldset[name=code] { display: contents }
 .facts :is(dt, dd:not(.figure, .danger)) { color: var(--muted-foreground) }
 .figure { font-size: 1.5rem; font-weight: 600; line-height: 1.5 }
 .figure .day-dot { min-width: 3.6rem; font-size: 0.9rem; vertical-align: 0.2em }
+
+/* Mixing. */
+.mix { display: grid; align-items: start }
+@media (width >= 56rem) { .mix { grid-template-columns: 3fr 2fr } }
+.mix > .form-error { grid-column: -2 }
+.ingredient .grams { flex: 0 0 7rem }
+.offer { display: flex; flex: 1; gap: 0.75rem }
+.offer > .day { margin-inline-start: auto }
+.forecast {
+  display: grid; grid-template-columns: auto 1fr; gap: 0.5rem 1rem; padding: 1rem;
+  border-radius: var(--radius); background: var(--muted);
+}
+.forecast dt { color: var(--muted-foreground) }
+.forecast :is(dt, dd) { margin: 0 }

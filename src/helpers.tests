@@ -1,5 +1,5 @@
 // What the scenes share. Each starts on Monday, March 1, 2027, just after 09:00 UTC.
-import calls { Seen }
+import calls { ExportCall, Seen }
 import test_tabs { BrowserTab, css }
 import server/scenarios { TestClient }
 import ../share/weights { Grams }
@@ -7,6 +7,7 @@ import ./account { new_cook, signed_in }
 import ./deliveries { DeliveryDetails }
 import ./foods { FoodDetails }
 import ./kitchen
+import ./mixing { Ingredient }
 import ./stock { Contents }
 
 // Lists a few foods, and returns a cook called Ann.
@@ -40,6 +41,15 @@ pub fn delivery_of(
 // Returns the new container's number.
 pub fn deliver(cook: TestClient, name: Str, grams: Grams, days_ago: Int = 0) -> Int {
   cook.send(Server.deliveries.record(delivery_of(cook, name, grams, days_ago), "")).number
+}
+
+// Each of `parts` is a container's number and a weight.
+pub fn mix_of(name: Str, parts: [(Int, Grams)]) -> ExportCall<Int> {
+  Server.mixing.mix(parts.map(((number, grams)) => Ingredient { number, grams }), name, "")
+}
+
+pub fn mixed(cook: TestClient, name: Str, parts: [(Int, Grams)]) -> Int {
+  cook.send(mix_of(name, parts))
 }
 
 // The texts in one column of the screen's table, counting from 1.

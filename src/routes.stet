@@ -7,6 +7,7 @@ import ./deliveries
 import ./foods
 import ./history
 import ./kitchen
+import ./mixing
 import ./people
 import ./reset
 import ./splitting
@@ -27,6 +28,7 @@ pub fn add(edit router: backend.Router) {
   foods.add_routes(edit router)
   history.add_routes(edit router)
   kitchen.add_routes(edit router)
+  mixing.add_routes(edit router)
   people.add_routes(edit router)
   reset.add_routes(edit router)
   splitting.add_routes(edit router)

@@ -8,6 +8,7 @@ import ./containers_screen
 import ./deliveries_screen
 import ./foods_screen
 import ./layout { Doorway }
+import ./mix_screen
 import ./people_screen
 import ./reset_screens
 import ./sign_in { SignInForm }

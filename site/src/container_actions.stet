@@ -24,6 +24,9 @@ pub view ContainerActions(container: Summary, today: Date) {
           <Icon name={icons.scale}/>"Use some"
         </button>
         <button on.click={@open = :splitting}><Icon name={icons.split}/>"Split"</button>
+        <a class="button" href="/mix?first={container.number}">
+          <Icon name={icons.blend}/>"Mix with…"
+        </a>
         <FinishButton container={container} fate={:used}/>
       }
       <button class.danger={not @is_good} on.click={@open = :throwing_out}>

@@ -43,6 +43,7 @@ pub view Shell(children: view()) in Layout {
         <a href="/deliveries" aria-current={current("deliveries")}>
           <Icon name={icons.truck}/>"Deliveries"
         </a>
+        <a href="/mix" aria-current={current("mix")}><Icon name={icons.blend}/>"Mix"</a>
         <a href="/" aria-current={current("")}><Icon name={icons.carrot}/>"Foods"</a>
       </nav>
       <div class="row"><AccountMenu me={@me}/></div>

@@ -54,15 +54,14 @@ pub view CauseText(cause: Cause, today: Date) {
 }
 
 pub fn basis_text(cause: Cause, today: Date) -> Text {
-  keeps: Text = if cause.keeps_days == 0 {
-    "same day only"
-  } else {
-    "keeps {cause.keeps_days.with_noun("day", "days")}"
-  }
-
+  keeps = keeps_text(cause.keeps_days)
   match cause.basis {
     :delivered => "delivered {date_text(cause.since, today)}, {keeps}"
     :mixed => "mixed {date_text(cause.since, today)}, {keeps}"
     :printed => "use-by on the pack"
   }
+}
+
+pub fn keeps_text(days: Int) -> Text {
+  if days == 0 { "same day only" } else { "keeps {days.with_noun("day", "days")}" }
 }

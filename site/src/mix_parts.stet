@@ -1,0 +1,97 @@
+// The mixing screen's two pickers, and its forecast.
+import calls
+import text_search
+import time { Date }
+import widgets/combobox { Combobox }
+import ../../share/weights { weight_text }
+import ../../src/foods { ListedFood }
+import ../../src/mixing
+import ../../src/summaries { Summary }
+import ./parts { CauseText, Day, keeps_text, title_of }
+
+// `on.pick` is given a container's number.
+pub view IngredientPicker(containers: [Summary], today: Date, on.pick: Int) {
+  var search = ""
+
+  // The container whose very number was typed comes first, so that Enter picks #4 and not #14.
+  live matches = containers
+    .filter(it => text_search.contains(title_of(it), @search.trim()))
+    .sorted_by(it => it.number != @search.replace("#", "").trim().to_int())
+
+  <label>
+    "Add a container"
+    <Combobox
+      text={@search}
+      options={@matches}
+      mode={:auto_highlight}
+      placeholder="Its name or number"
+      no_options="Nothing that's still good matches that."
+      on.input={@search = value}
+      on.pick={
+        @search = ""
+        on.pick(value.number)
+      }
+    >
+      view row(container) {
+        <span class="offer">
+          <span>{title_of(container)}</span> " "
+          <span class="muted">{weight_text(container.grams_left)}</span> " "
+          <Day day={container.last_day} today={today}/>
+        </span>
+      }
+    </Combobox>
+  </label>
+}
+
+pub view MixtureName(edit name: Text, listed: [ListedFood]) {
+  live matches = listed
+    .filter(food => not food.is_retired and text_search.contains(food.name, @name))
+    .map(food => Text(food.name))
+
+  <div>
+    <label>
+      "Name"
+      <Combobox
+        name="name"
+        required
+        placeholder="A listed food, or any other name"
+        text={@name}
+        options={@matches}
+        on.input={@name = value}
+        on.pick={@name = value}
+      >
+        view row(suggestion) { {suggestion} }
+      </Combobox>
+    </label>
+  </div>
+}
+
+pub view ForecastCard(numbers: List<Int>, name: Text, grams: Int, today: Date) {
+  live latest = Server.mixing.forecast(numbers, name)
+  live kept = calls.keep_previous(@latest)
+
+  some(some(forecast)) = @kept.value else return
+
+  <dl class="forecast" aria-live="polite">
+    <dt>"Weight"</dt>
+    <dd>{weight_text(grams)}</dd>
+    <dt>"By itself"</dt>
+    <dd>
+      if forecast.own_keeps_days is some(days) {
+        {keeps_text(days)}
+      } else {
+        "not listed, so no limit"
+      }
+    </dd>
+    <dt>"Last good day"</dt>
+    <dd><Day day={forecast.last_day} today={today}/></dd>
+    <dt>"Because of"</dt>
+    <dd>
+      if forecast.ingredient is some(cause) {
+        <CauseText cause={cause} today={today}/>
+      } else {
+        "its own shelf life"
+      }
+    </dd>
+  </dl>
+}

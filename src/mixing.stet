@@ -1,0 +1,92 @@
+// Combining food from several containers into an uncooked mixture.
+import calls
+import time { Date }
+import server/backend { Now, Tx, User }
+import ../share/values { FoodName, ShortText }
+import ../share/weights { Grams }
+import ./access
+import ./dates
+import ./foods
+import ./kitchen
+import ./ledger
+import ./records { Container, Mixture }
+import ./refusals
+import ./state { State }
+import ./summaries { Cause, summarize }
+
+pub data Ingredient { key number: Int, grams: Grams }
+
+// The last good day that a mixture would have. `ingredient` is none if that's set by the mixture's
+// own shelf life.
+pub data Forecast { last_day: Date, ingredient: Cause?, own_keeps_days: Int? }
+
+// Returns the new container's number.
+export mutation mix(
+  user: User,
+  edit db: State,
+  edit tx: Tx,
+  ingredients: List<Ingredient>,
+  name: FoodName,
+  place: ShortText,
+) -> Int {
+  numbers = ingredients.map(ingredient => ingredient.number)
+  if numbers.size < 2 {
+    fail calls.invalid("A mixture needs at least two containers.")
+  }
+
+  inherited = all_sources(look_up(db, user, numbers))
+  check_usable(db, ingredients, kitchen.today(db, tx.now))
+
+  mixture = Mixture { name: foods.trimmed(name), food_id: foods.named(db, name)?.0 }
+  number = ledger.add_container(edit db, tx, :mixture(mixture), inherited, place)
+  for ingredient in ingredients {
+    _ = ledger.draw(edit db, edit tx, ingredient.number, ingredient.grams, :container(number))
+  }
+
+  number
+}
+
+export query forecast(
+  user: User,
+  now: Now,
+  db: State,
+  numbers: List<Int>,
+  name: Text,
+) -> Forecast? {
+  first = try dates.earliest(db, all_sources(look_up(db, user, numbers)))
+  listed = foods.named(db, name)?.1
+  own_limit = listed.map(food => dates.keeps_until(kitchen.today(db, now), food))
+  own_keeps_days = listed.map(food => Int(food.keeps_days))
+  if own_limit is some(last_day) and last_day < first.day {
+    return Forecast { last_day, ingredient: none, own_keeps_days }
+  }
+
+  Forecast { last_day: first.day, ingredient: summaries.cause_of(db, first), own_keeps_days }
+}
+
+fn look_up(db: State, user: User, numbers: [Int]) -> List<Container> {
+  if Set.of(numbers).size < numbers.size { fail calls.invalid("List each container only once.") }
+  numbers.map(number => access.container(db, user, number))
+}
+
+fn check_usable(db: State, ingredients: [Ingredient], today: Date) {
+  for ingredient in ingredients {
+    container = summarize(db, ingredient.number, db.container(ingredient.number))
+    refusals.check_holds(container, ingredient.grams)
+    refusals.check_in_date(container, today)
+  }
+}
+
+fn all_sources(containers: [Container]) -> List<Int> {
+  // Nothing that could shorten the mixture's life is left out.
+  claim every container in containers {
+    every source in container.sources { result.has(source) }
+  }
+
+  // Nothing can be blamed for its date that isn't in it.
+  claim every source in result {
+    any container in containers { container.sources.has(source) }
+  }
+
+  Set.of(containers.flat_map(container => container.sources)).into_list()
+}

@@ -1,0 +1,123 @@
+import tasks
+import test_tabs { BrowserTab, css }
+import server/scenarios { wait }
+import ./account { new_cook }
+import ./dates { march }
+import ./helpers { deliver, mix_of, mixed, open_kitchen, weights_left }
+import ./main { play }
+import ./splitting
+import ./stock
+
+with scenarios
+
+fn pick(tab: BrowserTab, words: Str) {
+  tab.type("Add a container", words)
+  tab.press("enter")
+}
+
+test "a mixture's date is forecast as it's made, and it then has that date" with test_tabs {
+  play(() => {
+    ann = open_kitchen()
+    _ = (deliver(ann, "Cream", 1000), deliver(ann, "Dill", 45))
+    tab = ann.open_tab("/containers/1")
+    tab.click("Mix with…")
+    tab.type("Grams of Cream #1", "600")
+    pick(tab, "dill")
+    tab.click("All of Dill #2")
+    tab.type("Name", "Green sauce")
+    expect tab.texts(css(".forecast dd"))
+      == ["645 g", "not listed, so no limit", "Thu Mar 4", "Dill #2 delivered Mar 1, keeps 3 days"]
+    tab.type("Name", "herb DIP")
+    expect tab.texts(css(".forecast dd"))
+      == ["645 g", "keeps 2 days", "Wed Mar 3", "its own shelf life"]
+
+    tab.click("Record mixture")
+    expect tab.texts(css(".facts .figure")) == ["Wed Mar 3", "Herb dip #3", "645 g"]
+    expect tab.is_visible("mixed Mar 1, keeps 2 days")
+    expect weights_left(ann) == [(1, 400), (3, 645)]
+  })
+}
+
+test "the picker offers what's still good, oldest first, and each only once" with test_tabs {
+  play(() => {
+    ann = open_kitchen()
+    for days_ago in [0, 6, 5, 1] { _ = deliver(ann, "Cream", 1000, days_ago) }
+    tab = ann.open_tab("/mix")
+    pick(tab, "4")
+    tab.type("Add a container", "cream")
+    expect tab.texts(css(".offer")) == ["Cream #3 1 kg Mon Mar 1", "Cream #1 1 kg Sat Mar 6"]
+  })
+}
+
+test "one gram of dill dates a mixture that's three steps away" {
+  play(() => {
+    ann = open_kitchen()
+    (mustard, dill) = (deliver(ann, "Mustard", 900), deliver(ann, "Dill", 50, days_ago: 2))
+    base = mixed(ann, "Base", [(mustard, 300), (dill, 1)])
+    portion = ann.send(Server.splitting.split(base, [100], ""))[0]
+    dip = ann.send(Server.stock.one(mixed(ann, "Herb dip", [
+      (deliver(ann, "Cream", 500), 500),
+      (portion, 10),
+    ])))
+    expect dip.last_day == march(2) and dip.cause.number == dill and dip.cause.name == "Dill"
+  })
+}
+
+test "a mixture that's refused takes nothing from any container" {
+  play(() => {
+    ann = open_kitchen()
+    _ = (
+      deliver(ann, "Cream", 500),
+      deliver(ann, "Mustard", 50),
+      deliver(ann, "Dill", 50, days_ago: 4),
+    )
+    cases: List<(List<(Int, Grams)>, Text)> = [
+      ([], "A mixture needs at least two containers."),
+      ([(1, 10)], "A mixture needs at least two containers."),
+      ([(1, 300), (1, 300)], "List each container only once."),
+      ([(1, 10), (2, 51)], "Mustard #2 has only 50 g left, and you asked for 51 g."),
+      ([(1, 10), (3, 5)], "Dill #3 is past its last good day, and has to be thrown out."),
+      ([(1, 10), (4, 5)], "There's no container #4."),
+    ]
+
+    for (parts, refusal) in cases {
+      expect mixed(ann, "Sauce", parts) fails e and e.message == refusal
+    }
+
+    expect weights_left(ann) == [(1, 500), (2, 50), (3, 50)]
+  })
+}
+
+test "an ingredient that runs out while the form is open is refused" with test_tabs {
+  play(() => {
+    ann = open_kitchen()
+    _ = (deliver(ann, "Cream", 1000), deliver(ann, "Dill", 45, days_ago: 3))
+    wait(14h + 58m)
+    tab = ann.open_tab("/mix?first=2")
+    pick(tab, "cream")
+    for title in ["Dill #2", "Cream #1"] { tab.click("All of {title}") }
+    tab.type("Name", "Sauce")
+    wait(3m)
+    tab.click("Record mixture")
+    expect tab.is_visible("Dill #2 is past its last good day, and has to be thrown out.")
+  })
+}
+
+test "of three cooks who mix, split and use the same cream at once, two get their share" {
+  play(() => {
+    ann = open_kitchen()
+    (cream, dill) = (deliver(ann, "Cream", 1000), deliver(ann, "Dill", 50))
+    (bo, cy) = (new_cook("Bo"), new_cook("Cy"))
+    simulate(only: [], () => {
+      replies = tasks.map_index(3, i => match i {
+        0 => ann.post_call(mix_of("Sauce", [(dill, 10), (cream, 400)]))
+        1 => bo.post_call(Server.splitting.split(cream, [150, 250], ""))
+        else => cy.post_call(Server.stock.use_some(cream, 400))
+      })
+
+      expect replies.count(reply => reply.status() == 200) == 2
+      dill_left = if replies[0].status() == 200 { 40 } else { 50 }
+      expect weights_left(ann)[..2] == [(cream, 200), (dill, dill_left)]
+    })
+  })
+}
