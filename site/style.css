@@ -67,3 +67,34 @@ fieldset[name=code] { display: contents }
 }
 .forecast dt { color: var(--muted-foreground) }
 .forecast :is(dt, dd) { margin: 0 }
+
+/* The day's lists. */
+.week { display: grid; grid-template-columns: repeat(7, minmax(0, 1fr)); padding: 0; list-style: none }
+.week > li { display: grid; justify-items: center; padding-block: 0.25rem }
+.week > li + li { border-inline-start: 1px solid var(--border) }
+.week strong { margin-block-start: 0.4rem; font-size: 1.75rem; line-height: 1.15 }
+.week small { color: var(--muted-foreground) }
+.week .quiet strong { color: var(--muted-foreground); font-weight: 400 }
+.day-card { padding: 0; overflow: clip }
+.day-card > header {
+  display: flex; flex-wrap: wrap; align-items: center; justify-content: space-between; gap: 0 1rem;
+  margin: 0; padding: 0.65rem 1rem; background: var(--muted);
+}
+.day-card > header > :is(h2, h3) { display: flex; align-items: center; gap: 0.5rem }
+.day-card > header > p { color: var(--muted-foreground) }
+.day-card > .list { padding-inline: 1rem }
+.day-card.discard { border-color: var(--destructive) }
+.discard > header { background: color-mix(in srgb, var(--destructive) 12%, var(--card)) }
+.board-row { display: grid; grid-template-columns: 2fr 3fr 9.5rem; gap: 0.25rem 1rem; break-inside: avoid }
+.board-row > button { justify-self: end }
+.why { color: var(--muted-foreground) }
+.why .container-link { color: var(--foreground); font-weight: 500 }
+
+@media screen and (width < 40rem) {
+  .week .day-dot { min-width: 2.5rem; padding-inline: 0 }
+  .board-row { grid-template-columns: 1fr auto }
+  .board-row > .why { grid-area: 2 / 1 / auto / -1; font-size: 0.9rem }
+  .board-row .cause > small { display: inline }
+}
+
+@media print { main :is(button, .button) { display: none } }

@@ -5,7 +5,7 @@ import ./main { play }
 
 test "a chef lists, edits and retires foods" with scenarios, test_tabs {
   play(() => {
-    tab = new_chef("Ines").open_tab("/")
+    tab = new_chef("Ines").open_tab("/foods")
     expect tab.is_visible("The chef hasn't listed any foods yet.")
     for (name, days) in [("Oysters", "0"), (" Cream ", "5"), ("basil", "1")] {
       tab.type("New food", name)
@@ -26,7 +26,7 @@ test "a repeated name or an impossible number of days is explained" with scenari
   play(() => {
     chef = new_chef("Ines")
     _ = chef.send(Server.foods.add(FoodDetails { name: "Crème fraîche", keeps_days: 5 }))
-    tab = chef.open_tab("/")
+    tab = chef.open_tab("/foods")
     tab.type("New food", "CRÈME FRAÎCHE ")
     tab.type("Days it keeps", "-1")
     tab.click("Add food")
@@ -42,7 +42,7 @@ test "a cook reads the foods, and can't change them" with scenarios, test_tabs {
     (chef, cook) = (new_chef("Ines"), new_cook("Ann"))
     cream = FoodDetails { name: "Cream", keeps_days: 5 }
     id = chef.send(Server.foods.add(cream))
-    tab = cook.open_tab("/")
+    tab = cook.open_tab("/foods")
     expect tab.is_visible("Cream")
     expect not tab.is_visible("Add food") and not tab.is_visible("Edit Cream")
 

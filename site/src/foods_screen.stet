@@ -6,7 +6,7 @@ import ../../src/foods { FoodDetails, ListedFood }
 import ./layout { Field, FormButtons, FormDialog, Shell }
 import ../../src/account
 
-view FoodsScreen() at "/" in Shell {
+view FoodsScreen() at "/foods" in Shell {
   live me = await Server.account.me()
   live listed = await Server.foods.list()
   live columns = [

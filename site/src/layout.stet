@@ -37,6 +37,7 @@ pub view Shell(children: view()) in Layout {
     <header>
       <a class="brand" href="/"><Icon name={icons.chef_hat}/>"Use-By"</a>
       <nav>
+        <a href="/" aria-current={current("")}><Icon name={icons.clipboard_list}/>"Today"</a>
         <a href="/containers" aria-current={current("containers")}>
           <Icon name={icons.refrigerator}/>"Containers"
         </a>
@@ -44,7 +45,7 @@ pub view Shell(children: view()) in Layout {
           <Icon name={icons.truck}/>"Deliveries"
         </a>
         <a href="/mix" aria-current={current("mix")}><Icon name={icons.blend}/>"Mix"</a>
-        <a href="/" aria-current={current("")}><Icon name={icons.carrot}/>"Foods"</a>
+        <a href="/foods" aria-current={current("foods")}><Icon name={icons.carrot}/>"Foods"</a>
       </nav>
       <div class="row"><AccountMenu me={@me}/></div>
     </header>
