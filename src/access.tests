@@ -32,7 +32,10 @@ const not_for_chefs = """
   /_calls/people/set_disabled
   """
 
-const not_for_cooks = "/_calls/people/* /_calls/foods/* except /_calls/foods/list"
+const not_for_cooks = """
+  /_calls/people/* /_calls/foods/* /_calls/kitchen/*
+  except /_calls/foods/list /_calls/kitchen/calendar
+  """
 
 const not_for_outsiders = """
   /_calls/* except /_calls/account/sign_in /_calls/reset/* /_calls/session /_calls/sign_out

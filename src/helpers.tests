@@ -1,7 +1,8 @@
 // What the scenes share. Each starts on Monday, March 1, 2027, just after 09:00 UTC.
 import calls { ExportCall, Seen }
 import test_tabs { BrowserTab, css }
-import server/scenarios { TestClient }
+import time
+import server/scenarios { TestClient, wait }
 import ../share/weights { Grams }
 import ./account { new_cook, signed_in }
 import ./deliveries { DeliveryDetails }
@@ -18,6 +19,12 @@ pub fn open_kitchen() -> TestClient {
   }
 
   new_cook("Ann")
+}
+
+// Goes to 23:59:30 on March 1, by way of a time zone where that's under an hour off.
+pub fn wait_until_nearly_midnight() {
+  signed_in("manager").send(Server.kitchen.set_time_zone("Pacific/Kiritimati"))
+  wait((time.parse("2027-03-01T23:59:30+14:00") else never) - Clock.now())
 }
 
 pub fn food_id(cook: TestClient, name: Str) -> Text {

@@ -3,7 +3,7 @@ import test_tabs { BrowserTab, css }
 import server/scenarios { wait }
 import ./account { new_cook }
 import ./dates { march }
-import ./helpers { deliver, mix_of, mixed, open_kitchen, weights_left }
+import ./helpers { deliver, mix_of, mixed, open_kitchen, wait_until_nearly_midnight, weights_left }
 import ./main { play }
 import ./splitting
 import ./stock
@@ -92,12 +92,12 @@ test "an ingredient that runs out while the form is open is refused" with test_t
   play(() => {
     ann = open_kitchen()
     _ = (deliver(ann, "Cream", 1000), deliver(ann, "Dill", 45, days_ago: 3))
-    wait(14h + 58m)
+    wait_until_nearly_midnight()
     tab = ann.open_tab("/mix?first=2")
     pick(tab, "cream")
     for title in ["Dill #2", "Cream #1"] { tab.click("All of {title}") }
     tab.type("Name", "Sauce")
-    wait(3m)
+    wait(31s)
     tab.click("Record mixture")
     expect tab.is_visible("Dill #2 is past its last good day, and has to be thrown out.")
   })

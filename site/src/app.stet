@@ -12,6 +12,7 @@ import ./mix_screen
 import ./people_screen
 import ./reset_screens
 import ./sign_in { SignInForm }
+import ./time_zone_screen
 import ./today_screen
 
 // The page's settings, which an ordinary app leaves as they are.

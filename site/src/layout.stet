@@ -70,6 +70,7 @@ view AccountMenu(me: Me) {
     <menus.MenuLink href="/account">"Your account"</menus.MenuLink>
     if me.is_chef {
       <menus.MenuLink href="/people">"People"</menus.MenuLink>
+      <menus.MenuLink href="/time-zone">"Time zone"</menus.MenuLink>
     }
     <menus.MenuItem on.click={Server.sign_out("/")}>"Sign out"</menus.MenuItem>
   </menus.Menu>

@@ -9,6 +9,7 @@ import ../../src/summaries { Summary }
 import ./container_actions { FinishButton }
 import ./layout { Shell }
 import ./parts { CauseText, ContainerLink, Day, DayDot, date_text }
+import ./time_zone_screen { TimeZoneReminder }
 
 // The containers that have one last good day.
 data DayGroup { key day: Date, name: Text, containers: List<Summary> }
@@ -28,6 +29,7 @@ view TodayScreen() at "/" in Shell {
     </button>
     <a class="button primary" href="/deliveries"><Icon name={icons.plus}/>"Delivery"</a>
   </header>
+  <TimeZoneReminder/>
   if @lists.discard.is_empty() and @lists.use_first.is_empty() {
     <p class="empty">
       "The shelves are empty. The chef lists the foods, and then anyone can record a delivery."

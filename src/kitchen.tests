@@ -1,0 +1,41 @@
+import test_tabs { css }
+import server/scenarios { becomes_true, wait }
+import ./account { new_chef }
+import ./helpers { deliver, open_kitchen, wait_until_nearly_midnight }
+import ./main { play }
+
+with scenarios
+
+test "a chef is asked for the time zone, which decides what day it is" with test_tabs {
+  play(() => {
+    tab = new_chef("Ines").open_tab("/")
+    tab.click("set the kitchen's time zone")
+    tab.type("The kitchen's time zone", "honolulu")
+    tab.click("Pacific/Honolulu")
+    tab.click("Save")
+    tab.click("Today")
+    expect tab.is_visible("Sunday, February 28, 2027")
+    expect not tab.is_visible("set the kitchen's time zone")
+  })
+}
+
+test "a cook can't set the time zone, and a chef can't invent one" {
+  play(() => {
+    expect open_kitchen().send(Server.kitchen.set_time_zone("Asia/Tokyo")) fails e
+      and e.kind is :forbidden
+    expect new_chef("Ines").send(Server.kitchen.set_time_zone("Mars/Olympus")) fails e
+      and e.message == "That isn't a time zone."
+  })
+}
+
+test "at the kitchen's midnight, an open screen moves food to the discard list" with test_tabs {
+  play(() => {
+    ann = open_kitchen()
+    _ = deliver(ann, "Dill", 70, days_ago: 3)
+    wait_until_nearly_midnight()
+    tab = ann.open_tab("/")
+    expect tab.texts(css(".use-first .what")) == ["Dill #1 70 g"]
+    expect becomes_true(1m, () => tab.texts(css(".discard .what")) == ["Dill #1 70 g"])
+    expect tab.count(css(".use-first .what")) == 0
+  })
+}
