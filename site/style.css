@@ -53,6 +53,22 @@ fieldset[name=code] { display: contents }
 .facts :is(dt, dd:not(.figure, .danger)) { color: var(--muted-foreground) }
 .figure { font-size: 1.5rem; font-weight: 600; line-height: 1.5 }
 .figure .day-dot { min-width: 3.6rem; font-size: 0.9rem; vertical-align: 0.2em }
+.limits > li { display: grid; grid-template-columns: 2fr 3fr 10rem; gap: 0.5rem 1.25rem }
+.day-cells { display: grid; grid-auto-flow: column; grid-auto-columns: 1fr; gap: 3px }
+.day-cells > span {
+  border: 1px dashed var(--border); border-radius: 4px; color: var(--muted-foreground);
+  font-size: 0.75rem; line-height: 1.6rem; text-align: center;
+}
+.day-cells > .good {
+  border-color: transparent; color: var(--foreground);
+  background: color-mix(in srgb, var(--primary) 22%, var(--background));
+}
+.limits > li:first-child .good { background: var(--primary); color: var(--primary-foreground) }
+
+@media (width < 40rem) {
+  .limits > li { grid-template-columns: 1fr auto }
+  .day-cells { grid-area: 2 / 1 / auto / -1 }
+}
 
 /* Mixing. */
 .mix { display: grid; align-items: start }

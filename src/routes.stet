@@ -8,6 +8,7 @@ import ./deliveries
 import ./foods
 import ./history
 import ./kitchen
+import ./lineage
 import ./mixing
 import ./people
 import ./reset
@@ -30,6 +31,7 @@ pub fn add(edit router: backend.Router) {
   foods.add_routes(edit router)
   history.add_routes(edit router)
   kitchen.add_routes(edit router)
+  lineage.add_routes(edit router)
   mixing.add_routes(edit router)
   people.add_routes(edit router)
   reset.add_routes(edit router)

@@ -3,17 +3,21 @@ import time { Date }
 import ../../share/weights { weight_text }
 import ../../src/history
 import ../../src/kitchen
+import ../../src/lineage
 import ../../src/stock
 import ../../src/summaries { Summary }
 import ./container_actions { ContainerActions }
 import ./history_list { HistoryList }
 import ./layout { Shell }
+import ./lineage_parts { LimitChart, OffspringList }
 import ./parts { ContainerLink, Day, basis_text }
 
 view ContainerScreen(number: Int) at "/containers/{number}" in Shell {
   live calendar = await Server.kitchen.calendar()
   live container = await Server.stock.one(number)
   live entries = await Server.history.entries(number)
+  live limits = await Server.lineage.limits(number)
+  live offspring = await Server.lineage.made_from(number)
 
   <title>"{@container.name} #{number}"</title>
   <header>
@@ -24,10 +28,24 @@ view ContainerScreen(number: Int) at "/containers/{number}" in Shell {
   </header>
   <Facts container={@container} today={@calendar.today}/>
   <ContainerActions container={@container} today={@calendar.today}/>
-  <section>
-    <h2>"History"</h2>
-    <HistoryList entries={@entries} calendar={@calendar}/>
-  </section>
+  if @limits.size > 1 {
+    <section>
+      <h2>"How long each part keeps"</h2>
+      <LimitChart limits={@limits} today={@calendar.today}/>
+    </section>
+  }
+  <div class="columns">
+    <section>
+      <h2>"History"</h2>
+      <HistoryList entries={@entries} calendar={@calendar}/>
+    </section>
+    if not @offspring.is_empty() {
+      <section>
+        <h2>"Made from it"</h2>
+        <OffspringList containers={@offspring} today={@calendar.today}/>
+      </section>
+    }
+  </div>
 }
 
 view Facts(container: Summary, today: Date) {

@@ -8,7 +8,7 @@ import ../../src/stock { Fate }
 import ../../src/summaries { Summary }
 import ./container_actions { FinishButton }
 import ./layout { Shell }
-import ./parts { CauseText, ContainerLink, Day, DayDot, date_text }
+import ./parts { CauseText, ContainerLink, DayDot, date_text, stock_text }
 import ./time_zone_screen { TimeZoneReminder }
 
 // The containers that have one last good day.
@@ -123,10 +123,7 @@ view BoardRow(container: Summary, today: Date, fate: Fate) {
     <div class="what">
       <ContainerLink name={container.name} number={container.number}/>
       " "
-      <small>
-        {weight_text(container.grams_left)}
-        if not container.place.is_empty() { " · {container.place}" }
-      </small>
+      <small>{stock_text(container)}</small>
     </div>
     <div class="why">
       if container.last_day < today {

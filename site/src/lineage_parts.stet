@@ -1,0 +1,47 @@
+// A chart of what limits a container's life, and a list of what was made from it.
+import time { Date }
+import ../../src/lineage { Limit }
+import ../../src/summaries { Summary }
+import ./parts { CauseText, ContainerLink, Day, Urgency, stock_text }
+
+// The chart has a cell for each day of the coming week.
+const days_shown = 7
+
+pub view LimitChart(limits: [Limit], today: Date) {
+  <ol class="list limits">
+    for limit in limits key limit.cause.number {
+      <li>
+        <CauseText cause={limit.cause} today={today}/>
+        <DayCells last_day={limit.last_day} today={today}/>
+        <Day day={limit.last_day} today={today}/>
+      </li>
+    }
+  </ol>
+}
+
+// The date beside these says the same in words, so screen readers skip them.
+view DayCells(last_day: Date, today: Date) {
+  <span class="day-cells" aria-hidden="true">
+    for days_ahead in 0..days_shown {
+      day = today.plus_days(days_ahead) else continue
+      <span class.good={day <= last_day}>"{day.day}"</span>
+    }
+  </span>
+}
+
+pub view OffspringList(containers: [Summary], today: Date) {
+  <ul class="list offspring">
+    for container in containers {
+      <li>
+        <div>
+          <ContainerLink name={container.name} number={container.number}/>
+          " "
+          <small>{stock_text(container)}</small>
+        </div>
+        <Urgency container={container} today={today}/>
+        " "
+        <Day day={container.last_day} today={today}/>
+      </li>
+    }
+  </ul>
+}
