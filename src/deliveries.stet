@@ -43,7 +43,18 @@ export mutation record(
   summaries.summarize(db, number, db.container(number))
 }
 
-fn read_details(db: State, details: DeliveryDetails) -> Delivery {
+pub fn details_of(delivery: Delivery) -> DeliveryDetails {
+  Delivery { food_id, grams, delivered_on, printed_date, supplier } = delivery
+  DeliveryDetails {
+    food_id,
+    weight: weights.kilograms(grams),
+    delivered_on,
+    printed_date,
+    supplier,
+  }
+}
+
+pub fn read_details(db: State, details: DeliveryDetails) -> Delivery {
   food_id = details.food_id else ""
   if not db.foods.has(food_id) {
     fail calls.invalid("Choose a listed food.", field: "food_id")
@@ -58,7 +69,7 @@ fn read_details(db: State, details: DeliveryDetails) -> Delivery {
   }
 }
 
-fn check_in_use(db: State, food_id: Str) {
+pub fn check_in_use(db: State, food_id: Str) {
   food = db.food(food_id)
   if food.is_retired {
     fail calls.invalid(

@@ -1,5 +1,5 @@
 // What the scenes share. Each starts on Monday, March 1, 2027, just after 09:00 UTC.
-import calls { ExportCall, Seen }
+import calls { Edit, ExportCall, Seen }
 import test_tabs { BrowserTab, css }
 import time
 import server/scenarios { TestClient, wait }
@@ -10,6 +10,7 @@ import ./foods { FoodDetails }
 import ./kitchen
 import ./mixing { Ingredient }
 import ./stock { Contents }
+import ./corrections
 
 // Lists a few foods, and returns a cook called Ann.
 pub fn open_kitchen() -> TestClient {
@@ -48,6 +49,13 @@ pub fn delivery_of(
 // Returns the new container's number.
 pub fn deliver(cook: TestClient, name: Str, grams: Grams, days_ago: Int = 0) -> Int {
   cook.send(Server.deliveries.record(delivery_of(cook, name, grams, days_ago), "")).number
+}
+
+pub fn correct_delivery(cook: TestClient, number: Int, make_edit: fn(edit DeliveryDetails)) {
+  seen = cook.send(Server.corrections.details(number)) else never
+  var corrected = copy seen
+  make_edit(edit corrected)
+  _ = cook.send(Server.corrections.correct(number, Edit.of(seen, corrected)))
 }
 
 // Each of `parts` is a container's number and a weight.

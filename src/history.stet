@@ -1,22 +1,32 @@
 // All that has happened to one container.
+import time { Date }
 import server/backend { User }
 import ../share/losses { Loss }
 import ./access
 import ./account
-import ./records { Draw, Stamp }
+import ./records { Delivery, Draw, Stamp }
 import ./state { State }
 import ./summaries
 
 pub data Link { number: Int, name: Text }
 
-pub type Event = delivered(Text) | came_from(Link) | went_into(Link) | used | lost(Loss)
+pub type Event =
+  | delivered(Text)
+  | came_from(Link)
+  | went_into(Link)
+  | used
+  | lost(Loss)
+  | corrected(Change)
+
+pub data Change { was: Version, now: Version }
+pub data Version { food: Text, grams: Int, delivered_on: Date, printed_date: Date?, supplier: Text }
 
 pub data Signature { name: Text, at: Moment }
 
-// `grams` is negative for food that left.
+// `grams` is negative for food that left, and 0 for a correction.
 pub data Entry { key id: Text, event: Event, grams: Int, by: Signature }
 
-// Oldest first. A container is filled before anything leaves it, so these need no sorting.
+// Oldest first.
 export query entries(user: User, db: State, number: Int) -> List<Entry> {
   container = access.container(db, user, number)
   var found = List<Entry>()
@@ -29,7 +39,18 @@ export query entries(user: User, db: State, number: Int) -> List<Entry> {
     found.push(describe(db, number, row.key(), row.value()))
   }
 
-  found
+  for i, correction in container.corrections {
+    change = Change { was: version(db, correction.was), now: version(db, correction.now) }
+    by = sign(db, correction.made)
+    found.push(Entry { id: "correction {i}", event: :corrected(change), grams: 0, by })
+  }
+
+  found.sorted_by(entry => entry.by.at)
+}
+
+fn version(db: State, delivery: Delivery) -> Version {
+  Delivery { food_id, grams, delivered_on, printed_date, supplier } = delivery
+  Version { food: db.food(food_id).name, grams, delivered_on, printed_date, supplier }
 }
 
 // Describes a draw from the side of container `number`.

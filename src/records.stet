@@ -19,6 +19,8 @@ pub data Delivery {
   supplier: ShortText = "",
 }
 
+pub data Correction { was: Delivery, now: Delivery, made: Stamp }
+
 // A mixture has a `food_id` if it's one of the listed foods.
 pub data Mixture { name: FoodName, food_id: Text? }
 
@@ -38,6 +40,7 @@ pub data Container {
   poured_in: Size = 0,
   taken: Size = 0,
   place: ShortText = "",
+  corrections: List<Correction> = [],
   taken_back: Stamp? = none,
 }
   where taken <= delivered_grams(origin) + poured_in

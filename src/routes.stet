@@ -4,6 +4,7 @@ import server/http
 import ./account
 import ./account_mail
 import ./board
+import ./corrections
 import ./deliveries
 import ./foods
 import ./history
@@ -27,6 +28,7 @@ pub fn config() -> http.Config {
 pub fn add(edit router: backend.Router) {
   account.add_routes(edit router)
   board.add_routes(edit router)
+  corrections.add_routes(edit router)
   deliveries.add_routes(edit router)
   foods.add_routes(edit router)
   history.add_routes(edit router)

@@ -1,7 +1,7 @@
 // These tests break each rule on purpose. The mutations never do, so nothing else would notice if a
 // rule were weakened or removed.
 import ./dates { march }
-import ./records { Delivery, Destination, Stamp }
+import ./records { Correction, Delivery, Destination, Stamp }
 
 fn by(user_id: Str) -> Stamp { Stamp { user_id, at: march(10).start_of_day() } }
 
@@ -135,4 +135,13 @@ test "a container has the day that it was entered" {
 
 test "a container has the sources of all that went into it" {
   expect not is_allowed("ann", db => force_portion(edit db, from: 8, sources: [1]))
+}
+
+test "what a delivery said before it was corrected is kept" {
+  older = cream(8, "ann", day: 2)
+  (was, now) = (cream(8, "ann", day: 7).delivery() else never, older.delivery() else never)
+  noted = Container { ..older, corrections: [Correction { was, now, made: by("bo") }] }
+  expect is_allowed("bo", db => db.containers.put(8, noted))
+  expect not is_allowed("cy", db => db.containers.put(8, noted))
+  expect not is_allowed("bo", db => db.containers.put(8, older))
 }

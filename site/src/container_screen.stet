@@ -1,4 +1,5 @@
 // One container: its date and the reason for it, what can be done with it, and its history.
+import icons { Icon }
 import time { Date }
 import ../../share/weights { weight_text }
 import ../../src/history
@@ -7,10 +8,12 @@ import ../../src/lineage
 import ../../src/stock
 import ../../src/summaries { Summary }
 import ./container_actions { ContainerActions }
+import ./correction_form { CorrectionForm }
 import ./history_list { HistoryList }
 import ./layout { Shell }
 import ./lineage_parts { LimitChart, OffspringList }
 import ./parts { ContainerLink, Day, basis_text }
+import ../../src/corrections
 
 view ContainerScreen(number: Int) at "/containers/{number}" in Shell {
   live calendar = await Server.kitchen.calendar()
@@ -18,6 +21,8 @@ view ContainerScreen(number: Int) at "/containers/{number}" in Shell {
   live entries = await Server.history.entries(number)
   live limits = await Server.lineage.limits(number)
   live offspring = await Server.lineage.made_from(number)
+  live delivery = await Server.corrections.details(number)
+  var is_correcting = false
 
   <title>"{@container.name} #{number}"</title>
   <header>
@@ -25,7 +30,15 @@ view ContainerScreen(number: Int) at "/containers/{number}" in Shell {
       <h1>{@container.name} " " <span class="tag">"#{number}"</span></h1>
       if not @container.place.is_empty() { <p>{@container.place}</p> }
     </hgroup>
+    if @delivery is not none {
+      <button class="ghost" on.click={@is_correcting = true}>
+        <Icon name={icons.pencil}/>"Correct"
+      </button>
+    }
   </header>
+  if @is_correcting and @delivery is some(details) {
+    <CorrectionForm container={@container} details={details} on.close={@is_correcting = false}/>
+  }
   <Facts container={@container} today={@calendar.today}/>
   <ContainerActions container={@container} today={@calendar.today}/>
   if @limits.size > 1 {

@@ -1,27 +1,28 @@
 // A container's history, in which the weights add up to what's left.
 import locale
+import time { Date }
 import ../../share/weights { weight_text }
-import ../../src/history { Entry, Event, Signature }
+import ../../src/history { Change, Entry, Event, Signature, Version }
 import ../../src/kitchen { Calendar }
-import ./parts { ContainerLink }
+import ./parts { ContainerLink, date_text }
 
 pub view HistoryList(entries: [Entry], calendar: Calendar) {
   <ol class="list history">
     for entry in entries {
       <li>
         <div>
-          <span class="event"><EventText event={entry.event}/></span>
+          <span class="event"><EventText event={entry.event} today={calendar.today}/></span>
           <small>{signature_text(entry.by, calendar)}</small>
         </div>
-        <span class="number">
-          "{if entry.grams < 0 { "−" } else { "+" }}{weight_text(entry.grams.abs())}"
-        </span>
+        if entry.grams != 0 {
+          <span class="number">{signed_weight_text(entry.grams)}</span>
+        }
       </li>
     }
   </ol>
 }
 
-view EventText(event: Event) {
+view EventText(event: Event, today: Date) {
   match event {
     :delivered(supplier) => if supplier.is_empty() {
       "Delivered"
@@ -34,12 +35,37 @@ view EventText(event: Event) {
     :went_into(other) => {
       "Into " <ContainerLink name={other.name} number={other.number}/>
     }
+    :corrected(change) => "Corrected {change_text(change, today)}"
     :used => "Used"
     :lost(:missing) => "Found missing"
     :lost(loss) => "Thrown out: {loss.label.lower_ascii()}"
   }
 }
 
-pub fn signature_text(by: Signature, calendar: Calendar) -> Text {
+fn change_text(change: Change, today: Date) -> Text {
+  (was, now) = (parts_of(change.was, today), parts_of(change.now, today))
+  var changed = List<Text>()
+  for i, (part, text) in was {
+    if text != now[i].1 { changed.push("the {part} from {text} to {now[i].1}") }
+  }
+
+  locale.list(changed)
+}
+
+fn parts_of(version: Version, today: Date) -> List<(Text, Text)> {
+  [
+    ("food", version.food),
+    ("weight", weight_text(version.grams)),
+    ("date", date_text(version.delivered_on, today)),
+    ("pack's use-by", version.printed_date.map(day => date_text(day, today)) else "none"),
+    ("supplier", if version.supplier.is_empty() { "none" } else { version.supplier }),
+  ]
+}
+
+fn signed_weight_text(grams: Int) -> Text {
+  if grams < 0 { "−{weight_text(-grams)}" } else { "+{weight_text(grams)}" }
+}
+
+fn signature_text(by: Signature, calendar: Calendar) -> Text {
   "{by.name}, {locale.date_time(by.at, zone: calendar.time_zone else "UTC")}"
 }
