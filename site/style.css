@@ -53,6 +53,7 @@ fieldset[name=code] { display: contents }
 .facts :is(dt, dd:not(.figure, .danger)) { color: var(--muted-foreground) }
 .figure { font-size: 1.5rem; font-weight: 600; line-height: 1.5 }
 .figure .day-dot { min-width: 3.6rem; font-size: 0.9rem; vertical-align: 0.2em }
+.taken-back :is(.event, .number) { color: var(--muted-foreground); text-decoration: line-through }
 .limits > li { display: grid; grid-template-columns: 2fr 3fr 10rem; gap: 0.5rem 1.25rem }
 .day-cells { display: grid; grid-auto-flow: column; grid-auto-columns: 1fr; gap: 3px }
 .day-cells > span {

@@ -1,8 +1,9 @@
 // Who may do what. Only people who were invited have an account, and they all share the kitchen, so
 // any `User` may look a row up. An export that's only for chefs takes `Staff`.
 import calls
-import server/backend { Staff, User }
-import ./records { Container, Food }
+import server/backend { Staff, Tx, User }
+import ./records { Container, Draw, Food, Stamp }
+import ./roles { Role }
 import ./state { State }
 
 pub fn food_to_change(db: State, _chef: Staff, id: Str) -> Food {
@@ -11,4 +12,19 @@ pub fn food_to_change(db: State, _chef: Staff, id: Str) -> Food {
 
 pub fn container(db: State, _user: User, number: Int) -> Container {
   db.containers.get(number) else fail calls.not_found("There's no container #{number}.")
+}
+
+pub fn draw(db: State, _user: User, id: Str) -> Draw {
+  db.draws.get(id) else fail calls.not_found("There's no such entry.")
+}
+
+// The history asks this too, so the page offers only what the server would allow.
+pub fn may_take_back(user_id: Str, rank: Int, made: Stamp) -> Bool {
+  made.user_id == user_id or rank >= Role.chef.rank()
+}
+
+pub fn check_may_take_back(tx: Tx, made: Stamp) {
+  if not may_take_back(tx.user_id, tx.role, made) {
+    fail calls.forbidden("Only a chef can take back someone else's entry.")
+  }
 }

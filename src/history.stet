@@ -24,7 +24,14 @@ pub data Version { food: Text, grams: Int, delivered_on: Date, printed_date: Dat
 pub data Signature { name: Text, at: Moment }
 
 // `grams` is negative for food that left, and 0 for a correction.
-pub data Entry { key id: Text, event: Event, grams: Int, by: Signature }
+pub data Entry {
+  key id: Text,
+  event: Event,
+  grams: Int,
+  by: Signature,
+  taken_back: Signature? = none,
+  may_take_back: Bool = false,
+}
 
 // Oldest first.
 export query entries(user: User, db: State, number: Int) -> List<Entry> {
@@ -32,11 +39,17 @@ export query entries(user: User, db: State, number: Int) -> List<Entry> {
   var found = List<Entry>()
   if container.delivery() is some(delivery) {
     event = Event.delivered(delivery.supplier)
-    found.push(Entry { id: "delivery", event, grams: delivery.grams, by: sign(db, container.made) })
+    found.push(Entry {
+      id: "delivery",
+      event,
+      grams: delivery.grams,
+      by: sign(db, container.made),
+      taken_back: container.taken_back.map(stamp => sign(db, stamp)),
+    })
   }
 
   for row in db.draws.all_with_key(it => it.container, number) {
-    found.push(describe(db, number, row.key(), row.value()))
+    found.push(describe(db, user, number, row.key(), row.value()))
   }
 
   for i, correction in container.corrections {
@@ -54,7 +67,7 @@ fn version(db: State, delivery: Delivery) -> Version {
 }
 
 // Describes a draw from the side of container `number`.
-fn describe(db: State, number: Int, id: Str, draw: Draw) -> Entry {
+fn describe(db: State, user: User, number: Int, id: Str, draw: Draw) -> Entry {
   is_leaving = draw.from == number
   event: Event = match draw.to {
     :container(into) if is_leaving => :went_into(link(db, into))
@@ -68,13 +81,17 @@ fn describe(db: State, number: Int, id: Str, draw: Draw) -> Entry {
     event,
     grams: if is_leaving { -draw.grams } else { draw.grams },
     by: sign(db, draw.made),
+    taken_back: draw.taken_back.map(stamp => sign(db, stamp)),
+    may_take_back: draw.into() is none
+      and draw.taken_back is none
+      and access.may_take_back(user.id, user.role, draw.made),
   }
 }
 
-pub fn link(db: State, number: Int) -> Link {
+fn link(db: State, number: Int) -> Link {
   Link { number, name: summaries.name_of(db, db.container(number)) }
 }
 
-pub fn sign(db: State, stamp: Stamp) -> Signature {
+fn sign(db: State, stamp: Stamp) -> Signature {
   Signature { name: account.name_of(db, stamp.user_id), at: stamp.at }
 }

@@ -47,3 +47,17 @@ pub fn draw(edit db: State, edit tx: Tx, from: Int, grams: Grams, to: Destinatio
   db.draws.insert(id, Draw { from, to, grams, made: stamp(tx), made_on })
   id
 }
+
+// Puts a draw's food back where it came from, unless that has been done already.
+pub fn take_back_draw(edit db: State, tx: Tx, id: Str) {
+  saved = db.draws.get(id) else panic("no draw is erased")
+  if saved.taken_back is not none { return }
+  if saved.to is :container(into) {
+    target = db.container(into)
+    db.containers.put(into, Container { ..target, poured_in: target.poured_in - saved.grams })
+  }
+
+  source = db.container(saved.from)
+  db.containers.put(saved.from, Container { ..source, taken: source.taken - saved.grams })
+  db.draws.put(id, Draw { ..saved, taken_back: stamp(tx) })
+}

@@ -10,6 +10,7 @@ import ./foods
 import ./history
 import ./kitchen
 import ./lineage
+import ./mistakes
 import ./mixing
 import ./people
 import ./reset
@@ -34,6 +35,7 @@ pub fn add(edit router: backend.Router) {
   history.add_routes(edit router)
   kitchen.add_routes(edit router)
   lineage.add_routes(edit router)
+  mistakes.add_routes(edit router)
   mixing.add_routes(edit router)
   people.add_routes(edit router)
   reset.add_routes(edit router)

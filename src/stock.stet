@@ -19,6 +19,11 @@ pub type Fate = used | lost(Loss)
 // What a cook goes by in deciding that all of a container is gone.
 pub data Contents { number: Int, grams_left: Int, last_day: Date }
 
+pub fn contents_of(container: Summary) -> Contents {
+  Summary { number, grams_left, last_day, .. } = container
+  Contents { number, grams_left, last_day }
+}
+
 // The containers that hold something, with the soonest date first.
 pub fn by_date(db: State) -> List<Summary> {
   db.containers
@@ -81,7 +86,7 @@ export mutation finish(
   container = summarize(db, number, access.container(db, user, number))
   grams =
     Grams.of(container.grams_left) else fail calls.invalid("{container.title()} is already empty.")
-  seen.check_unchanged(Contents { number, grams_left: grams, last_day: container.last_day })
+  seen.check_unchanged(contents_of(container))
   if fate is :used { refusals.check_in_date(container, kitchen.today(db, tx.now)) }
   ledger.draw(edit db, edit tx, number, grams, fate.destination())
 }

@@ -14,6 +14,7 @@ pub data Summary {
   place: ShortText,
   last_day: Date,
   cause: Cause,
+  is_taken_back: Bool,
 }
 
 // The delivery or mixture that's responsible for a date.
@@ -35,6 +36,7 @@ pub fn summarize(db: State, number: Int, container: Container) -> Summary {
     place: container.place,
     last_day: deadline.day,
     cause: cause_of(db, deadline),
+    is_taken_back: container.taken_back is not none,
   }
 }
 

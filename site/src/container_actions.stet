@@ -1,12 +1,11 @@
 // The buttons on a container's screen, and the short forms that they open.
-import calls
 import editing { Draft }
 import icons { Icon }
 import time { Date }
-import widgets/toasts
 import ../../share/losses { Loss }
-import ../../src/stock { Contents, Fate }
+import ../../src/stock
 import ../../src/summaries { Summary }
+import ./decisions { FinishButton }
 import ./layout { Field, FormButtons, FormDialog }
 import ./parts { holds_text, title_of }
 import ./split_form { SplitForm }
@@ -48,29 +47,6 @@ pub view ContainerActions(container: Summary, today: Date) {
     />
     :moving => <MoveForm container={container} on.close={@open = none}/>
   }
-}
-
-// Says in one press that all of a container is gone.
-pub view FinishButton(container: Summary, fate: Fate) {
-  live decision = calls.deciding_on(Contents {
-    number: container.number,
-    grams_left: container.grams_left,
-    last_day: container.last_day,
-  })
-
-  live words: Text = if fate is :used { "Used up" } else { "Thrown out" }
-
-  <button
-    aria-label="{@words}: {title_of(container)}"
-    on.click={
-      notice: Text = "{@words}: {title_of(container)}"
-      _ = await Server.stock.finish(@decision.seen, fate)
-      toasts.show(notice)
-    }
-  >
-    <Icon name={if fate is :used { icons.check } else { icons.trash_2 }}/>
-    {@words}
-  </button>
 }
 
 view UseForm(container: Summary, on.close) {

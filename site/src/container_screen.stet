@@ -9,11 +9,13 @@ import ../../src/stock
 import ../../src/summaries { Summary }
 import ./container_actions { ContainerActions }
 import ./correction_form { CorrectionForm }
+import ./decisions { TakeBackButton }
 import ./history_list { HistoryList }
 import ./layout { Shell }
 import ./lineage_parts { LimitChart, OffspringList }
 import ./parts { ContainerLink, Day, basis_text }
 import ../../src/corrections
+import ../../src/mistakes
 
 view ContainerScreen(number: Int) at "/containers/{number}" in Shell {
   live calendar = await Server.kitchen.calendar()
@@ -22,6 +24,7 @@ view ContainerScreen(number: Int) at "/containers/{number}" in Shell {
   live limits = await Server.lineage.limits(number)
   live offspring = await Server.lineage.made_from(number)
   live delivery = await Server.corrections.details(number)
+  live may_take_back = await Server.mistakes.may_take_back(number)
   var is_correcting = false
 
   <title>"{@container.name} #{number}"</title>
@@ -35,6 +38,7 @@ view ContainerScreen(number: Int) at "/containers/{number}" in Shell {
         <Icon name={icons.pencil}/>"Correct"
       </button>
     }
+    if @may_take_back { <TakeBackButton container={@container}/> }
   </header>
   if @is_correcting and @delivery is some(details) {
     <CorrectionForm container={@container} details={details} on.close={@is_correcting = false}/>
@@ -81,7 +85,13 @@ view Facts(container: Summary, today: Date) {
     <div>
       <dt>"Left"</dt>
       <dd class="figure">
-        if container.grams_left == 0 { "Empty" } else { {weight_text(container.grams_left)} }
+        if container.is_taken_back {
+          "Taken back"
+        } else if container.grams_left == 0 {
+          "Empty"
+        } else {
+          {weight_text(container.grams_left)}
+        }
       </dd>
     </div>
   </dl>

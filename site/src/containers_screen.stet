@@ -82,7 +82,10 @@ view EmptiedTable(today: Date) {
 
 view Cell(container: Summary, field: Str, today: Date) {
   match field {
-    "name" => <ContainerLink name={container.name} number={container.number}/>
+    "name" => {
+      <ContainerLink name={container.name} number={container.number}/>
+      if container.is_taken_back { " " <span class="badge">"Taken back"</span> }
+    }
     "grams_left" => "{weight_text(container.grams_left)}"
     "place" => "{container.place}"
     "last_day" => <span>

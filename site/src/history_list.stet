@@ -4,22 +4,37 @@ import time { Date }
 import ../../share/weights { weight_text }
 import ../../src/history { Change, Entry, Event, Signature, Version }
 import ../../src/kitchen { Calendar }
+import ../../src/mistakes
 import ./parts { ContainerLink, date_text }
 
 pub view HistoryList(entries: [Entry], calendar: Calendar) {
   <ol class="list history">
-    for entry in entries {
-      <li>
-        <div>
-          <span class="event"><EventText event={entry.event} today={calendar.today}/></span>
-          <small>{signature_text(entry.by, calendar)}</small>
-        </div>
-        if entry.grams != 0 {
-          <span class="number">{signed_weight_text(entry.grams)}</span>
-        }
-      </li>
-    }
+    for entry in entries { <EntryRow entry={entry} calendar={calendar}/> }
   </ol>
+}
+
+view EntryRow(entry: Entry, calendar: Calendar) {
+  <li class.taken-back={entry.taken_back is not none}>
+    <div>
+      <span class="event"><EventText event={entry.event} today={calendar.today}/></span>
+      <small>{signature_text(entry.by, calendar)}</small>
+      if entry.taken_back is some(by) {
+        <small>"Taken back by {signature_text(by, calendar)}"</small>
+      }
+    </div>
+    if entry.may_take_back {
+      <button
+        class="small"
+        aria-label="Take back {weight_text(-entry.grams)}"
+        on.click={await Server.mistakes.take_back_draw(entry.id)}
+      >
+        "Take back"
+      </button>
+    }
+    if entry.grams != 0 {
+      <span class="number">{signed_weight_text(entry.grams)}</span>
+    }
+  </li>
 }
 
 view EventText(event: Event, today: Date) {

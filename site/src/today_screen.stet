@@ -6,7 +6,7 @@ import ../../share/weights { weight_text }
 import ../../src/board { Board }
 import ../../src/stock { Fate }
 import ../../src/summaries { Summary }
-import ./container_actions { FinishButton }
+import ./decisions { FinishButton }
 import ./layout { Shell }
 import ./parts { CauseText, ContainerLink, DayDot, date_text, stock_text }
 import ./time_zone_screen { TimeZoneReminder }

@@ -1,0 +1,59 @@
+// The buttons that act on all of a container. Each sends what the cook saw, and is refused if
+// someone has changed that since.
+import calls
+import icons { Icon }
+import widgets/dialog
+import widgets/toasts
+import ../../src/mistakes
+import ../../src/stock { Contents, Fate }
+import ../../src/summaries { Summary }
+import ./parts { title_of }
+
+fn contents_of(container: Summary) -> Contents {
+  Summary { number, grams_left, last_day, .. } = container
+  Contents { number, grams_left, last_day }
+}
+
+// Says in one press that all of a container is gone.
+pub view FinishButton(container: Summary, fate: Fate) {
+  live decision = calls.deciding_on(contents_of(container))
+  live words: Text = if fate is :used { "Used up" } else { "Thrown out" }
+
+  <button
+    aria-label="{@words}: {title_of(container)}"
+    on.click={
+      notice: Text = "{title_of(container)} is {@words.lower_ascii()}."
+      draw_id = await Server.stock.finish(@decision.seen, fate)
+      offer_undo(notice, draw_id)
+    }
+  >
+    <Icon name={if fate is :used { icons.check } else { icons.trash_2 }}/>
+    {@words}
+  </button>
+}
+
+// This is outside the view, since the button has gone by the time that Undo is pressed.
+action offer_undo(notice: Text, draw_id: Text) {
+  overlap if running
+
+  if await toasts.show_with_button(notice, "Undo") { await Server.mistakes.take_back_draw(draw_id) }
+}
+
+pub view TakeBackButton(container: Summary) {
+  live decision = calls.deciding_on(contents_of(container))
+
+  <button
+    class="ghost"
+    on.click={
+      is_sure = await dialog.confirm(
+        "Was {title_of(container)} entered by mistake?",
+        detail: "It leaves the shelves, and any food that it got from other containers goes back to them.",
+        accept: "Take it back",
+        is_destructive: true,
+      )
+      if is_sure { await Server.mistakes.take_back_container(@decision.seen) }
+    }
+  >
+    <Icon name={icons.undo_2}/>"Take back"
+  </button>
+}

@@ -1,0 +1,49 @@
+// Taking back an entry that was made by mistake. It stays in the history, and stops counting.
+import calls { Seen }
+import server/backend { Tx, User }
+import ./access
+import ./ledger
+import ./records { Container }
+import ./state { State }
+import ./stock { Contents }
+import ./summaries { summarize }
+
+// Takes back a use or a loss, which puts its weight back in the container.
+export mutation take_back_draw(user: User, edit db: State, edit tx: Tx, id: Text) {
+  draw = access.draw(db, user, id)
+  access.check_may_take_back(tx, draw.made)
+  if draw.into() is some(into) {
+    fail calls.invalid("That went into #{into}, so take back that container instead.")
+  }
+
+  ledger.take_back_draw(edit db, tx, id)
+}
+
+export query may_take_back(user: User, db: State, number: Int) -> Bool {
+  container = access.container(db, user, number)
+  access.may_take_back(user.id, user.role, container.made) and obstacle(container) is none
+}
+
+// Takes back a delivery, a portion or a mixture. Whatever went into it goes back where it was.
+export mutation take_back_container(user: User, edit db: State, edit tx: Tx, seen: Seen<Contents>) {
+  number = seen.value.number
+  container = access.container(db, user, number)
+  access.check_may_take_back(tx, container.made)
+  if obstacle(container) is some(reason) { fail calls.invalid(reason) }
+  seen.check_unchanged(stock.contents_of(summarize(db, number, container)))
+
+  for id in db.draws.all_with_key(it => it.container, number).keys() {
+    ledger.take_back_draw(edit db, tx, id)
+  }
+
+  db.containers.put(number, Container { ..db.container(number), taken_back: ledger.stamp(tx) })
+}
+
+fn obstacle(container: Container) -> Literal? {
+  if container.taken_back is not none { return "That has already been taken back." }
+  if container.taken > 0 {
+    return "Food has been taken from it, so take those entries back first."
+  }
+
+  none
+}

@@ -1,0 +1,83 @@
+import test_tabs { css }
+import server/scenarios { wait }
+import ./account { new_chef, new_cook }
+import ./helpers { column, deliver, mixed, open_kitchen, seen_contents, weights_left }
+import ./history
+import ./main { play }
+
+with scenarios
+
+test "a wrong press is undone from its notice, or later from the history" with test_tabs {
+  play(() => {
+    ann = open_kitchen()
+    ann.send(Server.stock.throw_out(deliver(ann, "Cream", 1000), 300, :spilled))
+    tab = ann.open_tab("/")
+    tab.click("Used up: Cream #1")
+    tab.click("Undo")
+    expect tab.texts(css(".use-first .what")) == ["Cream #1 700 g"]
+
+    tab.visit("/containers/1")
+    tab.click("Take back 300 g")
+    expect weights_left(ann) == [(1, 1000)]
+    expect tab.texts(css(".history .taken-back .number")) == ["−300 g", "−700 g"]
+  })
+}
+
+test "taking back a mixture returns its ingredients, and its number isn't used again"
+    with test_tabs {
+  play(() => {
+    ann = open_kitchen()
+    sauce =
+      mixed(ann, "Sauce", [(deliver(ann, "Cream", 1000), 400), (deliver(ann, "Dill", 50), 50)])
+    tab = ann.open_tab("/containers/{sauce}")
+    tab.click("Take back")
+    tab.click("Take it back")
+    expect tab.is_visible("Taken back")
+    expect weights_left(ann) == [(1, 1000), (2, 50)]
+
+    tab.visit("/containers/2")
+    expect not tab.is_visible("Made from it")
+    tab.click("Take back")
+    tab.click("Take it back")
+    _ = deliver(ann, "Dill", 5)
+    tab.visit("/deliveries")
+    expect column(tab, 1) == ["Dill #4", "Cream #1"]
+  })
+}
+
+test "a cook can't take back someone else's entry, and a chef can, once" with test_tabs {
+  play(() => {
+    (ann, bo, chef) = (open_kitchen(), new_cook("Bo"), new_chef("Ines"))
+    cream = deliver(ann, "Cream", 1000)
+    undoing_use = Server.mistakes.take_back_draw(
+      ann.send(Server.stock.finish(seen_contents(ann, cream), :used))
+    )
+    tab = bo.open_tab("/containers/{cream}")
+    expect not tab.is_visible("Take back 1 kg")
+    expect bo.send(undoing_use) fails e and e.kind is :forbidden
+    for _ in 0..2 { chef.send(undoing_use) }
+    expect weights_left(ann) == [(cream, 1000)]
+
+    undoing_delivery = Server.mistakes.take_back_container(seen_contents(ann, cream))
+    tab.reload()
+    expect not tab.is_visible("Take back")
+    expect bo.send(undoing_delivery) fails e and e.kind is :forbidden
+    chef.send(undoing_delivery)
+    expect chef.send(undoing_delivery) fails e and e.message == "That has already been taken back."
+    expect weights_left(ann) == []
+  })
+}
+
+test "nothing is taken back from under what was made of it" with test_tabs {
+  play(() => {
+    ann = open_kitchen()
+    sauce =
+      mixed(ann, "Sauce", [(deliver(ann, "Cream", 1000), 400), (deliver(ann, "Dill", 50), 50)])
+    expect not ann.open_tab("/containers/1").has_text(css("main"), "Take back")
+    expect ann.send(Server.mistakes.take_back_container(seen_contents(ann, 1))) fails e
+      and e.message.starts_with("Food has been taken from it")
+    pour = copy ann.send(Server.history.entries(sauce))[0].id
+    expect ann.send(Server.mistakes.take_back_draw(pour)) fails e
+      and e.message == "That went into #3, so take back that container instead."
+  })
+}
