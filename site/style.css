@@ -102,6 +102,7 @@ fieldset[name=code] { display: contents }
 .day-card > .list { padding-inline: 1rem }
 .day-card.discard { border-color: var(--destructive) }
 .discard > header { background: color-mix(in srgb, var(--destructive) 12%, var(--card)) }
+.relabel > header { background: color-mix(in srgb, #f5c91d 25%, var(--card)) }
 .board-row { display: grid; grid-template-columns: 2fr 3fr 9.5rem; gap: 0.25rem 1rem; break-inside: avoid }
 .board-row > button { justify-self: end }
 .why { color: var(--muted-foreground) }
@@ -114,4 +115,18 @@ fieldset[name=code] { display: contents }
   .board-row .cause > small { display: inline }
 }
 
-@media print { main :is(button, .button) { display: none } }
+@media print { button, .button { display: none } }
+
+/* A label is black on white in any theme, as it will be on the tub. */
+.tub-label {
+  display: flex; max-width: 30rem; overflow: clip; border: 1px solid #888; border-radius: 0.5rem;
+  background: white; color: black; break-inside: avoid; print-color-adjust: exact;
+}
+.tub-label > div { padding: 0.75rem 1rem; overflow-wrap: anywhere }
+.tub-label small { color: #444 }
+.tub-label .name { font-size: 1.25rem; font-weight: 700 }
+:where(.stripe) {
+  display: grid; flex: 0 0 4.5rem; place-items: center; background: var(--day-color); color: white;
+  font-size: 1.2rem; font-weight: 800; text-transform: uppercase;
+}
+.wrong-label { display: flex; align-items: center; justify-content: space-between }

@@ -3,6 +3,7 @@
 import server/backend { Tx }
 import ../share/values { ShortText }
 import ../share/weights { Grams }
+import ./dates
 import ./kitchen
 import ./records { Container, Destination, Draw, Origin, Stamp }
 import ./state { State }
@@ -31,6 +32,7 @@ pub fn add_container(
     place: values.trimmed(place),
   })
 
+  db.labels.put(number, dates.deadline(db, db.container(number)).day)
   number
 }
 

@@ -9,6 +9,7 @@ import ./deliveries
 import ./foods
 import ./history
 import ./kitchen
+import ./labels
 import ./lineage
 import ./mistakes
 import ./mixing
@@ -34,6 +35,7 @@ pub fn add(edit router: backend.Router) {
   foods.add_routes(edit router)
   history.add_routes(edit router)
   kitchen.add_routes(edit router)
+  labels.add_routes(edit router)
   lineage.add_routes(edit router)
   mistakes.add_routes(edit router)
   mixing.add_routes(edit router)

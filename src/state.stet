@@ -1,5 +1,6 @@
 // What the server saves, and the rules that every change has to follow. Rows are held in memory,
 // and each change is synced to a log on disk before the reply is sent.
+import time { Date }
 import unicode
 import server/members
 import server/saved_state
@@ -24,6 +25,9 @@ pub type State {
 
   // By id, and so oldest first.
   pub draws: store.Table<Text, Draw, store.InMemory, DrawIndexes> = store.Table(),
+
+  // The day that's written on each container's label, by its number. No date is worked out from it.
+  pub labels: store.Table<Int, Date> = store.Table(),
 
   // A name such as "Europe/Lisbon". It's none until a chef has chosen.
   pub time_zone: Text? = none,
@@ -87,7 +91,7 @@ pub State is saved_state.Stored {
   // This runs after every change. If a rule is broken, nothing is saved.
   fn rules(before: State, after: State, edit tx: saved_state.Tx) {
     // A new table won't compile until it's listed here.
-    State { names, foods, containers, draws, time_zone } = after
+    State { names, foods, containers, draws, labels: _, time_zone } = after
     is_chef = tx.role >= Role.chef.rank()
 
     only_own_name = names.all_changes(before.names, (member_id, _, _) => member_id == tx.user_id)

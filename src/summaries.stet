@@ -14,6 +14,7 @@ pub data Summary {
   place: ShortText,
   last_day: Date,
   cause: Cause,
+  labeled_day: Date,
   is_taken_back: Bool,
 }
 
@@ -36,6 +37,7 @@ pub fn summarize(db: State, number: Int, container: Container) -> Summary {
     place: container.place,
     last_day: deadline.day,
     cause: cause_of(db, deadline),
+    labeled_day: db.labels.get(number) else panic("each container is labeled as it's made"),
     is_taken_back: container.taken_back is not none,
   }
 }

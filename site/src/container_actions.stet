@@ -6,6 +6,7 @@ import ../../share/losses { Loss }
 import ../../src/stock
 import ../../src/summaries { Summary }
 import ./decisions { FinishButton }
+import ./label_sheet { LabelSheet }
 import ./layout { Field, FormButtons, FormDialog }
 import ./parts { holds_text, title_of }
 import ./split_form { SplitForm }
@@ -14,6 +15,7 @@ type OpenForm = using | splitting | throwing_out | moving
 
 pub view ContainerActions(container: Summary, today: Date) {
   var open: OpenForm? = none
+  var new_portions = List<Int>()
   live is_good = today <= container.last_day
 
   if container.grams_left > 0 {
@@ -35,11 +37,19 @@ pub view ContainerActions(container: Summary, today: Date) {
     </div>
   }
 
+  if not @new_portions.is_empty() {
+    <LabelSheet numbers={@new_portions} on.close={@new_portions = []}/>
+  }
+
   opened = @open else return
 
   match opened {
     :using => <UseForm container={container} on.close={@open = none}/>
-    :splitting => <SplitForm container={container} on.split={@open = none} on.close={@open = none}/>
+    :splitting => <SplitForm
+      container={container}
+      on.split={(@open, @new_portions) = (none, value)}
+      on.close={@open = none}
+    />
     :throwing_out => <ThrowOutForm
       container={container}
       is_good={@is_good}

@@ -11,9 +11,10 @@ import ./container_actions { ContainerActions }
 import ./correction_form { CorrectionForm }
 import ./decisions { TakeBackButton }
 import ./history_list { HistoryList }
+import ./label_sheet { LabelSheet, RelabelButton }
 import ./layout { Shell }
 import ./lineage_parts { LimitChart, OffspringList }
-import ./parts { ContainerLink, Day, basis_text }
+import ./parts { ContainerLink, Day, basis_text, day_text }
 import ../../src/corrections
 import ../../src/mistakes
 
@@ -25,6 +26,7 @@ view ContainerScreen(number: Int) at "/containers/{number}" in Shell {
   live offspring = await Server.lineage.made_from(number)
   live delivery = await Server.corrections.details(number)
   live may_take_back = await Server.mistakes.may_take_back(number)
+  var is_labeling = false
   var is_correcting = false
 
   <title>"{@container.name} #{number}"</title>
@@ -33,6 +35,9 @@ view ContainerScreen(number: Int) at "/containers/{number}" in Shell {
       <h1>{@container.name} " " <span class="tag">"#{number}"</span></h1>
       if not @container.place.is_empty() { <p>{@container.place}</p> }
     </hgroup>
+    if @container.grams_left > 0 {
+      <button class="ghost" on.click={@is_labeling = true}><Icon name={icons.tag}/>"Label"</button>
+    }
     if @delivery is not none {
       <button class="ghost" on.click={@is_correcting = true}>
         <Icon name={icons.pencil}/>"Correct"
@@ -40,9 +45,13 @@ view ContainerScreen(number: Int) at "/containers/{number}" in Shell {
     }
     if @may_take_back { <TakeBackButton container={@container}/> }
   </header>
+  if @is_labeling {
+    <LabelSheet numbers={[number]} on.close={@is_labeling = false}/>
+  }
   if @is_correcting and @delivery is some(details) {
     <CorrectionForm container={@container} details={details} on.close={@is_correcting = false}/>
   }
+  <WrongLabel container={@container} today={@calendar.today}/>
   <Facts container={@container} today={@calendar.today}/>
   <ContainerActions container={@container} today={@calendar.today}/>
   if @limits.size > 1 {
@@ -63,6 +72,17 @@ view ContainerScreen(number: Int) at "/containers/{number}" in Shell {
       </section>
     }
   </div>
+}
+
+view WrongLabel(container: Summary, today: Date) {
+  is_in_use = container.grams_left > 0 and today <= container.last_day
+
+  if is_in_use and container.labeled_day != container.last_day {
+    <div class="alert warning wrong-label">
+      <span>"Its label still says {day_text(container.labeled_day, today)}."</span>
+      <RelabelButton container={container}/>
+    </div>
+  }
 }
 
 view Facts(container: Summary, today: Date) {

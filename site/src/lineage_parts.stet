@@ -2,7 +2,7 @@
 import time { Date }
 import ../../src/lineage { Limit }
 import ../../src/summaries { Summary }
-import ./parts { CauseText, ContainerLink, Day, Urgency, stock_text }
+import ./parts { CauseText, Day, Urgency, WhatAndWhere }
 
 // The chart has a cell for each day of the coming week.
 const days_shown = 7
@@ -33,11 +33,7 @@ pub view OffspringList(containers: [Summary], today: Date) {
   <ul class="list offspring">
     for container in containers {
       <li>
-        <div>
-          <ContainerLink name={container.name} number={container.number}/>
-          " "
-          <small>{stock_text(container)}</small>
-        </div>
+        <WhatAndWhere container={container}/>
         <Urgency container={container} today={today}/>
         " "
         <Day day={container.last_day} today={today}/>

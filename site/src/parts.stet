@@ -26,8 +26,15 @@ pub fn title_of(container: Summary) -> Text { "{container.name} #{container.numb
 
 pub fn holds_text(container: Summary) -> Text { "It holds {weight_text(container.grams_left)}." }
 
-// How much a container holds, and where it is.
-pub fn stock_text(container: Summary) -> Text {
+pub view WhatAndWhere(container: Summary) {
+  <div class="what">
+    <ContainerLink name={container.name} number={container.number}/>
+    " "
+    <small>{stock_text(container)}</small>
+  </div>
+}
+
+fn stock_text(container: Summary) -> Text {
   if container.grams_left == 0 { return "Empty" }
   weight = weight_text(container.grams_left)
   if container.place.is_empty() { weight } else { "{weight} · {container.place}" }

@@ -7,8 +7,9 @@ import ../../src/board { Board }
 import ../../src/stock { Fate }
 import ../../src/summaries { Summary }
 import ./decisions { FinishButton }
+import ./label_sheet { LabelSheet, RelabelButton }
 import ./layout { Shell }
-import ./parts { CauseText, ContainerLink, DayDot, date_text, stock_text }
+import ./parts { CauseText, Day, DayDot, WhatAndWhere, date_text }
 import ./time_zone_screen { TimeZoneReminder }
 
 // The containers that have one last good day.
@@ -16,6 +17,7 @@ data DayGroup { key day: Date, name: Text, containers: List<Summary> }
 
 view TodayScreen() at "/" in Shell {
   live lists = await Server.board.for_today()
+  live mislabeled = @lists.use_first.filter(it => it.labeled_day != it.last_day)
   live week = coming_week(@lists)
 
   <title>"Today"</title>
@@ -38,6 +40,9 @@ view TodayScreen() at "/" in Shell {
   }
   <WeekStrip week={@week}/>
   <DiscardList containers={@lists.discard} today={@lists.today}/>
+  if not @mislabeled.is_empty() {
+    <RelabelList containers={@mislabeled} today={@lists.today}/>
+  }
   <UseFirstList week={@week} in_all={@lists.use_first.size} today={@lists.today}/>
 }
 
@@ -92,6 +97,32 @@ view DiscardList(containers: [Summary], today: Date) {
   </div>
 }
 
+view RelabelList(containers: [Summary], today: Date) {
+  var is_printing = false
+
+  <div class="card day-card relabel">
+    <header>
+      <h2><Icon name={icons.tag}/>"Relabel"</h2>
+      <button class="link" on.click={@is_printing = true}>"Show the new labels"</button>
+    </header>
+    <ul class="list">
+      for container in containers {
+        <li class="board-row">
+          <WhatAndWhere container={container}/>
+          <div class="why">
+            "Change {date_text(container.labeled_day, today)} to "
+            <Day day={container.last_day} today={today}/>
+          </div>
+          <RelabelButton container={container}/>
+        </li>
+      }
+    </ul>
+  </div>
+  if @is_printing {
+    <LabelSheet numbers={containers.map(it => it.number)} on.close={@is_printing = false}/>
+  }
+}
+
 view UseFirstList(week: [DayGroup], in_all: Int, today: Date) {
   later = in_all - week.sum(group => group.containers.size)
 
@@ -120,11 +151,7 @@ view UseFirstList(week: [DayGroup], in_all: Int, today: Date) {
 
 view BoardRow(container: Summary, today: Date, fate: Fate) {
   <li class="board-row">
-    <div class="what">
-      <ContainerLink name={container.name} number={container.number}/>
-      " "
-      <small>{stock_text(container)}</small>
-    </div>
+    <WhatAndWhere container={container}/>
     <div class="why">
       if container.last_day < today {
         "Ended {date_text(container.last_day, today)} because of "

@@ -1,0 +1,54 @@
+// Labels to print, or to copy onto tape.
+import icons { Icon }
+import locale
+import widgets/dialog
+import ../../share/weights { weight_text }
+import ../../src/labels
+import ../../src/summaries { Summary }
+import ./parts { title_of }
+
+// An open dialog is printed in place of the page.
+pub view LabelSheet(numbers: List<Int>, on.close) {
+  live containers = Server.labels.to_print(numbers)
+
+  <dialog.Dialog aria-label="Labels" class="form-dialog" on.close={on.close()}>
+    <div class="stack">
+      <h2>
+        if numbers.size == 1 { "Label" } else { "Labels" }
+      </h2>
+      for container in @containers else [] { <Label container={container}/> }
+      <div class="row">
+        <button class="end" on.click={Window.print()}>
+          <Icon name={icons.printer}/>"Print labels"
+        </button>
+        <button class="primary" autofocus on.click={on.close()}>"Done"</button>
+      </div>
+    </div>
+  </dialog.Dialog>
+}
+
+view Label(container: Summary) {
+  (day, cause) = (container.last_day, container.cause)
+
+  <div class="tub-label">
+    <p class="stripe weekday-{day.weekday()}">{locale.date(day, :short_weekday)}</p>
+    <div>
+      <p class="name">{title_of(container)}</p>
+      <p>"Last good day " <strong>{locale.date(day)}</strong></p>
+      <p>
+        <small>
+          "{weight_text(container.grams_left)} · date set by {cause.name} #{cause.number}"
+        </small>
+      </p>
+    </div>
+  </div>
+}
+
+pub view RelabelButton(container: Summary) {
+  <button
+    aria-label="Relabeled: {title_of(container)}"
+    on.click={await Server.labels.relabel(container.number, container.last_day)}
+  >
+    <Icon name={icons.tag}/>"Relabeled"
+  </button>
+}

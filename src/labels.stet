@@ -1,0 +1,17 @@
+// The labels on the containers. A correction can't reach those, so the app remembers what each one
+// says, and lists the ones that have become wrong.
+import time { Date }
+import server/backend { User }
+import ./access
+import ./state { State }
+import ./summaries { Summary, summarize }
+
+export query to_print(user: User, db: State, numbers: List<Int>) -> List<Summary> {
+  numbers.map(number => summarize(db, number, access.container(db, user, number)))
+}
+
+// `day` is what the cook wrote. If the date has changed again since, the container stays listed.
+export mutation relabel(user: User, edit db: State, number: Int, day: Date) {
+  _ = access.container(db, user, number)
+  db.labels.put(number, day)
+}
