@@ -130,3 +130,8 @@ fieldset[name=code] { display: contents }
   font-size: 1.2rem; font-weight: 800; text-transform: uppercase;
 }
 .wrong-label { display: flex; align-items: center; justify-content: space-between }
+
+/* The waste report. */
+.bars { display: grid; gap: 0.9rem; padding: 0; list-style: none }
+.bars > li { display: grid; grid-template-columns: 1fr auto; gap: 0.25rem 1rem }
+.bar { grid-column: 1 / -1; min-width: 2px; height: 0.6rem; border-radius: 3px; background: var(--primary); print-color-adjust: exact }

@@ -18,6 +18,7 @@ import ./reset
 import ./splitting
 import ./state { database }
 import ./stock
+import ./waste
 
 // To keep one user from filling the server, add `calls_per_tenant` (`stet doc OVERLOAD`).
 pub fn config() -> http.Config {
@@ -43,6 +44,7 @@ pub fn add(edit router: backend.Router) {
   reset.add_routes(edit router)
   splitting.add_routes(edit router)
   stock.add_routes(edit router)
+  waste.add_routes(edit router)
   backend.add_sign_out(edit router, database)
   router.background(() => account_mail.send_links(database))
 }

@@ -62,12 +62,14 @@ pub ContainerIndexes is store.Indexes<Int, Container> {
 }
 
 // `container` has a draw under both the container that it left and the one that it went into.
-pub data DrawIndexes { container: store.Index<Int> }
+// `counted_on` has it under its day's number, unless it has been taken back.
+pub data DrawIndexes { container: store.Index<Int>, counted_on: store.Index<Int> }
 
 pub DrawIndexes is store.Indexes<Text, Draw> {
   fn add_keys(edit self, _id: Text, draw: Draw) {
     @container.add(draw.from)
     if draw.to is :container(into) { @container.add(into) }
+    if draw.taken_back is none { @counted_on.add(draw.made_on.day_number()) }
   }
 }
 

@@ -14,6 +14,7 @@ import ./reset_screens
 import ./sign_in { SignInForm }
 import ./time_zone_screen
 import ./today_screen
+import ./waste_screen
 
 // The page's settings, which an ordinary app leaves as they are.
 const config = site.Config {}

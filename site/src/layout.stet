@@ -46,6 +46,7 @@ pub view Shell(children: view()) in Layout {
         </a>
         <a href="/mix" aria-current={current("mix")}><Icon name={icons.blend}/>"Mix"</a>
         <a href="/foods" aria-current={current("foods")}><Icon name={icons.carrot}/>"Foods"</a>
+        <a href="/waste" aria-current={current("waste")}><Icon name={icons.trash_2}/>"Waste"</a>
       </nav>
       <div class="row"><AccountMenu me={@me}/></div>
     </header>

@@ -1,0 +1,49 @@
+// How much food was lost lately, and why.
+import server/backend { Now, User }
+import ../share/losses { Loss }
+import ./kitchen
+import ./records { Draw }
+import ./state { State }
+import ./summaries { summarize }
+
+pub type Days = Int where 1 <= it <= 366
+
+pub data Tally { key name: Text, grams: Int }
+
+// Each list has the heaviest first. `by_ingredient` has only the food that passed its date, under
+// the ingredient that was responsible for that date.
+pub data Report {
+  grams_used: Int,
+  grams_lost: Int,
+  by_food: List<Tally>,
+  by_reason: List<Tally>,
+  by_ingredient: List<Tally>,
+}
+
+data Lost { food: Text, loss: Loss, ingredient: Text, grams: Int }
+
+// Today counts as one of the `days`.
+export query report(_user: User, now: Now, db: State, days: Days) -> Report {
+  first_day = kitchen.today(db, now).day_number() - days + 1
+  draws = db.draws.all_by(it => it.counted_on).from(first_day).values()
+  losses = draws.filter_map(draw => lost_in(db, draw))
+  Report {
+    grams_used: draws.filter(draw => draw.to is :used).sum(draw => Int(draw.grams)),
+    grams_lost: losses.sum(lost => lost.grams),
+    by_food: tally(losses, lost => lost.food),
+    by_reason: tally(losses, lost => lost.loss.label),
+    by_ingredient: tally(losses.filter(lost => lost.loss is :past_date), lost => lost.ingredient),
+  }
+}
+
+fn lost_in(db: State, draw: Draw) -> Lost? {
+  :lost(loss) = draw.to else return none
+  container = summarize(db, draw.from, db.container(draw.from))
+  Lost { food: container.name, loss, ingredient: container.cause.name, grams: draw.grams }
+}
+
+fn tally(losses: [Lost], name_of: fn(Lost) -> Text) -> List<Tally> {
+  var totals = Map<Text, Int>()
+  for lost in losses { totals.get_or_insert(name_of(lost), 0) += lost.grams }
+  totals.map((name, grams) => Tally { name, grams }).sorted_by(total => -total.grams)
+}
