@@ -4,6 +4,9 @@
 @palette { color: #2f6b3c; gray: warm }
 :root { --spacing: 4.5px; --font-size: 15px }
 
+label input[role=combobox] { width: 100% }
+.list small { white-space: normal }
+.list .field-error { color: var(--destructive) }
 .short-form { max-width: 30rem }
 .fields { display: grid; grid-template-columns: repeat(auto-fit, minmax(11rem, 1fr)); gap: 1rem; align-items: start }
 .fields.three { grid-template-columns: repeat(auto-fit, minmax(max(11rem, 30%), 1fr)) }
@@ -30,6 +33,7 @@ fieldset[name=code] { display: contents }
 .container-link { color: inherit; font-weight: 600; text-decoration: none }
 .container-link:hover { text-decoration: underline }
 .tag { color: var(--muted-foreground); font-weight: 500; font-variant-numeric: tabular-nums }
+.alert:has(> svg) { display: flex; align-items: center; gap: 0.5rem }
 .day { white-space: nowrap }
 .day-dot {
   display: inline-block; min-width: 2.9rem; padding: 0.15rem 0.4rem; border-radius: 1rem;
@@ -76,22 +80,25 @@ fieldset[name=code] { display: contents }
 @media (width >= 56rem) { .mix { grid-template-columns: 3fr 2fr } }
 .mix > .form-error { grid-column: -2 }
 .ingredient .grams { flex: 0 0 7rem }
+@media (width < 40rem) { .ingredient > :first-child { flex-basis: 100% } }
 .offer { display: flex; flex: 1; gap: 0.75rem }
 .offer > .day { margin-inline-start: auto }
 .forecast {
-  display: grid; grid-template-columns: auto 1fr; gap: 0.5rem 1rem; padding: 1rem;
-  border-radius: var(--radius); background: var(--muted);
+  display: grid; grid-template-columns: auto 1fr; align-items: baseline; gap: 0.5rem 1rem;
+  padding: 1rem; border-radius: var(--radius); background: var(--muted);
 }
 .forecast dt { color: var(--muted-foreground) }
 .forecast :is(dt, dd) { margin: 0 }
 
 /* The day's lists. */
-.week { display: grid; grid-template-columns: repeat(7, minmax(0, 1fr)); padding: 0; list-style: none }
+.week { display: grid; grid-template-columns: repeat(7, minmax(0, 1fr)); padding: 0 0 0.75rem; list-style: none }
 .week > li { display: grid; justify-items: center; padding-block: 0.25rem }
 .week > li + li { border-inline-start: 1px solid var(--border) }
 .week strong { margin-block-start: 0.4rem; font-size: 1.75rem; line-height: 1.15 }
 .week small { color: var(--muted-foreground) }
 .week .quiet strong { color: var(--muted-foreground); font-weight: 400 }
+.use-first { margin-block-start: 2rem; --gap: 0.9rem }
+.use-first > h2 { font-size: 1.35rem }
 .day-card { padding: 0; overflow: clip }
 .day-card > header {
   display: flex; flex-wrap: wrap; align-items: center; justify-content: space-between; gap: 0 1rem;
@@ -106,13 +113,14 @@ fieldset[name=code] { display: contents }
 .board-row { display: grid; grid-template-columns: 2fr 3fr 9.5rem; gap: 0.25rem 1rem; break-inside: avoid }
 .board-row > button { justify-self: end }
 .why { color: var(--muted-foreground) }
-.why .container-link { color: var(--foreground); font-weight: 500 }
+.why .container-link { color: var(--foreground) }
 
 @media screen and (width < 40rem) {
   .week .day-dot { min-width: 2.5rem; padding-inline: 0 }
   .board-row { grid-template-columns: 1fr auto }
   .board-row > .why { grid-area: 2 / 1 / auto / -1; font-size: 0.9rem }
   .board-row .cause > small { display: inline }
+  .board-row .cause > small::before { content: "· " }
 }
 
 @media print { button, .button { display: none } }
@@ -123,6 +131,7 @@ fieldset[name=code] { display: contents }
   background: white; color: black; break-inside: avoid; print-color-adjust: exact;
 }
 .tub-label > div { padding: 0.75rem 1rem; overflow-wrap: anywhere }
+.tub-label p { margin: 0 }
 .tub-label small { color: #444 }
 .tub-label .name { font-size: 1.25rem; font-weight: 700 }
 :where(.stripe) {

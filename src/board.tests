@@ -22,7 +22,7 @@ test "the lists have each container under its day, with the ingredient responsib
     expect tab.texts(css(".week strong")) == ["2", "0", "0", "0", "1", "0", "1"]
     expect tab.texts(css(".discard .what")) == ["Cream #5 1 kg", "Dill #4 70 g"]
     expect tab.texts(css(".discard .why"))[0]
-      == "Ended Feb 26 because of Cream #5 delivered Feb 21, keeps 5 days"
+      == "Ended Feb 26 because of its own date delivered Feb 21, keeps 5 days"
     expect tab.texts(css(".use-first h3"))
       == ["Mon Today, Mar 1", "Fri Friday, Mar 5", "Sun Sunday, Mar 7"]
     expect tab.texts(css(".use-first .what"))

@@ -19,7 +19,7 @@ test "a container shows each thing that limits it, and all that was made from it
     expect tab.texts(css(".limits a")) == ["Dill #2", "Herb dip #6", "Cream #3", "Mustard #1"]
     expect tab.texts(css(".limits .day")) == ["Tue Mar 2", "Wed Mar 3", "Fri Mar 5", "Sun May 30"]
     expect [1, 2, 3, 4].map(row => tab.texts(css(".limits li:nth-child({row}) .good")).join(""))
-      == ["12", "123", "12345", "1234567"]
+      == ["MonTue", "MonTueWed", "MonTueWedThuFri", "MonTueWedThuFriSatSun"]
 
     tab.visit("/containers/{each(mustard, dill)}")
     expect tab.texts(css(".offspring div"))

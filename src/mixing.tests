@@ -26,7 +26,7 @@ test "a mixture's date is forecast as it's made, and it then has that date" with
     tab.click("All of Dill #2")
     tab.type("Name", "Green sauce")
     expect tab.texts(css(".forecast dd"))
-      == ["645 g", "not listed, so no limit", "Thu Mar 4", "Dill #2 delivered Mar 1, keeps 3 days"]
+      == ["645 g", "not a listed food", "Thu Mar 4", "Dill #2 delivered Mar 1, keeps 3 days"]
     tab.type("Name", "herb DIP")
     expect tab.texts(css(".forecast dd"))
       == ["645 g", "keeps 2 days", "Wed Mar 3", "its own shelf life"]

@@ -8,7 +8,7 @@ import ../../src/kitchen
 import ../../src/stock
 import ../../src/summaries { Summary }
 import ./layout { Shell }
-import ./parts { CauseText, ContainerLink, Day, Urgency }
+import ./parts { ContainerLink, Day, Reason, Urgency }
 
 table Shelf | label: Str {
   in_stock  | "On the shelves"
@@ -43,7 +43,7 @@ view ContainersScreen(edit show: Shelf = :in_stock) at "/containers" in Shell {
 view StockTable(containers: List<Summary>, today: Date) {
   live columns = [
     data_table.column("name", "Container", also_shows: ["number"]),
-    data_table.column("grams_left", "Left", searchable: false),
+    data_table.column("grams_left", "Left", cell_class: "card-top", searchable: false),
     data_table.column("place", "Place", filter: true),
     data_table.column("last_day", "Last good day", searchable: false),
     data_table.column("cause.name", "Because of"),
@@ -91,6 +91,6 @@ view Cell(container: Summary, field: Str, today: Date) {
     "last_day" => <span>
       <Day day={container.last_day} today={today}/> <Urgency container={container} today={today}/>
     </span>
-    else => <CauseText cause={container.cause} today={today}/>
+    else => <Reason container={container} today={today}/>
   }
 }

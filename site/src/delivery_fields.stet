@@ -26,6 +26,7 @@ pub view DeliveryFields(
         saved={saved}
         mode={:auto_highlight}
         no_options="The chef hasn't listed that food."
+        placeholder="Start typing"
         required
         on.search={@search = value}
       />

@@ -11,7 +11,7 @@ view FoodsScreen() at "/foods" in Shell {
   live listed = await Server.foods.list()
   live columns = [
     data_table.column("name", "Food"),
-    data_table.column("keeps_days", "Keeps"),
+    data_table.column("keeps_days", "Keeps", cell_class: "card-top"),
     data_table.actions_column("Change", width: 200),
   ]
   live table = data_table.table(@listed, food => food.id, @columns, default_sort: "name")

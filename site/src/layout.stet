@@ -79,12 +79,7 @@ view AccountMenu(me: Me) {
 
 // An input and its label. If what's typed is refused, Stet puts the reason after the label, inside
 // the div.
-pub view Field(label: Str, hint: Str = "", ...input) {
-  <div>
-    <label>{label} <input .../></label>
-    if not hint.is_empty() { <small class="muted">{hint}</small> }
-  </div>
-}
+pub view Field(label: Str, ...input) {<div><label>{label} <input .../></label></div>}
 
 pub view FormDialog(title: Str, detail: Str = "", on.close, children: view()) {
   <dialog.Dialog aria-label={title} class="form-dialog" on.close={on.close()}>

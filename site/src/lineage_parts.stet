@@ -1,4 +1,5 @@
 // A chart of what limits a container's life, and a list of what was made from it.
+import locale
 import time { Date }
 import ../../src/lineage { Limit }
 import ../../src/summaries { Summary }
@@ -24,7 +25,7 @@ view DayCells(last_day: Date, today: Date) {
   <span class="day-cells" aria-hidden="true">
     for days_ahead in 0..days_shown {
       day = today.plus_days(days_ahead) else continue
-      <span class.good={day <= last_day}>"{day.day}"</span>
+      <span class.good={day <= last_day}>{locale.date(day, :short_weekday)}</span>
     }
   </span>
 }

@@ -75,14 +75,12 @@ pub view ForecastCard(numbers: List<Int>, name: Text, grams: Int, today: Date) {
   <dl class="forecast" aria-live="polite">
     <dt>"Weight"</dt>
     <dd>{weight_text(grams)}</dd>
-    <dt>"By itself"</dt>
-    <dd>
-      if forecast.own_keeps_days is some(days) {
-        {keeps_text(days)}
-      } else {
-        "not listed, so no limit"
-      }
-    </dd>
+    if not name.is_blank() {
+      <dt>"By itself"</dt>
+      <dd>
+        if forecast.own_keeps_days is some(days) { {keeps_text(days)} } else { "not a listed food" }
+      </dd>
+    }
     <dt>"Last good day"</dt>
     <dd><Day day={forecast.last_day} today={today}/></dd>
     <dt>"Because of"</dt>

@@ -106,7 +106,7 @@ view IngredientRow(edit row: Draft<Ingredient>, container: Summary?, today: Date
       }
     </div>
     <div class="grams">
-      <span class="input">
+      <label class="input">
         <input
           id="grams-{@number}"
           aria-label="Grams of {@title}"
@@ -115,8 +115,8 @@ view IngredientRow(edit row: Draft<Ingredient>, container: Summary?, today: Date
           required
           autocomplete="off"
         />
-        "g"
-      </span>
+        <span>"g"</span>
+      </label>
     </div>
     if Grams.of(container?.grams_left else 0) is some(all) {
       <button type="button" aria-label="All of {@title}" on.click={@row.grams.set(all)}>

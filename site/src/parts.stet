@@ -59,6 +59,17 @@ pub view Urgency(container: Summary, today: Date) {
   }
 }
 
+// A container isn't named as its own cause, so the dates that come from elsewhere stand out.
+pub view Reason(container: Summary, today: Date) {
+  if container.cause.number == container.number {
+    <span class="cause muted">
+      "its own date " <small>{basis_text(container.cause, today)}</small>
+    </span>
+  } else {
+    <CauseText cause={container.cause} today={today}/>
+  }
+}
+
 pub view CauseText(cause: Cause, today: Date) {
   <span class="cause">
     <ContainerLink name={cause.name} number={cause.number}/>

@@ -9,7 +9,7 @@ import ../../src/summaries { Summary }
 import ./decisions { FinishButton }
 import ./label_sheet { LabelSheet, RelabelButton }
 import ./layout { Shell }
-import ./parts { CauseText, Day, DayDot, WhatAndWhere, date_text }
+import ./parts { Day, DayDot, Reason, WhatAndWhere, date_text }
 import ./time_zone_screen { TimeZoneReminder }
 
 // The containers that have one last good day.
@@ -158,7 +158,7 @@ view BoardRow(container: Summary, today: Date, fate: Fate) {
       } else {
         "Because of "
       }
-      <CauseText cause={container.cause} today={today}/>
+      <Reason container={container} today={today}/>
     </div>
     <FinishButton container={container} fate={fate}/>
   </li>
