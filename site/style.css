@@ -22,6 +22,9 @@ label input[role=combobox] { width: 100% }
 .sign-in-again > .row { order: -1 }
 .sign-in-again::backdrop { background: var(--background) }
 fieldset[name=code] { display: contents }
+.number-search { position: relative; display: flex; flex-direction: row; gap: 0 }
+.number-search > input { width: 5.5rem }
+.number-search > .field-error { position: absolute; inset-block-start: 100%; background: var(--background); white-space: nowrap }
 
 /* The button's margin puts it level with the fields, whether or not one has a message below it. */
 .inline-form { display: flex; flex-flow: row wrap; align-items: start; max-width: none }

@@ -71,3 +71,16 @@ test "of two cooks who both see enough, the slower is told what's left" {
     expect weights_left(ann) == [(1, 400)]
   })
 }
+
+test "a container is opened by the number on its label" {
+  play(() => {
+    ann = open_kitchen()
+    tab = ann.open_tab("/")
+    tab.type("Go to a container's number", "{deliver(ann, "Cream", 1000)}")
+    tab.click("Go")
+    expect tab.texts(css("h1")) == ["Cream #1"]
+    tab.type("Go to a container's number", "77")
+    tab.click("Go")
+    expect tab.is_visible("There's no container #77.")
+  })
+}

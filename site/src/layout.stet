@@ -48,7 +48,7 @@ pub view Shell(children: view()) in Layout {
         <a href="/foods" aria-current={current("foods")}><Icon name={icons.carrot}/>"Foods"</a>
         <a href="/waste" aria-current={current("waste")}><Icon name={icons.trash_2}/>"Waste"</a>
       </nav>
-      <div class="row"><AccountMenu me={@me}/></div>
+      <div class="row"><NumberSearch/><AccountMenu me={@me}/></div>
     </header>
     <main class="flow">children()</main>
   </div>
@@ -63,12 +63,36 @@ fn current(section: Str) -> Literal? {
   if (router.segments().first() else "") == section { "page" } else { none }
 }
 
+// For a cook who has a container in their hand.
+view NumberSearch() {
+  fn open(number: Int) { router.push("/containers/{number}") }
+
+  <form
+    class="number-search"
+    role="search"
+    on.submit={
+      open(form)
+      form.reset()
+    }
+  >
+    <input
+      name="number"
+      aria-label="Go to a container's number"
+      placeholder="Go to #"
+      inputmode="numeric"
+      autocomplete="off"
+      required
+    />
+    <button class="ghost icon" aria-label="Go"><Icon name={icons.arrow_right}/></button>
+  </form>
+}
+
 view AccountMenu(me: Me) {
   <menus.Menu aria-label="Account menu" class="ghost">
     view label() {
-      <Avatar name={me.name}/><span class="wide-only">{me.name}</span>
+      <Avatar name={me.name}/>
     }
-    <menus.MenuLink href="/account">"Your account"</menus.MenuLink>
+    <menus.MenuLink href="/account">"Account: {me.name}"</menus.MenuLink>
     if me.is_chef {
       <menus.MenuLink href="/people">"People"</menus.MenuLink>
       <menus.MenuLink href="/time-zone">"Time zone"</menus.MenuLink>
