@@ -1,14 +1,31 @@
+import calls { Edit }
 import server/access_test { Customer }
-import server/scenarios { anonymous }
+import server/request_search
+import server/scenarios { TestClient, anonymous }
 import server/two_worlds
+import ../share/values { ShortText }
 import ./account { new_chef, new_cook, signed_in }
+import ./dates { march }
+import ./deliveries { DeliveryDetails }
+import ./foods { FoodDetails }
+import ./helpers { correct_delivery, delivery_of, mixed, seen_contents }
 import ./main { play }
-import ./people { invited }
+import ./people { id_of, invited }
+import ./kitchen
+import ./splitting
+import ./mixing
+import ./stock
+import ./mistakes
 
 // This finds each export by itself. Everyone works on the same data, so what it tests is the roles.
 test "each route refuses those that it isn't for" with scenarios {
   set_time_limit(5m)
   access_test.run(play, set_up_users, [:shared("/*")])
+}
+
+test "no request breaks a rule or panics" (seed: request_search.Seed) with scenarios {
+  set_time_limit(15m)
+  request_search.run(play, seed, set_up_users)
 }
 
 // This plays a scene twice, changing only a secret, and fails if any route then sends an outsider
@@ -23,6 +40,7 @@ test "only chefs can tell what someone's email address is" with scenarios {
       () => manager.post_call(Server.people.invite("Ann", "ann@example.com", :cook)),
       () => manager.post_call(Server.people.invite("Ann", "amy@example.com", :cook)),
     )
+    work_a_shift(manager, bo, "Cream")
   })
 }
 
@@ -47,6 +65,9 @@ fn set_up_users(name: Str) -> Customer {
   expect signed_out.post("/_calls/sign_out", "").status() == 204
   (leaver, leaver_id) = invited("left-{name}", :chef)
   manager.send(Server.people.set_disabled(leaver_id, true))
+  chef.send(Server.people.invite("Typo", "typo-{name}@example.com", :cook))
+  chef.send(Server.people.withdraw(id_of(chef, "typo-{name}")))
+  work_a_shift(chef, cook, name)
   Customer {
     people: [copy manager, copy chef, copy cook],
     refused: [
@@ -56,4 +77,23 @@ fn set_up_users(name: Str) -> Customer {
       (chef, not_for_chefs),
     ],
   }
+}
+
+// Makes the calls that the tests above are unlikely to hit on by themselves.
+fn work_a_shift(chef: TestClient, cook: TestClient, food: Str) {
+  for zone in ["Europe/Lisbon", "Asia/Tokyo"] { chef.send(Server.kitchen.set_time_zone(zone)) }
+  details = FoodDetails { name: food, keeps_days: 2 }
+  shorter = Edit.of(details, FoodDetails { ..details, keeps_days: 1 })
+  _ = chef.send(Server.foods.update(chef.send(Server.foods.add(details)), shorter))
+
+  packed = DeliveryDetails { ..delivery_of(cook, food, 9), printed_date: march(9) }
+  delivery = cook.send(Server.deliveries.record(packed, "")).number
+  correct_delivery(cook, delivery, it => { it.printed_date = march(3) })
+  _ = cook.send(Server.stock.move_to(delivery, Edit<ShortText>.of("", "Walk-in")))
+  portions = cook.send(Server.splitting.split(delivery, [2, 1], ""))
+  sauce = mixed(cook, "Sauce", [(delivery, 1), (portions[0], 1)])
+  _ = cook.send(Server.mixing.forecast([delivery, sauce], food))
+  slip = cook.send(Server.stock.finish(seen_contents(cook, sauce), :used))
+  cook.send(Server.mistakes.take_back_draw(slip))
+  cook.send(Server.mistakes.take_back_container(seen_contents(cook, portions[1])))
 }
