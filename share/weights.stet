@@ -31,6 +31,8 @@ pub fn even_shares(grams: Size, count: Size) -> List<Int> {
   (least, odd_grams) = (grams / count, grams % count)
   var shares = List<Int>()
   for i in 0..count {
+    invariant shares.sum() == least * i + min(i, odd_grams)
+
     shares.push(if i < odd_grams { least + 1 } else { least })
   }
 

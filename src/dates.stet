@@ -1,7 +1,7 @@
 // Works out last good days. None is saved, so a corrected delivery or a new shelf life reaches
 // everything that was made from it, with nothing to bring up to date.
 import time { Date }
-import ./records { Container, Delivery, Food }
+import ./records { Container, Delivery, Draw, Food }
 import ./state { State }
 
 // A last good day, and the number of the delivery or mixture that's responsible for it.
@@ -35,6 +35,12 @@ pub fn deadline(db: State, container: Container) -> Deadline {
 // The limit that a delivery or a mixture sets by itself, whatever it was made from. It's none for a
 // mixture that isn't a listed food.
 pub fn own_limit(db: State, number: Int) -> Date? {
+  claim if db.containers.get(number) is some(saved)
+      and saved.origin is :delivery(delivery)
+      and db.foods.get(delivery.food_id) is some(food) {
+    result == delivery_limit(delivery, food)
+  }
+
   container = try db.containers.get(number)
   match container.origin {
     :delivery(delivery) => delivery_limit(delivery, try db.foods.get(delivery.food_id))
@@ -54,6 +60,8 @@ fn delivery_limit(delivery: Delivery, food: Food) -> Date {
 }
 
 pub fn keeps_until(start: Date, food: Food) -> Date {
+  claim result.day_number() == min(start.day_number() + food.keeps_days, last_date.day_number())
+
   start.plus_days(food.keeps_days) else last_date
 }
 
@@ -70,6 +78,10 @@ pub fn inherits(db: State, from: Int, into: Int) -> Bool {
   db.containers.get(from) is some(ingredient)
     and db.containers.get(into) is some(mixture)
     and ingredient.sources.all(source => mixture.sources.has(source))
+}
+
+pub fn carries_sources(db: State, draw: Draw) -> Bool {
+  if draw.to is :container(into) { inherits(db, draw.from, into) } else { true }
 }
 
 // This holds in any State, and so whatever has been corrected since the two were mixed.

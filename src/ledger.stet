@@ -3,6 +3,7 @@
 import server/backend { Tx }
 import ../share/values { ShortText }
 import ../share/weights { Grams }
+import ./access
 import ./dates
 import ./kitchen
 import ./records { Container, Destination, Draw, Origin, Stamp }
@@ -54,6 +55,7 @@ pub fn draw(edit db: State, edit tx: Tx, from: Int, grams: Grams, to: Destinatio
 pub fn take_back_draw(edit db: State, tx: Tx, id: Str) {
   saved = db.draws.get(id) else panic("no draw is erased")
   if saved.taken_back is not none { return }
+  access.check_may_take_back(tx, saved.made)
   if saved.to is :container(into) {
     target = db.container(into)
     db.containers.put(into, Container { ..target, poured_in: target.poured_in - saved.grams })

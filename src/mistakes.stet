@@ -11,7 +11,6 @@ import ./summaries { summarize }
 // Takes back a use or a loss, which puts its weight back in the container.
 export mutation take_back_draw(user: User, edit db: State, edit tx: Tx, id: Text) {
   draw = access.draw(db, user, id)
-  access.check_may_take_back(tx, draw.made)
   if draw.into() is some(into) {
     fail calls.invalid("That went into #{into}, so take back that container instead.")
   }

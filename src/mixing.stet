@@ -6,6 +6,7 @@ import ../share/values { FoodName, ShortText }
 import ../share/weights { Grams }
 import ./access
 import ./dates
+import ./facts { grams_in, holds, new_draws_carry_sources }
 import ./foods
 import ./kitchen
 import ./ledger
@@ -39,10 +40,17 @@ export mutation mix(
 
   mixture = Mixture { name: foods.trimmed(name), food_id: foods.named(db, name)?.0 }
   number = ledger.add_container(edit db, tx, :mixture(mixture), inherited, place)
-  for ingredient in ingredients {
+  for done, ingredient in ingredients {
+    invariant grams_in(db, number) == ingredients[..done].sum(it => Int(it.grams))
+    invariant every it in ingredients { dates.inherits(db, it.number, number) }
+    invariant new_draws_carry_sources(old db, db)
+
     _ = ledger.draw(edit db, edit tx, ingredient.number, ingredient.grams, :container(number))
   }
 
+  // The mixture weighs exactly what went into it, and has the sources of every ingredient.
+  holds(proof_only(grams_in(db, number) == ingredients.sum(it => Int(it.grams))))
+  holds(proof_only(every it in ingredients { dates.inherits(db, it.number, number) }))
   number
 }
 
@@ -65,11 +73,21 @@ export query forecast(
 }
 
 fn look_up(db: State, user: User, numbers: [Int]) -> List<Container> {
+  claim if succeeds {
+    result.size == numbers.size and every i in 0..numbers.size {
+      db.containers.row(numbers[i]) is some(found) and identical(found, result[i])
+    }
+  }
+
   if Set.of(numbers).size < numbers.size { fail calls.invalid("List each container only once.") }
   numbers.map(number => access.container(db, user, number))
 }
 
 fn check_usable(db: State, ingredients: [Ingredient], today: Date) {
+  claim if succeeds {
+    every it in ingredients { dates.is_good_on(db, it.number, today) }
+  }
+
   for ingredient in ingredients {
     container = summarize(db, ingredient.number, db.container(ingredient.number))
     refusals.check_holds(container, ingredient.grams)

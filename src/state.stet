@@ -5,11 +5,10 @@ import unicode
 import server/members
 import server/saved_state
 import server/store
-import ./dates
-import ./history_rules
 import ./kitchen
-import ./records { Container, Draw, Food }
+import ./records { Container, Draw, Food, Stamp }
 import ./roles { Role }
+import ./rules
 
 pub type UserName = Text
   where not it.is_blank() and it.char_count() <= 100, "Enter a name of up to 100 characters."
@@ -90,79 +89,77 @@ pub State is saved_state.Stored {
   keeps_jobs = true
   staff_role = Role.chef.rank()  // The lowest rank for an export that takes `Staff`.
 
-  // This runs after every change. If a rule is broken, nothing is saved.
+  // This runs after every change, and nothing is saved if a rule is broken. Each `proved require`
+  // also has the prover show that no mutation ever breaks it.
   fn rules(before: State, after: State, edit tx: saved_state.Tx) {
     // A new table won't compile until it's listed here.
     State { names, foods, containers, draws, labels: _, time_zone } = after
     is_chef = tx.role >= Role.chef.rank()
+    stamp = Stamp { user_id: tx.user_id, at: tx.now }
+    today = kitchen.today(before, tx.now)
 
-    only_own_name = names.all_changes(before.names, (member_id, _, _) => member_id == tx.user_id)
-    tx.guard_rule("only a chef can set someone else's name", only_own_name or is_chef)
-
-    chef_lists_foods = foods.all_changes(before.foods, (_, _, food) => is_chef and food is not none)
-    tx.guard_rule("only a chef changes the foods, and none is erased", chef_lists_foods)
-    tx.guard_rule("only a chef sets the time zone", is_chef or time_zone == before.time_zone)
-
-    stamp = records.Stamp { user_id: tx.user_id, at: tx.now }
-    containers_stay = containers.all_changes(before.containers, (_, was, now) => {
-      history_rules.allows_container(was, now, stamp, is_chef)
-    })
-
-    tx.guard_rule("a container is signed, and how it was made is never rewritten", containers_stay)
-
-    draws_stay = draws.all_changes(before.draws, (_, was, now) => {
-      history_rules.allows_draw(was, now, stamp, is_chef)
-    })
-
-    tx.guard_rule("a draw is signed, and is never rewritten", draws_stay)
-
-    only_good_food = draws.all_new_values(
-      before.draws,
-      draw => (draw.from, draw.to),
-      ((from, to)) => {
-        to is :lost(_) or dates.is_good_on(before, from, kitchen.today(before, tx.now))
-      },
+    kept_names = tx.keeps_rule(
+      "only a chef can set someone else's name",
+      is_chef or names.all_changes(before.names, (id, _, _) => id == tx.user_id),
     )
-    tx.guard_rule("food that's past its date is never used, split or mixed", only_good_food)
+    proved require kept_names
 
-    made_today = containers.all_new_values(
-      before.containers,
-      container => container.made_on,
-      day => day == kitchen.today(before, tx.now),
+    kept_foods = tx.keeps_rule(
+      "only a chef changes the foods, and none is erased",
+      foods.all_changes(before.foods, (_, _, food) => is_chef and food is not none),
     )
-    tx.guard_rule("a container has the day that it was entered", made_today)
+    proved require kept_foods
+
+    kept_zone =
+      tx.keeps_rule("only a chef sets the time zone", is_chef or time_zone == before.time_zone)
+    proved require kept_zone
+
+    kept_containers = tx.keeps_rule(
+      "a container is signed, and how it was made is never rewritten",
+      containers.all_changes(before.containers, (_, was, now) => {
+        rules.allows_container(was, now, stamp, is_chef)
+      }),
+    )
+    proved require kept_containers
+
+    kept_draws = tx.keeps_rule(
+      "a draw is signed, and is never rewritten",
+      draws.all_changes(before.draws, (_, was, now) => rules.allows_draw(was, now, stamp, is_chef)),
+    )
+    proved require kept_draws
+
+    kept_days = tx.keeps_rule(
+      "a container has the day that it was entered",
+      rules.dates_new_containers(before, after, today),
+    )
+    proved require kept_days
+
+    kept_fresh = tx.keeps_rule(
+      "food that's past its date is never used, split or mixed",
+      rules.uses_only_good_food(before, after, today),
+    )
+    proved require kept_fresh
   }
 
   // These are true of all the rows, and a new release tests them on those that it starts with.
-  // With the `where` on Container, they mean that no gram is made, lost or taken twice.
+  // With the `where` on Container, the first two mean that no gram is made, lost or taken twice.
   fn invariants(before: State, after: State, edit checks: saved_state.Checks) {
-    State { containers, draws, .. } = after
-
-    taken_adds_up = draws.totals_match(
-      before.draws,
-      key: draw => draw.from,
-      amount: draw => draw.counted_grams(),
-      totals: containers,
-      totals_before: before.containers,
-      total: container => container.taken,
+    kept_taken = checks.keeps_rule(
+      "every gram that has left a container is on record",
+      rules.taken_adds_up(before, after),
     )
-    checks.guard_rule("every gram that has left a container is on record", taken_adds_up)
+    proved require kept_taken
 
-    poured_adds_up = draws.totals_match(
-      before.draws,
-      key: draw => draw.into() else 0,
-      amount: draw => if draw.into() is none { 0 } else { draw.counted_grams() },
-      totals: containers,
-      totals_before: before.containers,
-      total: container => container.poured_in,
+    kept_poured = checks.keeps_rule(
+      "every gram that's poured into a container came from one",
+      rules.poured_adds_up(before, after),
     )
-    checks.guard_rule("every gram that's poured into a container came from one", poured_adds_up)
+    proved require kept_poured
 
-    dates_follow_food = draws.all_new_values(
-      before.draws,
-      draw => (draw.from, draw.into()),
-      ((from, into)) => { dates.inherits(after, from, into else return true) },
+    kept_sources = checks.keeps_rule(
+      "a container has the sources of all that went into it",
+      rules.passes_on_sources(before, after),
     )
-    checks.guard_rule("a container has the sources of all that went into it", dates_follow_food)
+    proved require kept_sources
   }
 }

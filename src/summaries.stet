@@ -29,6 +29,13 @@ pub Summary is fields.Fields
 pub fn Summary.title(self) -> Text { "{@name} #{@number}" }
 
 pub fn summarize(db: State, number: Int, container: Container) -> Summary {
+  // What's shown is the limit of the ingredient that's named, and nothing in there ends sooner.
+  claim container.sources.has(result.cause.number)
+  claim dates.own_limit(db, result.cause.number) == result.last_day
+  claim every source in container.sources {
+    if dates.own_limit(db, source) is some(limit) { result.last_day <= limit }
+  }
+
   deadline = dates.deadline(db, container)
   Summary {
     number,
@@ -43,10 +50,11 @@ pub fn summarize(db: State, number: Int, container: Container) -> Summary {
 }
 
 pub fn name_of(db: State, container: Container) -> Text {
-  match container.origin {
+  whole = if container.origin is :portion(number) { db.container(number) } else { container }
+  match whole.origin {
     :delivery(delivery) => db.food(delivery.food_id).name
     :mixture(mixture) => if mixture.food_id is some(id) { db.food(id).name } else { mixture.name }
-    :portion(whole) => name_of(db, db.container(whole))
+    :portion(_) => panic("a portion is part of a delivery or a mixture")
   }
 }
 

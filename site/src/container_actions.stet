@@ -83,6 +83,7 @@ view ThrowOutForm(container: Summary, is_good: Bool, on.close) {
     detail={holds_text(container)}
     on.close={on.close()}
   >
+    // allow(unchecked-edit): The weight is only a suggestion, and the draw replaces nothing.
     <form
       on.submit={
         await Server.stock.throw_out(container.number, form)

@@ -18,6 +18,8 @@ view TimeZoneScreen() at "/time-zone" in Shell {
       "Days end at midnight in {@calendar.time_zone else "UTC"}, where it's {locale.date(@calendar.today, :full)}."
     </p>
   </hgroup>
+
+  // allow(unchecked-edit): This suggests the device's own zone, and not the saved one.
   <form class="card short-form" on.submit={await Server.kitchen.set_time_zone(form)}>
     <div>
       <label>
@@ -25,7 +27,7 @@ view TimeZoneScreen() at "/time-zone" in Shell {
         <SearchableSelect
           name="name"
           options={@found.map(names => names.map(name => as_option(name)))}
-          initial={(@calendar.time_zone else @on_device).map(name => as_option(name))}
+          initial={@on_device.map(name => as_option(name))}
           placeholder="Type a large city nearby"
           required
           on.search={@search = value}

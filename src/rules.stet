@@ -1,0 +1,87 @@
+// What `State.rules` and `State.invariants` ask of the containers and the draws.
+import time { Date }
+import ./dates
+import ./records { Container, Correction, Draw, Stamp }
+import ./state { State }
+
+// ## Weights
+
+pub fn taken_adds_up(before: State, after: State) -> Bool {
+  after.draws.totals_match(
+    before.draws,
+    key: draw => draw.from,
+    amount: draw => draw.counted_grams(),
+    totals: after.containers,
+    totals_before: before.containers,
+    total: container => container.taken,
+  )
+}
+
+pub fn poured_adds_up(before: State, after: State) -> Bool {
+  after.draws.totals_match(
+    before.draws,
+    key: draw => draw.into() else 0,
+    amount: draw => if draw.into() is none { 0 } else { draw.counted_grams() },
+    totals: after.containers,
+    totals_before: before.containers,
+    total: container => container.poured_in,
+  )
+}
+
+// ## Dates
+
+// Only a new draw is tested, since other rules keep draws and sources from being rewritten.
+pub fn passes_on_sources(before: State, after: State) -> Bool {
+  after.draws.all_changes(before.draws, (_, was, now) => {
+    was is not none or (now is some(draw) and dates.carries_sources(after, draw))
+  })
+}
+
+pub fn uses_only_good_food(before: State, after: State, today: Date) -> Bool {
+  after.draws.all_new_values(
+    before.draws,
+    draw => (draw.from, draw.to),
+    ((from, to)) => to is :lost(_) or dates.is_good_on(before, from, today),
+  )
+}
+
+pub fn dates_new_containers(before: State, after: State, today: Date) -> Bool {
+  after.containers.all_new_values(before.containers, it => it.made_on, day => day == today)
+}
+
+// ## The record
+// `stamp` says who is making the change. `was` is none for a new row, and `now` is none for one
+// that's being erased.
+
+pub fn allows_container(was: Container?, now: Container?, stamp: Stamp, is_chef: Bool) -> Bool {
+  after = now else return false
+  before = was else return after.made == stamp and after.taken_back is none
+
+  keeps_origin_on_record(before, after, stamp)
+    and after.sources == before.sources
+    and after.made == before.made
+    and after.made_on == before.made_on
+    and allows_taking_back(before.made, before.taken_back, after.taken_back, stamp, is_chef)
+}
+
+pub fn allows_draw(was: Draw?, now: Draw?, stamp: Stamp, is_chef: Bool) -> Bool {
+  after = now else return false
+  before = was else return after.made == stamp and after.taken_back is none
+
+  after == Draw { ..before, taken_back: after.taken_back }
+    and allows_taking_back(before.made, before.taken_back, after.taken_back, stamp, is_chef)
+}
+
+// Only a delivery can be corrected, and what it said before is kept.
+fn keeps_origin_on_record(before: Container, after: Container, stamp: Stamp) -> Bool {
+  if after.origin == before.origin { return after.corrections == before.corrections }
+
+  before.origin is :delivery(was)
+    and after.origin is :delivery(now)
+    and after.corrections == before.corrections + [Correction { was, now, made: stamp }]
+}
+
+// An entry is taken back at most once, by its author or a chef.
+fn allows_taking_back(made: Stamp, was: Stamp?, now: Stamp?, stamp: Stamp, is_chef: Bool) -> Bool {
+  now == was or (was is none and now == stamp and (is_chef or made.user_id == stamp.user_id))
+}
