@@ -11,18 +11,18 @@ pub fn check_holds(container: Summary, grams: Int) {
   if container.grams_left <= 0 { fail already_empty(container) }
   if grams > container.grams_left {
     (left, wanted) = (weight_text(container.grams_left), weight_text(grams))
-    fail calls.invalid("{container.title()} has only {left} left, and you asked for {wanted}.")
+    fail calls.invalid("{container.title} has only {left} left, and you asked for {wanted}.")
   }
 }
 
 pub fn already_empty(container: Summary) -> calls.CallError {
-  calls.invalid("{container.title()} is already empty.")
+  calls.invalid("{container.title} is already empty.")
 }
 
 pub fn check_in_date(container: Summary, today: Date) {
   claim succeeds == (today <= container.last_day)
 
   if container.last_day < today {
-    fail calls.invalid("{container.title()} is past its last good day, and has to be thrown out.")
+    fail calls.invalid("{container.title} is past its last good day, and has to be thrown out.")
   }
 }

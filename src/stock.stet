@@ -84,8 +84,7 @@ export mutation finish(
 ) -> Text {
   number = seen.value.number
   container = summarize(db, number, access.container(db, user, number))
-  grams =
-    Grams.of(container.grams_left) else fail calls.invalid("{container.title()} is already empty.")
+  grams = Grams.of(container.grams_left) else fail refusals.already_empty(container)
   seen.check_unchanged(contents_of(container))
   if fate is :used { refusals.check_in_date(container, kitchen.today(db, tx.now)) }
   ledger.draw(edit db, edit tx, number, grams, fate.destination())

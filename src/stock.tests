@@ -23,6 +23,9 @@ test "the shelves are listed by date, and what's finished is listed apart" with 
       == ["Sun Feb 28 Discard", "Mon Mar 1 Today", "Tue Mar 2 Tomorrow", "Sun May 30"]
     expect column(tab, 5)[2] == "its own date delivered Feb 25, keeps 5 days"
 
+    tab.type("Search", "#3")
+    expect column(tab, 1) == ["Dill #3"]
+
     tab.click("Emptied")
     expect column(tab, 1) == ["Cream #5"]
   })

@@ -10,6 +10,7 @@ import ./state { State }
 pub data Summary {
   key number: Int,
   name: Text,
+  title: Text,  // such as "Cream #12"
   grams_left: Int,
   place: ShortText,
   last_day: Date,
@@ -26,8 +27,6 @@ pub type Basis = delivered | mixed | printed
 
 pub Summary is fields.Fields
 
-pub fn Summary.title(self) -> Text { "{@name} #{@number}" }
-
 pub fn summarize(db: State, number: Int, container: Container) -> Summary {
   // What's shown is the limit of the ingredient that's named, and nothing in there ends sooner.
   claim container.sources.has(result.cause.number)
@@ -37,9 +36,11 @@ pub fn summarize(db: State, number: Int, container: Container) -> Summary {
   }
 
   deadline = dates.deadline(db, container)
+  name = name_of(db, container)
   Summary {
     number,
-    name: name_of(db, container),
+    name,
+    title: "{name} #{number}",
     grams_left: container.grams_left(),
     place: container.place,
     last_day: deadline.day,

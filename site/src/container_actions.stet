@@ -8,7 +8,7 @@ import ../../src/summaries { Summary }
 import ./decisions { FinishButton }
 import ./label_sheet { LabelSheet }
 import ./layout { Field, FormButtons, FormDialog }
-import ./parts { holds_text, title_of }
+import ./parts { holds_text }
 import ./split_form { SplitForm }
 
 type OpenForm = using | splitting | throwing_out | moving
@@ -61,7 +61,7 @@ pub view ContainerActions(container: Summary, today: Date) {
 
 view UseForm(container: Summary, on.close) {
   <FormDialog
-    title="Use some {title_of(container)}"
+    title="Use some {container.title}"
     detail={holds_text(container)}
     on.close={on.close()}
   >
@@ -79,7 +79,7 @@ view UseForm(container: Summary, on.close) {
 
 view ThrowOutForm(container: Summary, is_good: Bool, on.close) {
   <FormDialog
-    title="Throw out {title_of(container)}"
+    title="Throw out {container.title}"
     detail={holds_text(container)}
     on.close={on.close()}
   >
@@ -114,7 +114,7 @@ view ThrowOutForm(container: Summary, is_good: Bool, on.close) {
 view MoveForm(container: Summary, on.close) {
   var draft = Draft.of(container.place)
 
-  <FormDialog title="Move {title_of(container)}" on.close={on.close()}>
+  <FormDialog title="Move {container.title}" on.close={on.close()}>
     <form
       edits={edit @draft}
       key={container.number}

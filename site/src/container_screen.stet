@@ -29,7 +29,7 @@ view ContainerScreen(number: Int) at "/containers/{number}" in Shell {
   var is_labeling = false
   var is_correcting = false
 
-  <title>"{@container.name} #{number}"</title>
+  <title>{@container.title}</title>
   <header>
     <hgroup>
       <h1>{@container.name} " " <span class="tag">"#{number}"</span></h1>

@@ -42,7 +42,7 @@ view ContainersScreen(edit show: Shelf = :in_stock) at "/containers" in Shell {
 
 view StockTable(containers: List<Summary>, today: Date) {
   live columns = [
-    data_table.column("name", "Container", also_shows: ["number"]),
+    data_table.column("name", "Container", also_shows: ["title"]),
     data_table.column("grams_left", "Left", cell_class: "card-top", searchable: false),
     data_table.column("place", "Place", filter: true),
     data_table.column("last_day", "Last good day", searchable: false),

@@ -7,14 +7,13 @@ import ../../src/foods
 import ../../src/summaries { Summary }
 import ./delivery_fields { DeliveryFields }
 import ./layout { FormButtons, FormDialog }
-import ./parts { title_of }
 
 pub view CorrectionForm(container: Summary, details: DeliveryDetails, on.close) {
   live listed = Server.foods.list()
   var draft = Draft.of(details)
 
   <FormDialog
-    title="Correct {title_of(container)}"
+    title="Correct {container.title}"
     detail="Everything that was made from this delivery is corrected with it."
     on.close={on.close()}
   >

@@ -7,7 +7,6 @@ import widgets/toasts
 import ../../src/mistakes
 import ../../src/stock { Contents, Fate }
 import ../../src/summaries { Summary }
-import ./parts { title_of }
 
 fn contents_of(container: Summary) -> Contents {
   Summary { number, grams_left, last_day, .. } = container
@@ -20,9 +19,9 @@ pub view FinishButton(container: Summary, fate: Fate) {
   live words: Text = if fate is :used { "Used up" } else { "Thrown out" }
 
   <button
-    aria-label="{@words}: {title_of(container)}"
+    aria-label="{@words}: {container.title}"
     on.click={
-      notice: Text = "{title_of(container)} is {@words.lower_ascii()}."
+      notice: Text = "{container.title} is {@words.lower_ascii()}."
       draw_id = await Server.stock.finish(@decision.seen, fate)
       offer_undo(notice, draw_id)
     }
@@ -46,7 +45,7 @@ pub view TakeBackButton(container: Summary) {
     class="ghost"
     on.click={
       is_sure = await dialog.confirm(
-        "Was {title_of(container)} entered by mistake?",
+        "Was {container.title} entered by mistake?",
         detail: "It leaves the shelves, and any food that it got from other containers goes back to them.",
         accept: "Take it back",
         is_destructive: true,

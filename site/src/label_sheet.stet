@@ -5,7 +5,6 @@ import widgets/dialog
 import ../../share/weights { weight_text }
 import ../../src/labels
 import ../../src/summaries { Summary }
-import ./parts { title_of }
 
 // An open dialog is printed in place of the page.
 pub view LabelSheet(numbers: List<Int>, on.close) {
@@ -33,7 +32,7 @@ view Label(container: Summary) {
   <div class="tub-label">
     <p class="stripe weekday-{day.weekday()}">{locale.date(day, :short_weekday)}</p>
     <div>
-      <p class="name">{title_of(container)}</p>
+      <p class="name">{container.title}</p>
       <p>"Last good day " <strong>{locale.date(day)}</strong></p>
       <p>
         <small>
@@ -46,7 +45,7 @@ view Label(container: Summary) {
 
 pub view RelabelButton(container: Summary) {
   <button
-    aria-label="Relabeled: {title_of(container)}"
+    aria-label="Relabeled: {container.title}"
     on.click={await Server.labels.relabel(container.number, container.last_day)}
   >
     <Icon name={icons.tag}/>"Relabeled"

@@ -7,7 +7,7 @@ import ../../share/weights { weight_text }
 import ../../src/foods { ListedFood }
 import ../../src/mixing
 import ../../src/summaries { Summary }
-import ./parts { CauseText, Day, keeps_text, title_of }
+import ./parts { CauseText, Day, keeps_text }
 
 // `on.pick` is given a container's number.
 pub view IngredientPicker(containers: [Summary], today: Date, on.pick: Int) {
@@ -15,7 +15,7 @@ pub view IngredientPicker(containers: [Summary], today: Date, on.pick: Int) {
 
   // The container whose very number was typed comes first, so that Enter picks #4 and not #14.
   live matches = containers
-    .filter(it => text_search.contains(title_of(it), @search.trim()))
+    .filter(it => text_search.contains(it.title, @search.trim()))
     .sorted_by(it => it.number != @search.replace("#", "").trim().to_int())
 
   <label>
@@ -34,7 +34,7 @@ pub view IngredientPicker(containers: [Summary], today: Date, on.pick: Int) {
     >
       view row(container) {
         <span class="offer">
-          <span>{title_of(container)}</span> " "
+          <span>{container.title}</span> " "
           <span class="muted">{weight_text(container.grams_left)}</span> " "
           <Day day={container.last_day} today={today}/>
         </span>

@@ -11,7 +11,7 @@ import ../../src/stock
 import ../../src/summaries { Summary }
 import ./layout { Field, Shell }
 import ./mix_parts { ForecastCard, IngredientPicker, MixtureName }
-import ./parts { ContainerLink, Day, Urgency, title_of }
+import ./parts { ContainerLink, Day, Urgency }
 
 // `first` is a container to begin with.
 view MixScreen(first: Int? = none) at "/mix" in Shell {
@@ -91,7 +91,7 @@ view MixScreen(first: Int? = none) at "/mix" in Shell {
 // `container` is none if someone has emptied it since it was picked.
 view IngredientRow(edit row: Draft<Ingredient>, container: Summary?, today: Date, on.remove) {
   live number = @row.number.value() else 0
-  live title = container.map(found => title_of(found)) else "#{@number}"
+  live title = container?.title else "#{@number}"
 
   <li class="ingredient">
     <div>

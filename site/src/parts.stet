@@ -22,8 +22,6 @@ pub view Day(day: Date, today: Date) {
   <span class="day"><DayDot day={day}/>" {date_text(day, today)}"</span>
 }
 
-pub fn title_of(container: Summary) -> Text { "{container.name} #{container.number}" }
-
 pub fn holds_text(container: Summary) -> Text { "It holds {weight_text(container.grams_left)}." }
 
 pub view WhatAndWhere(container: Summary) {

@@ -5,7 +5,7 @@ import ../../share/weights { Grams, Portions, even_shares, max_portions, weight_
 import ../../src/splitting
 import ../../src/summaries { Summary }
 import ./layout { Field, FormButtons, FormDialog }
-import ./parts { holds_text, title_of }
+import ./parts { holds_text }
 
 // `on.split` is given the new containers' numbers.
 pub view SplitForm(container: Summary, on.split: List<Int>, on.close) {
@@ -18,11 +18,7 @@ pub view SplitForm(container: Summary, on.split: List<Int>, on.close) {
     }
   }
 
-  <FormDialog
-    title="Split {title_of(container)}"
-    detail={holds_text(container)}
-    on.close={on.close()}
-  >
+  <FormDialog title="Split {container.title}" detail={holds_text(container)} on.close={on.close()}>
     <form
       edits={edit @portions}
       key={container.number}
