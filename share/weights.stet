@@ -1,7 +1,9 @@
 // Weights are whole grams, so nothing is ever rounded.
 
 // The limit of a tonne catches grams that were typed where kilograms were meant.
-pub type Grams = Int where 1 <= it <= 1_000_000, "Enter from 1 to 1,000,000 grams."
+pub const max_grams = 1_000_000
+
+pub type Grams = Int where 1 <= it <= max_grams, "Enter from 1 to 1,000,000 grams."
 
 pub type Kilograms = Decimal(3) where 0.001 <= it <= 1000, "Enter from 0.001 to 1,000 kg."
 

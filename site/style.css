@@ -14,7 +14,7 @@ label input[role=combobox] { width: 100% }
 .form-dialog { width: 32rem }
 .form-dialog > hgroup { margin-block-end: 1.25rem }
 
-.sign-in { width: 100%; max-width: 24rem; margin: 8vh auto 0 }
+.sign-in { width: 100%; max-width: min(24rem, 100% - 2rem); margin: 8vh auto 0 }
 .sign-in > svg { width: 2.5rem; height: 2.5rem; color: var(--primary-text) }
 .signed-out { visibility: hidden }
 .sign-in-again { width: 26rem; border: 0; background: none; box-shadow: none }
@@ -22,6 +22,11 @@ label input[role=combobox] { width: 100% }
 .sign-in-again > .row { order: -1 }
 .sign-in-again::backdrop { background: var(--background) }
 fieldset[name=code] { display: contents }
+/* A tablet has room in the top bar for the sections' names, but not for their icons too. */
+.brand { white-space: nowrap }
+@media (48rem < width < 66rem) { .shell > header nav svg { display: none } }
+.account-menu { padding-inline: 0.25rem }
+
 .number-search { position: relative; display: flex; flex-direction: row; gap: 0 }
 .number-search > input { width: 5.5rem }
 .number-search > .field-error { position: absolute; inset-block-start: 100%; background: var(--background); white-space: nowrap }
@@ -126,7 +131,7 @@ fieldset[name=code] { display: contents }
   .board-row .cause > small::before { content: "· " }
 }
 
-@media print { button, .button { display: none } }
+@media print { button, .button, dialog h2 { display: none } }
 
 /* A label is black on white in any theme, as it will be on the tub. */
 .tub-label {

@@ -3,6 +3,7 @@ import server/access_test { Customer }
 import server/request_search
 import server/scenarios { TestClient, anonymous }
 import server/two_worlds
+import ../share/losses { Loss }
 import ../share/values { ShortText }
 import ./account { new_chef, new_cook, signed_in }
 import ./dates { march }
@@ -14,7 +15,7 @@ import ./people { id_of, invited }
 import ./kitchen
 import ./splitting
 import ./mixing
-import ./stock
+import ./stock { Fate }
 import ./mistakes
 
 // This finds each export by itself. Everyone works on the same data, so what it tests is the roles.
@@ -25,7 +26,9 @@ test "each route refuses those that it isn't for" with scenarios {
 
 test "no request breaks a rule or panics" (seed: request_search.Seed) with scenarios {
   set_time_limit(15m)
-  request_search.run(play, seed, set_up_users)
+
+  // The search can't read the code in a mail, so it never gets to set a password.
+  request_search.run(play, seed, set_up_users, except: ["POST /_calls/reset/set_password"])
 }
 
 // This plays a scene twice, changing only a secret, and fails if any route then sends an outsider
@@ -93,7 +96,10 @@ fn work_a_shift(chef: TestClient, cook: TestClient, food: Str) {
   portions = cook.send(Server.splitting.split(delivery, [2, 1], ""))
   sauce = mixed(cook, "Sauce", [(delivery, 1), (portions[0], 1)])
   _ = cook.send(Server.mixing.forecast([delivery, sauce], food))
-  slip = cook.send(Server.stock.finish(seen_contents(cook, sauce), :used))
-  cook.send(Server.mistakes.take_back_draw(slip))
+  for fate in Loss.all.map(loss => Fate.lost(loss)) + [Fate.used] {
+    slip = cook.send(Server.stock.finish(seen_contents(cook, sauce), fate))
+    cook.send(Server.mistakes.take_back_draw(slip))
+  }
+
   cook.send(Server.mistakes.take_back_container(seen_contents(cook, portions[1])))
 }

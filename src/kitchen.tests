@@ -1,6 +1,6 @@
-import test_tabs { css }
+import test_tabs { css, open_blank_tab }
 import server/scenarios { becomes_true, wait }
-import ./account { new_chef }
+import ./account { new_chef, sign_in_by_form }
 import ./helpers { deliver, open_kitchen, wait_until_nearly_midnight }
 import ./main { play }
 
@@ -16,6 +16,17 @@ test "a chef is asked for the time zone, which decides what day it is" with test
     tab.click("Today")
     expect tab.is_visible("Sunday, February 28, 2027")
     expect not tab.is_visible("set the kitchen's time zone")
+  })
+}
+
+test "the form suggests the zone of the chef's own device" with test_tabs {
+  play(() => {
+    tab = open_blank_tab()
+    tab.set_time_zone("Asia/Tokyo")
+    tab.visit("/time-zone")
+    sign_in_by_form(tab, "manager", "a-password")
+    tab.click("Save")
+    expect tab.is_visible("Days end at midnight in Asia/Tokyo, where it's Monday, March 1, 2027.")
   })
 }
 
@@ -37,5 +48,15 @@ test "at the kitchen's midnight, an open screen moves food to the discard list" 
     expect tab.texts(css(".use-first .what")) == ["Dill #1 70 g"]
     expect becomes_true(1m, () => tab.texts(css(".discard .what")) == ["Dill #1 70 g"])
     expect tab.count(css(".use-first .what")) == 0
+  })
+}
+
+test "a delivery form that's left open overnight moves on to the new day" with test_tabs {
+  play(() => {
+    ann = open_kitchen()
+    wait_until_nearly_midnight()
+    tab = ann.open_tab("/deliveries")
+    expect tab.value("Delivered on") == "2027-03-01"
+    expect becomes_true(1m, () => tab.value("Delivered on") == "2027-03-02")
   })
 }

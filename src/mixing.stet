@@ -3,7 +3,7 @@ import calls
 import time { Date }
 import server/backend { Now, Tx, User }
 import ../share/values { FoodName, ShortText }
-import ../share/weights { Grams }
+import ../share/weights { Grams, max_grams }
 import ./access
 import ./dates
 import ./facts { grams_in, holds, new_draws_carry_sources }
@@ -33,6 +33,10 @@ export mutation mix(
   numbers = ingredients.map(ingredient => ingredient.number)
   if numbers.size < 2 {
     fail calls.invalid("A mixture needs at least two containers.")
+  }
+
+  if ingredients.sum(it => Int(it.grams)) > max_grams {
+    fail calls.invalid("A container can't hold more than 1,000 kg.")
   }
 
   inherited = all_sources(look_up(db, user, numbers))

@@ -35,6 +35,9 @@ test "a mixture's date is forecast as it's made, and it then has that date" with
     expect tab.texts(css(".facts .figure")) == ["Wed Mar 3", "Herb dip #3", "645 g"]
     expect tab.is_visible("mixed Mar 1, keeps 2 days")
     expect weights_left(ann) == [(1, 400), (3, 645)]
+
+    tab.click("Mix")
+    expect tab.value("Name") == "" and tab.count(css(".ingredient")) == 0
   })
 }
 
@@ -77,6 +80,7 @@ test "a mixture that's refused takes nothing from any container" {
       ([(1, 300), (1, 300)], "List each container only once."),
       ([(1, 10), (2, 51)], "Mustard #2 has only 50 g left, and you asked for 51 g."),
       ([(1, 10), (3, 5)], "Dill #3 is past its last good day, and has to be thrown out."),
+      ([(1, 1_000_000), (2, 1)], "A container can't hold more than 1,000 kg."),
       ([(1, 10), (4, 5)], "There's no container #4."),
     ]
 

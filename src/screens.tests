@@ -23,7 +23,7 @@ test "no screen scrolls sideways on a phone or a tablet" with scenarios, test_ta
     for address in addresses {
       tab.visit(address)
       expect tab.is_visible("Account menu")
-      for width in [360, 768] {
+      for width in [360, 768, 810, 1060] {
         tab.resize(width, 800)
         expect not tab.overflows_horizontally(css("html"))
       }

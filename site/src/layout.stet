@@ -88,7 +88,7 @@ view NumberSearch() {
 }
 
 view AccountMenu(me: Me) {
-  <menus.Menu aria-label="Account menu" class="ghost">
+  <menus.Menu aria-label="Account menu" class="ghost account-menu">
     view label() {
       <Avatar name={me.name}/>
     }

@@ -14,7 +14,7 @@ pub view SplitForm(container: Summary, on.split: List<Int>, on.close) {
 
   fn divide_evenly() {
     for i, share in even_shares(container.grams_left, @portions.size) {
-      if Grams.of(share) is some(grams) { @portions[i].set(grams) } else { _ = @portions.pop() }
+      @portions[i].set(Grams.of(share) else continue)
     }
   }
 
@@ -38,7 +38,11 @@ pub view SplitForm(container: Summary, on.split: List<Int>, on.close) {
         <button type="button" disabled={@portions.size <= 1} on.click={_ = @portions.pop()}>
           <Icon name={icons.minus}/>"One fewer"
         </button>
-        <button type="button" on.click={divide_evenly()}>
+        <button
+          type="button"
+          disabled={container.grams_left < @portions.size}
+          on.click={divide_evenly()}
+        >
           <Icon name={icons.equal}/>"Divide evenly"
         </button>
       </div>

@@ -7,9 +7,7 @@ import ./layout { Shell }
 
 view TimeZoneScreen() at "/time-zone" in Shell {
   live calendar = await Server.kitchen.calendar()
-  var search = ""
-  live found = Server.kitchen.find_time_zones(@search)
-  var on_device = locale.zone_name()
+  live me = await Server.account.me()
 
   <title>"Time zone"</title>
   <hgroup>
@@ -18,6 +16,13 @@ view TimeZoneScreen() at "/time-zone" in Shell {
       "Days end at midnight in {@calendar.time_zone else "UTC"}, where it's {locale.date(@calendar.today, :full)}."
     </p>
   </hgroup>
+  if @me.is_chef { <TimeZoneForm/> }
+}
+
+view TimeZoneForm() {
+  var search = ""
+  live found = Server.kitchen.find_time_zones(@search)
+  var on_device = locale.zone_name()
 
   // allow(unchecked-edit): This suggests the device's own zone, and not the saved one.
   <form class="card short-form" on.submit={await Server.kitchen.set_time_zone(form)}>
