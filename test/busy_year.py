@@ -1,0 +1,112 @@
+#!/usr/bin/env python3
+"""Runs a year's worth of containers through the built server, with real threads racing on it."""
+import http.client
+import json
+import os
+import subprocess
+import tempfile
+import threading
+import time
+import uuid
+from concurrent.futures import ThreadPoolExecutor
+
+LOGIN = {"email": "manager@example.com", "password": "a-long-password"}
+this_thread = threading.local()
+session = {}
+
+
+class Refused(Exception):
+    pass
+
+
+def call(export, **arguments):
+    if not hasattr(this_thread, "connection"):
+        this_thread.connection = http.client.HTTPConnection("127.0.0.1", os.environ["PORT"], timeout=30)
+    headers = {"Content-Type": "application/json", "Idempotency-Key": str(uuid.uuid4()), **session}
+    this_thread.connection.request("POST", f"/_calls/{export}", json.dumps(arguments), headers)
+    reply = this_thread.connection.getresponse()
+    body = reply.read()
+    if reply.status >= 300:
+        raise Refused(f"{export}: {reply.status} {body.decode()}")
+    if cookies := reply.headers.get_all("Set-Cookie"):
+        session["Cookie"] = "; ".join(cookie.split(";")[0] for cookie in cookies)
+    return json.loads(body or "null")
+
+
+def sign_in_once_started():
+    for _ in range(200):
+        try:
+            return call("account/sign_in", **LOGIN)
+        except ConnectionError:
+            del this_thread.connection
+            time.sleep(0.1)
+    raise TimeoutError("The server didn't start.")
+
+
+def deliver(food_id, kilograms):
+    today = call("kitchen/calendar")["today"]
+    details = {"food_id": food_id, "weight": kilograms, "delivered_on": today}
+    return call("deliveries/record", details=details, place="")["number"]
+
+
+def portion_and_use(food_id):
+    portions = call("splitting/split", number=deliver(food_id, 4), portions=[100] * 40, place="")
+    for number in portions[2:]:
+        call("stock/use_some", number=number, grams=100)
+    call("stock/throw_out", number=portions[1], grams=100, loss="spilled")
+
+
+def check_a_year(food_id, cooks):
+    list(cooks.map(portion_and_use, [food_id] * 400))
+    assert [it["grams_left"] for it in call("board/for_today")["use_first"]] == [100] * 400
+    report = call("waste/report", days=7)
+    assert (report["grams_used"], report["grams_lost"]) == (400 * 3800, 400 * 100)
+
+
+def check_a_race(food_id, cooks):
+    number = deliver(food_id, 1)
+
+    def draw(_):
+        try:
+            call("stock/use_some", number=number, grams=7)
+            return True
+        except Refused as refusal:
+            assert "has only 6 g left" in str(refusal), refusal
+            return False
+
+    assert sum(cooks.map(draw, range(300))) == 142
+
+
+def check_a_bin_topped_up_daily(food_id):
+    first = newest = deliver(food_id, 1)
+    for _ in range(365):
+        parts = [{"number": number, "grams": 500} for number in (newest, deliver(food_id, 0.5))]
+        call("stock/use_some", number=newest, grams=500)
+        newest = call("mixing/mix", ingredients=parts, name="Flour", place="")
+
+    was = call("corrections/details", number=first)
+    change = {"was": was, "now": {**was, "printed_date": "2020-01-01"}}
+    call("corrections/correct", number=first, change=change)
+    [spoiled] = call("board/for_today")["discard"]
+    assert (spoiled["number"], spoiled["cause"]["number"]) == (newest, first)
+    assert len(call("lineage/made_from", number=first)) == 365
+
+
+def main():
+    with tempfile.TemporaryDirectory() as folder, ThreadPoolExecutor(8) as cooks:
+        settings = {"DATA": folder, "ADMIN_EMAIL": LOGIN["email"], "ADMIN_PASSWORD": LOGIN["password"]}
+        server = subprocess.Popen(
+            [os.environ["PROGRAM"]], env={**os.environ, **settings}, stderr=subprocess.DEVNULL
+        )
+        try:
+            sign_in_once_started()
+            flour = call("foods/add", details={"name": "Flour", "keeps_days": 400})
+            check_a_year(flour, cooks)
+            check_a_race(flour, cooks)
+            check_a_bin_topped_up_daily(flour)
+        finally:
+            server.kill()
+            server.wait()
+
+
+main()
