@@ -4,6 +4,7 @@ import ./account { signed_in }
 import ./helpers { column, deliver, delivery_of, food_id, open_kitchen }
 import ./main { play }
 import ./foods
+import ./stock
 
 with scenarios
 
@@ -29,6 +30,18 @@ test "a cook records deliveries, and is told what to write on each" with test_ta
 
     tab.visit("/deliveries?search=hill+cream")
     expect column(tab, 1) == ["Cream #1"]
+  })
+}
+
+test "the list has the weight that came, and the year if it isn't this one" with test_tabs {
+  play(() => {
+    ann = open_kitchen()
+    _ = signed_in("manager")
+      .send(Server.foods.add(foods.FoodDetails { name: "Salt", keeps_days: 730 }))
+    ann.send(Server.stock.use_some(deliver(ann, "Salt", 3000, days_ago: 60), 500))
+    tab = ann.open_tab("/deliveries")
+    expect tab.texts(css("tbody tr > *"))
+      == ["Salt #1", "3 kg", "", "Thu, Dec 31, 2026", "Sat Dec 30, 2028"]
   })
 }
 

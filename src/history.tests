@@ -1,8 +1,9 @@
 import test_tabs { css }
 import server/scenarios { becomes_true }
-import ./account { new_cook }
+import ./account { new_cook, signed_in }
 import ./helpers { deliver, open_kitchen, weights_left }
 import ./main { play }
+import ./kitchen
 
 with scenarios, test_tabs
 
@@ -49,6 +50,17 @@ test "a container that's past its date offers no way to use it" {
     tab.click("Throw out")
     tab.click("Record")
     expect tab.is_visible("Thrown out: past its date") and weights_left(ann) == []
+  })
+}
+
+test "on its last day a container can still be used, and its times are the kitchen's" {
+  play(() => {
+    ann = open_kitchen()
+    signed_in("manager").send(Server.kitchen.set_time_zone("Asia/Tokyo"))
+    tab = ann.open_tab("/containers/{deliver(ann, "Dill", 80, days_ago: 3)}")
+    expect tab.is_visible("use it today") and tab.is_visible("Use some")
+    expect tab.count(css(".expired")) == 0
+    expect tab.has_text(css(".history small"), "Ann, Mar 1, 2027, 6:00")
   })
 }
 

@@ -37,6 +37,12 @@ test "a correction lists the labels that it has made wrong, until each is change
     tab.visit("/containers/{sauce}")
     expect tab.is_visible("Its label still says Wed, Mar 3.")
 
+    // A label that gives too little time is wrong as well.
+    correct_delivery(ann, dill, it => { it.printed_date = none })
+    tab.visit("/")
+    expect tab.texts(css(".relabel .why"))
+      == ["Change Mar 2 to Thu Mar 4", "Change Mar 3 to Thu Mar 4"]
+
     // What has to be thrown out needs no new label.
     correct_delivery(ann, dill, it => { it.printed_date = march(1).plus_days(-1) })
     tab.visit("/")

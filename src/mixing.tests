@@ -41,6 +41,16 @@ test "a mixture's date is forecast as it's made, and it then has that date" with
   })
 }
 
+test "on a tie, the forecast and the mixture both name the ingredient" {
+  play(() => {
+    ann = open_kitchen()
+    (cream, dill) = (deliver(ann, "Cream", 500), deliver(ann, "Dill", 50, days_ago: 1))
+    expect ann.send(Server.mixing.forecast([cream, dill], "Herb dip"))?.ingredient?.number == dill
+    dip = mixed(ann, "Herb dip", [(cream, 10), (dill, 10)])
+    expect ann.send(Server.stock.one(dip)).cause.number == dill
+  })
+}
+
 test "the picker offers what's still good, oldest first, and each only once" with test_tabs {
   play(() => {
     ann = open_kitchen()

@@ -30,6 +30,9 @@ type Step =
   | take_back(Pick)
   | next_day
 
+// A scene is only run a few times, so each run has to be long.
+type Steps = List<Step> where 120 <= it.size <= 200
+
 const food_names: List<Text> = ["Cream", "Dill", "Herb dip"]
 const dip = 2
 const delivered_grams = 12
@@ -152,11 +155,11 @@ fn as_row(it: summaries.Summary) -> (Int, Int, Int, Int) {
   (it.last_day.day_number() - march(1).day_number(), it.number, it.grams_left, it.cause.number)
 }
 
-test "the server agrees with a plain model" (steps: List<Step>) with scenarios {
+test "the server agrees with a plain model" (steps: Steps) with scenarios {
   set_time_limit(5m)
   play(() => {
-    (cook, chef) = (open_kitchen(), signed_in("manager"))
-    var model = Model {}
+    _ = open_kitchen()
+    var chef = signed_in("manager"), model = Model {}
     opening: List<Step> = [:deliver(0, 0), :deliver(1, 0), :mix(0, 6, 1, 6, false)]
     for step in opening + steps {
       var was_saved = true
@@ -166,7 +169,8 @@ test "the server agrees with a plain model" (steps: List<Step>) with scenarios {
       }
 
       expect model.apply(step) == was_saved
-      lists = cook.send(Server.board.for_today())
+      if step is :next_day { chef = signed_in("manager") }  // A session ends after 30 days.
+      lists = chef.send(Server.board.for_today())
       expect lists.discard.map(as_row) == model.shelves().filter(row => row.0 < model.today)
       expect lists.use_first.map(as_row) == model.shelves().filter(row => row.0 >= model.today)
     }
