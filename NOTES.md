@@ -35,8 +35,24 @@ The brief leaves these open. Each says what the app does today.
 
 ### The record
 
-- Every entry has the name of the person who made it, and the time.
+- Every delivery, split, mixture, use, loss and correction has the name of the person who made it, and the time.
 - Nothing is erased. An entry that's taken back stays in the history, and so does what a delivery said before it was corrected.
 - A container's number is never given to another.
 
 ## Other rules
+
+- A container is good through the whole of its last good day. Days end at midnight in the kitchen's time zone, which is UTC until a chef sets it.
+- A use-by date on the supplier's pack can shorten a delivery's life, and never lengthens it.
+- If several ingredients run out on one day, the one that was entered first is named.
+- A delivery that's already past its date can be recorded, and goes straight to the discard list.
+- Deliveries are weighed in kilograms, and everything else in grams. A container holds at most 1,000 kg.
+- A split makes 1 to 40 portions, and what isn't portioned out stays where it was.
+- A mixture takes food from at least two containers, and always goes into a new one. Topping up a tub is a mixture too.
+- Food that's gone with no record is entered as "Found missing", even if it's past its date, and counts as waste.
+- "Used up", "Thrown out" and taking back a container are refused if its weight or date has changed since the cook saw it.
+- A delivery's weight can't be corrected to less than has been taken from it.
+- A container can be taken back only while nothing has been taken from it. What went into it goes back where it came from.
+- Two foods can't have one name, whatever its case. A retired food takes no new deliveries, and still dates what it's in, and any mixture that's given its name.
+- The first screen's use-first list covers today and the next six days. The rest are under Containers.
+- A label is taken to say the date that its container had when it was made, until someone presses "Relabeled".
+- The waste report counts a loss on the day that it was entered.
