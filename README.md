@@ -22,7 +22,7 @@ NOTES.md has the rules. The proofs take Stet's store on trust, including that it
 **Proved for every mutation,** and checked again as each is saved:
 
 - Every gram that leaves a container is on record, and every gram that's poured into one left another.
-- A container that food is poured into counts every delivery and mixture in that food among its own.
+- When food is poured from one container to another, the second counts every delivery and mixture that the first does. That a delivery or a mixture counts itself is only tested.
 - Food that's past its last good day is never used, split or mixed. Which day it is in the kitchen is only tested.
 - Containers, draws and corrections are signed by whoever made them, and are never erased. Only its author or a chef takes an entry back.
 - Only a chef or a manager changes the foods or the time zone.
