@@ -6,6 +6,7 @@ import extra/data_table { Query, ServerPage }
 import server/backend { Tx, User }
 import ../share/values { ShortText }
 import ../share/weights { Kilograms }
+import ./facts { grams_in }
 import ./kitchen
 import ./ledger
 import ./records { Delivery }
@@ -33,6 +34,19 @@ export mutation record(
   details: DeliveryDetails,
   place: ShortText,
 ) -> Summary {
+  // What was typed is saved in a new container, and no other container changes.
+  claim if succeeds {
+    (old db).containers.row(result.number) is none
+      and is_saved_as(db, result.number, details)
+      and grams_in(db, result.number) == details.weight.units
+      and db.containers.differs_only_at((old db).containers, result.number)
+  }
+
+  // It's accepted just when its food is in use, and its day has come.
+  claim succeeds
+    == ((old db).foods.row(details.food_id else "")?.is_retired == false
+      and details.delivered_on <= kitchen.today(old db, tx.now))
+
   delivery = read_details(db, details)
   check_in_use(db, delivery.food_id)
   if delivery.delivered_on > kitchen.today(db, tx.now) {
@@ -43,7 +57,23 @@ export mutation record(
   summaries.summarize(db, number, db.container(number))
 }
 
+// Whether container `number` is a delivery that says what was typed.
+pub spec fn is_saved_as(db: State, number: Int, typed: DeliveryDetails) -> Bool {
+  db.containers.row(number) is some(container)
+    and container.origin is :delivery(saved)
+    and saved.food_id == (typed.food_id else "")
+    and saved.grams == typed.weight.units
+    and saved.delivered_on == typed.delivered_on
+    and saved.printed_date == typed.printed_date
+    and saved.supplier == values.trimmed(typed.supplier)
+}
+
 pub fn details_of(delivery: Delivery) -> DeliveryDetails {
+  // A correction starts from this, so a slip here would be saved along with it.
+  claim result.food_id == delivery.food_id and result.weight.units == delivery.grams
+  claim result.delivered_on == delivery.delivered_on and result.supplier == delivery.supplier
+  claim result.printed_date == delivery.printed_date
+
   Delivery { food_id, grams, delivered_on, printed_date, supplier } = delivery
   DeliveryDetails {
     food_id,
