@@ -1,15 +1,13 @@
-// The terms that the proofs about splitting and mixing are written in. None of this runs.
+// The terms that the claims about the containers are written in. None of this runs.
 import ./dates
 import ./state { State }
 
-// Has the prover show a fact partway through a mutation. A `claim` at the mutation's top would hide
-// its body from the proofs of `State.rules`.
-pub fn holds(fact: ProofOnly<Bool>) {
-  proved require fact
-}
-
 pub spec fn grams_in(db: State, number: Int) -> Int {
   if db.containers.row(number) is some(container) { container.grams_left() } else { 0 }
+}
+
+pub spec fn is_untouched(before: State, after: State, number: Int) -> Bool {
+  identical(after.containers.row(number), before.containers.row(number))
 }
 
 pub spec fn keeps_sources(before: State, after: State) -> Bool {

@@ -5,6 +5,7 @@ import ../share/values { ShortText }
 import ../share/weights { Grams }
 import ./access
 import ./dates
+import ./facts { grams_in, is_untouched, keeps_sources }
 import ./kitchen
 import ./records { Container, Destination, Draw, Origin, Stamp }
 import ./state { State }
@@ -20,6 +21,19 @@ pub fn add_container(
   inherited: [Int],
   place: ShortText,
 ) -> Int {
+  claim (old db).containers.row(result) is none
+  claim db.containers.differs_only_at((old db).containers, result)
+  claim identical(db, State { ..old db, containers: db.containers, labels: db.labels })
+  claim db.containers.row(result) is some(added)
+    and identical(added.origin, origin)
+    and added.sources == (if origin is :portion(_) { inherited } else { inherited + [result] })
+    and added.made == stamp(tx)
+    and added.made_on == kitchen.today(old db, tx.now)
+    and added.poured_in == 0
+    and added.taken == 0
+    and added.corrections.is_empty()
+    and added.taken_back is none
+
   number = db.containers.size() + 1  // None is ever erased, so this is new.
   var sources: List<Int> = inherited
   if origin is not :portion(_) { sources.push(number) }
@@ -39,6 +53,23 @@ pub fn add_container(
 
 // Takes food from a container, and returns the draw's id. The caller has checked that it's there.
 pub fn draw(edit db: State, edit tx: Tx, from: Int, grams: Grams, to: Destination) -> Text {
+  // The grams leave one container, and reach the one that they're poured into, if any.
+  claim every number: Int {
+    grams_in(db, number)
+      == grams_in(old db, number)
+        - (if number == from { Int(grams) } else { 0 })
+        + (if to == :container(number) { Int(grams) } else { 0 })
+  }
+
+  claim every number: Int {
+    number == from or to == :container(number) or is_untouched(old db, db, number)
+  }
+
+  claim keeps_sources(old db, db)
+  claim (old db).draws.row(result) is none and db.draws.differs_only_at((old db).draws, result)
+  claim db.draws.row(result) is some(added)
+    and (added.from, added.to, added.grams) == (from, to, grams)
+
   source = db.container(from)
   db.containers.put(from, Container { ..source, taken: source.taken + grams })
   if to is :container(into) {

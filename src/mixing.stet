@@ -6,7 +6,7 @@ import ../share/values { FoodName, ShortText }
 import ../share/weights { Grams, max_grams }
 import ./access
 import ./dates
-import ./facts { grams_in, holds, new_draws_carry_sources }
+import ./facts { grams_in, is_untouched, new_draws_carry_sources }
 import ./foods
 import ./kitchen
 import ./ledger
@@ -30,6 +30,30 @@ export mutation mix(
   name: FoodName,
   place: ShortText,
 ) -> Int {
+  // The mixture is a new container, which weighs exactly what went into it.
+  claim if succeeds {
+    (old db).containers.row(result) is none
+      and grams_in(db, result) == ingredients.sum(it => Int(it.grams))
+  }
+
+  // Each ingredient's container is lighter by its own grams, and no other container changes.
+  claim if succeeds {
+    every it in ingredients {
+      grams_in(db, it.number) == grams_in(old db, it.number) - it.grams
+    }
+  }
+
+  claim if succeeds {
+    every other: Int {
+      other == result or is_among(ingredients, other) or is_untouched(old db, db, other)
+    }
+  }
+
+  // It has the sources of every ingredient.
+  claim if succeeds {
+    every it in ingredients { dates.inherits(db, it.number, result) }
+  }
+
   numbers = ingredients.map(ingredient => ingredient.number)
   if numbers.size < 2 {
     fail calls.invalid("A mixture needs at least two containers.")
@@ -46,16 +70,26 @@ export mutation mix(
   number = ledger.add_container(edit db, tx, :mixture(mixture), inherited, place)
   for done, ingredient in ingredients {
     invariant grams_in(db, number) == ingredients[..done].sum(it => Int(it.grams))
+    invariant every i, it in ingredients {
+      grams_in(db, it.number)
+        == grams_in(old db, it.number) - if i < done { Int(it.grams) } else { 0 }
+    }
+
+    invariant every other: Int {
+      other == number or is_among(ingredients, other) or is_untouched(old db, db, other)
+    }
+
     invariant every it in ingredients { dates.inherits(db, it.number, number) }
     invariant new_draws_carry_sources(old db, db)
 
     _ = ledger.draw(edit db, edit tx, ingredient.number, ingredient.grams, :container(number))
   }
 
-  // The mixture weighs exactly what went into it, and has the sources of every ingredient.
-  holds(proof_only(grams_in(db, number) == ingredients.sum(it => Int(it.grams))))
-  holds(proof_only(every it in ingredients { dates.inherits(db, it.number, number) }))
   number
+}
+
+spec fn is_among(ingredients: [Ingredient], number: Int) -> Bool {
+  any it in ingredients { it.number == number }
 }
 
 export query forecast(
@@ -80,6 +114,12 @@ fn look_up(db: State, user: User, numbers: [Int]) -> List<Container> {
   claim if succeeds {
     result.size == numbers.size and every i in 0..numbers.size {
       db.containers.row(numbers[i]) is some(found) and identical(found, result[i])
+    }
+  }
+
+  claim if succeeds {
+    every i in 0..numbers.size {
+      every j in 0..i { numbers[j] != numbers[i] }
     }
   }
 

@@ -64,6 +64,8 @@ pub fn Container.grams_at_first(self) -> Int {
 }
 
 pub fn Container.grams_left(self) -> Int {
+  spec delivered = if @origin is :delivery(delivery) { Int(delivery.grams) } else { 0 }
+  claim result == if @taken_back is none { delivered + @poured_in - @taken } else { 0 }
   claim result >= 0
 
   @grams_at_first() - @taken

@@ -3,7 +3,7 @@ import server/backend { Tx, User }
 import ../share/values { ShortText }
 import ../share/weights { Portions }
 import ./access
-import ./facts { grams_in, holds, keeps_sources, new_draws_carry_sources }
+import ./facts { grams_in, is_untouched, keeps_sources, new_draws_carry_sources }
 import ./kitchen
 import ./ledger
 import ./refusals
@@ -19,6 +19,30 @@ export mutation split(
   portions: Portions,
   place: ShortText,
 ) -> List<Int> {
+  spec asked_for = portions.sum(it => Int(it))
+
+  // Each portion is a new container that holds what was asked for.
+  claim if succeeds {
+    result.size == portions.size and every i in 0..result.size {
+      (old db).containers.row(result[i]) is none and grams_in(db, result[i]) == portions[i]
+    }
+  }
+
+  // The container is lighter by exactly their sum, and no other container changes.
+  claim if succeeds { grams_in(db, number) == grams_in(old db, number) - asked_for }
+  claim if succeeds {
+    every other: Int {
+      other == number or result.has(other) or is_untouched(old db, db, other)
+    }
+  }
+
+  // Each portion has just the container's sources, and so has the same date.
+  claim if succeeds {
+    every it in result {
+      db.containers.row(it)?.sources == db.containers.row(number)?.sources
+    }
+  }
+
   source = access.container(db, user, number)
   summary = summarize(db, number, source)
   refusals.check_holds(summary, portions.sum(it => Int(it)))
@@ -31,6 +55,11 @@ export mutation split(
     invariant every i in 0..done { made[i] != number and grams_in(db, made[i]) == portions[i] }
     invariant grams_in(db, number) == grams_in(old db, number) - portions[..done].sum(it => Int(it))
     invariant every it in made { db.containers.row(it)?.sources == source.sources }
+    invariant every it in made { (old db).containers.row(it) is none }
+    invariant every other: Int {
+      other == number or made.has(other) or is_untouched(old db, db, other)
+    }
+
     invariant keeps_sources(old db, db)
     invariant new_draws_carry_sources(old db, db)
 
@@ -39,12 +68,5 @@ export mutation split(
     made.push(portion)
   }
 
-  // Each portion holds what was asked for, and the container is lighter by exactly their sum.
-  holds(proof_only(made.size == portions.size))
-  holds(proof_only(every i in 0..made.size { grams_in(db, made[i]) == portions[i] }))
-  holds(proof_only(grams_in(db, number) == source.grams_left() - portions.sum(it => Int(it))))
-
-  // Each has just the sources of the container that it came from, and so has the same date.
-  holds(proof_only(every it in made { db.containers.row(it)?.sources == source.sources }))
   made
 }
