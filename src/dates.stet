@@ -18,6 +18,10 @@ pub fn earliest(db: State, sources: [Int]) -> Deadline? {
     sources.has(found.source) and own_limit(db, found.source) == found.day
   }
 
+  claim every source in sources {
+    if result is some(found) and own_limit(db, source) == found.day { found.source <= source }
+  }
+
   var first: Deadline? = none
   for source in sources {
     day = own_limit(db, source) else continue
@@ -39,6 +43,14 @@ pub fn own_limit(db: State, number: Int) -> Date? {
       and saved.origin is :delivery(delivery)
       and db.foods.get(delivery.food_id) is some(food) {
     result == delivery_limit(delivery, food)
+  }
+
+  claim if db.containers.get(number) is some(saved) and saved.origin is :mixture(mixture) {
+    if mixture.food_id is some(id) and db.foods.get(id) is some(food) {
+      result == keeps_until(saved.made_on, food)
+    } else {
+      result is none
+    }
   }
 
   container = try db.containers.get(number)

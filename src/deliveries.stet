@@ -42,6 +42,9 @@ export mutation record(
       and db.containers.differs_only_at((old db).containers, result.number)
   }
 
+  // It counts itself, and nothing else.
+  claim if succeeds { db.containers.row(result.number)?.sources == [result.number] }
+
   // It's accepted just when its food is in use, and its day has come.
   claim succeeds
     == ((old db).foods.row(details.food_id else "")?.is_retired == false

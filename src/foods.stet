@@ -48,7 +48,18 @@ export mutation set_retired(chef: Staff, edit db: State, id: Text, is_retired: B
 
 // Finds a food and its id, whatever the name's case and spacing.
 pub fn named(db: State, name: Str) -> (Text, Food)? {
+  claim if result is some((id, food)) { db.foods.row(id) == food and has_name(food, name) }
+  claim if result is none {
+    every id: Text {
+      if db.foods.row(id) is some(food) { not has_name(food, name) }
+    }
+  }
+
   db.foods.find(it => it.name, unicode.name_key(name))
+}
+
+spec fn has_name(food: Food, name: Str) -> Bool {
+  unicode.name_key(food.name) == unicode.name_key(name)
 }
 
 pub fn trimmed(name: Str) -> FoodName {

@@ -8,6 +8,7 @@ import ./dates
 import ./facts { grams_in, is_untouched, keeps_sources }
 import ./kitchen
 import ./records { Container, Destination, Draw, Origin, Stamp }
+import ./rule_lemmas { adds_up }
 import ./state { State }
 
 pub fn stamp(tx: Tx) -> Stamp { Stamp { user_id: tx.user_id, at: tx.now } }
@@ -23,6 +24,7 @@ pub fn add_container(
 ) -> Int {
   claim (old db).containers.row(result) is none
   claim db.containers.differs_only_at((old db).containers, result)
+  claim adds_up(old db, db)
   claim identical(db, State { ..old db, containers: db.containers, labels: db.labels })
   claim db.containers.row(result) is some(added)
     and identical(added.origin, origin)
@@ -66,6 +68,7 @@ pub fn draw(edit db: State, edit tx: Tx, from: Int, grams: Grams, to: Destinatio
   }
 
   claim keeps_sources(old db, db)
+  claim adds_up(old db, db)
   claim (old db).draws.row(result) is none and db.draws.differs_only_at((old db).draws, result)
   claim db.draws.row(result) is some(added)
     and (added.from, added.to, added.grams) == (from, to, grams)

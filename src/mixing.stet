@@ -6,12 +6,13 @@ import ../share/values { FoodName, ShortText }
 import ../share/weights { Grams, max_grams }
 import ./access
 import ./dates
-import ./facts { grams_in, is_untouched, new_draws_carry_sources }
+import ./facts { counts, grams_in, is_untouched }
 import ./foods
 import ./kitchen
 import ./ledger
 import ./records { Container, Mixture }
 import ./refusals
+import ./rule_lemmas { adds_up, keeps_the_rules, only_adds_sound_draws }
 import ./state { State }
 import ./summaries { Cause, summarize }
 
@@ -30,6 +31,8 @@ export mutation mix(
   name: FoodName,
   place: ShortText,
 ) -> Int {
+  spec today = kitchen.today(old db, old tx.now)
+
   // The mixture is a new container, which weighs exactly what went into it.
   claim if succeeds {
     (old db).containers.row(result) is none
@@ -49,10 +52,27 @@ export mutation mix(
     }
   }
 
-  // It has the sources of every ingredient.
+  // It counts itself and all that its ingredients count, and nothing else.
   claim if succeeds {
-    every it in ingredients { dates.inherits(db, it.number, result) }
+    counts(db, result, result) and every it in ingredients { dates.inherits(db, it.number, result) }
   }
+
+  claim if succeeds {
+    every source: Int {
+      if counts(db, result, source) {
+        source == result or any it in ingredients { counts(old db, it.number, source) }
+      }
+    }
+  }
+
+  // It has a limit of its own just when it has a listed food's name, and that counts from today.
+  claim if succeeds {
+    dates.own_limit(db, result)
+      == foods.named(old db, name).map(((_, food)) => dates.keeps_until(today, food))
+  }
+
+  // This is for the proofs of `State.rules`.
+  claim if succeeds { keeps_the_rules(old db, db, today) }
 
   numbers = ingredients.map(ingredient => ingredient.number)
   if numbers.size < 2 {
@@ -64,10 +84,15 @@ export mutation mix(
   }
 
   inherited = all_sources(look_up(db, user, numbers))
+  prove every source in inherited {
+    any it in ingredients { counts(db, it.number, source) }
+  }
+
   check_usable(db, ingredients, kitchen.today(db, tx.now))
 
   mixture = Mixture { name: foods.trimmed(name), food_id: foods.named(db, name)?.0 }
   number = ledger.add_container(edit db, tx, :mixture(mixture), inherited, place)
+  spec unfilled = db
   for done, ingredient in ingredients {
     invariant grams_in(db, number) == ingredients[..done].sum(it => Int(it.grams))
     invariant every i, it in ingredients {
@@ -80,11 +105,15 @@ export mutation mix(
     }
 
     invariant every it in ingredients { dates.inherits(db, it.number, number) }
-    invariant new_draws_carry_sources(old db, db)
+    invariant adds_up(old db, db)
+    invariant db.containers.row(number)?.sources == inherited + [number]
+    invariant dates.own_limit(db, number) == dates.own_limit(unfilled, number)
+    invariant only_adds_sound_draws(old db, db, today)
 
     _ = ledger.draw(edit db, edit tx, ingredient.number, ingredient.grams, :container(number))
   }
 
+  proof rule_lemmas.rules_follow(old db, db, today)
   number
 }
 

@@ -3,10 +3,11 @@ import server/backend { Tx, User }
 import ../share/values { ShortText }
 import ../share/weights { Portions }
 import ./access
-import ./facts { grams_in, is_untouched, keeps_sources, new_draws_carry_sources }
+import ./facts { grams_in, is_untouched, keeps_sources }
 import ./kitchen
 import ./ledger
 import ./refusals
+import ./rule_lemmas { adds_up, keeps_the_rules, only_adds_sound_draws }
 import ./state { State }
 import ./summaries { summarize }
 
@@ -19,6 +20,7 @@ export mutation split(
   portions: Portions,
   place: ShortText,
 ) -> List<Int> {
+  spec today = kitchen.today(old db, old tx.now)
   spec asked_for = portions.sum(it => Int(it))
 
   // Each portion is a new container that holds what was asked for.
@@ -43,6 +45,9 @@ export mutation split(
     }
   }
 
+  // This is for the proofs of `State.rules`.
+  claim if succeeds { keeps_the_rules(old db, db, today) }
+
   source = access.container(db, user, number)
   summary = summarize(db, number, source)
   refusals.check_holds(summary, portions.sum(it => Int(it)))
@@ -60,13 +65,15 @@ export mutation split(
       other == number or made.has(other) or is_untouched(old db, db, other)
     }
 
+    invariant adds_up(old db, db)
     invariant keeps_sources(old db, db)
-    invariant new_draws_carry_sources(old db, db)
+    invariant only_adds_sound_draws(old db, db, today)
 
     portion = ledger.add_container(edit db, tx, :portion(whole), source.sources, place)
     _ = ledger.draw(edit db, edit tx, number, grams, :container(portion))
     made.push(portion)
   }
 
+  proof rule_lemmas.rules_follow(old db, db, today)
   made
 }

@@ -35,6 +35,9 @@ pub fn summarize(db: State, number: Int, container: Container) -> Summary {
     if dates.own_limit(db, source) is some(limit) { result.last_day <= limit }
   }
 
+  claim names_its_food(db, result.cause)
+  claim result.number == number and result.grams_left == container.grams_left()
+
   deadline = dates.deadline(db, container)
   name = name_of(db, container)
   Summary {
@@ -60,6 +63,8 @@ pub fn name_of(db: State, container: Container) -> Text {
 }
 
 pub fn cause_of(db: State, deadline: Deadline) -> Cause {
+  claim result.number == deadline.source and names_its_food(db, result)
+
   source = db.container(deadline.source)
   (basis, since, food_id) = match source.origin {
     :delivery(delivery) => (Basis.delivered, delivery.delivered_on, delivery.food_id)
@@ -75,6 +80,20 @@ pub fn cause_of(db: State, deadline: Deadline) -> Cause {
     since,
     keeps_days: food.keeps_days,
   }
+}
+
+// Whether a cause has the name and the days of the food that its delivery or mixture is.
+spec fn names_its_food(db: State, cause: Cause) -> Bool {
+  food_id = match db.containers.row(cause.number)?.origin {
+    some(:delivery(delivery)) => some(delivery.food_id)
+    some(:mixture(mixture)) => mixture.food_id
+    else => none
+  }
+
+  food_id is some(id)
+    and db.foods.row(id) is some(food)
+    and cause.name == food.name
+    and cause.keeps_days == food.keeps_days
 }
 
 // Whether each word of a search is in a container's number, name or supplier.

@@ -1,0 +1,78 @@
+// Carries the store's rules through the loops of a split and a mix. None of this runs.
+import time { Date }
+import ./dates
+import ./rules
+import ./state { State }
+
+// The rules that a split and a mix prove for themselves. The proofs of `State.rules` then needn't
+// find their way through those loops, which a change elsewhere can keep them from doing.
+pub spec fn keeps_the_rules(before: State, after: State, today: Date) -> Bool {
+  rules.taken_adds_up(before, after)
+    and rules.poured_adds_up(before, after)
+    and rules.passes_on_sources(before, after)
+    and rules.uses_only_good_food(before, after, today)
+}
+
+// Those follow from these two, which carry over from one pass of a loop to the next.
+pub spec fn only_adds_sound_draws(before: State, after: State, today: Date) -> Bool {
+  every id: Text {
+    if before.draws.row(id) is none and after.draws.row(id) is some(added) {
+      dates.carries_sources(after, added) and dates.is_good_on(before, added.from, today)
+    } else {
+      identical(after.draws.row(id), before.draws.row(id))
+    }
+  }
+}
+
+pub spec fn adds_up(before: State, after: State) -> Bool {
+  taken_follows_draws(before, after) and poured_follows_draws(before, after)
+}
+
+// The prover only matches these sums with the rules' own if each is written out by itself.
+spec fn taken_follows_draws(before: State, after: State) -> Bool {
+  before.draws.has_same_origin(after.draws)
+    and before.containers.has_same_origin(after.containers)
+    and every number: Int {
+      after.draws.sum_change(before.draws, it => if it.from == number {
+        it.counted_grams()
+      } else {
+        0
+      })
+        == (after.containers.row(number)?.taken else 0)
+          - (before.containers.row(number)?.taken else 0)
+    }
+}
+
+spec fn poured_follows_draws(before: State, after: State) -> Bool {
+  before.draws.has_same_origin(after.draws)
+    and before.containers.has_same_origin(after.containers)
+    and every number: Int {
+      after.draws.sum_change(before.draws, it => if it.into() == number {
+        it.counted_grams()
+      } else {
+        0
+      })
+        == (after.containers.row(number)?.poured_in else 0)
+          - (before.containers.row(number)?.poured_in else 0)
+    }
+}
+
+pub proof fn rules_follow(before: State, after: State, today: Date) {
+  require only_adds_sound_draws(before, after, today), adds_up(before, after)
+  claim keeps_the_rules(before, after, today)
+
+  taken_rule_follows(before, after)
+  poured_rule_follows(before, after)
+  prove rules.passes_on_sources(before, after)
+  prove rules.uses_only_good_food(before, after, today)
+}
+
+proof fn taken_rule_follows(before: State, after: State) {
+  require taken_follows_draws(before, after)
+  claim rules.taken_adds_up(before, after)
+}
+
+proof fn poured_rule_follows(before: State, after: State) {
+  require poured_follows_draws(before, after)
+  claim rules.poured_adds_up(before, after)
+}
