@@ -7,6 +7,7 @@ import ../share/losses { Loss }
 import ../share/values { ShortText }
 import ../share/weights { Grams }
 import ./access
+import ./facts { grams_in }
 import ./kitchen
 import ./ledger
 import ./records { Container, Destination }
@@ -26,10 +27,45 @@ pub fn contents_of(container: Summary) -> Contents {
 
 // The containers that hold something, with the soonest date first.
 pub fn by_date(db: State) -> List<Summary> {
-  db.containers
-    .all_by(it => it.in_stock)
-    .map(row => summarize(db, row.key(), row.value()))
+  claim every number: Int {
+    if grams_in(db, number) > 0 { is_listed(result, number) }
+  }
+
+  claim every it in result { is_in_stock(db, it) }
+  claim is_soonest_first(result)
+
+  in_stock(db)
+    .map((number, container) => summarize(db, number, container))
     .sorted_by(container => (container.last_day, container.number))
+}
+
+fn in_stock(db: State) -> Map<Int, Container> {
+  claim every number: Int {
+    if grams_in(db, number) > 0 { result.has(number) }
+  }
+
+  claim every number, container in result {
+    identical(db.containers.row(number), some(container)) and container.grams_left() > 0
+  }
+
+  db.containers.all_by(it => it.in_stock).to_map()
+}
+
+pub spec fn is_in_stock(db: State, shown: Summary) -> Bool {
+  shown.grams_left > 0 and summaries.is_accurate(db, shown)
+}
+
+pub spec fn is_listed(containers: [Summary], number: Int) -> Bool {
+  any it in containers { it.number == number }
+}
+
+// Those of one day are in the order of their numbers, so none comes twice.
+pub spec fn is_soonest_first(containers: [Summary]) -> Bool {
+  every i, later in containers {
+    every earlier in containers[..i] {
+      (earlier.last_day, earlier.number) < (later.last_day, later.number)
+    }
+  }
 }
 
 export query on_shelves(_user: User, db: State) -> List<Summary> { by_date(db) }

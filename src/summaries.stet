@@ -37,6 +37,7 @@ pub fn summarize(db: State, number: Int, container: Container) -> Summary {
 
   claim names_its_food(db, result.cause)
   claim result.number == number and result.grams_left == container.grams_left()
+  claim if identical(db.containers.row(number), some(container)) { is_accurate(db, result) }
 
   deadline = dates.deadline(db, container)
   name = name_of(db, container)
@@ -80,6 +81,16 @@ pub fn cause_of(db: State, deadline: Deadline) -> Cause {
     since,
     keeps_days: food.keeps_days,
   }
+}
+
+// Whether a summary has its container's weight, and the earliest limit of all that it counts.
+pub spec fn is_accurate(db: State, shown: Summary) -> Bool {
+  db.containers.row(shown.number) is some(container)
+    and shown.grams_left == container.grams_left()
+    and dates.earliest(db, container.sources) is some(deadline)
+    and shown.last_day == deadline.day
+    and shown.cause.number == deadline.source
+    and names_its_food(db, shown.cause)
 }
 
 // Whether a cause has the name and the days of the food that its delivery or mixture is.
