@@ -1,4 +1,7 @@
 // The terms that the claims about the containers are written in. None of this runs.
+import ./dates
+import ./kitchen
+import ./records { Destination }
 import ./state { State }
 
 pub spec fn grams_in(db: State, number: Int) -> Int {
@@ -19,5 +22,34 @@ pub spec fn keeps_sources(before: State, after: State) -> Bool {
     if before.containers.row(number) is some(was) {
       after.containers.row(number) is some(now) and identical(now.sources, was.sources)
     }
+  }
+}
+
+// Whether container `number` has gained `grams`, or lost them if that's negative, and no other
+// container has changed.
+pub spec fn changes_only(before: State, after: State, number: Int, grams: Int) -> Bool {
+  grams_in(after, number) == grams_in(before, number) + grams
+    and every other: Int { other == number or is_untouched(before, after, other) }
+}
+
+// Whether a container holds that much, and isn't past its date.
+pub spec fn can_supply(db: State, number: Int, grams: Int, now: Moment) -> Bool {
+  grams <= grams_in(db, number) and dates.is_good_on(db, number, kitchen.today(db, now))
+}
+
+// Whether the history has a new entry for food that left a container.
+pub spec fn records_draw(
+  before: State,
+  after: State,
+  from: Int,
+  grams: Int,
+  to: Destination,
+) -> Bool {
+  any id: Text {
+    before.draws.row(id) is none
+      and after.draws.row(id) is some(added)
+      and added.from == from
+      and added.grams == grams
+      and added.to == to
   }
 }

@@ -2,6 +2,7 @@
 import calls { Seen }
 import server/backend { Tx, User }
 import ./access
+import ./facts { changes_only, grams_in }
 import ./ledger
 import ./records { Container }
 import ./state { State }
@@ -10,6 +11,18 @@ import ./summaries { summarize }
 
 // Takes back a use or a loss, which puts its weight back in the container.
 export mutation take_back_draw(user: User, edit db: State, edit tx: Tx, id: Text) {
+  // A second press puts nothing more back.
+  claim if succeeds {
+    (old db).draws.row(id) is some(saved)
+      and changes_only(
+        old db,
+        db,
+        saved.from,
+        if saved.taken_back is none { saved.grams } else { 0 },
+      )
+      and db.draws.row(id)?.taken_back is not none
+  }
+
   draw = access.draw(db, user, id)
   if draw.into() is some(into) {
     fail calls.invalid("That went into #{into}, so take back that container instead.")
@@ -25,6 +38,10 @@ export query may_take_back(user: User, db: State, number: Int) -> Bool {
 
 // Takes back a delivery, a portion or a mixture. Whatever went into it goes back where it was.
 export mutation take_back_container(user: User, edit db: State, edit tx: Tx, seen: Seen<Contents>) {
+  claim if succeeds {
+    stock.is_as_seen(old db, seen.value) and grams_in(db, seen.value.number) == 0
+  }
+
   number = seen.value.number
   container = access.container(db, user, number)
   access.check_may_take_back(tx, container.made)

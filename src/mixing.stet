@@ -6,7 +6,7 @@ import ../share/values { FoodName, ShortText }
 import ../share/weights { Grams, max_grams }
 import ./access
 import ./dates
-import ./facts { counts, grams_in, is_untouched }
+import ./facts { can_supply, counts, grams_in, is_untouched }
 import ./foods
 import ./kitchen
 import ./ledger
@@ -32,6 +32,8 @@ export mutation mix(
   place: ShortText,
 ) -> Int {
   spec today = kitchen.today(old db, old tx.now)
+
+  claim succeeds == is_fair(old db, ingredients, name, old tx.now)
 
   // The mixture is a new container, which weighs exactly what went into it.
   claim if succeeds {
@@ -117,6 +119,14 @@ export mutation mix(
   number
 }
 
+spec fn is_fair(db: State, ingredients: [Ingredient], name: Str, now: Moment) -> Bool {
+  ingredients.size >= 2
+    and ingredients.all_distinct(it => it.number)
+    and ingredients.sum(it => Int(it.grams)) <= 1_000_000
+    and foods.trimmed(name) succeeds
+    and every it in ingredients { can_supply(db, it.number, it.grams, now) }
+}
+
 spec fn is_among(ingredients: [Ingredient], number: Int) -> Bool {
   any it in ingredients { it.number == number }
 }
@@ -146,19 +156,17 @@ fn look_up(db: State, user: User, numbers: [Int]) -> List<Container> {
     }
   }
 
-  claim if succeeds {
-    every i in 0..numbers.size {
-      every j in 0..i { numbers[j] != numbers[i] }
-    }
-  }
+  claim succeeds
+    == (numbers.all_distinct(it => it)
+      and every it in numbers { db.containers.row(it) is not none })
 
   if Set.of(numbers).size < numbers.size { fail calls.invalid("List each container only once.") }
   numbers.map(number => access.container(db, user, number))
 }
 
 fn check_usable(db: State, ingredients: [Ingredient], today: Date) {
-  claim if succeeds {
-    every it in ingredients { dates.is_good_on(db, it.number, today) }
+  claim succeeds == every it in ingredients {
+    it.grams <= grams_in(db, it.number) and dates.is_good_on(db, it.number, today)
   }
 
   for ingredient in ingredients {

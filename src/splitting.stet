@@ -3,7 +3,7 @@ import server/backend { Tx, User }
 import ../share/values { ShortText }
 import ../share/weights { Portions }
 import ./access
-import ./facts { grams_in, is_untouched, keeps_sources }
+import ./facts { can_supply, grams_in, is_untouched, keeps_sources }
 import ./kitchen
 import ./ledger
 import ./refusals
@@ -22,6 +22,8 @@ export mutation split(
 ) -> List<Int> {
   spec today = kitchen.today(old db, old tx.now)
   spec asked_for = portions.sum(it => Int(it))
+
+  claim succeeds == can_supply(old db, number, asked_for, old tx.now)
 
   // Each portion is a new container that holds what was asked for.
   claim if succeeds {

@@ -7,13 +7,14 @@ import ../share/losses { Loss }
 import ../share/values { ShortText }
 import ../share/weights { Grams }
 import ./access
-import ./facts { grams_in }
+import ./facts { can_supply, changes_only, grams_in, records_draw }
 import ./kitchen
 import ./ledger
 import ./records { Container, Destination }
 import ./refusals
 import ./state { State }
 import ./summaries { Summary, summarize }
+import ./dates
 
 pub type Fate = used | lost(Loss)
 
@@ -23,6 +24,12 @@ pub data Contents { number: Int, grams_left: Int, last_day: Date }
 pub fn contents_of(container: Summary) -> Contents {
   Summary { number, grams_left, last_day, .. } = container
   Contents { number, grams_left, last_day }
+}
+
+pub spec fn is_as_seen(db: State, shown: Contents) -> Bool {
+  db.containers.row(shown.number) is some(container)
+    and container.grams_left() == shown.grams_left
+    and dates.earliest(db, container.sources)?.day == shown.last_day
 }
 
 // The containers that hold something, with the soonest date first.
@@ -92,6 +99,11 @@ export query places(_user: User, db: State) -> List<Text> {
 
 // A weight means the same however old the cook's screen is, so these two only ask that it's there.
 export mutation use_some(user: User, edit db: State, edit tx: Tx, number: Int, grams: Grams) {
+  claim succeeds == can_supply(old db, number, grams, old tx.now)
+  claim if succeeds {
+    changes_only(old db, db, number, -grams) and records_draw(old db, db, number, grams, :used)
+  }
+
   container = summarize(db, number, access.container(db, user, number))
   refusals.check_holds(container, grams)
   refusals.check_in_date(container, kitchen.today(db, tx.now))
@@ -106,6 +118,12 @@ export mutation throw_out(
   grams: Grams,
   loss: Loss,
 ) {
+  claim succeeds == (grams <= grams_in(old db, number))
+  claim if succeeds {
+    changes_only(old db, db, number, -grams)
+      and records_draw(old db, db, number, grams, :lost(loss))
+  }
+
   refusals.check_holds(summarize(db, number, access.container(db, user, number)), grams)
   _ = ledger.draw(edit db, edit tx, number, grams, :lost(loss))
 }
@@ -118,6 +136,18 @@ export mutation finish(
   seen: Seen<Contents>,
   fate: Fate,
 ) -> Text {
+  spec shown = seen.value
+
+  // It's emptied only if it had the weight and the date that the cook saw.
+  claim if succeeds {
+    is_as_seen(old db, shown) and changes_only(old db, db, shown.number, -shown.grams_left)
+  }
+
+  claim if succeeds {
+    to: Destination = if fate is :lost(loss) { :lost(loss) } else { :used }
+    records_draw(old db, db, shown.number, shown.grams_left, to)
+  }
+
   number = seen.value.number
   container = summarize(db, number, access.container(db, user, number))
   grams = Grams.of(container.grams_left) else fail refusals.already_empty(container)
