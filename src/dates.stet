@@ -1,6 +1,7 @@
 // Works out last good days. None is saved, so a corrected delivery or a new shelf life reaches
 // everything that was made from it, with nothing to bring up to date.
 import time { Date }
+import ./facts { is_traced }
 import ./records { Container, Delivery, Draw, Food }
 import ./state { State }
 
@@ -94,6 +95,17 @@ pub fn inherits(db: State, from: Int, into: Int) -> Bool {
 
 pub fn carries_sources(db: State, draw: Draw) -> Bool {
   if draw.to is :container(into) { inherits(db, draw.from, into) } else { true }
+}
+
+// Whether each of a container's sources is itself, or came with food that was poured into it.
+pub fn counts_only_its_own(db: State, number: Int) -> Bool {
+  claim result == is_traced(db, number)
+
+  container = db.containers.get(number) else return true
+  pours =
+    db.draws.all_with_key(it => it.container, number).values().filter(it => it.into() == number)
+  inherited = Set.of(pours.flat_map(pour => db.containers.get(pour.from)?.sources else []))
+  container.sources.all(source => source == number or inherited.has(source))
 }
 
 // This holds in any State, and so whatever has been corrected since the two were mixed.

@@ -53,3 +53,21 @@ pub spec fn records_draw(
       and added.to == to
   }
 }
+
+pub spec fn is_traced(db: State, number: Int) -> Bool {
+  every source: Int {
+    if counts(db, number, source) { source == number or came_with_a_pour(db, number, source) }
+  }
+}
+
+spec fn came_with_a_pour(db: State, number: Int, source: Int) -> Bool {
+  any id: Text {
+    db.draws.row(id) is some(pour) and pour.into() == number and counts(db, pour.from, source)
+  }
+}
+
+pub spec fn was_poured(db: State, from: Int, into: Int) -> Bool {
+  any id: Text {
+    db.draws.row(id) is some(pour) and pour.from == from and pour.into() == into
+  }
+}

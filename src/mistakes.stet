@@ -5,6 +5,7 @@ import ./access
 import ./facts { changes_only, grams_in }
 import ./ledger
 import ./records { Container }
+import ./rule_lemmas { adds_no_container }
 import ./state { State }
 import ./stock { Contents }
 import ./summaries { summarize }
@@ -42,6 +43,9 @@ export mutation take_back_container(user: User, edit db: State, edit tx: Tx, see
     stock.is_as_seen(old db, seen.value) and grams_in(db, seen.value.number) == 0
   }
 
+  // This is for the proofs of `State.rules`.
+  claim if succeeds { adds_no_container(old db, db) }
+
   number = seen.value.number
   container = access.container(db, user, number)
   access.check_may_take_back(tx, container.made)
@@ -49,6 +53,8 @@ export mutation take_back_container(user: User, edit db: State, edit tx: Tx, see
   seen.check_unchanged(stock.contents_of(summarize(db, number, container)))
 
   for id in db.draws.all_with_key(it => it.container, number).keys() {
+    invariant adds_no_container(old db, db)
+
     ledger.take_back_draw(edit db, tx, id)
   }
 

@@ -6,13 +6,15 @@ import ../share/values { FoodName, ShortText }
 import ../share/weights { Grams, max_grams }
 import ./access
 import ./dates
-import ./facts { can_supply, counts, grams_in, is_untouched }
+import ./facts { can_supply, counts, grams_in, is_untouched, keeps_sources, was_poured }
 import ./foods
 import ./kitchen
 import ./ledger
 import ./records { Container, Mixture }
 import ./refusals
-import ./rule_lemmas { adds_up, keeps_the_rules, only_adds_sound_draws }
+import ./rule_lemmas {
+  adds_up, keeps_the_rules, only_adds_sound_draws, only_adds_traced_containers,
+}
 import ./state { State }
 import ./summaries { Cause, summarize }
 
@@ -73,8 +75,9 @@ export mutation mix(
       == foods.named(old db, name).map(((_, food)) => dates.keeps_until(today, food))
   }
 
-  // This is for the proofs of `State.rules`.
+  // These are for the proofs of `State.rules`.
   claim if succeeds { keeps_the_rules(old db, db, today) }
+  claim if succeeds { only_adds_traced_containers(old db, db) }
 
   numbers = ingredients.map(ingredient => ingredient.number)
   if numbers.size < 2 {
@@ -93,6 +96,7 @@ export mutation mix(
   check_usable(db, ingredients, kitchen.today(db, tx.now))
 
   mixture = Mixture { name: foods.trimmed(name), food_id: foods.named(db, name)?.0 }
+  prove is_fair(db, ingredients, name, tx.now)
   number = ledger.add_container(edit db, tx, :mixture(mixture), inherited, place)
   spec unfilled = db
   for done, ingredient in ingredients {
@@ -107,6 +111,8 @@ export mutation mix(
     }
 
     invariant every it in ingredients { dates.inherits(db, it.number, number) }
+    invariant every it in ingredients[..done] { was_poured(db, it.number, number) }
+    invariant keeps_sources(old db, db)
     invariant adds_up(old db, db)
     invariant db.containers.row(number)?.sources == inherited + [number]
     invariant dates.own_limit(db, number) == dates.own_limit(unfilled, number)
@@ -115,6 +121,7 @@ export mutation mix(
     _ = ledger.draw(edit db, edit tx, ingredient.number, ingredient.grams, :container(number))
   }
 
+  proof mixture_is_traced(old db, db, ingredients, inherited, number)
   proof rule_lemmas.rules_follow(old db, db, today)
   number
 }
@@ -129,6 +136,14 @@ spec fn is_fair(db: State, ingredients: [Ingredient], name: Str, now: Moment) ->
 
 spec fn is_among(ingredients: [Ingredient], number: Int) -> Bool {
   any it in ingredients { it.number == number }
+}
+
+proof fn mixture_is_traced(before: State, after: State, ingredients: [Ingredient], inherited: [Int], number: Int) {
+  require keeps_sources(before, after)
+  require after.containers.row(number)?.sources == inherited + [number]
+  require every source in inherited { any it in ingredients { counts(before, it.number, source) } }
+  require every it in ingredients { was_poured(after, it.number, number) }
+  claim facts.is_traced(after, number)
 }
 
 export query forecast(

@@ -1,6 +1,7 @@
-// Carries the store's rules through the loops of a split and a mix. None of this runs.
+// Carries the store's rules through the mutations that have loops. None of this runs.
 import time { Date }
 import ./dates
+import ./facts { counts, is_traced }
 import ./rules
 import ./state { State }
 
@@ -75,4 +76,17 @@ proof fn taken_rule_follows(before: State, after: State) {
 proof fn poured_rule_follows(before: State, after: State) {
   require poured_follows_draws(before, after)
   claim rules.poured_adds_up(before, after)
+}
+
+// This says what the two rules on a new container's sources ask.
+pub spec fn only_adds_traced_containers(before: State, after: State) -> Bool {
+  every number: Int {
+    if before.containers.row(number) is none and after.containers.row(number) is some(added) {
+      is_traced(after, number) and (added.origin is :portion(_) or counts(after, number, number))
+    }
+  }
+}
+
+pub spec fn adds_no_container(before: State, after: State) -> Bool {
+  every number: Int { if before.containers.row(number) is none { after.containers.row(number) is none } }
 }

@@ -37,6 +37,21 @@ pub fn passes_on_sources(before: State, after: State) -> Bool {
   })
 }
 
+// Without its own number, a delivery's or a mixture's own limit wouldn't count.
+pub fn counts_itself(before: State, after: State) -> Bool {
+  after.containers.all_changes(before.containers, (number, was, now) => {
+    was is not none
+      or (now is some(added) and (added.origin is :portion(_) or added.sources.has(number)))
+  })
+}
+
+// Only a new container is tested, for the same reason.
+pub fn counts_nothing_else(before: State, after: State) -> Bool {
+  after.containers.all_changes(before.containers, (number, was, _) => {
+    was is not none or dates.counts_only_its_own(after, number)
+  })
+}
+
 pub fn uses_only_good_food(before: State, after: State, today: Date) -> Bool {
   after.draws.all_new_values(
     before.draws,

@@ -3,11 +3,13 @@ import server/backend { Tx, User }
 import ../share/values { ShortText }
 import ../share/weights { Portions }
 import ./access
-import ./facts { can_supply, grams_in, is_untouched, keeps_sources }
+import ./facts { can_supply, grams_in, is_untouched, keeps_sources, was_poured }
 import ./kitchen
 import ./ledger
 import ./refusals
-import ./rule_lemmas { adds_up, keeps_the_rules, only_adds_sound_draws }
+import ./rule_lemmas {
+  adds_up, keeps_the_rules, only_adds_sound_draws, only_adds_traced_containers,
+}
 import ./state { State }
 import ./summaries { summarize }
 
@@ -47,8 +49,9 @@ export mutation split(
     }
   }
 
-  // This is for the proofs of `State.rules`.
+  // These are for the proofs of `State.rules`.
   claim if succeeds { keeps_the_rules(old db, db, today) }
+  claim if succeeds { only_adds_traced_containers(old db, db) }
 
   source = access.container(db, user, number)
   summary = summarize(db, number, source)
@@ -65,6 +68,10 @@ export mutation split(
     invariant every it in made { (old db).containers.row(it) is none }
     invariant every other: Int {
       other == number or made.has(other) or is_untouched(old db, db, other)
+    }
+
+    invariant every it in made {
+      was_poured(db, number, it) and db.containers.row(it)?.origin == :portion(whole)
     }
 
     invariant adds_up(old db, db)

@@ -161,5 +161,15 @@ pub State is saved_state.Stored {
       rules.passes_on_sources(before, after),
     )
     proved require kept_sources
+
+    kept_itself =
+      checks.keeps_rule("a delivery or a mixture counts itself", rules.counts_itself(before, after))
+    proved require kept_itself
+
+    kept_no_others = checks.keeps_rule(
+      "a container counts nothing that didn't go into it",
+      rules.counts_nothing_else(before, after),
+    )
+    proved require kept_no_others
   }
 }

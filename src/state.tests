@@ -1,7 +1,7 @@
 // These tests break each rule on purpose. The mutations never do, so nothing else would notice if a
 // rule were weakened or removed.
 import ./dates { march }
-import ./records { Correction, Delivery, Destination, Stamp }
+import ./records { Correction, Delivery, Destination, Mixture, Stamp }
 
 fn by(user_id: Str) -> Stamp { Stamp { user_id, at: march(10).start_of_day() } }
 
@@ -47,6 +47,13 @@ fn force_portion(edit db: State, from: Int = 1, poured_in: Size = 100, sources: 
   db.containers.insert(2, portion)
 }
 
+fn force_mixture(edit db: State, sources: List<Int>) {
+  force_portion(edit db, sources: sources)
+  change(edit db, 2, it => {
+    it.origin = :mixture(Mixture { name: "Sauce", food_id: none })
+  })
+}
+
 fn force_take_back(edit db: State, user_id: Str) {
   _ = db.draws.update("first", draw => { draw.taken_back = by(user_id) })
   change(edit db, 1, container => { container.taken = 0 })
@@ -56,12 +63,16 @@ fn change(edit db: State, number: Int, make_edit: fn(edit Container)) {
   expect db.containers.update(number, container => make_edit(edit container))
 }
 
-fn is_allowed(user_id: Str, role: Role = :cook, make_edit: fn(edit State)) -> Bool {
+fn broken_rule(user_id: Str, role: Role = :cook, make_edit: fn(edit State)) -> Text? {
   before = sample_state()
   var after = copy before, tx = saved_state.fake_tx(user_id, by(user_id).at, role.rank())
   make_edit(edit after)
   saved_state.run_rules(before, after, edit tx)
-  tx.broken_rule is none
+  tx.broken_rule.map(refusal => Text("{refusal}"))
+}
+
+fn is_allowed(user_id: Str, role: Role = :cook, make_edit: fn(edit State)) -> Bool {
+  broken_rule(user_id, role, make_edit) is none
 }
 
 test "only a chef can set someone else's name" {
@@ -135,6 +146,30 @@ test "a container has the day that it was entered" {
 
 test "a container has the sources of all that went into it" {
   expect not is_allowed("ann", db => force_portion(edit db, from: 8, sources: [1]))
+  expect broken_rule("ann", db => force_portion(edit db, sources: []))
+    == "a container has the sources of all that went into it"
+}
+
+test "a delivery or a mixture counts itself" {
+  rule = "a delivery or a mixture counts itself"
+  expect broken_rule("ann", db => db.containers.put(2, Container {
+    ..cream(2, "ann"),
+    sources: [],
+  })) == rule
+
+  expect is_allowed("ann", db => force_mixture(edit db, [1, 2]))
+  expect broken_rule("ann", db => force_mixture(edit db, [1])) == rule
+}
+
+test "a container counts nothing that didn't go into it" {
+  rule = "a container counts nothing that didn't go into it"
+  expect broken_rule("ann", db => db.containers.put(2, Container {
+    ..cream(2, "ann"),
+    sources: [2, 9],
+  })) == rule
+
+  expect broken_rule("ann", db => force_portion(edit db, sources: [1, 9])) == rule
+  expect broken_rule("ann", db => force_mixture(edit db, [1, 2, 9])) == rule
 }
 
 test "what a delivery said before it was corrected is kept" {
