@@ -87,6 +87,9 @@ pub fn draw(edit db: State, edit tx: Tx, from: Int, grams: Grams, to: Destinatio
 
 // Puts a draw's food back where it came from, unless that has been done already.
 pub fn take_back_draw(edit db: State, tx: Tx, id: Str) {
+  claim db.draws.differs_only_at((old db).draws, id)
+  claim if succeeds { db.draws.row(id)?.taken_back is not none }
+
   saved = db.draws.get(id) else panic("no draw is erased")
   if saved.taken_back is not none { return }
   access.check_may_take_back(tx, saved.made)

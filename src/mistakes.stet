@@ -2,9 +2,9 @@
 import calls { Seen }
 import server/backend { Tx, User }
 import ./access
-import ./facts { changes_only, grams_in }
+import ./facts { changes_only }
 import ./ledger
-import ./records { Container }
+import ./records { Container, Draw }
 import ./rule_lemmas { adds_no_container }
 import ./state { State }
 import ./stock { Contents }
@@ -40,8 +40,16 @@ export query may_take_back(user: User, db: State, number: Int) -> Bool {
 // Takes back a delivery, a portion or a mixture. Whatever went into it goes back where it was.
 export mutation take_back_container(user: User, edit db: State, edit tx: Tx, seen: Seen<Contents>) {
   claim if succeeds {
-    stock.is_as_seen(old db, seen.value) and grams_in(db, seen.value.number) == 0
+    stock.is_as_seen(old db, seen.value)
+      and db.containers.row(seen.value.number)?.taken_back is not none
   }
+
+  // All that was poured into it is taken back, and no other entry is.
+  claim if succeeds {
+    every id: Text { is_returned(db, id, seen.value.number) }
+  }
+
+  claim if succeeds { changes_only_pours(old db, db, seen.value.number) }
 
   // This is for the proofs of `State.rules`.
   claim if succeeds { adds_no_container(old db, db) }
@@ -52,13 +60,29 @@ export mutation take_back_container(user: User, edit db: State, edit tx: Tx, see
   if obstacle(container) is some(reason) { fail calls.invalid(reason) }
   seen.check_unchanged(stock.contents_of(summarize(db, number, container)))
 
-  for id in db.draws.all_with_key(it => it.container, number).keys() {
+  ids = db.draws.all_with_key(it => it.container, number).keys()
+  for done, id in ids {
+    invariant db.containers.row(number)?.taken == 0
+    invariant changes_only_pours(old db, db, number)
+    invariant every earlier in ids[..done] { is_returned(db, earlier, number) }
     invariant adds_no_container(old db, db)
 
     ledger.take_back_draw(edit db, tx, id)
   }
 
   db.containers.put(number, Container { ..db.container(number), taken_back: ledger.stamp(tx) })
+}
+
+// Whether a draw has been taken back, if it went into container `number`.
+spec fn is_returned(db: State, id: Str, number: Int) -> Bool {
+  if db.draws.row(id) is some(draw) and draw.into() == number { draw.taken_back is not none }
+}
+
+spec fn changes_only_pours(before: State, after: State, into: Int) -> Bool {
+  every id: Text {
+    (was, now) = (before.draws.row(id), after.draws.row(id))
+    identical(now, was) or (was?.into() == into and now?.into() == into)
+  }
 }
 
 fn obstacle(container: Container) -> Literal? {

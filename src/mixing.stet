@@ -138,10 +138,19 @@ spec fn is_among(ingredients: [Ingredient], number: Int) -> Bool {
   any it in ingredients { it.number == number }
 }
 
-proof fn mixture_is_traced(before: State, after: State, ingredients: [Ingredient], inherited: [Int], number: Int) {
+proof fn mixture_is_traced(
+  before: State,
+  after: State,
+  ingredients: [Ingredient],
+  inherited: [Int],
+  number: Int,
+) {
   require keeps_sources(before, after)
   require after.containers.row(number)?.sources == inherited + [number]
-  require every source in inherited { any it in ingredients { counts(before, it.number, source) } }
+  require every source in inherited {
+    any it in ingredients { counts(before, it.number, source) }
+  }
+
   require every it in ingredients { was_poured(after, it.number, number) }
   claim facts.is_traced(after, number)
 }

@@ -59,6 +59,15 @@ pub fn Container.delivery(self) -> Delivery? {
   if @origin is :delivery(delivery) { delivery } else { none }
 }
 
+// This is none for a portion, and for a mixture that isn't a listed food.
+pub fn Container.food_id(self) -> Text? {
+  match @origin {
+    :delivery(delivery) => delivery.food_id
+    :mixture(mixture) => mixture.food_id
+    :portion(_) => none
+  }
+}
+
 pub fn Container.grams_at_first(self) -> Int {
   if @taken_back is none { delivered_grams(@origin) + @poured_in } else { 0 }
 }

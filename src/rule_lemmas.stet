@@ -88,5 +88,7 @@ pub spec fn only_adds_traced_containers(before: State, after: State) -> Bool {
 }
 
 pub spec fn adds_no_container(before: State, after: State) -> Bool {
-  every number: Int { if before.containers.row(number) is none { after.containers.row(number) is none } }
+  every number: Int {
+    if before.containers.row(number) is none { after.containers.row(number) is none }
+  }
 }

@@ -52,6 +52,29 @@ pub fn counts_nothing_else(before: State, after: State) -> Bool {
   })
 }
 
+// Otherwise a container would go on being dated by food that had gone back where it came from.
+pub fn takes_back_whole_containers(before: State, after: State) -> Bool {
+  after.draws.all_new_values(
+    before.draws,
+    draw => if draw.taken_back is none { none } else { draw.into() },
+    into => if into is some(number) {
+      after.containers.get(number)?.taken_back is not none
+    } else {
+      true
+    },
+  )
+}
+
+// An ingredient whose food wasn't listed would set no limit. Another rule keeps foods from being
+// erased.
+pub fn lists_each_food(before: State, after: State) -> Bool {
+  after.containers.all_new_values(
+    before.containers,
+    container => container.food_id(),
+    food_id => if food_id is some(id) { after.foods.has(id) } else { true },
+  )
+}
+
 pub fn uses_only_good_food(before: State, after: State, today: Date) -> Bool {
   after.draws.all_new_values(
     before.draws,

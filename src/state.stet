@@ -171,5 +171,15 @@ pub State is saved_state.Stored {
       rules.counts_nothing_else(before, after),
     )
     proved require kept_no_others
+
+    kept_whole = checks.keeps_rule(
+      "a pour is only taken back with its container",
+      rules.takes_back_whole_containers(before, after),
+    )
+    proved require kept_whole
+
+    kept_listed =
+      checks.keeps_rule("a container's food is listed", rules.lists_each_food(before, after))
+    proved require kept_listed
   }
 }

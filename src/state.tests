@@ -1,7 +1,7 @@
 // These tests break each rule on purpose. The mutations never do, so nothing else would notice if a
 // rule were weakened or removed.
 import ./dates { march }
-import ./records { Correction, Delivery, Destination, Mixture, Stamp }
+import ./records { Correction, Delivery, Destination, Mixture, Origin, Stamp }
 
 fn by(user_id: Str) -> Stamp { Stamp { user_id, at: march(10).start_of_day() } }
 
@@ -65,8 +65,13 @@ fn change(edit db: State, number: Int, make_edit: fn(edit Container)) {
 
 fn broken_rule(user_id: Str, role: Role = :cook, make_edit: fn(edit State)) -> Text? {
   before = sample_state()
-  var after = copy before, tx = saved_state.fake_tx(user_id, by(user_id).at, role.rank())
+  var after = copy before
   make_edit(edit after)
+  broken_between(before, after, user_id, role)
+}
+
+fn broken_between(before: State, after: State, user_id: Str, role: Role) -> Text? {
+  var tx = saved_state.fake_tx(user_id, by(user_id).at, role.rank())
   saved_state.run_rules(before, after, edit tx)
   tx.broken_rule.map(refusal => Text("{refusal}"))
 }
@@ -170,6 +175,28 @@ test "a container counts nothing that didn't go into it" {
 
   expect broken_rule("ann", db => force_portion(edit db, sources: [1, 9])) == rule
   expect broken_rule("ann", db => force_mixture(edit db, [1, 2, 9])) == rule
+}
+
+test "a pour is only taken back with its container" {
+  var before = sample_state()
+  force_portion(edit before)
+  var after = copy before
+  _ = after.draws.update("pour", draw => { draw.taken_back = by("ann") })
+  change(edit after, 1, it => { it.taken -= 100 })
+  change(edit after, 2, it => { it.poured_in = 0 })
+  expect broken_between(before, after, "ann", :cook)
+    == "a pour is only taken back with its container"
+  change(edit after, 2, it => { it.taken_back = by("ann") })
+  expect broken_between(before, after, "ann", :cook) is none
+}
+
+test "a container's food is listed" {
+  origin = each(
+    Origin.delivery(Delivery { food_id: "caviar", grams: 50, delivered_on: march(9) }),
+    Origin.mixture(Mixture { name: "Caviar", food_id: "caviar" }),
+  )
+  unlisted = Container { ..cream(2, "ann"), origin }
+  expect broken_rule("ann", db => db.containers.put(2, unlisted)) == "a container's food is listed"
 }
 
 test "what a delivery said before it was corrected is kept" {

@@ -95,13 +95,7 @@ pub spec fn is_accurate(db: State, shown: Summary) -> Bool {
 
 // Whether a cause has the name and the days of the food that its delivery or mixture is.
 spec fn names_its_food(db: State, cause: Cause) -> Bool {
-  food_id = match db.containers.row(cause.number)?.origin {
-    some(:delivery(delivery)) => some(delivery.food_id)
-    some(:mixture(mixture)) => mixture.food_id
-    else => none
-  }
-
-  food_id is some(id)
+  db.containers.row(cause.number)?.food_id() is some(id)
     and db.foods.row(id) is some(food)
     and cause.name == food.name
     and cause.keeps_days == food.keeps_days
