@@ -47,6 +47,12 @@ pub data Container {
     and (taken_back is none or taken + poured_in == 0)
     and had_arrived(origin, made_on)
 
+// This fails if the `where` above is ever loosened.
+pub proof fn is_never_overdrawn_or_postdated(container: Container) {
+  claim container.grams_left() >= 0
+  claim if container.origin is :delivery(delivery) { delivery.delivered_on <= container.made_on }
+}
+
 fn delivered_grams(origin: Origin) -> Size {
   if origin is :delivery(delivery) { delivery.grams } else { 0 }
 }

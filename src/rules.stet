@@ -28,6 +28,24 @@ pub fn poured_adds_up(before: State, after: State) -> Bool {
   )
 }
 
+pub fn pours_only_into_new(before: State, after: State) -> Bool {
+  after.draws.all_new_values(
+    before.draws,
+    draw => draw.into(),
+    into => if into is some(number) { not before.containers.has(number) } else { true },
+  )
+}
+
+// ## Labels
+
+// One container with no label would keep both of the day's lists from being shown.
+pub fn labels_each_container(before: State, after: State) -> Bool {
+  after.labels.all_changes(before.labels, (_, _, label) => label is not none)
+    and after.containers.all_changes(before.containers, (number, was, _) => {
+      was is not none or after.labels.has(number)
+    })
+}
+
 // ## Dates
 
 // Only a new draw is tested, since other rules keep draws and sources from being rewritten.
@@ -87,13 +105,18 @@ pub fn dates_new_containers(before: State, after: State, today: Date) -> Bool {
   after.containers.all_new_values(before.containers, it => it.made_on, day => day == today)
 }
 
+pub fn dates_new_draws(before: State, after: State, today: Date) -> Bool {
+  after.draws.all_new_values(before.draws, it => it.made_on, day => day == today)
+}
+
 // ## The record
 // `stamp` says who is making the change. `was` is none for a new row, and `now` is none for one
 // that's being erased.
 
 pub fn allows_container(was: Container?, now: Container?, stamp: Stamp, is_chef: Bool) -> Bool {
   after = now else return false
-  before = was else return after.made == stamp and after.taken_back is none
+  before = was
+    else return after.made == stamp and after.taken_back is none and after.corrections.is_empty()
 
   keeps_origin_on_record(before, after, stamp)
     and after.sources == before.sources

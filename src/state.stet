@@ -134,6 +134,18 @@ pub State is saved_state.Stored {
     )
     proved require kept_days
 
+    kept_draw_days = tx.keeps_rule(
+      "a draw has the day that it was entered",
+      rules.dates_new_draws(before, after, today),
+    )
+    proved require kept_draw_days
+
+    kept_filled_once = tx.keeps_rule(
+      "food is only poured into a new container",
+      rules.pours_only_into_new(before, after),
+    )
+    proved require kept_filled_once
+
     kept_fresh = tx.keeps_rule(
       "food that's past its date is never used, split or mixed",
       rules.uses_only_good_food(before, after, today),
@@ -181,5 +193,9 @@ pub State is saved_state.Stored {
     kept_listed =
       checks.keeps_rule("a container's food is listed", rules.lists_each_food(before, after))
     proved require kept_listed
+
+    kept_labels =
+      checks.keeps_rule("every container has a label", rules.labels_each_container(before, after))
+    proved require kept_labels
   }
 }

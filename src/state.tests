@@ -3,6 +3,8 @@
 import ./dates { march }
 import ./records { Correction, Delivery, Destination, Mixture, Origin, Stamp }
 
+const containers_rule = "a container is signed, and how it was made is never rewritten"
+
 fn by(user_id: Str) -> Stamp { Stamp { user_id, at: march(10).start_of_day() } }
 
 // It's March 10. Ann has recorded a kilogram of cream as #1, and has used 100 g of it.
@@ -10,9 +12,9 @@ fn by(user_id: Str) -> Stamp { Stamp { user_id, at: march(10).start_of_day() } }
 fn sample_state() -> State {
   var sample = State {}
   sample.foods.insert("cream", Food { name: "Cream", keeps_days: 3 })
-  sample.containers.insert(1, cream(1, "ann"))
-  sample.containers.insert(8, cream(8, "ann", day: 7))
-  sample.containers.insert(9, cream(9, "ann", day: 6))
+  force_container(edit sample, 1, cream(1, "ann"))
+  force_container(edit sample, 8, cream(8, "ann", day: 7))
+  force_container(edit sample, 9, cream(9, "ann", day: 6))
   force_draw(edit sample, "first", "ann", :used)
   sample
 }
@@ -25,6 +27,11 @@ fn cream(number: Int, user_id: Str, day: Int = 9) -> Container {
     made: by(user_id),
     made_on: march(10),
   }
+}
+
+fn force_container(edit db: State, number: Int, container: Container) {
+  db.containers.insert(number, container)
+  db.labels.insert(number, march(12))
 }
 
 // Takes 100 g, with none of a mutation's checks.
@@ -44,7 +51,7 @@ fn force_portion(edit db: State, from: Int = 1, poured_in: Size = 100, sources: 
     poured_in,
   }
 
-  db.containers.insert(2, portion)
+  force_container(edit db, 2, portion)
 }
 
 fn force_mixture(edit db: State, sources: List<Int>) {
@@ -94,8 +101,8 @@ test "only a chef changes the foods, and none is erased" {
 }
 
 test "a container is signed, and how it was made is never rewritten" {
-  expect is_allowed("bo", db => db.containers.put(2, cream(2, "bo")))
-  expect not is_allowed("bo", db => db.containers.put(2, cream(2, "ann")))
+  expect is_allowed("bo", db => force_container(edit db, 2, cream(2, "bo")))
+  expect not is_allowed("bo", db => force_container(edit db, 2, cream(2, "ann")))
   expect is_allowed("bo", db => change(edit db, 1, it => { it.place = "Walk-in" }))
   expect not is_allowed("bo", :chef, db => change(edit db, 1, it => { it.sources = [] }))
   expect not is_allowed("bo", :chef, db => change(edit db, 1, it => { it.made = by("bo") }))
@@ -146,7 +153,7 @@ test "food that's past its date is never used, split or mixed" {
 
 test "a container has the day that it was entered" {
   postdated = Container { ..cream(2, "ann"), made_on: march(11) }
-  expect not is_allowed("ann", db => db.containers.put(2, postdated))
+  expect not is_allowed("ann", db => force_container(edit db, 2, postdated))
 }
 
 test "a container has the sources of all that went into it" {
@@ -157,7 +164,7 @@ test "a container has the sources of all that went into it" {
 
 test "a delivery or a mixture counts itself" {
   rule = "a delivery or a mixture counts itself"
-  expect broken_rule("ann", db => db.containers.put(2, Container {
+  expect broken_rule("ann", db => force_container(edit db, 2, Container {
     ..cream(2, "ann"),
     sources: [],
   })) == rule
@@ -168,7 +175,7 @@ test "a delivery or a mixture counts itself" {
 
 test "a container counts nothing that didn't go into it" {
   rule = "a container counts nothing that didn't go into it"
-  expect broken_rule("ann", db => db.containers.put(2, Container {
+  expect broken_rule("ann", db => force_container(edit db, 2, Container {
     ..cream(2, "ann"),
     sources: [2, 9],
   })) == rule
@@ -196,7 +203,8 @@ test "a container's food is listed" {
     Origin.mixture(Mixture { name: "Caviar", food_id: "caviar" }),
   )
   unlisted = Container { ..cream(2, "ann"), origin }
-  expect broken_rule("ann", db => db.containers.put(2, unlisted)) == "a container's food is listed"
+  expect broken_rule("ann", db => force_container(edit db, 2, unlisted))
+    == "a container's food is listed"
 }
 
 test "what a delivery said before it was corrected is kept" {
@@ -206,4 +214,55 @@ test "what a delivery said before it was corrected is kept" {
   expect is_allowed("bo", db => db.containers.put(8, noted))
   expect not is_allowed("cy", db => db.containers.put(8, noted))
   expect not is_allowed("bo", db => db.containers.put(8, older))
+}
+
+test "a new container doesn't come with corrections" {
+  delivery = cream(2, "ann").delivery() else never
+  forged = Container {
+    ..cream(2, "ann"),
+    corrections: [Correction { was: delivery, now: delivery, made: by("bo") }],
+  }
+
+  expect broken_rule("ann", db => force_container(edit db, 2, forged)) == containers_rule
+}
+
+test "no container is erased, so no number is used again" {
+  expect broken_rule("ann", :manager, db => db.containers.remove(9)) == containers_rule
+}
+
+test "only its author or a chef takes a container back, and nobody undoes that" {
+  expect is_allowed("ann", db => change(edit db, 9, it => { it.taken_back = by("ann") }))
+  expect is_allowed("bo", :chef, db => change(edit db, 9, it => { it.taken_back = by("bo") }))
+  expect broken_rule("bo", db => change(edit db, 9, it => { it.taken_back = by("bo") }))
+    == containers_rule
+
+  var taken_back = sample_state()
+  change(edit taken_back, 9, it => { it.taken_back = by("bo") })
+  var revived = copy taken_back
+  change(edit revived, 9, it => { it.taken_back = none })
+  expect broken_between(taken_back, revived, "bo", :chef) == containers_rule
+}
+
+test "a draw has the day that it was entered" {
+  broken = broken_rule("ann", db => {
+    force_draw(edit db, "next", "ann", :lost(:spilled))
+    _ = db.draws.update("next", draw => { draw.made_on = march(9) })
+  })
+
+  expect broken == "a draw has the day that it was entered"
+}
+
+test "food is only poured into a new container" {
+  var before = sample_state()
+  force_portion(edit before)
+  var after = copy before
+  force_draw(edit after, "top-up", "ann", :container(2))
+  change(edit after, 2, it => { it.poured_in += 100 })
+  expect broken_between(before, after, "ann", :cook) == "food is only poured into a new container"
+}
+
+test "every container has a label" {
+  rule = "every container has a label"
+  expect broken_rule("ann", db => db.containers.insert(2, cream(2, "ann"))) == rule
+  expect broken_rule("ann", db => db.labels.remove(1)) == rule
 }
