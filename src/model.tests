@@ -1,178 +1,385 @@
 // Compares the server with a plain model, over generated days in a kitchen. The model keeps each
 // container's parents, and finds a date by walking up through them, as the brief describes it.
 import calls { Edit, Seen }
+import time { Date }
 import server/scenarios { TestClient, wait }
-import ./account { signed_in }
+import ../share/losses { Loss }
+import ../share/weights
+import ./account { new_chef, new_cook, signed_in }
+import ./board
+import ./corrections
 import ./dates { march }
+import ./deliveries { DeliveryDetails }
 import ./foods { FoodDetails }
-import ./helpers { correct_delivery, deliver, food_id, mixed, open_kitchen }
+import ./helpers { food_id, mixed, open_kitchen }
+import ./history
 import ./main { play }
 import ./mistakes
 import ./splitting
-import ./stock
-import ./corrections
-import ./summaries
-import ./board
+import ./stock { Contents, Fate }
+import ./summaries { Summary }
 
 // These ranges are small, so that dates often tie and containers often run out.
 type FoodIndex = Int where 0 <= it <= 2
-type Pick = Int where 0 <= it <= 5  // This counts back from the newest container.
+type Pick = Int where 0 <= it <= 5  // This counts back from the newest container, use or loss.
 type Weight = Int where 1 <= it <= 6
+type DeliveredWeight = Int where 1 <= it <= 16
 type DayCount = Int where 0 <= it <= 4
+type DayOffset = Int where -1 <= it <= 4
+
+type Person = ann | bo | ines | manager  // Ann and Bo are cooks, and Ines is a chef.
+
+type Fix =
+  | date(days_before_entry: DayOffset)
+  | pack(days_after_entry: DayOffset?)
+  | weight(DeliveredWeight)
+  | food(FoodIndex)
 
 type Step =
-  | deliver(FoodIndex, DayCount)
+  | deliver(FoodIndex, days_ago: DayOffset, pack_days_left: DayOffset?)
   | split(Pick, Weight, Weight)
   | mix(Pick, Weight, Pick, Weight, is_listed: Bool)
   | use(Pick, Weight)
-  | redate(Pick, days_before_entry: DayCount)
+  | lose(Pick, Weight, Loss)
+  | finish(Pick, Fate)
+  | correct(Pick, Fix)
+  | correct_ingredient(Pick, Fix)
   | set_keeps(FoodIndex, DayCount)
   | take_back(Pick)
+  | take_back_exit(Pick)
   | next_day
 
 // A scene is only run a few times, so each run has to be long.
-type Steps = List<Step> where 120 <= it.size <= 200
+type Steps = List<(Person, Step)> where 120 <= it.size <= 200
+
+type Outcome = saved | invalid | forbidden
 
 const food_names: List<Text> = ["Cream", "Dill", "Herb dip"]
 const dip = 2
 const delivered_grams = 12
 
+// ## The model
+
 // Days are counted from March 1. `parents` has each one's position, and the grams that it gave.
 data Tub {
+  author: Person,
+  full_grams: Int,
   grams: Int,
+  entered: Int,
   parents: List<(Int, Int)> = [],
   food: Int? = none,
-  since: Int = 0,
-  entered: Int = 0,
-  is_taken_back: Bool = false,
+  since: Int,
+  printed: Int? = none,
+  taken_back_by: Person? = none,
 }
 
-data Model { today: Int = 0, keeps: List<Int> = [5, 3, 2], tubs: List<Tub> = [] }
+// A use or a loss.
+data Exit { author: Person, at: Int, grams: Int, fate: Fate, taken_back_by: Person? = none }
+
+data Model {
+  today: Int = 0,
+  keeps: List<Int> = [5, 3, 2],
+  tubs: List<Tub> = [],
+  exits: List<Exit> = [],
+}
+
+fn Person.is_chef(self) -> Bool { self is :ines | :manager }
 
 fn Model.at(self, pick: Pick) -> Int { @tubs.size - 1 - pick % @tubs.size }
+fn Model.exit_at(self, pick: Pick) -> Int { @exits.size - 1 - pick % @exits.size }
+
+// A delivery that went into a tub, however long ago.
+fn Model.ancestor(self, at: Int) -> Int {
+  if @tubs[at].parents.first() is some(parent) { @ancestor(parent.0) } else { at }
+}
 
 // The last good day, and the position of the tub that's responsible.
 fn Model.deadline(self, at: Int) -> (Int, Int) {
   tub = @tubs[at]
   var limits = tub.parents.map(parent => @deadline(parent.0))
   if tub.food is some(food) { limits.push((tub.since + @keeps[food], at)) }
+  if tub.printed is some(day) { limits.push((day, at)) }
   limits.min() else never
 }
 
-fn Model.draw(edit self, parts: [(Int, Int)]) -> Bool {
-  if parts.any(((at, grams)) => grams > @tubs[at].grams or @deadline(at).0 < @today) {
-    return false
+fn Model.can_use(self, at: Int, grams: Int) -> Bool {
+  grams <= @tubs[at].grams and @today <= @deadline(at).0
+}
+
+fn Model.fill(edit self, author: Person, parents: [(Int, Int)], food: Int?) {
+  for (at, grams) in parents { @tubs[at].grams -= grams }
+  grams = parents.sum(parent => parent.1)
+  @tubs.push(Tub {
+    author,
+    full_grams: grams,
+    grams,
+    entered: @today,
+    parents,
+    food,
+    since: @today,
+  })
+}
+
+fn Model.take_out(edit self, author: Person, at: Int, grams: Int, fate: Fate) -> Outcome {
+  if grams == 0 or grams > @tubs[at].grams { return :invalid }
+  if fate is :used and not @can_use(at, grams) { return :invalid }
+  @tubs[at].grams -= grams
+  @exits.push(Exit { author, at, grams, fate })
+  :saved
+}
+
+fn Tub.fixed(self, fix: Fix) -> Tub {
+  match fix {
+    :date(days) => Tub { ..self, since: @entered - days }
+    :pack(days) => Tub { ..self, printed: days.map(it => @entered + it) }
+    :weight(grams) => Tub { ..self, full_grams: grams, grams: @grams + grams - @full_grams }
+    :food(food) => Tub { ..self, food }
   }
-
-  for (at, grams) in parts { @tubs[at].grams -= grams }
-  true
 }
 
-fn Model.take_back(edit self, at: Int) -> Bool {
+fn Model.correct(edit self, at: Int, fix: Fix) -> Outcome {
+  tub = @tubs[at].fixed(fix)
+  if not tub.parents.is_empty() or tub.taken_back_by is not none { return :invalid }
+  if tub.since > tub.entered or tub.grams < 0 { return :invalid }
+  @tubs[at] = tub
+  :saved
+}
+
+fn Model.take_back(edit self, who: Person, at: Int) -> Outcome {
   tub = copy @tubs[at]
-  full = if tub.parents.is_empty() { delivered_grams } else { tub.parents.sum(parent => parent.1) }
-  if tub.grams != full { return false }
+  if who != tub.author and not who.is_chef() { return :forbidden }
+  if tub.grams != tub.full_grams { return :invalid }
   for (parent, grams) in tub.parents { @tubs[parent].grams += grams }
-  @tubs[at] = Tub { ..tub, grams: 0, is_taken_back: true }
-  true
+  @tubs[at] = Tub { ..tub, grams: 0, taken_back_by: who }
+  :saved
 }
 
-// Returns whether the step is allowed.
-fn Model.apply(edit self, step: Step) -> Bool {
+fn Model.take_back_exit(edit self, who: Person, position: Int) -> Outcome {
+  exit = copy @exits[position]
+  if exit.taken_back_by is not none { return :saved }  // A second press changes nothing.
+  if who != exit.author and not who.is_chef() { return :forbidden }
+  @tubs[exit.at].grams += exit.grams
+  @exits[position].taken_back_by = who
+  :saved
+}
+
+fn Model.delivery(
+  self,
+  author: Person,
+  food: Int,
+  days_ago: Int,
+  pack_days_left: DayOffset?,
+) -> Tub {
+  Tub {
+    author,
+    full_grams: delivered_grams,
+    grams: delivered_grams,
+    entered: @today,
+    food,
+    since: @today - days_ago,
+    printed: pack_days_left.map(days => @today + days),
+  }
+}
+
+fn Model.apply(edit self, who: Person, step: Step) -> Outcome {
   match step {
-    :deliver(food, days_ago) =>
-      @tubs.push(Tub { grams: delivered_grams, food, since: @today - days_ago, entered: @today })
+    :deliver(food, days_ago, pack_days_left) => {
+      if days_ago < 0 { return :invalid }
+      @tubs.push(@delivery(who, food, days_ago, pack_days_left))
+    }
     :split(pick, first, second) => {
       at = @at(pick)
-      if not @draw([(at, first + second)]) { return false }
-      for grams in [first, second] { @tubs.push(Tub { grams, parents: [(at, grams)] }) }
+      if not @can_use(at, first + second) { return :invalid }
+      for grams in [first, second] { @fill(who, [(at, grams)], none) }
     }
     :mix(one, one_grams, other, other_grams, is_listed) => {
       parents: List<(Int, Int)> = [(@at(one), one_grams), (@at(other), other_grams)]
-      if @at(one) == @at(other) or not @draw(parents) { return false }
-      food: Int? = if is_listed { dip } else { none }
-      @tubs.push(Tub { grams: one_grams + other_grams, parents, food, since: @today })
+      if @at(one) == @at(other) { return :invalid }
+      if not parents.all(((at, grams)) => @can_use(at, grams)) { return :invalid }
+      @fill(who, parents, if is_listed { dip } else { none })
     }
-    :use(pick, grams) => return @draw([(@at(pick), grams)])
-    :redate(pick, days) => {
-      at = @at(pick)
-      if not @tubs[at].parents.is_empty() or @tubs[at].is_taken_back { return false }
-      @tubs[at].since = @tubs[at].entered - days
+    :use(pick, grams) => return @take_out(who, @at(pick), grams, :used)
+    :lose(pick, grams, loss) => return @take_out(who, @at(pick), grams, :lost(loss))
+    :finish(pick, fate) => return @take_out(who, @at(pick), @tubs[@at(pick)].grams, fate)
+    :correct(pick, fix) => return @correct(@at(pick), fix)
+    :correct_ingredient(pick, fix) => return @correct(@ancestor(@at(pick)), fix)
+    :set_keeps(food, days) => {
+      if not who.is_chef() { return :forbidden }
+      @keeps[food] = days * 2
     }
-    :set_keeps(food, days) => @keeps[food] = days * 2
-    :take_back(pick) => return @take_back(@at(pick))
+    :take_back(pick) => return @take_back(who, @at(pick))
+    :take_back_exit(pick) => return @take_back_exit(who, @exit_at(pick))
     :next_day => @today += 1
   }
 
-  true
+  :saved
 }
 
-// Takes the step on the server. `model` is as it was before the step.
-fn send(chef: TestClient, model: Model, step: Step) {
+// ## Taking the same steps on the server
+
+fn date_of(day: Int) -> Date { march(1).plus_days(day) else never }
+
+fn typed(client: TestClient, tub: Tub) -> DeliveryDetails {
+  DeliveryDetails {
+    food_id: tub.food.map(food => food_id(client, food_names[food])),
+    weight: weights.kilograms(tub.full_grams),
+    delivered_on: date_of(tub.since),
+    printed_date: tub.printed.map(date_of),
+  }
+}
+
+fn Model.seen(self, at: Int) -> Seen<Contents> {
+  Seen.of(Contents {
+    number: at + 1,
+    grams_left: @tubs[at].grams,
+    last_day: date_of(@deadline(at).0),
+  })
+}
+
+fn send_correction(client: TestClient, model: Model, at: Int, fix: Fix) {
+  change = Edit.of(typed(client, model.tubs[at]), typed(client, model.tubs[at].fixed(fix)))
+  _ = client.send(Server.corrections.correct(at + 1, change))
+}
+
+// Finds a use or a loss in its container's history, as a cook would.
+fn exit_id(client: TestClient, model: Model, position: Int) -> Text {
+  at = model.exits[position].at
+  listed = client.send(Server.history.entries(at + 1)).filter(it => it.event is :used | :lost(_))
+  copy listed[model.exits[..position].count(it => it.at == at)].id
+}
+
+// `model` is as it was before the step.
+fn send(client: TestClient, model: Model, who: Person, step: Step) {
   match step {
-    :deliver(food, days_ago) => _ = deliver(chef, food_names[food], delivered_grams, days_ago)
+    :deliver(food, days_ago, pack_days_left) => {
+      details = typed(client, model.delivery(who, food, days_ago, pack_days_left))
+      _ = client.send(Server.deliveries.record(details, ""))
+    }
     :split(pick, first, second) =>
-      _ = chef.send(Server.splitting.split(model.at(pick) + 1, [first, second], ""))
+      _ = client.send(Server.splitting.split(model.at(pick) + 1, [first, second], ""))
     :mix(one, one_grams, other, other_grams, is_listed) => {
       name: Text = if is_listed { food_names[dip] } else { "Special" }
-      _ = mixed(chef, name, [(model.at(one) + 1, one_grams), (model.at(other) + 1, other_grams)])
+      _ = mixed(client, name, [(model.at(one) + 1, one_grams), (model.at(other) + 1, other_grams)])
     }
-    :use(pick, grams) => chef.send(Server.stock.use_some(model.at(pick) + 1, grams))
-    :redate(pick, days) => {
-      at = model.at(pick)
-      if chef.send(Server.corrections.details(at + 1)) is none {
-        fail calls.invalid("No delivery.")
-      }
-
-      day = march(1).plus_days(model.tubs[at].entered - days) else never
-      correct_delivery(chef, at + 1, it => { it.delivered_on = day })
-    }
+    :use(pick, grams) => client.send(Server.stock.use_some(model.at(pick) + 1, grams))
+    :lose(pick, grams, loss) => client.send(Server.stock.throw_out(model.at(pick) + 1, grams, loss))
+    :finish(pick, fate) => _ = client.send(Server.stock.finish(model.seen(model.at(pick)), fate))
+    :correct(pick, fix) => send_correction(client, model, model.at(pick), fix)
+    :correct_ingredient(pick, fix) =>
+      send_correction(client, model, model.ancestor(model.at(pick)), fix)
     :set_keeps(food, days) => {
       was = FoodDetails { name: food_names[food], keeps_days: model.keeps[food] }
       change = Edit.of(was, FoodDetails { ..was, keeps_days: days * 2 })
-      _ = chef.send(Server.foods.update(food_id(chef, was.name), change))
+      _ = client.send(Server.foods.update(food_id(client, was.name), change))
     }
-    :take_back(pick) => {
-      contents = stock.contents_of(chef.send(Server.stock.one(model.at(pick) + 1)))
-      chef.send(Server.mistakes.take_back_container(Seen.of(contents)))
-    }
+    :take_back(pick) => client.send(Server.mistakes.take_back_container(model.seen(model.at(pick))))
+    :take_back_exit(pick) =>
+      client.send(Server.mistakes.take_back_draw(exit_id(client, model, model.exit_at(pick))))
     :next_day => wait(24h)
   }
 }
 
-// Each container's last good day, number, weight and cause, in the order of the day's lists.
-fn Model.shelves(self) -> List<(Int, Int, Int, Int)> {
-  var rows = List<(Int, Int, Int, Int)>()
+fn outcome_of(client: TestClient, model: Model, who: Person, step: Step) -> Outcome {
+  send(client, model, who, step) catch refusal {
+    if refusal.kind is :forbidden { return :forbidden }
+    expect refusal.kind is :invalid and refusal.code != "changed_elsewhere"
+    return :invalid
+  }
+
+  :saved
+}
+
+// ## Comparing them
+
+// A container's last good day, number and weight, and the number and the name of its cause.
+type Row = (Date, Int, Int, Int, Text)
+
+// In the order of the day's lists.
+fn Model.shelves(self) -> List<Row> {
+  var rows = List<Row>()
   for at, tub in @tubs {
     (day, cause) = @deadline(at)
-    if tub.grams > 0 { rows.push((day, at + 1, tub.grams, cause + 1)) }
+    food = food_names[@tubs[cause].food else never]
+    if tub.grams > 0 {
+      rows.push((date_of(day), at + 1, tub.grams, cause + 1, food))
+    }
   }
 
   rows.sorted()
 }
 
-fn as_row(it: summaries.Summary) -> (Int, Int, Int, Int) {
-  (it.last_day.day_number() - march(1).day_number(), it.number, it.grams_left, it.cause.number)
+fn as_row(it: Summary) -> Row {
+  (it.last_day, it.number, it.grams_left, it.cause.number, it.cause.name)
 }
+
+// Compares the two after each step, and returns how the steps ended.
+fn compare(steps: [(Person, Step)]) -> List<Outcome> {
+  var clients: List<TestClient> = [
+    open_kitchen(), new_cook("Bo"), new_chef("Ines"), signed_in("manager"),
+  ]
+  var model = Model {}, outcomes = List<Outcome>()
+  for (who, step) in steps {
+    outcome = outcome_of(clients[Int(who)], model, who, step)
+    expect model.apply(who, step) == outcome
+    outcomes.push(outcome)
+
+    // A session ends after 30 days.
+    if step is :next_day and model.today % 5 == 0 {
+      clients = Person.all.map(it => signed_in(it.name))
+    }
+
+    (lists, shelves) = (clients[Int(who)].send(Server.board.for_today()), model.shelves())
+    expect lists.discard.map(as_row) == shelves.filter(row => row.0 < date_of(model.today))
+    expect lists.use_first.map(as_row) == shelves.filter(row => row.0 >= date_of(model.today))
+  }
+
+  outcomes
+}
+
+// This gives every step something to pick.
+const opening: List<(Person, Step)> = [
+  (:ann, :deliver(0, 0, none)),
+  (:bo, :deliver(1, 0, none)),
+  (:ann, :mix(0, 6, 1, 6, false)),
+  (:ann, :use(0, 1)),
+]
 
 test "the server agrees with a plain model" (steps: Steps) with scenarios {
   set_time_limit(5m)
-  play(() => {
-    _ = open_kitchen()
-    var chef = signed_in("manager"), model = Model {}
-    opening: List<Step> = [:deliver(0, 0), :deliver(1, 0), :mix(0, 6, 1, 6, false)]
-    for step in opening + steps {
-      var was_saved = true
-      send(chef, model, step) catch refusal {
-        expect refusal.kind is :invalid
-        was_saved = false
-      }
+  play(() => { _ = compare(opening + steps) })
+}
 
-      expect model.apply(step) == was_saved
-      if step is :next_day { chef = signed_in("manager") }  // A session ends after 30 days.
-      lists = chef.send(Server.board.for_today())
-      expect lists.discard.map(as_row) == model.shelves().filter(row => row.0 < model.today)
-      expect lists.use_first.map(as_row) == model.shelves().filter(row => row.0 >= model.today)
-    }
+// Generated steps could all be refused, and the two would still agree.
+test "the model and the server accept and refuse each kind of step" with scenarios {
+  expected: List<(Person, Step, Outcome)> = [
+    (:bo, :take_back_exit(0), :forbidden),
+    (:ann, :take_back(0), :invalid),  // Some of it has been used.
+    (:ann, :take_back_exit(0), :saved),
+    (:bo, :correct(0, :date(1)), :invalid),  // It's a mixture.
+    (:ann, :correct_ingredient(0, :date(-1)), :invalid),
+    (:ann, :correct_ingredient(0, :date(1)), :saved),
+    (:ann, :correct(1, :weight(5)), :invalid),  // 6 g have been taken.
+    (:ann, :correct(1, :weight(6)), :saved),
+    (:bo, :correct(1, :food(0)), :saved),
+    (:bo, :correct(2, :pack(0)), :saved),  // The cream and the mixture now end today.
+    (:bo, :split(0, 6, 6), :saved),
+    (:ann, :take_back(0), :forbidden),
+    (:ines, :take_back(0), :saved),
+    (:ann, :finish(1, :used), :saved),
+    (:ann, :next_day, :saved),
+    (:ann, :finish(2, :used), :invalid),
+    (:bo, :lose(2, 2, :missing), :saved),
+    (:bo, :finish(2, :lost(:past_date)), :saved),
+    (:manager, :take_back_exit(1), :saved),
+    (:bo, :lose(2, 3, :spilled), :invalid),
+    (:bo, :set_keeps(0, 1), :forbidden),
+    (:ines, :set_keeps(0, 1), :saved),
+    (:ann, :deliver(1, -1, none), :invalid),
+    (:ann, :deliver(1, 0, 1), :saved),
+  ]
+
+  play(() => {
+    outcomes = compare(opening + expected.map(((who, step, _)) => (who, step)))
+    expect outcomes[opening.size..] == expected.map(it => it.2)
   })
 }
