@@ -1,6 +1,7 @@
 // Compares the server with a plain model, over generated days in a kitchen. The model keeps each
 // container's parents, and finds a date by walking up through them, as the brief describes it.
 import calls { Edit, Seen }
+import random
 import time { Date }
 import server/scenarios { TestClient, wait }
 import ../share/losses { Loss }
@@ -13,11 +14,13 @@ import ./deliveries { DeliveryDetails }
 import ./foods { FoodDetails }
 import ./helpers { food_id, mixed, open_kitchen }
 import ./history
+import ./lineage
 import ./main { play }
 import ./mistakes
 import ./splitting
 import ./stock { Contents, Fate }
 import ./summaries { Summary }
+import ./waste
 
 // These ranges are small, so that dates often tie and containers often run out.
 type FoodIndex = Int where 0 <= it <= 2
@@ -70,11 +73,19 @@ data Tub {
   food: Int? = none,
   since: Int,
   printed: Int? = none,
+  corrected_by: List<Person> = [],
   taken_back_by: Person? = none,
 }
 
 // A use or a loss.
-data Exit { author: Person, at: Int, grams: Int, fate: Fate, taken_back_by: Person? = none }
+data Exit {
+  author: Person,
+  at: Int,
+  grams: Int,
+  fate: Fate,
+  day: Int,
+  taken_back_by: Person? = none,
+}
 
 data Model {
   today: Int = 0,
@@ -124,7 +135,7 @@ fn Model.take_out(edit self, author: Person, at: Int, grams: Int, fate: Fate) ->
   if grams == 0 or grams > @tubs[at].grams { return :invalid }
   if fate is :used and not @can_use(at, grams) { return :invalid }
   @tubs[at].grams -= grams
-  @exits.push(Exit { author, at, grams, fate })
+  @exits.push(Exit { author, at, grams, fate, day: @today })
   :saved
 }
 
@@ -137,11 +148,14 @@ fn Tub.fixed(self, fix: Fix) -> Tub {
   }
 }
 
-fn Model.correct(edit self, at: Int, fix: Fix) -> Outcome {
+fn Model.correct(edit self, who: Person, at: Int, fix: Fix) -> Outcome {
   tub = @tubs[at].fixed(fix)
   if not tub.parents.is_empty() or tub.taken_back_by is not none { return :invalid }
   if tub.since > tub.entered or tub.grams < 0 { return :invalid }
-  @tubs[at] = tub
+  if tub != @tubs[at] {
+    @tubs[at] = Tub { ..tub, corrected_by: tub.corrected_by + [who] }
+  }
+
   :saved
 }
 
@@ -201,8 +215,8 @@ fn Model.apply(edit self, who: Person, step: Step) -> Outcome {
     :use(pick, grams) => return @take_out(who, @at(pick), grams, :used)
     :lose(pick, grams, loss) => return @take_out(who, @at(pick), grams, :lost(loss))
     :finish(pick, fate) => return @take_out(who, @at(pick), @tubs[@at(pick)].grams, fate)
-    :correct(pick, fix) => return @correct(@at(pick), fix)
-    :correct_ingredient(pick, fix) => return @correct(@ancestor(@at(pick)), fix)
+    :correct(pick, fix) => return @correct(who, @at(pick), fix)
+    :correct_ingredient(pick, fix) => return @correct(who, @ancestor(@at(pick)), fix)
     :set_keeps(food, days) => {
       if not who.is_chef() { return :forbidden }
       @keeps[food] = days * 2
@@ -312,7 +326,66 @@ fn as_row(it: Summary) -> Row {
   (it.last_day, it.number, it.grams_left, it.cause.number, it.cause.name)
 }
 
-// Compares the two after each step, and returns how the steps ended.
+// An entry's grams, who made it, and who took it back or else "".
+type Line = (Int, Text, Text)
+
+fn line(grams: Int, author: Person, taken_back_by: Person?) -> Line {
+  (grams, author.name, taken_back_by?.name else "")
+}
+
+fn Model.history(self, at: Int) -> List<Line> {
+  own = @tubs[at]
+  var lines = own.corrected_by.map(who => line(0, who, none))
+  if own.parents.is_empty() {
+    lines.push(line(own.full_grams, own.author, own.taken_back_by))
+  }
+
+  for position, tub in @tubs {
+    for (parent, grams) in tub.parents {
+      if position == at { lines.push(line(grams, tub.author, tub.taken_back_by)) }
+      if parent == at { lines.push(line(-grams, tub.author, tub.taken_back_by)) }
+    }
+  }
+
+  for exit in @exits {
+    if exit.at == at {
+      lines.push(line(-exit.grams, exit.author, exit.taken_back_by))
+    }
+  }
+
+  lines.sorted()
+}
+
+fn as_line(entry: history.Entry) -> Line {
+  (entry.grams, entry.by.name.lower_ascii(), (entry.taken_back?.name else "").lower_ascii())
+}
+
+fn Model.descends_from(self, at: Int, ancestor: Int) -> Bool {
+  @tubs[at].parents.any(((parent, _)) => parent == ancestor or @descends_from(parent, ancestor))
+}
+
+fn Model.made_from(self, ancestor: Int) -> List<Int> {
+  var numbers = List<Int>()
+  for at, tub in @tubs {
+    if tub.taken_back_by is none and @descends_from(at, ancestor) { numbers.push(at + 1) }
+  }
+
+  numbers
+}
+
+fn compare_records(client: TestClient, model: Model) {
+  for at in 0..model.tubs.size {
+    expect client.send(Server.history.entries(at + 1)).map(as_line).sorted() == model.history(at)
+    expect client.send(Server.lineage.made_from(at + 1)).map(it => it.number) == model.made_from(at)
+  }
+
+  report = client.send(Server.waste.report(3))
+  counted = model.exits.filter(it => it.taken_back_by is none and it.day > model.today - 3)
+  expect report.grams_used == counted.filter(it => it.fate is :used).sum(it => it.grams)
+  expect report.grams_lost == counted.filter(it => it.fate is :lost(_)).sum(it => it.grams)
+}
+
+// Compares the lists after each step, and the records at the end. It returns how the steps ended.
 fn compare(steps: [(Person, Step)]) -> List<Outcome> {
   var clients: List<TestClient> = [
     open_kitchen(), new_cook("Bo"), new_chef("Ines"), signed_in("manager"),
@@ -333,6 +406,7 @@ fn compare(steps: [(Person, Step)]) -> List<Outcome> {
     expect lists.use_first.map(as_row) == shelves.filter(row => row.0 >= date_of(model.today))
   }
 
+  compare_records(clients[0], model)
   outcomes
 }
 
@@ -382,4 +456,47 @@ test "the model and the server accept and refuse each kind of step" with scenari
     outcomes = compare(opening + expected.map(((who, step, _)) => (who, step)))
     expect outcomes[opening.size..] == expected.map(it => it.2)
   })
+}
+
+// One step of each kind, with every choice as likely as another.
+fn some_steps(edit rng: random.Rng) -> List<Step> {
+  [pick, other] = [rng.below(6), rng.below(6)]
+  [grams, more] = [1 + rng.below(6), 1 + rng.below(6)]
+  (food, days, loss) = (rng.below(3), rng.below(5), Loss.all[rng.below(Loss.all.size)])
+  pack: DayOffset? = if rng.below(2) == 0 { rng.below(5) } else { none }
+  fix = [Fix.date(days), :pack(pack), :weight(grams + more + days), :food(food)][rng.below(4)]
+  [
+    :deliver(food, rng.below(2), pack),
+    :split(pick, grams, more),
+    :mix(pick, grams, other, more, rng.below(2) == 0),
+    :use(pick, grams),
+    :lose(pick, grams, loss),
+    :finish(pick, [Fate.used, :lost(loss)][rng.below(2)]),
+    :correct(pick, fix),
+    :correct_ingredient(pick, fix),
+    :set_keeps(food, days),
+    :take_back(pick),
+    :take_back_exit(pick),
+    :next_day,
+  ]
+}
+
+// Generated values lean toward the ends of their ranges, and the shelves are then soon bare. So
+// these runs take mostly steps that the model accepts.
+test "they agree in a busy kitchen too" with scenarios {
+  set_time_limit(5m)
+  var rng = random.new(each(1..=8)), model = Model {}, steps = copy opening
+  for (who, step) in opening { _ = model.apply(who, step) }
+
+  var accepted = some_steps(edit rng).map(_ => 0)
+  while accepted.any(count => count < 8) {
+    // Half of the steps make containers, so that mixtures get mixed again.
+    (who, kind) = (Person.all[rng.below(4)], rng.below([3, accepted.size][rng.below(2)]))
+    step = some_steps(edit rng)[kind]
+    is_saved = model.apply(who, step) is :saved
+    if is_saved { accepted[kind] += 1 }
+    if is_saved or rng.below(4) == 0 { steps.push((who, step)) }
+  }
+
+  play(() => { _ = compare(steps) })
 }
