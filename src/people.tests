@@ -1,6 +1,8 @@
 import test_tabs { open_tab }
 import server/scenarios { TestClient, anonymous, checkpoint }
 import ./account { mailed_code, signed_in }
+import ./helpers { deliver, open_kitchen }
+import ./history
 import ./main { play }
 import ./people
 import ./reset
@@ -56,5 +58,31 @@ test "a manager can disable another, even the first, but not themselves" with sc
     ann.send(Server.people.set_disabled(id_of(ann, "manager"), true))
     expect first.send(Server.people.list()) fails e and e.kind is :signed_out
     expect ann.send(Server.people.set_disabled(ann_id, true)) fails e and e.kind is :forbidden
+  })
+}
+
+test "a cook's name stays on their entries, whatever is done to their account" with scenarios {
+  play(() => {
+    (ann, manager) = (open_kitchen(), signed_in("manager"))
+    (cream, ann_id) = (deliver(ann, "Cream", 1000), id_of(manager, "ann"))
+    if each(false, true) { manager.send(Server.people.set_disabled(ann_id, true)) }
+    expect manager.send(Server.people.withdraw(ann_id)) fails _
+    expect manager.send(Server.people.invite("Not Ann", "ann@example.com", :cook)) fails _
+    expect manager.send(Server.history.entries(cream)).map(it => it.by.name) == ["Ann"]
+  })
+}
+
+test "a chef disables a cook, but can't change a manager's open invitation" with scenarios {
+  play(() => {
+    ((ines, _), (bo, bo_id), manager) =
+      (invited("ines", :chef), invited("bo"), signed_in("manager"))
+    ines.send(Server.people.set_disabled(bo_id, true))
+    expect bo.send(Server.account.me()) fails e and e.kind is :signed_out
+
+    manager.send(Server.people.invite("Cy", "cy@example.com", :manager))
+    expect ines.send(Server.people.invite("Cook", "cy@example.com", :cook)) fails e
+      and e.kind is :forbidden
+    expect ines.send(Server.people.withdraw(id_of(ines, "cy"))) fails e and e.kind is :forbidden
+    expect manager.send(Server.people.list()).any(it => it.name == "Cy" and it.role is :manager)
   })
 }
