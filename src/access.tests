@@ -44,6 +44,11 @@ test "only chefs can tell what someone's email address is" with scenarios {
       () => manager.post_call(Server.people.invite("Ann", "amy@example.com", :cook)),
     )
     work_a_shift(manager, bo, "Cream")
+
+    // This has too many inputs for the test to combine them all.
+    for guess in ["ann@example.com", "amy@example.com"] {
+      _ = bo.send(Server.mixing.forecast([1, 2], guess))
+    }
   })
 }
 

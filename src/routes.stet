@@ -1,6 +1,7 @@
 // The server's routes.
 import server/backend
 import server/http
+import server/members { Members }
 import ./account
 import ./account_mail
 import ./board
@@ -29,7 +30,21 @@ pub fn config() -> http.Config {
 
 // A file's add_routes serves its queries and mutations.
 pub fn add(edit router: backend.Router) {
+  add_kitchen(edit router)
   account.add_routes(edit router)
+  people.add_routes(edit router)
+  reset.add_routes(edit router)
+  backend.add_sign_out(edit router, database)
+  router.background(() => account_mail.send_links(database))
+}
+
+fn add_kitchen(edit router: backend.Router) {
+  // Email addresses are kept with the accounts, and none of these routes looks an account up.
+  claim never uses Members.list
+  claim never uses Members.get
+  claim never uses Members.by_name
+  claim never uses Members.any_by_name
+
   board.add_routes(edit router)
   corrections.add_routes(edit router)
   deliveries.add_routes(edit router)
@@ -40,13 +55,9 @@ pub fn add(edit router: backend.Router) {
   lineage.add_routes(edit router)
   mistakes.add_routes(edit router)
   mixing.add_routes(edit router)
-  people.add_routes(edit router)
-  reset.add_routes(edit router)
   splitting.add_routes(edit router)
   stock.add_routes(edit router)
   waste.add_routes(edit router)
-  backend.add_sign_out(edit router, database)
-  router.background(() => account_mail.send_links(database))
 }
 
 // Says who sent each request.
