@@ -98,3 +98,19 @@ test "a correction doesn't undo one that it hasn't seen, and only a delivery tak
       and e.message.contains("isn't a delivery")
   })
 }
+
+test "a retired food keeps its deliveries and its name's mixtures, and gains no delivery" {
+  play(() => {
+    ann = open_kitchen()
+    (cream, dill) = (deliver(ann, "Cream", 500), deliver(ann, "Dill", 20))
+    for name in ["Dill", "Herb dip"] {
+      signed_in("manager").send(Server.foods.set_retired(food_id(ann, name), true))
+    }
+
+    expect correct_delivery(ann, cream, it => { it.food_id = food_id(ann, "Dill") }) fails e
+      and e.message.starts_with("Dill has been retired.")
+    correct_delivery(ann, dill, it => { it.weight = 0.03 })
+    _ = mixed(ann, " herb DIP ", [(cream, 500), (dill, 25)])
+    expect dates_left(ann) == ["#3 2027-03-03 Herb dip", "#2 2027-03-04 Dill"]
+  })
+}

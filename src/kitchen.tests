@@ -60,3 +60,17 @@ test "a delivery form that's left open overnight moves on to the new day" with t
     expect becomes_true(1m, () => tab.value("Delivered on") == "2027-03-02")
   })
 }
+
+test "the day ends at the kitchen's midnight, in summer time too" {
+  (zone, last_second, day) = each(
+    ("UTC", "2027-03-01T23:59:59Z", "2027-03-01"),
+    ("America/New_York", "2027-03-14T04:59:59Z", "2027-03-13"),
+    ("America/New_York", "2027-03-15T03:59:59Z", "2027-03-14"),  // This day has 23 hours.
+    ("America/New_York", "2027-11-08T04:59:59Z", "2027-11-07"),  // This one has 25.
+    ("Asia/Kathmandu", "2027-12-31T18:14:59Z", "2027-12-31"),
+    ("Europe/Lisbon", "2090-07-01T22:59:59Z", "2090-07-01"),
+  )
+  (db, moment) = (State { time_zone: zone }, time.parse(last_second) else never)
+  expect "{today(db, moment)}" == day
+  expect today(db, moment).plus_days(1) == today(db, moment + 1s)
+}

@@ -1,7 +1,10 @@
 import test_tabs { css }
 import server/scenarios { wait }
 import ./account { new_chef, new_cook }
-import ./helpers { column, deliver, mixed, open_kitchen, seen_contents, weights_left }
+import ./dates { march }
+import ./helpers {
+  column, correct_delivery, deliver, mixed, open_kitchen, seen_contents, weights_left,
+}
 import ./history
 import ./main { play }
 
@@ -79,5 +82,20 @@ test "nothing is taken back from under what was made of it" with test_tabs {
     pour = copy ann.send(Server.history.entries(sauce))[0].id
     expect ann.send(Server.mistakes.take_back_draw(pour)) fails e
       and e.message == "That went into #3, so take back that container instead."
+  })
+}
+
+test "a container isn't finished or taken back if it has been corrected since the cook saw it" {
+  play(() => {
+    ann = open_kitchen()
+    seen = seen_contents(ann, deliver(ann, "Cream", 1000))
+    is_redated = each(true, false)
+    correct_delivery(ann, 1, it => {
+      if is_redated { it.printed_date = march(2) } else { it.weight = 2 }
+    })
+
+    expect ann.send(Server.stock.finish(seen, :used)) fails e and e.code == "changed_elsewhere"
+    expect ann.send(Server.mistakes.take_back_container(seen)) fails e
+      and e.code == "changed_elsewhere"
   })
 }
