@@ -22,6 +22,8 @@ export query list(_user: User, db: State) -> List<ListedFood> {
 }
 
 export mutation add(_chef: Staff, edit db: State, edit tx: Tx, details: FoodDetails) -> Text {
+  claim if succeeds { db.foods.row(result)?.keeps_days == details.keeps_days }
+
   id = tx.new_id()
   name = free_name(db, id, details.name)
   db.foods.insert(id, Food { name, keeps_days: details.keeps_days })
@@ -34,6 +36,15 @@ export mutation update(
   id: Text,
   change: Edit<FoodDetails>,
 ) -> FoodDetails {
+  // The days that the chef typed are saved, and no other food changes.
+  claim if succeeds {
+    (old db).foods.row(id) is some(was)
+      and change.over(FoodDetails { name: was.name, keeps_days: was.keeps_days }) returns entered
+      and db.foods.row(id)?.keeps_days == entered.keeps_days
+  }
+
+  claim db.foods.differs_only_at((old db).foods, id)
+
   saved = access.food_to_change(db, chef, id)
   typed = change.over(FoodDetails { name: saved.name, keeps_days: saved.keeps_days })
   name = free_name(db, id, typed.name)
