@@ -54,6 +54,7 @@ pub spec fn records_draw(
   }
 }
 
+// Whether all that a container counts, apart from itself, came with food that was poured into it.
 pub spec fn is_traced(db: State, number: Int) -> Bool {
   every source: Int {
     if counts(db, number, source) { source == number or came_with_a_pour(db, number, source) }

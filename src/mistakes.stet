@@ -4,7 +4,7 @@ import server/backend { Tx, User }
 import ./access
 import ./facts { changes_only }
 import ./ledger
-import ./records { Container, Draw }
+import ./records { Container }
 import ./rule_lemmas { adds_no_container }
 import ./state { State }
 import ./stock { Contents }

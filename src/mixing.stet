@@ -35,6 +35,7 @@ export mutation mix(
 ) -> Int {
   spec today = kitchen.today(old db, old tx.now)
 
+  // It's accepted just when it's fair.
   claim succeeds == is_fair(old db, ingredients, name, old tx.now)
 
   // The mixture is a new container, which weighs exactly what went into it.

@@ -47,7 +47,7 @@ pub data Container {
     and (taken_back is none or taken + poured_in == 0)
     and had_arrived(origin, made_on)
 
-// This fails if the `where` above is ever loosened.
+// The `where` above checks these at each change. This stops either check from being dropped.
 pub proof fn is_never_overdrawn_or_postdated(container: Container) {
   claim container.grams_left() >= 0
   claim if container.origin is :delivery(delivery) { delivery.delivered_on <= container.made_on }

@@ -63,7 +63,7 @@ pub fn counts_itself(before: State, after: State) -> Bool {
   })
 }
 
-// Only a new container is tested, for the same reason.
+// As in `passes_on_sources`, only what's new has to be tested.
 pub fn counts_nothing_else(before: State, after: State) -> Bool {
   after.containers.all_changes(before.containers, (number, was, _) => {
     was is not none or dates.counts_only_its_own(after, number)

@@ -25,6 +25,7 @@ export mutation split(
   spec today = kitchen.today(old db, old tx.now)
   spec asked_for = portions.sum(it => Int(it))
 
+  // It's accepted just when the food is there, and in date.
   claim succeeds == can_supply(old db, number, asked_for, old tx.now)
 
   // Each portion is a new container that holds what was asked for.
