@@ -26,6 +26,7 @@ The brief leaves these open. Each says what the app does today.
 - The ingredient that's named for a date is really in that container, and really runs out on that day.
 - A delivery is never dated later than the day it was first recorded, so old food can't be passed off as new.
 - Food that's past its last good day is never used, split or mixed.
+- Every container that holds anything is on the discard list or the use-first list.
 
 ### Weights
 

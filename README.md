@@ -17,31 +17,39 @@ Open http://127.0.0.1:8081 and sign in with those, as the manager. Set the time 
 
 ## What's proved and what's tested
 
-NOTES.md has the rules. The proofs take Stet's store on trust, including that it makes one change at a time.
+NOTES.md has the rules. A container *counts* a delivery or a mixture if its date takes account of that one's limit.
 
 **Proved for every mutation,** and checked again as each is saved:
 
-- Every gram that leaves a container is on record, and every gram that's poured into one left another.
-- When food is poured from one container to another, the second counts every delivery and mixture that the first does. That a delivery or a mixture counts itself is only tested.
-- Food that's past its last good day is never used, split or mixed. Which day it is in the kitchen is only tested.
-- Containers, draws and corrections are signed by whoever made them, and are never erased. Only its author or a chef takes an entry back.
+- Every gram that leaves a container is on record, and every gram that's poured into one left another. Food is only poured into a new container.
+- A delivery or a mixture counts itself. A container also counts all that's counted by the containers that were poured into it, and nothing else. A pour is only taken back along with the container that it filled. So the ingredient that's named for a container on the shelves is really in it.
+- Every delivery is of a listed food, and every container has a label.
+- Food that's past its last good day is never used, split or mixed.
+- Containers, draws and corrections are signed with the account that made them and the time, and are never erased. Only its author or a chef takes an entry back. That an account keeps its name is only tested.
 - Only a chef or a manager changes the foods or the time zone.
 
 **Proved of the code that does the job:**
 
-- A container's date is the earliest limit among the deliveries and mixtures that it counts, and the one that's named has that limit. So a mixture never outlasts an ingredient, whatever is corrected later.
-- A delivery's limit is its day plus the food's days, or the date on the pack if that's sooner. A listed mixture's own limit is only tested, and so is that a correction saves what was typed.
-- If a split is accepted, each portion holds what was asked for and has the container's date, and the container is lighter by exactly their sum. An accepted mixture weighs what went into it. That a fair request is accepted is only tested.
+- A container's date is the earliest limit that it counts. The ingredient that's named has that limit, and of several it's the first entered. So a mixture never outlasts an ingredient, whatever is corrected later.
+- A delivery's limit is its day plus the food's days, or the date on the pack if that's sooner. A mixture that's given a listed food's name has the day of mixing plus that food's days, and any other has no limit of its own. A food is saved with the days that the chef sent.
+- Recording or correcting a delivery saves the food, weight and dates that were sent, and changes no other container's row. After a correction, nothing that counts that delivery outlasts the corrected limit.
+- In a split, each portion holds what was asked for and has the container's date, and the container is lighter by exactly their sum. A mixture weighs what went into it, and each ingredient's container is lighter by its own grams. Neither changes any other container.
+- A use or a loss takes just its grams from just its container, and taking it back returns them once. "Used up", "Thrown out" and taking back a container only work on the weight and the date that the cook saw. Taking back a container takes back all that was poured into it, and no other entry.
+- A delivery, a correction, a split, a mix, and a use or a loss by weight are each refused just when they should be. That a fair "Used up", "Thrown out", take-back or change to the foods is accepted is only tested.
+- Every container that holds anything is on the server's discard list if its day has passed, and otherwise on its use-first list. It's there once, with its weight, date and ingredient, and the soonest come first. No empty one is listed.
 - Dividing evenly loses no gram.
-- The server puts each container on the shelves on the discard list if its day has passed, and otherwise on the use-first list. Finding those containers, and their order, is only tested.
 
-**Checked on every call:** nobody takes more than a container holds, and no delivery is dated after the day it was recorded. Both are conditions on the container's type.
+**Where the proofs stop.** They take Stet's libraries and its store on trust, including that it makes one change at a time. They begin at a call's arguments and end at its result, so they don't cover the page. They say nothing of a call that panics, which saves nothing. They take as given which day it is in the kitchen, and how text is trimmed, which are only tested.
 
-**Only tested:** everything that the page shows, who may read what, labels, the list of what was made from a container, and the waste report. The tests include cooks racing for one container, lost replies, crashes, midnight, a comparison with a plain model, and 17,000 containers in the built server.
+**Checked on every call:** no container is saved with more taken from it than it held, and no delivery is dated after the day it was recorded. Both are conditions on the container's type, so they cover any mutation that's added later.
+
+**Checked by the compiler:** no change skips the rules' proofs, and none of the kitchen's routes looks up an account, which is where email addresses are kept. That no route gives an address away to a cook or a visitor is tested, by comparing its replies for two different addresses.
+
+**Only tested:** everything that the page shows and sends, who may read what, who may invite and disable whom, the day on each label, a mixture's forecast, histories, the list of what was made from a container, and the waste report. The tests include people racing for one container, lost replies, crashes, midnight, and 17,000 containers in the built server. src/model.tests has four people work in the server and in a plain model, and compares their refusals, lists, histories and totals of waste.
 
 ## Reading it
 
-- src/ is the server. Start with records.stet for the data, dates.stet for how a date is worked out, and state.stet for the rules. Each feature then has a file, with its tests beside it.
+- src/ is the server. Start with records.stet for the data, dates.stet for how a date is worked out, and state.stet for the rules. Each feature then has a file, with its claims at the top of each export and its tests beside it. facts.stet has the terms that those claims share, and rule_lemmas.stet only helps the prover.
 - site/src/ is the page, which starts in app.stet. share/ has what both sides use.
 - No table is private, since everyone in the kitchen may see every row.
 
