@@ -89,6 +89,7 @@ pub fn draw(edit db: State, edit tx: Tx, from: Int, grams: Grams, to: Destinatio
 pub fn take_back_draw(edit db: State, tx: Tx, id: Str) {
   claim db.draws.differs_only_at((old db).draws, id)
   claim if succeeds { db.draws.row(id)?.taken_back is not none }
+  claim if succeeds { adds_up(old db, db) }
 
   saved = db.draws.get(id) else panic("no draw is erased")
   if saved.taken_back is not none { return }

@@ -5,7 +5,8 @@ import ./access
 import ./facts { changes_only }
 import ./ledger
 import ./records { Container }
-import ./rule_lemmas { adds_no_container }
+import ./rule_lemmas { adds_no_container, adds_up }
+import ./rules
 import ./state { State }
 import ./stock { Contents }
 import ./summaries { summarize }
@@ -51,8 +52,11 @@ export mutation take_back_container(user: User, edit db: State, edit tx: Tx, see
 
   claim if succeeds { changes_only_pours(old db, db, seen.value.number) }
 
-  // This is for the proofs of `State.rules`.
+  // These are for the proofs of `State.rules`.
   claim if succeeds { adds_no_container(old db, db) }
+  claim if succeeds {
+    rules.taken_adds_up(old db, db) and rules.poured_adds_up(old db, db)
+  }
 
   number = seen.value.number
   container = access.container(db, user, number)
@@ -66,11 +70,14 @@ export mutation take_back_container(user: User, edit db: State, edit tx: Tx, see
     invariant changes_only_pours(old db, db, number)
     invariant every earlier in ids[..done] { is_returned(db, earlier, number) }
     invariant adds_no_container(old db, db)
+    invariant adds_up(old db, db)
 
     ledger.take_back_draw(edit db, tx, id)
   }
 
   db.containers.put(number, Container { ..db.container(number), taken_back: ledger.stamp(tx) })
+  proof rule_lemmas.taken_rule_follows(old db, db)
+  proof rule_lemmas.poured_rule_follows(old db, db)
 }
 
 // Whether a draw has been taken back, if it went into container `number`.

@@ -68,12 +68,12 @@ pub proof fn rules_follow(before: State, after: State, today: Date) {
   prove rules.uses_only_good_food(before, after, today)
 }
 
-proof fn taken_rule_follows(before: State, after: State) {
+pub proof fn taken_rule_follows(before: State, after: State) {
   require taken_follows_draws(before, after)
   claim rules.taken_adds_up(before, after)
 }
 
-proof fn poured_rule_follows(before: State, after: State) {
+pub proof fn poured_rule_follows(before: State, after: State) {
   require poured_follows_draws(before, after)
   claim rules.poured_adds_up(before, after)
 }
