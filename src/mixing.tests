@@ -62,6 +62,34 @@ test "the picker offers what's still good, oldest first, and each only once" wit
   })
 }
 
+test "typing a tub's number never picks another tub" with test_tabs {
+  play(() => {
+    ann = open_kitchen()
+    (typed, days_ago, picked) = each(("Cream #1", 0, "Cream #1"), ("#1", 6, ""))
+    _ = deliver(ann, "Cream", 1000, days_ago)
+    for _ in 2..=10 { _ = deliver(ann, "Cream", 1000, days_ago: 1) }
+    tab = ann.open_tab("/mix")
+    pick(tab, typed)
+    expect tab.texts(css(".ingredient .container-link")).join(", ") == picked
+  })
+}
+
+test "a container that can't be added doesn't get the mixture recorded without it" with test_tabs {
+  play(() => {
+    ann = open_kitchen()
+    _ = (deliver(ann, "Cream", 500), deliver(ann, "Mustard", 50))
+    tab = ann.open_tab("/mix")
+    tab.type("Name", "Sauce")
+    for title in ["Cream #1", "Mustard #2"] {
+      pick(tab, title)
+      tab.click("All of {title}")
+    }
+
+    pick(tab, each("dill", ""))
+    expect weights_left(ann) == [(1, 500), (2, 50)]
+  })
+}
+
 test "one gram of dill dates a mixture that's three steps away" {
   play(() => {
     ann = open_kitchen()
