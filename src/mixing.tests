@@ -90,6 +90,36 @@ test "a container that can't be added doesn't get the mixture recorded without i
   })
 }
 
+type Age = Int where 0 <= it <= 7
+type Ages = List<Age> where 12 <= it.size <= 22
+
+test "Enter adds just the tub that's typed, if it's good, and records nothing" (ages: Ages)
+    with test_tabs {
+  set_time_limit(3m)
+  play(() => {
+    ann = open_kitchen()
+    for days_ago in ages { _ = deliver(ann, "Cream", 100, days_ago) }
+    mustards = [deliver(ann, "Mustard", 50), deliver(ann, "Mustard", 50)]
+    (shelves, tab) = (weights_left(ann), ann.open_tab("/mix"))
+    tab.type("Name", "Sauce")
+    for number in mustards {
+      pick(tab, "mustard")
+      tab.click("All of Mustard #{number}")
+    }
+
+    for number in [1, 2, 12] {
+      is_good = ages[number - 1] <= 5
+      for start in ["", "#", " # ", "Cream #", "cream#"] {
+        pick(tab, "{start}{number}")
+        expect tab.count(css(".ingredient")) == if is_good { 3 } else { 2 }
+        if is_good { tab.click("Leave out Cream #{number}") }
+      }
+    }
+
+    expect weights_left(ann) == shelves
+  })
+}
+
 test "one gram of dill dates a mixture that's three steps away" {
   play(() => {
     ann = open_kitchen()
