@@ -12,11 +12,7 @@ import ./parts { CauseText, Day, keeps_text }
 // `on.pick` is given a container's number.
 pub view IngredientPicker(containers: [Summary], today: Date, on.pick: Int) {
   var search = ""
-
-  // The container whose very number was typed comes first, so that Enter picks #4 and not #14.
-  live matches = containers
-    .filter(it => text_search.contains(it.title, @search.trim()))
-    .sorted_by(it => it.number != @search.replace("#", "").trim().to_int())
+  live matches = containers.filter(it => is_meant_by(it, @search))
 
   <label>
     "Add a container"
@@ -27,6 +23,8 @@ pub view IngredientPicker(containers: [Summary], today: Date, on.pick: Int) {
       placeholder="Its name or number"
       no_options="Nothing that's still good matches that."
       on.input={@search = value}
+      // With nothing to pick, Enter would otherwise record the mixture.
+      on.keydown={if event.key == "Enter" { event.prevent_default() }}
       on.pick={
         @search = ""
         on.pick(value.number)
@@ -41,6 +39,15 @@ pub view IngredientPicker(containers: [Summary], today: Date, on.pick: Int) {
       }
     </Combobox>
   </label>
+}
+
+// A number means one tub, so "#4" never offers #41, even if #4 can't be used.
+fn is_meant_by(container: Summary, search: Str) -> Bool {
+  if search.trim().to_int() is some(number) { return container.number == number }
+  (name, after_sign) = search.cut_last('#')
+  digits = (after_sign else "").trim()
+  text_search.contains(container.name, name.trim())
+    and (digits.is_empty() or container.number == digits.to_int())
 }
 
 pub view MixtureName(edit name: Text, listed: [ListedFood]) {
