@@ -51,6 +51,14 @@ test "on a tie, the forecast and the mixture both name the ingredient" {
   })
 }
 
+test "a stray space in a listed mixture's name doesn't cost it its shelf life" {
+  play(() => {
+    ann = open_kitchen()
+    parts: List<(Int, Grams)> = [(deliver(ann, "Cream", 9), 9), (deliver(ann, "Mustard", 9), 9)]
+    expect ann.send(Server.stock.one(mixed(ann, "Herb  dip", parts))).last_day == march(3)
+  })
+}
+
 test "the picker offers what's still good, oldest first, and each only once" with test_tabs {
   play(() => {
     ann = open_kitchen()
