@@ -1,7 +1,11 @@
 import test_tabs { css }
 import server/scenarios
 import ./account { new_chef, new_cook }
+import ./dates { march }
+import ./helpers { deliver, mixed, open_kitchen }
 import ./main { play }
+import ./mixing
+import ./stock
 
 test "a chef lists, edits and retires foods" with scenarios, test_tabs {
   play(() => {
@@ -34,6 +38,55 @@ test "a repeated name or an impossible number of days is explained" with scenari
     tab.type("Days it keeps", "9")
     tab.click("Add food")
     expect tab.is_visible("Crème fraîche is already on the list.")
+  })
+}
+
+// What a keyboard or a paste can do to a name without changing how it reads.
+type Quirk =
+  | capitals
+  | outer_spaces
+  | double_spaces
+  | no_break_spaces
+  | zero_width_spaces
+  | direction_mark
+  | soft_hyphen
+  | curly_apostrophe
+  | separate_accent
+
+fn with_quirk(name: Str, quirk: Quirk) -> Text {
+  match quirk {
+    :capitals => unicode.upper(name)
+    :outer_spaces => " {name}\t"
+    :double_spaces => name.replace(" ", "  ")
+    :no_break_spaces => name.replace(" ", "\u{a0}")
+    :zero_width_spaces => name.replace(" ", " \u{200b}")
+    :direction_mark => "\u{200e}{name}"
+    :soft_hyphen => name.replace("h", "h\u{ad}")
+    :curly_apostrophe => name.replace("'", "’")
+    :separate_accent => unicode.nfd(name)
+  }
+}
+
+fn typed_with(quirks: Set<Quirk>) -> FoodName {
+  var name = "Chef's aïoli"
+  for quirk in quirks { name = with_quirk(name, quirk) }
+  FoodName.of(name) else never
+}
+
+test "names that read the same are one food" (by_chef: Set<Quirk>, by_cook: Set<Quirk>)
+    with scenarios {
+  play(() => {
+    (ann, chef, name) = (open_kitchen(), new_chef("Ines"), typed_with(by_cook))
+    _ = chef.send(Server.foods.add(FoodDetails { name: typed_with(by_chef), keeps_days: 1 }))
+    expect chef.send(Server.foods.add(FoodDetails { name, keeps_days: 9 })) fails e
+      and e.message.ends_with("is already on the list.")
+
+    (cream, dill) = (deliver(ann, "Cream", 9), deliver(ann, "Dill", 9))
+    for (typed, last_day) in [(Text(name), march(2)), ("{name} 2", march(4))] {
+      expect ann.send(Server.mixing.forecast([cream, dill], typed))?.last_day == last_day
+      sauce = mixed(ann, typed, [(cream, 1), (dill, 1)])
+      expect ann.send(Server.stock.one(sauce)).last_day == last_day
+    }
   })
 }
 
