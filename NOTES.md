@@ -54,7 +54,8 @@ The brief leaves these open. Each says what the app does today.
 - "Used up", "Thrown out" and taking back a container are refused if its weight or date has changed since the cook saw it.
 - A delivery's weight can't be corrected to less than has been taken from it.
 - A container can be taken back only while nothing has been taken from it. What went into it goes back where it came from.
-- Two foods can't have one name, whatever its case. A retired food takes no new deliveries, and still dates what it's in, and any mixture that's given its name.
+- Names that differ only in case, spacing, invisible characters or a curly apostrophe are one name, for a food and for a mixture. Accents count.
+- Two foods can't have one name. A retired food takes no new deliveries, and still dates what it's in, and any mixture that's given its name.
 - The first screen's use-first list covers today and the next six days. The rest are under Containers.
 - A label is taken to say the date that its container had when it was made, until someone presses "Relabeled".
 - The waste report counts a loss on the day that it was entered.

@@ -3,6 +3,7 @@ import calls { Edit }
 import fields
 import unicode
 import server/backend { Staff, Tx, User }
+import ../share/names
 import ../share/values { FoodName, KeepsDays }
 import ./access
 import ./records { Food }
@@ -57,7 +58,7 @@ export mutation set_retired(chef: Staff, edit db: State, id: Text, is_retired: B
   db.foods.put(id, Food { ..saved, is_retired })
 }
 
-// Finds a food and its id, whatever the name's case and spacing.
+// Finds the food whose name reads the same, and its id. One that's typed the same comes first.
 pub fn named(db: State, name: Str) -> (Text, Food)? {
   claim if result is some((id, food)) { db.foods.row(id) == food and has_name(food, name) }
   claim if result is none {
@@ -66,11 +67,14 @@ pub fn named(db: State, name: Str) -> (Text, Food)? {
     }
   }
 
-  db.foods.find(it => it.name, unicode.name_key(name))
+  if db.foods.find(it => it.name, unicode.name_key(name)) is some(found) { return found }
+  id = try db.foods.all_with_key(it => it.reads_as, names.key_of(name)).keys().first()
+  (id, db.food(id))
 }
 
 spec fn has_name(food: Food, name: Str) -> Bool {
   unicode.name_key(food.name) == unicode.name_key(name)
+    or names.key_of(food.name) == names.key_of(name)
 }
 
 pub fn trimmed(name: Str) -> FoodName {

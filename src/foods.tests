@@ -105,3 +105,9 @@ test "a cook reads the foods, and can't change them" with scenarios, test_tabs {
     expect cook.send(Server.foods.set_retired(id, true)) fails e and e.kind is :forbidden
   })
 }
+
+test "a saved list that has two foods which read the same still finds each" {
+  var db = State {}
+  for name in ["Herb dip", "Herb  dip"] { db.foods.insert(name, Food { name, keeps_days: 2 }) }
+  for name in ["Herb dip", "Herb  dip"] { expect free_name(db, name, name) == name }
+}

@@ -5,6 +5,7 @@ import unicode
 import server/members
 import server/saved_state
 import server/store
+import ../share/names { key_of }
 import ./kitchen
 import ./records { Container, Draw, Food, Stamp }
 import ./roles { Role }
@@ -41,10 +42,14 @@ pub fn State.container(self, number: Int) -> Container {
   @containers.get(number) else panic("no container is erased")
 }
 
-pub data FoodIndexes { name: store.Index<Text> }
+// `reads_as` isn't unique, since the server has to start on a saved list that has two such foods.
+pub data FoodIndexes { name: store.Index<Text>, reads_as: store.Index<Text> }
 
 pub FoodIndexes is store.Indexes<Text, Food> {
-  fn add_keys(edit self, _id: Text, food: Food) { @name.add_unique(unicode.name_key(food.name)) }
+  fn add_keys(edit self, _id: Text, food: Food) {
+    @name.add_unique(unicode.name_key(food.name))
+    @reads_as.add(key_of(food.name))
+  }
 }
 
 pub data ContainerIndexes {
