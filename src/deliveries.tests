@@ -33,6 +33,18 @@ test "a cook records deliveries, and is told what to write on each" with test_ta
   })
 }
 
+test "a food is found with the space that a phone adds after a word" with test_tabs {
+  play(() => {
+    ann = open_kitchen()
+    _ = signed_in("manager")
+      .send(Server.foods.add(foods.FoodDetails { name: "Coconut cream", keeps_days: 365 }))
+    tab = ann.open_tab("/deliveries")
+    tab.type("Food", "cream ")
+    tab.press("enter")
+    expect tab.value("Food") == "Cream"
+  })
+}
+
 test "the list has the weight that came, and the year if it isn't this one" with test_tabs {
   play(() => {
     ann = open_kitchen()

@@ -10,7 +10,7 @@ test "a chef is asked for the time zone, which decides what day it is" with test
   play(() => {
     tab = new_chef("Ines").open_tab("/")
     tab.click("set the kitchen's time zone")
-    tab.type("The kitchen's time zone", "honolulu")
+    tab.type("The kitchen's time zone", each("honolulu", "Honolulu "))
     tab.click("Pacific/Honolulu")
     tab.click("Save")
     tab.click("Today")
