@@ -3,6 +3,7 @@ import calls
 import text_search
 import time { Date }
 import tzdata
+import unicode
 import server/backend { Now, Staff, User }
 import ./state { State }
 
@@ -18,7 +19,8 @@ export query calendar(_user: User, now: Now, db: State) -> Calendar {
 
 // The first few zones whose names have what was typed.
 export query find_time_zones(_chef: Staff, search: Text) -> List<Text> {
-  var found = tzdata.names().filter(name => text_search.contains(name, search.replace(" ", "_")))
+  wanted = unicode.words(search).join("_")
+  var found = tzdata.names().filter(name => text_search.contains(name, wanted))
   found.truncate(12)
   found
 }

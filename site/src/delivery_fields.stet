@@ -1,7 +1,7 @@
 // The fields for recording a delivery, and for correcting one.
 import editing { Draft }
-import text_search
 import widgets/combobox { Option, SelectField }
+import ../../share/names
 import ../../src/deliveries { DeliveryDetails }
 import ../../src/foods { ListedFood }
 import ./layout { Field }
@@ -13,8 +13,11 @@ pub view DeliveryFields(
   saved: Option? = none,
 ) {
   var search = ""
+
+  // Enter picks the first, so for "cream" that has to be Cream and not Coconut cream.
   live options = listed
-    .filter(food => not food.is_retired and text_search.contains(food.name, @search))
+    .filter(food => not food.is_retired and names.has_typed(food.name, @search))
+    .sorted_by(food => not names.is_all_typed(food.name, @search))
     .map(food => Option { value: food.id, label: food.name })
 
   <div>

@@ -1,8 +1,8 @@
 // The mixing screen's two pickers, and its forecast.
 import calls
-import text_search
 import time { Date }
 import widgets/combobox { Combobox }
+import ../../share/names
 import ../../share/weights { weight_text }
 import ../../src/foods { ListedFood }
 import ../../src/mixing
@@ -46,13 +46,13 @@ fn is_meant_by(container: Summary, search: Str) -> Bool {
   if search.trim().to_int() is some(number) { return container.number == number }
   (name, after_sign) = search.cut_last('#')
   digits = (after_sign else "").trim()
-  text_search.contains(container.name, name.trim())
+  names.has_typed(container.name, name)
     and (digits.is_empty() or container.number == digits.to_int())
 }
 
 pub view MixtureName(edit name: Text, listed: [ListedFood]) {
   live matches = listed
-    .filter(food => not food.is_retired and text_search.contains(food.name, @name))
+    .filter(food => not food.is_retired and names.has_typed(food.name, @name))
     .map(food => Text(food.name))
 
   <div>
