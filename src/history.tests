@@ -1,7 +1,7 @@
 import test_tabs { css }
-import server/scenarios { becomes_true }
+import server/scenarios { becomes_true, wait }
 import ./account { new_cook, signed_in }
-import ./helpers { deliver, open_kitchen, weights_left }
+import ./helpers { correct_delivery, deliver, open_kitchen, weights_left }
 import ./main { play }
 import ./kitchen
 
@@ -50,6 +50,18 @@ test "a container that's past its date offers no way to use it" {
     tab.click("Throw out")
     tab.click("Record")
     expect tab.is_visible("Thrown out: past its date") and weights_left(ann) == []
+  })
+}
+
+test "the weight to throw out doesn't change under the cook's hand" {
+  play(() => {
+    ann = open_kitchen()
+    tab = ann.open_tab("/containers/{deliver(ann, "Cream", 500)}")
+    tab.click("Throw out")
+    correct_delivery(new_cook("Bo"), 1, it => { it.weight = 5 })
+    wait(5s)
+    tab.click("Record")
+    expect weights_left(ann) == [(1, 4500)]
   })
 }
 

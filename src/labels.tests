@@ -1,5 +1,6 @@
 import test_tabs { css }
-import server/scenarios
+import server/scenarios { wait }
+import ./account { new_cook }
 import ./dates { march }
 import ./helpers { correct_delivery, deliver, mixed, open_kitchen }
 import ./main { play }
@@ -47,5 +48,22 @@ test "a correction lists the labels that it has made wrong, until each is change
     correct_delivery(ann, dill, it => { it.printed_date = march(1).plus_days(-1) })
     tab.visit("/")
     expect tab.count(css(".discard .what")) == 2 and tab.count(css(".relabel")) == 0
+  })
+}
+
+test "a label stays listed if its date is corrected again while the cook is writing it" {
+  play(() => {
+    ann = open_kitchen()
+    cream = deliver(ann, "Cream", 900)
+    correct_delivery(ann, cream, it => { it.printed_date = march(5) })
+    tab = ann.open_tab("/")
+    correct_delivery(new_cook("Bo"), cream, it => { it.printed_date = march(2) })
+    wait(5s)
+    tab.click("Relabeled: Cream #1")
+    expect tab.texts(css(".relabel .why")) == ["Change Mar 6 to Tue Mar 2"]
+
+    // Now they've been told.
+    tab.click("Relabeled: Cream #1")
+    expect tab.count(css(".relabel")) == 0
   })
 }
