@@ -57,5 +57,5 @@ The brief leaves these open. Each says what the app does today.
 - Names that differ only in case, spacing, invisible characters or a curly apostrophe are one name, for a food and for a mixture. Accents count.
 - Two foods can't have one name. A retired food takes no new deliveries, and still dates what it's in, and any mixture that's given its name.
 - The first screen's use-first list covers today and the next six days. The rest are under Containers.
-- A label is taken to say the date that its container had when it was made, until someone presses "Relabeled".
+- A label is taken to say the date that its container had when it was made, until someone presses "Relabeled". That press is stopped if the date has changed on their screen.
 - The waste report counts a loss on the day that it was entered.

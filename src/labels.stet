@@ -1,5 +1,6 @@
 // The labels on the containers. A correction can't reach those, so the app remembers what each one
 // says, and lists the ones that have become wrong.
+import calls { Seen }
 import time { Date }
 import server/backend { User }
 import ./access
@@ -10,8 +11,11 @@ export query to_print(user: User, db: State, numbers: List<Int>) -> List<Summary
   numbers.map(number => summarize(db, number, access.container(db, user, number)))
 }
 
-// `day` is what the cook wrote. If the date has changed again since, the container stays listed.
-export mutation relabel(user: User, edit db: State, number: Int, day: Date) {
+pub data NewLabel { number: Int, day: Date }
+
+// This saves what the cook wrote. If the date has changed again since, the container stays listed.
+export mutation relabel(user: User, edit db: State, seen: Seen<NewLabel>) {
+  NewLabel { number, day } = seen.value
   _ = access.container(db, user, number)
   db.labels.put(number, day)
 }

@@ -32,7 +32,7 @@ test "a correction lists the labels that it has made wrong, until each is change
     tab.click("Relabeled: Dill #2")
 
     // This cook's screen was behind, so what they wrote is wrong too.
-    ann.send(Server.labels.relabel(sauce, march(3)))
+    ann.send(Server.labels.relabel(Seen.of(NewLabel { number: sauce, day: march(3) })))
     tab.reload()
     expect tab.texts(css(".relabel .what")) == ["Sauce #3 410 g"]
     tab.visit("/containers/{sauce}")

@@ -78,6 +78,9 @@ view UseForm(container: Summary, on.close) {
 }
 
 view ThrowOutForm(container: Summary, is_good: Bool, on.close) {
+  // A var doesn't follow the container, so what the cook has read is what's sent.
+  var grams_at_opening = container.grams_left
+
   <FormDialog
     title="Throw out {container.title}"
     detail={holds_text(container)}
@@ -94,7 +97,7 @@ view ThrowOutForm(container: Summary, is_good: Bool, on.close) {
         <Field
           label="Grams thrown out"
           name="grams"
-          value={container.grams_left}
+          value={@grams_at_opening}
           inputmode="numeric"
           required
           autocomplete="off"

@@ -53,7 +53,7 @@ view ContainerScreen(number: Int) at "/containers/{number}" in Shell {
   }
   <WrongLabel container={@container} today={@calendar.today}/>
   <Facts container={@container} today={@calendar.today}/>
-  <ContainerActions container={@container} today={@calendar.today}/>
+  <ContainerActions key={@container.number} container={@container} today={@calendar.today}/>
   if @limits.size > 1 {
     <section>
       <h2>"How long each part keeps"</h2>

@@ -1,9 +1,10 @@
 // Labels to print, or to copy onto tape.
+import calls
 import icons { Icon }
 import locale
 import widgets/dialog
 import ../../share/weights { weight_text }
-import ../../src/labels
+import ../../src/labels { NewLabel }
 import ../../src/summaries { Summary }
 
 // An open dialog is printed in place of the page.
@@ -43,10 +44,13 @@ view Label(container: Summary) {
   </div>
 }
 
+// If the date changes while the cook is at the shelf, their press is stopped and they're told.
 pub view RelabelButton(container: Summary) {
+  live decision = calls.deciding_on(NewLabel { number: container.number, day: container.last_day })
+
   <button
     aria-label="Relabeled: {container.title}"
-    on.click={await Server.labels.relabel(container.number, container.last_day)}
+    on.click={await Server.labels.relabel(@decision.seen)}
   >
     <Icon name={icons.tag}/>"Relabeled"
   </button>
