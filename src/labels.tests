@@ -67,3 +67,12 @@ test "a label stays listed if its date is corrected again while the cook is writ
     expect tab.count(css(".relabel")) == 0
   })
 }
+
+test "a number that's repeated gets one label" {
+  play(() => {
+    ann = open_kitchen()
+    (cream, dill) = (deliver(ann, "Cream", 900), deliver(ann, "Dill", 50))
+    printing = Server.labels.to_print([dill, cream, dill, dill])
+    expect ann.send(printing).map(it => it.number) == [dill, cream]
+  })
+}
