@@ -5,9 +5,22 @@ import time { Date }
 import server/backend { User }
 import ./access
 import ./state { State }
-import ./summaries { Summary, summarize }
+import ./stock { is_listed }
+import ./summaries { Summary, is_accurate, summarize }
 
 export query to_print(user: User, db: State, numbers: List<Int>) -> List<Summary> {
+  // Each container that's asked for gets a label, with its true date and ingredient.
+  claim if succeeds {
+    every number in numbers { is_listed(result, number) }
+  }
+
+  claim if succeeds {
+    every it in result { numbers.has(it.number) and is_accurate(db, it) }
+  }
+
+  // None gets two, so no reply has more labels than there are containers.
+  claim if succeeds { result.all_distinct(it => it.number) }
+
   numbers.map(number => summarize(db, number, access.container(db, user, number)))
 }
 
