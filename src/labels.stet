@@ -21,7 +21,8 @@ export query to_print(user: User, db: State, numbers: List<Int>) -> List<Summary
   // None gets two, so no reply has more labels than there are containers.
   claim if succeeds { result.all_distinct(it => it.number) }
 
-  numbers.map(number => summarize(db, number, access.container(db, user, number)))
+  wanted = Set.of(numbers).into_list()
+  wanted.map(number => summarize(db, number, access.container(db, user, number)))
 }
 
 pub data NewLabel { number: Int, day: Date }
