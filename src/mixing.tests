@@ -128,6 +128,33 @@ test "Enter adds just the tub that's typed, if it's good, and records nothing" (
   })
 }
 
+test "a mixture that's half entered outlives a reload, or a look at an ingredient" with test_tabs {
+  play(() => {
+    ann = open_kitchen()
+    _ = (deliver(ann, "Cream", 500), deliver(ann, "Dill", 50))
+    is_from_cream = each(false, true)
+    tab = ann.open_tab(if is_from_cream { "/mix?first=1" } else { "/mix" })
+    if not is_from_cream { pick(tab, "cream") }
+    pick(tab, "dill")
+    tab.type("Grams of Cream #1", "70")
+    tab.type("Grams of Dill #2", "30")
+    tab.type("Name", "Herb dip")
+    tab.type("Where it's kept", "Line")
+    if each(false, true) {
+      tab.reload()
+    } else {
+      tab.click("Cream #1")
+      tab.back()
+    }
+
+    expect tab.count(css(".ingredient")) == 2
+    tab.click("Record mixture")
+    expect weights_left(ann) == [(1, 430), (2, 20), (3, 100)]
+    dip = ann.send(Server.stock.one(3))
+    expect dip.name == "Herb dip" and dip.place == "Line"
+  })
+}
+
 test "one gram of dill dates a mixture that's three steps away" {
   play(() => {
     ann = open_kitchen()
