@@ -50,6 +50,7 @@ The brief leaves these open. Each says what the app does today.
 - A split makes 1 to 40 portions, and what isn't portioned out stays where it was.
 - A mixture takes food from at least two containers, and always goes into a new one. Topping up a tub is a mixture too.
 - In picking a mixture's ingredients, a number finds only the container that has it.
+- A half-entered mixture is kept on the device, for that account, until it's recorded or discarded.
 - Food that's gone with no record is entered as "Found missing", even if it's past its date, and counts as waste.
 - "Used up", "Thrown out" and taking back a container are refused if its weight or date has changed since the cook saw it.
 - A delivery's weight can't be corrected to less than has been taken from it.

@@ -8,7 +8,7 @@ import ./account { new_cook, signed_in }
 import ./deliveries { DeliveryDetails }
 import ./foods { FoodDetails }
 import ./kitchen
-import ./mixing { Ingredient }
+import ./mixing { Ingredient, MixtureDetails }
 import ./stock { Contents }
 import ./corrections
 
@@ -60,7 +60,8 @@ pub fn correct_delivery(cook: TestClient, number: Int, make_edit: fn(edit Delive
 
 // Each of `parts` is a container's number and a weight.
 pub fn mix_of(name: Str, parts: [(Int, Grams)]) -> ExportCall<Int> {
-  Server.mixing.mix(parts.map(((number, grams)) => Ingredient { number, grams }), name, "")
+  ingredients = parts.map(((number, grams)) => Ingredient { number, grams })
+  Server.mixing.mix(MixtureDetails { ingredients, name })
 }
 
 pub fn mixed(cook: TestClient, name: Str, parts: [(Int, Grams)]) -> Int {

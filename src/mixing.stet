@@ -20,52 +20,49 @@ import ./summaries { Cause, summarize }
 
 pub data Ingredient { key number: Int, grams: Grams }
 
+// A mixture as its form has it.
+pub data MixtureDetails { ingredients: List<Ingredient>, name: FoodName, place: ShortText = "" }
+
 // The last good day that a mixture would have. `ingredient` is none if that's set by the mixture's
 // own shelf life.
 pub data Forecast { last_day: Date, ingredient: Cause?, own_keeps_days: Int? }
 
 // Returns the new container's number.
-export mutation mix(
-  user: User,
-  edit db: State,
-  edit tx: Tx,
-  ingredients: List<Ingredient>,
-  name: FoodName,
-  place: ShortText,
-) -> Int {
+export mutation mix(user: User, edit db: State, edit tx: Tx, details: MixtureDetails) -> Int {
   spec today = kitchen.today(old db, old tx.now)
 
   // It's accepted just when it's fair.
-  claim succeeds == is_fair(old db, ingredients, name, old tx.now)
+  claim succeeds == is_fair(old db, details.ingredients, details.name, old tx.now)
 
   // The mixture is a new container, which weighs exactly what went into it.
   claim if succeeds {
     (old db).containers.row(result) is none
-      and grams_in(db, result) == ingredients.sum(it => Int(it.grams))
+      and grams_in(db, result) == details.ingredients.sum(it => Int(it.grams))
   }
 
   // Each ingredient's container is lighter by its own grams, and no other container changes.
   claim if succeeds {
-    every it in ingredients {
+    every it in details.ingredients {
       grams_in(db, it.number) == grams_in(old db, it.number) - it.grams
     }
   }
 
   claim if succeeds {
     every other: Int {
-      other == result or is_among(ingredients, other) or is_untouched(old db, db, other)
+      other == result or is_among(details.ingredients, other) or is_untouched(old db, db, other)
     }
   }
 
   // It counts itself and all that its ingredients count, and nothing else.
   claim if succeeds {
-    counts(db, result, result) and every it in ingredients { dates.inherits(db, it.number, result) }
+    counts(db, result, result)
+      and every it in details.ingredients { dates.inherits(db, it.number, result) }
   }
 
   claim if succeeds {
     every source: Int {
       if counts(db, result, source) {
-        source == result or any it in ingredients { counts(old db, it.number, source) }
+        source == result or any it in details.ingredients { counts(old db, it.number, source) }
       }
     }
   }
@@ -73,13 +70,14 @@ export mutation mix(
   // It has a limit of its own just when it has a listed food's name, and that counts from today.
   claim if succeeds {
     dates.own_limit(db, result)
-      == foods.named(old db, name).map(((_, food)) => dates.keeps_until(today, food))
+      == foods.named(old db, details.name).map(((_, food)) => dates.keeps_until(today, food))
   }
 
   // These are for the proofs of `State.rules`.
   claim if succeeds { keeps_the_rules(old db, db, today) }
   claim if succeeds { only_adds_traced_containers(old db, db) }
 
+  MixtureDetails { ingredients, name, place } = details
   numbers = ingredients.map(ingredient => ingredient.number)
   if numbers.size < 2 {
     fail calls.invalid("A mixture needs at least two containers.")

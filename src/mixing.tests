@@ -155,6 +155,19 @@ test "a mixture that's half entered outlives a reload, or a look at an ingredien
   })
 }
 
+test "a mixture's name that's blank or too long is explained" with test_tabs {
+  play(() => {
+    ann = open_kitchen()
+    _ = (deliver(ann, "Cream", 500), deliver(ann, "Dill", 50))
+    tab = ann.open_tab("/mix?first=1")
+    pick(tab, "dill")
+    for title in ["Cream #1", "Dill #2"] { tab.click("All of {title}") }
+    tab.type("Name", each(" ", "a").repeat(61))
+    tab.click("Record mixture")
+    expect tab.is_visible("Enter a name of up to 60 characters.") and tab.is_focused("Name")
+  })
+}
+
 test "one gram of dill dates a mixture that's three steps away" {
   play(() => {
     ann = open_kitchen()

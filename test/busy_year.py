@@ -82,7 +82,7 @@ def check_a_bin_topped_up_daily(food_id):
     for _ in range(365):
         parts = [{"number": number, "grams": 500} for number in (newest, deliver(food_id, 0.5))]
         call("stock/use_some", number=newest, grams=500)
-        newest = call("mixing/mix", ingredients=parts, name="Flour", place="")
+        newest = call("mixing/mix", details={"ingredients": parts, "name": "Flour"})
 
     was = call("corrections/details", number=first)
     change = {"was": was, "now": {**was, "printed_date": "2020-01-01"}}

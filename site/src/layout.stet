@@ -1,5 +1,6 @@
 // The frame around the screens, and the parts that their forms share.
 import avatar { Avatar }
+import drafts
 import icons { Icon }
 import router
 import widgets/dialog
@@ -50,7 +51,7 @@ pub view Shell(children: view()) in Layout {
       </nav>
       <div class="row"><NumberSearch/><AccountMenu me={@me}/></div>
     </header>
-    <main class="flow">children()</main>
+    <main class="flow"><drafts.UnsavedDrafts/>children()</main>
   </div>
 
   // Any field can suggest these, by saying `list="places"`.

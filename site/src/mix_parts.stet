@@ -1,8 +1,10 @@
 // The mixing screen's two pickers, and its forecast.
 import calls
+import editing { Draft }
 import time { Date }
 import widgets/combobox { Combobox }
 import ../../share/names
+import ../../share/values { FoodName }
 import ../../share/weights { weight_text }
 import ../../src/foods { ListedFood }
 import ../../src/mixing
@@ -50,22 +52,23 @@ fn is_meant_by(container: Summary, search: Str) -> Bool {
     and (digits.is_empty() or container.number == digits.to_int())
 }
 
-pub view MixtureName(edit name: Text, listed: [ListedFood]) {
+pub view MixtureName(edit name: Draft<FoodName>, listed: [ListedFood]) {
   live matches = listed
-    .filter(food => not food.is_retired and names.has_typed(food.name, @name))
+    .filter(food => not food.is_retired and names.has_typed(food.name, @name.text()))
     .map(food => Text(food.name))
 
   <div>
     <label>
       "Name"
       <Combobox
-        name="name"
+        aria-label="Name"
+        form-part={edit @name}
         required
         placeholder="A listed food, or any other name"
-        text={@name}
+        text={@name.text()}
         options={@matches}
-        on.input={@name = value}
-        on.pick={@name = value}
+        on.input={editing.enter(edit @name, value)}
+        on.pick={editing.enter(edit @name, value)}
       >
         view row(suggestion) { {suggestion} }
       </Combobox>

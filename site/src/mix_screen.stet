@@ -1,4 +1,5 @@
 // Weighing out a mixture, with the date that it will have shown as it's put together.
+import drafts
 import editing { Draft }
 import icons { Icon }
 import router
@@ -6,7 +7,7 @@ import time { Date }
 import ../../share/weights { Grams, weight_text }
 import ../../src/foods
 import ../../src/kitchen
-import ../../src/mixing { Ingredient }
+import ../../src/mixing { Ingredient, MixtureDetails }
 import ../../src/stock
 import ../../src/summaries { Summary }
 import ./layout { Field, Shell }
@@ -18,12 +19,11 @@ view MixScreen(first: Int? = none) at "/mix" in Shell {
   live calendar = await Server.kitchen.calendar()
   live containers = await Server.stock.on_shelves()
   live listed = await Server.foods.list()
-  var name = ""
-  var rows = Draft<List<Ingredient>>.blank().preset((edit new) => {
-    if first is some(number) { new.add().number.set(number) }
+  var draft = Draft<MixtureDetails>.blank().preset((edit new) => {
+    if first is some(number) { new.ingredients.add().number.set(number) }
   })
 
-  live numbers = @rows.filter_map(row => row.number.value())
+  live numbers = @draft.ingredients.filter_map(row => row.number.value())
   live offered =
     @containers.filter(it => @calendar.today <= it.last_day and not @numbers.has(it.number))
 
@@ -36,7 +36,7 @@ view MixScreen(first: Int? = none) at "/mix" in Shell {
   </header>
   <form
     class="mix full-width"
-    edits={edit @rows}
+    edits={edit @draft}
     key={first else 0}
     on.submit={
       number = await Server.mixing.mix(form)
@@ -45,42 +45,43 @@ view MixScreen(first: Int? = none) at "/mix" in Shell {
   >
     <div class="card stack">
       <h2>"What goes in"</h2>
+      <drafts.Autosave name="mixture"/>
       <IngredientPicker
         containers={@offered}
         today={@calendar.today}
         on.pick={
-          @rows.add().number.set(value)
+          @draft.ingredients.add().number.set(value)
           Window.focus("grams-{value}")
         }
       />
-      if @rows.is_empty() {
+      if @draft.ingredients.is_empty() {
         <p class="empty">"Pick two or more containers. The oldest are offered first."</p>
       }
       <ul class="list">
-        for i, row in @rows {
+        for i, row in @draft.ingredients {
           <IngredientRow
-            row={edit @rows[i]}
+            row={edit @draft.ingredients[i]}
             container={@containers.first_where(it => it.number == row.number.value())}
             today={@calendar.today}
-            on.remove={_ = @rows.remove(i)}
+            on.remove={_ = @draft.ingredients.remove(i)}
           />
         }
       </ul>
     </div>
     <div class="card stack">
       <h2>"What it makes"</h2>
-      <MixtureName name={edit @name} listed={@listed}/>
+      <MixtureName name={edit @draft.name} listed={@listed}/>
       <Field
         label="Where it's kept"
-        name="place"
+        value={edit @draft.place}
         list="places"
         autocomplete="off"
         placeholder="Optional"
       />
       <ForecastCard
         numbers={@numbers}
-        name={@name}
-        grams={@rows.sum(row => Int(row.grams.value() else 0))}
+        name={@draft.name.text()}
+        grams={@draft.ingredients.sum(row => Int(row.grams.value() else 0))}
         today={@calendar.today}
       />
       <button class="primary">"Record mixture"</button>
