@@ -24,6 +24,9 @@ export query list(_user: User, db: State) -> List<ListedFood> {
 
 export mutation add(_chef: Staff, edit db: State, edit tx: Tx, details: FoodDetails) -> Text {
   claim if succeeds { db.foods.row(result)?.keeps_days == details.keeps_days }
+  claim if succeeds {
+    (old db).foods.row(result) is none and db.foods.differs_only_at((old db).foods, result)
+  }
 
   id = tx.new_id()
   name = free_name(db, id, details.name)
@@ -54,6 +57,11 @@ export mutation update(
 }
 
 export mutation set_retired(chef: Staff, edit db: State, id: Text, is_retired: Bool) {
+  // Every food keeps its name and its days, so no container's date moves.
+  claim db.foods.differs_only_at((old db).foods, id)
+  claim succeeds == ((old db).foods.row(id) is not none)
+  claim if (old db).foods.row(id) is some(was) { db.foods.row(id) == Food { ..was, is_retired } }
+
   saved = access.food_to_change(db, chef, id)
   db.foods.put(id, Food { ..saved, is_retired })
 }

@@ -50,6 +50,14 @@ export mutation split(
     }
   }
 
+  // Each portion is a part of the same delivery or mixture as the container, and takes its name.
+  claim if succeeds {
+    (old db).containers.row(number) is some(parent) and every it in result {
+      db.containers.row(it)?.origin
+        == :portion(if parent.origin is :portion(first) { first } else { number })
+    }
+  }
+
   // These are for the proofs of `State.rules`.
   claim if succeeds { keeps_the_rules(old db, db, today) }
   claim if succeeds { only_adds_traced_containers(old db, db) }
