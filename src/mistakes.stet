@@ -4,7 +4,8 @@ import server/backend { Tx, User }
 import ./access
 import ./facts { changes_only }
 import ./ledger
-import ./records { Container }
+import ./records { Container, Stamp }
+import ./roles { Role }
 import ./rule_lemmas { adds_no_container, adds_up }
 import ./rules
 import ./state { State }
@@ -13,6 +14,12 @@ import ./summaries { summarize }
 
 // Takes back a use or a loss, which puts its weight back in the container.
 export mutation take_back_draw(user: User, edit db: State, edit tx: Tx, id: Text) {
+  // It's accepted just when it's a use or a loss, and theirs to take back or already taken back.
+  claim succeeds
+    == ((old db).draws.row(id) is some(saved)
+      and saved.into() is none
+      and (saved.taken_back is not none or is_author_or_chef(old tx, saved.made)))
+
   // A second press puts nothing more back.
   claim if succeeds {
     (old db).draws.row(id) is some(saved)
@@ -40,6 +47,9 @@ export query may_take_back(user: User, db: State, number: Int) -> Bool {
 
 // Takes back a delivery, a portion or a mixture. Whatever went into it goes back where it was.
 export mutation take_back_container(user: User, edit db: State, edit tx: Tx, seen: Seen<Contents>) {
+  // It's accepted just when it's fair.
+  claim succeeds == is_fair(old db, old tx, seen.value)
+
   claim if succeeds {
     stock.is_as_seen(old db, seen.value)
       and db.containers.row(seen.value.number)?.taken_back is not none
@@ -69,6 +79,11 @@ export mutation take_back_container(user: User, edit db: State, edit tx: Tx, see
     invariant db.containers.row(number)?.taken == 0
     invariant changes_only_pours(old db, db, number)
     invariant every earlier in ids[..done] { is_returned(db, earlier, number) }
+    invariant every earlier in ids[..done] { may_return(old db, tx, earlier, number) }
+    invariant every other: Text {
+      ids[..done].has(other) or identical(db.draws.row(other), (old db).draws.row(other))
+    }
+
     invariant adds_no_container(old db, db)
     invariant adds_up(old db, db)
 
@@ -78,6 +93,27 @@ export mutation take_back_container(user: User, edit db: State, edit tx: Tx, see
   db.containers.put(number, Container { ..db.container(number), taken_back: ledger.stamp(tx) })
   proof rule_lemmas.taken_rule_follows(old db, db)
   proof rule_lemmas.poured_rule_follows(old db, db)
+}
+
+// Whoever made a container made its pours too. No one rule says so, which is why this asks of both.
+spec fn is_fair(db: State, tx: Tx, shown: Contents) -> Bool {
+  db.containers.row(shown.number) is some(saved)
+    and saved.taken == 0
+    and saved.taken_back is none
+    and stock.is_as_seen(db, shown)
+    and is_author_or_chef(tx, saved.made)
+    and every id: Text { may_return(db, tx, id, shown.number) }
+}
+
+// Whether a draw is theirs to take back, if it still counts for container `number`.
+spec fn may_return(db: State, tx: Tx, id: Str, number: Int) -> Bool {
+  if db.draws.row(id) is some(draw) and (draw.into() == number or draw.from == number) {
+    draw.taken_back is not none or is_author_or_chef(tx, draw.made)
+  }
+}
+
+spec fn is_author_or_chef(tx: Tx, made: Stamp) -> Bool {
+  tx.user_id == made.user_id or tx.role >= Role.chef.rank()
 }
 
 // Whether a draw has been taken back, if it went into container `number`.

@@ -138,6 +138,12 @@ export mutation finish(
 ) -> Text {
   spec shown = seen.value
 
+  // It's accepted just when it's as the cook saw it, and in date if it's to be used.
+  claim succeeds
+    == (is_as_seen(old db, shown)
+      and 1 <= shown.grams_left <= 1_000_000
+      and (fate is :lost(_) or can_supply(old db, shown.number, shown.grams_left, old tx.now)))
+
   // It's emptied only if it had the weight and the date that the cook saw.
   claim if succeeds {
     is_as_seen(old db, shown) and changes_only(old db, db, shown.number, -shown.grams_left)
