@@ -42,6 +42,11 @@ export mutation record(
       and db.containers.differs_only_at((old db).containers, result.number)
   }
 
+  // The cook is told its true date, and that's what its label is taken to say.
+  claim if succeeds {
+    summaries.is_accurate(db, result) and result.labeled_day == result.last_day
+  }
+
   // It counts itself, and nothing else.
   claim if succeeds { db.containers.row(result.number)?.sources == [result.number] }
 

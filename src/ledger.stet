@@ -36,6 +36,10 @@ pub fn add_container(
     and added.corrections.is_empty()
     and added.taken_back is none
 
+  // Its label is taken to say its date.
+  claim db.containers.row(result) is some(added)
+    and db.labels.row(result) == dates.earliest(db, added.sources)?.day
+
   number = db.containers.size() + 1  // None is ever erased, so this is new.
   var sources: List<Int> = inherited
   if origin is not :portion(_) { sources.push(number) }

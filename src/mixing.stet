@@ -161,6 +161,26 @@ export query forecast(
   numbers: List<Int>,
   name: Text,
 ) -> Forecast? {
+  spec by_itself =
+    foods.named(db, name).map(((_, food)) => dates.keeps_until(kitchen.today(db, now), food))
+
+  // It's no later than any ingredient's limit or the mixture's own, and it's one of those.
+  claim if succeeds and result is some(shown) {
+    shown.last_day <= (by_itself else shown.last_day) and every source: Int {
+      if brings(db, numbers, source) and dates.own_limit(db, source) is some(limit) {
+        shown.last_day <= limit
+      }
+    }
+  }
+
+  claim if succeeds and result is some(shown) {
+    if shown.ingredient is some(cause) {
+      brings(db, numbers, cause.number) and dates.own_limit(db, cause.number) == shown.last_day
+    } else {
+      by_itself == shown.last_day
+    }
+  }
+
   first = try dates.earliest(db, all_sources(look_up(db, user, numbers)))
   listed = foods.named(db, name)?.1
   own_limit = listed.map(food => dates.keeps_until(kitchen.today(db, now), food))
@@ -170,6 +190,10 @@ export query forecast(
   }
 
   Forecast { last_day: first.day, ingredient: summaries.cause_of(db, first), own_keeps_days }
+}
+
+spec fn brings(db: State, numbers: [Int], source: Int) -> Bool {
+  any number in numbers { counts(db, number, source) }
 }
 
 fn look_up(db: State, user: User, numbers: [Int]) -> List<Container> {

@@ -88,6 +88,10 @@ export query emptied(_user: User, db: State, query: Query) -> ServerPage<Summary
 }
 
 export query one(user: User, db: State, number: Int) -> Summary {
+  claim if succeeds {
+    result.number == number and summaries.is_accurate(db, result)
+  }
+
   summarize(db, number, access.container(db, user, number))
 }
 
