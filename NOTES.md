@@ -5,9 +5,14 @@
 The brief leaves these open. Each says what the app does today.
 
 - **Does the day of delivery count as one of a food's days?** No. A food that keeps 3 days and comes on Monday is good through Thursday. Some food codes count Monday as day 1, and a chef who works under one should enter a day less.
-- **When the chef changes how long a food keeps, does that reach what's already on the shelves?** Yes, whether it's made longer or shorter, and it reaches every mixture that the food is in.
-- **Does a mixture have a shelf life of its own?** Only if it's given the name of a listed food when it's mixed. Those days count from the day that it's entered. Otherwise only its ingredients limit it.
-- **May a cook correct a delivery that someone else recorded?** Yes, since whoever notices a wrong date should be able to mend it. The correction is kept under their name.
+- **When the chef changes how long a food keeps, does that reach what's already on the shelves?** Yes, whether it's made longer or shorter, and it reaches every mixture that the food is in. So a longer life takes food off the discard list.
+- **Does a mixture have a shelf life of its own?** Only if it's given the name of a listed food when it's mixed. Those days count from the day that it's entered. Otherwise only its ingredients limit it, even if the chef lists that name the next day, or it's a letter or an accent away from a listed one. Cooks could be made to choose from the list instead.
+- **May a cook correct a delivery that someone else recorded?** Yes, since whoever notices a wrong date should be able to mend it. The correction is kept under their name. It can take food off the discard list, which could be left to chefs.
+- **How long after it's made may a mixture be taken back?** At any time, since that means it was never made. But if it was, a cook can take back a sauce that's a week past its date, and the mustard in it is listed as good again. That could be left to chefs once the day is over.
+- **What if a delivery's weight is raised after it's been used up?** The difference comes back on the lists, until someone finishes it again. It could be counted as used instead.
+- **Should the app track all that a label says?** It tracks only the date, and only by "Relabeled". So a label isn't listed if a correction changes its food but not its date, or if it was rewritten without that press and the correction was then undone. Printing could count as relabeling, and the name could be saved too.
+- **Whom should the waste report blame?** For a loss that's entered as "Past its date", it blames whatever sets that container's date now, even if that date hadn't passed. So giving dill more days moves last week's losses to the cream. The ingredient could be saved with each loss instead.
+- **Should a new time zone change the days of earlier entries?** It doesn't. West of UTC, a listed mixture that was made in the evening, before the zone was set, keeps a day too long. The app could ask for the zone before any entry.
 
 ## Rules that must always hold
 

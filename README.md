@@ -2,7 +2,7 @@
 
 A restaurant kitchen's container list. It carries use-by dates through splitting and mixing, and names the ingredient behind each date.
 
-The chef lists foods and how long each keeps. Cooks record deliveries, split and mix them, and mark them used up or thrown out. The first screen says what to discard, what to use first, and which labels a correction has made wrong. Each container has a label to print, a history, and a list of all that was made from it. A waste report shows what was lost, and to which ingredient.
+The chef lists foods and how long each keeps. Cooks record deliveries, split and mix them, and mark them used up or thrown out. The first screen says what to discard, what to use first, and which labels have the wrong date after a correction. Each container has a label to print, a history, and a list of all that was made from it. A waste report shows what was lost, and to which ingredient.
 
 ## Starting it
 
@@ -31,21 +31,23 @@ NOTES.md has the rules. A container *counts* a delivery or a mixture if its date
 **Proved of the code that does the job:**
 
 - A container's date is the earliest limit that it counts. The ingredient that's named has that limit, and of several it's the first entered. So a mixture never outlasts an ingredient, whatever is corrected later.
-- A delivery's limit is its day plus the food's days, or the date on the pack if that's sooner. A mixture that's given a listed food's name has the day of mixing plus that food's days, and any other has no limit of its own. A food is saved with the days that the chef sent.
+- A delivery's limit is its day plus the food's days, or the date on the pack if that's sooner. A mixture that's given a listed food's name has the day of mixing plus that food's days, and any other has no limit of its own. A food is saved with the days that the chef sent, and retiring it changes neither its name nor its days.
 - Recording or correcting a delivery saves the food, weight and dates that were sent, and changes no other container's row. After a correction, nothing that counts that delivery outlasts the corrected limit.
-- In a split, each portion holds what was asked for and has the container's date, and the container is lighter by exactly their sum. A mixture weighs what went into it, and each ingredient's container is lighter by its own grams. Neither changes any other container.
+- In a split, each portion holds what was asked for, is part of the same delivery or mixture as the container and has its date, and the container is lighter by exactly their sum. A mixture weighs what went into it, and each ingredient's container is lighter by its own grams. Neither changes any other container.
 - A use or a loss takes just its grams from just its container, and taking it back returns them once. "Used up", "Thrown out" and taking back a container only work on the weight and the date that the cook saw. Taking back a container takes back all that was poured into it, and no other entry.
-- A delivery, a correction, a split, a mix, and a use or a loss by weight are each refused just when they should be. That a fair "Used up", "Thrown out", take-back or change to the foods is accepted is only tested.
+- A delivery, a correction, a split, a mix, a use, a loss and a take-back are each refused just when they should be. Two things there are only tested: that whoever made a container also signed its pours, and so may take it back, and that a fair new or edited food is accepted.
 - Every container that holds anything is on the server's discard list if its day has passed, and otherwise on its use-first list. It's there once, with its weight, date and ingredient, and the soonest come first. No empty one is listed.
+- The server gives a container's true date and ingredient when a delivery is recorded, on its own screen, and on each label to print. A new label is taken to say that date.
+- When a mixture is forecast, its date is the earliest of its ingredients' limits and its own.
 - Dividing evenly loses no gram.
 
-**Where the proofs stop.** They take Stet's libraries and its store on trust, including that it makes one change at a time. They begin at a call's arguments and end at its result, so they don't cover the page. They say nothing of a call that panics, which saves nothing. They take as given which day it is in the kitchen, and how text is trimmed, which are only tested.
+**Where the proofs stop.** They take Stet's libraries and its store on trust, including that it makes one change at a time. They begin at a call's arguments and end at its result, so they don't cover the page. They say nothing of a call that panics, which saves nothing. They take as given which day it is in the kitchen, how text is trimmed, and which names read the same, which are only tested.
 
 **Checked on every call:** no container is saved with more taken from it than it held, and no delivery is dated after the day it was recorded. Both are conditions on the container's type, so they cover any mutation that's added later.
 
 **Checked by the compiler:** no change skips the rules' proofs, and none of the kitchen's routes looks up an account, which is where email addresses are kept. That no route gives an address away to a cook or a visitor is tested, by comparing its replies for two different addresses.
 
-**Only tested:** everything that the page shows and sends, who may read what, who may invite and disable whom, the day on each label, a mixture's forecast, histories, the list of what was made from a container, and the waste report. The tests include people racing for one container, lost replies, crashes, midnight, and 17,000 containers in the built server. src/model.tests has four people work in the server and in a plain model, and compares their refusals, lists, histories and totals of waste.
+**Only tested:** everything that the page shows and sends, who may read what, who may invite and disable whom, relabeling, moving a container, the name that it's shown by, histories, the list of what was made from a container, and the waste report. The tests include people racing for one container, lost replies, crashes, midnight, and 17,000 containers in the built server. src/model.tests has four people work in the server and in a plain model, and compares their refusals, lists, histories and totals of waste.
 
 ## Reading it
 
