@@ -12,6 +12,7 @@ import ./rule_lemmas {
 }
 import ./state { State }
 import ./summaries { summarize }
+import ./dates
 
 // Returns the new containers' numbers. Whatever isn't portioned out stays where it was.
 export mutation split(
@@ -66,6 +67,7 @@ export mutation split(
   summary = summarize(db, number, source)
   refusals.check_holds(summary, portions.sum(it => Int(it)))
   refusals.check_in_date(summary, kitchen.today(db, tx.now))
+  prove dates.is_good_on(db, number, today)
 
   whole = if source.origin is :portion(first) { first } else { number }
   var made = List<Int>()
@@ -89,6 +91,7 @@ export mutation split(
 
     portion = ledger.add_container(edit db, tx, :portion(whole), source.sources, place)
     _ = ledger.draw(edit db, edit tx, number, grams, :container(portion))
+    prove dates.inherits(db, number, portion)
     made.push(portion)
   }
 
