@@ -4,15 +4,9 @@
 
 The brief leaves these open. Each says what the app does today.
 
-- **Does the day of delivery count as one of a food's days?** No. A food that keeps 3 days and comes on Monday is good through Thursday. Some food codes count Monday as day 1, and a chef who works under one should enter a day less.
-- **When the chef changes how long a food keeps, does that reach what's already on the shelves?** Yes, whether it's made longer or shorter, and it reaches every mixture that the food is in. So a longer life takes food off the discard list.
-- **Does a mixture have a shelf life of its own?** Only if it's given the name of a listed food when it's mixed. Those days count from the day that it's entered. Otherwise only its ingredients limit it, even if the chef lists that name the next day, or it's a letter or an accent away from a listed one. Cooks could be made to choose from the list instead.
-- **May a cook correct a delivery that someone else recorded?** Yes, since whoever notices a wrong date should be able to mend it. The correction is kept under their name. It can take food off the discard list, which could be left to chefs.
 - **How long after it's made may a mixture be taken back?** At any time, since that means it was never made. But if it was, a cook can take back a sauce that's a week past its date, and the mustard in it is listed as good again. That could be left to chefs once the day is over.
-- **What if a delivery's weight is raised after it's been used up?** The difference comes back on the lists, until someone finishes it again. It could be counted as used instead.
-- **Should the app track all that a label says?** It tracks only the date, and only by "Relabeled". So a label isn't listed if a correction changes its food but not its date, or if it was rewritten without that press and the correction was then undone. Printing could count as relabeling, and the name could be saved too.
+- **Should the app track all that a label says?** It tracks only the date, and only by "Relabeled". So a label isn't listed if a correction changes its food but not its date. The name could be saved too.
 - **Whom should the waste report blame?** For a loss that's entered as "Past its date", it blames whatever sets that container's date now, even if that date hadn't passed. So giving dill more days moves last week's losses to the cream. The ingredient could be saved with each loss instead.
-- **Should a new time zone change the days of earlier entries?** It doesn't. West of UTC, a listed mixture that was made in the evening, before the zone was set, keeps a day too long. The app could ask for the zone before any entry.
 
 ## Rules that must always hold
 
@@ -48,6 +42,10 @@ The brief leaves these open. Each says what the app does today.
 ## Other rules
 
 - A container is good through the whole of its last good day. Days end at midnight in the kitchen's time zone, which is UTC until a chef sets it.
+- A new time zone leaves the days of earlier entries alone, and entries may be made before it's set.
+- The day of delivery isn't counted. A food that keeps 3 days and comes on Monday is good through Thursday.
+- A food's new days reach what's on the shelves, and every mixture that it's in, whether they're longer or shorter.
+- A mixture has its own shelf life only if its name was listed when it was mixed. Those days count from the day that it's entered.
 - A use-by date on the supplier's pack can shorten a delivery's life, and never lengthens it.
 - If several ingredients run out on one day, the one that was entered first is named.
 - A delivery that's already past its date can be recorded, and goes straight to the discard list.
@@ -58,10 +56,13 @@ The brief leaves these open. Each says what the app does today.
 - A half-entered mixture is kept on the device, for that account, until it's recorded or discarded.
 - Food that's gone with no record is entered as "Found missing", even if it's past its date, and counts as waste.
 - "Used up", "Thrown out" and taking back a container are refused if its weight or date has changed since the cook saw it.
-- A delivery's weight can't be corrected to less than has been taken from it.
+- Any cook may correct any delivery, even if that takes food off the discard list.
+- A delivery's weight can't be corrected to less than has been taken from it. Raising a used-up delivery's weight puts the difference back on the lists.
 - A container can be taken back only while nothing has been taken from it. What went into it goes back where it came from.
 - Names that differ only in case, spacing, invisible characters or a curly apostrophe are one name, for a food and for a mixture. Accents count.
 - Two foods can't have one name. A retired food takes no new deliveries, and still dates what it's in, and any mixture that's given its name.
 - The first screen's use-first list covers today and the next six days. The rest are under Containers.
 - A label is taken to say the date that its container had when it was made, until someone presses "Relabeled". That press is stopped if the date has changed on their screen.
+- Only "Relabeled" tells the app that a label was rewritten. Printing doesn't.
 - The waste report counts a loss on the day that it was entered.
+- Signed-in accounts have no limit on their calls.

@@ -15,6 +15,11 @@ Open http://127.0.0.1:8081 and sign in with those, as the manager. Set the time 
     stet accept            # records the saved types, after they change
     stet release           # writes a release of the server, with the page in it, to out/
 
+## Two things to watch for
+
+- **Set the time zone before the first entry.** The app takes entries without it, and counts days in UTC until then. A new zone leaves the days of earlier entries alone. So west of UTC, a listed mixture that's made in the evening, before the zone is set, keeps a day too long.
+- **Press "Relabeled" whenever you rewrite a label.** Printing one doesn't tell the app. Without that press it goes by the old label, so if the correction is then undone, it won't warn you that the new one is wrong.
+
 ## What's proved and what's tested
 
 NOTES.md has the rules. A container *counts* a delivery or a mixture if its date takes account of that one's limit.

@@ -21,7 +21,7 @@ import ./state { database }
 import ./stock
 import ./waste
 
-// To keep one user from filling the server, add `calls_per_tenant` (`stet doc OVERLOAD`).
+// Only the kitchen's own people have accounts, so their calls have no limit.
 pub fn config() -> http.Config {
   http.Config {
     logged_params: ["id"],  // The log shows each mutation's id, so it mustn't be a secret.
