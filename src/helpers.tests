@@ -2,7 +2,8 @@
 import calls { Edit, ExportCall, Seen }
 import test_tabs { BrowserTab, css }
 import time
-import server/scenarios { TestClient, wait }
+import server/scenarios { TestClient, move_clock, wait }
+import ../share/values { KeepsDays }
 import ../share/weights { Grams }
 import ./account { new_cook, signed_in }
 import ./deliveries { DeliveryDetails }
@@ -14,13 +15,26 @@ import ./corrections
 
 // Lists a few foods, and returns a cook called Ann.
 pub fn open_kitchen() -> TestClient {
-  manager = signed_in("manager")
-  for (name, keeps_days) in [("Cream", 5), ("Dill", 3), ("Mustard", 90), ("Herb dip", 2)] {
-    _ = manager.send(Server.foods.add(FoodDetails { name, keeps_days }))
-  }
-
+  list_foods([("Cream", 5), ("Dill", 3), ("Mustard", 90), ("Herb dip", 2)])
   new_cook("Ann")
 }
+
+// The same for a kitchen whose Monday ends at 08:00 on Tuesday in UTC.
+pub fn open_kitchen_in_los_angeles() -> TestClient {
+  signed_in("manager").send(Server.kitchen.set_time_zone("America/Los_Angeles"))
+  list_foods([("Mustard", 90), ("Cream", 5), ("Almond cream", 5), ("Oat cream", 5), ("Dill", 2)])
+  new_cook("Ann")
+}
+
+fn list_foods(listed: [(Text, KeepsDays)]) {
+  manager = signed_in("manager")
+  for (name, keeps_days) in listed {
+    _ = manager.send(Server.foods.add(FoodDetails { name, keeps_days }))
+  }
+}
+
+// Sets the clock at once, so an open screen stays as it was.
+pub fn jump_to(moment: Str) { move_clock((time.parse(moment) else never) - Clock.now()) }
 
 // Goes to 23:59:30 on March 1, by way of a time zone where that's under an hour off.
 pub fn wait_until_nearly_midnight() {

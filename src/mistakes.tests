@@ -1,12 +1,14 @@
 import test_tabs { css }
-import server/scenarios { wait }
-import ./account { new_chef, new_cook }
+import server/scenarios { TestClient, wait }
+import ./account { new_chef, new_cook, signed_in }
 import ./dates { march }
 import ./helpers {
-  column, correct_delivery, deliver, mixed, open_kitchen, seen_contents, weights_left,
+  column, correct_delivery, deliver, jump_to, mixed, open_kitchen, open_kitchen_in_los_angeles,
+  seen_contents, weights_left,
 }
 import ./history
 import ./main { play }
+import ./splitting
 
 with scenarios
 
@@ -97,5 +99,48 @@ test "a container isn't finished or taken back if it has been corrected since th
     expect ann.send(Server.stock.finish(seen, :used)) fails e and e.code == "changed_elsewhere"
     expect ann.send(Server.mistakes.take_back_container(seen)) fails e
       and e.code == "changed_elsewhere"
+  })
+}
+
+const too_late = "The day it was mixed is over, so ask a chef to take it back."
+
+// All of #1 and some of #2 go into #3.
+fn mix_a_sauce(cook: TestClient) -> Int {
+  mixed(cook, "Sauce", [(deliver(cook, "Mustard", 500), 500), (deliver(cook, "Dill", 200), 50)])
+}
+
+test "a cook takes back their mixture in the last minute of the kitchen's day" with test_tabs {
+  play(() => {
+    ann = open_kitchen_in_los_angeles()
+    sauce = mix_a_sauce(ann)
+    jump_to("2027-03-01T23:59:00-08:00")
+    tab = ann.open_tab("/containers/{sauce}")
+    tab.click("Take back")
+    tab.click("Take it back")
+    expect weights_left(ann) == [(1, 500), (2, 200)]
+  })
+}
+
+test "after the day of mixing, only a chef or a manager takes a mixture back" with test_tabs {
+  play(() => {
+    ann = open_kitchen_in_los_angeles()
+    sauce = mix_a_sauce(ann)
+    portion = ann.send(Server.splitting.split(2, [20], ""))[0]
+    jump_to("2027-03-01T23:59:50-08:00")
+    from_monday = ann.open_tab("/containers/{sauce}")
+    jump_to("2027-03-02T00:00:00-08:00")
+    from_monday.click("Take back")
+    from_monday.click("Take it back")
+    expect weights_left(ann) == [(2, 130), (sauce, 550), (portion, 20)]
+    expect from_monday.is_visible(too_late)
+    expect not ann.open_tab("/containers/{sauce}").is_visible("Take back")
+
+    senior = if each(true, false) { new_chef("Ines") } else { signed_in("manager") }
+    for tab in [ann.open_tab("/containers/{portion}"), senior.open_tab("/containers/{sauce}")] {
+      tab.click("Take back")
+      tab.click("Take it back")
+    }
+
+    expect weights_left(ann) == [(1, 500), (2, 200)]
   })
 }
