@@ -162,6 +162,7 @@ fn Model.correct(edit self, who: Person, at: Int, fix: Fix) -> Outcome {
 fn Model.take_back(edit self, who: Person, at: Int) -> Outcome {
   tub = copy @tubs[at]
   if who != tub.author and not who.is_chef() { return :forbidden }
+  if tub.parents.size > 1 and tub.entered != @today and not who.is_chef() { return :forbidden }
   if tub.grams != tub.full_grams { return :invalid }
   for (parent, grams) in tub.parents { @tubs[parent].grams += grams }
   @tubs[at] = Tub { ..tub, grams: 0, taken_back_by: who }
@@ -450,6 +451,14 @@ test "the model and the server accept and refuse each kind of step" with scenari
     (:ines, :set_keeps(0, 1), :saved),
     (:ann, :deliver(1, -1, none), :invalid),
     (:ann, :deliver(1, 0, 1), :saved),
+    (:ann, :deliver(0, 0, none), :saved),
+    (:ann, :mix(0, 1, 1, 1, false), :saved),
+    (:ann, :take_back(0), :saved),
+    (:ann, :mix(1, 1, 2, 1, true), :saved),
+    (:ann, :next_day, :saved),
+    (:ann, :take_back(0), :forbidden),  // It was mixed yesterday.
+    (:ines, :take_back(0), :saved),
+    (:ann, :take_back(2), :saved),  // A delivery has no such limit.
   ]
 
   play(() => {

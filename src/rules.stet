@@ -101,6 +101,19 @@ pub fn uses_only_good_food(before: State, after: State, today: Date) -> Bool {
   )
 }
 
+// Other rules keep a pour from being erased or rewritten, so only taking it back could undo it.
+pub fn leaves_old_mixtures_mixed(before: State, after: State, today: Date) -> Bool {
+  after.draws.all_new_values(
+    before.draws,
+    draw => if draw.taken_back is none { none } else { draw.into() },
+    into => if into is some(number) and before.containers.get(number) is some(container) {
+      container.origin is not :mixture(_) or today <= container.made_on
+    } else {
+      true
+    },
+  )
+}
+
 pub fn dates_new_containers(before: State, after: State, today: Date) -> Bool {
   after.containers.all_new_values(before.containers, it => it.made_on, day => day == today)
 }

@@ -156,6 +156,12 @@ pub State is saved_state.Stored {
       rules.uses_only_good_food(before, after, today),
     )
     proved require kept_fresh
+
+    kept_mixed = tx.keeps_rule(
+      "no cook gets a mixture's ingredients back after the day of mixing",
+      is_chef or rules.leaves_old_mixtures_mixed(before, after, today),
+    )
+    proved require kept_mixed
   }
 
   // These are true of all the rows, and a new release tests them on those that it starts with.

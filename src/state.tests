@@ -197,6 +197,25 @@ test "a pour is only taken back with its container" {
   expect broken_between(before, after, "ann", :cook) is none
 }
 
+test "no cook gets a mixture's ingredients back after the day of mixing" {
+  (is_mixture, day, role) = (each(true, false), each(9, 10, 11), each(Role.cook, :chef, :manager))
+  var before = sample_state()
+  if is_mixture { force_mixture(edit before, [1, 2]) } else { force_portion(edit before) }
+  change(edit before, 2, it => { it.made_on = march(day) })
+
+  var after = copy before
+  _ = after.draws.update("pour", draw => { draw.taken_back = by("ann") })
+  change(edit after, 1, it => { it.taken -= 100 })
+  change(edit after, 2, it => { it.poured_in = 0 })
+  change(edit after, 2, it => { it.taken_back = by("ann") })
+  broken = broken_between(before, after, "ann", role)
+  if is_mixture and day == 9 and role is :cook {
+    expect broken == "no cook gets a mixture's ingredients back after the day of mixing"
+  } else {
+    expect broken is none
+  }
+}
+
 test "a container's food is listed" {
   origin = each(
     Origin.delivery(Delivery { food_id: "caviar", grams: 50, delivered_on: march(9) }),
