@@ -4,7 +4,6 @@
 
 The brief leaves these open. Each says what the app does today.
 
-- **How long after it's made may a mixture be taken back?** At any time, since that means it was never made. But if it was, a cook can take back a sauce that's a week past its date, and the mustard in it is listed as good again. That could be left to chefs once the day is over.
 - **Should the app track all that a label says?** It tracks only the date, and only by "Relabeled". So a label isn't listed if a correction changes its food but not its date. The name could be saved too.
 - **Whom should the waste report blame?** For a loss that's entered as "Past its date", it blames whatever sets that container's date now, even if that date hadn't passed. So giving dill more days moves last week's losses to the cream. The ingredient could be saved with each loss instead.
 
@@ -13,7 +12,7 @@ The brief leaves these open. Each says what the app does today.
 ### Who may do what
 
 - A visitor sees nothing of the kitchen. People get in by invitation.
-- A **cook** sees everything about the food. They record and correct deliveries, and split, mix, use, throw out, move and relabel containers. They can take back their own entries.
+- A **cook** sees everything about the food. They record and correct deliveries, and split, mix, use, throw out, move and relabel containers. They can take back their own entries, but a mixture only until the end of the kitchen's day on which it was mixed.
 - A **chef** also keeps the list of foods, sets the kitchen's time zone, can take back anyone's entry, and invites and disables cooks.
 - A **manager** also gives out roles.
 - Only chefs and managers see email addresses.
@@ -25,6 +24,7 @@ The brief leaves these open. Each says what the app does today.
 - The ingredient that's named for a date is really in that container, and really runs out on that day.
 - A delivery is never dated later than the day it was first recorded, so old food can't be passed off as new.
 - Food that's past its last good day is never used, split or mixed.
+- Once the day of mixing is over, no cook can get a mixture's ingredients back out of it.
 - Every container that holds anything is on the discard list or the use-first list.
 
 ### Weights
@@ -59,6 +59,7 @@ The brief leaves these open. Each says what the app does today.
 - Any cook may correct any delivery, even if that takes food off the discard list.
 - A delivery's weight can't be corrected to less than has been taken from it. Raising a used-up delivery's weight puts the difference back on the lists.
 - A container can be taken back only while nothing has been taken from it. What went into it goes back where it came from.
+- A cook isn't offered to take back their mixture after its day, and is told to ask a chef if they try. That day is the one it was entered under, in whatever time zone the kitchen has now.
 - Names that differ only in case, spacing, invisible characters or a curly apostrophe are one name, for a food and for a mixture. Accents count.
 - Two foods can't have one name. A retired food takes no new deliveries, and still dates what it's in, and any mixture that's given its name.
 - The first screen's use-first list covers today and the next six days. The rest are under Containers.

@@ -30,6 +30,7 @@ NOTES.md has the rules. A container *counts* a delivery or a mixture if its date
 - A delivery or a mixture counts itself. A container also counts all that's counted by the containers that were poured into it, and nothing else. A pour is only taken back along with the container that it filled. So the ingredient that's named for a container on the shelves is really in it.
 - Every delivery is of a listed food, and every container has a label.
 - Food that's past its last good day is never used, split or mixed.
+- Once the day of mixing is over, no cook gets a mixture's ingredients back out of it.
 - Containers, draws and corrections are signed with the account that made them and the time, and are never erased. Only its author or a chef takes an entry back. That an account keeps its name is only tested.
 - Only a chef or a manager changes the foods or the time zone.
 

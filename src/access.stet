@@ -1,6 +1,7 @@
 // Who may do what. Only people who were invited have an account, and they all share the kitchen, so
 // any `User` may look a row up. An export that's only for chefs takes `Staff`.
 import calls
+import time { Date }
 import server/backend { Staff, Tx, User }
 import ./records { Container, Draw, Food, Stamp }
 import ./roles { Role }
@@ -26,5 +27,18 @@ pub fn may_take_back(user_id: Str, rank: Int, made: Stamp) -> Bool {
 pub fn check_may_take_back(tx: Tx, made: Stamp) {
   if not may_take_back(tx.user_id, tx.role, made) {
     fail calls.forbidden("Only a chef can take back someone else's entry.")
+  }
+}
+
+// Taking back a mixture gives its ingredients their own dates again, so a cook has only that day.
+pub fn may_take_back_container(user_id: Str, rank: Int, saved: Container, today: Date) -> Bool {
+  is_old_mixture = saved.origin is :mixture(_) and saved.made_on < today
+  may_take_back(user_id, rank, saved.made) and (rank >= Role.chef.rank() or not is_old_mixture)
+}
+
+pub fn check_may_take_back_container(tx: Tx, saved: Container, today: Date) {
+  check_may_take_back(tx, saved.made)
+  if not may_take_back_container(tx.user_id, tx.role, saved, today) {
+    fail calls.forbidden("The day it was mixed is over, so ask a chef to take it back.")
   }
 }

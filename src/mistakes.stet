@@ -1,8 +1,9 @@
 // Taking back an entry that was made by mistake. It stays in the history, and stops counting.
 import calls { Seen }
-import server/backend { Tx, User }
+import server/backend { Now, Tx, User }
 import ./access
 import ./facts { changes_only }
+import ./kitchen
 import ./ledger
 import ./records { Container, Stamp }
 import ./roles { Role }
@@ -40,9 +41,10 @@ export mutation take_back_draw(user: User, edit db: State, edit tx: Tx, id: Text
   ledger.take_back_draw(edit db, tx, id)
 }
 
-export query may_take_back(user: User, db: State, number: Int) -> Bool {
+export query may_take_back(user: User, now: Now, db: State, number: Int) -> Bool {
   container = access.container(db, user, number)
-  access.may_take_back(user.id, user.role, container.made) and obstacle(container) is none
+  access.may_take_back_container(user.id, user.role, container, kitchen.today(db, now))
+    and obstacle(container) is none
 }
 
 // Takes back a delivery, a portion or a mixture. Whatever went into it goes back where it was.
@@ -70,7 +72,7 @@ export mutation take_back_container(user: User, edit db: State, edit tx: Tx, see
 
   number = seen.value.number
   container = access.container(db, user, number)
-  access.check_may_take_back(tx, container.made)
+  access.check_may_take_back_container(tx, container, kitchen.today(db, tx.now))
   if obstacle(container) is some(reason) { fail calls.invalid(reason) }
   seen.check_unchanged(stock.contents_of(summarize(db, number, container)))
 
@@ -102,6 +104,9 @@ spec fn is_fair(db: State, tx: Tx, shown: Contents) -> Bool {
     and saved.taken_back is none
     and stock.is_as_seen(db, shown)
     and is_author_or_chef(tx, saved.made)
+    and (saved.origin is not :mixture(_)
+      or kitchen.today(db, tx.now) <= saved.made_on
+      or tx.role >= Role.chef.rank())
     and every id: Text { may_return(db, tx, id, shown.number) }
 }
 

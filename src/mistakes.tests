@@ -7,6 +7,7 @@ import ./helpers {
   seen_contents, weights_left,
 }
 import ./history
+import ./kitchen
 import ./main { play }
 import ./splitting
 
@@ -102,8 +103,6 @@ test "a container isn't finished or taken back if it has been corrected since th
   })
 }
 
-const too_late = "The day it was mixed is over, so ask a chef to take it back."
-
 // All of #1 and some of #2 go into #3.
 fn mix_a_sauce(cook: TestClient) -> Int {
   mixed(cook, "Sauce", [(deliver(cook, "Mustard", 500), 500), (deliver(cook, "Dill", 200), 50)])
@@ -132,7 +131,7 @@ test "after the day of mixing, only a chef or a manager takes a mixture back" wi
     from_monday.click("Take back")
     from_monday.click("Take it back")
     expect weights_left(ann) == [(2, 130), (sauce, 550), (portion, 20)]
-    expect from_monday.is_visible(too_late)
+    expect from_monday.is_visible("The day it was mixed is over, so ask a chef to take it back.")
     expect not ann.open_tab("/containers/{sauce}").is_visible("Take back")
 
     senior = if each(true, false) { new_chef("Ines") } else { signed_in("manager") }
@@ -142,5 +141,33 @@ test "after the day of mixing, only a chef or a manager takes a mixture back" wi
     }
 
     expect weights_left(ann) == [(1, 500), (2, 200)]
+  })
+}
+
+test "at midnight, an open screen withdraws its offer to take a mixture back" with test_tabs {
+  play(() => {
+    ann = open_kitchen_in_los_angeles()
+    sauce = mix_a_sauce(ann)
+    jump_to("2027-03-01T23:59:50-08:00")
+    tab = ann.open_tab("/containers/{sauce}")
+    tab.click("Take back")
+    expect tab.is_visible("Take it back")
+    wait(2m)
+    expect not tab.is_visible("Take it back") and not tab.is_visible("Take back")
+  })
+}
+
+test "a new time zone leaves a mixture its day of mixing" {
+  play(() => {
+    ann = open_kitchen()
+    sauce = mix_a_sauce(ann)
+
+    // It's still Sunday there.
+    signed_in("manager").send(Server.kitchen.set_time_zone("Pacific/Honolulu"))
+    expect ann.send(Server.mistakes.may_take_back(sauce))
+    jump_to("2027-03-01T23:59:00-10:00")
+    expect ann.send(Server.mistakes.may_take_back(sauce))
+    jump_to("2027-03-02T00:00:00-10:00")
+    expect not ann.send(Server.mistakes.may_take_back(sauce))
   })
 }
