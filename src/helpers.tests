@@ -72,6 +72,19 @@ pub fn correct_delivery(cook: TestClient, number: Int, make_edit: fn(edit Delive
   _ = cook.send(Server.corrections.correct(number, Edit.of(seen, corrected)))
 }
 
+pub fn correct_food(cook: TestClient, number: Int, name: Str) {
+  id = food_id(cook, name)
+  correct_delivery(cook, number, it => { it.food_id = id })
+}
+
+pub fn change_food(chef: TestClient, name: Str, make_edit: fn(edit FoodDetails)) {
+  listed = chef.send(Server.foods.list()).first_where(food => food.name == name) else never
+  seen = FoodDetails { name: listed.name, keeps_days: listed.keeps_days }
+  var changed = copy seen
+  make_edit(edit changed)
+  _ = chef.send(Server.foods.update(listed.id, Edit.of(seen, changed)))
+}
+
 // Each of `parts` is a container's number and a weight.
 pub fn mix_of(name: Str, parts: [(Int, Grams)]) -> ExportCall<Int> {
   ingredients = parts.map(((number, grams)) => Ingredient { number, grams })

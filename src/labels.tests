@@ -1,9 +1,13 @@
-import test_tabs { css }
-import server/scenarios { wait }
-import ./account { new_cook }
+import test_tabs { BrowserTab, css }
+import server/scenarios { TestClient, wait }
+import ./account { new_chef, new_cook }
 import ./dates { march }
-import ./helpers { correct_delivery, deliver, mixed, open_kitchen }
+import ./helpers {
+  change_food, correct_delivery, correct_food, deliver, mixed, open_kitchen,
+  open_kitchen_in_los_angeles,
+}
 import ./main { play }
+import ./splitting
 
 with scenarios, test_tabs
 
@@ -74,5 +78,69 @@ test "a number that's repeated gets one label" {
     (cream, dill) = (deliver(ann, "Cream", 900), deliver(ann, "Dill", 50))
     printing = Server.labels.to_print([dill, cream, dill, dill])
     expect ann.send(printing).map(it => it.number) == [dill, cream]
+  })
+}
+
+// Each row of the first screen's list has a container, and what to change on its label.
+fn to_relabel(tab: BrowserTab) -> List<Text> { tab.texts(css(".relabel :is(.what, .why)")) }
+
+fn warnings(cook: TestClient, number: Int) -> List<Text> {
+  cook.open_tab("/containers/{number}").texts(css(".wrong-label > span"))
+}
+
+test "correcting a delivery's food lists its label and its portions', but not a mixture's" {
+  play(() => {
+    (ann, bo) = (open_kitchen_in_los_angeles(), new_cook("Bo"))
+    cream = deliver(ann, "Cream", 2000)
+    portion = ann.send(Server.splitting.split(cream, [300], ""))[0]
+    dip = mixed(ann, "Dip", [(cream, 400), (deliver(ann, "Dill", 200), 100)])
+    correct_food(bo, cream, "Almond cream")
+    tab = ann.open_tab("/")
+    expect to_relabel(tab) == [
+      "Almond cream #1 1.3 kg", "Change Cream to Almond cream",
+      "Almond cream #2 300 g", "Change Cream to Almond cream",
+    ]
+    for number in [cream, portion] {
+      expect warnings(ann, number) == ["Its label still says Cream, but this is Almond cream."]
+    }
+
+    expect warnings(ann, dip).is_empty()
+
+    tab.click("Relabeled: Almond cream #2")
+    correct_food(bo, cream, "Cream")
+    tab.reload()
+    expect to_relabel(tab) == ["Cream #2 300 g", "Change Almond cream to Cream"]
+  })
+}
+
+test "a label with the wrong food and date is listed once, and stays if the food changes again" {
+  play(() => {
+    (ann, bo) = (open_kitchen_in_los_angeles(), new_cook("Bo"))
+    cream = deliver(ann, "Cream", 1000)
+    change_food(new_chef("Ines"), "Cream", it => { it.name = "Double cream" })
+    tab = ann.open_tab("/")
+    expect tab.texts(css(".use-first .what")) == ["Double cream #1 1 kg"]
+    expect to_relabel(tab).is_empty()
+
+    almond = helpers.food_id(bo, "Almond cream")
+    correct_delivery(bo, cream, it => {
+      (it.food_id, it.delivered_on) = (almond, march(1).plus_days(-1) else never)
+    })
+
+    tab.reload()
+    expect to_relabel(tab)
+      == ["Almond cream #1 1 kg", "Change Double cream to Almond cream, and Mar 6 to Fri Mar 5"]
+    expect warnings(ann, cream)
+      == ["Its label still says Double cream and Sat, Mar 6, but this is Almond cream."]
+
+    correct_food(bo, cream, "Oat cream")
+    wait(5s)
+    tab.click("Relabeled: Oat cream #1")
+    expect to_relabel(tab)
+      == ["Oat cream #1 1 kg", "Change Double cream to Oat cream, and Mar 6 to Fri Mar 5"]
+
+    // Now she has been told.
+    tab.click("Relabeled: Oat cream #1")
+    expect to_relabel(tab).is_empty()
   })
 }
