@@ -14,6 +14,7 @@ import ./deliveries { DeliveryDetails }
 import ./foods { FoodDetails }
 import ./helpers { food_id, mixed, open_kitchen }
 import ./history
+import ./labels { NewLabel }
 import ./lineage
 import ./main { play }
 import ./mistakes
@@ -50,6 +51,7 @@ type Step =
   | set_keeps(FoodIndex, DayCount)
   | take_back(Pick)
   | take_back_exit(Pick)
+  | relabel(Pick)
   | next_day
 
 // A scene is only run a few times, so each run has to be long.
@@ -92,6 +94,7 @@ data Model {
   keeps: List<Int> = [5, 3, 2],
   tubs: List<Tub> = [],
   exits: List<Exit> = [],
+  labels: List<(Int?, Int)> = [],  // the food and the day that are written on each tub
 }
 
 fn Person.is_chef(self) -> Bool { self is :ines | :manager }
@@ -113,6 +116,18 @@ fn Model.deadline(self, at: Int) -> (Int, Int) {
   limits.min() else never
 }
 
+// A portion is whatever it was split from.
+fn Model.food(self, at: Int) -> Int? {
+  if @tubs[at].parents is [parent] { @food(parent.0) } else { @tubs[at].food }
+}
+
+fn Model.right_label(self, at: Int) -> (Int?, Int) { (@food(at), @deadline(at).0) }
+
+fn Model.add(edit self, tub: Tub) {
+  @tubs.push(tub)
+  @labels.push(@right_label(@tubs.size - 1))
+}
+
 fn Model.can_use(self, at: Int, grams: Int) -> Bool {
   grams <= @tubs[at].grams and @today <= @deadline(at).0
 }
@@ -120,15 +135,7 @@ fn Model.can_use(self, at: Int, grams: Int) -> Bool {
 fn Model.fill(edit self, author: Person, parents: [(Int, Int)], food: Int?) {
   for (at, grams) in parents { @tubs[at].grams -= grams }
   grams = parents.sum(parent => parent.1)
-  @tubs.push(Tub {
-    author,
-    full_grams: grams,
-    grams,
-    entered: @today,
-    parents,
-    food,
-    since: @today,
-  })
+  @add(Tub { author, full_grams: grams, grams, entered: @today, parents, food, since: @today })
 }
 
 fn Model.take_out(edit self, author: Person, at: Int, grams: Int, fate: Fate) -> Outcome {
@@ -200,7 +207,7 @@ fn Model.apply(edit self, who: Person, step: Step) -> Outcome {
   match step {
     :deliver(food, days_ago, pack_days_left) => {
       if days_ago < 0 { return :invalid }
-      @tubs.push(@delivery(who, food, days_ago, pack_days_left))
+      @add(@delivery(who, food, days_ago, pack_days_left))
     }
     :split(pick, first, second) => {
       at = @at(pick)
@@ -224,6 +231,7 @@ fn Model.apply(edit self, who: Person, step: Step) -> Outcome {
     }
     :take_back(pick) => return @take_back(who, @at(pick))
     :take_back_exit(pick) => return @take_back_exit(who, @exit_at(pick))
+    :relabel(pick) => @labels[@at(pick)] = @right_label(@at(pick))
     :next_day => @today += 1
   }
 
@@ -290,6 +298,11 @@ fn send(client: TestClient, model: Model, who: Person, step: Step) {
     :take_back(pick) => client.send(Server.mistakes.take_back_container(model.seen(model.at(pick))))
     :take_back_exit(pick) =>
       client.send(Server.mistakes.take_back_draw(exit_id(client, model, model.exit_at(pick))))
+    :relabel(pick) => {
+      (_, day) = model.right_label(model.at(pick))
+      written = NewLabel { number: model.at(pick) + 1, day: date_of(day) }
+      client.send(Server.labels.relabel(Seen.of(written)))
+    }
     :next_day => wait(24h)
   }
 }
@@ -325,6 +338,16 @@ fn Model.shelves(self) -> List<Row> {
 
 fn as_row(it: Summary) -> Row {
   (it.last_day, it.number, it.grams_left, it.cause.number, it.cause.name)
+}
+
+// The numbers of the tubs that are still to be used, and whose labels name another food or day.
+fn Model.to_relabel(self) -> List<Int> {
+  var numbers = List<Int>()
+  for at, label in @labels {
+    if @can_use(at, 1) and label != @right_label(at) { numbers.push(at + 1) }
+  }
+
+  numbers
 }
 
 // An entry's grams, who made it, and who took it back or else "".
@@ -405,6 +428,8 @@ fn compare(steps: [(Person, Step)]) -> List<Outcome> {
     (lists, shelves) = (clients[Int(who)].send(Server.board.for_today()), model.shelves())
     expect lists.discard.map(as_row) == shelves.filter(row => row.0 < date_of(model.today))
     expect lists.use_first.map(as_row) == shelves.filter(row => row.0 >= date_of(model.today))
+    mislabeled = lists.use_first.filter(it => it.labeled_day != it.last_day)
+    expect mislabeled.map(it => it.number).sorted() == model.to_relabel()
   }
 
   compare_records(clients[0], model)
@@ -459,6 +484,12 @@ test "the model and the server accept and refuse each kind of step" with scenari
     (:ann, :take_back(0), :forbidden),  // It was mixed yesterday.
     (:ines, :take_back(0), :saved),
     (:ann, :take_back(2), :saved),  // A delivery has no such limit.
+    (:bo, :deliver(0, 0, 1), :saved),
+    (:bo, :split(0, 2, 2), :saved),
+    (:bo, :split(0, 1, 1), :saved),
+    (:ann, :correct_ingredient(0, :food(1)), :saved),  // The pack still sets their date.
+    (:ann, :relabel(0), :saved),
+    (:ann, :correct_ingredient(0, :food(0)), :saved),
   ]
 
   play(() => {
@@ -486,6 +517,7 @@ fn some_steps(edit rng: random.Rng) -> List<Step> {
     :set_keeps(food, days),
     :take_back(pick),
     :take_back_exit(pick),
+    :relabel(pick),
     :next_day,
   ]
 }
