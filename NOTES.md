@@ -4,7 +4,6 @@
 
 The brief leaves these open. Each says what the app does today.
 
-- **Should the app track all that a label says?** It tracks only the date, and only by "Relabeled". So a label isn't listed if a correction changes its food but not its date. The name could be saved too.
 - **Whom should the waste report blame?** For a loss that's entered as "Past its date", it blames whatever sets that container's date now, even if that date hadn't passed. So giving dill more days moves last week's losses to the cream. The ingredient could be saved with each loss instead.
 
 ## Rules that must always hold
@@ -26,6 +25,10 @@ The brief leaves these open. Each says what the app does today.
 - Food that's past its last good day is never used, split or mixed.
 - Once the day of mixing is over, no cook can get a mixture's ingredients back out of it.
 - Every container that holds anything is on the discard list or the use-first list.
+
+### Labels
+
+- Every container that's in date and holds food is listed for relabeling just when its label names another food or date.
 
 ### Weights
 
@@ -63,7 +66,11 @@ The brief leaves these open. Each says what the app does today.
 - Names that differ only in case, spacing, invisible characters or a curly apostrophe are one name, for a food and for a mixture. Accents count.
 - Two foods can't have one name. A retired food takes no new deliveries, and still dates what it's in, and any mixture that's given its name.
 - The first screen's use-first list covers today and the next six days. The rest are under Containers.
-- A label is taken to say the date that its container had when it was made, until someone presses "Relabeled". That press is stopped if the date has changed on their screen.
+- A label is taken to say the food and the date that its container had when it was made, until someone presses "Relabeled". That counts only for the food and the date that the cook saw, and is stopped if either has changed on their screen.
+- A wrong label is listed once on the first screen, with what to change, and its container's screen warns of it.
+- Correcting a delivery's food makes its own label and its portions' wrong. A mixture that it went into is still the same food.
+- Renaming a food makes no label wrong, and the food on a wrong label is shown by its present name. The small print isn't tracked.
+- A label from before labels had a food is taken to name the food that its container was at that upgrade.
 - Only "Relabeled" tells the app that a label was rewritten. Printing doesn't.
 - The waste report counts a loss on the day that it was entered.
 - Signed-in accounts have no limit on their calls.

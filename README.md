@@ -2,7 +2,7 @@
 
 A restaurant kitchen's container list. It carries use-by dates through splitting and mixing, and names the ingredient behind each date.
 
-The chef lists foods and how long each keeps. Cooks record deliveries, split and mix them, and mark them used up or thrown out. The first screen says what to discard, what to use first, and which labels have the wrong date after a correction. Each container has a label to print, a history, and a list of all that was made from it. A waste report shows what was lost, and to which ingredient.
+The chef lists foods and how long each keeps. Cooks record deliveries, split and mix them, and mark them used up or thrown out. The first screen says what to discard, what to use first, and which labels have the wrong food or date after a correction. Each container has a label to print, a history, and a list of all that was made from it. A waste report shows what was lost, and to which ingredient.
 
 ## Starting it
 

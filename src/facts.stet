@@ -13,6 +13,24 @@ pub spec fn counts(db: State, number: Int, source: Int) -> Bool {
   db.containers.row(number) is some(container) and container.sources.has(source)
 }
 
+// The listed food of the delivery or mixture that a container is, or is a part of.
+pub spec fn food_in(db: State, number: Int) -> Text? {
+  whole = if (try db.containers.row(number)).origin is :portion(first) { first } else { number }
+  match (try db.containers.row(whole)).origin {
+    :delivery(delivery) => delivery.food_id
+    :mixture(mixture) => mixture.food_id
+    :portion(_) => none
+  }
+}
+
+// Whether a container's label names the food that it is now, and its last good day.
+pub spec fn has_true_label(db: State, number: Int) -> Bool {
+  db.containers.row(number) is some(container)
+    and db.labels.row(number) is some(label)
+    and label.food_id == food_in(db, number)
+    and label.day == dates.earliest(db, container.sources)?.day
+}
+
 pub spec fn is_untouched(before: State, after: State, number: Int) -> Bool {
   identical(after.containers.row(number), before.containers.row(number))
 }

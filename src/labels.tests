@@ -3,7 +3,7 @@ import server/scenarios { TestClient, wait }
 import ./account { new_chef, new_cook }
 import ./dates { march }
 import ./helpers {
-  change_food, correct_delivery, correct_food, deliver, mixed, open_kitchen,
+  change_food, correct_delivery, correct_food, deliver, food_id, mixed, open_kitchen,
   open_kitchen_in_los_angeles,
 }
 import ./main { play }
@@ -36,7 +36,12 @@ test "a correction lists the labels that it has made wrong, until each is change
     tab.click("Relabeled: Dill #2")
 
     // This cook's screen was behind, so what they wrote is wrong too.
-    ann.send(Server.labels.relabel(Seen.of(NewLabel { number: sauce, day: march(3) })))
+    ann.send(Server.labels.relabel(Seen.of(NewLabel {
+      number: sauce,
+      food_id: none,
+      day: march(3),
+    })))
+
     tab.reload()
     expect tab.texts(css(".relabel .what")) == ["Sauce #3 410 g"]
     tab.visit("/containers/{sauce}")
@@ -122,7 +127,7 @@ test "a label with the wrong food and date is listed once, and stays if the food
     expect tab.texts(css(".use-first .what")) == ["Double cream #1 1 kg"]
     expect to_relabel(tab).is_empty()
 
-    almond = helpers.food_id(bo, "Almond cream")
+    almond = food_id(bo, "Almond cream")
     correct_delivery(bo, cream, it => {
       (it.food_id, it.delivered_on) = (almond, march(1).plus_days(-1) else never)
     })
@@ -142,5 +147,27 @@ test "a label with the wrong food and date is listed once, and stays if the food
     // Now she has been told.
     tab.click("Relabeled: Oat cream #1")
     expect to_relabel(tab).is_empty()
+  })
+}
+
+test "a press from a screen that's behind saves the food that the cook saw" {
+  play(() => {
+    ann = open_kitchen_in_los_angeles()
+    cream = deliver(ann, "Cream", 1000)
+    correct_food(ann, cream, "Oat cream")
+    written = NewLabel { number: cream, food_id: food_id(ann, "Almond cream"), day: march(6) }
+    ann.send(Server.labels.relabel(Seen.of(written)))
+    expect to_relabel(ann.open_tab("/"))
+      == ["Oat cream #1 1 kg", "Change Almond cream to Oat cream"]
+  })
+}
+
+test "a delivery's label can't name an unlisted food, or none" {
+  play(() => {
+    ann = open_kitchen()
+    cream = deliver(ann, "Cream", 1000)
+    written = NewLabel { number: cream, food_id: each(none, some("caviar")), day: march(6) }
+    expect ann.send(Server.labels.relabel(Seen.of(written))) fails e
+      and e.message == "That label has to name a listed food."
   })
 }

@@ -5,9 +5,9 @@ import ../share/values { ShortText }
 import ../share/weights { Grams }
 import ./access
 import ./dates
-import ./facts { grams_in, is_untouched, keeps_sources }
+import ./facts { grams_in, has_true_label, is_untouched, keeps_sources }
 import ./kitchen
-import ./records { Container, Destination, Draw, Origin, Stamp }
+import ./records { Container, Destination, Draw, Label, Origin, Stamp }
 import ./rule_lemmas { adds_up }
 import ./state { State }
 
@@ -36,9 +36,8 @@ pub fn add_container(
     and added.corrections.is_empty()
     and added.taken_back is none
 
-  // Its label is taken to say its date.
-  claim db.containers.row(result) is some(added)
-    and db.labels.row(result) == dates.earliest(db, added.sources)?.day
+  // Its label is taken to say its food and its date.
+  claim has_true_label(db, result)
 
   number = db.containers.size() + 1  // None is ever erased, so this is new.
   var sources: List<Int> = inherited
@@ -53,7 +52,8 @@ pub fn add_container(
     place: values.trimmed(place),
   })
 
-  db.labels.put(number, dates.deadline(db, db.container(number)).day)
+  saved = db.container(number)
+  db.labels.put(number, Label { food_id: db.food_id_of(saved), day: dates.deadline(db, saved).day })
   number
 }
 

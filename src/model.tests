@@ -299,8 +299,9 @@ fn send(client: TestClient, model: Model, who: Person, step: Step) {
     :take_back_exit(pick) =>
       client.send(Server.mistakes.take_back_draw(exit_id(client, model, model.exit_at(pick))))
     :relabel(pick) => {
-      (_, day) = model.right_label(model.at(pick))
-      written = NewLabel { number: model.at(pick) + 1, day: date_of(day) }
+      (food, day) = model.right_label(model.at(pick))
+      id = food.map(it => food_id(client, food_names[it]))
+      written = NewLabel { number: model.at(pick) + 1, food_id: id, day: date_of(day) }
       client.send(Server.labels.relabel(Seen.of(written)))
     }
     :next_day => wait(24h)
@@ -340,14 +341,23 @@ fn as_row(it: Summary) -> Row {
   (it.last_day, it.number, it.grams_left, it.cause.number, it.cause.name)
 }
 
-// The numbers of the tubs that are still to be used, and whose labels name another food or day.
-fn Model.to_relabel(self) -> List<Int> {
-  var numbers = List<Int>()
-  for at, label in @labels {
-    if @can_use(at, 1) and label != @right_label(at) { numbers.push(at + 1) }
+// A container's number, the food on its label or "" if that's right, and the day on its label.
+type WrongLabel = (Int, Text, Date)
+
+// The tubs that are still to be used, and whose labels name another food or day.
+fn Model.to_relabel(self) -> List<WrongLabel> {
+  var wrong = List<WrongLabel>()
+  for at, (food, day) in @labels {
+    if not @can_use(at, 1) or (food, day) == @right_label(at) { continue }
+    name: Text = if food == @food(at) { "" } else { food_names[food else never] }
+    wrong.push((at + 1, name, date_of(day)))
   }
 
-  numbers
+  wrong
+}
+
+fn as_wrong_label(it: Summary) -> WrongLabel {
+  (it.number, it.labeled_food else "", it.labeled_day)
 }
 
 // An entry's grams, who made it, and who took it back or else "".
@@ -428,8 +438,8 @@ fn compare(steps: [(Person, Step)]) -> List<Outcome> {
     (lists, shelves) = (clients[Int(who)].send(Server.board.for_today()), model.shelves())
     expect lists.discard.map(as_row) == shelves.filter(row => row.0 < date_of(model.today))
     expect lists.use_first.map(as_row) == shelves.filter(row => row.0 >= date_of(model.today))
-    mislabeled = lists.use_first.filter(it => it.labeled_day != it.last_day)
-    expect mislabeled.map(it => it.number).sorted() == model.to_relabel()
+    mislabeled = lists.use_first.filter(it => it.is_mislabeled)
+    expect mislabeled.map(as_wrong_label).sorted() == model.to_relabel()
   }
 
   compare_records(clients[0], model)

@@ -1,5 +1,6 @@
 // The rows that the server saves.
 import time { Date }
+import server/store
 import ../share/losses { Loss }
 import ../share/values { FoodName, KeepsDays, ShortText }
 import ../share/weights { Grams }
@@ -84,6 +85,15 @@ pub fn Container.grams_left(self) -> Int {
   claim result >= 0
 
   @grams_at_first() - @taken
+}
+
+// What's written on a container. `food_id` is none for a mixture that isn't a listed food.
+pub data Label { food_id: Text?, day: Date }
+
+// A label used to be just a day. `labels.add_missing_foods` gives it its food as the server starts.
+pub Label is store.Row {
+  version = 2
+  fn upgrade(take old: Date) -> Label { Label { food_id: none, day: old } }
 }
 
 pub type Destination = container(Int) | used | lost(Loss)

@@ -46,6 +46,15 @@ pub fn labels_each_container(before: State, after: State) -> Bool {
     })
 }
 
+// So would one label whose food had no name.
+pub fn lists_each_labeled_food(before: State, after: State) -> Bool {
+  after.labels.all_new_values(
+    before.labels,
+    label => label.food_id,
+    food_id => if food_id is some(id) { after.foods.has(id) } else { true },
+  )
+}
+
 // ## Dates
 
 // Only a new draw is tested, since other rules keep draws and sources from being rewritten.

@@ -1,13 +1,12 @@
 // What the server saves, and the rules that every change has to follow. Rows are held in memory,
 // and each change is synced to a log on disk before the reply is sent.
-import time { Date }
 import unicode
 import server/members
 import server/saved_state
 import server/store
 import ../share/names { key_of }
 import ./kitchen
-import ./records { Container, Draw, Food, Stamp }
+import ./records { Container, Draw, Food, Label, Stamp }
 import ./roles { Role }
 import ./rules
 
@@ -26,8 +25,8 @@ pub type State {
   // By id, and so oldest first.
   pub draws: store.Table<Text, Draw, store.InMemory, DrawIndexes> = store.Table(),
 
-  // The day that's written on each container's label, by its number. No date is worked out from it.
-  pub labels: store.Table<Int, Date> = store.Table(),
+  // By the container's number. No date is worked out from a label.
+  pub labels: store.Table<Int, Label> = store.Table(),
 
   // A name such as "Europe/Lisbon". It's none until a chef has chosen.
   pub time_zone: Text? = none,
@@ -40,6 +39,15 @@ pub fn State.food(self, id: Str) -> Food { @foods.get(id) else panic("no food is
 
 pub fn State.container(self, number: Int) -> Container {
   @containers.get(number) else panic("no container is erased")
+}
+
+// The listed food that a container is now. A portion is whatever it's a part of.
+pub fn State.food_id_of(self, container: Container) -> Text? {
+  if container.origin is :portion(whole) {
+    @containers.get(whole)?.food_id()
+  } else {
+    container.food_id()
+  }
 }
 
 // `reads_as` isn't unique, since the server has to start on a saved list that has two such foods.
@@ -208,5 +216,7 @@ pub State is saved_state.Stored {
     kept_labels =
       checks.keeps_rule("every container has a label", rules.labels_each_container(before, after))
     proved require kept_labels
+
+    checks.guard_rule("a label's food is listed", rules.lists_each_labeled_food(before, after))
   }
 }

@@ -31,7 +31,7 @@ fn cream(number: Int, user_id: Str, day: Int = 9) -> Container {
 
 fn force_container(edit db: State, number: Int, container: Container) {
   db.containers.insert(number, container)
-  db.labels.insert(number, march(12))
+  db.labels.insert(number, Label { food_id: "cream", day: march(12) })
 }
 
 // Takes 100 g, with none of a mutation's checks.
@@ -284,4 +284,9 @@ test "every container has a label" {
   rule = "every container has a label"
   expect broken_rule("ann", db => db.containers.insert(2, cream(2, "ann"))) == rule
   expect broken_rule("ann", db => db.labels.remove(1)) == rule
+}
+
+test "a label's food is listed" {
+  caviar = Label { food_id: "caviar", day: march(12) }
+  expect broken_rule("ann", db => db.labels.put(1, caviar)) == "a label's food is listed"
 }

@@ -4,18 +4,22 @@ import text_search
 import time { Date }
 import ../share/values { ShortText }
 import ./dates { Deadline }
-import ./records { Container, Food }
+import ./facts { food_in, has_true_label }
+import ./records { Container, Food, Label }
 import ./state { State }
 
 pub data Summary {
   key number: Int,
   name: Text,
   title: Text,  // such as "Cream #12"
+  food_id: Text?,
   grams_left: Int,
   place: ShortText,
   last_day: Date,
   cause: Cause,
+  is_mislabeled: Bool,
   labeled_day: Date,
+  labeled_food: Text?,  // the food that its label names, if that's another
   is_taken_back: Bool,
 }
 
@@ -40,16 +44,20 @@ pub fn summarize(db: State, number: Int, container: Container) -> Summary {
   claim if identical(db.containers.row(number), some(container)) { is_accurate(db, result) }
 
   deadline = dates.deadline(db, container)
-  name = name_of(db, container)
+  (name, food_id) = (name_of(db, container), db.food_id_of(container))
+  label = db.labels.get(number) else panic("each container is labeled as it's made")
   Summary {
     number,
     name,
     title: "{name} #{number}",
+    food_id,
     grams_left: container.grams_left(),
     place: container.place,
     last_day: deadline.day,
     cause: cause_of(db, deadline),
-    labeled_day: db.labels.get(number) else panic("each container is labeled as it's made"),
+    is_mislabeled: label != Label { food_id, day: deadline.day },
+    labeled_day: label.day,
+    labeled_food: if label.food_id is some(id) and label.food_id != food_id { db.food(id).name } else { none },
     is_taken_back: container.taken_back is not none,
   }
 }
@@ -83,7 +91,8 @@ pub fn cause_of(db: State, deadline: Deadline) -> Cause {
   }
 }
 
-// Whether a summary has its container's weight, and the earliest limit of all that it counts.
+// Whether a summary has its container's weight and food, and the earliest limit of all that it
+// counts, and asks for a new label just when the old one is wrong.
 pub spec fn is_accurate(db: State, shown: Summary) -> Bool {
   db.containers.row(shown.number) is some(container)
     and shown.grams_left == container.grams_left()
@@ -91,6 +100,8 @@ pub spec fn is_accurate(db: State, shown: Summary) -> Bool {
     and shown.last_day == deadline.day
     and shown.cause.number == deadline.source
     and names_its_food(db, shown.cause)
+    and shown.food_id == food_in(db, shown.number)
+    and shown.is_mislabeled != has_true_label(db, shown.number)
 }
 
 // Whether a cause has the name and the days of the food that its delivery or mixture is.

@@ -3,7 +3,9 @@ import test_tabs
 import server/scenarios { wait }
 import ./account { new_cook }
 import ./dates { march }
-import ./helpers { correct_delivery, deliver, open_kitchen }
+import ./helpers {
+  correct_delivery, correct_food, deliver, open_kitchen, open_kitchen_in_los_angeles,
+}
 import ./main { play }
 import ./stock
 import ../share/weights
@@ -35,5 +37,17 @@ test "no button saves a weight or a date that came after the cook looked"
     cream = ann.send(Server.stock.one(1))
     expect [0, 500].has(grams - cream.grams_left)
     expect [march(6), march(4)].has(cream.labeled_day)
+  })
+}
+
+test "Relabeled doesn't save a food that came after the cook looked" with scenarios, test_tabs {
+  play(() => {
+    ann = open_kitchen_in_los_angeles()
+    correct_food(ann, deliver(ann, "Cream", 500), "Almond cream")
+    tab = ann.open_tab(each("/", "/containers/1"))
+    correct_food(new_cook("Bo"), 1, "Oat cream")
+    wait(5s)
+    tab.click("Relabeled: Oat cream #1")
+    expect ann.send(Server.stock.one(1)).labeled_food == "Cream"
   })
 }

@@ -77,12 +77,19 @@ view ContainerScreen(number: Int) at "/containers/{number}" in Shell {
 view WrongLabel(container: Summary, today: Date) {
   is_in_use = container.grams_left > 0 and today <= container.last_day
 
-  if is_in_use and container.labeled_day != container.last_day {
+  if is_in_use and container.is_mislabeled {
     <div class="alert warning wrong-label">
-      <span>"Its label still says {day_text(container.labeled_day, today)}."</span>
+      <span>{wrong_label_text(container, today)}</span>
       <RelabelButton container={container}/>
     </div>
   }
+}
+
+fn wrong_label_text(container: Summary, today: Date) -> Text {
+  day = day_text(container.labeled_day, today)
+  food = container.labeled_food else return "Its label still says {day}."
+  wrong: Text = if container.labeled_day == container.last_day { food } else { "{food} and {day}" }
+  "Its label still says {wrong}, but this is {container.name}."
 }
 
 view Facts(container: Summary, today: Date) {

@@ -17,7 +17,7 @@ data DayGroup { key day: Date, name: Text, containers: List<Summary> }
 
 view TodayScreen() at "/" in Shell {
   live lists = await Server.board.for_today()
-  live mislabeled = @lists.use_first.filter(it => it.labeled_day != it.last_day)
+  live mislabeled = @lists.use_first.filter(it => it.is_mislabeled)
   live week = coming_week(@lists)
 
   <title>"Today"</title>
@@ -109,10 +109,7 @@ view RelabelList(containers: [Summary], today: Date) {
       for container in containers {
         <li class="board-row">
           <WhatAndWhere container={container}/>
-          <div class="why">
-            "Change {date_text(container.labeled_day, today)} to "
-            <Day day={container.last_day} today={today}/>
-          </div>
+          <LabelChange container={container} today={today}/>
           <RelabelButton container={container}/>
         </li>
       }
@@ -121,6 +118,22 @@ view RelabelList(containers: [Summary], today: Date) {
   if @is_printing {
     <LabelSheet numbers={containers.map(it => it.number)} on.close={@is_printing = false}/>
   }
+}
+
+view LabelChange(container: Summary, today: Date) {
+  has_wrong_day = container.labeled_day != container.last_day
+
+  <div class="why">
+    "Change "
+    if container.labeled_food is some(food) {
+      "{food} to " <strong>{container.name}</strong>
+      if has_wrong_day { ", and " }
+    }
+    if has_wrong_day {
+      "{date_text(container.labeled_day, today)} to "
+      <Day day={container.last_day} today={today}/>
+    }
+  </div>
 }
 
 view UseFirstList(week: [DayGroup], in_all: Int, today: Date) {

@@ -1,0 +1,124 @@
+// Starts the server on a kitchen that was saved when a label was just a day.
+import time { Date }
+import server/members
+import server/rules
+import server/saved_state
+import server/scenarios { kill, start }
+import server/store
+import ./account { signed_in }
+import ./board
+import ./dates { march }
+import ./helpers { correct_food }
+import ./main
+import ./records {
+  Container, Correction, Delivery, Destination, Draw, Food, Mixture, Origin, Stamp,
+}
+import ./roles { Role }
+import ./state { UserName }
+
+with scenarios
+
+// ## A stand-in for that release
+
+type OldState {
+  names: store.Table<Text, UserName> = store.Table(),
+  foods: store.Table<Text, Food> = store.Table(),
+  containers: store.Table<Int, Container> = store.Table(),
+  draws: store.Table<Text, Draw> = store.Table(),
+  labels: store.Table<Int, Date> = store.Table(),
+  time_zone: Text? = none,
+}
+
+OldState is store.Tables
+
+OldState is saved_state.Stored {
+  keeps_members = true
+  keeps_jobs = true
+  fn rules(_before: OldState, _after: OldState, edit _tx: saved_state.Tx) {}
+}
+
+const old_database = saved_state.Database<OldState>.new()
+
+fn delivery_of(food_id: Str) -> Delivery {
+  Delivery { food_id, grams: 1000, delivered_on: march(1) }
+}
+
+fn OldState.add(edit self, made: Stamp, origin: Origin, sources: List<Int>, labeled: Date) {
+  number = @containers.size() + 1
+  @containers.insert(number, Container { origin, sources, made, made_on: march(1) })
+  @labels.insert(number, labeled)
+}
+
+fn OldState.draw(edit self, made: Stamp, from: Int, to: Destination) {
+  @draws.insert("{@draws.size()}", Draw { from, to, grams: 100, made, made_on: march(1) })
+  _ = @containers.update(from, it => { it.taken += 100 })
+  if to is :container(into) {
+    _ = @containers.update(into, it => { it.poured_in += 100 })
+  }
+}
+
+// #1 is cream, and #2 is a portion of it. #3 is dill, whose label is a day out. #4 is a dip of the
+// two, of which half has been thrown out. #5 was recorded as cream, and corrected to almond cream.
+fn OldState.fill(edit self, made: Stamp) {
+  @names.insert(made.user_id, "Manager")
+  @foods.insert("cream", Food { name: "Cream", keeps_days: 5 })
+  @foods.insert("almond", Food { name: "Almond cream", keeps_days: 5 })
+  @foods.insert("dill", Food { name: "Dill", keeps_days: 2 })
+  @add(made, :delivery(delivery_of("cream")), [1], march(6))
+  @add(made, :portion(1), [1], march(6))
+  @add(made, :delivery(delivery_of("dill")), [3], march(4))
+  @add(made, :mixture(Mixture { name: "Dip", food_id: none }), [1, 3, 4], march(3))
+  @add(made, :delivery(delivery_of("almond")), [5], march(6))
+  for (from, into) in [(1, 2), (1, 4), (3, 4)] { @draw(made, from, :container(into)) }
+  @draw(made, 4, :lost(:past_date))
+  correction = Correction { was: delivery_of("cream"), now: delivery_of("almond"), made }
+  _ = @containers.update(5, it => it.corrections.push(correction))
+}
+
+fn save_old_kitchen() {
+  with saved_state.Store = old_database.open(state.store_options) {
+    members.add_admin_from_env_with(
+      "ADMIN_EMAIL",
+      "ADMIN_PASSWORD",
+      old_database,
+      Role.manager.rank(),
+      (draft, admin) => draft.state.fill(Stamp { user_id: admin.id, at: draft.tx.now }),
+    )
+  }
+}
+
+fn either_build() -> u8 {
+  if Env.get("BUILD") == "new" { return main.main() }
+  save_old_kitchen() catch _ { return 1 }
+  0
+}
+
+fn play_upgraded(scene: fn()) {
+  settings: [Str] = ["ADMIN_EMAIL=manager@example.com", "ADMIN_PASSWORD=a-password"]
+  scenarios.run(either_build, autostart: false, settings: settings, () => {
+    expect scenarios.start_command("").wait_for_exit(10s) == 0
+    start(["BUILD=new"])
+    scene()
+  })
+}
+
+// ## After the upgrade
+
+// Each container's number, and the food on its label if that's wrong.
+fn to_relabel() -> List<(Int, Text)> {
+  in_date = signed_in("manager").send(Server.board.for_today()).use_first
+  in_date.filter(it => it.is_mislabeled).map(it => (it.number, it.labeled_food else ""))
+}
+
+test "an older label names the food that its container was at the upgrade" {
+  play_upgraded(() => {
+    expect to_relabel() == [(3, "")]
+    correct_food(signed_in("manager"), 1, "Almond cream")
+    correct_food(signed_in("manager"), 5, "Cream")
+
+    // A later start isn't another upgrade.
+    kill()
+    start(["BUILD=new"])
+    expect to_relabel() == [(3, ""), (1, "Cream"), (2, "Cream"), (5, "Almond cream")]
+  })
+}
