@@ -1,6 +1,10 @@
 import test_tabs { BrowserTab, css }
-import server/scenarios { wait }
-import ./helpers { deliver, mixed, open_kitchen, seen_contents }
+import server/scenarios { TestClient, kill, start, wait }
+import ./account { new_chef, new_cook }
+import ./helpers {
+  change_food, correct_food, deliver, jump_to, mixed, open_kitchen, open_kitchen_in_los_angeles,
+  seen_contents,
+}
 import ./main { play }
 import ./mistakes
 import ./stock
@@ -35,5 +39,32 @@ test "the report adds up a week's losses, and leaves out what was taken back"
 
     tab.click("30 days")
     expect tab.texts(css(".stats dd")) == ["1.5 kg", "1.5 kg", "50%"]
+  })
+}
+
+fn blamed(cook: TestClient) -> List<Text> {
+  rows(cook.open_tab("/waste"), "Past its date because of")
+}
+
+test "a loss stays with the delivery that set its date, under that one's present name"
+    with scenarios, test_tabs {
+  play(() => {
+    ann = open_kitchen_in_los_angeles()
+    (cream, dill) = (deliver(ann, "Cream", 2000), deliver(ann, "Dill", 200))
+    dip = mixed(ann, "Dip", [(cream, 400), (dill, 100)])
+    jump_to("2027-03-04T10:00:00-08:00")
+    loss = ann.send(Server.stock.finish(seen_contents(ann, dip), :lost(:past_date)))
+    expect blamed(ann) == ["Dill 500 g"]
+
+    change_food(new_chef("Ines"), "Dill", it => { it.keeps_days = 8 })
+    kill()
+    start([])
+    expect blamed(ann) == ["Dill 500 g"]
+
+    correct_food(new_cook("Bo"), dill, "Almond cream")
+    expect blamed(ann) == ["Almond cream 500 g"]
+
+    ann.send(Server.mistakes.take_back_draw(loss))
+    expect ann.open_tab("/waste").is_visible("Nothing has been thrown out in that time.")
   })
 }
