@@ -79,13 +79,14 @@ data Tub {
   taken_back_by: Person? = none,
 }
 
-// A use or a loss.
+// A use or a loss. `cause` is the position of the tub that set its date at the time.
 data Exit {
   author: Person,
   at: Int,
   grams: Int,
   fate: Fate,
   day: Int,
+  cause: Int,
   taken_back_by: Person? = none,
 }
 
@@ -142,7 +143,7 @@ fn Model.take_out(edit self, author: Person, at: Int, grams: Int, fate: Fate) ->
   if grams == 0 or grams > @tubs[at].grams { return :invalid }
   if fate is :used and not @can_use(at, grams) { return :invalid }
   @tubs[at].grams -= grams
-  @exits.push(Exit { author, at, grams, fate, day: @today })
+  @exits.push(Exit { author, at, grams, fate, day: @today, cause: @deadline(at).1 })
   :saved
 }
 
@@ -360,6 +361,18 @@ fn as_wrong_label(it: Summary) -> WrongLabel {
   (it.number, it.labeled_food else "", it.labeled_day)
 }
 
+// The grams that passed their date because of each food, in alphabetical order.
+fn Model.blame(self) -> List<(Text, Int)> {
+  lost = @exits.filter(it => it.fate is :lost(:past_date) and it.taken_back_by is none)
+  var totals = List<(Text, Int)>()
+  for food, name in food_names {
+    grams = lost.filter(it => @tubs[it.cause].food == food).sum(it => it.grams)
+    if grams > 0 { totals.push((name, grams)) }
+  }
+
+  totals
+}
+
 // An entry's grams, who made it, and who took it back or else "".
 type Line = (Int, Text, Text)
 
@@ -419,7 +432,8 @@ fn compare_records(client: TestClient, model: Model) {
   expect report.grams_lost == counted.filter(it => it.fate is :lost(_)).sum(it => it.grams)
 }
 
-// Compares the lists after each step, and the records at the end. It returns how the steps ended.
+// Compares the lists and the blame after each step, and the records at the end. It returns how the
+// steps ended.
 fn compare(steps: [(Person, Step)]) -> List<Outcome> {
   var clients: List<TestClient> = [
     open_kitchen(), new_cook("Bo"), new_chef("Ines"), signed_in("manager"),
@@ -440,6 +454,8 @@ fn compare(steps: [(Person, Step)]) -> List<Outcome> {
     expect lists.use_first.map(as_row) == shelves.filter(row => row.0 >= date_of(model.today))
     mislabeled = lists.use_first.filter(it => it.is_mislabeled)
     expect mislabeled.map(as_wrong_label).sorted() == model.to_relabel()
+    blamed = clients[Int(who)].send(Server.waste.report(366)).by_ingredient
+    expect blamed.map(it => (it.name, it.grams)).sorted() == model.blame()
   }
 
   compare_records(clients[0], model)
@@ -500,6 +516,12 @@ test "the model and the server accept and refuse each kind of step" with scenari
     (:ann, :correct_ingredient(0, :food(1)), :saved),  // The pack still sets their date.
     (:ann, :relabel(0), :saved),
     (:ann, :correct_ingredient(0, :food(0)), :saved),
+    (:ann, :deliver(1, 0, none), :saved),
+    (:ann, :mix(0, 2, 1, 1, true), :saved),
+    (:ann, :lose(0, 1, :past_date), :saved),  // The cream's pack is to blame.
+    (:ann, :correct(1, :date(4)), :saved),
+    (:ann, :finish(0, :lost(:past_date)), :saved),  // Now the dill is.
+    (:ines, :set_keeps(1, 4), :saved),
   ]
 
   play(() => {
