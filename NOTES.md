@@ -2,9 +2,7 @@
 
 ## Open questions
 
-The brief leaves these open. Each says what the app does today.
-
-- **Whom should the waste report blame?** For a loss that's entered as "Past its date", it blames whatever sets that container's date now, even if that date hadn't passed. So giving dill more days moves last week's losses to the cream. The ingredient could be saved with each loss instead.
+None.
 
 ## Rules that must always hold
 
@@ -41,6 +39,7 @@ The brief leaves these open. Each says what the app does today.
 - Every delivery, split, mixture, use, loss and correction has the name of the person who made it, and the time.
 - Nothing is erased. An entry that's taken back stays in the history, and so does what a delivery said before it was corrected.
 - A container's number is never given to another.
+- No later change to a date or a shelf life moves the blame that's saved with a loss.
 
 ## Other rules
 
@@ -73,4 +72,5 @@ The brief leaves these open. Each says what the app does today.
 - A label from before labels had a food is taken to name the food that its container was at that upgrade.
 - Only "Relabeled" tells the app that a label was rewritten. Printing doesn't.
 - The waste report counts a loss on the day that it was entered.
+- A loss that's entered as "Past its date" stays with the delivery or mixture that set the container's date then, even if that date hadn't passed, and is shown under that one's present name. A loss from before the blame was saved goes to whatever sets the date now.
 - Signed-in accounts have no limit on their calls.

@@ -78,6 +78,7 @@ pub fn draw(edit db: State, edit tx: Tx, from: Int, grams: Grams, to: Destinatio
     and (added.from, added.to, added.grams) == (from, to, grams)
 
   source = db.container(from)
+  blamed = if to is :lost(:past_date) { some(dates.deadline(db, source).source) } else { none }
   db.containers.put(from, Container { ..source, taken: source.taken + grams })
   if to is :container(into) {
     target = db.container(into)
@@ -85,7 +86,7 @@ pub fn draw(edit db: State, edit tx: Tx, from: Int, grams: Grams, to: Destinatio
   }
 
   (id, made_on) = (tx.new_id(), kitchen.today(db, tx.now))
-  db.draws.insert(id, Draw { from, to, grams, made: stamp(tx), made_on })
+  db.draws.insert(id, Draw { from, to, grams, made: stamp(tx), made_on, blamed })
   id
 }
 

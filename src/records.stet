@@ -105,6 +105,10 @@ pub data Draw {
   grams: Grams,
   made: Stamp,
   made_on: Date,
+
+  // For a loss that's "Past its date", the number of the delivery or mixture that set the date when
+  // it was entered. It's none for one from before this was saved.
+  blamed: Int? = none,
   taken_back: Stamp? = none,
 }
 

@@ -123,6 +123,21 @@ pub fn leaves_old_mixtures_mixed(before: State, after: State, today: Date) -> Bo
   )
 }
 
+// Another rule keeps the blame from being rewritten.
+pub fn blames_new_losses(before: State, after: State) -> Bool {
+  after.draws.all_new_values(
+    before.draws,
+    draw => if draw.to is :lost(:past_date) { some((draw.from, draw.blamed)) } else { none },
+    loss => if loss is some((from, blamed)) {
+      before.containers.get(from) is some(container)
+        and dates.earliest(before, container.sources) is some(deadline)
+        and blamed == deadline.source
+    } else {
+      true
+    },
+  )
+}
+
 pub fn dates_new_containers(before: State, after: State, today: Date) -> Bool {
   after.containers.all_new_values(before.containers, it => it.made_on, day => day == today)
 }

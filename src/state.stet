@@ -170,6 +170,12 @@ pub State is saved_state.Stored {
       is_chef or rules.leaves_old_mixtures_mixed(before, after, today),
     )
     proved require kept_mixed
+
+    kept_blame = tx.keeps_rule(
+      "food that's lost to its date is saved with what set that date",
+      rules.blames_new_losses(before, after),
+    )
+    proved require kept_blame
   }
 
   // These are true of all the rows, and a new release tests them on those that it starts with.

@@ -36,7 +36,8 @@ fn force_container(edit db: State, number: Int, container: Container) {
 
 // Takes 100 g, with none of a mutation's checks.
 fn force_draw(edit db: State, id: Str, user_id: Str, to: Destination, from: Int = 1) {
-  db.draws.insert(id, Draw { from, to, grams: 100, made: by(user_id), made_on: march(10) })
+  blamed = if to is :lost(:past_date) { some(from) } else { none }
+  db.draws.insert(id, Draw { from, to, grams: 100, made: by(user_id), made_on: march(10), blamed })
   change(edit db, from, container => { container.taken += 100 })
 }
 
@@ -149,6 +150,18 @@ test "food that's past its date is never used, split or mixed" {
   expect is_allowed("ann", db => force_draw(edit db, "next", "ann", :lost(:past_date), from: 9))
   expect is_allowed("ann", db => force_portion(edit db, from: 8, sources: [8]))
   expect not is_allowed("ann", db => force_portion(edit db, from: 9, sources: [9]))
+}
+
+test "food that's lost to its date is saved with what set that date, for good" {
+  var lost = sample_state()
+  force_draw(edit lost, "loss", "ann", :lost(:past_date), from: 9)
+  var misblamed = copy lost
+  blamed = each(none, some(8))
+  _ = misblamed.draws.update("loss", draw => { draw.blamed = blamed })
+  expect broken_between(sample_state(), misblamed, "ann", :manager)
+    == "food that's lost to its date is saved with what set that date"
+  expect broken_between(lost, misblamed, "ann", :manager)
+    == "a draw is signed, and is never rewritten"
 }
 
 test "a container has the day that it was entered" {

@@ -1,4 +1,5 @@
-// Starts the server on a kitchen that was saved when a label was just a day.
+// Starts the server on a kitchen that was saved when a label was just a day, and a loss had no
+// blame.
 import time { Date }
 import server/members
 import server/rules
@@ -8,13 +9,14 @@ import server/store
 import ./account { signed_in }
 import ./board
 import ./dates { march }
-import ./helpers { correct_food }
+import ./helpers { change_food, correct_food }
 import ./main
 import ./records {
   Container, Correction, Delivery, Destination, Draw, Food, Mixture, Origin, Stamp,
 }
 import ./roles { Role }
 import ./state { UserName }
+import ./waste { Tally }
 
 with scenarios
 
@@ -120,5 +122,14 @@ test "an older label names the food that its container was at the upgrade" {
     kill()
     start(["BUILD=new"])
     expect to_relabel() == [(3, ""), (1, "Cream"), (2, "Cream"), (5, "Almond cream")]
+  })
+}
+
+test "an older loss goes on being blamed on whatever sets its container's date" {
+  play_upgraded(() => {
+    (manager, reporting) = (signed_in("manager"), Server.waste.report(7))
+    expect manager.send(reporting).by_ingredient == [Tally { name: "Dill", grams: 100 }]
+    change_food(manager, "Dill", it => { it.keeps_days = 8 })
+    expect manager.send(reporting).by_ingredient == [Tally { name: "Cream", grams: 100 }]
   })
 }

@@ -1,17 +1,18 @@
 // How much food was lost lately, and why.
 import server/backend { Now, User }
 import ../share/losses { Loss }
+import ./dates
 import ./kitchen
 import ./records { Draw }
 import ./state { State }
-import ./summaries { summarize }
+import ./summaries
 
 pub type Days = Int where 1 <= it <= 366
 
 pub data Tally { key name: Text, grams: Int }
 
 // Each list has the heaviest first. `by_ingredient` has only the food that passed its date, under
-// the ingredient that was responsible for that date.
+// the ingredient that was responsible for that date when the loss was entered.
 pub data Report {
   grams_used: Int,
   grams_lost: Int,
@@ -37,9 +38,23 @@ export query report(_user: User, now: Now, db: State, days: Days) -> Report {
 }
 
 fn lost_in(db: State, draw: Draw) -> Lost? {
+  // A loss that was saved with its cause is shown under that one's present name, whatever the
+  // dates are now.
+  claim if draw.to is :lost(_)
+      and draw.blamed is some(source)
+      and db.containers.row(source)?.food_id() is some(id) {
+    result is some(lost) and db.foods.row(id) is some(food) and lost.ingredient == food.name
+  }
+
   :lost(loss) = draw.to else return none
-  container = summarize(db, draw.from, db.container(draw.from))
-  Lost { food: container.name, loss, ingredient: container.cause.name, grams: draw.grams }
+  container = db.container(draw.from)
+  cause = draw.blamed else dates.deadline(db, container).source
+  Lost {
+    food: summaries.name_of(db, container),
+    loss,
+    ingredient: summaries.name_of(db, db.container(cause)),
+    grams: draw.grams,
+  }
 }
 
 fn tally(losses: [Lost], name_of: fn(Lost) -> Text) -> List<Tally> {

@@ -7,6 +7,7 @@ import ./helpers {
 }
 import ./main { play }
 import ./mistakes
+import ./splitting
 import ./stock
 
 fn rows(tab: BrowserTab, title: Str) -> List<Text> { tab.texts(css("[aria-label='{title}'] li")) }
@@ -66,5 +67,20 @@ test "a loss stays with the delivery that set its date, under that one's present
 
     ann.send(Server.mistakes.take_back_draw(loss))
     expect ann.open_tab("/waste").is_visible("Nothing has been thrown out in that time.")
+  })
+}
+
+test "a loss stays with a mixture whose own days set its date" with scenarios, test_tabs {
+  play(() => {
+    (ann, ines) = (open_kitchen(), new_chef("Ines"))
+    dip = mixed(ann, "Herb dip", [
+      (deliver(ann, "Cream", 400), 400),
+      (deliver(ann, "Dill", 50), 50),
+    ])
+    portion = ann.send(Server.splitting.split(dip, [200], ""))[0]
+    ann.send(Server.stock.throw_out(portion, 120, :past_date))
+    change_food(ines, "Herb dip", it => { (it.name, it.keeps_days) = ("Green dip", 9) })
+    ann.send(Server.stock.throw_out(portion, 80, :past_date))
+    expect blamed(ann) == ["Green dip 120 g", "Dill 80 g"]
   })
 }
