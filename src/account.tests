@@ -1,6 +1,9 @@
 // Scenes get their users from `new_cook`, `new_chef` and `signed_in`.
-import test_tabs { BrowserTab, open_tab }
-import server/scenarios { Checkpoint, TestClient, anonymous, as_user, becomes_true, last_as_reply }
+import test_tabs { BrowserTab, css, open_tab }
+import server/scenarios {
+  Checkpoint, TestClient, anonymous, as_user, becomes_true, kill, last_as_reply, start,
+}
+import ./helpers { deliver, open_kitchen }
 import ./main { play }
 import ./people { invited }
 
@@ -39,5 +42,39 @@ test "signing in takes the right password, which its owner can change" with scen
     tab.type("New password", "another-password")
     tab.click("Change password")
     expect tab.is_visible("Your password has been changed.")
+  })
+}
+
+// Who made each of a container's entries.
+fn signers(client: TestClient, number: Int) -> List<Text> {
+  client.open_tab("/containers/{number}")
+    .texts(css(".history small"))
+    .map(it => Text(it.cut(',').0))
+}
+
+test "the first manager is reminded to give their name, which their earlier entries then show"
+    with scenarios, test_tabs {
+  play(() => {
+    (ann, manager) = (open_kitchen(), signed_in("manager"))
+    cream = deliver(manager, "Cream", 1000)
+    expect signers(ann, cream) == ["Manager"]
+
+    tab = manager.open_tab("/")
+    tab.click("give your name")
+    tab.type("Your name", "   ")
+    tab.click("Save name")
+    expect tab.is_visible("Enter a name of up to 100 characters.")
+    tab.type("Your name", "Rosa Marin")
+    tab.click("Save name")
+    expect not tab.is_visible("Your name")
+    expect signers(ann, cream) == ["Rosa Marin"]
+    tab.click("Today")
+    expect not tab.is_visible("give your name")
+
+    kill()
+    start([])
+    tab.reload()
+    expect tab.is_visible("Use first") and not tab.is_visible("give your name")
+    expect signers(ann, cream) == ["Rosa Marin"]
   })
 }
