@@ -1,11 +1,13 @@
 // Scenes get their users from `new_cook`, `new_chef` and `signed_in`.
 import test_tabs { BrowserTab, css, open_tab }
 import server/scenarios {
-  Checkpoint, TestClient, anonymous, as_user, becomes_true, kill, last_as_reply, start,
+  Checkpoint, TestClient, anonymous, as_user, becomes_true, checkpoint, kill, last_as_reply, start,
 }
 import ./helpers { deliver, open_kitchen }
 import ./main { play }
 import ./people { invited }
+import ./reset
+import ./roles { Role }
 
 pub fn new_cook(name: Str) -> TestClient { invited(name, :cook).0 }
 pub fn new_chef(name: Str) -> TestClient { invited(name, :chef).0 }
@@ -76,5 +78,20 @@ test "the first manager is reminded to give their name, which their earlier entr
     tab.reload()
     expect tab.is_visible("Use first") and not tab.is_visible("give your name")
     expect signers(ann, cream) == ["Rosa Marin"]
+  })
+}
+
+test "whatever its role, an account can give its name just when it's called Manager"
+    with scenarios, test_tabs {
+  set_time_limit(3m)
+  (name, role) = (each("Manager", "manager", "Manager Bo", "Bo"), each(Role.cook, :chef, :manager))
+  play(() => {
+    (manager, since) = (signed_in("manager"), checkpoint())
+    manager.send(Server.people.invite(name, "bo@example.com", role))
+    anonymous().send(Server.reset.set_password(mailed_code("bo", since), "a-password"))
+    tab = signed_in("bo").open_tab("/")
+    expect tab.is_visible("give your name") == (name == "Manager")
+    tab.visit("/account")
+    expect tab.is_visible("Your name") == (name == "Manager")
   })
 }

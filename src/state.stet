@@ -13,6 +13,9 @@ import ./rules
 pub type UserName = Text
   where not it.is_blank() and it.char_count() <= 100, "Enter a name of up to 100 characters."
 
+// What a manager who's added at start-up is called, until they give their name.
+pub const unnamed_manager: UserName = "Manager"
+
 // Everyone who has been invited to the kitchen may see all of these rows.
 pub type State {
   // By user id. These are shown to others in place of email addresses.
@@ -116,6 +119,13 @@ pub State is saved_state.Stored {
       is_chef or names.all_changes(before.names, (id, _, _) => id == tx.user_id),
     )
     proved require kept_names
+
+    tx.guard_rule(
+      "only an account that's called Manager changes its own name",
+      names.all_changes(before.names, (id, was, _) => {
+        id != tx.user_id or was is none or was == unnamed_manager
+      }),
+    )
 
     kept_foods = tx.keeps_rule(
       "only a chef changes the foods, and none is erased",

@@ -94,6 +94,15 @@ test "only a chef can set someone else's name" {
   expect is_allowed("bo", :chef, db => db.names.put("ann", "Ann"))
 }
 
+test "only an account that's called Manager changes its own name" {
+  (name, role) = (each<UserName>("Manager", "Ann"), each(Role.cook, :manager))
+  var before = sample_state()
+  before.names.put("ann", name)
+  var after = copy before
+  after.names.put("ann", "Rosa")
+  expect (broken_between(before, after, "ann", role) is none) == (name == "Manager")
+}
+
 test "only a chef changes the foods, and none is erased" {
   longer = Food { name: "Cream", keeps_days: 30 }
   expect is_allowed("ann", :chef, db => db.foods.put("cream", longer))
