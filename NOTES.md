@@ -13,6 +13,7 @@ None.
 - A **chef** also keeps the list of foods, sets the kitchen's time zone, can take back anyone's entry, and invites and disables cooks.
 - A **manager** also gives out roles.
 - Only chefs and managers see email addresses.
+- An account that's called just "Manager" can give its own name, once. No other account can change its name.
 
 ### Dates
 
@@ -73,4 +74,6 @@ None.
 - Only "Relabeled" tells the app that a label was rewritten. Printing doesn't.
 - The waste report counts a loss on the day that it was entered.
 - A loss that's entered as "Past its date" stays with the delivery or mixture that set the container's date then, even if that date hadn't passed, and is shown under that one's present name. A loss from before the blame was saved goes to whatever sets the date now.
+- Anyone who's called just "Manager", whatever their role, is reminded on the first screen until they give their name, and can work meanwhile. Their earlier entries then show it.
+- That name follows the rules for one in an invitation. But one that still reads as "Manager", such as "manager", is refused, so that it doesn't use up their one change.
 - Signed-in accounts have no limit on their calls.

@@ -5,7 +5,7 @@ import time { Date }
 import server/backend { Staff, Tx, User }
 import ./records { Container, Draw, Food, Stamp }
 import ./roles { Role }
-import ./state { State }
+import ./state { State, unnamed_manager }
 
 pub fn food_to_change(db: State, _chef: Staff, id: Str) -> Food {
   db.foods.get(id) else fail calls.not_found("That food isn't on the list.")
@@ -18,6 +18,9 @@ pub fn container(db: State, _user: User, number: Int) -> Container {
 pub fn draw(db: State, _user: User, id: Str) -> Draw {
   db.draws.get(id) else fail calls.not_found("There's no such entry.")
 }
+
+// This goes by the name and not the role, so a manager who has been demoted can still give theirs.
+pub fn may_give_name(db: State, user_id: Str) -> Bool { db.names.get(user_id) == unnamed_manager }
 
 // The history asks this too, so the page offers only what the server would allow.
 pub fn may_take_back(user_id: Str, rank: Int, made: Stamp) -> Bool {

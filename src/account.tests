@@ -1,4 +1,5 @@
 // Scenes get their users from `new_cook`, `new_chef` and `signed_in`.
+import tasks
 import test_tabs { BrowserTab, css, open_tab }
 import server/scenarios {
   Checkpoint, TestClient, anonymous, as_user, becomes_true, checkpoint, kill, last_as_reply, start,
@@ -68,7 +69,7 @@ test "the first manager is reminded to give their name, which their earlier entr
     expect tab.is_visible("Enter a name of up to 100 characters.")
     tab.type("Your name", "Rosa Marin")
     tab.click("Save name")
-    expect not tab.is_visible("Your name")
+    expect tab.is_visible("Your entries are signed Rosa Marin.") and not tab.is_visible("Your name")
     expect signers(ann, cream) == ["Rosa Marin"]
     tab.click("Today")
     expect not tab.is_visible("give your name")
@@ -77,8 +78,21 @@ test "the first manager is reminded to give their name, which their earlier entr
     start([])
     tab.reload()
     expect tab.is_visible("Use first") and not tab.is_visible("give your name")
+    for client in [manager, ann] {
+      expect client.send(Server.account.give_name("Someone Else")) fails e and e.kind is :forbidden
+    }
+
     expect signers(ann, cream) == ["Rosa Marin"]
   })
+}
+
+fn is_accepted(client: TestClient, name: UserName) -> Bool {
+  client.send(Server.account.give_name(name)) catch refusal {
+    expect refusal.kind is :forbidden
+    return false
+  }
+
+  true
 }
 
 test "whatever its role, an account can give its name just when it's called Manager"
@@ -93,5 +107,27 @@ test "whatever its role, an account can give its name just when it's called Mana
     expect tab.is_visible("give your name") == (name == "Manager")
     tab.visit("/account")
     expect tab.is_visible("Your name") == (name == "Manager")
+    expect is_accepted(signed_in("bo"), "Bo Lind") == (name == "Manager")
+  })
+}
+
+test "a name that still reads as Manager doesn't use up their one change" with scenarios {
+  play(() => {
+    manager = signed_in("manager")
+    expect manager.send(Server.account.give_name(each("Manager", "Manager ", "manager"))) fails e
+      and e.message == "Enter your own name."
+    expect is_accepted(manager, "Rosa Marin")
+  })
+}
+
+test "of two names that are given at once, just one is kept" with scenarios {
+  play(() => {
+    manager = signed_in("manager")
+    typed: List<UserName> = ["Rosa", "Rosa Marin"]
+    simulate(only: [], () => {
+      accepted = tasks.map_index(2, i => is_accepted(manager, typed[i]))
+      kept = manager.send(Server.account.me()).name
+      expect accepted == typed.map(name => name == kept) and accepted.has(true)
+    })
   })
 }

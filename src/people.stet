@@ -22,7 +22,7 @@ pub fn add_first_manager() {
     "ADMIN_PASSWORD",
     database,
     Role.manager.rank(),
-    (draft, admin) => { draft.state.names.insert(admin.id, "Manager") },
+    (draft, admin) => { draft.state.names.insert(admin.id, state.unnamed_manager) },
   )
 }
 

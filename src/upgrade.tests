@@ -10,6 +10,7 @@ import ./account { signed_in }
 import ./board
 import ./dates { march }
 import ./helpers { change_food, correct_food }
+import ./history
 import ./main
 import ./records {
   Container, Correction, Delivery, Destination, Draw, Food, Mixture, Origin, Stamp,
@@ -131,5 +132,14 @@ test "an older loss goes on being blamed on whatever sets its container's date" 
     expect manager.send(reporting).by_ingredient == [Tally { name: "Dill", grams: 100 }]
     change_food(manager, "Dill", it => { it.keeps_days = 8 })
     expect manager.send(reporting).by_ingredient == [Tally { name: "Cream", grams: 100 }]
+  })
+}
+
+test "an older kitchen's Manager gives a name, which their entries then show" {
+  play_upgraded(() => {
+    (manager, reading) = (signed_in("manager"), Server.history.entries(5))
+    expect manager.send(reading).map(it => it.by.name) == ["Manager", "Manager"]
+    manager.send(Server.account.give_name("Rosa Marin"))
+    expect manager.send(reading).map(it => it.by.name) == ["Rosa Marin", "Rosa Marin"]
   })
 }

@@ -6,6 +6,7 @@ import ../../share/weights { weight_text }
 import ../../src/board { Board }
 import ../../src/stock { Fate }
 import ../../src/summaries { Summary }
+import ./account_screen { NameReminder }
 import ./decisions { FinishButton }
 import ./label_sheet { LabelSheet, RelabelButton }
 import ./layout { Shell }
@@ -32,6 +33,7 @@ view TodayScreen() at "/" in Shell {
     <a class="button primary" href="/deliveries"><Icon name={icons.plus}/>"Delivery"</a>
   </header>
   <TimeZoneReminder/>
+  <NameReminder/>
   if @lists.discard.is_empty() and @lists.use_first.is_empty() {
     <p class="empty">
       "The shelves are empty. The chef lists the foods, and then anyone can record a delivery."
