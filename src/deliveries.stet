@@ -44,7 +44,9 @@ export mutation record(
 
   // The cook is told its true date, and that's what its label is taken to say.
   claim if succeeds {
-    summaries.is_accurate(db, result) and result.labeled_day == result.last_day and not result.is_mislabeled
+    summaries.is_accurate(db, result)
+      and result.labeled_day == result.last_day
+      and not result.is_mislabeled
   }
 
   // It counts itself, and nothing else.

@@ -57,7 +57,11 @@ pub fn summarize(db: State, number: Int, container: Container) -> Summary {
     cause: cause_of(db, deadline),
     is_mislabeled: label != Label { food_id, day: deadline.day },
     labeled_day: label.day,
-    labeled_food: if label.food_id is some(id) and label.food_id != food_id { db.food(id).name } else { none },
+    labeled_food: if label.food_id is some(id) and label.food_id != food_id {
+      db.food(id).name
+    } else {
+      none
+    },
     is_taken_back: container.taken_back is not none,
   }
 }

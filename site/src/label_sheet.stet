@@ -44,9 +44,14 @@ view Label(container: Summary) {
   </div>
 }
 
-// If the food or the date changes while the cook is at the shelf, their press is stopped and they're told.
+// If the food or the date changes while the cook is at the shelf, their press is stopped and
+// they're told.
 pub view RelabelButton(container: Summary) {
-  live decision = calls.deciding_on(NewLabel { number: container.number, food_id: container.food_id, day: container.last_day })
+  live decision = calls.deciding_on(NewLabel {
+    number: container.number,
+    food_id: container.food_id,
+    day: container.last_day,
+  })
 
   <button
     aria-label="Relabeled: {container.title}"
