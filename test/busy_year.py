@@ -63,6 +63,16 @@ def check_a_year(food_id, cooks):
     assert (report["grams_used"], report["grams_lost"]) == (400 * 3800, 400 * 100)
 
 
+def check_a_wrong_food(food_id, other_id):
+    first = deliver(food_id, 2)
+    for _ in range(25):
+        call("splitting/split", number=first, portions=[1] * 40, place="")
+    was = call("corrections/details", number=first)
+    call("corrections/correct", number=first, change={"was": was, "now": {**was, "food_id": other_id}})
+    wrong = [it for it in call("board/for_today")["use_first"] if it["is_mislabeled"]]
+    assert [(it["labeled_food"], it["name"]) for it in wrong] == [("Flour", "Almond flour")] * 1001
+
+
 def check_a_race(food_id, cooks):
     number = deliver(food_id, 1)
 
@@ -90,6 +100,8 @@ def check_a_bin_topped_up_daily(food_id):
     [spoiled] = call("board/for_today")["discard"]
     assert (spoiled["number"], spoiled["cause"]["number"]) == (newest, first)
     assert len(call("lineage/made_from", number=first)) == 365
+    call("stock/throw_out", number=newest, grams=1000, loss="past_date")
+    assert call("waste/report", days=366)["by_ingredient"] == [{"name": "Flour", "grams": 1000}]
 
 
 def main():
@@ -102,6 +114,7 @@ def main():
             sign_in_once_started()
             flour = call("foods/add", details={"name": "Flour", "keeps_days": 400})
             check_a_year(flour, cooks)
+            check_a_wrong_food(flour, call("foods/add", details={"name": "Almond flour", "keeps_days": 400}))
             check_a_race(flour, cooks)
             check_a_bin_topped_up_daily(flour)
         finally:
