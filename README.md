@@ -31,7 +31,8 @@ NOTES.md has the rules. A container *counts* a delivery or a mixture if its date
 - Every delivery is of a listed food, and every container has a label.
 - Food that's past its last good day is never used, split or mixed.
 - Once the day of mixing is over, no cook gets a mixture's ingredients back out of it.
-- Containers, draws and corrections are signed with the account that made them and the time, and are never erased. Only its author or a chef takes an entry back. That an account keeps its name is only tested.
+- Containers, draws and corrections are signed with the account that made them and the time, and are never erased. Only its author or a chef takes an entry back.
+- A new loss that's "Past its date" is saved with the delivery or mixture that sets its container's date, and that's never changed afterward.
 - Only a chef or a manager changes the foods or the time zone.
 
 **Proved of the code that does the job:**
@@ -43,17 +44,20 @@ NOTES.md has the rules. A container *counts* a delivery or a mixture if its date
 - A use or a loss takes just its grams from just its container, and taking it back returns them once. "Used up", "Thrown out" and taking back a container only work on the weight and the date that the cook saw. Taking back a container takes back all that was poured into it, and no other entry.
 - A delivery, a correction, a split, a mix, a use, a loss and a take-back are each refused just when they should be. Two things there are only tested: that whoever made a container also signed its pours, and so may take it back, and that a fair new or edited food is accepted.
 - Every container that holds anything is on the server's discard list if its day has passed, and otherwise on its use-first list. It's there once, with its weight, date and ingredient, and the soonest come first. No empty one is listed.
-- The server gives a container's true date and ingredient when a delivery is recorded, on its own screen, and on each label to print. A new label is taken to say that date.
+- The server gives a container's true date and ingredient when a delivery is recorded, on its own screen, and on each label to print. A new label is taken to say that date, and its container's food.
+- On the day's lists and on its own screen, the server marks a container as mislabeled just when its label names another food or date. "Relabeled" saves the food and the date that were sent, and changes no other label. That the page lists the marked ones that are in date, and names the old food, is only tested.
+- A loss that has its blame saved is put down to that delivery's or mixture's present food. Adding those up for the waste report is only tested.
+- A name can be given just when the account is called "Manager" and the new name doesn't read that way. That account then has it, can't give another, and no other's changes.
 - When a mixture is forecast, its date is the earliest of its ingredients' limits and its own.
 - Dividing evenly loses no gram.
 
 **Where the proofs stop.** They take Stet's libraries and its store on trust, including that it makes one change at a time. They begin at a call's arguments and end at its result, so they don't cover the page. They say nothing of a call that panics, which saves nothing. They take as given which day it is in the kitchen, how text is trimmed, and which names read the same, which are only tested.
 
-**Checked on every call:** no container is saved with more taken from it than it held, and no delivery is dated after the day it was recorded. Both are conditions on the container's type, so they cover any mutation that's added later.
+**Checked on every call:** no container is saved with more taken from it than it held, and no delivery is dated after the day it was recorded. Both are conditions on the container's type, so they cover any mutation that's added later. Two rules of the store are also checked and not proved: no label names an unlisted food, and only an account that's called "Manager" changes its own name.
 
 **Checked by the compiler:** no change skips the rules' proofs, and none of the kitchen's routes looks up an account, which is where email addresses are kept. That no route gives an address away to a cook or a visitor is tested, by comparing its replies for two different addresses.
 
-**Only tested:** everything that the page shows and sends, who may read what, who may invite and disable whom, relabeling, moving a container, the name that it's shown by, histories, the list of what was made from a container, and the waste report. The tests include people racing for one container, lost replies, crashes, midnight, and 17,000 containers in the built server. src/model.tests has four people work in the server and in a plain model, and compares their refusals, lists, histories and totals of waste.
+**Only tested:** everything that the page shows and sends, who may read what, who may invite and disable whom, that a chef can't rename someone who has joined, giving older labels their food at an upgrade, moving a container, the name that it's shown by, histories, the list of what was made from a container, and the waste report's totals. The tests include people racing for one container, lost replies, crashes, midnight, and 17,000 containers in the built server. src/model.tests has four people work in the server and in a plain model, and compares their refusals, lists, wrong labels, histories, and totals and blame of waste.
 
 ## Reading it
 
@@ -74,6 +78,6 @@ Stet's pages are experimental, and `stet doc KNOWN.pages` lists their known bugs
 For a hosting service, run `stet release --verify --target x86_64-linux-gnu` and then `stet deploy docker`, which adds a Dockerfile and out/backup. Ship everything in out/, and give it these settings. `stet doc DEPLOY BACKUPS` has the rest.
 - HOST=0.0.0.0 serves other machines, and PORT is 8080 by default. HOSTS lists the names that people call it by, separated by commas, such as notes.example.com or a router's nas.lan or nas.fritz.box. The server refuses any other, apart from an address or a local name such as localhost.
 - STET_BEHIND_PROXY=https says that a proxy in front of it handles TLS. With no proxy, as on a local network, set it to `none`. Passwords and cookies then travel unencrypted.
-- DATA is the folder that it saves in, which has to be on a disk that lasts. After the first start, set DATA_THERE=1, so that it won't start empty if that disk is missing. Back it up with `out/backup --from FOLDER --to NEW_FOLDER`, and never with cp.
+- DATA is the folder that it saves in, which has to be on a disk that lasts. After the first start, set DATA_THERE=1, so that it won't start empty if that disk is missing. Back it up with `out/backup --from FOLDER --to NEW_FOLDER`, and never with cp. Do that before an upgrade, since a release from before labels had their food can't open what this one saves.
 - ADMIN_EMAIL and ADMIN_PASSWORD add a manager, who is called "Manager" until they give their name. Use an address that's yours, since its mail can reset the password. If no manager can sign in, a new address adds another.
 - SMTP is the mail relay's HOST:PORT, and SMTP_LOGIN is user:password@HOST if it needs a login. MAIL_FROM is the sender's address, and SITE_URL is where a mail's links lead.

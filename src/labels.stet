@@ -41,7 +41,7 @@ export mutation relabel(user: User, edit db: State, seen: Seen<NewLabel>) {
 
   claim db.labels.differs_only_at((old db).labels, written.number)
 
-  // It's accepted just when it names a listed food, or the container is none.
+  // It's accepted just when it names a listed food, or neither it nor its container has one.
   claim succeeds
     == ((old db).containers.row(written.number) is not none
       and if written.food_id is some(id) {
