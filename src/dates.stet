@@ -1,7 +1,7 @@
 // Works out last good days. None is saved, so a corrected delivery or a new shelf life reaches
 // everything that was made from it, with nothing to bring up to date.
 import time { Date }
-import ./facts { is_traced }
+import ./facts { came_with_a_pour, counts, is_traced, was_poured }
 import ./records { Container, Delivery, Draw, Food }
 import ./state { State }
 
@@ -105,6 +105,28 @@ pub fn counts_only_its_own(db: State, number: Int) -> Bool {
   pours =
     db.draws.all_with_key(it => it.container, number).values().filter(it => it.into() == number)
   inherited = Set.of(pours.flat_map(pour => db.containers.get(pour.from)?.sources else []))
+
+  // `inherited` has just what came with a pour. Without these steps, the proof takes a long search.
+  prove every pour in pours { was_poured(db, pour.from, number) }
+  prove every source in inherited {
+    any pour in pours { counts(db, pour.from, source) }
+  }
+
+  prove every source in inherited { came_with_a_pour(db, number, source) }
+  prove every id: Text {
+    if db.draws.row(id) is some(pour) and pour.into() == number { pours.has(pour) }
+  }
+
+  prove every pour in pours {
+    every source: Int {
+      if counts(db, pour.from, source) { inherited.has(source) }
+    }
+  }
+
+  prove every source: Int {
+    if came_with_a_pour(db, number, source) { inherited.has(source) }
+  }
+
   container.sources.all(source => source == number or inherited.has(source))
 }
 

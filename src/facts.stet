@@ -79,7 +79,7 @@ pub spec fn is_traced(db: State, number: Int) -> Bool {
   }
 }
 
-spec fn came_with_a_pour(db: State, number: Int, source: Int) -> Bool {
+pub spec fn came_with_a_pour(db: State, number: Int, source: Int) -> Bool {
   any id: Text {
     db.draws.row(id) is some(pour) and pour.into() == number and counts(db, pour.from, source)
   }
