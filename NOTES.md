@@ -9,7 +9,7 @@ None.
 ### Who may do what
 
 - A visitor sees nothing of the kitchen. People get in by invitation.
-- A **cook** sees everything about the food. They record and correct deliveries, and split, mix, use, throw out, move and relabel containers. They can take back their own entries, but a mixture only until the end of the kitchen's day on which it was mixed.
+- A **cook** sees everything about the food. They record and correct deliveries, and split, mix, freeze, thaw, use, throw out, move and relabel containers. They can take back their own entries, but a mixture, a freezing or a thawing only until the end of the kitchen's day on which it was made.
 - A **chef** also keeps the list of foods, sets the kitchen's time zone, can take back anyone's entry, and invites and disables cooks.
 - A **manager** also gives out roles.
 - Only chefs and managers see email addresses.
@@ -21,9 +21,18 @@ None.
 - Correcting a delivery corrects everything that was made from it, however many steps away.
 - The ingredient that's named for a date is really in that container, and really runs out on that day.
 - A delivery is never dated later than the day it was first recorded, so old food can't be passed off as new.
-- Food that's past its last good day is never used, split or mixed.
+- Food that's past its last good day is never used, split, mixed, frozen or thawed.
 - Once the day of mixing is over, no cook can get a mixture's ingredients back out of it.
 - Every container that holds anything is on the discard list or the use-first list.
+
+### Freezing
+
+- Freezing never buys time out of the freezer: thawed food has at most the days that it had left when frozen, whatever is corrected later.
+- Food that was past its date when frozen or thawed is never good again by that, nor is anything made from it.
+- Nothing that has been thawed is frozen again, however it was split or mixed.
+- Frozen food is never mixed, and only frozen food is thawed.
+- Nothing is frozen, or recorded as arriving frozen, unless each of its ingredients has days frozen at the time.
+- Once the day of a freezing or a thawing is over, no cook can undo it.
 
 ### Labels
 
@@ -31,13 +40,13 @@ None.
 
 ### Weights
 
-- Splitting and mixing keep the weight to the gram.
+- Splitting, mixing, freezing and thawing keep the weight to the gram.
 - Nobody takes more from a container than it holds, even when two cooks draw from it at once.
 - Every gram that has left a container is on record: in another container, used, thrown out or found missing.
 
 ### The record
 
-- Every delivery, split, mixture, use, loss and correction has the name of the person who made it, and the time.
+- Every delivery, split, mixture, freezing, thawing, use, loss and correction has the name of the person who made it, and the time.
 - Nothing is erased. An entry that's taken back stays in the history, and so does what a delivery said before it was corrected.
 - A container's number is never given to another.
 - No later change to a date or a shelf life moves the blame that's saved with a loss.
@@ -50,6 +59,18 @@ None.
 - A food's new days reach what's on the shelves, and every mixture that it's in, whether they're longer or shorter.
 - A mixture has its own shelf life only if its name was listed when it was mixed. Those days count from the day that it's entered.
 - A use-by date on the supplier's pack can shorten a delivery's life, and never lengthens it.
+- A food has both its days frozen and its days thawed, each from 0 to 3,650, or neither.
+- An ingredient is a delivery or a listed mixture, and has its own date in each container that it's in. If it's in one twice, the earlier date counts, and it's shown once.
+- Frozen, an ingredient is good through the day of freezing plus its days frozen, even if that's sooner than its unfrozen date, or later than the date on its pack.
+- Thawed, it has the days that it had left when frozen, but at most its days thawed, counted from the day of thawing.
+- An ingredient that turns out to have been past its date when frozen, or to have no days frozen, keeps its unfrozen date, even after thawing. One that was past its frozen date when thawed keeps that date.
+- A delivery that arrived frozen counts as frozen on its delivery day, with all its ordinary days left. A date on its pack caps it, frozen or thawed.
+- That mark can't be corrected. Such a delivery can be corrected to a food that can't be frozen, and is then still marked as frozen, with its unfrozen date.
+- Freezing or thawing moves a weight, all by default, into a new container of the same food, whose place starts blank. It's neither use nor waste.
+- "Freeze" and "Thaw" are stopped if the new date has changed since the cook saw it, as at midnight, and they can then press again.
+- If several ingredients can't be frozen, the refusal names each such food once. A retired food can still be frozen.
+- Frozen food can be used, thrown out, moved and split, and its portions are frozen. It isn't offered for a mixture, and the picker says why.
+- A label says "Frozen", or "Don't refreeze" if anything in it was thawed. The total weight of the frozen containers includes those that are past their date.
 - If several ingredients run out on one day, the one that was entered first is named.
 - A delivery that's already past its date can be recorded, and goes straight to the discard list.
 - Deliveries are weighed in kilograms, and everything else in grams. A container holds at most 1,000 kg.
@@ -62,7 +83,7 @@ None.
 - Any cook may correct any delivery, even if that takes food off the discard list.
 - A delivery's weight can't be corrected to less than has been taken from it. Raising a used-up delivery's weight puts the difference back on the lists.
 - A container can be taken back only while nothing has been taken from it. What went into it goes back where it came from.
-- A cook isn't offered to take back their mixture after its day, and is told to ask a chef if they try. That day is the one it was entered under, in whatever time zone the kitchen has now.
+- A cook isn't offered to take back their mixture, freezing or thawing after its day, and is told to ask a chef if they try. That day is the one it was entered under, in whatever time zone the kitchen has now.
 - Names that differ only in case, spacing, invisible characters or a curly apostrophe are one name, for a food and for a mixture. Accents count.
 - Two foods can't have one name. A retired food takes no new deliveries, and still dates what it's in, and any mixture that's given its name.
 - The first screen's use-first list covers today and the next six days. The rest are under Containers.
