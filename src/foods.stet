@@ -6,31 +6,54 @@ import server/backend { Staff, Tx, User }
 import ../share/names
 import ../share/values { FoodName, KeepsDays }
 import ./access
-import ./records { Food }
+import ./records { Food, FreezerDays }
 import ./state { State }
 
-pub data FoodDetails { name: FoodName, keeps_days: KeepsDays }
-pub data ListedFood { key id: Text, name: FoodName, keeps_days: KeepsDays, is_retired: Bool }
+// A food as its form has it.
+pub data FoodDetails {
+  name: FoodName,
+  keeps_days: KeepsDays,
+  days_frozen: KeepsDays? = none,
+  days_thawed: KeepsDays? = none,
+}
+
+pub data ListedFood {
+  key id: Text,
+  name: FoodName,
+  keeps_days: KeepsDays,
+  days_frozen: KeepsDays?,
+  days_thawed: KeepsDays?,
+  is_retired: Bool,
+}
 
 pub ListedFood is fields.Fields
 
 // In alphabetical order.
 export query list(_user: User, db: State) -> List<ListedFood> {
   db.foods.all_by(it => it.name).map(row => {
-    Food { name, keeps_days, is_retired } = row.value()
-    ListedFood { id: row.key(), name, keeps_days, is_retired }
+    food = row.value()
+    FoodDetails { name, keeps_days, days_frozen, days_thawed } = details_of(food)
+    ListedFood {
+      id: row.key(),
+      name,
+      keeps_days,
+      days_frozen,
+      days_thawed,
+      is_retired: food.is_retired,
+    }
   })
 }
 
 export mutation add(_chef: Staff, edit db: State, edit tx: Tx, details: FoodDetails) -> Text {
-  claim if succeeds { db.foods.row(result)?.keeps_days == details.keeps_days }
+  claim if succeeds { has_days(db, result, details) }
   claim if succeeds {
     (old db).foods.row(result) is none and db.foods.differs_only_at((old db).foods, result)
   }
 
   id = tx.new_id()
   name = free_name(db, id, details.name)
-  db.foods.insert(id, Food { name, keeps_days: details.keeps_days })
+  freezer_days = read_freezer_days(details)
+  db.foods.insert(id, Food { name, keeps_days: details.keeps_days, freezer_days })
   id
 }
 
@@ -43,17 +66,45 @@ export mutation update(
   // The days that the chef typed are saved, and no other food changes.
   claim if succeeds {
     (old db).foods.row(id) is some(was)
-      and change.over(FoodDetails { name: was.name, keeps_days: was.keeps_days }) returns entered
-      and db.foods.row(id)?.keeps_days == entered.keeps_days
+      and change.over(details_of(was)) returns entered
+      and has_days(db, id, entered)
   }
 
   claim db.foods.differs_only_at((old db).foods, id)
 
   saved = access.food_to_change(db, chef, id)
-  typed = change.over(FoodDetails { name: saved.name, keeps_days: saved.keeps_days })
+  typed = change.over(details_of(saved))
   name = free_name(db, id, typed.name)
-  db.foods.put(id, Food { ..saved, name, keeps_days: typed.keeps_days })
-  FoodDetails { name, keeps_days: typed.keeps_days }
+  freezer_days = read_freezer_days(typed)
+  db.foods.put(id, Food { ..saved, name, keeps_days: typed.keeps_days, freezer_days })
+  FoodDetails { ..typed, name }
+}
+
+spec fn has_days(db: State, id: Str, typed: FoodDetails) -> Bool {
+  db.foods.row(id) is some(food)
+    and food.keeps_days == typed.keeps_days
+    and food.freezer_days?.frozen == typed.days_frozen
+    and food.freezer_days?.thawed == typed.days_thawed
+}
+
+fn details_of(food: Food) -> FoodDetails {
+  Food { name, keeps_days, freezer_days, .. } = food
+  FoodDetails {
+    name,
+    keeps_days,
+    days_frozen: freezer_days?.frozen,
+    days_thawed: freezer_days?.thawed,
+  }
+}
+
+fn read_freezer_days(details: FoodDetails) -> FreezerDays? {
+  both = "Give both its days frozen and its days thawed, or neither."
+  match (details.days_frozen, details.days_thawed) {
+    (some(frozen), some(thawed)) => FreezerDays { frozen, thawed }
+    (none, none) => none
+    (none, some(_)) => fail calls.invalid(both, field: "days_frozen")
+    (some(_), none) => fail calls.invalid(both, field: "days_thawed")
+  }
 }
 
 export mutation set_retired(chef: Staff, edit db: State, id: Text, is_retired: Bool) {

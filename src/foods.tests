@@ -2,7 +2,7 @@ import test_tabs { css }
 import server/scenarios
 import ./account { new_chef, new_cook }
 import ./dates { march }
-import ./helpers { deliver, mixed, open_kitchen }
+import ./helpers { column, deliver, mixed, open_kitchen }
 import ./main { play }
 import ./mixing
 import ./stock
@@ -38,6 +38,39 @@ test "a repeated name or an impossible number of days is explained" with scenari
     tab.type("Days it keeps", "9")
     tab.click("Add food")
     expect tab.is_visible("Crème fraîche is already on the list.")
+  })
+}
+
+test "a chef gives a food its days frozen and thawed, both or neither" with scenarios, test_tabs {
+  play(() => {
+    tab = new_chef("Ines").open_tab("/foods")
+    both = "Give both its days frozen and its days thawed, or neither."
+    tab.type("New food", "Salmon")
+    tab.type("Days it keeps", "3")
+    tab.type(each("Days frozen", "Days thawed"), "9")
+    tab.click("Add food")
+    expect tab.is_visible(both)
+    tab.type("Days frozen", "3651")
+    tab.type("Days thawed", "0")
+    tab.click("Add food")
+    expect tab.is_visible("Enter from 0 to 3,650 days.")
+    tab.type("Days frozen", "60")
+    tab.click("Add food")
+    expect [2, 3, 4].flat_map(it => column(tab, it)) == ["3 days", "60 days", "Same day"]
+
+    // An edit of something else keeps them.
+    tab.click("Edit Salmon")
+    tab.type("Days", "4")
+    tab.click("Save")
+    expect [2, 3, 4].flat_map(it => column(tab, it)) == ["4 days", "60 days", "Same day"]
+
+    tab.click("Edit Salmon")
+    tab.type("Days frozen", "")
+    tab.click("Save")
+    expect tab.is_visible(both)
+    tab.type("Days thawed", "")
+    tab.click("Save")
+    expect [2, 3, 4].flat_map(it => column(tab, it)) == ["4 days", "Can't be frozen", ""]
   })
 }
 

@@ -79,7 +79,13 @@ pub fn correct_food(cook: TestClient, number: Int, name: Str) {
 
 pub fn change_food(chef: TestClient, name: Str, make_edit: fn(edit FoodDetails)) {
   listed = chef.send(Server.foods.list()).first_where(food => food.name == name) else never
-  seen = FoodDetails { name: listed.name, keeps_days: listed.keeps_days }
+  seen = FoodDetails {
+    name: listed.name,
+    keeps_days: listed.keeps_days,
+    days_frozen: listed.days_frozen,
+    days_thawed: listed.days_thawed,
+  }
+
   var changed = copy seen
   make_edit(edit changed)
   _ = chef.send(Server.foods.update(listed.id, Edit.of(seen, changed)))

@@ -6,7 +6,15 @@ import ../share/values { FoodName, KeepsDays, ShortText }
 import ../share/weights { Grams }
 
 // A retired food takes no new deliveries, and still dates the containers that it's in.
-pub data Food { name: FoodName, keeps_days: KeepsDays, is_retired: Bool = false }
+pub data Food {
+  name: FoodName,
+  keeps_days: KeepsDays,
+  is_retired: Bool = false,
+  freezer_days: FreezerDays? = none,  // Without these, it can't be frozen.
+}
+
+// How long a food keeps frozen, and the most that it keeps once it's thawed.
+pub data FreezerDays { frozen: KeepsDays, thawed: KeepsDays }
 
 // Who made an entry, and when.
 pub data Stamp { user_id: Text, at: Moment }

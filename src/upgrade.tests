@@ -2,7 +2,6 @@
 // blame.
 import time { Date }
 import server/members
-import server/rules
 import server/saved_state
 import server/scenarios { kill, start }
 import server/store

@@ -12,6 +12,8 @@ view FoodsScreen() at "/foods" in Shell {
   live columns = [
     data_table.column("name", "Food"),
     data_table.column("keeps_days", "Keeps", cell_class: "card-top"),
+    data_table.column("days_frozen", "Frozen"),
+    data_table.column("days_thawed", "Thawed"),
     data_table.actions_column("Change", width: 200),
   ]
   live table = data_table.table(@listed, food => food.id, @columns, default_sort: "name")
@@ -22,7 +24,8 @@ view FoodsScreen() at "/foods" in Shell {
     <hgroup>
       <h1>"Foods"</h1>
       <p>
-        "A food that keeps 3 days, and is delivered or mixed on Monday, is good through Thursday."
+        "A food that keeps 3 days, and is delivered or mixed on Monday, is good through Thursday. "
+        "It can be frozen only if it has days frozen and days thawed."
       </p>
     </hgroup>
   </header>
@@ -35,6 +38,8 @@ view FoodsScreen() at "/foods" in Shell {
           if food.is_retired { " " <span class="badge">"Retired"</span> }
         }
         "keeps_days" => "{keeps_text(food.keeps_days)}"
+        "days_frozen" => "{food.days_frozen.map(keeps_text) else "Can't be frozen"}"
+        "days_thawed" => "{food.days_thawed.map(keeps_text) else ""}"
         else => if @me.is_chef {
           <FoodButtons food={food} on.open={@edited_id = food.id}/>
         }
@@ -61,6 +66,20 @@ view NewFoodForm() {
   >
     <Field label="New food" id="new-food" name="name" required autocomplete="off"/>
     <Field label="Days it keeps" name="keeps_days" inputmode="numeric" required autocomplete="off"/>
+    <Field
+      label="Days frozen"
+      name="days_frozen"
+      inputmode="numeric"
+      autocomplete="off"
+      placeholder="Optional"
+    />
+    <Field
+      label="Days thawed"
+      name="days_thawed"
+      inputmode="numeric"
+      autocomplete="off"
+      placeholder="Optional"
+    />
     <button class="primary"><Icon name={icons.plus}/>"Add food"</button>
   </form>
 }
@@ -79,7 +98,12 @@ view FoodButtons(food: ListedFood, on.open) {
 }
 
 view FoodEditor(food: ListedFood, on.close) {
-  var draft = Draft.of(FoodDetails { name: food.name, keeps_days: food.keeps_days })
+  var draft = Draft.of(FoodDetails {
+    name: food.name,
+    keeps_days: food.keeps_days,
+    days_frozen: food.days_frozen,
+    days_thawed: food.days_thawed,
+  })
 
   <FormDialog
     title="Edit {food.name}"
@@ -97,6 +121,18 @@ view FoodEditor(food: ListedFood, on.close) {
       <div class="fields">
         <Field label="Name" value={edit @draft.name} required/>
         <Field label="Days" value={edit @draft.keeps_days} inputmode="numeric" required/>
+        <Field
+          label="Days frozen"
+          value={edit @draft.days_frozen}
+          inputmode="numeric"
+          placeholder="Optional"
+        />
+        <Field
+          label="Days thawed"
+          value={edit @draft.days_thawed}
+          inputmode="numeric"
+          placeholder="Optional"
+        />
       </div>
       <FormButtons submit="Save" on.cancel={on.close()}/>
     </form>
