@@ -21,14 +21,14 @@ test "the lists have each container under its day, with the ingredient responsib
     tab = ann.open_tab("/")
     expect tab.texts(css(".week strong")) == ["2", "0", "0", "0", "1", "0", "1"]
     expect tab.texts(css(".discard .what")) == ["Cream #5 1 kg", "Dill #4 70 g"]
-    expect tab.texts(css(".discard .why"))[0]
-      == "Ended Feb 26 because of its own date delivered Feb 21, keeps 5 days"
+    expect tab.texts(css(".discard .why"))[0] == "Ended Feb 26. Delivered Feb 21, keeps 5 days"
     expect tab.texts(css(".use-first h3"))
       == ["Mon Today, Mar 1", "Fri Friday, Mar 5", "Sun Sunday, Mar 7"]
     expect tab.texts(css(".use-first .what"))
       == ["Sauce #6 350 g", "Sauce #7 200 g · Line", "Cream #2 1.5 kg", "Mustard #8 5 g"]
     expect tab.texts(css(".use-first .why"))[1]
       == "Because of Dill #3 delivered Feb 26, keeps 3 days"
+    expect tab.texts(css(".use-first .why"))[2] == "Delivered Feb 28, keeps 5 days"
     expect tab.texts(css(".day-card header p"))
       == ["2 containers, 1.07 kg", "2 containers, 550 g", "1 container, 1.5 kg", "1 container, 5 g"]
     expect tab.is_visible("2 containers keep for a week or more")

@@ -21,7 +21,7 @@ test "the shelves are listed by date, and what's finished is listed apart" with 
     expect column(tab, 2) == ["1.5 kg", "1.5 kg", "999 g", "1.5 kg"]
     expect column(tab, 4)
       == ["Sun Feb 28 Discard", "Mon Mar 1 Today", "Tue Mar 2 Tomorrow", "Sun May 30"]
-    expect column(tab, 5)[2] == "its own date delivered Feb 25, keeps 5 days"
+    expect column(tab, 5)[2] == "Delivered Feb 25, keeps 5 days"
 
     tab.type("Search", "#3")
     expect column(tab, 1) == ["Dill #3"]

@@ -60,13 +60,13 @@ pub view Urgency(container: Summary, today: Date) {
 // A container isn't named as its own cause, so the dates that come from elsewhere stand out.
 pub view Reason(container: Summary, today: Date) {
   if container.cause.number == container.number {
-    <span class="cause muted">
-      "its own date " <small>{basis_text(container.cause, today)}</small>
-    </span>
+    <span class="muted">{capitalized(basis_text(container.cause, today))}</span>
   } else {
     <CauseText cause={container.cause} today={today}/>
   }
 }
+
+fn capitalized(text: Str) -> Text { text[..1].upper_ascii() + text[1..] }
 
 pub view CauseText(cause: Cause, today: Date) {
   <span class="cause">

@@ -165,12 +165,15 @@ view UseFirstList(week: [DayGroup], in_all: Int, today: Date) {
 }
 
 view BoardRow(container: Summary, today: Date, fate: Fate) {
+  is_own_date = container.cause.number == container.number
+
   <li class="board-row">
     <WhatAndWhere container={container}/>
     <div class="why">
       if container.last_day < today {
-        "Ended {date_text(container.last_day, today)} because of "
-      } else {
+        "Ended {date_text(container.last_day, today)}"
+        if is_own_date { ". " } else { " because of " }
+      } else if not is_own_date {
         "Because of "
       }
       <Reason container={container} today={today}/>
