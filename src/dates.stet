@@ -2,7 +2,8 @@
 // everything that was made from it, with nothing to bring up to date.
 import time { Date }
 import ./facts { came_with_a_pour, counts, is_traced, was_poured }
-import ./records { Container, Delivery, Draw, Food }
+import ./records { Container, Draw }
+import ./shelf_life { ShelfLife }
 import ./state { State }
 
 // A last good day, and the number of the delivery or mixture that's responsible for it.
@@ -37,18 +38,20 @@ pub fn deadline(db: State, container: Container) -> Deadline {
   earliest(db, container.sources) else panic("all food comes from a delivery")
 }
 
-// The limit that a delivery or a mixture sets by itself, whatever it was made from. It's none for a
-// mixture that isn't a listed food.
-pub fn own_limit(db: State, number: Int) -> Date? {
+// The limit that a delivery or a mixture sets by itself, whatever it was made from.
+pub fn own_limit(db: State, number: Int) -> Date? { shelf_life_of(db, number)?.last_day(none) }
+
+// This is none for a mixture that isn't a listed food.
+pub fn shelf_life_of(db: State, number: Int) -> ShelfLife? {
   claim if db.containers.get(number) is some(saved)
       and saved.origin is :delivery(delivery)
       and db.foods.get(delivery.food_id) is some(food) {
-    result == delivery_limit(delivery, food)
+    result == ShelfLife { food, since: delivery.delivered_on, printed_date: delivery.printed_date }
   }
 
   claim if db.containers.get(number) is some(saved) and saved.origin is :mixture(mixture) {
     if mixture.food_id is some(id) and db.foods.get(id) is some(food) {
-      result == keeps_until(saved.made_on, food)
+      result == ShelfLife { food, since: saved.made_on }
     } else {
       result is none
     }
@@ -56,29 +59,18 @@ pub fn own_limit(db: State, number: Int) -> Date? {
 
   container = try db.containers.get(number)
   match container.origin {
-    :delivery(delivery) => delivery_limit(delivery, try db.foods.get(delivery.food_id))
-    :mixture(mixture) => keeps_until(container.made_on, try db.foods.get(try mixture.food_id))
+    :delivery(delivery) => ShelfLife {
+      food: try db.foods.get(delivery.food_id),
+      since: delivery.delivered_on,
+      printed_date: delivery.printed_date,
+    }
+    :mixture(mixture) => ShelfLife {
+      food: try db.foods.get(try mixture.food_id),
+      since: container.made_on,
+    }
     :portion(_) => none
   }
 }
-
-// A date on the pack can shorten the chef's shelf life, and never lengthens it.
-fn delivery_limit(delivery: Delivery, food: Food) -> Date {
-  spec by_shelf_life = keeps_until(delivery.delivered_on, food)
-  claim result <= by_shelf_life and result <= (delivery.printed_date else by_shelf_life)
-  claim result == by_shelf_life or result == delivery.printed_date
-
-  last_day = keeps_until(delivery.delivered_on, food)
-  if delivery.printed_date is some(printed) and printed < last_day { printed } else { last_day }
-}
-
-pub fn keeps_until(start: Date, food: Food) -> Date {
-  claim result.day_number() == min(start.day_number() + food.keeps_days, last_date.day_number())
-
-  start.plus_days(food.keeps_days) else last_date
-}
-
-const last_date = Date { year: 9999, month: 12, day: 31 }
 
 pub fn is_good_on(db: State, number: Int, day: Date) -> Bool {
   db.containers.get(number) is some(container)

@@ -1,4 +1,4 @@
-import ./records { Mixture, Origin, Stamp }
+import ./records { Delivery, Food, Mixture, Origin, Stamp }
 
 pub fn march(day: Int) -> Date { Date.of(2027, 3, day) else never }
 
@@ -45,10 +45,4 @@ test "a mixture that isn't listed sets no limit" {
   add(edit db, delivered("cream", 9), [1])
   add(edit db, :mixture(Mixture { name: "Special", food_id: none }), [1, 2])
   expect earliest(db, [1, 2]) == Deadline { day: march(14), source: 1 }
-}
-
-test "days are counted across a leap day and a new year" {
-  (start, expected) = each(("2028-02-27", "2028-03-01"), ("2027-12-30", "2028-01-02"))
-  dill = Food { name: "Dill", keeps_days: 3 }
-  expect "{keeps_until(Date.parse(start) else never, dill)}" == expected
 }

@@ -15,6 +15,7 @@ import ./refusals
 import ./rule_lemmas {
   adds_up, keeps_the_rules, only_adds_sound_draws, only_adds_traced_containers,
 }
+import ./shelf_life { keeps_until }
 import ./state { State }
 import ./summaries { Cause, summarize }
 
@@ -70,7 +71,7 @@ export mutation mix(user: User, edit db: State, edit tx: Tx, details: MixtureDet
   // It has a limit of its own just when it has a listed food's name, and that counts from today.
   claim if succeeds {
     dates.own_limit(db, result)
-      == foods.named(old db, details.name).map(((_, food)) => dates.keeps_until(today, food))
+      == foods.named(old db, details.name).map(((_, food)) => keeps_until(today, food))
   }
 
   // These are for the proofs of `State.rules`.
@@ -162,7 +163,7 @@ export query forecast(
   name: Text,
 ) -> Forecast? {
   spec by_itself =
-    foods.named(db, name).map(((_, food)) => dates.keeps_until(kitchen.today(db, now), food))
+    foods.named(db, name).map(((_, food)) => keeps_until(kitchen.today(db, now), food))
 
   // It's no later than any ingredient's limit or the mixture's own, and it's one of those.
   claim if succeeds and result is some(shown) {
@@ -183,7 +184,7 @@ export query forecast(
 
   first = try dates.earliest(db, all_sources(look_up(db, user, numbers)))
   listed = foods.named(db, name)?.1
-  own_limit = listed.map(food => dates.keeps_until(kitchen.today(db, now), food))
+  own_limit = listed.map(food => keeps_until(kitchen.today(db, now), food))
   own_keeps_days = listed.map(food => Int(food.keeps_days))
   if own_limit is some(last_day) and last_day < first.day {
     return Forecast { last_day, ingredient: none, own_keeps_days }

@@ -37,6 +37,11 @@ pub data Mixture { name: FoodName, food_id: Text? }
 // lie between them.
 pub type Origin = delivery(Delivery) | mixture(Mixture) | portion(Int)
 
+// When an ingredient was frozen, and thawed if it has been. `arrival` is its day of delivery, which
+// may yet be corrected.
+pub data Freezing { frozen_on: FrozenOn, thawed_on: Date? = none }
+pub type FrozenOn = arrival | day(Date)
+
 // A container is filled once, when it's made. After that, food only leaves it.
 pub data Container {
   origin: Origin,

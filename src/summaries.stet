@@ -6,6 +6,7 @@ import ../share/values { ShortText }
 import ./dates { Deadline }
 import ./facts { food_in, has_true_label }
 import ./records { Container, Food, Label }
+import ./shelf_life { keeps_until }
 import ./state { State }
 
 pub data Summary {
@@ -89,7 +90,7 @@ pub fn cause_of(db: State, deadline: Deadline) -> Cause {
   Cause {
     number: deadline.source,
     name: food.name,
-    basis: if deadline.day < dates.keeps_until(since, food) { :printed } else { basis },
+    basis: if deadline.day < keeps_until(since, food) { :printed } else { basis },
     since,
     keeps_days: food.keeps_days,
   }

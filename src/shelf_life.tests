@@ -1,0 +1,58 @@
+import ./dates { march }
+import ./records { FreezerDays }
+
+// It keeps 3 days, 10 frozen and 2 thawed, and came on March 1.
+fn salmon(printed: Int? = none) -> ShelfLife {
+  freezer_days = FreezerDays { frozen: 10, thawed: 2 }
+  food = Food { name: "Salmon", keeps_days: 3, freezer_days }
+  ShelfLife { food, since: march(1), printed_date: printed.map(march) }
+}
+
+fn frozen(day: Int, thawed: Int? = none) -> Freezing {
+  Freezing { frozen_on: :day(march(day)), thawed_on: thawed.map(march) }
+}
+
+fn arrived_frozen(thawed: Int? = none) -> Freezing {
+  Freezing { frozen_on: :arrival, thawed_on: thawed.map(march) }
+}
+
+fn ends(day: Int, rule: ColdRule) -> ColdLimit { ColdLimit { day: march(day), rule } }
+
+test "frozen food keeps its days frozen, if it was in date" {
+  expect salmon().cold_limit(frozen(4)) == ends(14, :days_frozen(10))
+  expect salmon(printed: 2).cold_limit(frozen(2)) == ends(12, :days_frozen(10))
+  expect salmon().cold_limit(frozen(5, each(none, some(6)))) == ends(4, :frozen_too_late)
+  expect salmon(printed: 2).cold_limit(frozen(3)) == ends(2, :frozen_too_late)
+}
+
+test "thawed food has the days that it had left, up to its days thawed" {
+  expect salmon().cold_limit(frozen(1, 8)) == ends(10, :days_thawed(2))
+  expect salmon().cold_limit(frozen(3, 8)) == ends(9, :days_left(1))
+  expect salmon().cold_limit(frozen(4, 8)) == ends(8, :days_left(0))
+  expect salmon(printed: 2).cold_limit(frozen(1, 8)) == ends(9, :days_left(1))
+}
+
+test "food can be thawed on its last frozen day, and after that keeps its frozen date" {
+  expect salmon().cold_limit(frozen(1, 11)) == ends(13, :days_thawed(2))
+  expect salmon().cold_limit(frozen(1, 12)) == ends(11, :thawed_too_late(10))
+}
+
+test "a pack caps what arrived frozen, and doesn't use up its days" {
+  expect salmon().cold_limit(arrived_frozen()) == ends(11, :days_frozen(10))
+  expect salmon(printed: 9).cold_limit(arrived_frozen()) == ends(9, :pack)
+  expect salmon(printed: 9).cold_limit(arrived_frozen(6)) == ends(8, :days_thawed(2))
+  expect salmon(printed: 9).cold_limit(arrived_frozen(each(8, 10, 12))) == ends(9, :pack)
+}
+
+test "a food that has no days frozen keeps its unfrozen date" {
+  var life = salmon(printed: each(none, some(2)))
+  life.food.freezer_days = none
+  freezing = each(frozen(2), frozen(2, 9), arrived_frozen(), arrived_frozen(9))
+  expect life.last_day(freezing) == life.last_day(none)
+}
+
+test "days are counted across a leap day and a new year" {
+  (start, expected) = each(("2028-02-27", "2028-03-01"), ("2027-12-30", "2028-01-02"))
+  dill = Food { name: "Dill", keeps_days: 3 }
+  expect "{keeps_until(Date.parse(start) else never, dill)}" == expected
+}
