@@ -7,7 +7,7 @@ import ./access
 import ./dates
 import ./deliveries { DeliveryDetails, is_saved_as }
 import ./ledger
-import ./records { Container, Correction, Delivery }
+import ./records { Container, Correction, Delivery, Source }
 import ./state { State }
 
 // This is none unless the container is a delivery that can be corrected.
@@ -101,7 +101,7 @@ spec fn is_fair(db: State, number: Int, typed: DeliveryDetails) -> Bool {
 
 spec fn limits_all(db: State, number: Int, typed: DeliveryDetails) -> Bool {
   db.foods.row(typed.food_id else "") is some(food) and every other: Int {
-    if db.containers.row(other) is some(made) and made.sources.has(number) {
+    if db.containers.row(other) is some(made) and made.sources.has(Source { number }) {
       dates.earliest(db, made.sources) is some(found)
         and found.day.day_number() <= typed.delivered_on.day_number() + food.keeps_days
         and found.day <= (typed.printed_date else found.day)

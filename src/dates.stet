@@ -2,16 +2,16 @@
 // everything that was made from it, with nothing to bring up to date.
 import time { Date }
 import ./facts { came_with_a_pour, counts, is_traced, was_poured }
-import ./records { Container, Draw }
+import ./records { Container, Draw, Source }
 import ./shelf_life { ShelfLife }
 import ./state { State }
 
-// A last good day, and the number of the delivery or mixture that's responsible for it.
-pub data Deadline { day: Date, source: Int }
+// A last good day, and the delivery or mixture that's responsible for it.
+pub data Deadline { day: Date, source: Source }
 
 // The earliest limit among `sources`. Of several on one day it names the oldest entry, so that an
 // ingredient is named before the mixture that it went into.
-pub fn earliest(db: State, sources: [Int]) -> Deadline? {
+pub fn earliest(db: State, sources: [Source]) -> Deadline? {
   claim every source in sources {
     if own_limit(db, source) is some(limit) { result is some(found) and found.day <= limit }
   }
@@ -21,13 +21,18 @@ pub fn earliest(db: State, sources: [Int]) -> Deadline? {
   }
 
   claim every source in sources {
-    if result is some(found) and own_limit(db, source) == found.day { found.source <= source }
+    if result is some(found) and own_limit(db, source) == found.day {
+      found.source.number <= source.number
+    }
   }
 
   var first: Deadline? = none
   for source in sources {
     day = own_limit(db, source) else continue
-    if first is some(so_far) and (so_far.day, so_far.source) < (day, source) { continue }
+    if first is some(so_far) and (so_far.day, so_far.source.number) < (day, source.number) {
+      continue
+    }
+
     first = Deadline { day, source }
   }
 
@@ -39,7 +44,9 @@ pub fn deadline(db: State, container: Container) -> Deadline {
 }
 
 // The limit that a delivery or a mixture sets by itself, whatever it was made from.
-pub fn own_limit(db: State, number: Int) -> Date? { shelf_life_of(db, number)?.last_day(none) }
+pub fn own_limit(db: State, source: Source) -> Date? {
+  shelf_life_of(db, source.number)?.last_day(source.freezing)
+}
 
 // This is none for a mixture that isn't a listed food.
 pub fn shelf_life_of(db: State, number: Int) -> ShelfLife? {
@@ -110,16 +117,16 @@ pub fn counts_only_its_own(db: State, number: Int) -> Bool {
   }
 
   prove every pour in pours {
-    every source: Int {
+    every source: Source {
       if counts(db, pour.from, source) { inherited.has(source) }
     }
   }
 
-  prove every source: Int {
+  prove every source: Source {
     if came_with_a_pour(db, number, source) { inherited.has(source) }
   }
 
-  container.sources.all(source => source == number or inherited.has(source))
+  container.sources.all(source => source.number == number or inherited.has(source))
 }
 
 // This holds in any State, and so whatever has been corrected since the two were mixed.

@@ -1,12 +1,14 @@
-import ./records { Delivery, Food, Mixture, Origin, Stamp }
+import ./records { Delivery, Food, Freezing, FreezerDays, Mixture, Origin, Stamp }
 
 pub fn march(day: Int) -> Date { Date.of(2027, 3, day) else never }
 
-fn add(edit db: State, origin: Origin, sources: List<Int>) {
+pub fn fresh(numbers: [Int]) -> List<Source> { numbers.map(number => Source { number }) }
+
+fn add(edit db: State, origin: Origin, numbers: List<Int>) {
   made = Stamp { user_id: "ann", at: Moment.epoch() }
   db.containers.insert(db.containers.size() + 1, Container {
     origin,
-    sources,
+    sources: fresh(numbers),
     made,
     made_on: march(10),
   })
@@ -28,21 +30,32 @@ test "a printed date counts only if it's sooner than the shelf life's" {
   (printed, expected) = each((12, 12), (14, 14), (30, 14))
   var db = with_foods()
   add(edit db, delivered("cream", 9, march(printed)), [1])
-  expect earliest(db, [1])?.day == march(expected)
+  expect earliest(db, fresh([1]))?.day == march(expected)
 }
 
 test "a mixture's own days count only if they end before every ingredient's" {
-  (dill_day, expected, source) = each((8, 11, 2), (9, 12, 2), (10, 12, 3))
+  (dill_day, expected, number) = each((8, 11, 2), (9, 12, 2), (10, 12, 3))
   var db = with_foods()
   add(edit db, delivered("cream", 9), [1])
   add(edit db, delivered("dill", dill_day), [2])
   add(edit db, :mixture(Mixture { name: "Dip", food_id: "dip" }), [1, 2, 3])
-  expect earliest(db, each([1, 2, 3], [3, 2, 1])) == Deadline { day: march(expected), source }
+  expect earliest(db, fresh(each([1, 2, 3], [3, 2, 1])))
+    == Deadline { day: march(expected), source: Source { number } }
 }
 
 test "a mixture that isn't listed sets no limit" {
   var db = with_foods()
   add(edit db, delivered("cream", 9), [1])
   add(edit db, :mixture(Mixture { name: "Special", food_id: none }), [1, 2])
-  expect earliest(db, [1, 2]) == Deadline { day: march(14), source: 1 }
+  expect earliest(db, fresh([1, 2])) == Deadline { day: march(14), source: Source { number: 1 } }
+}
+
+test "of one delivery that's in a mixture both fresh and thawed, the earlier date counts" {
+  (thawed_on, expected) = each((10, 12), (13, 14))
+  var db = with_foods()
+  _ = db.foods.update("cream", it => { it.freezer_days = FreezerDays { frozen: 30, thawed: 2 } })
+  add(edit db, delivered("cream", 9), [1])
+  freezing = Freezing { frozen_on: :day(march(10)), thawed_on: march(thawed_on) }
+  (unfrozen, thawed) = (Source { number: 1 }, Source { number: 1, freezing })
+  expect earliest(db, each([unfrozen, thawed], [thawed, unfrozen]))?.day == march(expected)
 }

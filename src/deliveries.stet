@@ -9,7 +9,7 @@ import ../share/weights { Kilograms }
 import ./facts { grams_in }
 import ./kitchen
 import ./ledger
-import ./records { Delivery }
+import ./records { Delivery, Source }
 import ./state { State }
 import ./summaries { Summary }
 
@@ -50,7 +50,9 @@ export mutation record(
   }
 
   // It counts itself, and nothing else.
-  claim if succeeds { db.containers.row(result.number)?.sources == [result.number] }
+  claim if succeeds {
+    db.containers.row(result.number)?.sources == [Source { number: result.number }]
+  }
 
   // It's accepted just when its food is in use, and its day has come.
   claim succeeds

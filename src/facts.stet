@@ -1,7 +1,7 @@
 // The terms that the claims about the containers are written in. None of this runs.
 import ./dates
 import ./kitchen
-import ./records { Destination }
+import ./records { Destination, Source }
 import ./state { State }
 
 pub spec fn grams_in(db: State, number: Int) -> Int {
@@ -9,7 +9,7 @@ pub spec fn grams_in(db: State, number: Int) -> Int {
 }
 
 // Whether the date of container `number` takes account of the delivery or mixture `source`.
-pub spec fn counts(db: State, number: Int, source: Int) -> Bool {
+pub spec fn counts(db: State, number: Int, source: Source) -> Bool {
   db.containers.row(number) is some(container) and container.sources.has(source)
 }
 
@@ -74,12 +74,14 @@ pub spec fn records_draw(
 
 // Whether all that a container counts, apart from itself, came with food that was poured into it.
 pub spec fn is_traced(db: State, number: Int) -> Bool {
-  every source: Int {
-    if counts(db, number, source) { source == number or came_with_a_pour(db, number, source) }
+  every source: Source {
+    if counts(db, number, source) {
+      source.number == number or came_with_a_pour(db, number, source)
+    }
   }
 }
 
-pub spec fn came_with_a_pour(db: State, number: Int, source: Int) -> Bool {
+pub spec fn came_with_a_pour(db: State, number: Int, source: Source) -> Bool {
   any id: Text {
     db.draws.row(id) is some(pour) and pour.into() == number and counts(db, pour.from, source)
   }

@@ -7,7 +7,7 @@ import ./access
 import ./dates
 import ./facts { grams_in, has_true_label, is_untouched, keeps_sources }
 import ./kitchen
-import ./records { Container, Destination, Draw, Label, Origin, Stamp }
+import ./records { Container, Destination, Draw, Label, Origin, Source, Stamp }
 import ./rule_lemmas { adds_up }
 import ./state { State }
 
@@ -19,7 +19,7 @@ pub fn add_container(
   edit db: State,
   tx: Tx,
   origin: Origin,
-  inherited: [Int],
+  inherited: [Source],
   place: ShortText,
 ) -> Int {
   claim (old db).containers.row(result) is none
@@ -28,7 +28,8 @@ pub fn add_container(
   claim identical(db, State { ..old db, containers: db.containers, labels: db.labels })
   claim db.containers.row(result) is some(added)
     and identical(added.origin, origin)
-    and added.sources == (if origin is :portion(_) { inherited } else { inherited + [result] })
+    and added.sources
+      == (if origin is :portion(_) { inherited } else { inherited + [Source { number: result }] })
     and added.made == stamp(tx)
     and added.made_on == kitchen.today(old db, tx.now)
     and added.poured_in == 0
@@ -40,8 +41,8 @@ pub fn add_container(
   claim has_true_label(db, result)
 
   number = db.containers.size() + 1  // None is ever erased, so this is new.
-  var sources: List<Int> = inherited
-  if origin is not :portion(_) { sources.push(number) }
+  var sources: List<Source> = inherited
+  if origin is not :portion(_) { sources.push(Source { number }) }
 
   made_on = kitchen.today(db, tx.now)
   db.containers.insert(number, Container {
@@ -78,7 +79,12 @@ pub fn draw(edit db: State, edit tx: Tx, from: Int, grams: Grams, to: Destinatio
     and (added.from, added.to, added.grams) == (from, to, grams)
 
   source = db.container(from)
-  blamed = if to is :lost(:past_date) { some(dates.deadline(db, source).source) } else { none }
+  blamed = if to is :lost(:past_date) {
+    some(dates.deadline(db, source).source.number)
+  } else {
+    none
+  }
+
   db.containers.put(from, Container { ..source, taken: source.taken + grams })
   if to is :container(into) {
     target = db.container(into)

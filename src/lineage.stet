@@ -2,7 +2,8 @@
 import time { Date }
 import server/backend { User }
 import ./access
-import ./dates { Deadline }
+import ./dates
+import ./records { Source }
 import ./state { State }
 import ./summaries { Cause, Summary, summarize }
 
@@ -15,9 +16,9 @@ export query limits(user: User, db: State, number: Int) -> List<Limit> {
     .sorted_by(limit => (limit.last_day, limit.cause.number))
 }
 
-fn limit_of(db: State, source: Int) -> Limit? {
+fn limit_of(db: State, source: Source) -> Limit? {
   day = try dates.own_limit(db, source)
-  Limit { cause: summaries.cause_of(db, Deadline { day, source }), last_day: day }
+  Limit { cause: summaries.cause_of(db, source), last_day: day }
 }
 
 // Every container that has had some of this one's food, however many steps away. If a supplier

@@ -10,7 +10,7 @@ import ./facts { can_supply, counts, grams_in, is_untouched, keeps_sources, was_
 import ./foods
 import ./kitchen
 import ./ledger
-import ./records { Container, Mixture }
+import ./records { Container, Mixture, Source }
 import ./refusals
 import ./rule_lemmas {
   adds_up, keeps_the_rules, only_adds_sound_draws, only_adds_traced_containers,
@@ -56,21 +56,22 @@ export mutation mix(user: User, edit db: State, edit tx: Tx, details: MixtureDet
 
   // It counts itself and all that its ingredients count, and nothing else.
   claim if succeeds {
-    counts(db, result, result)
+    counts(db, result, Source { number: result })
       and every it in details.ingredients { dates.inherits(db, it.number, result) }
   }
 
   claim if succeeds {
-    every source: Int {
+    every source: Source {
       if counts(db, result, source) {
-        source == result or any it in details.ingredients { counts(old db, it.number, source) }
+        source == Source { number: result }
+          or any it in details.ingredients { counts(old db, it.number, source) }
       }
     }
   }
 
   // It has a limit of its own just when it has a listed food's name, and that counts from today.
   claim if succeeds {
-    dates.own_limit(db, result)
+    dates.own_limit(db, Source { number: result })
       == foods.named(old db, details.name).map(((_, food)) => keeps_until(today, food))
   }
 
@@ -114,8 +115,8 @@ export mutation mix(user: User, edit db: State, edit tx: Tx, details: MixtureDet
     invariant every it in ingredients[..done] { was_poured(db, it.number, number) }
     invariant keeps_sources(old db, db)
     invariant adds_up(old db, db)
-    invariant db.containers.row(number)?.sources == inherited + [number]
-    invariant dates.own_limit(db, number) == dates.own_limit(unfilled, number)
+    invariant db.containers.row(number)?.sources == inherited + [Source { number }]
+    invariant dates.shelf_life_of(db, number) == dates.shelf_life_of(unfilled, number)
     invariant only_adds_sound_draws(old db, db, today)
 
     _ = ledger.draw(edit db, edit tx, ingredient.number, ingredient.grams, :container(number))
@@ -142,11 +143,11 @@ proof fn mixture_is_traced(
   before: State,
   after: State,
   ingredients: [Ingredient],
-  inherited: [Int],
+  inherited: [Source],
   number: Int,
 ) {
   require keeps_sources(before, after)
-  require after.containers.row(number)?.sources == inherited + [number]
+  require after.containers.row(number)?.sources == inherited + [Source { number }]
   require every source in inherited {
     any it in ingredients { counts(before, it.number, source) }
   }
@@ -167,7 +168,7 @@ export query forecast(
 
   // It's no later than any ingredient's limit or the mixture's own, and it's one of those.
   claim if succeeds and result is some(shown) {
-    shown.last_day <= (by_itself else shown.last_day) and every source: Int {
+    shown.last_day <= (by_itself else shown.last_day) and every source: Source {
       if brings(db, numbers, source) and dates.own_limit(db, source) is some(limit) {
         shown.last_day <= limit
       }
@@ -176,7 +177,7 @@ export query forecast(
 
   claim if succeeds and result is some(shown) {
     if shown.ingredient is some(cause) {
-      brings(db, numbers, cause.number) and dates.own_limit(db, cause.number) == shown.last_day
+      brings(db, numbers, cause.source()) and dates.own_limit(db, cause.source()) == shown.last_day
     } else {
       by_itself == shown.last_day
     }
@@ -190,10 +191,10 @@ export query forecast(
     return Forecast { last_day, ingredient: none, own_keeps_days }
   }
 
-  Forecast { last_day: first.day, ingredient: summaries.cause_of(db, first), own_keeps_days }
+  Forecast { last_day: first.day, ingredient: summaries.cause_of(db, first.source), own_keeps_days }
 }
 
-spec fn brings(db: State, numbers: [Int], source: Int) -> Bool {
+spec fn brings(db: State, numbers: [Int], source: Source) -> Bool {
   any number in numbers { counts(db, number, source) }
 }
 
@@ -224,7 +225,7 @@ fn check_usable(db: State, ingredients: [Ingredient], today: Date) {
   }
 }
 
-fn all_sources(containers: [Container]) -> List<Int> {
+fn all_sources(containers: [Container]) -> List<Source> {
   // Nothing that could shorten the mixture's life is left out.
   claim every container in containers {
     every source in container.sources { result.has(source) }

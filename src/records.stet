@@ -42,13 +42,16 @@ pub type Origin = delivery(Delivery) | mixture(Mixture) | portion(Int)
 pub data Freezing { frozen_on: FrozenOn, thawed_on: Date? = none }
 pub type FrozenOn = arrival | day(Date)
 
+// A delivery or a mixture as it is in one container. Each part of it may be frozen at its own time.
+pub data Source { number: Int, freezing: Freezing? = none }
+
 // A container is filled once, when it's made. After that, food only leaves it.
 pub data Container {
   origin: Origin,
 
-  // The numbers of all the deliveries and mixtures whose food is in here, with its own if it's one
-  // of those. Its last good day is worked out from them, and is never saved.
-  sources: List<Int>,
+  // All the deliveries and mixtures whose food is in here, with itself if it's one of those. Its
+  // last good day is worked out from them, and is never saved.
+  sources: List<Source>,
   made: Stamp,
   made_on: Date,
   poured_in: Size = 0,
@@ -61,7 +64,25 @@ pub data Container {
     and (taken_back is none or taken + poured_in == 0)
     and had_arrived(origin, made_on)
 
-// The `where` above checks these at each change. This stops either check from being dropped.
+// A source used to be just a number, since nothing was frozen.
+pub Container is store.Row {
+  version = 2
+  fn upgrade(take old: ContainerV1) -> Container {
+    Container {
+      origin: old.origin,
+      sources: old.sources.map(number => Source { number }),
+      made: old.made,
+      made_on: old.made_on,
+      poured_in: old.poured_in,
+      taken: old.taken,
+      place: old.place,
+      corrections: old.corrections,
+      taken_back: old.taken_back,
+    }
+  }
+}
+
+// Container's `where` checks these at each change. This stops either check from being dropped.
 pub proof fn is_never_overdrawn_or_postdated(container: Container) {
   claim container.grams_left() >= 0
   claim if container.origin is :delivery(delivery) { delivery.delivered_on <= container.made_on }
@@ -132,3 +153,21 @@ pub fn Draw.counted_grams(self) -> Int {
 pub fn Draw.into(self) -> Int? {
   if @to is :container(number) { number } else { none }
 }
+
+// A container as it was saved before there was a freezer.
+pub data ContainerV1 {
+  origin: Origin,
+  sources: List<Int>,
+  made: Stamp,
+  made_on: Date,
+  poured_in: Size = 0,
+  taken: Size = 0,
+  place: ShortText = "",
+  corrections: List<Correction> = [],
+  taken_back: Stamp? = none,
+}
+  where taken <= delivered_grams(origin) + poured_in
+    and (taken_back is none or taken + poured_in == 0)
+    and had_arrived(origin, made_on)
+
+pub ContainerV1 is store.Row

@@ -2,6 +2,7 @@
 import time { Date }
 import ./dates
 import ./facts { counts, is_traced }
+import ./records { Source }
 import ./rules
 import ./state { State }
 
@@ -82,7 +83,8 @@ pub proof fn poured_rule_follows(before: State, after: State) {
 pub spec fn only_adds_traced_containers(before: State, after: State) -> Bool {
   every number: Int {
     if before.containers.row(number) is none and after.containers.row(number) is some(added) {
-      is_traced(after, number) and (added.origin is :portion(_) or counts(after, number, number))
+      is_traced(after, number)
+        and (added.origin is :portion(_) or counts(after, number, Source { number }))
     }
   }
 }

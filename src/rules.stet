@@ -1,7 +1,7 @@
 // What `State.rules` and `State.invariants` ask of the containers and the draws.
 import time { Date }
 import ./dates
-import ./records { Container, Correction, Draw, Stamp }
+import ./records { Container, Correction, Draw, Source, Stamp }
 import ./state { State }
 
 // ## Weights
@@ -68,7 +68,8 @@ pub fn passes_on_sources(before: State, after: State) -> Bool {
 pub fn counts_itself(before: State, after: State) -> Bool {
   after.containers.all_changes(before.containers, (number, was, now) => {
     was is not none
-      or (now is some(added) and (added.origin is :portion(_) or added.sources.has(number)))
+      or (now is some(added)
+        and (added.origin is :portion(_) or added.sources.has(Source { number })))
   })
 }
 
@@ -131,7 +132,7 @@ pub fn blames_new_losses(before: State, after: State) -> Bool {
     loss => if loss is some((from, blamed)) {
       before.containers.get(from) is some(container)
         and dates.earliest(before, container.sources) is some(deadline)
-        and blamed == deadline.source
+        and blamed == deadline.source.number
     } else {
       true
     },

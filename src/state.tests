@@ -1,6 +1,6 @@
 // These tests break each rule on purpose. The mutations never do, so nothing else would notice if a
 // rule were weakened or removed.
-import ./dates { march }
+import ./dates { fresh, march }
 import ./records { Correction, Delivery, Destination, Mixture, Origin, Stamp }
 
 const containers_rule = "a container is signed, and how it was made is never rewritten"
@@ -23,7 +23,7 @@ fn cream(number: Int, user_id: Str, day: Int = 9) -> Container {
   delivery = Delivery { food_id: "cream", grams: 1000, delivered_on: march(day) }
   Container {
     origin: :delivery(delivery),
-    sources: [number],
+    sources: fresh([number]),
     made: by(user_id),
     made_on: march(10),
   }
@@ -46,7 +46,7 @@ fn force_portion(edit db: State, from: Int = 1, poured_in: Size = 100, sources: 
   force_draw(edit db, "pour", "ann", :container(2), from)
   portion = Container {
     origin: :portion(from),
-    sources,
+    sources: fresh(sources),
     made: by("ann"),
     made_on: march(10),
     poured_in,
@@ -199,7 +199,7 @@ test "a container counts nothing that didn't go into it" {
   rule = "a container counts nothing that didn't go into it"
   expect broken_rule("ann", db => force_container(edit db, 2, Container {
     ..cream(2, "ann"),
-    sources: [2, 9],
+    sources: fresh([2, 9]),
   })) == rule
 
   expect broken_rule("ann", db => force_portion(edit db, sources: [1, 9])) == rule

@@ -3,10 +3,10 @@ import fields
 import text_search
 import time { Date }
 import ../share/values { ShortText }
-import ./dates { Deadline }
+import ./dates
 import ./facts { food_in, has_true_label }
-import ./records { Container, Food, Label }
-import ./shelf_life { keeps_until }
+import ./records { Container, Food, Freezing, Label, Source }
+import ./shelf_life { ColdRule, keeps_until }
 import ./state { State }
 
 pub data Summary {
@@ -24,8 +24,20 @@ pub data Summary {
   is_taken_back: Bool,
 }
 
-// The delivery or mixture that's responsible for a date.
-pub data Cause { number: Int, name: Text, basis: Basis, since: Date, keeps_days: Int }
+// The delivery or mixture that's responsible for a date. `cold` is none unless it has been frozen,
+// and the rest is how it's dated unfrozen.
+pub data Cause {
+  number: Int,
+  name: Text,
+  basis: Basis,
+  since: Date,
+  keeps_days: Int,
+  cold: ColdSpell?,
+}
+
+pub data ColdSpell { freezing: Freezing, rule: ColdRule }
+
+pub spec fn Cause.source(self) -> Source { Source { number: @number, freezing: @cold?.freezing } }
 
 // A date is counted from the day of a delivery or a mixing, unless it's the one on the pack.
 pub type Basis = delivered | mixed | printed
@@ -34,8 +46,8 @@ pub Summary is fields.Fields
 
 pub fn summarize(db: State, number: Int, container: Container) -> Summary {
   // What's shown is the limit of the ingredient that's named, and nothing in there ends sooner.
-  claim container.sources.has(result.cause.number)
-  claim dates.own_limit(db, result.cause.number) == result.last_day
+  claim container.sources.has(result.cause.source())
+  claim dates.own_limit(db, result.cause.source()) == result.last_day
   claim every source in container.sources {
     if dates.own_limit(db, source) is some(limit) { result.last_day <= limit }
   }
@@ -55,7 +67,7 @@ pub fn summarize(db: State, number: Int, container: Container) -> Summary {
     grams_left: container.grams_left(),
     place: container.place,
     last_day: deadline.day,
-    cause: cause_of(db, deadline),
+    cause: cause_of(db, deadline.source),
     is_mislabeled: label != Label { food_id, day: deadline.day },
     labeled_day: label.day,
     labeled_food: if label.food_id is some(id) and label.food_id != food_id {
@@ -76,23 +88,29 @@ pub fn name_of(db: State, container: Container) -> Text {
   }
 }
 
-pub fn cause_of(db: State, deadline: Deadline) -> Cause {
-  claim result.number == deadline.source and names_its_food(db, result)
+pub fn cause_of(db: State, source: Source) -> Cause {
+  claim result.source() == source and names_its_food(db, result)
 
-  source = db.container(deadline.source)
-  (basis, since, food_id) = match source.origin {
-    :delivery(delivery) => (Basis.delivered, delivery.delivered_on, delivery.food_id)
-    :mixture(mixture) if mixture.food_id is some(id) => (Basis.mixed, source.made_on, id)
-    else => panic("only a delivery or a listed mixture sets a date")
+  life = dates.shelf_life_of(db, source.number)
+    else panic("only a delivery or a listed mixture sets a date")
+  basis: Basis = if life.unfrozen_limit() < keeps_until(life.since, life.food) {
+    :printed
+  } else if db.container(source.number).origin is :mixture(_) {
+    :mixed
+  } else {
+    :delivered
   }
 
-  food = db.food(food_id)
   Cause {
-    number: deadline.source,
-    name: food.name,
-    basis: if deadline.day < keeps_until(since, food) { :printed } else { basis },
-    since,
-    keeps_days: food.keeps_days,
+    number: source.number,
+    name: life.food.name,
+    basis,
+    since: life.since,
+    keeps_days: life.food.keeps_days,
+    cold: source.freezing.map(freezing => ColdSpell {
+      freezing,
+      rule: life.cold_limit(freezing).rule,
+    }),
   }
 }
 
@@ -103,7 +121,7 @@ pub spec fn is_accurate(db: State, shown: Summary) -> Bool {
     and shown.grams_left == container.grams_left()
     and dates.earliest(db, container.sources) is some(deadline)
     and shown.last_day == deadline.day
-    and shown.cause.number == deadline.source
+    and shown.cause.source() == deadline.source
     and names_its_food(db, shown.cause)
     and shown.food_id == food_in(db, shown.number)
     and shown.is_mislabeled != has_true_label(db, shown.number)

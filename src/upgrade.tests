@@ -1,5 +1,5 @@
-// Starts the server on a kitchen that was saved when a label was just a day, and a loss had no
-// blame.
+// Starts the server on a kitchen that was saved when a label was just a day, a loss had no
+// blame, and there was no freezer.
 import time { Date }
 import server/members
 import server/saved_state
@@ -12,7 +12,7 @@ import ./helpers { change_food, correct_food }
 import ./history
 import ./main
 import ./records {
-  Container, Correction, Delivery, Destination, Draw, Food, Mixture, Origin, Stamp,
+  ContainerV1, Correction, Delivery, Destination, Draw, Food, Mixture, Origin, Stamp,
 }
 import ./roles { Role }
 import ./state { UserName }
@@ -25,7 +25,7 @@ with scenarios
 type OldState {
   names: store.Table<Text, UserName> = store.Table(),
   foods: store.Table<Text, Food> = store.Table(),
-  containers: store.Table<Int, Container> = store.Table(),
+  containers: store.Table<Int, ContainerV1> = store.Table(),
   draws: store.Table<Text, Draw> = store.Table(),
   labels: store.Table<Int, Date> = store.Table(),
   time_zone: Text? = none,
@@ -47,7 +47,7 @@ fn delivery_of(food_id: Str) -> Delivery {
 
 fn OldState.add(edit self, made: Stamp, origin: Origin, sources: List<Int>, labeled: Date) {
   number = @containers.size() + 1
-  @containers.insert(number, Container { origin, sources, made, made_on: march(1) })
+  @containers.insert(number, ContainerV1 { origin, sources, made, made_on: march(1) })
   @labels.insert(number, labeled)
 }
 
