@@ -33,15 +33,22 @@ pub fn check_may_take_back(tx: Tx, made: Stamp) {
   }
 }
 
-// Taking back a mixture gives its ingredients their own dates again, so a cook has only that day.
+// Taking back a mixture, a freezing or a thawing gives food its former date again, so a cook has
+// only that day.
 pub fn may_take_back_container(user_id: Str, rank: Int, saved: Container, today: Date) -> Bool {
-  is_old_mixture = saved.origin is :mixture(_) and saved.made_on < today
-  may_take_back(user_id, rank, saved.made) and (rank >= Role.chef.rank() or not is_old_mixture)
+  is_too_old = saved.origin.changes_dates() and saved.made_on < today
+  may_take_back(user_id, rank, saved.made) and (rank >= Role.chef.rank() or not is_too_old)
 }
 
 pub fn check_may_take_back_container(tx: Tx, saved: Container, today: Date) {
   check_may_take_back(tx, saved.made)
   if not may_take_back_container(tx.user_id, tx.role, saved, today) {
-    fail calls.forbidden("The day it was mixed is over, so ask a chef to take it back.")
+    done = match saved.origin {
+      :frozen(_) => "frozen"
+      :thawed(_) => "thawed"
+      else => "mixed"
+    }
+
+    fail calls.forbidden("The day it was {done} is over, so ask a chef to take it back.")
   }
 }

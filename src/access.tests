@@ -9,7 +9,7 @@ import ./account { new_chef, new_cook, signed_in }
 import ./dates { march }
 import ./deliveries { DeliveryDetails }
 import ./foods { FoodDetails }
-import ./helpers { correct_delivery, delivery_of, mixed, seen_contents }
+import ./helpers { correct_delivery, delivery_of, freeze, mixed, seen_contents, thaw }
 import ./main { play }
 import ./people { id_of, invited }
 import ./kitchen
@@ -90,7 +90,7 @@ fn set_up_users(name: Str) -> Customer {
 // Makes the calls that the tests above are unlikely to hit on by themselves.
 fn work_a_shift(chef: TestClient, cook: TestClient, food: Str) {
   for zone in ["Europe/Lisbon", "Asia/Tokyo"] { chef.send(Server.kitchen.set_time_zone(zone)) }
-  details = FoodDetails { name: food, keeps_days: 2 }
+  details = FoodDetails { name: food, keeps_days: 2, days_frozen: 9, days_thawed: 1 }
   shorter = Edit.of(details, FoodDetails { ..details, keeps_days: 1 })
   _ = chef.send(Server.foods.update(chef.send(Server.foods.add(details)), shorter))
 
@@ -100,6 +100,7 @@ fn work_a_shift(chef: TestClient, cook: TestClient, food: Str) {
   _ = cook.send(Server.stock.move_to(delivery, Edit<ShortText>.of("", "Walk-in")))
   portions = cook.send(Server.splitting.split(delivery, [2, 1], ""))
   sauce = mixed(cook, "Sauce", [(delivery, 1), (portions[0], 1)])
+  _ = thaw(cook, freeze(cook, delivery, 2), 1)
   _ = cook.send(Server.mixing.forecast([delivery, sauce], food))
   for fate in Loss.all.map(loss => Fate.lost(loss)) + [Fate.used] {
     slip = cook.send(Server.stock.finish(seen_contents(cook, sauce), fate))

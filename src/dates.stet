@@ -29,7 +29,7 @@ pub fn earliest(db: State, sources: [Source]) -> Deadline? {
   var first: Deadline? = none
   for source in sources {
     day = own_limit(db, source) else continue
-    if first is some(so_far) and (so_far.day, so_far.source.number) < (day, source.number) {
+    if first is some(so_far) and (so_far.day, so_far.source.number) <= (day, source.number) {
       continue
     }
 
@@ -39,8 +39,8 @@ pub fn earliest(db: State, sources: [Source]) -> Deadline? {
   first
 }
 
-pub fn deadline(db: State, container: Container) -> Deadline {
-  earliest(db, container.sources) else panic("all food comes from a delivery")
+pub fn deadline(db: State, sources: [Source]) -> Deadline {
+  earliest(db, sources) else panic("all food comes from a delivery")
 }
 
 // The limit that a delivery or a mixture sets by itself, whatever it was made from.
@@ -75,7 +75,7 @@ pub fn shelf_life_of(db: State, number: Int) -> ShelfLife? {
       food: try db.foods.get(try mixture.food_id),
       since: container.made_on,
     }
-    :portion(_) => none
+    :portion(_) | :frozen(_) | :thawed(_) => none
   }
 }
 
@@ -85,11 +85,14 @@ pub fn is_good_on(db: State, number: Int, day: Date) -> Bool {
     and day <= found.day
 }
 
-// Whether container `into` has all the sources of container `from`.
+// Whether container `into` has all the sources of container `from`, frozen or thawed if that's how
+// it was made.
 pub fn inherits(db: State, from: Int, into: Int) -> Bool {
   db.containers.get(from) is some(ingredient)
-    and db.containers.get(into) is some(mixture)
-    and ingredient.sources.all(source => mixture.sources.has(source))
+    and db.containers.get(into) is some(made)
+    and ingredient.sources.all(
+      source => made.sources.has(made.origin.receive(source, made.made_on))
+    )
 }
 
 pub fn carries_sources(db: State, draw: Draw) -> Bool {
@@ -103,7 +106,8 @@ pub fn counts_only_its_own(db: State, number: Int) -> Bool {
   container = db.containers.get(number) else return true
   pours =
     db.draws.all_with_key(it => it.container, number).values().filter(it => it.into() == number)
-  inherited = Set.of(pours.flat_map(pour => db.containers.get(pour.from)?.sources else []))
+  poured = pours.flat_map(pour => db.containers.get(pour.from)?.sources else [])
+  inherited = Set.of(poured.map(source => container.origin.receive(source, container.made_on)))
 
   // `inherited` has just what came with a pour. Without these steps, the proof takes a long search.
   prove every pour in pours { was_poured(db, pour.from, number) }
@@ -131,7 +135,8 @@ pub fn counts_only_its_own(db: State, number: Int) -> Bool {
 
 // This holds in any State, and so whatever has been corrected since the two were mixed.
 pub proof fn never_outlasts_an_ingredient(db: State, from: Int, into: Int) {
-  require inherits(db, from, into)
+  require inherits(db, from, into),
+    db.containers.get(into)?.origin is some(:mixture(_) | :portion(_))
   claim if db.containers.get(from) is some(ingredient)
       and earliest(db, ingredient.sources) is some(limit) {
     db.containers.get(into) is some(mixture)

@@ -15,11 +15,11 @@ pub spec fn counts(db: State, number: Int, source: Source) -> Bool {
 
 // The listed food of the delivery or mixture that a container is, or is a part of.
 pub spec fn food_in(db: State, number: Int) -> Text? {
-  whole = if (try db.containers.row(number)).origin is :portion(first) { first } else { number }
+  whole = (try db.containers.row(number)).origin.whole() else number
   match (try db.containers.row(whole)).origin {
     :delivery(delivery) => delivery.food_id
     :mixture(mixture) => mixture.food_id
-    :portion(_) => none
+    :portion(_) | :frozen(_) | :thawed(_) => none
   }
 }
 

@@ -8,6 +8,7 @@ import ../share/weights { Grams }
 import ./account { new_cook, signed_in }
 import ./deliveries { DeliveryDetails }
 import ./foods { FoodDetails }
+import ./freezer { Plan, Process }
 import ./kitchen
 import ./mixing { Ingredient, MixtureDetails }
 import ./stock { Contents }
@@ -23,6 +24,20 @@ pub fn open_kitchen() -> TestClient {
 pub fn open_kitchen_in_los_angeles() -> TestClient {
   signed_in("manager").send(Server.kitchen.set_time_zone("America/Los_Angeles"))
   list_foods([("Mustard", 90), ("Cream", 5), ("Almond cream", 5), ("Oat cream", 5), ("Dill", 2)])
+  new_cook("Ann")
+}
+
+// The same with foods that can be frozen, apart from the lettuce.
+pub fn open_kitchen_with_freezer() -> TestClient {
+  manager = signed_in("manager")
+  listed: List<(Text, KeepsDays, KeepsDays?, KeepsDays?)> = [
+    ("Salmon", 3, 60, 2), ("Butter", 20, 90, 5), ("Dill", 2, 120, 3), ("Lettuce", 4, none, none),
+  ]
+
+  for (name, keeps_days, days_frozen, days_thawed) in listed {
+    _ = manager.send(Server.foods.add(FoodDetails { name, keeps_days, days_frozen, days_thawed }))
+  }
+
   new_cook("Ann")
 }
 
@@ -99,6 +114,29 @@ pub fn mix_of(name: Str, parts: [(Int, Grams)]) -> ExportCall<Int> {
 
 pub fn mixed(cook: TestClient, name: Str, parts: [(Int, Grams)]) -> Int {
   cook.send(mix_of(name, parts))
+}
+
+// Confirms the date that the cook is shown. If they're shown a refusal, the call is made anyway.
+pub fn processing(
+  cook: TestClient,
+  number: Int,
+  process: Process,
+  grams: Grams,
+) -> ExportCall<Int> {
+  last_day = match cook.send(Server.freezer.outlook(number, process)) {
+    :good_through(day, _) => day
+    :refused(_) => cook.send(Server.stock.one(number)).last_day
+  }
+
+  Server.freezer.carry_out(Seen.of(Plan { number, process, last_day }), grams, "")
+}
+
+pub fn freeze(cook: TestClient, number: Int, grams: Grams) -> Int {
+  cook.send(processing(cook, number, :freeze, grams))
+}
+
+pub fn thaw(cook: TestClient, number: Int, grams: Grams) -> Int {
+  cook.send(processing(cook, number, :thaw, grams))
 }
 
 // The texts in one column of the screen's table, counting from 1.

@@ -14,7 +14,7 @@ import ./state { State }
 pub fn stamp(tx: Tx) -> Stamp { Stamp { user_id: tx.user_id, at: tx.now } }
 
 // Adds a container, and returns its number. `inherited` has the sources of all that will be poured
-// into it.
+// into it, as it receives them.
 pub fn add_container(
   edit db: State,
   tx: Tx,
@@ -29,7 +29,11 @@ pub fn add_container(
   claim db.containers.row(result) is some(added)
     and identical(added.origin, origin)
     and added.sources
-      == (if origin is :portion(_) { inherited } else { inherited + [Source { number: result }] })
+      == (if origin.whole() is not none {
+        inherited
+      } else {
+        inherited + [Source { number: result }]
+      })
     and added.made == stamp(tx)
     and added.made_on == kitchen.today(old db, tx.now)
     and added.poured_in == 0
@@ -42,7 +46,7 @@ pub fn add_container(
 
   number = db.containers.size() + 1  // None is ever erased, so this is new.
   var sources: List<Source> = inherited
-  if origin is not :portion(_) { sources.push(Source { number }) }
+  if origin.whole() is none { sources.push(Source { number }) }
 
   made_on = kitchen.today(db, tx.now)
   db.containers.insert(number, Container {
@@ -54,7 +58,11 @@ pub fn add_container(
   })
 
   saved = db.container(number)
-  db.labels.put(number, Label { food_id: db.food_id_of(saved), day: dates.deadline(db, saved).day })
+  db.labels.put(number, Label {
+    food_id: db.food_id_of(saved),
+    day: dates.deadline(db, saved.sources).day,
+  })
+
   number
 }
 
@@ -80,7 +88,7 @@ pub fn draw(edit db: State, edit tx: Tx, from: Int, grams: Grams, to: Destinatio
 
   source = db.container(from)
   blamed = if to is :lost(:past_date) {
-    some(dates.deadline(db, source).source.number)
+    some(dates.deadline(db, source.sources).source.number)
   } else {
     none
   }

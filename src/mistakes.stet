@@ -47,7 +47,7 @@ export query may_take_back(user: User, now: Now, db: State, number: Int) -> Bool
     and obstacle(container) is none
 }
 
-// Takes back a delivery, a portion or a mixture. Whatever went into it goes back where it was.
+// Takes back a container, however it was made. Whatever went into it goes back where it was.
 export mutation take_back_container(user: User, edit db: State, edit tx: Tx, seen: Seen<Contents>) {
   // It's accepted just when it's fair.
   claim succeeds == is_fair(old db, old tx, seen.value)
@@ -104,7 +104,7 @@ spec fn is_fair(db: State, tx: Tx, shown: Contents) -> Bool {
     and saved.taken_back is none
     and stock.is_as_seen(db, shown)
     and is_author_or_chef(tx, saved.made)
-    and (saved.origin is not :mixture(_)
+    and (saved.origin is :delivery(_) | :portion(_)
       or kitchen.today(db, tx.now) <= saved.made_on
       or tx.role >= Role.chef.rank())
     and every id: Text { may_return(db, tx, id, shown.number) }

@@ -222,6 +222,9 @@ fn check_usable(db: State, ingredients: [Ingredient], today: Date) {
     container = summarize(db, ingredient.number, db.container(ingredient.number))
     refusals.check_holds(container, ingredient.grams)
     refusals.check_in_date(container, today)
+    if container.condition is :frozen {
+      fail calls.invalid("{container.title} is frozen, so thaw it before you mix it.")
+    }
   }
 }
 

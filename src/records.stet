@@ -34,8 +34,28 @@ pub data Correction { was: Delivery, now: Delivery, made: Stamp }
 pub data Mixture { name: FoodName, food_id: Text? }
 
 // A portion has the number of the delivery or the mixture that it's a part of, however many splits
-// lie between them.
-pub type Origin = delivery(Delivery) | mixture(Mixture) | portion(Int)
+// lie between them. So does a container that was filled by freezing or by thawing.
+pub type Origin = delivery(Delivery) | mixture(Mixture) | portion(Int) | frozen(Int) | thawed(Int)
+
+// This is none for a delivery or a mixture.
+pub fn Origin.whole(self) -> Int? {
+  if self is :portion(number) | :frozen(number) | :thawed(number) { number } else { none }
+}
+
+// Whether food has another date in such a container than it had where it came from.
+pub fn Origin.changes_dates(self) -> Bool { self is :mixture(_) | :frozen(_) | :thawed(_) }
+
+// What a source becomes when it's poured into such a container on `day`.
+pub fn Origin.receive(self, source: Source, day: Date) -> Source {
+  match (self, source.freezing) {
+    (:frozen(_), none) => Source { ..source, freezing: Freezing { frozen_on: :day(day) } }
+    (:thawed(_), some(freezing)) if freezing.thawed_on is none => Source {
+      ..source,
+      freezing: Freezing { ..freezing, thawed_on: day },
+    }
+    else => source
+  }
+}
 
 // When an ingredient was frozen, and thawed if it has been. `arrival` is its day of delivery, which
 // may yet be corrected.
@@ -100,12 +120,20 @@ pub fn Container.delivery(self) -> Delivery? {
   if @origin is :delivery(delivery) { delivery } else { none }
 }
 
-// This is none for a portion, and for a mixture that isn't a listed food.
+// A container is `thawed` if anything in it has been.
+pub type Condition = fresh | frozen | thawed
+
+pub fn Container.condition(self) -> Condition {
+  if @sources.any(source => source.freezing?.thawed_on is not none) { return :thawed }
+  if @sources.any(source => source.freezing is not none) { :frozen } else { :fresh }
+}
+
+// This is none for a part of something else, and for a mixture that isn't a listed food.
 pub fn Container.food_id(self) -> Text? {
   match @origin {
     :delivery(delivery) => delivery.food_id
     :mixture(mixture) => mixture.food_id
-    :portion(_) => none
+    :portion(_) | :frozen(_) | :thawed(_) => none
   }
 }
 

@@ -8,6 +8,7 @@ import ./board
 import ./corrections
 import ./deliveries
 import ./foods
+import ./freezer
 import ./history
 import ./kitchen
 import ./labels
@@ -49,6 +50,7 @@ fn add_kitchen(edit router: backend.Router) {
   corrections.add_routes(edit router)
   deliveries.add_routes(edit router)
   foods.add_routes(edit router)
+  freezer.add_routes(edit router)
   history.add_routes(edit router)
   kitchen.add_routes(edit router)
   labels.add_routes(edit router)

@@ -84,7 +84,7 @@ pub spec fn only_adds_traced_containers(before: State, after: State) -> Bool {
   every number: Int {
     if before.containers.row(number) is none and after.containers.row(number) is some(added) {
       is_traced(after, number)
-        and (added.origin is :portion(_) or counts(after, number, Source { number }))
+        and (added.origin.whole() is not none or counts(after, number, Source { number }))
     }
   }
 }

@@ -69,7 +69,7 @@ pub fn counts_itself(before: State, after: State) -> Bool {
   after.containers.all_changes(before.containers, (number, was, now) => {
     was is not none
       or (now is some(added)
-        and (added.origin is :portion(_) or added.sources.has(Source { number })))
+        and (added.origin.whole() is not none or added.sources.has(Source { number })))
   })
 }
 
@@ -112,16 +112,35 @@ pub fn uses_only_good_food(before: State, after: State, today: Date) -> Bool {
 }
 
 // Other rules keep a pour from being erased or rewritten, so only taking it back could undo it.
-pub fn leaves_old_mixtures_mixed(before: State, after: State, today: Date) -> Bool {
+pub fn undoes_only_todays(before: State, after: State, today: Date) -> Bool {
   after.draws.all_new_values(
     before.draws,
     draw => if draw.taken_back is none { none } else { draw.into() },
     into => if into is some(number) and before.containers.get(number) is some(container) {
-      container.origin is not :mixture(_) or today <= container.made_on
+      not container.origin.changes_dates() or today <= container.made_on
     } else {
       true
     },
   )
+}
+
+pub fn pours_only_what_suits(before: State, after: State) -> Bool {
+  after.draws.all_changes(before.draws, (_, was, now) => {
+    was is not none or (now is some(draw) and suits(after, draw))
+  })
+}
+
+// Whether a draw's food is in a condition to go where it went.
+pub fn suits(db: State, draw: Draw) -> Bool {
+  into = draw.into() else return true
+  from = db.containers.get(draw.from) else return false
+  match (db.containers.get(into) else return false).origin {
+    :frozen(_) => from.condition() is :fresh
+    :thawed(_) => from.condition() is :frozen
+    :mixture(_) => from.condition() is not :frozen
+    :portion(_) => true
+    :delivery(_) => false
+  }
 }
 
 // Another rule keeps the blame from being rewritten.

@@ -54,8 +54,7 @@ export mutation split(
   // Each portion is a part of the same delivery or mixture as the container, and takes its name.
   claim if succeeds {
     (old db).containers.row(number) is some(parent) and every it in result {
-      db.containers.row(it)?.origin
-        == :portion(if parent.origin is :portion(first) { first } else { number })
+      db.containers.row(it)?.origin == :portion(parent.origin.whole() else number)
     }
   }
 
@@ -69,7 +68,7 @@ export mutation split(
   refusals.check_in_date(summary, kitchen.today(db, tx.now))
   prove dates.is_good_on(db, number, today)
 
-  whole = if source.origin is :portion(first) { first } else { number }
+  whole = source.origin.whole() else number
   var made = List<Int>()
   for done, grams in portions {
     invariant made.size == done

@@ -46,7 +46,7 @@ pub fn State.container(self, number: Int) -> Container {
 
 // The listed food that a container is now. A portion is whatever it's a part of.
 pub fn State.food_id_of(self, container: Container) -> Text? {
-  if container.origin is :portion(whole) {
+  if container.origin.whole() is some(whole) {
     @containers.get(whole)?.food_id()
   } else {
     container.food_id()
@@ -170,16 +170,22 @@ pub State is saved_state.Stored {
     proved require kept_filled_once
 
     kept_fresh = tx.keeps_rule(
-      "food that's past its date is never used, split or mixed",
+      "food that's past its date is never used, split, mixed, frozen or thawed",
       rules.uses_only_good_food(before, after, today),
     )
     proved require kept_fresh
 
     kept_mixed = tx.keeps_rule(
-      "no cook gets a mixture's ingredients back after the day of mixing",
-      is_chef or rules.leaves_old_mixtures_mixed(before, after, today),
+      "no cook undoes a mixture, a freezing or a thawing after its day",
+      is_chef or rules.undoes_only_todays(before, after, today),
     )
     proved require kept_mixed
+
+    kept_cold = tx.keeps_rule(
+      "only fresh food is frozen, and frozen food is thawed but never mixed",
+      rules.pours_only_what_suits(before, after),
+    )
+    proved require kept_cold
 
     kept_blame = tx.keeps_rule(
       "food that's lost to its date is saved with what set that date",

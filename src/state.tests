@@ -1,7 +1,7 @@
 // These tests break each rule on purpose. The mutations never do, so nothing else would notice if a
 // rule were weakened or removed.
 import ./dates { fresh, march }
-import ./records { Correction, Delivery, Destination, Mixture, Origin, Stamp }
+import ./records { Correction, Delivery, Destination, Freezing, Mixture, Origin, Source, Stamp }
 
 const containers_rule = "a container is signed, and how it was made is never rewritten"
 
@@ -55,11 +55,11 @@ fn force_portion(edit db: State, from: Int = 1, poured_in: Size = 100, sources: 
   force_container(edit db, 2, portion)
 }
 
+const sauce: Origin = :mixture(Mixture { name: "Sauce", food_id: none })
+
 fn force_mixture(edit db: State, sources: List<Int>) {
   force_portion(edit db, sources: sources)
-  change(edit db, 2, it => {
-    it.origin = :mixture(Mixture { name: "Sauce", food_id: none })
-  })
+  change(edit db, 2, it => { it.origin = sauce })
 }
 
 fn force_take_back(edit db: State, user_id: Str) {
@@ -153,7 +153,7 @@ test "only a chef sets the time zone" {
   expect not is_allowed("ann", db => { db.time_zone = "Asia/Tokyo" })
 }
 
-test "food that's past its date is never used, split or mixed" {
+test "food that's past its date is never used, split, mixed, frozen or thawed" {
   expect is_allowed("ann", db => force_draw(edit db, "next", "ann", :used, from: 8))
   expect not is_allowed("ann", db => force_draw(edit db, "next", "ann", :used, from: 9))
   expect is_allowed("ann", db => force_draw(edit db, "next", "ann", :lost(:past_date), from: 9))
@@ -219,11 +219,12 @@ test "a pour is only taken back with its container" {
   expect broken_between(before, after, "ann", :cook) is none
 }
 
-test "no cook gets a mixture's ingredients back after the day of mixing" {
-  (is_mixture, day, role) = (each(true, false), each(9, 10, 11), each(Role.cook, :chef, :manager))
+test "no cook undoes a mixture, a freezing or a thawing after its day" {
+  (day, role) = (each(9, 10, 11), each(Role.cook, :chef, :manager))
+  origin = each(sauce, :frozen(1), :thawed(1), :portion(1))
   var before = sample_state()
-  if is_mixture { force_mixture(edit before, [1, 2]) } else { force_portion(edit before) }
-  change(edit before, 2, it => { it.made_on = march(day) })
+  force_portion(edit before)
+  change(edit before, 2, it => { (it.origin, it.made_on) = (origin, march(day)) })
 
   var after = copy before
   _ = after.draws.update("pour", draw => { draw.taken_back = by("ann") })
@@ -231,11 +232,49 @@ test "no cook gets a mixture's ingredients back after the day of mixing" {
   change(edit after, 2, it => { it.poured_in = 0 })
   change(edit after, 2, it => { it.taken_back = by("ann") })
   broken = broken_between(before, after, "ann", role)
-  if is_mixture and day == 9 and role is :cook {
-    expect broken == "no cook gets a mixture's ingredients back after the day of mixing"
+  if origin is not :portion(_) and day == 9 and role is :cook {
+    expect broken == "no cook undoes a mixture, a freezing or a thawing after its day"
   } else {
     expect broken is none
   }
+}
+
+fn cold_cream(frozen: Int, thawed: Int? = none) -> Source {
+  freezing = Freezing { frozen_on: :day(march(frozen)), thawed_on: thawed.map(march) }
+  Source { number: 1, freezing }
+}
+
+// Pours from #1, which holds `poured`, into a new container that says it holds `saved`.
+fn broken_by_pour(poured: Source, origin: Origin, saved: List<Source>) -> Text? {
+  var before = sample_state()
+  change(edit before, 1, it => { it.sources = [poured] })
+  var after = copy before
+  force_portion(edit after)
+  change(edit after, 2, it => { (it.origin, it.sources) = (origin, saved) })
+  broken_between(before, after, "ann", :cook)
+}
+
+test "only fresh food is frozen, and frozen food is thawed but never mixed" {
+  rule = "only fresh food is frozen, and frozen food is thawed but never mixed"
+  (unfrozen, frozen, thawed) = (Source { number: 1 }, cold_cream(9), cold_cream(9, 9))
+  expect broken_by_pour(unfrozen, :frozen(1), [cold_cream(10)]) is none
+  expect broken_by_pour(frozen, :thawed(1), [cold_cream(9, 10)]) is none
+  expect broken_by_pour(frozen, :portion(1), [frozen]) is none
+  expect broken_by_pour(thawed, sauce, [thawed, Source { number: 2 }]) is none
+
+  expect broken_by_pour(frozen, sauce, [frozen, Source { number: 2 }]) == rule
+  for it in [frozen, thawed] { expect broken_by_pour(it, :frozen(1), [it]) == rule }
+  for it in [unfrozen, thawed] { expect broken_by_pour(it, :thawed(1), [it]) == rule }
+}
+
+test "food is frozen or thawed on the day that it's entered, and never forgets that" {
+  rule = "a container has the sources of all that went into it"
+  unfrozen = Source { number: 1 }
+  expect broken_by_pour(unfrozen, :frozen(1), [each(unfrozen, cold_cream(9))]) == rule
+  expect broken_by_pour(cold_cream(9), :thawed(1), [cold_cream(10, 10)]) == rule
+  expect broken_by_pour(cold_cream(9, 9), :portion(1), [unfrozen]) == rule
+  expect broken_by_pour(unfrozen, :portion(1), [unfrozen, cold_cream(10)])
+    == "a container counts nothing that didn't go into it"
 }
 
 test "a container's food is listed" {

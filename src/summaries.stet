@@ -5,7 +5,7 @@ import time { Date }
 import ../share/values { ShortText }
 import ./dates
 import ./facts { food_in, has_true_label }
-import ./records { Container, Food, Freezing, Label, Source }
+import ./records { Condition, Container, Food, Freezing, Label, Source }
 import ./shelf_life { ColdRule, keeps_until }
 import ./state { State }
 
@@ -18,6 +18,7 @@ pub data Summary {
   place: ShortText,
   last_day: Date,
   cause: Cause,
+  condition: Condition,
   is_mislabeled: Bool,
   labeled_day: Date,
   labeled_food: Text?,  // the food that its label names, if that's another
@@ -56,7 +57,7 @@ pub fn summarize(db: State, number: Int, container: Container) -> Summary {
   claim result.number == number and result.grams_left == container.grams_left()
   claim if identical(db.containers.row(number), some(container)) { is_accurate(db, result) }
 
-  deadline = dates.deadline(db, container)
+  deadline = dates.deadline(db, container.sources)
   (name, food_id) = (name_of(db, container), db.food_id_of(container))
   label = db.labels.get(number) else panic("each container is labeled as it's made")
   Summary {
@@ -68,6 +69,7 @@ pub fn summarize(db: State, number: Int, container: Container) -> Summary {
     place: container.place,
     last_day: deadline.day,
     cause: cause_of(db, deadline.source),
+    condition: container.condition(),
     is_mislabeled: label != Label { food_id, day: deadline.day },
     labeled_day: label.day,
     labeled_food: if label.food_id is some(id) and label.food_id != food_id {
@@ -80,11 +82,11 @@ pub fn summarize(db: State, number: Int, container: Container) -> Summary {
 }
 
 pub fn name_of(db: State, container: Container) -> Text {
-  whole = if container.origin is :portion(number) { db.container(number) } else { container }
+  whole = if container.origin.whole() is some(number) { db.container(number) } else { container }
   match whole.origin {
     :delivery(delivery) => db.food(delivery.food_id).name
     :mixture(mixture) => if mixture.food_id is some(id) { db.food(id).name } else { mixture.name }
-    :portion(_) => panic("a portion is part of a delivery or a mixture")
+    :portion(_) | :frozen(_) | :thawed(_) => panic("a whole is a delivery or a mixture")
   }
 }
 

@@ -48,7 +48,7 @@ fn lost_in(db: State, draw: Draw) -> Lost? {
 
   :lost(loss) = draw.to else return none
   container = db.container(draw.from)
-  cause = draw.blamed else dates.deadline(db, container).source.number
+  cause = draw.blamed else dates.deadline(db, container.sources).source.number
   Lost {
     food: summaries.name_of(db, container),
     loss,

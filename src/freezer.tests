@@ -1,0 +1,196 @@
+// The scenes' foods keep these days: ordinary, frozen and thawed.
+// Salmon 3, 60 and 2. Butter 20, 90 and 5. Dill 2, 120 and 3. Lettuce 4, and can't be frozen.
+import tasks
+import server/scenarios { TestClient }
+import ./account { new_chef, new_cook, signed_in }
+import ./board
+import ./foods { FoodDetails }
+import ./helpers {
+  change_food, correct_delivery, deliver, freeze, jump_to, mixed, open_kitchen_with_freezer,
+  processing, seen_contents, thaw, weights_left,
+}
+import ./main { play }
+import ./mistakes
+import ./splitting
+import ./stock
+import ./waste { Tally }
+
+with scenarios
+
+// A session ends after 30 days, so this returns Ann, who has signed in again.
+fn go_to(day: Str) -> TestClient {
+  jump_to("2027-{day}T09:00:00Z")
+  signed_in("ann")
+}
+
+// A container's last good day and its cause, as in "03-04 Salmon #1".
+fn ends(cook: TestClient, number: Int) -> Text {
+  Summary { last_day, cause, .. } = cook.send(Server.stock.one(number))
+  "{last_day.month.zero_pad(2)}-{last_day.day.zero_pad(2)} {cause.name} #{cause.number}"
+}
+
+fn to_discard(cook: TestClient) -> List<Int> {
+  cook.send(Server.board.for_today()).discard.map(it => it.number)
+}
+
+// The reason that a cook is shown, which they're also given if they try anyway.
+fn refusal(cook: TestClient, number: Int, process: Process) -> Text {
+  :refused(reason) = cook.send(Server.freezer.outlook(number, process)) else never
+  expect cook.send(processing(cook, number, process, 1)) fails e and e.message == reason
+  reason
+}
+
+fn freeze_and_thaw_salmon() -> TestClient {
+  _ = deliver(open_kitchen_with_freezer(), "Salmon", 4000)
+  var ann = go_to("03-03")
+  expect freeze(ann, 1, 3000) == 2
+  expect weights_left(ann) == [(1, 1000), (2, 3000)]
+  expect [1, 2].map(it => ends(ann, it)) == ["03-04 Salmon #1", "05-02 Salmon #1"]
+
+  ann = go_to("03-05")
+  expect to_discard(ann) == [1]
+  expect refusal(ann, 1, :freeze)
+    == "Salmon #1 is past its last good day, and has to be thrown out."
+
+  ann = go_to("04-10")
+  expect thaw(ann, 2, 1000) == 3
+  expect weights_left(ann) == [(1, 1000), (2, 2000), (3, 1000)]
+  expect [2, 3].map(it => ends(ann, it)) == ["05-02 Salmon #1", "04-11 Salmon #1"]
+  ann
+}
+
+// It's then April 10. #2 and #4 are frozen, #3 is thawed, and #6 is a paste of #3 and butter.
+pub fn make_salmon_paste() -> TestClient {
+  ann = freeze_and_thaw_salmon()
+  expect ann.send(Server.splitting.split(2, [500], "")) == [4]
+  ann.send(Server.stock.use_some(4, 100))
+  expect deliver(ann, "Butter", 1000) == 5
+  expect mixed(ann, "Paste", [(4, 200), (5, 100)]) fails e
+    and e.message == "Salmon #4 is frozen, so thaw it before you mix it."
+  expect mixed(ann, "Paste", [(3, 200), (5, 100)]) == 6
+  ann
+}
+
+test "frozen food outlasts what stayed behind, and thaws with the days that it had left" {
+  play(() => { _ = freeze_and_thaw_salmon() })
+}
+
+test "portions and mixtures inherit a freezing, and nothing is frozen twice" {
+  play(() => {
+    ann = make_salmon_paste()
+    expect [4, 6].map(it => ends(ann, it)) == ["05-02 Salmon #1", "04-11 Salmon #1"]
+    expect refusal(ann, 3, :freeze)
+      == "Salmon #3 has thawed food in it, so it can't be frozen again."
+    expect refusal(ann, 4, :freeze) == "Salmon #4 is already frozen."
+    expect refusal(ann, 6, :freeze)
+      == "Paste #6 has thawed food in it, so it can't be frozen again."
+    expect [3, 5].map(it => refusal(ann, it, :thaw))
+      == ["Salmon #3 isn't frozen.", "Butter #5 isn't frozen."]
+  })
+}
+
+test "a correction reaches frozen and thawed food, and all that's made from it" {
+  play(() => {
+    (ann, bo) = (make_salmon_paste(), new_cook("Bo"))
+    correct_delivery(bo, 1, it => { it.delivered_on = Date.of(2027, 2, 28) else never })
+    expect [2, 4].all(it => ends(ann, it) == "05-02 Salmon #1")
+    expect [3, 6].all(it => ends(ann, it) == "04-10 Salmon #1")
+    in_date = ann.send(Server.board.for_today()).use_first
+    expect in_date.filter(it => it.is_mislabeled).map(it => it.number) == [3, 6]
+
+    correct_delivery(bo, 1, it => { it.delivered_on = Date.of(2027, 2, 27) else never })
+    expect [1, 2, 3, 4, 6].all(it => ends(ann, it) == "03-02 Salmon #1")
+    expect to_discard(ann) == [1, 2, 3, 4, 6]
+    _ = ann.send(Server.stock.finish(seen_contents(ann, 6), :lost(:past_date)))
+    expect ann.send(Server.waste.report(7)).by_ingredient == [Tally { name: "Salmon", grams: 300 }]
+  })
+}
+
+test "each of a mixture's ingredients has its own date, frozen and thawed" {
+  play(() => {
+    var ann = open_kitchen_with_freezer()
+    (butter, dill) = (deliver(ann, "Butter", 1000), deliver(ann, "Dill", 200))
+    expect ends(ann, mixed(ann, "Dill butter", [(butter, 500), (dill, 50)])) == "03-03 Dill #2"
+    expect ends(ann, freeze(ann, 3, 550)) == "05-30 Butter #1"
+    ann = go_to("05-30")
+    expect ends(ann, thaw(ann, 4, 200)) == "06-01 Dill #2"
+    ann = go_to("05-31")
+    expect to_discard(ann) == [2, 1, 4]
+    expect refusal(ann, 4, :thaw).contains("past its last good day")
+
+    chef = new_chef("Ines")
+    change_food(chef, "Butter", it => { it.days_frozen = 80 })
+    expect [4, 5].all(it => ends(ann, it) == "05-20 Butter #1")
+    change_food(chef, "Butter", it => { it.days_frozen = 90 })
+    change_food(chef, "Dill", it => { (it.days_frozen, it.days_thawed) = (none, none) })
+    expect [4, 5].all(it => ends(ann, it) == "03-03 Dill #2")
+  })
+}
+
+test "thawing some of a delivery leaves the rest free to be frozen" {
+  play(() => {
+    var ann = open_kitchen_with_freezer()
+    _ = freeze(ann, deliver(ann, "Butter", 1000), 400)
+    ann = go_to("03-02")
+    _ = mixed(ann, "Soft butter", [(1, 100), (thaw(ann, 2, 400), 100)])
+    expect [3, 4, 1].map(it => ends(ann, it))
+      == ["03-07 Butter #1", "03-07 Butter #1", "03-21 Butter #1"]
+
+    _ = mixed(ann, "Wrap", [(1, 100), (deliver(ann, "Lettuce", 300), 100)])
+    why = "can't be frozen, since the chef has given no days frozen for Lettuce."
+    expect [5, 6].map(it => refusal(ann, it, :freeze)) == ["Lettuce #5 {why}", "Wrap #6 {why}"]
+    expect freeze(ann, 1, 400) == 7 and ends(ann, 7) == "05-31 Butter #1"
+  })
+}
+
+test "a listed mixture is one of its own ingredients" {
+  play(() => {
+    (ann, chef) = (open_kitchen_with_freezer(), new_chef("Ines"))
+    _ = chef.send(Server.foods.add(FoodDetails { name: "Pâté", keeps_days: 1 }))
+    _ = mixed(ann, "Pâté", [(deliver(ann, "Salmon", 90), 90), (deliver(ann, "Butter", 9), 9)])
+    expect refusal(ann, 3, :freeze).ends_with("no days frozen for Pâté.")
+    change_food(chef, "Pâté", it => { (it.days_frozen, it.days_thawed) = (10, 5) })
+    expect ends(ann, freeze(ann, 3, 99)) == "03-11 Pâté #3"
+    expect ends(ann, thaw(go_to("03-09"), 4, 99)) == "03-10 Pâté #3"
+  })
+}
+
+test "two cooks can't thaw the same food, and a cook takes it back only that day" {
+  play(() => {
+    cooks = [open_kitchen_with_freezer(), new_cook("Bo")]
+    (ann, chef) = (cooks[0], new_chef("Ines"))
+    _ = thaw(ann, freeze(ann, deliver(ann, "Salmon", 1000), 1000), 600)
+    ann.send(Server.mistakes.take_back_container(seen_contents(ann, 3)))
+    expect weights_left(ann) == [(2, 1000)]
+
+    thawing = processing(ann, 2, :thaw, 600)
+    simulate(only: [], () => {
+      replies = tasks.map_index(2, i => cooks[i].post_call(thawing))
+      expect replies.count(reply => reply.status() == 200) == 1
+      expect replies.count(reply => reply.contains("Salmon #2 has only 400 g left")) == 1
+    })
+
+    expect weights_left(ann) == [(2, 400), (4, 600)]
+    jump_to("2027-03-02T00:00:00Z")
+    undoing = Server.mistakes.take_back_container(seen_contents(ann, 4))
+    for cook in cooks { expect cook.send(undoing) fails e and e.kind is :forbidden }
+    chef.send(undoing)
+    expect weights_left(ann) == [(2, 1000)]
+    expect ann.send(Server.mistakes.take_back_container(seen_contents(ann, 2))) fails e
+      and e.message == "The day it was frozen is over, so ask a chef to take it back."
+
+    report = ann.send(Server.waste.report(7))
+    expect (report.grams_used, report.grams_lost) == (0, 0)
+  })
+}
+
+test "nothing is frozen or thawed if its new date has changed since the cook saw it" {
+  play(() => {
+    ann = open_kitchen_with_freezer()
+    _ = freeze(ann, deliver(ann, "Butter", 1000), 400)
+    (number, process) = each((1, Process.freeze), (2, Process.thaw))
+    from_monday = processing(ann, number, process, 100)
+    expect go_to("03-02").send(from_monday) fails e and e.code == "changed_elsewhere"
+    expect weights_left(ann) == [(1, 600), (2, 400)]
+  })
+}
