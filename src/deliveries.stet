@@ -26,13 +26,15 @@ pub data ListedDelivery { container: Summary, grams: Int, delivered_on: Date, su
 
 pub ListedDelivery is fields.Fields
 
-// Returns the new container, for its label.
+// Returns the new container, for its label. `arrived_frozen` isn't one of the details, since it
+// can't be corrected.
 export mutation record(
   _user: User,
   edit db: State,
   edit tx: Tx,
   details: DeliveryDetails,
   place: ShortText,
+  arrived_frozen: Bool = false,
 ) -> Summary {
   // What was typed is saved in a new container, and no other container changes.
   claim if succeeds {
@@ -51,12 +53,14 @@ export mutation record(
 
   // It counts itself, and nothing else.
   claim if succeeds {
-    db.containers.row(result.number)?.sources == [Source { number: result.number }]
+    db.containers.row(result.number)?.sources == [Source.itself(result.number, arrived_frozen)]
   }
 
-  // It's accepted just when its food is in use, and its day has come.
+  // It's accepted just when its food is in use and can be frozen if it was, and its day has come.
   claim succeeds
-    == ((old db).foods.row(details.food_id else "")?.is_retired == false
+    == ((old db).foods.row(details.food_id else "") is some(listed)
+      and not listed.is_retired
+      and (not arrived_frozen or listed.freezer_days is not none)
       and details.delivered_on <= kitchen.today(old db, tx.now))
 
   delivery = read_details(db, details)
@@ -65,7 +69,15 @@ export mutation record(
     fail calls.invalid("A delivery can't be dated later than today.", field: "delivered_on")
   }
 
-  number = ledger.add_container(edit db, tx, :delivery(delivery), [], place)
+  food = db.food(delivery.food_id)
+  if arrived_frozen and food.freezer_days is none {
+    fail calls.invalid(
+      "{food.name} can't be frozen, since the chef has given it no days frozen.",
+      field: "arrived_frozen",
+    )
+  }
+
+  number = ledger.add_container(edit db, tx, :delivery(delivery), [], place, arrived_frozen)
   summaries.summarize(db, number, db.container(number))
 }
 

@@ -1,13 +1,16 @@
 // The scenes' foods keep these days: ordinary, frozen and thawed.
 // Salmon 3, 60 and 2. Butter 20, 90 and 5. Dill 2, 120 and 3. Lettuce 4, and can't be frozen.
 import tasks
+import test_tabs
 import server/scenarios { TestClient }
 import ./account { new_chef, new_cook, signed_in }
 import ./board
+import ./dates { march }
+import ./deliveries { DeliveryDetails }
 import ./foods { FoodDetails }
 import ./helpers {
-  change_food, correct_delivery, deliver, freeze, jump_to, mixed, open_kitchen_with_freezer,
-  processing, seen_contents, thaw, weights_left,
+  change_food, correct_delivery, correct_food, deliver, delivery_of, freeze, jump_to, mixed,
+  open_kitchen_with_freezer, processing, seen_contents, thaw, weights_left,
 }
 import ./main { play }
 import ./mistakes
@@ -152,6 +155,47 @@ test "a listed mixture is one of its own ingredients" {
     change_food(chef, "Pâté", it => { (it.days_frozen, it.days_thawed) = (10, 5) })
     expect ends(ann, freeze(ann, 3, 99)) == "03-11 Pâté #3"
     expect ends(ann, thaw(go_to("03-09"), 4, 99)) == "03-10 Pâté #3"
+  })
+}
+
+test "a pack caps what arrived frozen, and only uses up the days of what came fresh"
+    with test_tabs {
+  play(() => {
+    var ann = open_kitchen_with_freezer()
+    tab = ann.open_tab("/deliveries")
+    for (food, pack, is_frozen) in [
+      ("Salmon", "04-01", true), ("Salmon", "03-02", false), ("Lettuce", "04-01", true),
+    ] {
+      tab.type("Food", food)
+      tab.type("Weight in kg", "2")
+      tab.type("Use-by on the pack, if any", "2027-{pack}")
+      if is_frozen { tab.click("Arrived frozen") }
+      tab.click("Record delivery")
+    }
+
+    expect tab.is_visible("Lettuce can't be frozen, since the chef has given it no days frozen.")
+    tab.close()
+    expect freeze(ann, 2, 2000) == 3
+    expect [1, 3].map(it => ends(ann, it)) == ["04-01 Salmon #1", "04-30 Salmon #2"]
+    ann = go_to("03-10")
+    expect [1, 3].map(it => ends(ann, thaw(ann, it, 500))) == ["03-12 Salmon #1", "03-11 Salmon #2"]
+    ann = go_to("03-31")
+    expect thaw(ann, 1, 500) == 6 and ends(ann, 6) == "04-01 Salmon #1"
+  })
+}
+
+test "a corrected delivery is still frozen, from its corrected day" {
+  play(() => {
+    _ = open_kitchen_with_freezer()
+    ann = go_to("03-05")
+    _ = ann.send(Server.deliveries.record(delivery_of(ann, "Salmon", 1000), "", true))
+    _ = thaw(ann, 1, 100)
+    correct_delivery(ann, 1, it => { it.delivered_on = march(1) })
+    expect [1, 2].map(it => ends(ann, it)) == ["04-30 Salmon #1", "03-07 Salmon #1"]
+
+    correct_food(ann, 1, "Lettuce")
+    expect [1, 2].all(it => ends(ann, it) == "03-05 Lettuce #1")
+    expect refusal(ann, 1, :freeze) == "Lettuce #1 is already frozen."
   })
 }
 

@@ -21,6 +21,7 @@ pub fn add_container(
   origin: Origin,
   inherited: [Source],
   place: ShortText,
+  arrived_frozen: Bool = false,
 ) -> Int {
   claim (old db).containers.row(result) is none
   claim db.containers.differs_only_at((old db).containers, result)
@@ -32,7 +33,7 @@ pub fn add_container(
       == (if origin.whole() is not none {
         inherited
       } else {
-        inherited + [Source { number: result }]
+        inherited + [Source.itself(result, arrived_frozen)]
       })
     and added.made == stamp(tx)
     and added.made_on == kitchen.today(old db, tx.now)
@@ -46,7 +47,7 @@ pub fn add_container(
 
   number = db.containers.size() + 1  // None is ever erased, so this is new.
   var sources: List<Source> = inherited
-  if origin.whole() is none { sources.push(Source { number }) }
+  if origin.whole() is none { sources.push(Source.itself(number, arrived_frozen)) }
 
   made_on = kitchen.today(db, tx.now)
   db.containers.insert(number, Container {

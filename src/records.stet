@@ -65,6 +65,11 @@ pub type FrozenOn = arrival | day(Date)
 // A delivery or a mixture as it is in one container. Each part of it may be frozen at its own time.
 pub data Source { number: Int, freezing: Freezing? = none }
 
+// A delivery or a mixture as it is in its own container. Only a delivery can arrive frozen.
+pub fn Source.itself(number: Int, arrived_frozen: Bool) -> Source {
+  Source { number, freezing: if arrived_frozen { Freezing { frozen_on: :arrival } } else { none } }
+}
+
 // A container is filled once, when it's made. After that, food only leaves it.
 pub data Container {
   origin: Origin,

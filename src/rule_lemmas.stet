@@ -2,7 +2,6 @@
 import time { Date }
 import ./dates
 import ./facts { counts, is_traced }
-import ./records { Source }
 import ./rules
 import ./state { State }
 
@@ -83,8 +82,7 @@ pub proof fn poured_rule_follows(before: State, after: State) {
 pub spec fn only_adds_traced_containers(before: State, after: State) -> Bool {
   every number: Int {
     if before.containers.row(number) is none and after.containers.row(number) is some(added) {
-      is_traced(after, number)
-        and (added.origin.whole() is not none or counts(after, number, Source { number }))
+      is_traced(after, number) and rules.has_itself(added, number)
     }
   }
 }

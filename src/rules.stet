@@ -67,10 +67,14 @@ pub fn passes_on_sources(before: State, after: State) -> Bool {
 // Without its own number, a delivery's or a mixture's own limit wouldn't count.
 pub fn counts_itself(before: State, after: State) -> Bool {
   after.containers.all_changes(before.containers, (number, was, now) => {
-    was is not none
-      or (now is some(added)
-        and (added.origin.whole() is not none or added.sources.has(Source { number })))
+    was is not none or (now is some(added) and has_itself(added, number))
   })
+}
+
+pub fn has_itself(container: Container, number: Int) -> Bool {
+  container.origin.whole() is not none
+    or container.sources.has(Source { number })
+    or (container.origin is :delivery(_) and container.sources.has(Source.itself(number, true)))
 }
 
 // As in `passes_on_sources`, only what's new has to be tested.

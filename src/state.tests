@@ -193,6 +193,15 @@ test "a delivery or a mixture counts itself" {
 
   expect is_allowed("ann", db => force_mixture(edit db, [1, 2]))
   expect broken_rule("ann", db => force_mixture(edit db, [1])) == rule
+
+  // Only a delivery arrives frozen.
+  (unfrozen, arrived) = (Source { number: 1 }, Source.itself(2, true))
+  expect is_allowed("ann", db => force_container(edit db, 2, Container {
+    ..cream(2, "ann"),
+    sources: [arrived],
+  }))
+
+  expect broken_by_pour(unfrozen, sauce, [unfrozen, arrived]) == rule
 }
 
 test "a container counts nothing that didn't go into it" {

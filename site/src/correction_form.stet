@@ -32,6 +32,9 @@ pub view CorrectionForm(container: Summary, details: DeliveryDetails, on.close) 
           saved={details.food_id.map(id => Option { value: id, label: container.name })}
         />
       </div>
+      if container.condition is :frozen {
+        <p class="muted">"It arrived frozen. To change that, take the delivery back instead."</p>
+      }
       <FormButtons submit="Save" on.cancel={on.close()}/>
     </form>
   </FormDialog>

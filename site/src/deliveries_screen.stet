@@ -90,6 +90,7 @@ view NewDeliveryForm(listed: [ListedFood], today: Date) {
         placeholder="Optional"
       />
     </div>
+    <div><label><input name="arrived_frozen" type="checkbox"/> "Arrived frozen"</label></div>
     <div class="row">
       <button class="primary">"Record delivery"</button>
       <p role="status">
