@@ -1,8 +1,8 @@
 // The scenes' foods keep these days: ordinary, frozen and thawed.
 // Salmon 3, 60 and 2. Butter 20, 90 and 5. Dill 2, 120 and 3. Lettuce 4, and can't be frozen.
 import tasks
-import test_tabs
-import server/scenarios { TestClient }
+import test_tabs { css }
+import server/scenarios { TestClient, wait }
 import ./account { new_chef, new_cook, signed_in }
 import ./board
 import ./dates { march }
@@ -174,6 +174,8 @@ test "a pack caps what arrived frozen, and only uses up the days of what came fr
     }
 
     expect tab.is_visible("Lettuce can't be frozen, since the chef has given it no days frozen.")
+    tab.visit("/containers/1")
+    expect tab.texts(css(".history .event")) == ["Delivered frozen"]
     tab.close()
     expect freeze(ann, 2, 2000) == 3
     expect [1, 3].map(it => ends(ann, it)) == ["04-01 Salmon #1", "04-30 Salmon #2"]
@@ -236,5 +238,57 @@ test "nothing is frozen or thawed if its new date has changed since the cook saw
     from_monday = processing(ann, number, process, 100)
     expect go_to("03-02").send(from_monday) fails e and e.code == "changed_elsewhere"
     expect weights_left(ann) == [(1, 600), (2, 400)]
+  })
+}
+
+test "a cook sees the new date, confirms, and is given the label" with test_tabs {
+  play(() => {
+    ann = open_kitchen_with_freezer()
+    tab = ann.open_tab("/containers/{deliver(ann, "Salmon", 4000, days_ago: 2)}")
+    tab.click("Freeze")
+    expect tab.value("Grams to freeze") == "4000"
+    expect tab.texts(css(".forecast dd"))
+      == ["Fri Apr 30", "Salmon #1 frozen Mar 1, keeps 60 days frozen"]
+    tab.type("Grams to freeze", "4001")
+    tab.click("Freeze it")
+    expect tab.is_visible("Salmon #1 has only 4 kg left, and you asked for 4.001 kg.")
+    tab.type("Grams to freeze", "3000")
+    tab.type("Where it's kept", "Chest freezer")
+    tab.click("Freeze it")
+    expect tab.texts(css(".tub-label .name")) == ["Salmon #2"]
+    tab.click("Done")
+    expect tab.texts(css(".history .event")) == ["Delivered", "Frozen into Salmon #2"]
+
+    tab.visit("/containers/2")
+    expect tab.is_visible("Chest freezer") and not tab.is_visible("Mix with…")
+    tab.click("Thaw")
+    expect tab.texts(css(".forecast dd"))
+      == ["Tue Mar 2", "Salmon #1 frozen Mar 1 with 1 day left, thawed Mar 1"]
+    tab.click("Thaw it")
+    tab.click("Done")
+    expect weights_left(ann) == [(1, 1000), (3, 3000)]
+    expect tab.texts(css(".history .event")) == ["Frozen from Salmon #1", "Thawed into Salmon #3"]
+    expect tab.texts(css(".history .number")) == ["+3 kg", "−3 kg"]
+    expect tab.texts(css(".history small")).all(signed => signed.starts_with("Ann, Mar 1"))
+
+    tab.visit("/containers/3")
+    expect tab.texts(css(".history .event")) == ["Thawed from Salmon #2"]
+    tab.click("Freeze")
+    expect tab.is_visible("Salmon #3 has thawed food in it, so it can't be frozen again.")
+    expect not tab.is_visible("Freeze it")
+  })
+}
+
+test "a press is stopped once if the new date changes on the cook's screen" with test_tabs {
+  play(() => {
+    ann = open_kitchen_with_freezer()
+    tab = ann.open_tab("/containers/{freeze(ann, deliver(ann, "Salmon", 500), 500)}")
+    tab.click("Thaw")
+    correct_delivery(new_cook("Bo"), 1, it => { it.printed_date = march(1) })
+    wait(5s)
+    tab.click("Thaw it")
+    expect weights_left(ann) == [(2, 500)]
+    tab.click("Thaw it")
+    expect ends(ann, 3) == "03-01 Salmon #1"
   })
 }

@@ -4,14 +4,16 @@ import server/backend { User }
 import ../share/losses { Loss }
 import ./access
 import ./account
+import ./freezer { Process }
 import ./records { Delivery, Draw, Stamp }
 import ./state { State }
 import ./summaries
 
-pub data Link { number: Int, name: Text }
+// The other container of a pour. `process` is none unless the pour froze or thawed the food.
+pub data Link { number: Int, name: Text, process: Process? }
 
 pub type Event =
-  | delivered(Text)
+  | delivered(supplier: Text, arrived_frozen: Bool)
   | came_from(Link)
   | went_into(Link)
   | used
@@ -38,7 +40,7 @@ export query entries(user: User, db: State, number: Int) -> List<Entry> {
   container = access.container(db, user, number)
   var found = List<Entry>()
   if container.delivery() is some(delivery) {
-    event = Event.delivered(delivery.supplier)
+    event = Event.delivered(delivery.supplier, container.condition() is :frozen)
     found.push(Entry {
       id: "delivery",
       event,
@@ -70,8 +72,8 @@ fn version(db: State, delivery: Delivery) -> Version {
 fn describe(db: State, user: User, number: Int, id: Str, draw: Draw) -> Entry {
   is_leaving = draw.from == number
   event: Event = match draw.to {
-    :container(into) if is_leaving => :went_into(link(db, into))
-    :container(_) => :came_from(link(db, draw.from))
+    :container(into) if is_leaving => :went_into(link(db, into, into))
+    :container(into) => :came_from(link(db, draw.from, into))
     :used => :used
     :lost(loss) => :lost(loss)
   }
@@ -88,8 +90,14 @@ fn describe(db: State, user: User, number: Int, id: Str, draw: Draw) -> Entry {
   }
 }
 
-fn link(db: State, number: Int) -> Link {
-  Link { number, name: summaries.name_of(db, db.container(number)) }
+fn link(db: State, number: Int, filled: Int) -> Link {
+  process: Process? = match db.container(filled).origin {
+    :frozen(_) => :freeze
+    :thawed(_) => :thaw
+    else => none
+  }
+
+  Link { number, name: summaries.name_of(db, db.container(number)), process }
 }
 
 fn sign(db: State, stamp: Stamp) -> Signature {

@@ -3,19 +3,21 @@ import editing { Draft }
 import icons { Icon }
 import time { Date }
 import ../../share/losses { Loss }
+import ../../src/freezer { Process }
 import ../../src/stock
 import ../../src/summaries { Summary }
 import ./decisions { FinishButton }
+import ./freezer_form { FreezerForm }
 import ./label_sheet { LabelSheet }
 import ./layout { Field, FormButtons, FormDialog }
 import ./parts { holds_text }
 import ./split_form { SplitForm }
 
-type OpenForm = using | splitting | throwing_out | moving
+type OpenForm = using | splitting | processing(Process) | throwing_out | moving
 
 pub view ContainerActions(container: Summary, today: Date) {
   var open: OpenForm? = none
-  var new_portions = List<Int>()
+  var to_label = List<Int>()
   live is_good = today <= container.last_day
 
   if container.grams_left > 0 {
@@ -25,9 +27,16 @@ pub view ContainerActions(container: Summary, today: Date) {
           <Icon name={icons.scale}/>"Use some"
         </button>
         <button on.click={@open = :splitting}><Icon name={icons.split}/>"Split"</button>
-        <a class="button" href="/mix?first={container.number}">
-          <Icon name={icons.blend}/>"Mix with…"
-        </a>
+        if container.condition is :frozen {
+          <button on.click={@open = :processing(:thaw)}><Icon name={icons.droplets}/>"Thaw"</button>
+        } else {
+          <a class="button" href="/mix?first={container.number}">
+            <Icon name={icons.blend}/>"Mix with…"
+          </a>
+          <button on.click={@open = :processing(:freeze)}>
+            <Icon name={icons.snowflake}/>"Freeze"
+          </button>
+        }
         <FinishButton container={container} fate={:used}/>
       }
       <button class.danger={not @is_good} on.click={@open = :throwing_out}>
@@ -37,8 +46,8 @@ pub view ContainerActions(container: Summary, today: Date) {
     </div>
   }
 
-  if not @new_portions.is_empty() {
-    <LabelSheet numbers={@new_portions} on.close={@new_portions = []}/>
+  if not @to_label.is_empty() {
+    <LabelSheet numbers={@to_label} on.close={@to_label = []}/>
   }
 
   opened = @open else return
@@ -47,7 +56,14 @@ pub view ContainerActions(container: Summary, today: Date) {
     :using => <UseForm container={container} on.close={@open = none}/>
     :splitting => <SplitForm
       container={container}
-      on.split={(@open, @new_portions) = (none, value)}
+      on.split={(@open, @to_label) = (none, value)}
+      on.close={@open = none}
+    />
+    :processing(process) => <FreezerForm
+      container={container}
+      process={process}
+      today={today}
+      on.done={(@open, @to_label) = (none, [value])}
       on.close={@open = none}
     />
     :throwing_out => <ThrowOutForm

@@ -39,16 +39,25 @@ view EntryRow(entry: Entry, calendar: Calendar) {
 
 view EventText(event: Event, today: Date) {
   match event {
-    :delivered(supplier) => if supplier.is_empty() {
-      "Delivered"
-    } else {
-      "Delivered by {supplier}"
+    :delivered(supplier, arrived_frozen) => {
+      if arrived_frozen { "Delivered frozen" } else { "Delivered" }
+      if not supplier.is_empty() { " by {supplier}" }
     }
     :came_from(other) => {
-      "From " <ContainerLink name={other.name} number={other.number}/>
+      match other.process {
+        none => "From "
+        some(:freeze) => "Frozen from "
+        some(:thaw) => "Thawed from "
+      }
+      <ContainerLink name={other.name} number={other.number}/>
     }
     :went_into(other) => {
-      "Into " <ContainerLink name={other.name} number={other.number}/>
+      match other.process {
+        none => "Into "
+        some(:freeze) => "Frozen into "
+        some(:thaw) => "Thawed into "
+      }
+      <ContainerLink name={other.name} number={other.number}/>
     }
     :corrected(change) => "Corrected {change_text(change, today)}"
     :used => "Used"

@@ -2,7 +2,7 @@
 import locale
 import time { Date }
 import ../../share/weights { weight_text }
-import ../../src/summaries { Cause, Summary }
+import ../../src/summaries { Cause, ColdSpell, Summary }
 
 // As in "Thu, Mar 4". The year is added if it isn't this one.
 pub fn day_text(day: Date, today: Date) -> Text {
@@ -77,6 +77,28 @@ pub view CauseText(cause: Cause, today: Date) {
 }
 
 pub fn basis_text(cause: Cause, today: Date) -> Text {
+  if cause.cold is some(cold) { cold_text(cause, cold, today) } else { unfrozen_text(cause, today) }
+}
+
+fn cold_text(cause: Cause, cold: ColdSpell, today: Date) -> Text {
+  frozen: Text = match cold.freezing.frozen_on {
+    :arrival => "arrived frozen {date_text(cause.since, today)}"
+    :day(day) => "frozen {date_text(day, today)}"
+  }
+
+  thawed = cold.freezing.thawed_on.map(day => Text(", thawed {date_text(day, today)}")) else ""
+  match cold.rule {
+    :days_frozen(days) => "{frozen}, {keeps_text(days)} frozen"
+    :days_left(days) => "{frozen} with {days.with_noun("day", "days")} left{thawed}"
+    :days_thawed(days) => "{frozen}{thawed}, {keeps_text(days)} thawed"
+    :pack => "{frozen}{thawed}, use-by on the pack"
+    :cannot_be_frozen => "{unfrozen_text(cause, today)}; {frozen}{thawed}, but has no days frozen"
+    :frozen_too_late => "{unfrozen_text(cause, today)}; past its date when {frozen}{thawed}"
+    :thawed_too_late(days) => "{frozen}, {keeps_text(days)} frozen{thawed} when past that date"
+  }
+}
+
+fn unfrozen_text(cause: Cause, today: Date) -> Text {
   keeps = keeps_text(cause.keeps_days)
   match cause.basis {
     :delivered => "delivered {date_text(cause.since, today)}, {keeps}"
