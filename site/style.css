@@ -56,6 +56,7 @@ fieldset[name=code] { display: contents }
 .weekday-5 { --day-color: #1f8040 }
 .weekday-6 { --day-color: #f58a1f; color: #2e1600 }
 .weekday-7 { --day-color: #1c1c1c; box-shadow: 0 0 0 1px #777 inset }
+.badge.frozen { background: color-mix(in srgb, #1d63c9 18%, var(--background)); color: var(--foreground) }
 .cause > small { display: block; color: var(--muted-foreground) }
 
 /* A container's screen. */
@@ -141,6 +142,7 @@ fieldset[name=code] { display: contents }
 .tub-label > div { padding: 0.75rem 1rem; overflow-wrap: anywhere }
 .tub-label p { margin: 0 }
 .tub-label small { color: #444 }
+.tub-label .handling { font-weight: 700 }
 .tub-label .name { font-size: 1.25rem; font-weight: 700 }
 :where(.stripe) {
   display: grid; flex: 0 0 4.5rem; place-items: center; background: var(--day-color); color: white;

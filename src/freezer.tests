@@ -21,7 +21,7 @@ import ./waste { Tally }
 with scenarios
 
 // A session ends after 30 days, so this returns Ann, who has signed in again.
-fn go_to(day: Str) -> TestClient {
+pub fn go_to(day: Str) -> TestClient {
   jump_to("2027-{day}T09:00:00Z")
   signed_in("ann")
 }

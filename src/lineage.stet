@@ -9,11 +9,19 @@ import ./summaries { Cause, Summary, summarize }
 
 pub data Limit { cause: Cause, last_day: Date }
 
-// All that limits a container's life. The first is the one that sets its date.
+// All that limits a container's life. The first is the one that sets its date. An ingredient that's
+// in there twice, as when some of it was thawed, is listed once, with the earlier date.
 export query limits(user: User, db: State, number: Int) -> List<Limit> {
-  access.container(db, user, number).sources
+  soonest_first = access.container(db, user, number).sources
     .filter_map(source => limit_of(db, source))
     .sorted_by(limit => (limit.last_day, limit.cause.number))
+
+  var listed = Map<Int, Limit>()
+  for limit in soonest_first {
+    if not listed.has(limit.cause.number) { listed[limit.cause.number] = limit }
+  }
+
+  listed.values()
 }
 
 fn limit_of(db: State, source: Source) -> Limit? {

@@ -5,15 +5,16 @@ import ../share/weights { Grams }
 import ./account { new_chef, new_cook }
 import ./deliveries { DeliveryDetails }
 import ./foods { FoodDetails }
-import ./helpers { delivery_of, mixed }
+import ./helpers { change_food, delivery_of, freeze, mixed, thaw }
 import ./kitchen
 import ./main { play }
 import ./splitting
 import ./stock
 
 const addresses: List<Text> = [
-  "/", "/containers", "/containers?show=emptied", "/containers/2", "/containers/13", "/deliveries",
-  "/mix?first=2", "/foods", "/waste", "/people", "/time-zone", "/account",
+  "/", "/containers", "/containers?show=emptied", "/containers?show=frozen", "/containers/15",
+  "/containers/2", "/containers/13", "/deliveries", "/mix?first=2", "/foods", "/waste", "/people",
+  "/time-zone", "/account",
 ]
 
 test "no screen scrolls sideways on a phone or a tablet" with scenarios, test_tabs {
@@ -49,6 +50,8 @@ pub fn busy_kitchen() -> TestClient {
   cook.send(Server.stock.throw_out(3, 640, :trimmings))
   cook.send(Server.stock.throw_out(1, 150, :spilled))
   chef.send(Server.stock.throw_out(7, 420, :past_date))
+  change_food(chef, "Salmon fillet", it => { (it.days_frozen, it.days_thawed) = (60, 2) })
+  _ = thaw(cook, freeze(cook, 3, 2000), 450)
   chef
 }
 

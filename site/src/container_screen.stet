@@ -14,7 +14,7 @@ import ./history_list { HistoryList }
 import ./label_sheet { LabelSheet, RelabelButton }
 import ./layout { Shell }
 import ./lineage_parts { LimitChart, OffspringList }
-import ./parts { ContainerLink, Day, basis_text, day_text }
+import ./parts { ContainerLink, Day, basis_text, day_text, label_warning }
 import ../../src/corrections
 import ../../src/mistakes
 
@@ -34,6 +34,9 @@ view ContainerScreen(number: Int) at "/containers/{number}" in Shell {
     <hgroup>
       <h1>{@container.name} " " <span class="tag">"#{number}"</span></h1>
       if not @container.place.is_empty() { <p>{@container.place}</p> }
+      if label_warning(@container) is some(warning) {
+        <p><span class="badge" class.frozen={@container.condition is :frozen}>{warning}</span></p>
+      }
     </hgroup>
     if @container.grams_left > 0 {
       <button class="ghost" on.click={@is_labeling = true}><Icon name={icons.tag}/>"Label"</button>

@@ -1,4 +1,5 @@
-// Every container, to search and sort: those on the shelves, and those that are finished with.
+// Every container, to search and sort: those on the shelves, the frozen ones among them, and those
+// that are finished with.
 import calls
 import time { Date }
 import extra/data_table { DataTable, Query }
@@ -8,10 +9,11 @@ import ../../src/kitchen
 import ../../src/stock
 import ../../src/summaries { Summary }
 import ./layout { Shell }
-import ./parts { ContainerLink, Day, Reason, Urgency }
+import ./parts { ContainerLink, Day, FrozenBadge, Reason, Urgency, totals_text }
 
 table Shelf | label: Str {
   in_stock  | "On the shelves"
+  frozen    | "Frozen"
   emptied   | "Emptied"
 }
 
@@ -33,14 +35,28 @@ view ContainersScreen(edit show: Shelf = :in_stock) at "/containers" in Shell {
     </tabs.Tabs>
     <tabs.Panel id="shelves">
       match @show {
-        :in_stock => <StockTable containers={@containers} today={@calendar.today}/>
+        :in_stock => <StockTable
+          containers={@containers}
+          empty="The shelves are empty."
+          today={@calendar.today}
+        />
+        :frozen => <FrozenTable containers={@containers} today={@calendar.today}/>
         :emptied => <EmptiedTable today={@calendar.today}/>
       }
     </tabs.Panel>
   </div>
 }
 
-view StockTable(containers: List<Summary>, today: Date) {
+view FrozenTable(containers: [Summary], today: Date) {
+  live frozen = containers.filter(it => it.condition is :frozen)
+
+  <div class="stack">
+    if not @frozen.is_empty() { <p>"{totals_text(@frozen)} in all"</p> }
+    <StockTable containers={@frozen} empty="Nothing is frozen." today={today}/>
+  </div>
+}
+
+view StockTable(containers: List<Summary>, empty: Str, today: Date) {
   live columns = [
     data_table.column("name", "Container", also_shows: ["title"]),
     data_table.column("grams_left", "Left", cell_class: "card-top", searchable: false),
@@ -51,7 +67,7 @@ view StockTable(containers: List<Summary>, today: Date) {
   live table =
     data_table.table(containers, row => "{row.number}", @columns, default_sort: "last_day")
 
-  <DataTable table={@table} label="Containers on the shelves" empty="The shelves are empty.">
+  <DataTable table={@table} label="Containers on the shelves" empty={empty}>
     view cell(row, field) { <Cell container={row} field={field} today={today}/> }
   </DataTable>
 }
@@ -84,6 +100,7 @@ view Cell(container: Summary, field: Str, today: Date) {
   match field {
     "name" => {
       <ContainerLink name={container.name} number={container.number}/>
+      <FrozenBadge container={container}/>
       if container.is_taken_back { " " <span class="badge">"Taken back"</span> }
     }
     "grams_left" => "{weight_text(container.grams_left)}"

@@ -9,7 +9,7 @@ import ../../src/kitchen
 import ../../src/summaries { Summary }
 import ./delivery_fields { DeliveryFields }
 import ./layout { Field, Shell }
-import ./parts { ContainerLink, Day, day_text }
+import ./parts { ContainerLink, Day, FrozenBadge, day_text }
 import ../../share/values
 
 view DeliveriesScreen(
@@ -49,7 +49,10 @@ view DeliveriesScreen(
   <DataTable table={@table} label="Deliveries" empty="Nothing has been delivered yet.">
     view cell(row, field) {
       match field {
-        "container.name" => <ContainerLink name={row.container.name} number={row.container.number}/>
+        "container.name" => {
+          <ContainerLink name={row.container.name} number={row.container.number}/>
+          <FrozenBadge container={row.container}/>
+        }
         "grams" => "{weight_text(row.grams)}"
         "supplier" => "{row.supplier}"
         "delivered_on" => "{day_text(row.delivered_on, @calendar.today)}"
@@ -96,6 +99,7 @@ view NewDeliveryForm(listed: [ListedFood], today: Date) {
       <p role="status">
         if @recorded is some(container) {
           "Label it " <ContainerLink name={container.name} number={container.number}/>
+          <FrozenBadge container={container}/>
           ", last good day " <Day day={container.last_day} today={today}/>
           if container.last_day < today {
             " " <strong class="danger">"That has already passed."</strong>

@@ -6,6 +6,7 @@ import widgets/dialog
 import ../../share/weights { weight_text }
 import ../../src/labels { NewLabel }
 import ../../src/summaries { Summary }
+import ./parts { label_warning }
 
 // An open dialog is printed in place of the page.
 pub view LabelSheet(numbers: List<Int>, on.close) {
@@ -35,6 +36,7 @@ view Label(container: Summary) {
     <div>
       <p class="name">{container.title}</p>
       <p>"Last good day " <strong>{locale.date(day)}</strong></p>
+      if label_warning(container) is some(warning) { <p class="handling">{warning}</p> }
       <p>
         <small>
           "{weight_text(container.grams_left)} · date set by {cause.name} #{cause.number}"

@@ -14,7 +14,8 @@ import ./parts { CauseText, Day, keeps_text }
 // `on.pick` is given a container's number.
 pub view IngredientPicker(containers: [Summary], today: Date, on.pick: Int) {
   var search = ""
-  live matches = containers.filter(it => is_meant_by(it, @search))
+  live meant = containers.filter(it => is_meant_by(it, @search))
+  live matches = @meant.filter(it => it.condition is not :frozen)
 
   <label>
     "Add a container"
@@ -23,7 +24,13 @@ pub view IngredientPicker(containers: [Summary], today: Date, on.pick: Int) {
       options={@matches}
       mode={:auto_highlight}
       placeholder="Its name or number"
-      no_options="Nothing that's still good matches that."
+      no_options={
+        if @meant.first() is some(frozen) {
+          "{frozen.title} is frozen, so thaw it before you mix it."
+        } else {
+          "Nothing that's still good matches that."
+        }
+      }
       on.input={@search = value}
       // With nothing to pick, Enter would otherwise record the mixture.
       on.keydown={if event.key == "Enter" { event.prevent_default() }}

@@ -12,7 +12,7 @@ import ../../src/stock
 import ../../src/summaries { Summary }
 import ./layout { Field, Shell }
 import ./mix_parts { ForecastCard, IngredientPicker, MixtureName }
-import ./parts { ContainerLink, Day, Urgency }
+import ./parts { ContainerLink, Day, FrozenBadge, Urgency }
 
 // `first` is a container to begin with.
 view MixScreen(first: Int? = none) at "/mix" in Shell {
@@ -98,6 +98,7 @@ view IngredientRow(edit row: Draft<Ingredient>, container: Summary?, today: Date
     <div>
       if container is some(found) {
         <ContainerLink name={found.name} number={found.number}/>
+        <FrozenBadge container={found}/>
         <small>
           "{weight_text(found.grams_left)} left · " <Day day={found.last_day} today={today}/>
           <Urgency container={found} today={today}/>

@@ -24,9 +24,15 @@ pub view Day(day: Date, today: Date) {
 
 pub fn holds_text(container: Summary) -> Text { "It holds {weight_text(container.grams_left)}." }
 
+pub fn totals_text(containers: [Summary]) -> Text {
+  weight = weight_text(containers.sum(container => container.grams_left))
+  "{containers.size.with_noun("container", "containers")}, {weight}"
+}
+
 pub view WhatAndWhere(container: Summary) {
   <div class="what">
     <ContainerLink name={container.name} number={container.number}/>
+    <FrozenBadge container={container}/>
     " "
     <small>{stock_text(container)}</small>
   </div>
@@ -42,6 +48,19 @@ pub view ContainerLink(name: Str, number: Int) {
   <a class="container-link" href="/containers/{number}">
     {name} " " <span class="tag">"#{number}"</span>
   </a>
+}
+
+pub view FrozenBadge(container: Summary) {
+  if container.condition is :frozen { " " <span class="badge frozen">"Frozen"</span> }
+}
+
+// What a label says besides its food and its date. This never changes, so no label lacks it.
+pub fn label_warning(container: Summary) -> Literal? {
+  match container.condition {
+    :fresh => none
+    :frozen => "Frozen"
+    :thawed => "Don't refreeze"
+  }
 }
 
 // A badge for a container that's out of time, or nearly.
@@ -88,13 +107,13 @@ fn cold_text(cause: Cause, cold: ColdSpell, today: Date) -> Text {
 
   thawed = cold.freezing.thawed_on.map(day => Text(", thawed {date_text(day, today)}")) else ""
   match cold.rule {
-    :days_frozen(days) => "{frozen}, {keeps_text(days)} frozen"
-    :days_left(days) => "{frozen} with {days.with_noun("day", "days")} left{thawed}"
-    :days_thawed(days) => "{frozen}{thawed}, {keeps_text(days)} thawed"
+    :days_frozen(days) => "{frozen}, keeps {days_text(days)} frozen"
+    :days_left(days) => "{frozen} with {days_text(days)} left{thawed}"
+    :days_thawed(days) => "{frozen}{thawed}, keeps {days_text(days)} thawed"
     :pack => "{frozen}{thawed}, use-by on the pack"
     :cannot_be_frozen => "{unfrozen_text(cause, today)}; {frozen}{thawed}, but has no days frozen"
     :frozen_too_late => "{unfrozen_text(cause, today)}; past its date when {frozen}{thawed}"
-    :thawed_too_late(days) => "{frozen}, {keeps_text(days)} frozen{thawed} when past that date"
+    :thawed_too_late(days) => "{frozen}, keeps {days_text(days)} frozen{thawed} when past that date"
   }
 }
 
@@ -108,5 +127,7 @@ fn unfrozen_text(cause: Cause, today: Date) -> Text {
 }
 
 pub fn keeps_text(days: Int) -> Text {
-  if days == 0 { "same day only" } else { "keeps {days.with_noun("day", "days")}" }
+  if days == 0 { "same day only" } else { "keeps {days_text(days)}" }
 }
+
+fn days_text(days: Int) -> Text { days.with_noun("day", "days") }

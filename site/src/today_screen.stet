@@ -2,7 +2,6 @@
 import icons { Icon }
 import locale
 import time { Date }
-import ../../share/weights { weight_text }
 import ../../src/board { Board }
 import ../../src/stock { Fate }
 import ../../src/summaries { Summary }
@@ -10,7 +9,7 @@ import ./account_screen { NameReminder }
 import ./decisions { FinishButton }
 import ./label_sheet { LabelSheet, RelabelButton }
 import ./layout { Shell }
-import ./parts { Day, DayDot, Reason, WhatAndWhere, date_text }
+import ./parts { Day, DayDot, Reason, WhatAndWhere, date_text, totals_text }
 import ./time_zone_screen { TimeZoneReminder }
 
 // The containers that have one last good day.
@@ -62,11 +61,6 @@ fn coming_week(lists: Board) -> List<DayGroup> {
   }
 
   week
-}
-
-fn totals_text(containers: [Summary]) -> Text {
-  weight = weight_text(containers.sum(container => container.grams_left))
-  "{containers.size.with_noun("container", "containers")}, {weight}"
 }
 
 view WeekStrip(week: [DayGroup]) {
