@@ -5,6 +5,7 @@ import random
 import time { Date }
 import server/scenarios { TestClient, wait }
 import ../share/losses { Loss }
+import ../share/values { KeepsDays }
 import ../share/weights
 import ./account { new_chef, new_cook, signed_in }
 import ./board
@@ -12,12 +13,14 @@ import ./corrections
 import ./dates { march }
 import ./deliveries { DeliveryDetails }
 import ./foods { FoodDetails }
+import ./freezer { Plan, Process }
 import ./helpers { food_id, mixed, open_kitchen }
 import ./history
 import ./labels { NewLabel }
 import ./lineage
 import ./main { play }
 import ./mistakes
+import ./records { Condition }
 import ./splitting
 import ./stock { Contents, Fate }
 import ./summaries { Summary }
@@ -41,7 +44,10 @@ type Fix =
 
 type Step =
   | deliver(FoodIndex, days_ago: DayOffset, pack_days_left: DayOffset?)
+  | deliver_frozen(FoodIndex, days_ago: DayOffset, pack_days_left: DayOffset?)
   | split(Pick, Weight, Weight)
+  | freeze(Pick, Weight)
+  | thaw(Pick, Weight)
   | mix(Pick, Weight, Pick, Weight, is_listed: Bool)
   | use(Pick, Weight)
   | lose(Pick, Weight, Loss)
@@ -49,6 +55,7 @@ type Step =
   | correct(Pick, Fix)
   | correct_ingredient(Pick, Fix)
   | set_keeps(FoodIndex, DayCount)
+  | set_freezer_days(FoodIndex, frozen: DayCount?, thawed: DayCount?)
   | take_back(Pick)
   | take_back_exit(Pick)
   | relabel(Pick)
@@ -75,6 +82,8 @@ data Tub {
   food: Int? = none,
   since: Int,
   printed: Int? = none,
+  arrived_frozen: Bool = false,
+  process: Process? = none,
   corrected_by: List<Person> = [],
   taken_back_by: Person? = none,
 }
@@ -93,6 +102,7 @@ data Exit {
 data Model {
   today: Int = 0,
   keeps: List<Int> = [5, 3, 2],
+  freezer_days: List<(Int, Int)?> = [none, none, none],  // frozen and thawed
   tubs: List<Tub> = [],
   exits: List<Exit> = [],
   labels: List<(Int?, Int)> = [],  // the food and the day that are written on each tub
@@ -108,13 +118,60 @@ fn Model.ancestor(self, at: Int) -> Int {
   if @tubs[at].parents.first() is some(parent) { @ancestor(parent.0) } else { at }
 }
 
+// An ingredient as it is in one tub. `once_thawed` is the days that a thawing would give it, or
+// none if it would keep its date. `cap` is the date on a pack that arrived frozen.
+data Part {
+  at: Int,
+  food: Int,
+  day: Int,
+  condition: Condition = :fresh,
+  once_thawed: Int? = none,
+  cap: Int? = none,
+}
+
+fn capped(day: Int, cap: Int?) -> Int { min(day, cap else day) }
+
+fn Model.frozen(self, part: Part, on: Int, days_left: Int) -> Part {
+  unchanged = Part { ..part, condition: :frozen }
+  (frozen, thawed) = @freezer_days[part.food] else return unchanged
+  if days_left < 0 { return unchanged }
+  Part { ..unchanged, day: capped(on + frozen, part.cap), once_thawed: min(days_left, thawed) }
+}
+
+fn Part.thawed(self, on: Int) -> Part {
+  day = if @once_thawed is some(days) and on <= @day { capped(on + days, @cap) } else { @day }
+  Part { ..self, condition: :thawed, day }
+}
+
+fn Model.parts(self, at: Int) -> List<Part> {
+  tub = @tubs[at]
+  var parts = tub.parents.flat_map(parent => @parts(parent.0)).map(part => match tub.process {
+    some(:freeze) => @frozen(part, tub.entered, part.day - tub.entered)
+    some(:thaw) => part.thawed(tub.entered)
+    none => part
+  })
+
+  if tub.food is some(food) {
+    own = Part { at, food, day: capped(tub.since + @keeps[food], tub.printed) }
+    parts.push(
+      if tub.arrived_frozen {
+        @frozen(Part { ..own, cap: tub.printed }, tub.since, @keeps[food])
+      } else {
+        own
+      }
+    )
+  }
+
+  parts
+}
+
 // The last good day, and the position of the tub that's responsible.
 fn Model.deadline(self, at: Int) -> (Int, Int) {
-  tub = @tubs[at]
-  var limits = tub.parents.map(parent => @deadline(parent.0))
-  if tub.food is some(food) { limits.push((tub.since + @keeps[food], at)) }
-  if tub.printed is some(day) { limits.push((day, at)) }
-  limits.min() else never
+  @parts(at).map(part => (part.day, part.at)).min() else never
+}
+
+fn Model.has(self, at: Int, condition: Condition) -> Bool {
+  @parts(at).any(part => part.condition == condition)
 }
 
 // A portion is whatever it was split from.
@@ -133,10 +190,37 @@ fn Model.can_use(self, at: Int, grams: Int) -> Bool {
   grams <= @tubs[at].grams and @today <= @deadline(at).0
 }
 
-fn Model.fill(edit self, author: Person, parents: [(Int, Int)], food: Int?) {
+fn Model.fill(
+  edit self,
+  author: Person,
+  parents: [(Int, Int)],
+  food: Int?,
+  process: Process? = none,
+) {
   for (at, grams) in parents { @tubs[at].grams -= grams }
   grams = parents.sum(parent => parent.1)
-  @add(Tub { author, full_grams: grams, grams, entered: @today, parents, food, since: @today })
+  @add(Tub {
+    author,
+    full_grams: grams,
+    grams,
+    entered: @today,
+    parents,
+    food,
+    since: @today,
+    process,
+  })
+}
+
+fn Model.process(edit self, who: Person, at: Int, grams: Int, process: Process) -> Outcome {
+  is_possible = match process {
+    :freeze =>
+      @parts(at).all(part => part.condition is :fresh and @freezer_days[part.food] is not none)
+    :thaw => @has(at, :frozen)
+  }
+
+  if not is_possible or not @can_use(at, grams) { return :invalid }
+  @fill(who, [(at, grams)], none, process)
+  :saved
 }
 
 fn Model.take_out(edit self, author: Person, at: Int, grams: Int, fate: Fate) -> Outcome {
@@ -170,7 +254,8 @@ fn Model.correct(edit self, who: Person, at: Int, fix: Fix) -> Outcome {
 fn Model.take_back(edit self, who: Person, at: Int) -> Outcome {
   tub = copy @tubs[at]
   if who != tub.author and not who.is_chef() { return :forbidden }
-  if tub.parents.size > 1 and tub.entered != @today and not who.is_chef() { return :forbidden }
+  is_for_a_day = tub.parents.size > 1 or tub.process is not none
+  if is_for_a_day and tub.entered != @today and not who.is_chef() { return :forbidden }
   if tub.grams != tub.full_grams { return :invalid }
   for (parent, grams) in tub.parents { @tubs[parent].grams += grams }
   @tubs[at] = Tub { ..tub, grams: 0, taken_back_by: who }
@@ -210,6 +295,12 @@ fn Model.apply(edit self, who: Person, step: Step) -> Outcome {
       if days_ago < 0 { return :invalid }
       @add(@delivery(who, food, days_ago, pack_days_left))
     }
+    :deliver_frozen(food, days_ago, pack_days_left) => {
+      if days_ago < 0 or @freezer_days[food] is none { return :invalid }
+      @add(Tub { ..@delivery(who, food, days_ago, pack_days_left), arrived_frozen: true })
+    }
+    :freeze(pick, grams) => return @process(who, @at(pick), grams, :freeze)
+    :thaw(pick, grams) => return @process(who, @at(pick), grams, :thaw)
     :split(pick, first, second) => {
       at = @at(pick)
       if not @can_use(at, first + second) { return :invalid }
@@ -219,6 +310,7 @@ fn Model.apply(edit self, who: Person, step: Step) -> Outcome {
       parents: List<(Int, Int)> = [(@at(one), one_grams), (@at(other), other_grams)]
       if @at(one) == @at(other) { return :invalid }
       if not parents.all(((at, grams)) => @can_use(at, grams)) { return :invalid }
+      if parents.any(((at, _)) => @has(at, :frozen)) { return :invalid }
       @fill(who, parents, if is_listed { dip } else { none })
     }
     :use(pick, grams) => return @take_out(who, @at(pick), grams, :used)
@@ -229,6 +321,11 @@ fn Model.apply(edit self, who: Person, step: Step) -> Outcome {
     :set_keeps(food, days) => {
       if not who.is_chef() { return :forbidden }
       @keeps[food] = days * 2
+    }
+    :set_freezer_days(food, frozen, thawed) => {
+      if not who.is_chef() { return :forbidden }
+      if (frozen is none) != (thawed is none) { return :invalid }
+      @freezer_days[food] = frozen.map(days => (days * 2, thawed else never))
     }
     :take_back(pick) => return @take_back(who, @at(pick))
     :take_back_exit(pick) => return @take_back_exit(who, @exit_at(pick))
@@ -265,6 +362,41 @@ fn send_correction(client: TestClient, model: Model, at: Int, fix: Fix) {
   _ = client.send(Server.corrections.correct(at + 1, change))
 }
 
+// Sends the date that the model expects, which the server has to have shown too.
+fn send_process(
+  client: TestClient,
+  model: Model,
+  who: Person,
+  at: Int,
+  grams: Weight,
+  process: Process,
+) {
+  var after = copy model
+  is_saved = after.process(who, at, grams, process) is :saved
+  last_day = date_of(after.deadline(after.at(0)).0)
+  if is_saved {
+    expect client.send(Server.freezer.outlook(at + 1, process)) is :good_through(day, _)
+      and day == last_day
+  }
+
+  _ = client.send(
+    Server.freezer.carry_out(Seen.of(Plan { number: at + 1, process, last_day }), grams, "")
+  )
+}
+
+fn send_food(client: TestClient, model: Model, food: Int, make_edit: fn(edit FoodDetails)) {
+  was = FoodDetails {
+    name: food_names[food],
+    keeps_days: model.keeps[food],
+    days_frozen: model.freezer_days[food]?.0,
+    days_thawed: model.freezer_days[food]?.1,
+  }
+
+  var now = copy was
+  make_edit(edit now)
+  _ = client.send(Server.foods.update(food_id(client, was.name), Edit.of(was, now)))
+}
+
 // Finds a use or a loss in its container's history, as a cook would.
 fn exit_id(client: TestClient, model: Model, position: Int) -> Text {
   at = model.exits[position].at
@@ -279,6 +411,12 @@ fn send(client: TestClient, model: Model, who: Person, step: Step) {
       details = typed(client, model.delivery(who, food, days_ago, pack_days_left))
       _ = client.send(Server.deliveries.record(details, ""))
     }
+    :deliver_frozen(food, days_ago, pack_days_left) => {
+      details = typed(client, model.delivery(who, food, days_ago, pack_days_left))
+      _ = client.send(Server.deliveries.record(details, "", true))
+    }
+    :freeze(pick, grams) => send_process(client, model, who, model.at(pick), grams, :freeze)
+    :thaw(pick, grams) => send_process(client, model, who, model.at(pick), grams, :thaw)
     :split(pick, first, second) =>
       _ = client.send(Server.splitting.split(model.at(pick) + 1, [first, second], ""))
     :mix(one, one_grams, other, other_grams, is_listed) => {
@@ -291,11 +429,11 @@ fn send(client: TestClient, model: Model, who: Person, step: Step) {
     :correct(pick, fix) => send_correction(client, model, model.at(pick), fix)
     :correct_ingredient(pick, fix) =>
       send_correction(client, model, model.ancestor(model.at(pick)), fix)
-    :set_keeps(food, days) => {
-      was = FoodDetails { name: food_names[food], keeps_days: model.keeps[food] }
-      change = Edit.of(was, FoodDetails { ..was, keeps_days: days * 2 })
-      _ = client.send(Server.foods.update(food_id(client, was.name), change))
-    }
+    :set_keeps(food, days) => send_food(client, model, food, it => { it.keeps_days = days * 2 })
+    :set_freezer_days(food, frozen, thawed) => send_food(client, model, food, it => {
+      it.days_frozen = frozen.map(days => KeepsDays(days * 2))
+      it.days_thawed = thawed.map(days => KeepsDays(days))
+    })
     :take_back(pick) => client.send(Server.mistakes.take_back_container(model.seen(model.at(pick))))
     :take_back_exit(pick) =>
       client.send(Server.mistakes.take_back_draw(exit_id(client, model, model.exit_at(pick))))
@@ -321,8 +459,9 @@ fn outcome_of(client: TestClient, model: Model, who: Person, step: Step) -> Outc
 
 // ## Comparing them
 
-// A container's last good day, number and weight, and the number and the name of its cause.
-type Row = (Date, Int, Int, Int, Text)
+// A container's last good day, number and weight, the number and the name of its cause, and whether
+// it's frozen and has anything thawed in it.
+type Row = (Date, Int, Int, Int, Text, Bool, Bool)
 
 // In the order of the day's lists.
 fn Model.shelves(self) -> List<Row> {
@@ -331,7 +470,9 @@ fn Model.shelves(self) -> List<Row> {
     (day, cause) = @deadline(at)
     food = food_names[@tubs[cause].food else never]
     if tub.grams > 0 {
-      rows.push((date_of(day), at + 1, tub.grams, cause + 1, food))
+      rows.push(
+        (date_of(day), at + 1, tub.grams, cause + 1, food, @has(at, :frozen), @has(at, :thawed))
+      )
     }
   }
 
@@ -339,7 +480,15 @@ fn Model.shelves(self) -> List<Row> {
 }
 
 fn as_row(it: Summary) -> Row {
-  (it.last_day, it.number, it.grams_left, it.cause.number, it.cause.name)
+  (
+    it.last_day,
+    it.number,
+    it.grams_left,
+    it.cause.number,
+    it.cause.name,
+    it.condition is :frozen,
+    it.condition is :thawed,
+  )
 }
 
 // A container's number, the food on its label or "" if that's right, and the day on its label.
@@ -420,10 +569,19 @@ fn Model.made_from(self, ancestor: Int) -> List<Int> {
   numbers
 }
 
+// Each ingredient's earliest date in a tub, and its number.
+fn Model.limits(self, at: Int) -> List<(Date, Int)> {
+  parts = @parts(at)
+  earliest = parts.filter(part => parts.all(other => other.at != part.at or part.day <= other.day))
+  Set.of(earliest.map(part => (date_of(part.day), part.at + 1))).into_list().sorted()
+}
+
 fn compare_records(client: TestClient, model: Model) {
   for at in 0..model.tubs.size {
     expect client.send(Server.history.entries(at + 1)).map(as_line).sorted() == model.history(at)
     expect client.send(Server.lineage.made_from(at + 1)).map(it => it.number) == model.made_from(at)
+    limits = client.send(Server.lineage.limits(at + 1))
+    expect limits.map(it => (it.last_day, it.cause.number)) == model.limits(at)
   }
 
   report = client.send(Server.waste.report(3))
@@ -462,8 +620,10 @@ fn compare(steps: [(Person, Step)]) -> List<Outcome> {
   outcomes
 }
 
-// This gives every step something to pick.
+// This gives every step something to pick, and lets all but the dip be frozen.
 const opening: List<(Person, Step)> = [
+  (:ines, :set_freezer_days(0, 3, 2)),
+  (:ines, :set_freezer_days(1, 4, 4)),
   (:ann, :deliver(0, 0, none)),
   (:bo, :deliver(1, 0, none)),
   (:ann, :mix(0, 6, 1, 6, false)),
@@ -522,6 +682,26 @@ test "the model and the server accept and refuse each kind of step" with scenari
     (:ann, :correct(1, :date(4)), :saved),
     (:ann, :finish(0, :lost(:past_date)), :saved),  // Now the dill is.
     (:ines, :set_keeps(1, 4), :saved),
+    (:ann, :deliver_frozen(dip, 0, none), :invalid),
+    (:ann, :deliver_frozen(0, 1, 4), :saved),
+    (:ann, :freeze(0, 1), :invalid),
+    (:ann, :thaw(0, 6), :saved),
+    (:ann, :thaw(0, 1), :invalid),
+    (:ann, :freeze(0, 1), :invalid),
+    (:bo, :deliver(1, 0, none), :saved),
+    (:bo, :mix(0, 1, 2, 1, false), :invalid),  // The cream is frozen.
+    (:bo, :mix(0, 1, 1, 1, false), :saved),
+    (:bo, :freeze(0, 1), :invalid),  // It has thawed cream in it.
+    (:bo, :freeze(1, 4), :saved),
+    (:ann, :next_day, :saved),
+    (:bo, :take_back(0), :forbidden),  // It was frozen yesterday.
+    (:bo, :thaw(0, 2), :saved),
+    (:bo, :set_freezer_days(1, 0, 0), :forbidden),
+    (:ines, :set_freezer_days(1, 0, none), :invalid),
+    (:ines, :set_freezer_days(1, 0, 0), :saved),  // The dill was thawed a day too late.
+    (:bo, :thaw(1, 1), :invalid),
+    (:ines, :set_freezer_days(1, none, none), :saved),
+    (:bo, :take_back(0), :saved),
   ]
 
   play(() => {
@@ -541,12 +721,20 @@ fn some_steps(edit rng: random.Rng) -> List<Step> {
     :deliver(food, rng.below(2), pack),
     :split(pick, grams, more),
     :mix(pick, grams, other, more, rng.below(2) == 0),
+    :deliver_frozen(food, rng.below(2), pack),
+    :freeze(pick, grams),
+    :thaw(pick, grams),
     :use(pick, grams),
     :lose(pick, grams, loss),
     :finish(pick, [Fate.used, :lost(loss)][rng.below(2)]),
     :correct(pick, fix),
     :correct_ingredient(pick, fix),
     :set_keeps(food, days),
+    if rng.below(4) == 0 {
+      :set_freezer_days(food, none, none)
+    } else {
+      :set_freezer_days(food, days, rng.below(5))
+    },
     :take_back(pick),
     :take_back_exit(pick),
     :relabel(pick),
@@ -564,7 +752,7 @@ test "they agree in a busy kitchen too" with scenarios {
   var accepted = some_steps(edit rng).map(_ => 0)
   while accepted.any(count => count < 8) {
     // Half of the steps make containers, so that mixtures get mixed again.
-    (who, kind) = (Person.all[rng.below(4)], rng.below([3, accepted.size][rng.below(2)]))
+    (who, kind) = (Person.all[rng.below(4)], rng.below([6, accepted.size][rng.below(2)]))
     step = some_steps(edit rng)[kind]
     is_saved = model.apply(who, step) is :saved
     if is_saved { accepted[kind] += 1 }
