@@ -5,16 +5,17 @@ import server/members
 import server/saved_state
 import server/scenarios { kill, start }
 import server/store
-import ./account { signed_in }
+import ./account { new_cook, signed_in }
 import ./board
 import ./dates { march }
-import ./helpers { change_food, correct_food }
+import ./helpers { change_food, correct_food, freeze }
 import ./history
 import ./main
 import ./records {
   ContainerV1, Correction, Delivery, Destination, Draw, Food, Mixture, Origin, Stamp,
 }
 import ./roles { Role }
+import ./stock
 import ./state { UserName }
 import ./waste { Tally }
 
@@ -61,16 +62,19 @@ fn OldState.draw(edit self, made: Stamp, from: Int, to: Destination) {
 
 // #1 is cream, and #2 is a portion of it. #3 is dill, whose label is a day out. #4 is a dip of the
 // two, of which half has been thrown out. #5 was recorded as cream, and corrected to almond cream.
+// #6 is salmon.
 fn OldState.fill(edit self, made: Stamp) {
   @names.insert(made.user_id, "Manager")
   @foods.insert("cream", Food { name: "Cream", keeps_days: 5 })
   @foods.insert("almond", Food { name: "Almond cream", keeps_days: 5 })
   @foods.insert("dill", Food { name: "Dill", keeps_days: 2 })
+  @foods.insert("salmon", Food { name: "Salmon", keeps_days: 3 })
   @add(made, :delivery(delivery_of("cream")), [1], march(6))
   @add(made, :portion(1), [1], march(6))
   @add(made, :delivery(delivery_of("dill")), [3], march(4))
   @add(made, :mixture(Mixture { name: "Dip", food_id: none }), [1, 3, 4], march(3))
   @add(made, :delivery(delivery_of("almond")), [5], march(6))
+  @add(made, :delivery(delivery_of("salmon")), [6], march(4))
   for (from, into) in [(1, 2), (1, 4), (3, 4)] { @draw(made, from, :container(into)) }
   @draw(made, 4, :lost(:past_date))
   correction = Correction { was: delivery_of("cream"), now: delivery_of("almond"), made }
@@ -96,8 +100,7 @@ fn either_build() -> u8 {
 }
 
 fn play_upgraded(scene: fn()) {
-  settings: [Str] = ["ADMIN_EMAIL=manager@example.com", "ADMIN_PASSWORD=a-password"]
-  scenarios.run(either_build, autostart: false, settings: settings, () => {
+  scenarios.run(either_build, autostart: false, settings: main.scene_settings(), () => {
     expect scenarios.start_command("").wait_for_exit(10s) == 0
     start(["BUILD=new"])
     scene()
@@ -140,5 +143,27 @@ test "an older kitchen's Manager gives a name, which their entries then show" {
     expect manager.send(reading).map(it => it.by.name) == ["Manager", "Manager"]
     manager.send(Server.account.give_name("Rosa Marin"))
     expect manager.send(reading).map(it => it.by.name) == ["Rosa Marin", "Rosa Marin"]
+  })
+}
+
+test "an older kitchen opens as it was, and freezes once the chef has given a food its days" {
+  play_upgraded(() => {
+    (manager, ann) = (signed_in("manager"), new_cook("Ann"))
+    shelves = ann.send(Server.stock.on_shelves())
+    expect shelves.map(it => (it.number, it.grams_left, it.last_day.day, it.cause.number)) == [
+      (3, 900, 3, 3), (4, 100, 3, 3), (6, 1000, 4, 6), (1, 800, 6, 1), (2, 100, 6, 1),
+      (5, 1000, 6, 5),
+    ]
+    expect shelves.all(it => it.condition is :fresh) and to_relabel() == [(3, "")]
+    expect ann.send(Server.history.entries(4)).map(it => it.grams) == [100, 100, -100]
+    expect ann.send(Server.waste.report(7)).by_food == [Tally { name: "Dip", grams: 100 }]
+
+    expect freeze(ann, 6, 1000) fails e and e.message.ends_with("no days frozen for Salmon.")
+    expect change_food(manager, "Salmon", it => { it.days_frozen = 60 }) fails e
+      and e.kind is :invalid
+    expect change_food(ann, "Salmon", it => { (it.days_frozen, it.days_thawed) = (60, 2) }) fails e
+      and e.kind is :forbidden
+    change_food(manager, "Salmon", it => { (it.days_frozen, it.days_thawed) = (60, 2) })
+    expect "{ann.send(Server.stock.one(freeze(ann, 6, 1000))).last_day}" == "2027-04-30"
   })
 }

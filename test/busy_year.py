@@ -104,6 +104,33 @@ def check_a_bin_topped_up_daily(food_id):
     assert call("waste/report", days=366)["by_ingredient"] == [{"name": "Flour", "grams": 1000}]
 
 
+def process(number, which, grams):
+    day, _cause = call("freezer/outlook", number=number, process=which)["good_through"]
+    plan = {"number": number, "process": which, "last_day": day}
+    return call("freezer/carry_out", seen=plan, grams=grams, place="")
+
+
+def check_a_full_freezer(food_id, cooks):
+    """Freezes a tonne that came in 500 deliveries, and has cooks race to thaw it."""
+    parts = [{"number": number, "grams": 2000} for number in cooks.map(deliver, [food_id] * 500, [2] * 500)]
+    frozen = process(call("mixing/mix", details={"ingredients": parts, "name": "Stock"}), "freeze", 1_000_000)
+
+    def thaw(_):
+        try:
+            return process(frozen, "thaw", 30_000)
+        except Refused as refusal:
+            assert "has only 10 kg left" in str(refusal), refusal
+
+    thawed = sorted(filter(None, cooks.map(thaw, range(60))))
+    assert len(thawed) == 33 and len(call("lineage/limits", number=thawed[0])) == 500
+
+    last = parts[-1]["number"]
+    was = call("corrections/details", number=last)
+    call("corrections/correct", number=last, change={"was": was, "now": {**was, "delivered_on": "2020-01-01"}})
+    spoiled = [(it["number"], it["cause"]["number"]) for it in call("board/for_today")["discard"]]
+    assert spoiled == [(number, last) for number in [frozen, *thawed]]
+
+
 def main():
     with tempfile.TemporaryDirectory() as folder, ThreadPoolExecutor(8) as cooks:
         settings = {"DATA": folder, "ADMIN_EMAIL": LOGIN["email"], "ADMIN_PASSWORD": LOGIN["password"]}
@@ -117,6 +144,8 @@ def main():
             check_a_wrong_food(flour, call("foods/add", details={"name": "Almond flour", "keeps_days": 400}))
             check_a_race(flour, cooks)
             check_a_bin_topped_up_daily(flour)
+            bones = {"name": "Bones", "keeps_days": 3, "days_frozen": 3650, "days_thawed": 2}
+            check_a_full_freezer(call("foods/add", details=bones), cooks)
         finally:
             server.kill()
             server.wait()
