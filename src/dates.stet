@@ -64,17 +64,15 @@ pub fn shelf_life_of(db: State, number: Int) -> ShelfLife? {
     }
   }
 
-  container = try db.containers.get(number)
-  match container.origin {
+  // This runs for each source of each container, and `get` would copy all of that one's sources.
+  (origin, made_on) = try db.containers.read(number, it => (it.origin, it.made_on))
+  match origin {
     :delivery(delivery) => ShelfLife {
       food: try db.foods.get(delivery.food_id),
       since: delivery.delivered_on,
       printed_date: delivery.printed_date,
     }
-    :mixture(mixture) => ShelfLife {
-      food: try db.foods.get(try mixture.food_id),
-      since: container.made_on,
-    }
+    :mixture(mixture) => ShelfLife { food: try db.foods.get(try mixture.food_id), since: made_on }
     :portion(_) | :frozen(_) | :thawed(_) => none
   }
 }
