@@ -1,5 +1,6 @@
 // Correcting a delivery. Only its own row changes, since every other date is worked out from that.
 import calls { Edit }
+import time { Date }
 import zone
 import server/backend { Tx, User }
 import ../share/weights { weight_text }
@@ -7,7 +8,8 @@ import ./access
 import ./dates
 import ./deliveries { DeliveryDetails, is_saved_as }
 import ./ledger
-import ./records { Container, Correction, Delivery, Source }
+import ./records { Container, Correction, Delivery, Food, Freezing, Source }
+import ./shelf_life { ShelfLife }
 import ./state { State }
 
 // This is none unless the container is a delivery that can be corrected.
@@ -101,10 +103,21 @@ spec fn is_fair(db: State, number: Int, typed: DeliveryDetails) -> Bool {
 
 spec fn limits_all(db: State, number: Int, typed: DeliveryDetails) -> Bool {
   db.foods.row(typed.food_id else "") is some(food) and every other: Int {
-    if db.containers.row(other) is some(made) and made.sources.has(Source { number }) {
-      dates.earliest(db, made.sources) is some(found)
-        and found.day.day_number() <= typed.delivered_on.day_number() + food.keeps_days
-        and found.day <= (typed.printed_date else found.day)
+    every freezing: Freezing? {
+      if db.containers.row(other) is some(made) and made.sources.has(Source { number, freezing }) {
+        dates.earliest(db, made.sources) is some(found)
+          and is_within(found.day, food, typed, freezing)
+      }
     }
+  }
+}
+
+spec fn is_within(day: Date, food: Food, typed: DeliveryDetails, freezing: Freezing?) -> Bool {
+  if freezing is some(cold) {
+    life = ShelfLife { food, since: typed.delivered_on, printed_date: typed.printed_date }
+    day <= life.cold_limit(cold).day
+  } else {
+    day.day_number() <= typed.delivered_on.day_number() + food.keeps_days
+      and day <= (typed.printed_date else day)
   }
 }

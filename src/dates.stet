@@ -1,7 +1,7 @@
 // Works out last good days. None is saved, so a corrected delivery or a new shelf life reaches
 // everything that was made from it, with nothing to bring up to date.
 import time { Date }
-import ./facts { came_with_a_pour, counts, is_traced, was_poured }
+import ./facts { came_with_a_pour, counts, is_traced, was_in_a_pour, was_poured }
 import ./records { Container, Draw, Source }
 import ./shelf_life { ShelfLife }
 import ./state { State }
@@ -45,6 +45,17 @@ pub fn deadline(db: State, sources: [Source]) -> Deadline {
 
 // The limit that a delivery or a mixture sets by itself, whatever it was made from.
 pub fn own_limit(db: State, source: Source) -> Date? {
+  claim if shelf_life_of(db, source.number) is some(life) {
+    result
+      == if source.freezing is some(cold) {
+        life.cold_limit(cold).day
+      } else {
+        life.unfrozen_limit()
+      }
+  } else {
+    result is none
+  }
+
   shelf_life_of(db, source.number)?.last_day(source.freezing)
 }
 
@@ -83,14 +94,15 @@ pub fn is_good_on(db: State, number: Int, day: Date) -> Bool {
     and day <= found.day
 }
 
-// Whether container `into` has all the sources of container `from`, frozen or thawed if that's how
-// it was made.
 pub fn inherits(db: State, from: Int, into: Int) -> Bool {
   db.containers.get(from) is some(ingredient)
     and db.containers.get(into) is some(made)
-    and ingredient.sources.all(
-      source => made.sources.has(made.origin.receive(source, made.made_on))
-    )
+    and receives_all(ingredient, made)
+}
+
+// Whether `into` has all the sources of `from`, frozen or thawed if that's how it was made.
+pub fn receives_all(from: Container, into: Container) -> Bool {
+  from.sources.all(source => into.sources.has(into.origin.receive(source, into.made_on)))
 }
 
 pub fn carries_sources(db: State, draw: Draw) -> Bool {
@@ -107,25 +119,29 @@ pub fn counts_only_its_own(db: State, number: Int) -> Bool {
   poured = pours.flat_map(pour => db.containers.get(pour.from)?.sources else [])
   inherited = Set.of(poured.map(source => container.origin.receive(source, container.made_on)))
 
-  // `inherited` has just what came with a pour. Without these steps, the proof takes a long search.
+  // `poured` has just what came with a pour. Without these steps, the proof takes a long search.
   prove every pour in pours { was_poured(db, pour.from, number) }
-  prove every source in inherited {
+  prove every source in poured {
     any pour in pours { counts(db, pour.from, source) }
   }
 
-  prove every source in inherited { came_with_a_pour(db, number, source) }
+  prove every source in poured { was_in_a_pour(db, number, source) }
   prove every id: Text {
     if db.draws.row(id) is some(pour) and pour.into() == number { pours.has(pour) }
   }
 
   prove every pour in pours {
     every source: Source {
-      if counts(db, pour.from, source) { inherited.has(source) }
+      if counts(db, pour.from, source) { poured.has(source) }
     }
   }
 
   prove every source: Source {
-    if came_with_a_pour(db, number, source) { inherited.has(source) }
+    if was_in_a_pour(db, number, source) { poured.has(source) }
+  }
+
+  prove every source: Source {
+    inherited.has(source) == came_with_a_pour(db, number, source)
   }
 
   container.sources.all(source => source.number == number or inherited.has(source))

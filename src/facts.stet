@@ -35,10 +35,14 @@ pub spec fn is_untouched(before: State, after: State, number: Int) -> Bool {
   identical(after.containers.row(number), before.containers.row(number))
 }
 
+// Whether every container keeps its sources, and how it came by them.
 pub spec fn keeps_sources(before: State, after: State) -> Bool {
   every number: Int {
     if before.containers.row(number) is some(was) {
-      after.containers.row(number) is some(now) and identical(now.sources, was.sources)
+      after.containers.row(number) is some(now)
+        and identical(now.sources, was.sources)
+        and identical(now.origin, was.origin)
+        and now.made_on == was.made_on
     }
   }
 }
@@ -53,6 +57,10 @@ pub spec fn changes_only(before: State, after: State, number: Int, grams: Int) -
 // Whether a container holds that much, and isn't past its date.
 pub spec fn can_supply(db: State, number: Int, grams: Int, now: Moment) -> Bool {
   grams <= grams_in(db, number) and dates.is_good_on(db, number, kitchen.today(db, now))
+}
+
+pub spec fn is_frozen(db: State, number: Int) -> Bool {
+  db.containers.row(number) is some(container) and container.condition() is :frozen
 }
 
 // Whether the history has a new entry for food that left a container.
@@ -81,7 +89,14 @@ pub spec fn is_traced(db: State, number: Int) -> Bool {
   }
 }
 
+// It may have been frozen or thawed on the way, if that's how the container was made.
 pub spec fn came_with_a_pour(db: State, number: Int, source: Source) -> Bool {
+  db.containers.row(number) is some(made) and any poured: Source {
+    was_in_a_pour(db, number, poured) and made.origin.receive(poured, made.made_on) == source
+  }
+}
+
+pub spec fn was_in_a_pour(db: State, number: Int, source: Source) -> Bool {
   any id: Text {
     db.draws.row(id) is some(pour) and pour.into() == number and counts(db, pour.from, source)
   }

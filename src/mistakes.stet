@@ -89,7 +89,9 @@ export mutation take_back_container(user: User, edit db: State, edit tx: Tx, see
     invariant adds_no_container(old db, db)
     invariant adds_up(old db, db)
 
+    spec before = db
     ledger.take_back_draw(edit db, tx, id)
+    prove changes_only_pours(before, db, number)
   }
 
   db.containers.put(number, Container { ..db.container(number), taken_back: ledger.stamp(tx) })

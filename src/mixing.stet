@@ -6,7 +6,7 @@ import ../share/values { FoodName, ShortText }
 import ../share/weights { Grams, max_grams }
 import ./access
 import ./dates
-import ./facts { can_supply, counts, grams_in, is_untouched, keeps_sources, was_poured }
+import ./facts { can_supply, counts, grams_in, is_frozen, is_untouched, keeps_sources, was_poured }
 import ./foods
 import ./kitchen
 import ./ledger
@@ -113,7 +113,7 @@ export mutation mix(user: User, edit db: State, edit tx: Tx, details: MixtureDet
 
     invariant every it in ingredients { dates.inherits(db, it.number, number) }
     invariant every it in ingredients[..done] { was_poured(db, it.number, number) }
-    invariant keeps_sources(old db, db)
+    invariant keeps_sources(old db, db) and keeps_sources(unfilled, db)
     invariant adds_up(old db, db)
     invariant db.containers.row(number)?.sources == inherited + [Source { number }]
     invariant dates.shelf_life_of(db, number) == dates.shelf_life_of(unfilled, number)
@@ -132,7 +132,9 @@ spec fn is_fair(db: State, ingredients: [Ingredient], name: Str, now: Moment) ->
     and ingredients.all_distinct(it => it.number)
     and ingredients.sum(it => Int(it.grams)) <= 1_000_000
     and foods.trimmed(name) succeeds
-    and every it in ingredients { can_supply(db, it.number, it.grams, now) }
+    and every it in ingredients {
+      can_supply(db, it.number, it.grams, now) and not is_frozen(db, it.number)
+    }
 }
 
 spec fn is_among(ingredients: [Ingredient], number: Int) -> Bool {
@@ -146,7 +148,7 @@ proof fn mixture_is_traced(
   inherited: [Source],
   number: Int,
 ) {
-  require keeps_sources(before, after)
+  require keeps_sources(before, after), after.containers.row(number)?.origin is some(:mixture(_))
   require after.containers.row(number)?.sources == inherited + [Source { number }]
   require every source in inherited {
     any it in ingredients { counts(before, it.number, source) }
@@ -215,7 +217,9 @@ fn look_up(db: State, user: User, numbers: [Int]) -> List<Container> {
 
 fn check_usable(db: State, ingredients: [Ingredient], today: Date) {
   claim succeeds == every it in ingredients {
-    it.grams <= grams_in(db, it.number) and dates.is_good_on(db, it.number, today)
+    it.grams <= grams_in(db, it.number)
+      and dates.is_good_on(db, it.number, today)
+      and not is_frozen(db, it.number)
   }
 
   for ingredient in ingredients {

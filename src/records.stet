@@ -129,6 +129,10 @@ pub fn Container.delivery(self) -> Delivery? {
 pub type Condition = fresh | frozen | thawed
 
 pub fn Container.condition(self) -> Condition {
+  claim (result is :fresh) == every source in @sources { source.freezing is none }
+  claim (result is :thawed)
+    == any source in @sources { source.freezing is some(cold) and cold.thawed_on is not none }
+
   if @sources.any(source => source.freezing?.thawed_on is not none) { return :thawed }
   if @sources.any(source => source.freezing is not none) { :frozen } else { :fresh }
 }

@@ -33,6 +33,13 @@ pub fn ShelfLife.unfrozen_limit(self) -> Date {
 }
 
 pub fn ShelfLife.cold_limit(self, freezing: Freezing) -> ColdLimit {
+  claim result.day.day_number() == by_the_rules(self, freezing)
+
+  // Freezing buys no time out of the freezer, even for a delivery that arrived frozen.
+  claim if freezing.frozen_on is :arrival and freezing.thawed_on is some(thawed) {
+    result.day.day_number() - max(@since, thawed).day_number() <= @food.keeps_days
+  }
+
   // The pack of a delivery that came fresh only says how long it keeps unfrozen.
   if freezing.frozen_on is :day(day) {
     return after_freezing(@food, @unfrozen_limit(), day, freezing.thawed_on)
@@ -63,6 +70,25 @@ fn after_freezing(food: Food, unfrozen: Date, frozen_on: Date, thawed_on: Date?)
   } else {
     ColdLimit { day: days_after(thawed, days.thawed), rule: :days_thawed(days.thawed) }
   }
+}
+
+spec fn by_the_rules(life: ShelfLife, freezing: Freezing) -> Int {
+  unfrozen = life.unfrozen_limit().day_number()
+  days = life.food.freezer_days else return unfrozen
+  (frozen_on, good_through, cap) = match freezing.frozen_on {
+    :day(day) => (day.day_number(), unfrozen, last_date.day_number())
+    :arrival => (
+      life.since.day_number(),
+      keeps_until(life.since, life.food).day_number(),
+      (life.printed_date else last_date).day_number(),
+    )
+  }
+
+  if good_through < frozen_on { return unfrozen }
+  frozen = min(frozen_on + days.frozen, cap)
+  thawed_on = freezing.thawed_on else return frozen
+  if frozen < thawed_on.day_number() { return frozen }
+  min(thawed_on.day_number() + min(good_through - frozen_on, days.thawed), cap)
 }
 
 pub fn keeps_until(start: Date, food: Food) -> Date {

@@ -8,7 +8,7 @@ import ./kitchen
 import ./ledger
 import ./refusals
 import ./rule_lemmas {
-  adds_up, keeps_the_rules, only_adds_sound_draws, only_adds_traced_containers,
+  adds_up, keeps_the_rules, only_adds_portions, only_adds_sound_draws, only_adds_traced_containers,
 }
 import ./state { State }
 import ./summaries { summarize }
@@ -61,6 +61,9 @@ export mutation split(
   // These are for the proofs of `State.rules`.
   claim if succeeds { keeps_the_rules(old db, db, today) }
   claim if succeeds { only_adds_traced_containers(old db, db) }
+  claim if succeeds { only_adds_sound_draws(old db, db, today) }
+  claim if succeeds { only_adds_portions(old db, db, ledger.stamp(old tx), today) }
+  claim (tx.user_id, tx.role, tx.now) == (old tx.user_id, old tx.role, old tx.now)
 
   source = access.container(db, user, number)
   summary = summarize(db, number, source)
@@ -87,8 +90,11 @@ export mutation split(
     invariant adds_up(old db, db)
     invariant keeps_sources(old db, db)
     invariant only_adds_sound_draws(old db, db, today)
+    invariant only_adds_portions(old db, db, ledger.stamp(old tx), today)
 
     portion = ledger.add_container(edit db, tx, :portion(whole), source.sources, place)
+    prove only_adds_portions(old db, db, ledger.stamp(old tx), today)
+    prove (old db).containers.row(portion) is none
     _ = ledger.draw(edit db, edit tx, number, grams, :container(portion))
     prove dates.inherits(db, number, portion)
     made.push(portion)

@@ -55,6 +55,7 @@ pub fn summarize(db: State, number: Int, container: Container) -> Summary {
 
   claim names_its_food(db, result.cause)
   claim result.number == number and result.grams_left == container.grams_left()
+  claim result.condition == container.condition()
   claim if identical(db.containers.row(number), some(container)) { is_accurate(db, result) }
 
   deadline = dates.deadline(db, container.sources)
@@ -116,8 +117,8 @@ pub fn cause_of(db: State, source: Source) -> Cause {
   }
 }
 
-// Whether a summary has its container's weight and food, and the earliest limit of all that it
-// counts, and asks for a new label just when the old one is wrong.
+// Whether a summary has its container's weight, food and condition, and the earliest limit of all
+// that it counts, and asks for a new label just when the old one is wrong.
 pub spec fn is_accurate(db: State, shown: Summary) -> Bool {
   db.containers.row(shown.number) is some(container)
     and shown.grams_left == container.grams_left()
@@ -125,6 +126,7 @@ pub spec fn is_accurate(db: State, shown: Summary) -> Bool {
     and shown.last_day == deadline.day
     and shown.cause.source() == deadline.source
     and names_its_food(db, shown.cause)
+    and shown.condition == container.condition()
     and shown.food_id == food_in(db, shown.number)
     and shown.is_mislabeled != has_true_label(db, shown.number)
 }
