@@ -68,6 +68,7 @@ None.
 - That mark can't be corrected. Such a delivery can be corrected to a food that can't be frozen, and is then still marked as frozen, with its unfrozen date.
 - Freezing or thawing moves a weight, all by default, into a new container of the same food, whose place starts blank. It's neither use nor waste.
 - "Freeze" and "Thaw" are stopped if the new date has changed since the cook saw it, as at midnight, and they can then press again.
+- Taking back a thawing says that it never happened, so its food is frozen as it was. Taking back a freezing gives its food its unfrozen date again.
 - If several ingredients can't be frozen, the refusal names each such food once. A retired food can still be frozen.
 - Frozen food can be used, thrown out, moved and split, and its portions are frozen. It isn't offered for a mixture, and the picker says why.
 - A label says "Frozen", or "Don't refreeze" if anything in it was thawed. The total weight of the frozen containers includes those that are past their date.
@@ -89,7 +90,7 @@ None.
 - The first screen's use-first list covers today and the next six days. The rest are under Containers.
 - A label is taken to say the food and the date that its container had when it was made, until someone presses "Relabeled". That counts only for the food and the date that the cook saw, and is stopped if either has changed on their screen.
 - A wrong label is listed once on the first screen, with what to change, and its container's screen warns of it.
-- Correcting a delivery's food makes its own label and its portions' wrong. A mixture that it went into is still the same food.
+- Correcting a delivery's food makes its own label wrong, and those of its portions and of what was frozen or thawed from it. A mixture that it went into is still the same food.
 - Renaming a food makes no label wrong, and the food on a wrong label is shown by its present name. The small print isn't tracked.
 - A label from before labels had a food is taken to name the food that its container was at that upgrade.
 - Only "Relabeled" tells the app that a label was rewritten. Printing doesn't.
