@@ -2,14 +2,15 @@
 
 ## Open questions
 
-None.
+- **May food that's past its date today be entered as frozen or thawed on an earlier day, when it was still good?** Salmon that went into the freezer on its last evening is on the discard list by the morning. For now it's refused, whichever day is chosen: food that's past its date is never frozen or thawed, and a choice of day would let any cook bring back what has been on the discard list for up to three days.
+- **Should a day be refused if the food can't have been frozen or thawed then?** For now it is, even within the three days: a freezing before an ingredient was delivered, and a thawing before the freezing. The first would give food days that it never had, and only frozen food is thawed.
 
 ## Rules that must always hold
 
 ### Who may do what
 
 - A visitor sees nothing of the kitchen. People get in by invitation.
-- A **cook** sees everything about the food. They record and correct deliveries, and split, mix, freeze, thaw, use, throw out, move and relabel containers. They can take back their own entries, but a mixture, a freezing or a thawing only until the end of the kitchen's day on which it was made.
+- A **cook** sees everything about the food. They record and correct deliveries, and split, mix, freeze, thaw, use, throw out, move and relabel containers. They can take back their own entries, but a mixture, a freezing or a thawing only until the end of the kitchen's day on which they entered it.
 - A **chef** also keeps the list of foods, sets the kitchen's time zone, can take back anyone's entry, and invites and disables cooks.
 - A **manager** also gives out roles.
 - Only chefs and managers see email addresses.
@@ -21,7 +22,7 @@ None.
 - Correcting a delivery corrects everything that was made from it, however many steps away.
 - The ingredient that's named for a date is really in that container, and really runs out on that day.
 - A delivery is never dated later than the day it was first recorded, so old food can't be passed off as new.
-- Food that's past its last good day is never used, split, mixed, frozen or thawed.
+- Food that's past its last good day is never used, split, mixed, frozen or thawed. That goes by the day of entry, whichever day is chosen.
 - Once the day of mixing is over, no cook can get a mixture's ingredients back out of it.
 - Every container that holds anything is on the discard list or the use-first list.
 
@@ -32,7 +33,9 @@ None.
 - Nothing that has been thawed is frozen again, however it was split or mixed.
 - Frozen food is never mixed, and only frozen food is thawed.
 - Nothing is frozen, or recorded as arriving frozen, unless each of its ingredients has days frozen at the time.
-- Once the day of a freezing or a thawing is over, no cook can undo it.
+- Once the day on which a freezing or a thawing was entered is over, no cook can undo it.
+- A freezing or a thawing is dated on its day of entry, or up to three days before.
+- The day that the cook chose is the day that's saved, and the new container has the date that they were shown.
 
 ### Labels
 
@@ -46,7 +49,7 @@ None.
 
 ### The record
 
-- Every delivery, split, mixture, freezing, thawing, use, loss and correction has the name of the person who made it, and the time.
+- Every delivery, split, mixture, freezing, thawing, use, loss and correction has the name of the person who made it, and the time when they really made it, whichever day they chose.
 - Nothing is erased. An entry that's taken back stays in the history, and so does what a delivery said before it was corrected.
 - A container's number is never given to another.
 - No later change to a date or a shelf life moves the blame that's saved with a loss.
@@ -67,6 +70,12 @@ None.
 - A delivery that arrived frozen counts as frozen on its delivery day, with all its ordinary days left. A date on its pack caps it, frozen or thawed.
 - That mark can't be corrected. Such a delivery can be corrected to a food that can't be frozen, and is then still marked as frozen, with its unfrozen date.
 - Freezing or thawing moves a weight, all by default, into a new container of the same food, whose place starts blank. It's neither use nor waste.
+- "Freeze" and "Thaw" each have a day, which starts as today in the kitchen. It follows midnight if it's left alone, and stays once it has been chosen. It can't be corrected. Splits, mixtures, uses and losses have no such choice.
+- The new date and its reason follow that day. If the date has already passed, the form says so, and the entry goes straight to the discard list.
+- A day after today, or more than three days back, is refused with the reason. So is an earlier day that's before an ingredient's delivery, for a freezing, or before the food was frozen, for a thawing.
+- A portion or a mixture can be frozen for a day before it was entered, since it may have been entered late too.
+- If a freezing was entered for an earlier day, and that's before an ingredient's own first day, its days left count from that first day. That happens to a listed mixture that was entered late, and to a delivery that's corrected to a later day.
+- Where the day isn't the day of entry, both containers' histories give it, with who entered it and when. A history is in the order of entry.
 - "Freeze" and "Thaw" are stopped if the new date has changed since the cook saw it, as at midnight, and they can then press again.
 - Taking back a thawing says that it never happened, so its food is frozen as it was. Taking back a freezing gives its food its unfrozen date again.
 - If several ingredients can't be frozen, the refusal names each such food once. A retired food can still be frozen.
@@ -84,7 +93,7 @@ None.
 - Any cook may correct any delivery, even if that takes food off the discard list.
 - A delivery's weight can't be corrected to less than has been taken from it. Raising a used-up delivery's weight puts the difference back on the lists.
 - A container can be taken back only while nothing has been taken from it. What went into it goes back where it came from.
-- A cook isn't offered to take back their mixture, freezing or thawing after its day, and is told to ask a chef if they try. That day is the one it was entered under, in whatever time zone the kitchen has now.
+- A cook isn't offered to take back their mixture, freezing or thawing after its day of entry, and is told to ask a chef if they try. That day is the one it was entered under, in whatever time zone the kitchen has now.
 - Names that differ only in case, spacing, invisible characters or a curly apostrophe are one name, for a food and for a mixture. Accents count.
 - Two foods can't have one name. A retired food takes no new deliveries, and still dates what it's in, and any mixture that's given its name.
 - The first screen's use-first list covers today and the next six days. The rest are under Containers.
