@@ -58,9 +58,9 @@ pub fn Origin.receive(self, source: Source, day: Date) -> Source {
 }
 
 // When an ingredient was frozen, and thawed if it has been. `arrival` is its day of delivery, which
-// may yet be corrected.
+// may yet be corrected. A freezing is `backdated` if it was entered on a later day.
 pub data Freezing { frozen_on: FrozenOn, thawed_on: Date? = none }
-pub type FrozenOn = arrival | day(Date)
+pub type FrozenOn = arrival | day(Date) | backdated(Date)
 
 // A delivery or a mixture as it is in one container. Each part of it may be frozen at its own time.
 pub data Source { number: Int, freezing: Freezing? = none }

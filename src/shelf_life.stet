@@ -35,17 +35,22 @@ pub fn ShelfLife.unfrozen_limit(self) -> Date {
 pub fn ShelfLife.cold_limit(self, freezing: Freezing) -> ColdLimit {
   claim result.day.day_number() == by_the_rules(self, freezing)
 
-  // Freezing buys no time out of the freezer, even for a delivery that arrived frozen.
-  claim if freezing.frozen_on is :arrival and freezing.thawed_on is some(thawed) {
+  // Freezing buys no time out of the freezer, even if it arrived frozen or its day was chosen.
+  claim if freezing.frozen_on is :arrival | :backdated(_) and freezing.thawed_on is some(thawed) {
     result.day.day_number() - max(@since, thawed).day_number() <= @food.keeps_days
   }
 
   // The pack of a delivery that came fresh only says how long it keeps unfrozen.
   if freezing.frozen_on is :day(day) {
-    return after_freezing(@food, @unfrozen_limit(), day, freezing.thawed_on)
+    return after_freezing(@food, @unfrozen_limit(), day, day, freezing.thawed_on)
   }
 
-  limit = after_freezing(@food, keeps_until(@since, @food), @since, freezing.thawed_on)
+  // A chosen day may be before the food's first, and the days between were never its to keep.
+  if freezing.frozen_on is :backdated(day) {
+    return after_freezing(@food, @unfrozen_limit(), max(day, @since), day, freezing.thawed_on)
+  }
+
+  limit = after_freezing(@food, keeps_until(@since, @food), @since, @since, freezing.thawed_on)
   if @printed_date is some(printed) and printed < limit.day {
     return ColdLimit { day: printed, rule: :pack }
   }
@@ -53,9 +58,16 @@ pub fn ShelfLife.cold_limit(self, freezing: Freezing) -> ColdLimit {
   limit
 }
 
-// `unfrozen` is the last good day that the food had when it was frozen.
-fn after_freezing(food: Food, unfrozen: Date, frozen_on: Date, thawed_on: Date?) -> ColdLimit {
-  days_left = unfrozen.day_number() - frozen_on.day_number()
+// `unfrozen` is the last good day that the food had when it was frozen. Its days left are those
+// after `aged_until`.
+fn after_freezing(
+  food: Food,
+  unfrozen: Date,
+  aged_until: Date,
+  frozen_on: Date,
+  thawed_on: Date?,
+) -> ColdLimit {
+  days_left = unfrozen.day_number() - aged_until.day_number()
   if days_left < 0 { return ColdLimit { day: unfrozen, rule: :frozen_too_late } }
   days = food.freezer_days else return ColdLimit { day: unfrozen, rule: :cannot_be_frozen }
 
@@ -76,7 +88,7 @@ spec fn by_the_rules(life: ShelfLife, freezing: Freezing) -> Int {
   unfrozen = life.unfrozen_limit().day_number()
   days = life.food.freezer_days else return unfrozen
   (frozen_on, good_through, cap) = match freezing.frozen_on {
-    :day(day) => (day.day_number(), unfrozen, last_date.day_number())
+    :day(day) | :backdated(day) => (day.day_number(), unfrozen, last_date.day_number())
     :arrival => (
       life.since.day_number(),
       keeps_until(life.since, life.food).day_number(),
@@ -84,11 +96,17 @@ spec fn by_the_rules(life: ShelfLife, freezing: Freezing) -> Int {
     )
   }
 
-  if good_through < frozen_on { return unfrozen }
+  days_left = if freezing.frozen_on is :backdated(_) {
+    min(good_through - frozen_on, good_through - life.since.day_number())
+  } else {
+    good_through - frozen_on
+  }
+
+  if days_left < 0 { return unfrozen }
   frozen = min(frozen_on + days.frozen, cap)
   thawed_on = freezing.thawed_on else return frozen
   if frozen < thawed_on.day_number() { return frozen }
-  min(thawed_on.day_number() + min(good_through - frozen_on, days.thawed), cap)
+  min(thawed_on.day_number() + min(days_left, days.thawed), cap)
 }
 
 pub fn keeps_until(start: Date, food: Food) -> Date {

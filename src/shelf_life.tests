@@ -12,6 +12,10 @@ fn frozen(day: Int, thawed: Int? = none) -> Freezing {
   Freezing { frozen_on: :day(march(day)), thawed_on: thawed.map(march) }
 }
 
+fn backdated(day: Int, thawed: Int? = none) -> Freezing {
+  Freezing { ..frozen(day, thawed), frozen_on: :backdated(march(day)) }
+}
+
 fn arrived_frozen(thawed: Int? = none) -> Freezing {
   Freezing { frozen_on: :arrival, thawed_on: thawed.map(march) }
 }
@@ -35,6 +39,22 @@ test "thawed food has the days that it had left, up to its days thawed" {
 test "food can be thawed on its last frozen day, and after that keeps its frozen date" {
   expect salmon().cold_limit(frozen(1, 11)) == ends(13, :days_thawed(2))
   expect salmon().cold_limit(frozen(1, 12)) == ends(11, :thawed_too_late(10))
+}
+
+test "a freezing that's entered later counts as if it had been entered on its day" {
+  (life, day) = (salmon(printed: each(none, some(2))), each(1..=5))
+  thawed = each(none, some(8), some(14))
+  expect life.cold_limit(backdated(day, thawed)) == life.cold_limit(frozen(day, thawed))
+}
+
+test "a chosen day that's before the food's first gives it no more days" {
+  var life = salmon()
+  (life.since, life.food.keeps_days) = (march(4), 1)
+  expect life.cold_limit(backdated(2)) == ends(12, :days_frozen(10))
+  expect life.cold_limit(backdated(2, 8)) == ends(9, :days_left(1))
+
+  // Only a new time zone puts a freezing there with no choice of day, and that counts as it did.
+  expect life.cold_limit(frozen(3, 8)) == ends(10, :days_thawed(2))
 }
 
 test "a pack caps what arrived frozen, and doesn't use up its days" {

@@ -102,7 +102,7 @@ pub fn basis_text(cause: Cause, today: Date) -> Text {
 fn cold_text(cause: Cause, cold: ColdSpell, today: Date) -> Text {
   frozen: Text = match cold.freezing.frozen_on {
     :arrival => "arrived frozen {date_text(cause.since, today)}"
-    :day(day) => "frozen {date_text(day, today)}"
+    :day(day) | :backdated(day) => "frozen {date_text(day, today)}"
   }
 
   thawed = cold.freezing.thawed_on.map(day => Text(", thawed {date_text(day, today)}")) else ""
