@@ -34,7 +34,7 @@ pub fn check_may_take_back(tx: Tx, made: Stamp) {
 }
 
 // Taking back a mixture, a freezing or a thawing gives food its former date again, so a cook has
-// only that day.
+// only the day of entry.
 pub fn may_take_back_container(user_id: Str, rank: Int, saved: Container, today: Date) -> Bool {
   is_too_old = saved.origin.changes_dates() and saved.made_on < today
   may_take_back(user_id, rank, saved.made) and (rank >= Role.chef.rank() or not is_too_old)
@@ -44,6 +44,7 @@ pub fn check_may_take_back_container(tx: Tx, saved: Container, today: Date) {
   check_may_take_back(tx, saved.made)
   if not may_take_back_container(tx.user_id, tx.role, saved, today) {
     done = match saved.origin {
+      _ if saved.filled_on() != saved.made_on => "entered"
       :frozen(_) => "frozen"
       :thawed(_) => "thawed"
       else => "mixed"

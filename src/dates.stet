@@ -102,7 +102,7 @@ pub fn inherits(db: State, from: Int, into: Int) -> Bool {
 
 // Whether `into` has all the sources of `from`, frozen or thawed if that's how it was made.
 pub fn receives_all(from: Container, into: Container) -> Bool {
-  from.sources.all(source => into.sources.has(into.origin.receive(source, into.made_on)))
+  from.sources.all(source => into.sources.has(into.receive(source)))
 }
 
 pub fn carries_sources(db: State, draw: Draw) -> Bool {
@@ -117,7 +117,7 @@ pub fn counts_only_its_own(db: State, number: Int) -> Bool {
   pours =
     db.draws.all_with_key(it => it.container, number).values().filter(it => it.into() == number)
   poured = pours.flat_map(pour => db.containers.get(pour.from)?.sources else [])
-  inherited = Set.of(poured.map(source => container.origin.receive(source, container.made_on)))
+  inherited = Set.of(poured.map(source => container.receive(source)))
 
   // `poured` has just what came with a pour. Without these steps, the proof takes a long search.
   prove every pour in pours { was_poured(db, pour.from, number) }

@@ -92,7 +92,7 @@ pub spec fn is_traced(db: State, number: Int) -> Bool {
 // It may have been frozen or thawed on the way, if that's how the container was made.
 pub spec fn came_with_a_pour(db: State, number: Int, source: Source) -> Bool {
   db.containers.row(number) is some(made) and any poured: Source {
-    was_in_a_pour(db, number, poured) and made.origin.receive(poured, made.made_on) == source
+    was_in_a_pour(db, number, poured) and made.receive(poured) == source
   }
 }
 

@@ -1,6 +1,7 @@
 // Freezing and thawing. Each moves food into a new container, where its ingredients have new dates.
 import calls { Seen }
 import time { Date }
+import zone
 import server/backend { Now, Tx, User }
 import ../share/values { ShortText }
 import ../share/weights { Grams }
@@ -9,7 +10,7 @@ import ./dates { Deadline }
 import ./facts { can_supply, grams_in, has_true_label, is_untouched, keeps_sources, was_poured }
 import ./kitchen
 import ./ledger
-import ./records { Container, Freezing, Origin, Source }
+import ./records { Container, Freezing, Origin, Source, max_days_back }
 import ./refusals
 import ./rule_lemmas { keeps_the_rules, only_adds_traced_containers }
 import ./state { State }
@@ -17,21 +18,34 @@ import ./summaries { Cause, Summary, summarize }
 
 pub type Process = freeze | thaw
 
-// The last good day that the new container would have, or else why there can't be one.
-pub type Outlook = good_through(day: Date, cause: Cause) | refused(Text)
+// The last good day that the new container would have, or else why there can't be one. It's
+// `refused` if no other day would do either.
+pub type Outlook = good_through(day: Date, cause: Cause) | wrong_day(Text) | refused(Text)
 
-// What a cook confirms. `last_day` is the new date that they were shown.
-pub data Plan { number: Int, process: Process, last_day: Date }
+// What a cook confirms. `last_day` is the new date that they were shown. `chosen_day` is none if
+// they left the day alone, and it's then the day of entry.
+pub data Plan { number: Int, process: Process, last_day: Date, chosen_day: Date? = none }
 
-export query outlook(user: User, now: Now, db: State, number: Int, process: Process) -> Outlook {
+export query outlook(
+  user: User,
+  now: Now,
+  db: State,
+  number: Int,
+  process: Process,
+  chosen_day: Date? = none,
+) -> Outlook {
   // The cook is shown a date just when it can be done, and it's the date that it would give.
   spec day_of_asking = kitchen.today(db, now)
+  spec done_on = chosen_day else day_of_asking
+  spec can_be_done = is_possible(db, number, process, day_of_asking)
+  spec is_day_fair = is_fair_day(db, number, done_on, day_of_asking)
   claim if succeeds {
-    if result is :good_through(day, _) {
-      is_possible(db, number, process, day_of_asking)
-        and new_day(db, number, process, day_of_asking) == day
-    } else {
-      not is_possible(db, number, process, day_of_asking)
+    match result {
+      :good_through(shown, _) => can_be_done
+        and is_day_fair
+        and new_day(db, number, process, done_on, day_of_asking) == shown
+      :wrong_day(_) => can_be_done and not is_day_fair
+      :refused(_) => not can_be_done
     }
   }
 
@@ -40,8 +54,11 @@ export query outlook(user: User, now: Now, db: State, number: Int, process: Proc
     return :refused(refusal.message)
   }
 
+  day = chosen_day else today
+  check_day(db, number, process, day, today) catch refusal { return :wrong_day(refusal.message) }
+
   origin = process.origin(container.origin.whole() else number)
-  deadline = dates.deadline(db, received(origin, container, today))
+  deadline = dates.deadline(db, received(origin, container, day, today))
   :good_through(deadline.day, summaries.cause_of(db, deadline.source))
 }
 
@@ -55,13 +72,16 @@ export mutation carry_out(
   place: ShortText,
 ) -> Int {
   spec plan = seen.value
-  spec day = kitchen.today(old db, old tx.now)
+  spec entered_on = kitchen.today(old db, old tx.now)
+  spec done_on = plan.chosen_day else entered_on
 
-  // It's accepted just when it can be done, the food is there, and the cook saw the new date.
+  // It's accepted just when it can be done, the day is fair, the food is there, and the cook saw
+  // the new date.
   claim succeeds
-    == (is_possible(old db, plan.number, plan.process, day)
+    == (is_possible(old db, plan.number, plan.process, entered_on)
+      and is_fair_day(old db, plan.number, done_on, entered_on)
       and grams <= grams_in(old db, plan.number)
-      and new_day(old db, plan.number, plan.process, day) == plan.last_day)
+      and new_day(old db, plan.number, plan.process, done_on, entered_on) == plan.last_day)
 
   // The grams move into a new container, what stays keeps its sources, and no other changes.
   claim if succeeds {
@@ -74,7 +94,7 @@ export mutation carry_out(
       }
   }
 
-  // It's a part of the same delivery or mixture, and each ingredient is frozen or thawed today.
+  // It's a part of the same delivery or mixture, and each ingredient is frozen or thawed that day.
   claim if succeeds {
     (old db).containers.row(plan.number) is some(parent)
       and db.containers.row(result) is some(added)
@@ -83,26 +103,28 @@ export mutation carry_out(
       and (added.origin is :thawed(_)) == (plan.process is :thaw)
       and added.sources.size == parent.sources.size
       and every i, source in parent.sources {
-        added.sources[i] == processed(source, plan.process, day)
+        added.sources[i] == processed(source, plan.process, done_on, entered_on)
       }
   }
 
   // These are for the proofs of `State.rules`.
-  claim if succeeds { keeps_the_rules(old db, db, day) }
+  claim if succeeds { keeps_the_rules(old db, db, entered_on) }
   claim if succeeds { only_adds_traced_containers(old db, db) }
 
-  Plan { number, process, .. } = seen.value
+  Plan { number, process, chosen_day, .. } = seen.value
   (container, today) = (access.container(db, user, number), kitchen.today(db, tx.now))
   summary = summarize(db, number, container)
   refusals.check_holds(summary, grams)
   check_possible(db, summary, process, today)
+  day = chosen_day else today
+  check_day(db, number, process, day, today)
 
   origin = process.origin(container.origin.whole() else number)
-  sources = received(origin, container, today)
-  prove sources == container.sources.map(source => processed(source, process, today))
+  sources = received(origin, container, day, today)
+  prove sources == container.sources.map(source => processed(source, process, day, today))
   last_day = dates.deadline(db, sources).day
-  prove new_day(db, number, process, today) == last_day
-  seen.check_unchanged(Plan { number, process, last_day })
+  prove new_day(db, number, process, day, today) == last_day
+  seen.check_unchanged(Plan { number, process, last_day, chosen_day })
 
   made = ledger.add_container(edit db, tx, origin, sources, place)
   prove made != number and grams_in(db, made) == 0 and keeps_sources(old db, db)
@@ -117,7 +139,7 @@ proof fn is_traced_to(db: State, from: Int, into: Int) {
   require was_poured(db, from, into)
   require db.containers.row(from) is some(parent)
     and db.containers.row(into) is some(added)
-    and added.sources == parent.sources.map(source => added.origin.receive(source, added.made_on))
+    and added.sources == parent.sources.map(source => added.receive(source))
   claim facts.is_traced(db, into)
 
   prove every source: Source {
@@ -129,8 +151,8 @@ fn Process.origin(self, whole: Int) -> Origin {
   if self is :freeze { :frozen(whole) } else { :thawed(whole) }
 }
 
-fn received(origin: Origin, from: Container, today: Date) -> List<Source> {
-  from.sources.map(source => origin.receive(source, today))
+fn received(origin: Origin, from: Container, day: Date, today: Date) -> List<Source> {
+  from.sources.map(source => origin.receive(source, day, today))
 }
 
 fn check_possible(db: State, container: Summary, process: Process, today: Date) {
@@ -168,6 +190,36 @@ fn unfit_to_freeze(db: State, sources: [Source]) -> List<Text> {
   })
 }
 
+fn check_day(db: State, number: Int, process: Process, day: Date, today: Date) {
+  claim succeeds == is_fair_day(db, number, day, today)
+
+  // This comes first, since a new time zone can put a delivery or a freezing after today.
+  if day == today { return }
+  entry = if process is :freeze { "A freezing" } else { "A thawing" }
+  if day > today {
+    fail calls.invalid("{entry} can't be dated later than today.")
+  }
+
+  if today.day_number() - day.day_number() > max_days_back {
+    fail calls.invalid("{entry} can't be dated more than {max_days_back} days back.")
+  }
+
+  container = db.container(number)
+  starts = container.sources.filter_map(source => earliest_start(db, source))
+  if starts.max() is some(start) and day < start {
+    event = if process is :freeze { "delivered" } else { "frozen" }
+    when = zone.format("%b %-d", start.start_of_day())
+    fail calls.invalid("{entry} can't be dated before {when}, when food in it was {event}.")
+  }
+}
+
+// The day that a source was frozen, or else delivered. An unfrozen mixture has none, since it may
+// have been entered late too.
+fn earliest_start(db: State, source: Source) -> Date? {
+  if source.freezing?.frozen_on is some(:day(day) | :backdated(day)) { return day }
+  (try db.containers.read(source.number, it => it.delivery()))?.delivered_on
+}
+
 // ## The terms of the claims above
 
 spec fn is_possible(db: State, number: Int, process: Process, today: Date) -> Bool {
@@ -185,17 +237,34 @@ spec fn can_be_frozen(db: State, source: Source) -> Bool {
   if dates.shelf_life_of(db, source.number) is some(life) { life.food.freezer_days is not none }
 }
 
-spec fn processed(source: Source, process: Process, today: Date) -> Source {
-  freezing = if process is :freeze {
-    some(Freezing { frozen_on: :day(today) })
+spec fn is_fair_day(db: State, number: Int, day: Date, today: Date) -> Bool {
+  day == today
+    or (1 <= today.day_number() - day.day_number() <= 3
+      and db.containers.row(number) is some(container)
+      and every source in container.sources { was_there_by(db, source, day) })
+}
+
+spec fn was_there_by(db: State, source: Source, day: Date) -> Bool {
+  if source.freezing?.frozen_on is some(:day(frozen) | :backdated(frozen)) {
+    frozen <= day
+  } else if db.containers.row(source.number)?.origin is some(:delivery(delivery)) {
+    delivery.delivered_on <= day
   } else {
-    source.freezing.map(it => Freezing { ..it, thawed_on: today })
+    true
+  }
+}
+
+spec fn processed(source: Source, process: Process, day: Date, today: Date) -> Source {
+  freezing = if process is :freeze {
+    some(Freezing { frozen_on: if day == today { :day(day) } else { :backdated(day) } })
+  } else {
+    source.freezing.map(it => Freezing { ..it, thawed_on: day })
   }
 
   Source { number: source.number, freezing }
 }
 
-spec fn new_day(db: State, number: Int, process: Process, today: Date) -> Date? {
+spec fn new_day(db: State, number: Int, process: Process, day: Date, today: Date) -> Date? {
   sources = (try db.containers.row(number)).sources
-  dates.earliest(db, sources.map(source => processed(source, process, today)))?.day
+  dates.earliest(db, sources.map(source => processed(source, process, day, today)))?.day
 }

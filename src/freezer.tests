@@ -27,12 +27,12 @@ pub fn go_to(day: Str) -> TestClient {
 }
 
 // A container's last good day and its cause, as in "03-04 Salmon #1".
-fn ends(cook: TestClient, number: Int) -> Text {
+pub fn ends(cook: TestClient, number: Int) -> Text {
   Summary { last_day, cause, .. } = cook.send(Server.stock.one(number))
   "{last_day.month.zero_pad(2)}-{last_day.day.zero_pad(2)} {cause.name} #{cause.number}"
 }
 
-fn to_discard(cook: TestClient) -> List<Int> {
+pub fn to_discard(cook: TestClient) -> List<Int> {
   cook.send(Server.board.for_today()).discard.map(it => it.number)
 }
 

@@ -16,16 +16,16 @@ pub proof fn freezing_buys_no_time(
   require was_thawed(portion, thawed), has_all(thawed, made)
 
   // A new time zone can put a thawing on the day before its freezing.
-  spec taken_out = max(frozen.made_on.day_number(), thawed.made_on.day_number())
+  spec taken_out = max(frozen.filled_on().day_number(), thawed.filled_on().day_number())
   claim if last_day(db, fresh) is some(unfrozen) {
-    last_day(db, made) is some(day) and day - taken_out <= unfrozen - frozen.made_on.day_number()
+    last_day(db, made) is some(day) and day - taken_out <= unfrozen - frozen.filled_on().day_number()
   }
 
   if earliest(db, fresh.sources) is some(first) {
-    (cause, freezing) = (first.source, Freezing { frozen_on: :day(frozen.made_on) })
+    (cause, freezing) = (first.source, Freezing.on(frozen.filled_on(), frozen.made_on))
     prove cause.freezing is none
     prove portion.sources.has(Source { ..cause, freezing })
-    limits(db, made, cause.number, Freezing { ..freezing, thawed_on: thawed.made_on })
+    limits(db, made, cause.number, Freezing { ..freezing, thawed_on: thawed.filled_on() })
   }
 }
 
@@ -39,17 +39,17 @@ pub proof fn freezing_revives_nothing(
 ) {
   require was_frozen(fresh, frozen), has_all(frozen, portion)
 
-  claim if last_day(db, fresh) is some(ended) and ended < frozen.made_on.day_number() {
+  claim if last_day(db, fresh) is some(ended) and ended < frozen.filled_on().day_number() {
     ends_by(db, portion, ended)
       and if was_thawed(portion, thawed) and has_all(thawed, made) { ends_by(db, made, ended) }
   }
 
   if earliest(db, fresh.sources) is some(first) {
-    (cause, freezing) = (first.source, Freezing { frozen_on: :day(frozen.made_on) })
+    (cause, freezing) = (first.source, Freezing.on(frozen.filled_on(), frozen.made_on))
     prove cause.freezing is none
     limits(db, portion, cause.number, freezing)
     if was_thawed(portion, thawed) and has_all(thawed, made) {
-      limits(db, made, cause.number, Freezing { ..freezing, thawed_on: thawed.made_on })
+      limits(db, made, cause.number, Freezing { ..freezing, thawed_on: thawed.filled_on() })
     }
   }
 }
@@ -62,12 +62,12 @@ pub proof fn thawing_revives_nothing(
 ) {
   require was_thawed(frozen, thawed), has_all(thawed, made)
 
-  claim if last_day(db, frozen) is some(ended) and ended < thawed.made_on.day_number() {
+  claim if last_day(db, frozen) is some(ended) and ended < thawed.filled_on().day_number() {
     ends_by(db, made, ended)
   }
 
   if earliest(db, frozen.sources) is some(first) {
-    cause = thawed.origin.receive(first.source, thawed.made_on)
+    cause = thawed.receive(first.source)
     limits(db, made, cause.number, cause.freezing)
   }
 }

@@ -1,7 +1,7 @@
 // What the scenes share. Each starts on Monday, March 1, 2027, just after 09:00 UTC.
 import calls { Edit, ExportCall, Seen }
 import test_tabs { BrowserTab, css }
-import time
+import time { Date }
 import server/scenarios { TestClient, move_clock, wait }
 import ../share/values { KeepsDays }
 import ../share/weights { Grams }
@@ -122,21 +122,22 @@ pub fn processing(
   number: Int,
   process: Process,
   grams: Grams,
+  on: Date? = none,
 ) -> ExportCall<Int> {
-  last_day = match cook.send(Server.freezer.outlook(number, process)) {
+  last_day = match cook.send(Server.freezer.outlook(number, process, on)) {
     :good_through(day, _) => day
-    :refused(_) => cook.send(Server.stock.one(number)).last_day
+    :wrong_day(_) | :refused(_) => cook.send(Server.stock.one(number)).last_day
   }
 
-  Server.freezer.carry_out(Seen.of(Plan { number, process, last_day }), grams, "")
+  Server.freezer.carry_out(Seen.of(Plan { number, process, last_day, chosen_day: on }), grams, "")
 }
 
-pub fn freeze(cook: TestClient, number: Int, grams: Grams) -> Int {
-  cook.send(processing(cook, number, :freeze, grams))
+pub fn freeze(cook: TestClient, number: Int, grams: Grams, on: Date? = none) -> Int {
+  cook.send(processing(cook, number, :freeze, grams, on))
 }
 
-pub fn thaw(cook: TestClient, number: Int, grams: Grams) -> Int {
-  cook.send(processing(cook, number, :thaw, grams))
+pub fn thaw(cook: TestClient, number: Int, grams: Grams, on: Date? = none) -> Int {
+  cook.send(processing(cook, number, :thaw, grams, on))
 }
 
 // The texts in one column of the screen's table, counting from 1.

@@ -46,9 +46,9 @@ pub fn Origin.whole(self) -> Int? {
 pub fn Origin.changes_dates(self) -> Bool { self is :mixture(_) | :frozen(_) | :thawed(_) }
 
 // What a source becomes when it's poured into such a container on `day`.
-pub fn Origin.receive(self, source: Source, day: Date) -> Source {
+pub fn Origin.receive(self, source: Source, day: Date, entered_on: Date) -> Source {
   match (self, source.freezing) {
-    (:frozen(_), none) => Source { ..source, freezing: Freezing { frozen_on: :day(day) } }
+    (:frozen(_), none) => Source { ..source, freezing: Freezing.on(day, entered_on) }
     (:thawed(_), some(freezing)) if freezing.thawed_on is none => Source {
       ..source,
       freezing: Freezing { ..freezing, thawed_on: day },
@@ -61,6 +61,13 @@ pub fn Origin.receive(self, source: Source, day: Date) -> Source {
 // may yet be corrected. A freezing is `backdated` if it was entered on a later day.
 pub data Freezing { frozen_on: FrozenOn, thawed_on: Date? = none }
 pub type FrozenOn = arrival | day(Date) | backdated(Date)
+
+pub fn Freezing.on(day: Date, entered_on: Date) -> Freezing {
+  Freezing { frozen_on: if day < entered_on { :backdated(day) } else { :day(day) } }
+}
+
+// How many days before its entry a freezing or a thawing may be dated.
+pub const max_days_back = 3
 
 // A delivery or a mixture as it is in one container. Each part of it may be frozen at its own time.
 pub data Source { number: Int, freezing: Freezing? = none }
@@ -78,7 +85,7 @@ pub data Container {
   // last good day is worked out from them, and is never saved.
   sources: List<Source>,
   made: Stamp,
-  made_on: Date,
+  made_on: Date,  // the day of entry
   poured_in: Size = 0,
   taken: Size = 0,
   place: ShortText = "",
@@ -123,6 +130,21 @@ fn had_arrived(origin: Origin, day: Date) -> Bool {
 
 pub fn Container.delivery(self) -> Delivery? {
   if @origin is :delivery(delivery) { delivery } else { none }
+}
+
+// The day of the freezing or the thawing that filled it, which is saved in each of its sources. For
+// any other container, it's the day of entry.
+pub fn Container.filled_on(self) -> Date {
+  freezing = @sources.first()?.freezing else return @made_on
+  match (@origin, freezing.frozen_on, freezing.thawed_on) {
+    (:frozen(_), :day(day) | :backdated(day), _) => day
+    (:thawed(_), _, some(day)) => day
+    else => @made_on
+  }
+}
+
+pub fn Container.receive(self, source: Source) -> Source {
+  @origin.receive(source, @filled_on(), @made_on)
 }
 
 // A container is `thawed` if anything in it has been.

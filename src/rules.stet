@@ -1,7 +1,7 @@
 // What `State.rules` and `State.invariants` ask of the containers and the draws.
 import time { Date }
 import ./dates
-import ./records { Container, Correction, Draw, Source, Stamp }
+import ./records { Container, Correction, Draw, Source, Stamp, max_days_back }
 import ./state { State }
 
 // ## Weights
@@ -164,6 +164,15 @@ pub fn blames_new_losses(before: State, after: State) -> Bool {
 
 pub fn dates_new_containers(before: State, after: State, today: Date) -> Bool {
   after.containers.all_new_values(before.containers, it => it.made_on, day => day == today)
+}
+
+// Other rules keep a container's sources, and so this day, from being rewritten.
+pub fn fills_only_lately(before: State, after: State, today: Date) -> Bool {
+  after.containers.all_changes(before.containers, (_, was, now) => {
+    was is not none
+      or (now is some(added)
+        and 0 <= today.day_number() - added.filled_on().day_number() <= max_days_back)
+  })
 }
 
 pub fn dates_new_draws(before: State, after: State, today: Date) -> Bool {

@@ -157,6 +157,12 @@ pub State is saved_state.Stored {
     )
     proved require kept_days
 
+    kept_recent = tx.keeps_rule(
+      "food is frozen or thawed on the day of entry, or up to three days before",
+      rules.fills_only_lately(before, after, today),
+    )
+    proved require kept_recent
+
     kept_draw_days = tx.keeps_rule(
       "a draw has the day that it was entered",
       rules.dates_new_draws(before, after, today),
@@ -176,7 +182,7 @@ pub State is saved_state.Stored {
     proved require kept_fresh
 
     kept_mixed = tx.keeps_rule(
-      "no cook undoes a mixture, a freezing or a thawing after its day",
+      "no cook undoes a mixture, a freezing or a thawing after its day of entry",
       is_chef or rules.undoes_only_todays(before, after, today),
     )
     proved require kept_mixed

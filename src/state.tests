@@ -242,7 +242,7 @@ test "no cook undoes a mixture, a freezing or a thawing after its day" {
   change(edit after, 2, it => { it.taken_back = by("ann") })
   broken = broken_between(before, after, "ann", role)
   if origin is not :portion(_) and day == 9 and role is :cook {
-    expect broken == "no cook undoes a mixture, a freezing or a thawing after its day"
+    expect broken == "no cook undoes a mixture, a freezing or a thawing after its day of entry"
   } else {
     expect broken is none
   }
@@ -251,6 +251,10 @@ test "no cook undoes a mixture, a freezing or a thawing after its day" {
 fn cold_cream(frozen: Int, thawed: Int? = none) -> Source {
   freezing = Freezing { frozen_on: :day(march(frozen)), thawed_on: thawed.map(march) }
   Source { number: 1, freezing }
+}
+
+fn backdated_cream(frozen: Int) -> Source {
+  Source { number: 1, freezing: Freezing { frozen_on: :backdated(march(frozen)) } }
 }
 
 // Pours from #1, which holds `poured`, into a new container that says it holds `saved`.
@@ -276,7 +280,22 @@ test "only fresh food is frozen, and frozen food is thawed but never mixed" {
   for it in [unfrozen, thawed] { expect broken_by_pour(it, :thawed(1), [it]) == rule }
 }
 
-test "food is frozen or thawed on the day that it's entered, and never forgets that" {
+test "food is frozen or thawed on the day of entry, or up to three days before" {
+  rule = "food is frozen or thawed on the day of entry, or up to three days before"
+  day = each(6..=11)
+  frozen = if day < 10 { backdated_cream(day) } else { cold_cream(day) }
+  for broken in [
+    broken_by_pour(Source { number: 1 }, :frozen(1), [frozen]),
+    broken_by_pour(cold_cream(9), :thawed(1), [cold_cream(9, day)]),
+  ] {
+    if 7 <= day <= 10 { expect broken is none } else { expect broken == rule }
+  }
+
+  expect broken_by_pour(Source { number: 1 }, :frozen(1), [backdated_cream(9), backdated_cream(6)])
+    == "a container counts nothing that didn't go into it"
+}
+
+test "food is saved as frozen or thawed on its day, and never forgets that" {
   rule = "a container has the sources of all that went into it"
   unfrozen = Source { number: 1 }
   expect broken_by_pour(unfrozen, :frozen(1), [each(unfrozen, cold_cream(9))]) == rule

@@ -25,7 +25,7 @@ pub view FreezerForm(container: Summary, process: Process, today: Date, on.done:
         on.done={on.done(value)}
         on.close={on.close()}
       />
-      some(:refused(reason)) => <div class="stack">
+      some(:refused(reason) | :wrong_day(reason)) => <div class="stack">
         <p class="alert danger" role="alert">{reason}</p>
         <div class="row"><button class="end" autofocus on.click={on.close()}>"Close"</button></div>
       </div>
