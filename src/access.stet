@@ -44,7 +44,7 @@ pub fn check_may_take_back_container(tx: Tx, saved: Container, today: Date) {
   check_may_take_back(tx, saved.made)
   if not may_take_back_container(tx.user_id, tx.role, saved, today) {
     done = match saved.origin {
-      _ if saved.filled_on() != saved.made_on => "entered"
+      _ if saved.is_backdated() => "entered"
       :frozen(_) => "frozen"
       :thawed(_) => "thawed"
       else => "mixed"

@@ -1,5 +1,6 @@
 // Freezing and thawing for an earlier day. The foods are those of freezer.tests.
 import tasks
+import test_tabs { css }
 import time { Date }
 import server/scenarios { TestClient }
 import ./account { new_chef, new_cook, signed_in }
@@ -176,5 +177,39 @@ test "two cooks who thaw for different days at once each get their own" {
 
     thawed = weights_left(cooks[0])[1..].map(((number, grams)) => (grams, ends(cooks[0], number)))
     expect thawed.sorted() == [(100, "03-10 Salmon #1"), (101, "03-11 Salmon #1")]
+  })
+}
+
+test "both histories give an earlier day, with who entered it and when" with test_tabs {
+  play(() => {
+    bo = stock_frozen_salmon(2000)
+    expect [9, 10].map(day => thaw(bo, 1, 500, on: march(day))) == [2, 3]
+    expect bo.send(Server.splitting.split(2, [100], "")) == [4]
+    tab = bo.open_tab("/containers/1")
+    expect tab.texts(css(".history .event"))
+      == ["Delivered frozen", "Thawed into Salmon #2 on Mar 9", "Thawed into Salmon #3"]
+    expect tab.texts(css(".history small"))[1..]
+      == ["Entered by Bo, Mar 10, 2027, 9:00 AM", "Bo, Mar 10, 2027, 9:00 AM"]
+
+    tab.visit("/containers/2")
+    expect tab.texts(css(".history .event")) == ["Thawed from Salmon #1 on Mar 9", "Into Salmon #4"]
+    expect tab.texts(css(".history small"))[0] == "Entered by Bo, Mar 10, 2027, 9:00 AM"
+  })
+}
+
+test "a freezing's earlier day is in its reason and its history, even once it's taken back"
+    with test_tabs {
+  play(() => {
+    _ = deliver(open_kitchen_with_freezer(), "Salmon", 4000)
+    ann = go_to("03-04")
+    tab = ann.open_tab("/containers/{freeze(ann, 1, 3000, on: march(3))}")
+    expect tab.is_visible("frozen Mar 3, keeps 60 days frozen")
+    expect tab.texts(css(".history .event")) == ["Frozen from Salmon #1 on Mar 3"]
+
+    ann.send(Server.mistakes.take_back_container(seen_contents(ann, 2)))
+    tab.visit("/containers/1")
+    expect tab.texts(css(".history .event")) == ["Delivered", "Frozen into Salmon #2 on Mar 3"]
+    expect tab.texts(css(".history small"))[1..]
+      == ["Entered by Ann, Mar 4, 2027, 9:00 AM", "Taken back by Ann, Mar 4, 2027, 9:00 AM"]
   })
 }

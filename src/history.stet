@@ -9,8 +9,9 @@ import ./records { Delivery, Draw, Stamp }
 import ./state { State }
 import ./summaries
 
-// The other container of a pour. `process` is none unless the pour froze or thawed the food.
-pub data Link { number: Int, name: Text, process: Process? }
+// The other container of a pour. `process` is none unless the pour froze or thawed the food, and
+// `earlier_day` is none unless that was before the day of entry.
+pub data Link { number: Int, name: Text, process: Process?, earlier_day: Date? }
 
 pub type Event =
   | delivered(supplier: Text, arrived_frozen: Bool)
@@ -91,13 +92,15 @@ fn describe(db: State, user: User, number: Int, id: Str, draw: Draw) -> Entry {
 }
 
 fn link(db: State, number: Int, filled: Int) -> Link {
-  process: Process? = match db.container(filled).origin {
+  container = db.container(filled)
+  process: Process? = match container.origin {
     :frozen(_) => :freeze
     :thawed(_) => :thaw
     else => none
   }
 
-  Link { number, name: summaries.name_of(db, db.container(number)), process }
+  earlier_day = if container.is_backdated() { some(container.filled_on()) } else { none }
+  Link { number, name: summaries.name_of(db, db.container(number)), process, earlier_day }
 }
 
 fn sign(db: State, stamp: Stamp) -> Signature {

@@ -143,6 +143,8 @@ pub fn Container.filled_on(self) -> Date {
   }
 }
 
+pub fn Container.is_backdated(self) -> Bool { @filled_on() != @made_on }
+
 pub fn Container.receive(self, source: Source) -> Source {
   @origin.receive(source, @filled_on(), @made_on)
 }

@@ -14,10 +14,21 @@ pub view HistoryList(entries: [Entry], calendar: Calendar) {
 }
 
 view EntryRow(entry: Entry, calendar: Calendar) {
+  live earlier_day: Date? = match entry.event {
+    :came_from(other) | :went_into(other) => other.earlier_day
+    else => none
+  }
+
   <li class.taken-back={entry.taken_back is not none}>
     <div>
-      <span class="event"><EventText event={entry.event} today={calendar.today}/></span>
-      <small>{signature_text(entry.by, calendar)}</small>
+      <span class="event">
+        <EventText event={entry.event} today={calendar.today}/>
+        if @earlier_day is some(day) { " on {date_text(day, calendar.today)}" }
+      </span>
+      <small>
+        if @earlier_day is not none { "Entered by " }
+        {signature_text(entry.by, calendar)}
+      </small>
       if entry.taken_back is some(by) {
         <small>"Taken back by {signature_text(by, calendar)}"</small>
       }
