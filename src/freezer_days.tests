@@ -22,7 +22,7 @@ import ./kitchen
 with scenarios
 
 // #1 arrives frozen on March 1. It's then March 10, and this returns Bo.
-fn stock_frozen_salmon(grams: Grams) -> TestClient {
+pub fn stock_frozen_salmon(grams: Grams) -> TestClient {
   ann = open_kitchen_with_freezer()
   _ = ann.send(Server.deliveries.record(delivery_of(ann, "Salmon", grams), "", true))
   _ = go_to("03-10")
