@@ -48,6 +48,8 @@ type Step =
   | split(Pick, Weight, Weight)
   | freeze(Pick, Weight)
   | thaw(Pick, Weight)
+  | freeze_on(Pick, Weight, days_ago: DayOffset)
+  | thaw_on(Pick, Weight, days_ago: DayOffset)
   | mix(Pick, Weight, Pick, Weight, is_listed: Bool)
   | use(Pick, Weight)
   | lose(Pick, Weight, Loss)
@@ -73,6 +75,7 @@ const delivered_grams = 12
 // ## The model
 
 // Days are counted from March 1. `parents` has each one's position, and the grams that it gave.
+// `since` is the day of its delivery, mixing, freezing or thawing.
 data Tub {
   author: Person,
   full_grams: Int,
@@ -146,8 +149,8 @@ fn Part.thawed(self, on: Int) -> Part {
 fn Model.parts(self, at: Int) -> List<Part> {
   tub = @tubs[at]
   var parts = tub.parents.flat_map(parent => @parts(parent.0)).map(part => match tub.process {
-    some(:freeze) => @frozen(part, tub.entered, part.day - tub.entered)
-    some(:thaw) => part.thawed(tub.entered)
+    some(:freeze) => @frozen(part, tub.since, part.day - max(tub.since, @tubs[part.at].since))
+    some(:thaw) => part.thawed(tub.since)
     none => part
   })
 
@@ -196,6 +199,7 @@ fn Model.fill(
   parents: [(Int, Int)],
   food: Int?,
   process: Process? = none,
+  days_ago: Int = 0,
 ) {
   for (at, grams) in parents { @tubs[at].grams -= grams }
   grams = parents.sum(parent => parent.1)
@@ -206,12 +210,29 @@ fn Model.fill(
     entered: @today,
     parents,
     food,
-    since: @today,
+    since: @today - days_ago,
     process,
   })
 }
 
-fn Model.process(edit self, who: Person, at: Int, grams: Int, process: Process) -> Outcome {
+// The day that a frozen tub's food went into the freezer.
+fn Model.frozen_since(self, at: Int) -> Int {
+  tub = @tubs[at]
+  if tub.process is none and tub.parents is [parent] { @frozen_since(parent.0) } else { tub.since }
+}
+
+fn Model.last_delivery(self, at: Int) -> Int {
+  @tubs[at].parents.map(parent => @last_delivery(parent.0)).max() else @tubs[at].since
+}
+
+fn Model.process(
+  edit self,
+  who: Person,
+  at: Int,
+  grams: Int,
+  process: Process,
+  days_ago: Int = 0,
+) -> Outcome {
   is_possible = match process {
     :freeze =>
       @parts(at).all(part => part.condition is :fresh and @freezer_days[part.food] is not none)
@@ -219,7 +240,9 @@ fn Model.process(edit self, who: Person, at: Int, grams: Int, process: Process) 
   }
 
   if not is_possible or not @can_use(at, grams) { return :invalid }
-  @fill(who, [(at, grams)], none, process)
+  first_day = if process is :freeze { @last_delivery(at) } else { @frozen_since(at) }
+  if days_ago < 0 or days_ago > 3 or @today - days_ago < first_day { return :invalid }
+  @fill(who, [(at, grams)], none, process, days_ago)
   :saved
 }
 
@@ -301,6 +324,8 @@ fn Model.apply(edit self, who: Person, step: Step) -> Outcome {
     }
     :freeze(pick, grams) => return @process(who, @at(pick), grams, :freeze)
     :thaw(pick, grams) => return @process(who, @at(pick), grams, :thaw)
+    :freeze_on(pick, grams, days_ago) => return @process(who, @at(pick), grams, :freeze, days_ago)
+    :thaw_on(pick, grams, days_ago) => return @process(who, @at(pick), grams, :thaw, days_ago)
     :split(pick, first, second) => {
       at = @at(pick)
       if not @can_use(at, first + second) { return :invalid }
@@ -370,18 +395,19 @@ fn send_process(
   at: Int,
   grams: Weight,
   process: Process,
+  days_ago: Int? = none,
 ) {
+  chosen_day = days_ago.map(days => date_of(model.today - days))
   var after = copy model
-  is_saved = after.process(who, at, grams, process) is :saved
+  is_saved = after.process(who, at, grams, process, days_ago else 0) is :saved
   last_day = date_of(after.deadline(after.at(0)).0)
   if is_saved {
-    expect client.send(Server.freezer.outlook(at + 1, process)) is :good_through(day, _)
+    expect client.send(Server.freezer.outlook(at + 1, process, chosen_day)) is :good_through(day, _)
       and day == last_day
   }
 
-  _ = client.send(
-    Server.freezer.carry_out(Seen.of(Plan { number: at + 1, process, last_day }), grams, "")
-  )
+  plan = Plan { number: at + 1, process, last_day, chosen_day }
+  _ = client.send(Server.freezer.carry_out(Seen.of(plan), grams, ""))
 }
 
 fn send_food(client: TestClient, model: Model, food: Int, make_edit: fn(edit FoodDetails)) {
@@ -417,6 +443,10 @@ fn send(client: TestClient, model: Model, who: Person, step: Step) {
     }
     :freeze(pick, grams) => send_process(client, model, who, model.at(pick), grams, :freeze)
     :thaw(pick, grams) => send_process(client, model, who, model.at(pick), grams, :thaw)
+    :freeze_on(pick, grams, days_ago) =>
+      send_process(client, model, who, model.at(pick), grams, :freeze, days_ago)
+    :thaw_on(pick, grams, days_ago) =>
+      send_process(client, model, who, model.at(pick), grams, :thaw, days_ago)
     :split(pick, first, second) =>
       _ = client.send(Server.splitting.split(model.at(pick) + 1, [first, second], ""))
     :mix(one, one_grams, other, other_grams, is_listed) => {
@@ -522,11 +552,16 @@ fn Model.blame(self) -> List<(Text, Int)> {
   totals
 }
 
-// An entry's grams, who made it, and who took it back or else "".
-type Line = (Int, Text, Text)
+// An entry's grams, who made it, who took it back, and its earlier day. Those two may be "".
+type Line = (Int, Text, Text, Text)
 
 fn line(grams: Int, author: Person, taken_back_by: Person?) -> Line {
-  (grams, author.name, taken_back_by?.name else "")
+  (grams, author.name, taken_back_by?.name else "", "")
+}
+
+fn pour_line(grams: Int, into: Tub) -> Line {
+  day: Text = if into.since == into.entered { "" } else { "{date_of(into.since)}" }
+  (grams, into.author.name, into.taken_back_by?.name else "", day)
 }
 
 fn Model.history(self, at: Int) -> List<Line> {
@@ -538,8 +573,8 @@ fn Model.history(self, at: Int) -> List<Line> {
 
   for position, tub in @tubs {
     for (parent, grams) in tub.parents {
-      if position == at { lines.push(line(grams, tub.author, tub.taken_back_by)) }
-      if parent == at { lines.push(line(-grams, tub.author, tub.taken_back_by)) }
+      if position == at { lines.push(pour_line(grams, tub)) }
+      if parent == at { lines.push(pour_line(-grams, tub)) }
     }
   }
 
@@ -553,7 +588,12 @@ fn Model.history(self, at: Int) -> List<Line> {
 }
 
 fn as_line(entry: history.Entry) -> Line {
-  (entry.grams, entry.by.name.lower_ascii(), (entry.taken_back?.name else "").lower_ascii())
+  day: Text = match entry.event {
+    :came_from(other) | :went_into(other) if other.earlier_day is some(earlier) => "{earlier}"
+    else => ""
+  }
+
+  (entry.grams, entry.by.name.lower_ascii(), (entry.taken_back?.name else "").lower_ascii(), day)
 }
 
 fn Model.descends_from(self, at: Int, ancestor: Int) -> Bool {
@@ -702,6 +742,17 @@ test "the model and the server accept and refuse each kind of step" with scenari
     (:bo, :thaw(1, 1), :invalid),
     (:ines, :set_freezer_days(1, none, none), :saved),
     (:bo, :take_back(0), :saved),
+    (:ines, :set_freezer_days(1, 4, 4), :saved),
+    (:ann, :deliver(1, 4, none), :saved),
+    (:ann, :freeze_on(0, 6, -1), :invalid),
+    (:ann, :freeze_on(0, 6, 4), :invalid),
+    (:ann, :freeze_on(0, 6, 3), :saved),
+    (:ann, :thaw_on(0, 1, 3), :saved),
+    (:ann, :take_back(0), :saved),         // It was entered today.
+    (:bo, :correct(2, :date(1)), :saved),  // The dill came after it was frozen.
+    (:bo, :freeze_on(2, 6, 2), :invalid),
+    (:bo, :freeze_on(2, 6, 1), :saved),
+    (:bo, :thaw_on(0, 1, 2), :invalid),  // It wasn't frozen yet.
   ]
 
   play(() => {
@@ -724,6 +775,8 @@ fn some_steps(edit rng: random.Rng) -> List<Step> {
     :deliver_frozen(food, rng.below(2), pack),
     :freeze(pick, grams),
     :thaw(pick, grams),
+    :freeze_on(pick, grams, 1 + rng.below(3)),
+    :thaw_on(pick, grams, 1 + rng.below(3)),
     :use(pick, grams),
     :lose(pick, grams, loss),
     :finish(pick, [Fate.used, :lost(loss)][rng.below(2)]),
@@ -752,7 +805,7 @@ test "they agree in a busy kitchen too" with scenarios {
   var accepted = some_steps(edit rng).map(_ => 0)
   while accepted.any(count => count < 8) {
     // Half of the steps make containers, so that mixtures get mixed again.
-    (who, kind) = (Person.all[rng.below(4)], rng.below([6, accepted.size][rng.below(2)]))
+    (who, kind) = (Person.all[rng.below(4)], rng.below([8, accepted.size][rng.below(2)]))
     step = some_steps(edit rng)[kind]
     is_saved = model.apply(who, step) is :saved
     if is_saved { accepted[kind] += 1 }
