@@ -36,7 +36,7 @@ fn wrong_day(cook: TestClient, number: Int, process: Process, day: Date) -> Text
   reason
 }
 
-fn to_relabel(cook: TestClient) -> List<Int> {
+pub fn to_relabel(cook: TestClient) -> List<Int> {
   cook.send(Server.board.for_today()).use_first.filter(it => it.is_mislabeled).map(it => it.number)
 }
 

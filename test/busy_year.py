@@ -1,5 +1,6 @@
 #!/usr/bin/env python3
 """Runs a year's worth of containers through the built server, with real threads racing on it."""
+import datetime
 import http.client
 import json
 import os
@@ -43,9 +44,13 @@ def sign_in_once_started():
     raise TimeoutError("The server didn't start.")
 
 
-def deliver(food_id, kilograms):
-    today = call("kitchen/calendar")["today"]
-    details = {"food_id": food_id, "weight": kilograms, "delivered_on": today}
+def day_before(days):
+    today = datetime.date.fromisoformat(call("kitchen/calendar")["today"])
+    return str(today - datetime.timedelta(days))
+
+
+def deliver(food_id, kilograms, days_ago=0):
+    details = {"food_id": food_id, "weight": kilograms, "delivered_on": day_before(days_ago)}
     return call("deliveries/record", details=details, place="")["number"]
 
 
@@ -104,31 +109,35 @@ def check_a_bin_topped_up_daily(food_id):
     assert call("waste/report", days=366)["by_ingredient"] == [{"name": "Flour", "grams": 1000}]
 
 
-def process(number, which, grams):
-    day, _cause = call("freezer/outlook", number=number, process=which)["good_through"]
-    plan = {"number": number, "process": which, "last_day": day}
-    return call("freezer/carry_out", seen=plan, grams=grams, place="")
+def process(number, which, grams, chosen_day):
+    asked = {"number": number, "process": which, "chosen_day": chosen_day}
+    day, _cause = call("freezer/outlook", **asked)["good_through"]
+    return call("freezer/carry_out", seen={**asked, "last_day": day}, grams=grams, place="")
 
 
-def check_a_full_freezer(food_id, cooks):
+def check_a_full_freezer(food_id, cooks, chosen_day):
     """Freezes a tonne that came in 500 deliveries, and has cooks race to thaw it."""
-    parts = [{"number": number, "grams": 2000} for number in cooks.map(deliver, [food_id] * 500, [2] * 500)]
-    frozen = process(call("mixing/mix", details={"ingredients": parts, "name": "Stock"}), "freeze", 1_000_000)
+    numbers = cooks.map(lambda _: deliver(food_id, 2, days_ago=2), range(500))
+    parts = [{"number": number, "grams": 2000} for number in numbers]
+    stock = call("mixing/mix", details={"ingredients": parts, "name": "Stock"})
+    frozen = process(stock, "freeze", 1_000_000, chosen_day)
 
     def thaw(_):
         try:
-            return process(frozen, "thaw", 30_000)
+            return process(frozen, "thaw", 30_000, chosen_day)
         except Refused as refusal:
             assert "has only 10 kg left" in str(refusal), refusal
 
     thawed = sorted(filter(None, cooks.map(thaw, range(60))))
     assert len(thawed) == 33 and len(call("lineage/limits", number=thawed[0])) == 500
+    assert call("history/entries", number=thawed[0])[0]["event"]["came_from"].get("earlier_day") == chosen_day
 
     last = parts[-1]["number"]
     was = call("corrections/details", number=last)
     call("corrections/correct", number=last, change={"was": was, "now": {**was, "delivered_on": "2020-01-01"}})
     spoiled = [(it["number"], it["cause"]["number"]) for it in call("board/for_today")["discard"]]
     assert spoiled == [(number, last) for number in [frozen, *thawed]]
+    call("corrections/correct", number=last, change={"was": {**was, "delivered_on": "2020-01-01"}, "now": was})
 
 
 def main():
@@ -145,7 +154,9 @@ def main():
             check_a_race(flour, cooks)
             check_a_bin_topped_up_daily(flour)
             bones = {"name": "Bones", "keeps_days": 3, "days_frozen": 3650, "days_thawed": 2}
-            check_a_full_freezer(call("foods/add", details=bones), cooks)
+            bones_id = call("foods/add", details=bones)
+            for chosen_day in (None, day_before(1)):
+                check_a_full_freezer(bones_id, cooks, chosen_day)
         finally:
             server.kill()
             server.wait()
