@@ -107,6 +107,19 @@ export mutation carry_out(
       }
   }
 
+  // It has the date that the cook was shown.
+  claim if succeeds {
+    db.containers.row(result) is some(added)
+      and dates.earliest(db, added.sources)?.day == plan.last_day
+  }
+
+  // It has the chosen day, and the real day of entry. `State.rules` sees to its signature.
+  claim if succeeds {
+    db.containers.row(result) is some(added)
+      and added.filled_on() == done_on
+      and added.made_on == entered_on
+  }
+
   // These are for the proofs of `State.rules`.
   claim if succeeds { keeps_the_rules(old db, db, entered_on) }
   claim if succeeds { only_adds_traced_containers(old db, db) }
@@ -128,11 +141,39 @@ export mutation carry_out(
 
   made = ledger.add_container(edit db, tx, origin, sources, place)
   prove made != number and grams_in(db, made) == 0 and keeps_sources(old db, db)
+  proof is_filled_on(container, db.container(made), day)
   _ = ledger.draw(edit db, edit tx, number, grams, :container(made))
   prove keeps_sources(old db, db)
+  proof keeps_its_date(old db, db, sources)
   proof is_traced_to(db, number, made)
   proof rule_lemmas.rules_follow(old db, db, today)
   made
+}
+
+proof fn is_filled_on(from: Container, into: Container, day: Date) {
+  require into.sources == from.sources.map(source => into.origin.receive(source, day, into.made_on))
+  require (into.origin is :frozen(_) and from.condition() is :fresh and not from.sources.is_empty())
+    or (into.origin is :thawed(_) and from.condition() is :frozen)
+  claim into.filled_on() == day
+}
+
+proof fn keeps_its_date(before: State, after: State, sources: [Source]) {
+  require identical(after.foods, before.foods), keeps_sources(before, after)
+  require every number: Int {
+    if before.containers.row(number) is none and after.containers.row(number) is some(added) {
+      added.origin.whole() is not none
+    }
+  }
+
+  claim dates.earliest(after, sources)?.day == dates.earliest(before, sources)?.day
+
+  prove every number: Int {
+    dates.shelf_life_of(after, number) == dates.shelf_life_of(before, number)
+  }
+
+  prove every source in sources {
+    dates.own_limit(after, source) == dates.own_limit(before, source)
+  }
 }
 
 proof fn is_traced_to(db: State, from: Int, into: Int) {

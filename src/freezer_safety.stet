@@ -18,7 +18,8 @@ pub proof fn freezing_buys_no_time(
   // A new time zone can put a thawing on the day before its freezing.
   spec taken_out = max(frozen.filled_on().day_number(), thawed.filled_on().day_number())
   claim if last_day(db, fresh) is some(unfrozen) {
-    last_day(db, made) is some(day) and day - taken_out <= unfrozen - frozen.filled_on().day_number()
+    last_day(db, made) is some(day)
+      and day - taken_out <= unfrozen - frozen.filled_on().day_number()
   }
 
   if earliest(db, fresh.sources) is some(first) {

@@ -135,7 +135,8 @@ pub fn Container.delivery(self) -> Delivery? {
 // The day of the freezing or the thawing that filled it, which is saved in each of its sources. For
 // any other container, it's the day of entry.
 pub fn Container.filled_on(self) -> Date {
-  freezing = @sources.first()?.freezing else return @made_on
+  if @origin is not (:frozen(_) | :thawed(_)) { return @made_on }
+  freezing = @sources.first_where(it => it.freezing is not none)?.freezing else return @made_on
   match (@origin, freezing.frozen_on, freezing.thawed_on) {
     (:frozen(_), :day(day) | :backdated(day), _) => day
     (:thawed(_), _, some(day)) => day

@@ -33,7 +33,9 @@ pub view FreezerForm(container: Summary, process: Process, today: Date, on.done:
         container={container}
         process={process}
         choice={edit @choice}
-        outlook={if @choice is :blank { some(Outlook.wrong_day("Choose a day.")) } else { @outlook }}
+        outlook={
+          if @choice is :blank { some(Outlook.wrong_day("Choose a day.")) } else { @outlook }
+        }
         today={today}
         on.done={on.done(value)}
         on.close={on.close()}
@@ -106,7 +108,11 @@ view PlanForm(
       />
     </div>
     <NewDate outlook={outlook} today={today}/>
-    <FormButtons submit="{verb(process)} it" is_ready={@new_day is not none} on.cancel={on.close()}/>
+    <FormButtons
+      submit="{verb(process)} it"
+      is_ready={@new_day is not none}
+      on.cancel={on.close()}
+    />
   </form>
 }
 
