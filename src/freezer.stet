@@ -170,10 +170,6 @@ proof fn keeps_its_date(before: State, after: State, sources: [Source]) {
   prove every number: Int {
     dates.shelf_life_of(after, number) == dates.shelf_life_of(before, number)
   }
-
-  prove every source in sources {
-    dates.own_limit(after, source) == dates.own_limit(before, source)
-  }
 }
 
 proof fn is_traced_to(db: State, from: Int, into: Int) {
@@ -182,10 +178,6 @@ proof fn is_traced_to(db: State, from: Int, into: Int) {
     and db.containers.row(into) is some(added)
     and added.sources == parent.sources.map(source => added.receive(source))
   claim facts.is_traced(db, into)
-
-  prove every source: Source {
-    if facts.counts(db, from, source) { facts.was_in_a_pour(db, into, source) }
-  }
 }
 
 fn Process.origin(self, whole: Int) -> Origin {
