@@ -17,54 +17,87 @@ Open http://127.0.0.1:8081 and sign in with those, as the manager. Give your nam
 
 ## Two things to watch for
 
-- **Set the time zone before the first entry.** The app takes entries without it, and counts days in UTC until then. A new zone leaves the days of earlier entries alone. So west of UTC, a listed mixture that's made in the evening, before the zone is set, keeps a day too long.
+- **Set the time zone before the first entry.** The app takes entries without it, and counts days in UTC until then. A new zone leaves the days of earlier entries alone. So west of UTC, a listed mixture that's made in the evening, before the zone is set, keeps a day too long. So does a delivery whose day is left alone.
 - **Press "Relabeled" whenever you rewrite a label.** Printing one doesn't tell the app. Without that press it goes by the old label, so if the correction is then undone, it won't warn you that the new one is wrong.
 
 ## What's proved and what's tested
 
-NOTES.md has the rules. A container *counts* a delivery or a mixture if its date takes account of that one's limit, as it is in that container: fresh, frozen or thawed.
+NOTES.md has the rules in full. Here, a container's *ingredients* are all the deliveries and mixtures whose food is in it, including itself.
 
-**Proved for every mutation,** and checked again as each is saved:
+### Proved
 
-- Every gram that leaves a container is on record, and every gram that's poured into one left another. Food is only poured into a new container.
-- A delivery or a mixture counts itself. A container also counts all that's counted by the containers that were poured into it, and nothing else. If it was filled by freezing or thawing, it counts them all as frozen or thawed on one day, and otherwise just as they were. A pour is only taken back along with the container that it filled. So the ingredient that's named for a container on the shelves is really in it.
-- Every delivery is of a listed food, and every container has a label.
-- Food that's past its last good day on the day of entry is never used, split, mixed, frozen or thawed.
-- A freezing or a thawing is dated on its day of entry, or up to three days before, and that's never changed.
-- Food is only frozen if nothing in it has been frozen or thawed before. Only frozen food is thawed, and it's never mixed.
-- Once the day on which a mixture, a freezing or a thawing was entered is over, no cook undoes it.
-- Containers, draws and corrections are signed with the account that made them and the real time, whichever day was chosen, and are never erased. Only its author or a chef takes an entry back.
-- A new loss that's "Past its date" is saved with the delivery or mixture that sets its container's date, and that's never changed afterward.
-- Only a chef or a manager changes the foods or the time zone.
+**Dates**
 
-**Proved of the code that does the job:**
+- A container has all the ingredients of the food that went into it, and no others but itself. Nothing is added to it once it's made.
+- Its date is the earliest of its ingredients' dates. The ingredient that's named is really in it and ends on that day, and of several it's the first entered. So a mixture never outlasts an ingredient, whatever is corrected later.
+- An unfrozen delivery's date is its day of delivery plus its food's days, or the date on its pack if that's sooner. Every delivery is of a listed food.
+- A mixture has days of its own only if its name was a listed food when it was mixed. They count from that day.
+- The date that's forecast for a mixture is the earliest of its ingredients' and its own.
+- A delivery or a correction is saved with the food, weight and dates that were sent. A correction reaches all that's made from that delivery, whether fresh, frozen or thawed, and rewrites no other entry.
+- A food is saved with the days that the chef sent. Retiring it changes neither its name nor its days.
+- Food that's past its date on the day of entry is never used, split, mixed, frozen or thawed.
 
-- A container's date is the earliest limit that it counts. The ingredient that's named has that limit, and of several it's the first entered. So a mixture never outlasts an ingredient, whatever is corrected later.
-- Unfrozen, a delivery's limit is its day plus the food's days, or the date on the pack if that's sooner. A mixture that's given a listed food's name has the day of mixing plus that food's days, and any other has no limit of its own. A food is saved with the days that the chef sent, frozen and thawed too, and retiring it changes neither its name nor its days.
-- A frozen or thawed ingredient's limit follows the rules in NOTES.md, including those for one that arrived frozen, was frozen or thawed too late or for an earlier day, or has no days frozen.
-- Whatever is corrected later, thawed food and all that's made from it have at most the days that the container had left when it was frozen, or its ordinary days if it arrived frozen. They count from the thawing, or from the freezing if a new time zone has put that later.
-- An ingredient that was frozen for an earlier day has at most its ordinary days once it's thawed. They count from the thawing, or from its own first day if that's later.
-- If a container was past its date when it was frozen or thawed, nothing that comes of that outlasts that date. Whatever gets any thawed food is thawed too, and so is never frozen.
-- A freezing or a thawing moves just its grams into a new container of the same food, with the day and the new date that were sent. The server shows that date for that day. That the form sends the day that the cook chose is only tested. What stays behind counts what it did, and no other container changes.
-- Recording or correcting a delivery saves the food, weight and dates that were sent, and changes no other container's row. A delivery is saved as frozen just when it was marked so, and no correction changes that. After a correction, nothing that counts that delivery outlasts the corrected limit that it has there.
-- In a split, each portion holds what was asked for, is part of the same delivery or mixture as the container and has its date, and the container is lighter by exactly their sum. A mixture weighs what went into it, and each ingredient's container is lighter by its own grams. Neither changes any other container.
-- A use or a loss takes just its grams from just its container, and taking it back returns them once. "Used up", "Thrown out" and taking back a container only work on the weight and the date that the cook saw. Taking back a container takes back all that was poured into it, and no other entry.
-- A delivery, a correction, a split, a mix, a freezing, a thawing, a use, a loss and a take-back are each refused just when they should be. Two things there are only tested: that whoever made a container also signed its pours, and so may take it back, and that a fair new or edited food is accepted.
+**Freezing and thawing**
+
+- Frozen and thawed ingredients are dated by the rules in NOTES.md.
+- A freezing or a thawing is saved with the day that was sent, which is the day of entry or up to three days before, and is never changed. The new container has the date that the server gave for that day.
+- Food that has been frozen or thawed is never frozen again, however it was split or mixed. An entry that was taken back doesn't count.
+- Only frozen food is thawed, and frozen food is never mixed.
+- Thawed food, and all that's made from it, has at most the days that it had left on the day that's saved for its freezing.
+- Once thawed, an ingredient that arrived frozen, or was frozen for an earlier day, has at most its ordinary days.
+- Both of those count from the thawing. If a correction or a new time zone has put the delivery, the mixing or the freezing after that, they may count from the later day.
+- If food turns out to have been past its date when it was frozen or thawed, nothing that's made from it outlasts that date.
+- A delivery is saved as frozen just when it was marked so, and no correction changes that.
+
+**Weights**
+
+- Every gram that leaves a container is on record, and every gram that's poured into one left another.
+- Splitting, mixing, freezing, thawing, using and throwing out move just the grams that were asked for, and change no other container. Dividing evenly loses no gram.
+- A portion has its container's food and date. What's frozen or thawed is still the same food, and what stays behind keeps its ingredients.
+- Taking back a use or a loss returns its grams once. Taking back a container returns all that went into it, and undoes no other entry. One ingredient is never taken back out by itself.
+- "Used up", "Thrown out" and taking back a container only work on the weight and the date that the cook saw.
+
+**Lists, labels and waste**
+
 - Every container that holds anything is on the server's discard list if its day has passed, and otherwise on its use-first list. It's there once, with its weight, date and ingredient, and the soonest come first. No empty one is listed.
-- The server gives a container's true date and ingredient when a delivery is recorded, on its own screen, and on each label to print, and says whether it's frozen or has anything thawed in it. A new label is taken to say that date, and its container's food.
-- On the day's lists and on its own screen, the server marks a container as mislabeled just when its label names another food or date. "Relabeled" saves the food and the date that were sent, and changes no other label. That the page lists the marked ones that are in date, and names the old food, is only tested.
-- A loss that has its blame saved is put down to that delivery's or mixture's present food. Adding those up for the waste report is only tested.
-- A name can be given just when the account is called "Manager" and the new name doesn't read that way. That account then has it, can't give another, and no other's changes.
-- When a mixture is forecast, its date is the earliest of its ingredients' limits and its own.
-- Dividing evenly loses no gram.
+- The server also gives the true date and ingredient, and says whether the food is frozen or thawed, for a new delivery, a container's screen and each label to print.
+- Every container has a label, which is taken to say its true food and date when it's made. "Relabeled" saves the food and the date that were sent, for that label alone. That nothing else changes a label is only tested.
+- On the day's lists and on its own screen, the server marks a container as mislabeled just when that saved food or date is wrong.
+- A new loss that's "Past its date" is blamed for good on the ingredient that set the date then, and is put down to that one's present food.
 
-**Where the proofs stop.** They take Stet's libraries and its store on trust, including that it makes one change at a time. They begin at a call's arguments and end at its result, so they don't cover the page. They say nothing of a call that panics, which saves nothing. They take as given which day it is in the kitchen, how text is trimmed, and which names read the same, which are only tested.
+**The record, and who may do what**
 
-**Checked on every call:** no container is saved with more taken from it than it held, and no delivery is dated after the day it was recorded. Both are conditions on the container's type, so they cover any mutation that's added later. Two rules of the store are also checked and not proved: no label names an unlisted food, and only an account that's called "Manager" changes its own name.
+- Every delivery, split, mixture, freezing, thawing, use, loss and correction is saved with the account that made it and the real time, and is never erased. Moves, relabelings and changes to a food have no such record.
+- Only its author, a chef or a manager takes an entry back. No cook takes back a mixture, a freezing or a thawing after its day of entry.
+- Only a chef or a manager changes the foods or the time zone.
+- Each kind of entry, and taking one back, is accepted just when the rules allow it. One step is only tested: that a cook who made a container counts as the author of what was poured into it, and so may take it back.
+- An account that's called "Manager" can give its name once, if the new one doesn't read as "Manager". Nobody else's name changes.
 
-**Checked by the compiler:** no change skips the rules' proofs, and none of the kitchen's routes looks up an account, which is where email addresses are kept. That no route gives an address away to a cook or a visitor is tested, by comparing its replies for two different addresses.
+The rules in src/state.stet, which include those on signatures, take-backs, old food and lost grams, are proved for any mutation that's added later too. They're also checked as each change is saved.
 
-**Only tested:** everything that the page shows and sends, who may read what, who may invite and disable whom, that a chef can't rename someone who has joined, giving older labels their food at an upgrade, moving a container, the name that it's shown by, histories and the earlier day that they give, the list of what was made from a container, how long each part keeps, which freezing rule is given as the reason for a date, the words of a refusal, converting older containers at an upgrade, and the waste report's totals. The tests include people racing for one container, lost replies, crashes, midnight, and 17,000 containers and a frozen tonne in the built server. src/model.tests has four people work in the server and in a plain model, and compares their refusals, lists, wrong labels, histories, each part's date, and totals and blame of waste.
+### Where the proofs stop
+
+- **They cover the server, and not the page.** So it's only tested that a form sends what the cook chose or saw, such as the day of a thawing, and that a screen shows what the server said.
+- **They go by the deliveries and the foods' days as they stand now.** Any cook's correction, or a chef's change to a food, can make a date later and take food off the discard list. Even clearing a food's days frozen can, since its thawed food then gets its unfrozen date back.
+- They take as given which day it is in the kitchen, how text is trimmed, and which names read the same. Those are only tested.
+- They trust Stet's libraries and its store, including that it makes one change at a time. They say nothing of how long a call takes, or of one that panics, which saves nothing.
+
+### Checked, and not proved
+
+**On every call:** nobody takes more than a container holds, no delivery is dated after the day it was recorded, no label names an unlisted food, and only an account that's called "Manager" changes its own name.
+
+**By the compiler:** no change skips the rules' proofs, and none of the kitchen's routes looks up an account, which is where email addresses are kept.
+
+### Only tested
+
+- Who may read what, who may invite and disable whom, that a chef can't rename someone who has joined, and that no reply gives an email address to a cook or a visitor.
+- Histories, including the earlier day of a freezing or a thawing, and the waste report's totals.
+- The lists of deliveries, of emptied containers, of what was made from a container, and of how long each part keeps.
+- The rule and the days that are given as the reason for a date, and the ingredient that's named before a freezing or a thawing is confirmed.
+- The name that a container is shown by, the old food and date that are given for a wrong label, and the words of a refusal.
+- Moving a container, that a fair new or edited food is accepted, and converting older containers and labels at an upgrade.
+
+The tests include people racing for one container, lost replies, crashes, midnight, and 17,000 containers and a frozen tonne in the built server. src/model.tests has four people work in the server and in a plain model, and compares their refusals, lists, wrong labels, histories, each part's date, and totals and blame of waste.
 
 ## Reading it
 
