@@ -41,3 +41,40 @@ Each follows NOTES.md or README.md, and could hurt someone. I tried them all. Th
 8. **Food that was frozen on its last evening can't be entered the next morning,** so good food is thrown out. This is the first open question in NOTES.md.
 
 One limit that I wouldn't expect a kitchen to meet: with 7,300 containers in stock at once, which had 730 ingredients each on average, the day's lists were refused for lack of memory.
+
+## 2027-01-08, a second review, at 7c25111
+
+The code is the same as above, so I looked where that review didn't, in scenes and in the built server with Chromium. I found one small bug, and no wrong date or lost entry.
+
+These all held:
+
+- Double clicks and double taps on the discard list, and a row that moves just before it's pressed.
+- Weights with commas and points in six browser languages, two foods that differ only in an accent, and searches with a curly apostrophe.
+- A half-typed delivery through a reload and Back. Lost replies to a delivery, a use, a split and a freezing. Two people editing one delivery or one food.
+- A screen that's offline, or whose server is down, which says so. Another cook signing in over an open form. Eight screens left open.
+- Inviting someone again, disabling them before they accept, and ADMIN_EMAIL naming an existing account, which gains nothing.
+- Data that was saved by a build of 2e39fe6, from before the freezer, which opens with the same lists, histories and waste. The day in 598 time zones.
+- A year of 30,000 containers: searches, the waste report and a restart each took under 2 s. With 2,000 in stock, each screen that I opened took at most 2.2 s.
+
+I didn't try a release, out/backup or a real mail relay.
+
+### Bug
+
+1. **For ten seconds after "Used up" or "Thrown out", the page acts as if that hadn't been saved.**
+   - Input: record a delivery of Cream, and press its "Used up" on the first screen. Once it says "Cream #1 is used up", and while Undo is still offered, reload the page or sign out.
+   - Right: it reloads or signs out at once, with no warning. The entry is already saved, and the page has said so.
+   - Seen: at a reload, the browser asks whether to leave, and the page then says "Your last change may not have been saved before you left. Please check." Signing out took 8 s, under "Please keep this page open while your changes are sent", and is otherwise done within a second. Nothing is lost, but it's a false alarm after the commonest press, in the words that are used for a real one.
+
+### For the owner to decide
+
+None breaks a rule in NOTES.md or README.md, and each could hurt someone. I tried them all. The worst is first.
+
+1. **A manager who has been disabled can come back by an invitation that they sent earlier.** One invited a second address as a manager, and was then disabled. The link still worked, and that account signed in as a manager. A disabled chef's invitation to a cook still worked too. People lists open invitations, but not who sent them. Should disabling someone end theirs?
+2. **A change to a food takes food off the discard list, and leaves no record.** A manager changed Salmon from 3 days to 30. Some that had ended two days before had 25 more, and a cook used it. It's listed for relabeling, but nothing says who changed the days, when, or from what. Should that be kept, as a correction is?
+3. **A missing accent costs a mixture its shelf life.** With Aïoli listed at 1 day, a batch that was named "Aioli" got its garlic's 20 days. The form only says "not a listed food", and a mixture's name can't be corrected. Should it ask whether the listed food was meant?
+4. **A wrong tick in "Arrived frozen" gives fresh Salmon 60 days, and is soon hard to undo.** The mark can't be corrected, and once another cook had used 100 g, the delivery couldn't be taken back. That use has to be taken back first, by its author or a chef, and then entered again.
+5. **Renaming a food to another food flags no label.** After Cream was renamed "Almond cream", a tub that was labeled Cream was shown as Almond cream, and wasn't listed for relabeling. That suits a spelling, but not an allergen.
+6. **Two people can have one name.** A second "Ann" was invited with no warning, and a history showed both as just "Ann". Neither name can be changed once they've joined.
+7. **A delivery form that has been touched keeps yesterday's day.** Typing in Supplier before midnight and erasing it was enough, though an untouched form moves on. The next delivery then ends a day early, unless the cook notices the date.
+8. **A half-entered mixture that began with "Mix with…" isn't put back under Mix.** It's only quoted there, under "These couldn't be put back", with Discard as the one choice. It does come back by "Mix with…" on the same container, but nothing says so.
+9. **On a phone, the Undo notices cover the discard list and the navigation bar.** After six quick presses of "Thrown out", they hid every row but the first, and each Undo was in the same column as the "Thrown out" buttons.
