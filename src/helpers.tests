@@ -29,11 +29,21 @@ pub fn open_kitchen_in_los_angeles() -> TestClient {
 
 // The same with foods that can be frozen, apart from the lettuce.
 pub fn open_kitchen_with_freezer() -> TestClient {
-  manager = signed_in("manager")
-  listed: List<(Text, KeepsDays, KeepsDays?, KeepsDays?)> = [
+  open_kitchen_with([
     ("Salmon", 3, 60, 2), ("Butter", 20, 90, 5), ("Dill", 2, 120, 3), ("Lettuce", 4, none, none),
-  ]
+  ])
+}
 
+// The same with dry goods, and with mustard, which keeps longer if it isn't frozen.
+pub fn open_kitchen_with_pantry() -> TestClient {
+  open_kitchen_with([
+    ("Butter", 20, 90, 5), ("Mustard", 90, 30, 10), ("Cream", 5, none, none),
+    ("Salt", 700, none, none), ("Flour", 400, none, none), ("Yeast", 400, none, none),
+  ])
+}
+
+fn open_kitchen_with(listed: [(Text, KeepsDays, KeepsDays?, KeepsDays?)]) -> TestClient {
+  manager = signed_in("manager")
   for (name, keeps_days, days_frozen, days_thawed) in listed {
     _ = manager.send(Server.foods.add(FoodDetails { name, keeps_days, days_frozen, days_thawed }))
   }
@@ -104,6 +114,10 @@ pub fn change_food(chef: TestClient, name: Str, make_edit: fn(edit FoodDetails))
   var changed = copy seen
   make_edit(edit changed)
   _ = chef.send(Server.foods.update(listed.id, Edit.of(seen, changed)))
+}
+
+pub fn clear_days(chef: TestClient, name: Str) {
+  change_food(chef, name, it => { (it.days_frozen, it.days_thawed) = (none, none) })
 }
 
 // Each of `parts` is a container's number and a weight.

@@ -1,0 +1,59 @@
+// What becomes of frozen and thawed food when a chef clears its food's days frozen and thawed.
+import server/scenarios { TestClient, kill, start }
+import ./account { new_chef }
+import ./freezer { ends, go_to, to_discard }
+import ./freezer_days { to_relabel }
+import ./helpers { change_food, clear_days, deliver, freeze, mixed, open_kitchen_with_pantry, thaw }
+import ./main { play }
+import ./stock
+
+with scenarios
+
+// It's then March 10. #2 is frozen butter, and #3 was thawed from it on March 2.
+fn thaw_butter_and_clear_its_days() -> (TestClient, TestClient) {
+  var ann = open_kitchen_with_pantry()
+  expect ends(ann, freeze(ann, deliver(ann, "Butter", 2000), 2000)) == "05-30 Butter #1"
+  ann = go_to("03-02")
+  expect ends(ann, thaw(ann, 2, 500)) == "03-07 Butter #1"
+  ann = go_to("03-10")
+  chef = new_chef("Ines")
+  clear_days(chef, "Butter")
+  (ann, chef)
+}
+
+test "thawed food stays on the discard list when its days are cleared" {
+  play(() => {
+    (ann, chef) = thaw_butter_and_clear_its_days()
+    expect [2, 3].map(it => ends(ann, it)) == ["03-21 Butter #1", "03-07 Butter #1"]
+    expect to_discard(ann) == [3]
+    expect ann.send(Server.stock.use_some(3, 1)) fails e
+      and e.message == "Butter #3 is past its last good day, and has to be thrown out."
+
+    expect thaw(ann, 2, 500) == 4 and ends(ann, 4) == "03-15 Butter #1"
+    expect deliver(ann, "Butter", 1000) == 5
+    expect freeze(ann, 5, 1000) fails e and e.message.ends_with("no days frozen for Butter.")
+
+    change_food(chef, "Butter", it => { (it.days_frozen, it.days_thawed) = (90, 7) })
+    expect [2, 3, 4].map(it => ends(ann, it))
+      == ["05-30 Butter #1", "03-09 Butter #1", "03-17 Butter #1"]
+  })
+}
+
+test "food that keeps longer unfrozen gains nothing when its days are cleared" {
+  play(() => {
+    ann = open_kitchen_with_pantry()
+    _ = thaw(ann, freeze(ann, deliver(ann, "Mustard", 1000), 600), 200)
+    _ = mixed(ann, "Dressing", [(3, 100), (1, 100)])
+    expected: List<Text> = ["05-30", "03-31", "03-11", "03-11"].map(day => Text("{day} Mustard #1"))
+    expect [1, 2, 3, 4].map(it => ends(ann, it)) == expected
+
+    clear_days(new_chef("Ines"), "Mustard")
+    if each(false, true) {
+      kill()
+      start([])
+    }
+
+    expect [1, 2, 3, 4].map(it => ends(ann, it)) == expected
+    expect to_relabel(ann).is_empty()
+  })
+}
