@@ -6,6 +6,7 @@ import server/backend { Staff, Tx, User }
 import ../share/names
 import ../share/values { FoodName, KeepsDays }
 import ./access
+import ./dates
 import ./records { Food, FreezerDays }
 import ./state { State }
 
@@ -72,6 +73,15 @@ export mutation update(
 
   claim db.foods.differs_only_at((old db).foods, id)
 
+  // No container lasts longer by an edit that leaves a food with no days frozen, unless the chef
+  // changed its ordinary days too.
+  claim if (old db).foods.row(id) is some(was)
+      and db.foods.row(id) is some(food)
+      and food.freezer_days is none
+      and food.keeps_days == was.keeps_days {
+    lengthens_nothing(old db, db)
+  }
+
   saved = access.food_to_change(db, chef, id)
   typed = change.over(details_of(saved))
   name = free_name(db, id, typed.name)
@@ -85,6 +95,15 @@ spec fn has_days(db: State, id: Str, typed: FoodDetails) -> Bool {
     and food.keeps_days == typed.keeps_days
     and food.freezer_days?.frozen == typed.days_frozen
     and food.freezer_days?.thawed == typed.days_thawed
+}
+
+spec fn lengthens_nothing(before: State, after: State) -> Bool {
+  every number: Int {
+    if before.containers.row(number) is some(was)
+        and dates.earliest(before, was.sources) is some(limit) {
+      dates.earliest(after, was.sources) is some(found) and found.day <= limit.day
+    }
+  }
 }
 
 fn details_of(food: Food) -> FoodDetails {
