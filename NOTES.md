@@ -1,10 +1,5 @@
 # Notes
 
-## Open questions
-
-- **May food that's past its date today be entered as frozen or thawed on an earlier day, when it was still good?** Salmon that went into the freezer on its last evening is on the discard list by the morning. For now it's refused, whichever day is chosen: food that's past its date is never frozen or thawed, and a choice of day would let any cook bring back what has been on the discard list for up to three days.
-- **Should a day be refused if the food can't have been frozen or thawed then?** For now it is, even within the three days: a freezing before an ingredient was delivered, and a thawing before the freezing. The first would give food days that it never had, and only frozen food is thawed.
-
 ## Rules that must always hold
 
 ### Who may do what
@@ -30,6 +25,7 @@
 
 - Freezing never buys time out of the freezer: thawed food has at most the days that it had left when frozen, whatever is corrected later.
 - Food that was past its date when frozen or thawed is never good again by that, nor is anything made from it.
+- Clearing a food's days frozen and thawed never makes any container last longer.
 - Nothing that has been thawed is frozen again, however it was split or mixed.
 - Frozen food is never mixed, and only frozen food is thawed.
 - Nothing is frozen, or recorded as arriving frozen, unless each of its ingredients has days frozen at the time.
@@ -66,9 +62,11 @@
 - An ingredient is a delivery or a listed mixture, and has its own date in each container that it's in. If it's in one twice, the earlier date counts, and it's shown once.
 - Frozen, an ingredient is good through the day of freezing plus its days frozen, even if that's sooner than its unfrozen date, or later than the date on its pack.
 - Thawed, it has the days that it had left when frozen, but at most its days thawed, counted from the day of thawing.
-- An ingredient that turns out to have been past its date when frozen, or to have no days frozen, keeps its unfrozen date, even after thawing. One that was past its frozen date when thawed keeps that date.
+- An ingredient that turns out to have been past its date when frozen keeps its unfrozen date, even after thawing. One that was past its frozen date when thawed keeps that date.
+- Once a food's days frozen and thawed are cleared, an ingredient that's frozen or thawed, even afterwards, has the earlier of its unfrozen date and the one that the cleared days would give. Its reason says which, and on a tie gives the unfrozen one. No more can be frozen, and any days that a chef gives later replace the cleared ones.
+- If a food never had days frozen, or lost them before cleared days were saved, what's frozen or thawed of it has its unfrozen date.
 - A delivery that arrived frozen counts as frozen on its delivery day, with all its ordinary days left. A date on its pack caps it, frozen or thawed.
-- That mark can't be corrected. Such a delivery can be corrected to a food that can't be frozen, and is then still marked as frozen, with its unfrozen date.
+- That mark can't be corrected. Such a delivery can be corrected to a food that can't be frozen, and is then still marked as frozen, with its unfrozen date or any earlier one from that food's cleared days.
 - Freezing or thawing moves a weight, all by default, into a new container of the same food, whose place starts blank. It's neither use nor waste.
 - "Freeze" and "Thaw" each have a day, which starts as today in the kitchen. It follows midnight if it's left alone, and stays once it has been chosen. It can't be corrected. Splits, mixtures, uses and losses have no such choice.
 - The new date and its reason follow that day. If the date has already passed, the form says so, and the entry goes straight to the discard list.

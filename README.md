@@ -40,6 +40,7 @@ NOTES.md has the rules in full. Here, a container's *ingredients* are all the de
 **Freezing and thawing**
 
 - Frozen and thawed ingredients are dated by the rules in NOTES.md.
+- Clearing a food's days frozen and thawed makes no container last longer, if its ordinary days are left as they were. The cleared days are kept until it's given others.
 - A freezing or a thawing is saved with the day that was sent, which is the day of entry or up to three days before, and is never changed. The new container has the date that the server gave for that day.
 - Food that has been frozen or thawed is never frozen again, however it was split or mixed. An entry that was taken back doesn't count.
 - Only frozen food is thawed, and frozen food is never mixed.
@@ -78,7 +79,7 @@ The rules in src/state.stet, which include those on signatures, take-backs, old 
 ### Where the proofs stop
 
 - **They cover the server, and not the page.** So it's only tested that a form sends what the cook chose or saw, such as the day of a thawing, and that a screen shows what the server said.
-- **They go by the deliveries and the foods' days as they stand now.** Any cook's correction, or a chef's change to a food, can make a date later and take food off the discard list. Even clearing a food's days frozen can, since its thawed food then gets its unfrozen date back.
+- **They go by the deliveries and the foods' days as they stand now.** Any cook's correction, or a chef's change to a food, can make a date later and take food off the discard list.
 - They take as given which day it is in the kitchen, how text is trimmed, and which names read the same. Those are only tested.
 - They trust Stet's libraries and its store, including that it makes one change at a time. They say nothing of how long a call takes, or of one that panics, which saves nothing.
 

@@ -1,8 +1,10 @@
 // What becomes of frozen and thawed food when a chef clears its food's days frozen and thawed.
+import test_tabs
 import server/scenarios { TestClient, kill, start }
 import ./account { new_chef }
 import ./freezer { ends, go_to, to_discard }
 import ./freezer_days { to_relabel }
+import ./freezer_screens { reason }
 import ./helpers { change_food, clear_days, deliver, freeze, mixed, open_kitchen_with_pantry, thaw }
 import ./main { play }
 import ./stock
@@ -55,5 +57,26 @@ test "food that keeps longer unfrozen gains nothing when its days are cleared" {
 
     expect [1, 2, 3, 4].map(it => ends(ann, it)) == expected
     expect to_relabel(ann).is_empty()
+  })
+}
+
+test "the reason says which of the two dates counts" with test_tabs {
+  play(() => {
+    tab = thaw_butter_and_clear_its_days().0.open_tab("/")
+    expect reason(tab, 3)
+      == "frozen Mar 1, thawed Mar 2, keeps 5 days thawed, by the days that were cleared"
+    expect reason(tab, 2) == "delivered Mar 1, keeps 20 days; frozen Mar 1, but has no days frozen"
+  })
+}
+
+test "cleared days outlast other edits, and only the latest ones count" {
+  play(() => {
+    (ann, chef) = thaw_butter_and_clear_its_days()
+    change_food(chef, "Butter", it => { (it.name, it.keeps_days) = ("Salted butter", 100) })
+    expect [2, 3].map(it => ends(ann, it)) == ["05-30 Salted butter #1", "03-07 Salted butter #1"]
+
+    change_food(chef, "Salted butter", it => { (it.days_frozen, it.days_thawed) = (30, 7) })
+    clear_days(chef, "Salted butter")
+    expect [2, 3].map(it => ends(ann, it)) == ["03-31 Salted butter #1", "03-09 Salted butter #1"]
   })
 }

@@ -46,7 +46,10 @@ export query list(_user: User, db: State) -> List<ListedFood> {
 }
 
 export mutation add(_chef: Staff, edit db: State, edit tx: Tx, details: FoodDetails) -> Text {
-  claim if succeeds { has_days(db, result, details) }
+  claim if succeeds {
+    has_days(db, result, details) and db.foods.row(result)?.cleared_days is none
+  }
+
   claim if succeeds {
     (old db).foods.row(result) is none and db.foods.differs_only_at((old db).foods, result)
   }
@@ -73,6 +76,15 @@ export mutation update(
 
   claim db.foods.differs_only_at((old db).foods, id)
 
+  // The days that it last had are kept as cleared, until it's given others.
+  claim if succeeds and (old db).foods.row(id) is some(was) and db.foods.row(id) is some(food) {
+    food.cleared_days == match (was.freezer_days, food.freezer_days) {
+      (_, some(_)) => none
+      (some(_), none) => was.freezer_days
+      (none, none) => was.cleared_days
+    }
+  }
+
   // No container lasts longer by an edit that leaves a food with no days frozen, unless the chef
   // changed its ordinary days too.
   claim if (old db).foods.row(id) is some(was)
@@ -86,7 +98,13 @@ export mutation update(
   typed = change.over(details_of(saved))
   name = free_name(db, id, typed.name)
   freezer_days = read_freezer_days(typed)
-  db.foods.put(id, Food { ..saved, name, keeps_days: typed.keeps_days, freezer_days })
+  cleared_days = if freezer_days is none {
+    saved.freezer_days else saved.cleared_days
+  } else {
+    none
+  }
+
+  db.foods.put(id, Food { ..saved, name, keeps_days: typed.keeps_days, freezer_days, cleared_days })
   FoodDetails { ..typed, name }
 }
 

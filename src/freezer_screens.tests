@@ -91,7 +91,7 @@ test "each part is listed once, with its earliest date in that container" {
   })
 }
 
-fn reason(tab: BrowserTab, number: Int) -> Text {
+pub fn reason(tab: BrowserTab, number: Int) -> Text {
   tab.visit("/containers/{number}")
   tab.texts(css(".facts > :nth-child(2) dd"))[1]
 }

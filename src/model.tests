@@ -105,7 +105,8 @@ data Exit {
 data Model {
   today: Int = 0,
   keeps: List<Int> = [5, 3, 2],
-  freezer_days: List<(Int, Int)?> = [none, none, none],  // frozen and thawed
+  freezer_days: List<(Int, Int)?> = [none, none, none],       // frozen and thawed
+  last_freezer_days: List<(Int, Int)?> = [none, none, none],  // These outlast a clearing.
   tubs: List<Tub> = [],
   exits: List<Exit> = [],
   labels: List<(Int?, Int)> = [],  // the food and the day that are written on each tub
@@ -136,7 +137,7 @@ fn capped(day: Int, cap: Int?) -> Int { min(day, cap else day) }
 
 fn Model.frozen(self, part: Part, on: Int, days_left: Int) -> Part {
   unchanged = Part { ..part, condition: :frozen }
-  (frozen, thawed) = @freezer_days[part.food] else return unchanged
+  (frozen, thawed) = @last_freezer_days[part.food] else return unchanged
   if days_left < 0 { return unchanged }
   Part { ..unchanged, day: capped(on + frozen, part.cap), once_thawed: min(days_left, thawed) }
 }
@@ -146,9 +147,19 @@ fn Part.thawed(self, on: Int) -> Part {
   Part { ..self, condition: :thawed, day }
 }
 
+// A food whose days were cleared has the earlier of the date that they'd give and its unfrozen one.
 fn Model.parts(self, at: Int) -> List<Part> {
+  @parts_by_last_days(at).map(part => {
+    if @freezer_days[part.food] is not none { return part }
+    own = @tubs[part.at]
+    Part { ..part, day: min(part.day, capped(own.since + @keeps[part.food], own.printed)) }
+  })
+}
+
+fn Model.parts_by_last_days(self, at: Int) -> List<Part> {
   tub = @tubs[at]
-  var parts = tub.parents.flat_map(parent => @parts(parent.0)).map(part => match tub.process {
+  poured = tub.parents.flat_map(parent => @parts_by_last_days(parent.0))
+  var parts = poured.map(part => match tub.process {
     some(:freeze) => @frozen(part, tub.since, part.day - max(tub.since, @tubs[part.at].since))
     some(:thaw) => part.thawed(tub.since)
     none => part
@@ -351,6 +362,7 @@ fn Model.apply(edit self, who: Person, step: Step) -> Outcome {
       if not who.is_chef() { return :forbidden }
       if (frozen is none) != (thawed is none) { return :invalid }
       @freezer_days[food] = frozen.map(days => (days * 2, thawed else never))
+      if frozen is not none { @last_freezer_days[food] = @freezer_days[food] }
     }
     :take_back(pick) => return @take_back(who, @at(pick))
     :take_back_exit(pick) => return @take_back_exit(who, @exit_at(pick))

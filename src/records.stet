@@ -11,6 +11,9 @@ pub data Food {
   keeps_days: KeepsDays,
   is_retired: Bool = false,
   freezer_days: FreezerDays? = none,  // Without these, it can't be frozen.
+
+  // The ones that it had until a chef cleared them. They still limit what's frozen or thawed.
+  cleared_days: FreezerDays? = none,
 }
 
 // How long a food keeps frozen, and the most that it keeps once it's thawed.

@@ -1,12 +1,12 @@
 // The last good day of one ingredient, whether it's fresh, frozen or thawed.
 import time { Date }
-import ./records { Food, Freezing }
+import ./records { Food, FreezerDays, Freezing }
 
 // What a delivery or a listed mixture is dated by. `since` is its day of delivery or of mixing.
 pub data ShelfLife { food: Food, since: Date, printed_date: Date? = none }
 
 // The last good day of an ingredient that has been frozen, and the rule that gave it.
-pub data ColdLimit { day: Date, rule: ColdRule }
+pub data ColdLimit { day: Date, rule: ColdRule, is_by_cleared_days: Bool = false }
 
 // Each number is the days that were counted.
 pub type ColdRule =
@@ -69,8 +69,16 @@ fn after_freezing(
 ) -> ColdLimit {
   days_left = unfrozen.day_number() - aged_until.day_number()
   if days_left < 0 { return ColdLimit { day: unfrozen, rule: :frozen_too_late } }
-  days = food.freezer_days else return ColdLimit { day: unfrozen, rule: :cannot_be_frozen }
+  if food.freezer_days is some(days) { return limit_by(days, days_left, frozen_on, thawed_on) }
+  if food.cleared_days is some(days) {
+    limit = limit_by(days, days_left, frozen_on, thawed_on)
+    if limit.day < unfrozen { return ColdLimit { ..limit, is_by_cleared_days: true } }
+  }
 
+  ColdLimit { day: unfrozen, rule: :cannot_be_frozen }
+}
+
+fn limit_by(days: FreezerDays, days_left: Size, frozen_on: Date, thawed_on: Date?) -> ColdLimit {
   frozen = days_after(frozen_on, days.frozen)
   thawed = thawed_on else return ColdLimit { day: frozen, rule: :days_frozen(days.frozen) }
   if frozen < thawed {
@@ -86,7 +94,15 @@ fn after_freezing(
 
 spec fn by_the_rules(life: ShelfLife, freezing: Freezing) -> Int {
   unfrozen = life.unfrozen_limit().day_number()
-  days = life.food.freezer_days else return unfrozen
+  match (life.food.freezer_days, life.food.cleared_days) {
+    (some(days), _) => by_the_days(life, days, freezing)
+    (none, some(cleared)) => min(unfrozen, by_the_days(life, cleared, freezing))
+    (none, none) => unfrozen
+  }
+}
+
+spec fn by_the_days(life: ShelfLife, days: FreezerDays, freezing: Freezing) -> Int {
+  unfrozen = life.unfrozen_limit().day_number()
   (frozen_on, good_through, cap) = match freezing.frozen_on {
     :day(day) | :backdated(day) => (day.day_number(), unfrozen, last_date.day_number())
     :arrival => (

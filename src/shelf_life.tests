@@ -71,6 +71,22 @@ test "a food that has no days frozen keeps its unfrozen date" {
   expect life.last_day(freezing) == life.last_day(none)
 }
 
+test "cleared days count only where they end before the unfrozen date" {
+  var life = salmon()
+  life.food = Food { name: "Salmon", keeps_days: 12, cleared_days: life.food.freezer_days }
+  (freezing, day, rule) = each<(Freezing, Int, ColdRule)>(
+    (frozen(2), 12, :days_frozen(10)),
+    (arrived_frozen(), 11, :days_frozen(10)),
+    (backdated(2, 5), 7, :days_thawed(2)),
+    (frozen(1, 12), 11, :thawed_too_late(10)),
+  )
+  expect life.cold_limit(freezing) == ColdLimit { ..ends(day, rule), is_by_cleared_days: true }
+  expect life.cold_limit(each(frozen(3), frozen(4), frozen(2, 12))) == ends(13, :cannot_be_frozen)
+
+  life.printed_date = march(6)
+  expect life.cold_limit(arrived_frozen()) == ends(6, :pack)
+}
+
 test "days are counted across a leap day and a new year" {
   (start, expected) = each(("2028-02-27", "2028-03-01"), ("2027-12-30", "2028-01-02"))
   dill = Food { name: "Dill", keeps_days: 3 }

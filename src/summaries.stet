@@ -6,7 +6,7 @@ import ../share/values { ShortText }
 import ./dates
 import ./facts { food_in, has_true_label }
 import ./records { Condition, Container, Food, Freezing, Label, Source }
-import ./shelf_life { ColdRule, keeps_until }
+import ./shelf_life { ColdLimit, ColdRule, keeps_until }
 import ./state { State }
 
 pub data Summary {
@@ -36,7 +36,7 @@ pub data Cause {
   cold: ColdSpell?,
 }
 
-pub data ColdSpell { freezing: Freezing, rule: ColdRule }
+pub data ColdSpell { freezing: Freezing, rule: ColdRule, is_by_cleared_days: Bool }
 
 pub spec fn Cause.source(self) -> Source { Source { number: @number, freezing: @cold?.freezing } }
 
@@ -110,9 +110,9 @@ pub fn cause_of(db: State, source: Source) -> Cause {
     basis,
     since: life.since,
     keeps_days: life.food.keeps_days,
-    cold: source.freezing.map(freezing => ColdSpell {
-      freezing,
-      rule: life.cold_limit(freezing).rule,
+    cold: source.freezing.map(freezing => {
+      ColdLimit { rule, is_by_cleared_days, .. } = life.cold_limit(freezing)
+      ColdSpell { freezing, rule, is_by_cleared_days }
     }),
   }
 }

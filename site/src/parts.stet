@@ -96,7 +96,9 @@ pub view CauseText(cause: Cause, today: Date) {
 }
 
 pub fn basis_text(cause: Cause, today: Date) -> Text {
-  if cause.cold is some(cold) { cold_text(cause, cold, today) } else { unfrozen_text(cause, today) }
+  cold = cause.cold else return unfrozen_text(cause, today)
+  text = cold_text(cause, cold, today)
+  if cold.is_by_cleared_days { "{text}, by the days that were cleared" } else { text }
 }
 
 fn cold_text(cause: Cause, cold: ColdSpell, today: Date) -> Text {
