@@ -1,5 +1,9 @@
 # Notes
 
+## Open questions
+
+- **What should happen when a manager promotes someone whom a chef invited, before they've joined?** The chef couldn't give that role, so the chef's link mustn't work. For now the invitation is sent again, as that manager's: the old link ends, and a new one is mailed. Otherwise a manager who was leaving could come back by a chef's invitation.
+
 ## Rules that must always hold
 
 ### Who may do what
@@ -8,6 +12,7 @@
 - A **cook** sees everything about the food. They record and correct deliveries, and split, mix, freeze, thaw, use, throw out, move and relabel containers. They can take back their own entries, but a mixture, a freezing or a thawing only until the end of the kitchen's day on which they entered it.
 - A **chef** also keeps the list of foods, sets the kitchen's time zone, can take back anyone's entry, and invites and disables cooks.
 - A **manager** also gives out roles.
+- Nobody joins by an invitation that its sender could no longer give, unless it was sent before senders were saved.
 - Only chefs and managers see email addresses.
 - An account that's called just "Manager" can give its own name, once. No other account can change its name.
 
@@ -105,4 +110,5 @@
 - A loss that's entered as "Past its date" stays with the delivery or mixture that set the container's date then, even if that date hadn't passed, and is shown under that one's present name. A loss from before the blame was saved goes to whatever sets the date now.
 - Anyone who's called just "Manager", whatever their role, is reminded on the first screen until they give their name, and can work meanwhile. Their earlier entries then show it.
 - That name follows the rules for one in an invitation. But one that still reads as "Manager", such as "manager", is refused, so that it doesn't use up their one change.
+- An invitation belongs to whoever sent it last. Disabling them ends it, as if it had been deleted, and so does demoting them if they could then no longer give its present role. Enabling or promoting them brings none back, and people who have joined are unaffected.
 - Signed-in accounts have no limit on their calls.

@@ -8,17 +8,18 @@ The chef lists foods and how long each keeps, fresh, frozen and thawed. Cooks re
 
     ADMIN_EMAIL=you@example.com ADMIN_PASSWORD=a-long-password stet run --watch
 
-Open http://127.0.0.1:8081 and sign in with those, as the manager. Give your name, set the time zone, list some foods, and invite the chefs and cooks from People, in the account menu. With no mail settings, each invitation's link is printed instead of sent. Managers can demote or disable each other.
+Open http://127.0.0.1:8081 and sign in with those, as the manager. Give your name, set the time zone, list some foods, and invite the chefs and cooks from People, in the account menu. With no mail settings, each invitation's link is printed instead of sent. Managers can demote or disable each other, which ends the open invitations that the person could no longer give.
 
     stet prove             # proves the claims
     stet test --scripts    # runs the tests, which need Node 22.15 or later, Chromium and Python 3
     stet accept            # records the saved types, after they change
     stet release           # writes a release of the server, with the page in it, to out/
 
-## Two things to watch for
+## Three things to watch for
 
 - **Set the time zone before the first entry.** The app takes entries without it, and counts days in UTC until then. A new zone leaves the days of earlier entries alone. So west of UTC, a listed mixture that's made in the evening, before the zone is set, keeps a day too long. So does a delivery whose day is left alone.
 - **Press "Relabeled" whenever you rewrite a label.** Printing one doesn't tell the app. Without that press it goes by the old label, so if the correction is then undone, it won't warn you that the new one is wrong.
+- **Invitations from before the app saved their senders stay open,** even if whoever sent one is disabled or demoted. So after that upgrade, look under People, and delete or send again any that's marked "invited".
 
 ## What's proved and what's tested
 
@@ -71,6 +72,7 @@ NOTES.md has the rules in full. Here, a container's *ingredients* are all the de
 - Every delivery, split, mixture, freezing, thawing, use, loss and correction is saved with the account that made it and the real time, and is never erased. Moves, relabelings and changes to a food have no such record.
 - Only its author, a chef or a manager takes an entry back. No cook takes back a mixture, a freezing or a thawing after its day of entry.
 - Only a chef or a manager changes the foods or the time zone.
+- An invitation's sender is only ever saved as the chef or manager who is making that change.
 - Each kind of entry, and taking one back, is accepted just when the rules allow it. One step is only tested: that a cook who made a container counts as the author of what was poured into it, and so may take it back.
 - An account that's called "Manager" can give its name once, if the new one doesn't read as "Manager". Nobody else's name changes.
 
@@ -91,6 +93,7 @@ The rules in src/state.stet, which include those on signatures, take-backs, old 
 
 ### Only tested
 
+- That disabling or demoting someone ends the invitations that they could no longer give, and no others. src/invitations_model.tests tries that on random work.
 - Who may read what, who may invite and disable whom, that a chef can't rename someone who has joined, and that no reply gives an email address to a cook or a visitor.
 - Histories, including the earlier day of a freezing or a thawing, and the waste report's totals.
 - The lists of deliveries, of emptied containers, of what was made from a container, and of how long each part keeps.

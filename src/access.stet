@@ -3,6 +3,7 @@
 import calls
 import time { Date }
 import server/backend { Staff, Tx, User }
+import server/members { Member }
 import ./records { Container, Draw, Food, Stamp }
 import ./roles { Role }
 import ./state { State, unnamed_manager }
@@ -21,6 +22,12 @@ pub fn draw(db: State, _user: User, id: Str) -> Draw {
 
 // This goes by the name and not the role, so a manager who has been demoted can still give theirs.
 pub fn may_give_name(db: State, user_id: Str) -> Bool { db.names.get(user_id) == unnamed_manager }
+
+// Whether someone could invite a person of this rank now.
+pub fn may_invite(sender: Member, rank: Int) -> Bool {
+  needed = if rank == Role.cook.rank() { Role.chef } else { Role.manager }
+  not sender.disabled and sender.role >= needed.rank()
+}
 
 // The history asks this too, so the page offers only what the server would allow.
 pub fn may_take_back(user_id: Str, rank: Int, made: Stamp) -> Bool {

@@ -1,16 +1,19 @@
 // Starts the server on a kitchen that was saved when food was always frozen and thawed on the day
-// of entry.
+// of entry, and neither cleared days nor an invitation's sender was kept.
 import test_tabs { css }
 import server/members
+import server/password_reset
 import server/saved_state
-import server/scenarios { start }
+import server/scenarios { checkpoint, start }
 import server/store
-import ./account { signed_in }
+import ./account { mailed_code, signed_in }
 import ./dates { march }
 import ./freezer { ends }
 import ./freezer_days { to_relabel }
-import ./helpers { jump_to, thaw, weights_left }
+import ./helpers { change_food, jump_to, thaw, weights_left }
+import ./invitations { joins_by }
 import ./main
+import ./people { id_of, invited }
 import ./records {
   Container, Delivery, Draw, Food, FreezerDays, Freezing, Label, Origin, Source, Stamp,
 }
@@ -70,21 +73,30 @@ fn OldState.fill(edit self, made: Stamp) {
   }
 }
 
-fn save_old_kitchen() {
+fn save_old_kitchen(is_dill_cleared: Bool) {
   with saved_state.Store = old_database.open(state.store_options) {
     members.add_admin_from_env_with(
       "ADMIN_EMAIL",
       "ADMIN_PASSWORD",
       old_database,
       Role.manager.rank(),
-      (draft, admin) => draft.state.fill(Stamp { user_id: admin.id, at: draft.tx.now }),
+      (draft, admin) => {
+        draft.state.fill(Stamp { user_id: admin.id, at: draft.tx.now })
+        if is_dill_cleared {
+          _ = draft.state.foods.update("dill", it => { it.freezer_days = none })
+        }
+
+        permission = members.allowed_by_app()
+        cy = password_reset.invite(edit draft.tx, "cy@example.com", permission, old_database)
+        draft.state.names.insert(cy.id, "Cy")
+      },
     )
   }
 }
 
 fn either_build() -> u8 {
   if Env.get("BUILD") == "new" { return main.main() }
-  save_old_kitchen() catch _ { return 1 }
+  save_old_kitchen(Env.get("DILL") == "cleared") catch _ { return 1 }
   0
 }
 
@@ -107,5 +119,31 @@ test "older freezings and thawings keep their days" with scenarios, test_tabs {
     expect tab.texts(css(".history .event")) == ["Frozen from Dill #1", "Thawed into Dill #3"]
     expect tab.texts(css(".history small")).all(signed => signed.starts_with("Rosa, "))
     expect ends(rosa, thaw(rosa, 2, 100, on: march(3))) == "03-04 Dill #1"
+  })
+}
+
+test "a food whose days were cleared earlier keeps its unfrozen dates" with scenarios {
+  settings = main.scene_settings() + ["DILL=cleared"]
+  scenarios.run(either_build, autostart: false, settings: settings, () => {
+    expect scenarios.start_command("").wait_for_exit(10s) == 0
+    start(["BUILD=new"])
+    rosa = signed_in("manager")
+    if each(false, true) {
+      change_food(rosa, "Dill", _ => {})
+    }
+
+    expect [2, 3, 5, 6].map(it => ends(rosa, it))
+      == ["03-03 Dill #1", "03-03 Dill #1", "03-05 Dill #4", "03-05 Dill #4"]
+  })
+}
+
+test "an older invitation stays open, whoever is disabled" with scenarios {
+  scenarios.run(either_build, autostart: false, settings: main.scene_settings(), () => {
+    since = checkpoint()
+    expect scenarios.start_command("").wait_for_exit(10s) == 0
+    start(["BUILD=new"])
+    (link, (pat, _)) = (mailed_code("Cy", since), invited("Pat", :manager))
+    pat.send(Server.people.set_disabled(id_of(pat, "manager"), true))
+    expect joins_by(link)
   })
 }

@@ -1,6 +1,7 @@
 // What becomes of open invitations when their sender is disabled or demoted.
+import tasks
 import test_tabs
-import server/scenarios { TestClient, anonymous, checkpoint, kill, start }
+import server/scenarios { TestClient, anonymous, checkpoint, kill, start, wait }
 import ./account { mailed_code, signed_in }
 import ./main { play }
 import ./people { id_of, invited }
@@ -78,5 +79,47 @@ test "it's an invitation's present role that counts" {
     pat.send(Server.people.set_role(id_of(pat, "Flo"), :chef))
     pat.send(Server.people.set_role(mo_id, :chef))
     expect joins_by(ed_link) and not joins_by(flo_link)
+  })
+}
+
+test "a manager who raises a chef's invitation sends it again, as their own" {
+  play(() => {
+    ((ines, _), (mo, mo_id)) = (invited("Ines", :chef), invited("Mo", :manager))
+    (chefs_link, is_mo_disabled) = (send_invitation(ines, "Cy", :cook), each(false, true))
+    since = checkpoint()
+    mo.send(Server.people.set_role(id_of(mo, "Cy"), :manager))
+    expect not joins_by(chefs_link)
+
+    managers_link = mailed_code("Cy", since)
+    signed_in("manager").send(Server.people.set_disabled(mo_id, is_mo_disabled))
+    expect joins_by(managers_link) != is_mo_disabled
+  })
+}
+
+test "an ended invitation can't be had again by asking for a new link" {
+  play(() => {
+    (mo, mo_id) = invited("Mo", :manager)
+    _ = send_invitation(mo, "Cy", :manager)
+    signed_in("manager").send(Server.people.set_disabled(mo_id, true))
+    wait(1h)
+    since = checkpoint()
+    anonymous().send(Server.reset.send_link("cy@example.com"))
+    wait(1m)
+    expect since.outgoing_calls("MAIL cy@example.com").is_empty()
+  })
+}
+
+test "no invitation stays open if it's sent or accepted just as its sender is removed" {
+  play(() => {
+    ((mo, mo_id), (pat, _)) = (invited("Mo", :manager), invited("Pat", :manager))
+    accepting = Server.reset.set_password(send_invitation(mo, "Cy", :manager), "a-password")
+    removing = each(Server.people.set_disabled(mo_id, true), Server.people.set_role(mo_id, :chef))
+    inviting = Server.people.invite("Di", "di@example.com", :manager)
+    simulate(only: [], () => {
+      calls = [(copy pat, removing), (copy mo, inviting), (anonymous(), accepting)]
+      are_done = tasks.map_index(3, i => calls[i].0.post_call(calls[i].1).status() == 200)
+      expect are_done[0] and listed(pat).has("Cy") == are_done[2]
+      expect pat.send(Server.people.list()).all(it => not it.is_invited)
+    })
   })
 }

@@ -7,6 +7,7 @@
 import server/backend { After, Staff, Tx }
 import server/members
 import server/password_reset
+import ./access
 import ./account
 import ./account { UserName }
 import ./account_mail
@@ -67,31 +68,61 @@ Invitation is backend.Change {
     member = password_reset.invite(edit tx, @email, members.as_staff(staff), database)
     members.set_role(edit tx, member.id, @role.rank(), members.as_staff(staff), database)
     db.names.put(member.id, @name)
+    db.invited_by.put(member.id, tx.user_id)
   }
 }
 
 // Removes someone who hasn't accepted, which ends their link and frees their address.
 export mutation withdraw(staff: Staff, edit db: State, edit tx: Tx, id: Text) {
-  members.withdraw_invitation(edit tx, id, members.as_staff(staff), database)
-  db.names.remove(id)
+  end_invitation(staff, edit db, edit tx, id)
 }
 
-export mutation set_role(staff: Staff, edit _db: State, edit tx: Tx, id: Text, role: Role) {
+export mutation set_role(staff: Staff, edit db: State, edit tx: Tx, id: Text, role: Role) {
   roles.check_may_give_roles(staff.role)
   members.set_role(edit tx, id, role.rank(), members.as_staff(staff), database)
+
+  // An invitation that's raised to a role that its sender can't give is sent again, as the
+  // caller's.
+  if is_beyond_its_sender(db, tx, id) {
+    password_reset.queue_code(edit tx, id, database)
+    db.invited_by.put(id, tx.user_id)
+  }
+
+  end_invitations_beyond_their_senders(staff, edit db, edit tx)
 }
 
 // For someone who has left. They're signed out and can't sign in, and their rows stay.
 export mutation set_disabled(
   staff: Staff,
-  edit _db: State,
+  edit db: State,
   edit tx: Tx,
   id: Text,
   is_disabled: Bool,
 ) {
   if is_disabled {
     members.disable(edit tx, id, members.as_staff(staff), database)
+    end_invitations_beyond_their_senders(staff, edit db, edit tx)
   } else {
     members.enable(edit tx, id, members.as_staff(staff), database)
   }
+}
+
+// Whether someone has an open invitation that its sender couldn't give now.
+fn is_beyond_its_sender(db: State, tx: Tx, id: Str) -> Bool {
+  sender_id = db.invited_by.get(id) else return false
+  person = tx.members.get(id) else return false
+  sender = tx.members.get(sender_id) else panic("nobody who has joined is removed")
+  person.invited and not access.may_invite(sender, person.role)
+}
+
+fn end_invitations_beyond_their_senders(staff: Staff, edit db: State, edit tx: Tx) {
+  for id in db.invited_by.all().keys() {
+    if is_beyond_its_sender(db, tx, id) { end_invitation(staff, edit db, edit tx, id) }
+  }
+}
+
+fn end_invitation(staff: Staff, edit db: State, edit tx: Tx, id: Str) {
+  members.withdraw_invitation(edit tx, id, members.as_staff(staff), database)
+  db.names.remove(id)
+  db.invited_by.remove(id)
 }

@@ -20,6 +20,9 @@ pub const unnamed_manager: UserName = "Manager"
 pub type State {
   // By user id. These are shown to others in place of email addresses.
   pub names: store.Table<Text, UserName> = store.Table(),
+
+  // Who last sent each person's invitation, by user id. Older invitations have no row.
+  pub invited_by: store.Table<Text, Text> = store.Table(),
   pub foods: store.Table<Text, Food, store.InMemory, FoodIndexes> = store.Table(),  // by id
 
   // By the number that's written on the container's label.
@@ -109,7 +112,7 @@ pub State is saved_state.Stored {
   // also has the prover show that no mutation ever breaks it.
   fn rules(before: State, after: State, edit tx: saved_state.Tx) {
     // A new table won't compile until it's listed here.
-    State { names, foods, containers, draws, labels: _, time_zone } = after
+    State { names, invited_by, foods, containers, draws, labels: _, time_zone } = after
     is_chef = tx.role >= Role.chef.rank()
     stamp = Stamp { user_id: tx.user_id, at: tx.now }
     today = kitchen.today(before, tx.now)
@@ -126,6 +129,14 @@ pub State is saved_state.Stored {
         id != tx.user_id or was is none or was == unnamed_manager
       }),
     )
+
+    kept_senders = tx.keeps_rule(
+      "only a chef sends or ends an invitation, and it's saved as theirs",
+      invited_by.all_changes(before.invited_by, (_, _, sender) => {
+        is_chef and (sender is none or sender == tx.user_id)
+      }),
+    )
+    proved require kept_senders
 
     kept_foods = tx.keeps_rule(
       "only a chef changes the foods, and none is erased",

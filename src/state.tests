@@ -103,6 +103,17 @@ test "only an account that's called Manager changes its own name" {
   expect (broken_between(before, after, "ann", role) is none) == (name == "Manager")
 }
 
+test "only a chef sends or ends an invitation, and it's saved as theirs" {
+  expect is_allowed("ines", :chef, db => db.invited_by.put("bo", "ines"))
+  expect not is_allowed("ines", :chef, db => db.invited_by.put("bo", "rosa"))
+  expect not is_allowed("ann", db => db.invited_by.put("bo", "ann"))
+
+  var before = sample_state()
+  before.invited_by.put("bo", "ines")
+  role = each(Role.cook, :chef)
+  expect (broken_between(before, sample_state(), "ann", role) is none) == (role is :chef)
+}
+
 test "only a chef changes the foods, and none is erased" {
   longer = Food { name: "Cream", keeps_days: 30 }
   expect is_allowed("ann", :chef, db => db.foods.put("cream", longer))
