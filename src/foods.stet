@@ -7,7 +7,7 @@ import ../share/names
 import ../share/values { FoodName, KeepsDays }
 import ./access
 import ./dates
-import ./records { Food, FreezerDays }
+import ./records { Food, FreezerDays, Source }
 import ./state { State }
 
 // A food as its form has it.
@@ -105,6 +105,10 @@ export mutation update(
   }
 
   db.foods.put(id, Food { ..saved, name, keeps_days: typed.keeps_days, freezer_days, cleared_days })
+  if freezer_days is none and typed.keeps_days == saved.keeps_days {
+    prove every source: Source { ends_no_later(old db, db, source) }
+  }
+
   FoodDetails { ..typed, name }
 }
 
@@ -121,6 +125,12 @@ spec fn lengthens_nothing(before: State, after: State) -> Bool {
         and dates.earliest(before, was.sources) is some(limit) {
       dates.earliest(after, was.sources) is some(found) and found.day <= limit.day
     }
+  }
+}
+
+spec fn ends_no_later(before: State, after: State, source: Source) -> Bool {
+  if dates.own_limit(before, source) is some(was) {
+    dates.own_limit(after, source) is some(now) and now <= was
   }
 }
 
