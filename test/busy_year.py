@@ -1,57 +1,6 @@
 #!/usr/bin/env python3
 """Runs a year's worth of containers through the built server, with real threads racing on it."""
-import datetime
-import http.client
-import json
-import os
-import subprocess
-import tempfile
-import threading
-import time
-import uuid
-from concurrent.futures import ThreadPoolExecutor
-
-LOGIN = {"email": "manager@example.com", "password": "a-long-password"}
-this_thread = threading.local()
-session = {}
-
-
-class Refused(Exception):
-    pass
-
-
-def call(export, **arguments):
-    if not hasattr(this_thread, "connection"):
-        this_thread.connection = http.client.HTTPConnection("127.0.0.1", os.environ["PORT"], timeout=30)
-    headers = {"Content-Type": "application/json", "Idempotency-Key": str(uuid.uuid4()), **session}
-    this_thread.connection.request("POST", f"/_calls/{export}", json.dumps(arguments), headers)
-    reply = this_thread.connection.getresponse()
-    body = reply.read()
-    if reply.status >= 300:
-        raise Refused(f"{export}: {reply.status} {body.decode()}")
-    if cookies := reply.headers.get_all("Set-Cookie"):
-        session["Cookie"] = "; ".join(cookie.split(";")[0] for cookie in cookies)
-    return json.loads(body or "null")
-
-
-def sign_in_once_started():
-    for _ in range(200):
-        try:
-            return call("account/sign_in", **LOGIN)
-        except ConnectionError:
-            del this_thread.connection
-            time.sleep(0.1)
-    raise TimeoutError("The server didn't start.")
-
-
-def day_before(days):
-    today = datetime.date.fromisoformat(call("kitchen/calendar")["today"])
-    return str(today - datetime.timedelta(days))
-
-
-def deliver(food_id, kilograms, days_ago=0):
-    details = {"food_id": food_id, "weight": kilograms, "delivered_on": day_before(days_ago)}
-    return call("deliveries/record", details=details, place="")["number"]
+from built_server import Refused, call, day_before, deliver, new_kitchen
 
 
 def portion_and_use(food_id):
@@ -141,25 +90,16 @@ def check_a_full_freezer(food_id, cooks, chosen_day):
 
 
 def main():
-    with tempfile.TemporaryDirectory() as folder, ThreadPoolExecutor(8) as cooks:
-        settings = {"DATA": folder, "ADMIN_EMAIL": LOGIN["email"], "ADMIN_PASSWORD": LOGIN["password"]}
-        server = subprocess.Popen(
-            [os.environ["PROGRAM"]], env={**os.environ, **settings}, stderr=subprocess.DEVNULL
-        )
-        try:
-            sign_in_once_started()
-            flour = call("foods/add", details={"name": "Flour", "keeps_days": 400})
-            check_a_year(flour, cooks)
-            check_a_wrong_food(flour, call("foods/add", details={"name": "Almond flour", "keeps_days": 400}))
-            check_a_race(flour, cooks)
-            check_a_bin_topped_up_daily(flour)
-            bones = {"name": "Bones", "keeps_days": 3, "days_frozen": 3650, "days_thawed": 2}
-            bones_id = call("foods/add", details=bones)
-            for chosen_day in (None, day_before(1)):
-                check_a_full_freezer(bones_id, cooks, chosen_day)
-        finally:
-            server.kill()
-            server.wait()
+    with new_kitchen() as cooks:
+        flour = call("foods/add", details={"name": "Flour", "keeps_days": 400})
+        check_a_year(flour, cooks)
+        check_a_wrong_food(flour, call("foods/add", details={"name": "Almond flour", "keeps_days": 400}))
+        check_a_race(flour, cooks)
+        check_a_bin_topped_up_daily(flour)
+        bones = {"name": "Bones", "keeps_days": 3, "days_frozen": 3650, "days_thawed": 2}
+        bones_id = call("foods/add", details=bones)
+        for chosen_day in (None, day_before(1)):
+            check_a_full_freezer(bones_id, cooks, chosen_day)
 
 
 main()
