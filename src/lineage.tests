@@ -1,8 +1,14 @@
-import test_tabs { css }
-import server/scenarios
-import ./helpers { deliver, mixed, open_kitchen }
+import random
+import test_tabs { BrowserTab, css }
+import server/scenarios { TestClient }
+import ./helpers {
+  deliver, freeze, mixed, open_kitchen, open_kitchen_with_pantry, seen_contents, thaw, weights_left,
+}
 import ./main { play }
+import ./mistakes
 import ./splitting
+import ./stock
+import ../share/weights
 
 test "a container shows each thing that limits it, and all that was made from it"
     with scenarios, test_tabs {
@@ -26,5 +32,70 @@ test "a container shows each thing that limits it, and all that was made from it
       == ["Base #4 Empty", "Base #5 220 g · Line", "Herb dip #6 305 g"]
     tab.visit("/containers/{cream}")
     expect tab.texts(css(".offspring li")) == ["Herb dip #6 305 g Tomorrow Tue Mar 2"]
+  })
+}
+
+// Works at random from two deliveries, and returns all that has had some of #1's food.
+fn spread_butter(ann: TestClient, edit rng: random.Rng, at_least: Int) -> List<Int> {
+  var had_some: List<Int> = [deliver(ann, "Butter", 900_000)]
+  _ = deliver(ann, "Mustard", 900_000)
+  while had_some.size <= at_least {
+    stocked = ann.send(Server.stock.on_shelves())
+    (one, other) = (stocked[rng.below(stocked.size)], stocked[rng.below(stocked.size)])
+    share = weights.Grams.of(one.grams_left / 16) else continue
+    var from: List<Int> = [one.number], made = List<Int>()
+    if rng.below(2) == 0 {
+      made = ann.send(Server.splitting.split(one.number, List.filled(1 + rng.below(12), share), ""))
+    } else if one.condition is :frozen {
+      made = [thaw(ann, one.number, share)]
+    } else if one.number != other.number
+        and other.condition is not :frozen
+        and other.grams_left > 1 {
+      from.push(other.number)
+      made = [mixed(ann, "Blend", [(one.number, share), (other.number, 1)])]
+    } else if one.condition is :fresh {
+      made = [freeze(ann, one.number, share)]
+    }
+
+    for number in made {
+      choice = rng.below(8)
+      if choice == 0 {
+        ann.send(Server.mistakes.take_back_container(seen_contents(ann, number)))
+        continue
+      }
+
+      if choice > 2 {
+        _ = ann.send(Server.stock.finish(seen_contents(ann, number), :used))
+      }
+
+      if from.any(it => had_some.has(it)) { had_some.push(number) }
+    }
+  }
+
+  had_some[1..]
+}
+
+fn numbers_in(tab: BrowserTab, list: Str) -> List<Int> {
+  tab.texts(css("{list} .tag")).map(tag => tag[1..].to_int() else never)
+}
+
+test "however far food has spread, all that holds some is shown, and the rest 25 at a time"
+    with scenarios, test_tabs {
+  set_time_limit(3m)
+  at_least = each(10, 40, 80, 120)
+  var rng = random.new(at_least)
+  play(() => {
+    ann = open_kitchen_with_pantry()
+    had_some = spread_butter(ann, edit rng, at_least)
+    stocked = weights_left(ann).map(it => it.0)
+    holding = had_some.filter(it => stocked.has(it))
+    empty = had_some.filter(it => not stocked.has(it)).reversed()
+
+    tab = ann.open_tab("/containers/1")
+    for i, page in empty.chunks(25) {
+      if i > 0 { tab.click("Next") }
+      expect numbers_in(tab, ".offspring") == holding + page
+      expect tab.is_visible("{empty.size} are empty")
+    }
   })
 }
