@@ -51,6 +51,7 @@
 ### The record
 
 - Every delivery, split, mixture, freezing, thawing, use, loss and correction has the name of the person who made it, and the time when they really made it, whichever day they chose.
+- Every container that still holds any of a delivery's food is listed under that delivery's "Made from it", other than the delivery itself.
 - Nothing is erased. An entry that's taken back stays in the history, and so does what a delivery said before it was corrected.
 - A container's number is never given to another.
 - No later change to a date or a shelf life moves the blame that's saved with a loss.
@@ -100,6 +101,8 @@
 - Names that differ only in case, spacing, invisible characters or a curly apostrophe are one name, for a food and for a mixture. Accents count.
 - Two foods can't have one name. A retired food takes no new deliveries, and still dates what it's in, and any mixture that's given its name.
 - The first screen's use-first list covers today and the next six days. The rest are under Containers.
+- "Made from it" first lists every container that still holds food, by number. It then says how many are empty, and shows those 25 at a time, highest number first. A container that was taken back is in neither.
+- A delivery that has gone into 30,000 containers opens, and takes a correction, within about two seconds.
 - A label is taken to say the food and the date that its container had when it was made, until someone presses "Relabeled". That counts only for the food and the date that the cook saw, and is stopped if either has changed on their screen.
 - A wrong label is listed once on the first screen, with what to change, and its container's screen warns of it.
 - Correcting a delivery's food makes its own label wrong, and those of its portions and of what was frozen or thawed from it. A mixture that it went into is still the same food.

@@ -63,6 +63,7 @@ NOTES.md has the rules in full. Here, a container's *ingredients* are all the de
 
 - Every container that holds anything is on the server's discard list if its day has passed, and otherwise on its use-first list. It's there once, with its weight, date and ingredient, and the soonest come first. No empty one is listed.
 - The server also gives the true date and ingredient, and says whether the food is frozen or thawed, for a new delivery, a container's screen and each label to print.
+- The server lists a container under "Made from it" whenever it holds food and a chain of splits, mixtures, freezings or thawings leads to it, none of them taken back.
 - Every container has a label, which is taken to say its true food and date when it's made. "Relabeled" saves the food and the date that were sent, for that label alone. That nothing else changes a label is only tested.
 - On the day's lists and on its own screen, the server marks a container as mislabeled just when that saved food or date is wrong.
 - A new loss that's "Past its date" is blamed for good on the ingredient that set the date then, and is put down to that one's present food.
@@ -96,12 +97,13 @@ The rules in src/state.stet, which include those on signatures, take-backs, old 
 - That disabling or demoting someone ends the invitations that they could no longer give, and no others. src/invitations_model.tests tries that on random work.
 - Who may read what, who may invite and disable whom, that a chef can't rename someone who has joined, and that no reply gives an email address to a cook or a visitor.
 - Histories, including the earlier day of a freezing or a thawing, and the waste report's totals.
-- The lists of deliveries, of emptied containers, of what was made from a container, and of how long each part keeps.
+- The lists of deliveries, of emptied containers, and of how long each part keeps.
+- That "Made from it" has nothing that wasn't, its order, and the count and the pages of its empty containers.
 - The rule and the days that are given as the reason for a date, and the ingredient that's named before a freezing or a thawing is confirmed.
 - The name that a container is shown by, the old food and date that are given for a wrong label, and the words of a refusal.
 - Moving a container, that a fair new or edited food is accepted, and converting older containers and labels at an upgrade.
 
-The tests include people racing for one container, lost replies, crashes, midnight, and 17,000 containers and a frozen tonne in the built server. src/model.tests has four people work in the server and in a plain model, and compares their refusals, lists, wrong labels, histories, each part's date, and totals and blame of waste.
+The tests include people racing for one container, lost replies, crashes, midnight, and 17,000 containers and a frozen tonne in the built server. test/recall.py times the server, but not a browser, on a delivery that has gone into 25,200 containers. slow/topped_up_bin.py, which is run by hand, does that for a bin that was topped up for a year. src/model.tests has four people work in the server and in a plain model, and compares their refusals, lists, wrong labels, histories, each part's date, and totals and blame of waste.
 
 ## Reading it
 
@@ -113,7 +115,7 @@ The page uses Stet's look, data tables, comboboxes, dialogs, menus, tabs, toasts
 
 - tree_view, because food can reach a mixture by two ways, so what was made from a container isn't a tree.
 - MultiSelect, because each of a mixture's ingredients needs a row for its weight.
-- A data table for the day's lists and the history, which are read in one order and never searched or paged.
+- A data table for the day's lists and the history, which are read in one order and never searched or paged. Nor is "Made from it" a table, though it uses that part's page buttons.
 - A combobox for places, where the browser's own suggestions serve five forms from one list.
 
 ## Putting it online

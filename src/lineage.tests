@@ -29,7 +29,8 @@ test "a container shows each thing that limits it, and all that was made from it
 
     tab.visit("/containers/{each(mustard, dill)}")
     expect tab.texts(css(".offspring div"))
-      == ["Base #4 Empty", "Base #5 220 g · Line", "Herb dip #6 305 g"]
+      == ["Base #5 220 g · Line", "Herb dip #6 305 g", "Base #4 Empty"]
+    expect tab.is_visible("1 is empty")
     tab.visit("/containers/{cream}")
     expect tab.texts(css(".offspring li")) == ["Herb dip #6 305 g Tomorrow Tue Mar 2"]
   })
@@ -93,9 +94,25 @@ test "however far food has spread, all that holds some is shown, and the rest 25
 
     tab = ann.open_tab("/containers/1")
     for i, page in empty.chunks(25) {
-      if i > 0 { tab.click("Next") }
+      if i > 0 { tab.click("Next page") }
       expect numbers_in(tab, ".offspring") == holding + page
       expect tab.is_visible("{empty.size} are empty")
     }
+  })
+}
+
+// A number that's too large for any data table counts as no number.
+test "a page that isn't there shows the first or the last" with scenarios, test_tabs {
+  (page, first, count) = each((0, 27, 25), (-5, 27, 25), (3, 2, 1), (1 << 52, 27, 25))
+  play(() => {
+    ann = open_kitchen()
+    for number in ann.send(
+      Server.splitting.split(deliver(ann, "Cream", 26), List.filled(26, 1), "")
+    ) {
+      ann.send(Server.stock.use_some(number, 1))
+    }
+
+    shown = numbers_in(ann.open_tab("/containers/1?page={page}"), ".offspring")
+    expect (shown[0], shown.size) == (first, count)
   })
 }

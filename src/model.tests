@@ -17,7 +17,7 @@ import ./freezer { Plan, Process }
 import ./helpers { food_id, mixed, open_kitchen }
 import ./history
 import ./labels { NewLabel }
-import ./lineage
+import ./lineage { Offspring }
 import ./main { play }
 import ./mistakes
 import ./records { Condition }
@@ -628,10 +628,22 @@ fn Model.limits(self, at: Int) -> List<(Date, Int)> {
   Set.of(earliest.map(part => (date_of(part.day), part.at + 1))).into_list().sorted()
 }
 
+fn compare_offspring(client: TestClient, model: Model, at: Int) {
+  numbers = model.made_from(at)
+  empty = numbers.filter(it => model.tubs[it - 1].grams == 0).reversed()
+  Offspring { holding, empty: first_page } = client.send(Server.lineage.made_from(at + 1))
+  expect holding.map(it => it.number) == numbers.filter(it => not empty.has(it))
+  expect first_page.total == empty.size
+  for i, expected in empty.chunks(25) {
+    page = client.send(Server.lineage.made_from(at + 1, i + 1)).empty
+    expect page.rows.map(it => it.number) == expected
+  }
+}
+
 fn compare_records(client: TestClient, model: Model) {
   for at in 0..model.tubs.size {
     expect client.send(Server.history.entries(at + 1)).map(as_line).sorted() == model.history(at)
-    expect client.send(Server.lineage.made_from(at + 1)).map(it => it.number) == model.made_from(at)
+    compare_offspring(client, model, at)
     limits = client.send(Server.lineage.limits(at + 1))
     expect limits.map(it => (it.last_day, it.cause.number)) == model.limits(at)
   }

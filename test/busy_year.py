@@ -53,7 +53,8 @@ def check_a_bin_topped_up_daily(food_id):
     call("corrections/correct", number=first, change=change)
     [spoiled] = call("board/for_today")["discard"]
     assert (spoiled["number"], spoiled["cause"]["number"]) == (newest, first)
-    assert len(call("lineage/made_from", number=first)) == 365
+    made = call("lineage/made_from", number=first)
+    assert ([it["number"] for it in made["holding"]], made["empty"]["total"]) == ([newest], 364)
     call("stock/throw_out", number=newest, grams=1000, loss="past_date")
     assert call("waste/report", days=366)["by_ingredient"] == [{"name": "Flour", "grams": 1000}]
 

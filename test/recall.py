@@ -1,5 +1,5 @@
 #!/usr/bin/env python3
-"""Opens and corrects deliveries that have gone into tens of thousands of containers."""
+"""Opens and corrects a delivery that has gone into 25,200 containers."""
 import json
 import time
 
@@ -10,6 +10,11 @@ SCREEN = [
     "stock/one", "history/entries", "lineage/limits", "lineage/made_from", "corrections/details",
     "mistakes/may_take_back",
 ]
+
+
+def list_foods():
+    listed = [("Salt", 700), ("Flour", 400), ("Yeast", 400)]
+    return {name: call("foods/add", details={"name": name, "keeps_days": days}) for name, days in listed}
 
 
 def mix(name, *parts):
@@ -33,17 +38,6 @@ def salt_many_batches(foods, cooks):
     return salt
 
 
-def top_up_a_bin_for_a_year(foods, cooks):
-    yeast, portions = deliver(foods["Yeast"], 20), []
-    first = flour = deliver(foods["Flour"], 25)
-    for _ in range(365):
-        for _ in range(2):
-            portions += split(mix("Dough", (flour, 9980), (yeast, 20)), 40, 250)
-        flour = mix("Flour", (flour, 5040), (deliver(foods["Flour"], 19.96), 19960))
-    use_up(cooks, portions, 250)
-    return first
-
-
 def check_is_quick(number):
     """The browser's time goes by how much it's sent, so that's limited as well."""
     was = call("corrections/details", number=number)
@@ -56,14 +50,20 @@ def check_is_quick(number):
         assert seconds < 2 and size < 500_000, f"#{number} took {seconds:.1f} s and {size:,} bytes"
 
 
+def check_made_from(number, holding, empty, first_empty):
+    made = call("lineage/made_from", number=number)
+    assert [it["number"] for it in made["holding"]] == holding
+    rows = made["empty"]["rows"]
+    assert (made["empty"]["total"], len(rows), rows[0]["number"]) == (empty, 25, first_empty)
+    last_page = call("lineage/made_from", number=number, page=-(-empty // 25))
+    assert len(last_page["empty"]["rows"]) == empty % 25
+
+
 def main():
     with new_kitchen() as cooks:
-        listed = {"Salt": 700, "Flour": 400, "Yeast": 400}
-        foods = {name: call("foods/add", details={"name": name, "keeps_days": listed[name]}) for name in listed}
-        salt = salt_many_batches(foods, cooks)
-        flour = top_up_a_bin_for_a_year(foods, cooks)
-        check_is_quick(flour)
+        salt = salt_many_batches(list_foods(), cooks)
         check_is_quick(salt)
+        check_made_from(salt, holding=[26_401], empty=25_199, first_empty=26_400)
 
 
 if __name__ == "__main__":

@@ -13,17 +13,17 @@ import ./decisions { TakeBackButton }
 import ./history_list { HistoryList }
 import ./label_sheet { LabelSheet, RelabelButton }
 import ./layout { Shell }
-import ./lineage_parts { LimitChart, OffspringList }
+import ./lineage_parts { LimitChart, OffspringLists }
 import ./parts { ContainerLink, Day, basis_text, day_text, label_warning }
 import ../../src/corrections
 import ../../src/mistakes
 
-view ContainerScreen(number: Int) at "/containers/{number}" in Shell {
+view ContainerScreen(number: Int, edit page: Int = 1) at "/containers/{number}" in Shell {
   live calendar = await Server.kitchen.calendar()
   live container = await Server.stock.one(number)
   live entries = await Server.history.entries(number)
   live limits = await Server.lineage.limits(number)
-  live offspring = await Server.lineage.made_from(number)
+  live offspring = await Server.lineage.made_from(number, @page)
   live delivery = await Server.corrections.details(number)
   live may_take_back = await Server.mistakes.may_take_back(number)
   var is_labeling = false
@@ -68,10 +68,10 @@ view ContainerScreen(number: Int) at "/containers/{number}" in Shell {
       <h2>"History"</h2>
       <HistoryList entries={@entries} calendar={@calendar}/>
     </section>
-    if not @offspring.is_empty() {
+    if not @offspring.holding.is_empty() or @offspring.empty.total > 0 {
       <section>
         <h2>"Made from it"</h2>
-        <OffspringList containers={@offspring} today={@calendar.today}/>
+        <OffspringLists offspring={@offspring} today={@calendar.today} on.page={@page = value}/>
       </section>
     }
   </div>

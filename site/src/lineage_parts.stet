@@ -1,7 +1,8 @@
 // A chart of what limits a container's life, and a list of what was made from it.
 import locale
 import time { Date }
-import ../../src/lineage { Limit }
+import extra/data_table/pagination { Pagination }
+import ../../src/lineage { Limit, Offspring }
 import ../../src/summaries { Summary }
 import ./parts { CauseText, Day, Urgency, WhatAndWhere }
 
@@ -30,7 +31,28 @@ view DayCells(last_day: Date, today: Date) {
   </span>
 }
 
-pub view OffspringList(containers: [Summary], today: Date) {
+pub view OffspringLists(offspring: Offspring, today: Date, on.page: Int) {
+  empty = offspring.empty
+  page_count = empty.total.ceil_div(empty.query.limit())
+
+  if not offspring.holding.is_empty() {
+    <OffspringList containers={offspring.holding} today={today}/>
+  }
+  if empty.total > 0 {
+    <h3>"{empty.total.with_commas()} {if empty.total == 1 { "is" } else { "are" }} empty"</h3>
+    <OffspringList containers={empty.rows} today={today}/>
+  }
+  if page_count > 1 {
+    <Pagination
+      page={empty.query.page}
+      page_count={page_count}
+      label="Pages of empty containers"
+      on.change={on.page(value)}
+    />
+  }
+}
+
+view OffspringList(containers: [Summary], today: Date) {
   <ul class="list offspring">
     for container in containers {
       <li>
