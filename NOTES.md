@@ -94,6 +94,7 @@
 - A half-entered mixture is kept on the device, for that account, until it's recorded or discarded.
 - Food that's gone with no record is entered as "Found missing", even if it's past its date, and counts as waste.
 - "Used up", "Thrown out" and taking back a container are refused if its weight or date has changed since the cook saw it.
+- Once the page has said that a change is done, reloading and signing out work at once, with no warning, even while Undo is offered. A change that hasn't been confirmed warns, and that includes an Undo.
 - Any cook may correct any delivery, even if that takes food off the discard list.
 - A delivery's weight can't be corrected to less than has been taken from it. Raising a used-up delivery's weight puts the difference back on the lists.
 - A container can be taken back only while nothing has been taken from it. What went into it goes back where it came from.

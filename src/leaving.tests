@@ -131,3 +131,20 @@ test "once the page has shown that any change is saved, it can be left with no w
     expect not warns_at_a_reload(tab)
   })
 }
+
+test "an Undo is saved once over a bad network, even from the error page" {
+  play(() => {
+    ann = open_kitchen()
+    tab = ann.open_tab("/containers/{deliver(ann, "Cream", 1000)}")
+    tab.click("Used up: Cream #1")
+    tab.type("Go to a container's number", "9")
+    tab.click("Go")
+    expect tab.is_visible("There's no container #9.")
+    tab.set_network(each(:offline, :lost_reply(1), :late_request(3s)))
+    tab.click("Undo")
+    wait(2s)
+    tab.set_network(:ok)
+    wait(20s)
+    expect weights_left(ann) == [(1, 1000)] and not warns_at_a_reload(tab)
+  })
+}

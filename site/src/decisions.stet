@@ -23,7 +23,7 @@ pub view FinishButton(container: Summary, fate: Fate) {
     on.click={
       notice: Text = "{container.title} is {@words.lower_ascii()}."
       draw_id = await Server.stock.finish(@decision.seen, fate)
-      offer_undo(notice, draw_id)
+      @undo_offers.push(UndoOffer { draw_id, notice })
     }
   >
     <Icon name={if fate is :used { icons.check } else { icons.trash_2 }}/>
@@ -31,11 +31,27 @@ pub view FinishButton(container: Summary, fate: Fate) {
   </button>
 }
 
-// This is outside the view, since the button has gone by the time that Undo is pressed.
-action offer_undo(notice: Text, draw_id: Text) {
+data UndoOffer { key draw_id: Text, notice: Text }
+
+var undo_offers = List<UndoOffer>()
+
+// The layout draws this, since a FinishButton has gone by the time that its Undo is pressed.
+pub view UndoOffers() {
+  for offer in @undo_offers { <UndoNotice offer={offer}/> }
+}
+
+view UndoNotice(offer: UndoOffer) {
+  // If an action or a handler waited for Undo, the page would take that for an unsaved change.
+  task wait_for_undo {
+    if await toasts.show_with_button(offer.notice, "Undo") { undo(offer.draw_id) }
+    @undo_offers.retain(it => it.draw_id != offer.draw_id)
+  }
+}
+
+action undo(draw_id: Text) {
   overlap if running
 
-  if await toasts.show_with_button(notice, "Undo") { await Server.mistakes.take_back_draw(draw_id) }
+  await Server.mistakes.take_back_draw(draw_id)
 }
 
 pub view TakeBackButton(container: Summary) {
