@@ -1,9 +1,10 @@
 import test_tabs { BrowserTab, css }
 import server/scenarios { TestClient, kill, start, wait }
 import ./account { new_chef, new_cook }
+import ./foods { FoodDetails }
 import ./helpers {
   change_food, correct_food, deliver, jump_to, mixed, open_kitchen, open_kitchen_in_los_angeles,
-  seen_contents,
+  open_kitchen_with_pantry, seen_contents,
 }
 import ./main { play }
 import ./mistakes
@@ -82,5 +83,31 @@ test "a loss stays with a mixture whose own days set its date" with scenarios, t
     change_food(ines, "Herb dip", it => { (it.name, it.keeps_days) = ("Green dip", 9) })
     ann.send(Server.stock.throw_out(portion, 80, :past_date))
     expect blamed(ann) == ["Green dip 120 g", "Dill 80 g"]
+  })
+}
+
+fn throw_out(cook: TestClient, number: Int) {
+  _ = cook.send(Server.stock.finish(seen_contents(cook, number), :lost(:spoiled)))
+}
+
+test "a mixture has one row, however it was spelled" with scenarios, test_tabs {
+  play(() => {
+    ann = open_kitchen_with_pantry()
+    (cream, mustard) = (deliver(ann, "Cream", 5000), deliver(ann, "Mustard", 5000))
+    sauces = ["House sauce", "house sauce", "House  sauce"].map(name => mixed(ann, name, [
+      (cream, 200),
+      (mustard, 100),
+    ]))
+    for number in sauces.reversed() { throw_out(ann, number) }
+    ann.send(Server.stock.throw_out(cream, 700, :spoiled))
+    expect rows(ann.open_tab("/waste"), "By food") == ["House sauce 900 g", "Cream 700 g"]
+
+    for name in ["Chef's dip", "Chef’s dip", "Pâte", "Pâté"] {
+      throw_out(ann, mixed(ann, name, [(cream, 50), (mustard, 50)]))
+    }
+
+    _ = new_chef("Ines").send(Server.foods.add(FoodDetails { name: "House Sauce", keeps_days: 2 }))
+    expect rows(ann.open_tab("/waste"), "By food")
+      == ["House Sauce 900 g", "Cream 700 g", "Chef's dip 200 g", "Pâte 100 g", "Pâté 100 g"]
   })
 }
