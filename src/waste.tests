@@ -1,3 +1,4 @@
+import random
 import test_tabs { BrowserTab, css }
 import server/scenarios { TestClient, kill, start, wait }
 import ./account { new_chef, new_cook }
@@ -109,5 +110,61 @@ test "a mixture has one row, however it was spelled" with scenarios, test_tabs {
     _ = new_chef("Ines").send(Server.foods.add(FoodDetails { name: "House Sauce", keeps_days: 2 }))
     expect rows(ann.open_tab("/waste"), "By food")
       == ["House Sauce 900 g", "Cream 700 g", "Chef's dip 200 g", "Pâte 100 g", "Pâté 100 g"]
+  })
+}
+
+// Each row has the spellings of one name. The last is also a reason for a loss.
+const spellings: List<List<Text>> = [
+  ["House sauce", "house sauce", "House  sauce", "HOUSE\u{200b} SAUCE"],
+  ["Chef's dip", "Chef’s dip", "chef‘s dip", "Chef's\u{a0}dip"],
+  ["Pâté", "pâté", "Pa\u{302}te\u{301}", "PÂTÉ"],
+  ["Pâte", "pâte", "Pa\u{302}te", "PÂTE"],
+  ["spoiled early", "SPOILED EARLY", "Spoiled  early", "Spoiled Early"],
+]
+
+data Batch { name: Int, spelling: Text, number: Int, grams_lost: Int = 0 }
+
+test "whatever is lost, each name has one row, with its whole weight and the right spelling"
+    with scenarios {
+  set_time_limit(3m)
+  var rng = random.new(each(1..=8)), batches = List<Batch>(), listed = Map<Int, Text>()
+  play(() => {
+    (ann, chef) = (open_kitchen(), new_chef("Ines"))
+    (cream, dill) = (deliver(ann, "Cream", 90_000), deliver(ann, "Dill", 90_000))
+    for _ in 0..40 {
+      name = rng.below(spellings.size)
+      spelling = spellings[name][rng.below(4)]
+      if rng.below(12) == 0 and not listed.has(name) {
+        id = chef.send(Server.foods.add(FoodDetails { name: spelling, keeps_days: 2 }))
+        chef.send(Server.foods.set_retired(id, rng.below(2) == 0))
+        listed[name] = spelling
+      } else if rng.below(2) == 0 or batches.is_empty() {
+        number = mixed(ann, spelling, [(cream, 900), (dill, 100)])
+        batches.push(Batch { name, spelling, number })
+      } else {
+        whole = copy batches[rng.below(batches.size)]
+        grams = ann.send(Server.stock.one(whole.number)).grams_left / 2
+        number = ann.send(Server.splitting.split(whole.number, [grams], ""))[0]
+        batches.push(Batch { ..whole, number })
+      }
+    }
+
+    for edit batch in reverse batches {
+      if rng.below(2) == 0 { continue }
+      batch.grams_lost = 1 + rng.below(5)
+      ann.send(Server.stock.throw_out(batch.number, batch.grams_lost, :spoiled))
+    }
+
+    var expected = List<(Text, Int)>()
+    for name in 0..spellings.size {
+      lost = batches.filter(it => it.name == name and it.grams_lost > 0)
+      lowest = lost.first() else continue
+      expected.push((Text(listed.get(name) else lowest.spelling), lost.sum(it => it.grams_lost)))
+    }
+
+    report = ann.send(Server.waste.report(7))
+    expect report.by_food.map(it => (it.name, it.grams)).sorted() == expected.sorted()
+    expect report.by_food.map(it => it.grams) == expected.map(it => it.1).sorted().reversed()
+    expect report.by_reason == [Tally { name: "Spoiled early", grams: report.grams_lost }]
   })
 }
