@@ -111,6 +111,7 @@
 - A label from before labels had a food is taken to name the food that its container was at that upgrade.
 - Only "Relabeled" tells the app that a label was rewritten. Printing doesn't.
 - The waste report counts a loss on the day that it was entered.
+- In that report, names that are one name get one row. It's shown by the listed food's name if there is one, even a retired one, and otherwise as the lowest-numbered container that lost food in that row spells it.
 - A loss that's entered as "Past its date" stays with the delivery or mixture that set the container's date then, even if that date hadn't passed, and is shown under that one's present name. A loss from before the blame was saved goes to whatever sets the date now.
 - Anyone who's called just "Manager", whatever their role, is reminded on the first screen until they give their name, and can work meanwhile. Their earlier entries then show it.
 - That name follows the rules for one in an invitation. But one that still reads as "Manager", such as "manager", is refused, so that it doesn't use up their one change.

@@ -96,11 +96,12 @@ The rules in src/state.stet, which include those on signatures, take-backs, old 
 
 - That disabling or demoting someone ends the invitations that they could no longer give, and no others. src/invitations_model.tests tries that on random work.
 - Who may read what, who may invite and disable whom, that a chef can't rename someone who has joined, and that no reply gives an email address to a cook or a visitor.
-- Histories, including the earlier day of a freezing or a thawing, and the waste report's totals.
+- Histories, including the earlier day of a freezing or a thawing, and the waste report's totals and rows.
 - The lists of deliveries, of emptied containers, and of how long each part keeps.
 - That "Made from it" has nothing that wasn't, its order, and the count and the pages of its empty containers.
 - The rule and the days that are given as the reason for a date, and the ingredient that's named before a freezing or a thawing is confirmed.
 - The name that a container is shown by, the old food and date that are given for a wrong label, and the words of a refusal.
+- That the page warns someone who leaves it just when a change hasn't been confirmed.
 - Moving a container, that a fair new or edited food is accepted, and converting older containers and labels at an upgrade.
 
 The tests include people racing for one container, lost replies, crashes, midnight, and 17,000 containers and a frozen tonne in the built server. test/recall.py times the server, but not a browser, on a delivery that has gone into 25,200 containers. slow/topped_up_bin.py, which is run by hand, does that for a bin that was topped up for a year. src/model.tests has four people work in the server and in a plain model, and compares their refusals, lists, wrong labels, histories, each part's date, and totals and blame of waste.

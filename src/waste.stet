@@ -1,7 +1,9 @@
 // How much food was lost lately, and why.
 import server/backend { Now, User }
 import ../share/losses { Loss }
+import ../share/names { key_of }
 import ./dates
+import ./foods
 import ./kitchen
 import ./records { Draw }
 import ./state { State }
@@ -21,19 +23,20 @@ pub data Report {
   by_ingredient: List<Tally>,
 }
 
-data Lost { food: Text, loss: Loss, ingredient: Text, grams: Int }
+data Lost { number: Int, food: Text, loss: Loss, ingredient: Text, grams: Int }
 
 // Today counts as one of the `days`.
 export query report(_user: User, now: Now, db: State, days: Days) -> Report {
   first_day = kitchen.today(db, now).day_number() - days + 1
   draws = db.draws.all_by(it => it.counted_on).from(first_day).values()
   losses = draws.filter_map(draw => lost_in(db, draw))
+  past_date = losses.filter(lost => lost.loss is :past_date)
   Report {
     grams_used: draws.filter(draw => draw.to is :used).sum(draw => Int(draw.grams)),
     grams_lost: losses.sum(lost => lost.grams),
-    by_food: tally(losses, lost => lost.food),
+    by_food: tally_by_name(db, losses, lost => lost.food),
     by_reason: tally(losses, lost => lost.loss.label),
-    by_ingredient: tally(losses.filter(lost => lost.loss is :past_date), lost => lost.ingredient),
+    by_ingredient: tally_by_name(db, past_date, lost => lost.ingredient),
   }
 }
 
@@ -50,11 +53,26 @@ fn lost_in(db: State, draw: Draw) -> Lost? {
   container = db.container(draw.from)
   cause = draw.blamed else dates.deadline(db, container.sources).source.number
   Lost {
+    number: draw.from,
     food: summaries.name_of(db, container),
     loss,
     ingredient: summaries.name_of(db, db.container(cause)),
     grams: draw.grams,
   }
+}
+
+// Names that read the same share a row. It has the listed food's spelling, or else that of its
+// lowest-numbered container.
+fn tally_by_name(db: State, losses: [Lost], name_of: fn(Lost) -> Text) -> List<Tally> {
+  var spellings = Map<Text, Text>()
+  for lost in losses.sorted_by(lost => lost.number) {
+    name = name_of(lost)
+    if spellings.has(key_of(name)) { continue }
+    listed = foods.named(db, name)?.1
+    spellings[key_of(name)] = if listed is some(food) { food.name } else { name }
+  }
+
+  tally(losses, lost => spellings.get(key_of(name_of(lost))) else panic("each name has a spelling"))
 }
 
 fn tally(losses: [Lost], name_of: fn(Lost) -> Text) -> List<Tally> {

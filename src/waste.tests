@@ -130,7 +130,7 @@ test "whatever is lost, each name has one row, with its whole weight and the rig
   var rng = random.new(each(1..=8)), batches = List<Batch>(), listed = Map<Int, Text>()
   play(() => {
     (ann, chef) = (open_kitchen(), new_chef("Ines"))
-    (cream, dill) = (deliver(ann, "Cream", 90_000), deliver(ann, "Dill", 90_000))
+    (cream, dill) = (deliver(ann, "Cream", 900_000), deliver(ann, "Dill", 90_000))
     for _ in 0..40 {
       name = rng.below(spellings.size)
       spelling = spellings[name][rng.below(4)]
@@ -139,7 +139,7 @@ test "whatever is lost, each name has one row, with its whole weight and the rig
         chef.send(Server.foods.set_retired(id, rng.below(2) == 0))
         listed[name] = spelling
       } else if rng.below(2) == 0 or batches.is_empty() {
-        number = mixed(ann, spelling, [(cream, 900), (dill, 100)])
+        number = mixed(ann, spelling, [(cream, 20_000), (dill, 100)])
         batches.push(Batch { name, spelling, number })
       } else {
         whole = copy batches[rng.below(batches.size)]
