@@ -68,6 +68,8 @@ pub proof fn rules_follow(before: State, after: State, today: Date) {
 
   taken_rule_follows(before, after)
   poured_rule_follows(before, after)
+
+  // These name the other rules that follow. `stet prove --prune` can do without them.
   prove rules.passes_on_sources(before, after)
   prove rules.uses_only_good_food(before, after, today)
   prove rules.pours_only_what_suits(before, after)
