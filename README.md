@@ -98,7 +98,7 @@ The rules in src/state.stet, which include those on signatures, take-backs, old 
 - Who may read what, who may invite and disable whom, that a chef can't rename someone who has joined, and that no reply gives an email address to a cook or a visitor.
 - Histories, including the earlier day of a freezing or a thawing, and the waste report's totals and rows.
 - The lists of deliveries, of emptied containers, and of how long each part keeps.
-- That "Made from it" has nothing that wasn't, its order, and the count and the pages of its empty containers.
+- The rest of "Made from it": that it lists no unrelated container, its order, and the count and the pages of its empty ones.
 - The rule and the days that are given as the reason for a date, and the ingredient that's named before a freezing or a thawing is confirmed.
 - The name that a container is shown by, the old food and date that are given for a wrong label, and the words of a refusal.
 - That the page warns someone who leaves it just when a change hasn't been confirmed.

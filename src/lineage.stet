@@ -39,6 +39,8 @@ pub data Offspring { holding: List<Summary>, empty: ServerPage<Summary> }
 // The containers that have had some of this one's food, however many steps away. If a supplier
 // recalls a delivery, these are the ones to pull.
 export query made_from(user: User, db: State, number: Int, page: Int = 1) -> Offspring {
+  claim succeeds == (db.containers.row(number) is not none)
+
   // A container that holds food is listed if any chain of pours leads to it from this one.
   claim if succeeds {
     every chain: List<Int> {
