@@ -146,6 +146,7 @@ export mutation carry_out(
   prove keeps_sources(old db, db)
   proof keeps_its_date(old db, db, sources)
   proof is_traced_to(db, number, made)
+  prove dates.inherits(db, number, made)
   proof rule_lemmas.rules_follow(old db, db, today)
   made
 }
