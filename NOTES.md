@@ -2,7 +2,7 @@
 
 ## Open questions
 
-- **What should happen when a manager promotes someone whom a chef invited, before they've joined?** The chef couldn't give that role, so the chef's link mustn't work. For now the invitation is sent again, as that manager's: the old link ends, and a new one is mailed. Otherwise a manager who was leaving could come back by a chef's invitation.
+There are none.
 
 ## Rules that must always hold
 
@@ -116,4 +116,5 @@
 - Anyone who's called just "Manager", whatever their role, is reminded on the first screen until they give their name, and can work meanwhile. Their earlier entries then show it.
 - That name follows the rules for one in an invitation. But one that still reads as "Manager", such as "manager", is refused, so that it doesn't use up their one change.
 - An invitation belongs to whoever sent it last. Disabling them ends it, as if it had been deleted, and so does demoting them if they could then no longer give its present role. Enabling or promoting them brings none back, and people who have joined are unaffected.
+- A manager who raises an open invitation beyond what its sender could give sends it again, as their own. The old link ends, and a new one is mailed.
 - Signed-in accounts have no limit on their calls.
