@@ -6,10 +6,9 @@ import server/two_worlds
 import ../share/losses { Loss }
 import ../share/values { ShortText }
 import ./account { new_chef, new_cook, signed_in }
-import ./dates { march }
 import ./deliveries { DeliveryDetails }
 import ./foods { FoodDetails }
-import ./helpers { correct_delivery, delivery_of, freeze, mixed, seen_contents, thaw }
+import ./helpers { correct_delivery, delivery_of, freeze, march, mixed, seen_contents, thaw }
 import ./main { play }
 import ./people { id_of, invited }
 import ./kitchen

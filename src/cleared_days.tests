@@ -2,10 +2,10 @@
 import test_tabs
 import server/scenarios { TestClient, kill, start }
 import ./account { new_chef }
-import ./freezer { ends, go_to, to_discard }
-import ./freezer_days { to_relabel }
-import ./freezer_screens { reason }
-import ./helpers { change_food, clear_days, deliver, freeze, mixed, open_kitchen_with_pantry, thaw }
+import ./helpers {
+  change_food, clear_days, deliver, ends, freeze, go_to, mixed, open_kitchen_with_pantry, reason,
+  thaw, to_discard, to_relabel,
+}
 import ./main { play }
 import ./stock
 

@@ -1,10 +1,9 @@
 import test_tabs { css }
 import server/scenarios { TestClient, becomes_true, wait }
 import ./account { new_cook, signed_in }
-import ./dates { march }
 import ./foods { FoodDetails }
 import ./helpers {
-  column, correct_delivery, deliver, delivery_of, food_id, mixed, open_kitchen, weights_left,
+  column, correct_delivery, deliver, delivery_of, food_id, march, mixed, open_kitchen, weights_left,
 }
 import ./main { play }
 import ./splitting

@@ -1,8 +1,5 @@
+import ./helpers { fresh, march }
 import ./records { Delivery, Food, Freezing, FreezerDays, Mixture, Origin, Stamp }
-
-pub fn march(day: Int) -> Date { Date.of(2027, 3, day) else never }
-
-pub fn fresh(numbers: [Int]) -> List<Source> { numbers.map(number => Source { number }) }
 
 fn add(edit db: State, origin: Origin, numbers: List<Int>) {
   made = Stamp { user_id: "ann", at: Moment.epoch() }

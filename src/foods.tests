@@ -1,8 +1,7 @@
 import test_tabs { css }
 import server/scenarios
 import ./account { new_chef, new_cook }
-import ./dates { march }
-import ./helpers { column, deliver, mixed, open_kitchen }
+import ./helpers { column, deliver, march, mixed, open_kitchen }
 import ./main { play }
 import ./mixing
 import ./stock

@@ -4,75 +4,20 @@ import tasks
 import test_tabs { css }
 import server/scenarios { TestClient, wait }
 import ./account { new_chef, new_cook, signed_in }
-import ./board
-import ./dates { march }
 import ./deliveries { DeliveryDetails }
 import ./foods { FoodDetails }
+import ./freezer_helpers { freeze_and_thaw_salmon, make_salmon_paste, refusal }
 import ./helpers {
-  change_food, correct_delivery, correct_food, deliver, delivery_of, freeze, jump_to, mixed,
-  open_kitchen_with_freezer, processing, seen_contents, thaw, weights_left,
+  change_food, correct_delivery, correct_food, deliver, delivery_of, ends, freeze, go_to, jump_to,
+  march, mixed, open_kitchen_with_freezer, processing, seen_contents, thaw, to_discard, to_relabel,
+  weights_left,
 }
 import ./main { play }
 import ./mistakes
-import ./splitting
 import ./stock
 import ./waste { Tally }
 
 with scenarios
-
-// A session ends after 30 days, so this returns Ann, who has signed in again.
-pub fn go_to(day: Str) -> TestClient {
-  jump_to("2027-{day}T09:00:00Z")
-  signed_in("ann")
-}
-
-// A container's last good day and its cause, as in "03-04 Salmon #1".
-pub fn ends(cook: TestClient, number: Int) -> Text {
-  Summary { last_day, cause, .. } = cook.send(Server.stock.one(number))
-  "{last_day.month.zero_pad(2)}-{last_day.day.zero_pad(2)} {cause.name} #{cause.number}"
-}
-
-pub fn to_discard(cook: TestClient) -> List<Int> {
-  cook.send(Server.board.for_today()).discard.map(it => it.number)
-}
-
-// The reason that a cook is shown, which they're also given if they try anyway.
-fn refusal(cook: TestClient, number: Int, process: Process) -> Text {
-  :refused(reason) = cook.send(Server.freezer.outlook(number, process)) else never
-  expect cook.send(processing(cook, number, process, 1)) fails e and e.message == reason
-  reason
-}
-
-fn freeze_and_thaw_salmon() -> TestClient {
-  _ = deliver(open_kitchen_with_freezer(), "Salmon", 4000)
-  var ann = go_to("03-03")
-  expect freeze(ann, 1, 3000) == 2
-  expect weights_left(ann) == [(1, 1000), (2, 3000)]
-  expect [1, 2].map(it => ends(ann, it)) == ["03-04 Salmon #1", "05-02 Salmon #1"]
-
-  ann = go_to("03-05")
-  expect to_discard(ann) == [1]
-  expect refusal(ann, 1, :freeze)
-    == "Salmon #1 is past its last good day, and has to be thrown out."
-
-  ann = go_to("04-10")
-  expect thaw(ann, 2, 1000) == 3
-  expect weights_left(ann) == [(1, 1000), (2, 2000), (3, 1000)]
-  expect [2, 3].map(it => ends(ann, it)) == ["05-02 Salmon #1", "04-11 Salmon #1"]
-  ann
-}
-
-// It's then April 10. #2 and #4 are frozen, #3 is thawed, and #6 is a paste of #3 and butter.
-pub fn make_salmon_paste() -> TestClient {
-  ann = freeze_and_thaw_salmon()
-  expect ann.send(Server.splitting.split(2, [500], "")) == [4]
-  ann.send(Server.stock.use_some(4, 100))
-  expect deliver(ann, "Butter", 1000) == 5
-  expect mixed(ann, "Paste", [(4, 200), (5, 100)]) fails e
-    and e.message == "Salmon #4 is frozen, so thaw it before you mix it."
-  expect mixed(ann, "Paste", [(3, 200), (5, 100)]) == 6
-  ann
-}
 
 test "frozen food outlasts what stayed behind, and thaws with the days that it had left" {
   play(() => { _ = freeze_and_thaw_salmon() })
@@ -98,8 +43,7 @@ test "a correction reaches frozen and thawed food, and all that's made from it" 
     correct_delivery(bo, 1, it => { it.delivered_on = Date.of(2027, 2, 28) else never })
     expect [2, 4].all(it => ends(ann, it) == "05-02 Salmon #1")
     expect [3, 6].all(it => ends(ann, it) == "04-10 Salmon #1")
-    in_date = ann.send(Server.board.for_today()).use_first
-    expect in_date.filter(it => it.is_mislabeled).map(it => it.number) == [3, 6]
+    expect to_relabel(ann) == [3, 6]
 
     correct_delivery(bo, 1, it => { it.delivered_on = Date.of(2027, 2, 27) else never })
     expect [1, 2, 3, 4, 6].all(it => ends(ann, it) == "03-02 Salmon #1")

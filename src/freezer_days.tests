@@ -4,14 +4,13 @@ import test_tabs { css }
 import time { Date }
 import server/scenarios { TestClient }
 import ./account { new_chef, new_cook, signed_in }
-import ./board
-import ./dates { march }
 import ./deliveries
 import ./foods { FoodDetails }
-import ./freezer { Process, ends, go_to, to_discard }
+import ./freezer { Process }
+import ./freezer_helpers { stock_frozen_salmon }
 import ./helpers {
-  correct_delivery, deliver, delivery_of, freeze, jump_to, mixed, open_kitchen_with_freezer,
-  processing, seen_contents, thaw, weights_left,
+  correct_delivery, deliver, delivery_of, ends, freeze, go_to, jump_to, march, mixed,
+  open_kitchen_with_freezer, processing, seen_contents, thaw, to_discard, to_relabel, weights_left,
 }
 import ./main { play }
 import ./mistakes
@@ -21,23 +20,11 @@ import ./kitchen
 
 with scenarios
 
-// #1 arrives frozen on March 1. It's then March 10, and this returns Bo.
-pub fn stock_frozen_salmon(grams: Grams) -> TestClient {
-  ann = open_kitchen_with_freezer()
-  _ = ann.send(Server.deliveries.record(delivery_of(ann, "Salmon", grams), "", true))
-  _ = go_to("03-10")
-  new_cook("Bo")
-}
-
 // The reason that a cook is shown, which they're also given if they try anyway.
 fn wrong_day(cook: TestClient, number: Int, process: Process, day: Date) -> Text {
   :wrong_day(reason) = cook.send(Server.freezer.outlook(number, process, day)) else never
   expect cook.send(processing(cook, number, process, 1, day)) fails e and e.message == reason
   reason
-}
-
-pub fn to_relabel(cook: TestClient) -> List<Int> {
-  cook.send(Server.board.for_today()).use_first.filter(it => it.is_mislabeled).map(it => it.number)
 }
 
 test "a freezing's dates count from its chosen day, frozen and thawed" {

@@ -2,9 +2,10 @@
 import test_tabs { BrowserTab, css }
 import server/scenarios { TestClient, wait }
 import ./account { new_chef, signed_in }
-import ./freezer { ends, go_to, to_discard }
-import ./freezer_days { stock_frozen_salmon }
-import ./helpers { change_food, deliver, jump_to, open_kitchen_with_freezer, weights_left }
+import ./freezer_helpers { stock_frozen_salmon }
+import ./helpers {
+  change_food, deliver, ends, go_to, jump_to, open_kitchen_with_freezer, to_discard, weights_left,
+}
 import ./main { play }
 
 with scenarios, test_tabs

@@ -2,12 +2,11 @@
 import test_tabs { BrowserTab, css }
 import server/scenarios { wait }
 import ./account { new_chef }
-import ./dates { march }
 import ./deliveries { DeliveryDetails }
-import ./freezer { go_to, make_salmon_paste }
+import ./freezer_helpers { make_salmon_paste }
 import ./helpers {
-  change_food, column, correct_delivery, deliver, delivery_of, freeze, jump_to, mixed,
-  open_kitchen_with_freezer, thaw,
+  change_food, column, correct_delivery, deliver, delivery_of, freeze, go_to, jump_to, march, mixed,
+  open_kitchen_with_freezer, reason, thaw,
 }
 import ./main { play }
 
@@ -89,11 +88,6 @@ test "each part is listed once, with its earliest date in that container" {
     expect tab.texts(css(".limits a")) == ["Salmon #4", "Butter #1"]
     expect tab.texts(css(".limits .day")) == ["Fri Apr 30", "Sun May 30"]
   })
-}
-
-pub fn reason(tab: BrowserTab, number: Int) -> Text {
-  tab.visit("/containers/{number}")
-  tab.texts(css(".facts > :nth-child(2) dd"))[1]
 }
 
 test "the reason for a date says when a freezing or a thawing doesn't count" {

@@ -7,10 +7,7 @@ import server/saved_state
 import server/scenarios { checkpoint, start }
 import server/store
 import ./account { mailed_code, signed_in }
-import ./dates { march }
-import ./freezer { ends }
-import ./freezer_days { to_relabel }
-import ./helpers { change_food, jump_to, thaw, weights_left }
+import ./helpers { change_food, ends, jump_to, march, thaw, to_relabel, weights_left }
 import ./invitations { joins_by }
 import ./main
 import ./people { id_of, invited }

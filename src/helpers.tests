@@ -6,13 +6,18 @@ import server/scenarios { TestClient, move_clock, wait }
 import ../share/values { KeepsDays }
 import ../share/weights { Grams }
 import ./account { new_cook, signed_in }
+import ./board
+import ./corrections
 import ./deliveries { DeliveryDetails }
 import ./foods { FoodDetails }
 import ./freezer { Plan, Process }
 import ./kitchen
 import ./mixing { Ingredient, MixtureDetails }
+import ./records { Source }
 import ./stock { Contents }
-import ./corrections
+import ./summaries { Summary }
+
+// ## Kitchens
 
 // Lists a few foods, and returns a cook called Ann.
 pub fn open_kitchen() -> TestClient {
@@ -58,14 +63,27 @@ fn list_foods(listed: [(Text, KeepsDays)]) {
   }
 }
 
+// ## Days
+
+pub fn march(day: Int) -> Date { Date.of(2027, 3, day) else never }
+
 // Sets the clock at once, so an open screen stays as it was.
 pub fn jump_to(moment: Str) { move_clock((time.parse(moment) else never) - Clock.now()) }
+
+// Goes to 09:00 UTC on a day such as "03-04". A session ends after 30 days, so this returns Ann,
+// who has signed in again.
+pub fn go_to(day: Str) -> TestClient {
+  jump_to("2027-{day}T09:00:00Z")
+  signed_in("ann")
+}
 
 // Goes to 23:59:30 on March 1, by way of a time zone where that's under an hour off.
 pub fn wait_until_nearly_midnight() {
   signed_in("manager").send(Server.kitchen.set_time_zone("Pacific/Kiritimati"))
   wait((time.parse("2027-03-01T23:59:30+14:00") else never) - Clock.now())
 }
+
+// ## Making entries
 
 pub fn food_id(cook: TestClient, name: Str) -> Text {
   (cook.send(Server.foods.list()).first_where(food => food.name == name) else never).id
@@ -154,10 +172,23 @@ pub fn thaw(cook: TestClient, number: Int, grams: Grams, on: Date? = none) -> In
   cook.send(processing(cook, number, :thaw, grams, on))
 }
 
-// The texts in one column of the screen's table, counting from 1.
-pub fn column(tab: BrowserTab, position: Int) -> List<Text> {
-  tab.texts(css("tbody tr > :nth-child({position})"))
+// ## Asking the server
+
+// A container's last good day and its cause, as in "03-04 Salmon #1".
+pub fn ends(cook: TestClient, number: Int) -> Text {
+  Summary { last_day, cause, .. } = cook.send(Server.stock.one(number))
+  "{last_day.month.zero_pad(2)}-{last_day.day.zero_pad(2)} {cause.name} #{cause.number}"
 }
+
+pub fn to_discard(cook: TestClient) -> List<Int> {
+  cook.send(Server.board.for_today()).discard.map(it => it.number)
+}
+
+pub fn mislabeled(cook: TestClient) -> List<Summary> {
+  cook.send(Server.board.for_today()).use_first.filter(it => it.is_mislabeled)
+}
+
+pub fn to_relabel(cook: TestClient) -> List<Int> { mislabeled(cook).map(it => it.number) }
 
 // The number and the weight of each container that holds something.
 pub fn weights_left(cook: TestClient) -> List<(Int, Int)> {
@@ -168,3 +199,21 @@ pub fn seen_contents(cook: TestClient, number: Int) -> Seen<Contents> {
   shown = cook.send(Server.stock.on_shelves()).first_where(it => it.number == number) else never
   Seen.of(Contents { number, grams_left: shown.grams_left, last_day: shown.last_day })
 }
+
+// ## Reading a screen
+
+// The texts in one column of the screen's table, counting from 1.
+pub fn column(tab: BrowserTab, position: Int) -> List<Text> {
+  tab.texts(css("tbody tr > :nth-child({position})"))
+}
+
+// Opens a container's screen, and returns the reason that's given for its date.
+pub fn reason(tab: BrowserTab, number: Int) -> Text {
+  tab.visit("/containers/{number}")
+  tab.texts(css(".facts > :nth-child(2) dd"))[1]
+}
+
+// ## For tests that build their own rows
+
+// The sources of food that has never been frozen.
+pub fn fresh(numbers: [Int]) -> List<Source> { numbers.map(number => Source { number }) }

@@ -1,9 +1,8 @@
 import test_tabs { BrowserTab, css }
 import server/scenarios { TestClient, wait }
 import ./account { new_chef, new_cook }
-import ./dates { march }
 import ./helpers {
-  change_food, correct_delivery, correct_food, deliver, food_id, mixed, open_kitchen,
+  change_food, correct_delivery, correct_food, deliver, food_id, march, mixed, open_kitchen,
   open_kitchen_in_los_angeles,
 }
 import ./main { play }
@@ -87,7 +86,7 @@ test "a number that's repeated gets one label" {
 }
 
 // Each row of the first screen's list has a container, and what to change on its label.
-fn to_relabel(tab: BrowserTab) -> List<Text> { tab.texts(css(".relabel :is(.what, .why)")) }
+fn relabel_rows(tab: BrowserTab) -> List<Text> { tab.texts(css(".relabel :is(.what, .why)")) }
 
 fn warnings(cook: TestClient, number: Int) -> List<Text> {
   cook.open_tab("/containers/{number}").texts(css(".wrong-label > span"))
@@ -101,7 +100,7 @@ test "correcting a delivery's food lists its label and its portions', but not a 
     dip = mixed(ann, "Dip", [(cream, 400), (deliver(ann, "Dill", 200), 100)])
     correct_food(bo, cream, "Almond cream")
     tab = ann.open_tab("/")
-    expect to_relabel(tab) == [
+    expect relabel_rows(tab) == [
       "Almond cream #1 1.3 kg", "Change Cream to Almond cream",
       "Almond cream #2 300 g", "Change Cream to Almond cream",
     ]
@@ -114,7 +113,7 @@ test "correcting a delivery's food lists its label and its portions', but not a 
     tab.click("Relabeled: Almond cream #2")
     correct_food(bo, cream, "Cream")
     tab.reload()
-    expect to_relabel(tab) == ["Cream #2 300 g", "Change Almond cream to Cream"]
+    expect relabel_rows(tab) == ["Cream #2 300 g", "Change Almond cream to Cream"]
   })
 }
 
@@ -125,7 +124,7 @@ test "a label with the wrong food and date is listed once, and stays if the food
     change_food(new_chef("Ines"), "Cream", it => { it.name = "Double cream" })
     tab = ann.open_tab("/")
     expect tab.texts(css(".use-first .what")) == ["Double cream #1 1 kg"]
-    expect to_relabel(tab).is_empty()
+    expect relabel_rows(tab).is_empty()
 
     almond = food_id(bo, "Almond cream")
     correct_delivery(bo, cream, it => {
@@ -133,7 +132,7 @@ test "a label with the wrong food and date is listed once, and stays if the food
     })
 
     tab.reload()
-    expect to_relabel(tab)
+    expect relabel_rows(tab)
       == ["Almond cream #1 1 kg", "Change Double cream to Almond cream, and Mar 6 to Fri Mar 5"]
     expect warnings(ann, cream)
       == ["Its label still says Double cream and Sat, Mar 6, but this is Almond cream."]
@@ -141,12 +140,12 @@ test "a label with the wrong food and date is listed once, and stays if the food
     correct_food(bo, cream, "Oat cream")
     wait(5s)
     tab.click("Relabeled: Oat cream #1")
-    expect to_relabel(tab)
+    expect relabel_rows(tab)
       == ["Oat cream #1 1 kg", "Change Double cream to Oat cream, and Mar 6 to Fri Mar 5"]
 
     // Now she has been told.
     tab.click("Relabeled: Oat cream #1")
-    expect to_relabel(tab).is_empty()
+    expect relabel_rows(tab).is_empty()
   })
 }
 
@@ -157,7 +156,7 @@ test "a press from a screen that's behind saves the food that the cook saw" {
     correct_food(ann, cream, "Oat cream")
     written = NewLabel { number: cream, food_id: food_id(ann, "Almond cream"), day: march(6) }
     ann.send(Server.labels.relabel(Seen.of(written)))
-    expect to_relabel(ann.open_tab("/"))
+    expect relabel_rows(ann.open_tab("/"))
       == ["Oat cream #1 1 kg", "Change Almond cream to Oat cream"]
   })
 }

@@ -2,9 +2,8 @@
 import test_tabs { BrowserTab }
 import server/scenarios { wait }
 import ./account { signed_in }
-import ./dates { march }
 import ./helpers {
-  correct_delivery, deliver, freeze, open_kitchen, open_kitchen_with_pantry, weights_left,
+  correct_delivery, deliver, freeze, march, open_kitchen, open_kitchen_with_pantry, weights_left,
 }
 import ./main { play }
 import ./stock

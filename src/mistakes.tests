@@ -1,10 +1,9 @@
 import test_tabs { css }
 import server/scenarios { TestClient, wait }
 import ./account { new_chef, new_cook, signed_in }
-import ./dates { march }
 import ./helpers {
-  column, correct_delivery, deliver, jump_to, mixed, open_kitchen, open_kitchen_in_los_angeles,
-  seen_contents, weights_left,
+  column, correct_delivery, deliver, jump_to, march, mixed, open_kitchen,
+  open_kitchen_in_los_angeles, seen_contents, weights_left,
 }
 import ./history
 import ./kitchen

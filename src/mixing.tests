@@ -2,8 +2,9 @@ import tasks
 import test_tabs { BrowserTab, css }
 import server/scenarios { wait }
 import ./account { new_cook }
-import ./dates { march }
-import ./helpers { deliver, mix_of, mixed, open_kitchen, wait_until_nearly_midnight, weights_left }
+import ./helpers {
+  deliver, march, mix_of, mixed, open_kitchen, wait_until_nearly_midnight, weights_left,
+}
 import ./main { play }
 import ./splitting
 import ./stock

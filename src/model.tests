@@ -10,11 +10,10 @@ import ../share/weights
 import ./account { new_chef, new_cook, signed_in }
 import ./board
 import ./corrections
-import ./dates { march }
 import ./deliveries { DeliveryDetails }
 import ./foods { FoodDetails }
 import ./freezer { Plan, Process }
-import ./helpers { food_id, mixed, open_kitchen }
+import ./helpers { food_id, march, mixed, open_kitchen }
 import ./history
 import ./labels { NewLabel }
 import ./lineage { Offspring }

@@ -1,4 +1,4 @@
-import ./dates { march }
+import ./helpers { march }
 import ./records { FreezerDays }
 
 // It keeps 3 days, 10 frozen and 2 thawed, and came on March 1.

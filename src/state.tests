@@ -1,6 +1,6 @@
 // These tests break each rule on purpose. The mutations never do, so nothing else would notice if a
 // rule were weakened or removed.
-import ./dates { fresh, march }
+import ./helpers { fresh, march }
 import ./records { Correction, Delivery, Destination, Freezing, Mixture, Origin, Source, Stamp }
 
 const containers_rule = "a container is signed, and how it was made is never rewritten"

@@ -2,9 +2,8 @@
 import test_tabs
 import server/scenarios { wait }
 import ./account { new_cook }
-import ./dates { march }
 import ./helpers {
-  correct_delivery, correct_food, deliver, open_kitchen, open_kitchen_in_los_angeles,
+  correct_delivery, correct_food, deliver, march, open_kitchen, open_kitchen_in_los_angeles,
 }
 import ./main { play }
 import ./stock

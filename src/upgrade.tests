@@ -6,9 +6,7 @@ import server/saved_state
 import server/scenarios { kill, start }
 import server/store
 import ./account { new_cook, signed_in }
-import ./board
-import ./dates { march }
-import ./helpers { change_food, correct_food, freeze }
+import ./helpers { change_food, correct_food, freeze, march, mislabeled }
 import ./history
 import ./main
 import ./records {
@@ -109,22 +107,21 @@ fn play_upgraded(scene: fn()) {
 
 // ## After the upgrade
 
-// Each container's number, and the food on its label if that's wrong.
-fn to_relabel() -> List<(Int, Text)> {
-  in_date = signed_in("manager").send(Server.board.for_today()).use_first
-  in_date.filter(it => it.is_mislabeled).map(it => (it.number, it.labeled_food else ""))
+// Each mislabeled container's number, and the food on its label if that's wrong.
+fn wrong_labels() -> List<(Int, Text)> {
+  mislabeled(signed_in("manager")).map(it => (it.number, it.labeled_food else ""))
 }
 
 test "an older label names the food that its container was at the upgrade" {
   play_upgraded(() => {
-    expect to_relabel() == [(3, "")]
+    expect wrong_labels() == [(3, "")]
     correct_food(signed_in("manager"), 1, "Almond cream")
     correct_food(signed_in("manager"), 5, "Cream")
 
     // A later start isn't another upgrade.
     kill()
     start(["BUILD=new"])
-    expect to_relabel() == [(3, ""), (1, "Cream"), (2, "Cream"), (5, "Almond cream")]
+    expect wrong_labels() == [(3, ""), (1, "Cream"), (2, "Cream"), (5, "Almond cream")]
   })
 }
 
@@ -154,7 +151,7 @@ test "an older kitchen opens as it was, and freezes once the chef has given a fo
       (3, 900, 3, 3), (4, 100, 3, 3), (6, 1000, 4, 6), (1, 800, 6, 1), (2, 100, 6, 1),
       (5, 1000, 6, 5),
     ]
-    expect shelves.all(it => it.condition is :fresh) and to_relabel() == [(3, "")]
+    expect shelves.all(it => it.condition is :fresh) and wrong_labels() == [(3, "")]
     expect ann.send(Server.history.entries(4)).map(it => it.grams) == [100, 100, -100]
     expect ann.send(Server.waste.report(7)).by_food == [Tally { name: "Dip", grams: 100 }]
 
