@@ -1,16 +1,14 @@
-// The scenes' foods keep these days: ordinary, frozen and thawed.
-// Salmon 3, 60 and 2. Butter 20, 90 and 5. Dill 2, 120 and 3. Lettuce 4, and can't be frozen.
+// Freezing and thawing on the day of entry. helpers.tests has the foods' days.
 import tasks
 import test_tabs { css }
 import server/scenarios { TestClient, wait }
 import ./account { new_chef, new_cook, signed_in }
-import ./deliveries { DeliveryDetails }
 import ./foods { FoodDetails }
 import ./freezer_helpers { freeze_and_thaw_salmon, make_salmon_paste, refusal }
 import ./helpers {
-  change_food, correct_delivery, correct_food, deliver, delivery_of, ends, freeze, go_to, jump_to,
-  march, mixed, open_kitchen_with_freezer, processing, seen_contents, thaw, to_discard, to_relabel,
-  weights_left,
+  change_food, clear_days, correct_delivery, correct_food, deliver, deliver_frozen, delivery_of,
+  ends, freeze, go_to, jump_to, march, mixed, open_kitchen_with_freezer, processing, seen_contents,
+  thaw, to_discard, to_relabel, weights_left,
 }
 import ./main { play }
 import ./mistakes
@@ -56,11 +54,11 @@ test "a correction reaches frozen and thawed food, and all that's made from it" 
 test "each of a mixture's ingredients has its own date, frozen and thawed" {
   play(() => {
     var ann = open_kitchen_with_freezer()
-    (butter, dill) = (deliver(ann, "Butter", 1000), deliver(ann, "Dill", 200))
-    expect ends(ann, mixed(ann, "Dill butter", [(butter, 500), (dill, 50)])) == "03-03 Dill #2"
+    (butter, basil) = (deliver(ann, "Butter", 1000), deliver(ann, "Basil", 200))
+    expect ends(ann, mixed(ann, "Basil butter", [(butter, 500), (basil, 50)])) == "03-03 Basil #2"
     expect ends(ann, freeze(ann, 3, 550)) == "05-30 Butter #1"
     ann = go_to("05-30")
-    expect ends(ann, thaw(ann, 4, 200)) == "06-01 Dill #2"
+    expect ends(ann, thaw(ann, 4, 200)) == "06-01 Basil #2"
     ann = go_to("05-31")
     expect to_discard(ann) == [2, 1, 4]
     expect refusal(ann, 4, :thaw).contains("past its last good day")
@@ -69,8 +67,8 @@ test "each of a mixture's ingredients has its own date, frozen and thawed" {
     change_food(chef, "Butter", it => { it.days_frozen = 80 })
     expect [4, 5].all(it => ends(ann, it) == "05-20 Butter #1")
     change_food(chef, "Butter", it => { it.days_frozen = 90 })
-    change_food(chef, "Dill", it => { (it.days_frozen, it.days_thawed) = (none, none) })
-    expect [4, 5].all(it => ends(ann, it) == "03-03 Dill #2")
+    clear_days(chef, "Basil")
+    expect [4, 5].all(it => ends(ann, it) == "03-03 Basil #2")
   })
 }
 
@@ -134,7 +132,7 @@ test "a corrected delivery is still frozen, from its corrected day" {
   play(() => {
     _ = open_kitchen_with_freezer()
     ann = go_to("03-05")
-    _ = ann.send(Server.deliveries.record(delivery_of(ann, "Salmon", 1000), "", true))
+    _ = deliver_frozen(ann, "Salmon", 1000)
     _ = thaw(ann, 1, 100)
     correct_delivery(ann, 1, it => { it.delivered_on = march(1) })
     expect [1, 2].map(it => ends(ann, it)) == ["04-30 Salmon #1", "03-07 Salmon #1"]

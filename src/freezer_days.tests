@@ -1,16 +1,16 @@
-// Freezing and thawing for an earlier day. The foods are those of freezer.tests.
+// Freezing and thawing for an earlier day. helpers.tests has the foods' days.
 import tasks
 import test_tabs { css }
 import time { Date }
 import server/scenarios { TestClient }
 import ./account { new_chef, new_cook, signed_in }
-import ./deliveries
 import ./foods { FoodDetails }
 import ./freezer { Process }
 import ./freezer_helpers { stock_frozen_salmon }
 import ./helpers {
-  correct_delivery, deliver, delivery_of, ends, freeze, go_to, jump_to, march, mixed,
-  open_kitchen_with_freezer, processing, seen_contents, thaw, to_discard, to_relabel, weights_left,
+  correct_delivery, deliver, deliver_frozen, delivery_of, ends, freeze, go_to, jump_to, march,
+  mixed, open_kitchen_with_freezer, processing, seen_contents, thaw, to_discard, to_relabel,
+  weights_left,
 }
 import ./main { play }
 import ./mistakes
@@ -72,14 +72,14 @@ test "a cook takes it back until the end of the day on which they entered it" {
 test "a correction reaches a mixture that was frozen and thawed for earlier days" {
   play(() => {
     var ann = open_kitchen_with_freezer()
-    (butter, dill) = (deliver(ann, "Butter", 1000), deliver(ann, "Dill", 200))
-    _ = mixed(ann, "Dill butter", [(butter, 500), (dill, 50)])
+    (butter, basil) = (deliver(ann, "Butter", 1000), deliver(ann, "Basil", 200))
+    _ = mixed(ann, "Basil butter", [(butter, 500), (basil, 50)])
     expect ends(ann, freeze(go_to("03-02"), 3, 550, on: march(1))) == "05-30 Butter #1"
     ann = go_to("04-10")
-    expect ends(ann, thaw(ann, 4, 200, on: Date.of(2027, 4, 9))) == "04-11 Dill #2"
+    expect ends(ann, thaw(ann, 4, 200, on: Date.of(2027, 4, 9))) == "04-11 Basil #2"
 
     correct_delivery(new_cook("Bo"), 2, it => { it.delivered_on = Date.of(2027, 2, 28) else never })
-    expect [4, 5].map(it => ends(ann, it)) == ["05-30 Butter #1", "04-10 Dill #2"]
+    expect [4, 5].map(it => ends(ann, it)) == ["05-30 Butter #1", "04-10 Basil #2"]
     expect to_relabel(ann) == [5]
   })
 }
@@ -101,9 +101,9 @@ test "nothing is frozen before it was delivered, or thawed before it was frozen"
   play(() => {
     _ = open_kitchen_with_freezer()
     ann = go_to("03-10")
-    (butter, dill) =
-      (deliver(ann, "Butter", 900, days_ago: 5), deliver(ann, "Dill", 90, days_ago: 1))
-    expect mixed(ann, "Dill butter", [(butter, 100), (dill, 10)]) == 3
+    (butter, basil) =
+      (deliver(ann, "Butter", 900, days_ago: 5), deliver(ann, "Basil", 90, days_ago: 1))
+    expect mixed(ann, "Basil butter", [(butter, 100), (basil, 10)]) == 3
     too_early = "A freezing can't be dated before Mar 9, when food in it was delivered."
     expect [2, 3].all(it => wrong_day(ann, it, :freeze, march(8)) == too_early)
 
@@ -112,15 +112,14 @@ test "nothing is frozen before it was delivered, or thawed before it was frozen"
     expect ann.send(Server.splitting.split(1, [100], "")) == [5]
     expect freeze(ann, 5, 100, on: march(7)) == 6
 
-    expect ann.send(Server.deliveries.record(delivery_of(ann, "Salmon", 90, 1), "", true)).number
-      == 7
+    expect deliver_frozen(ann, "Salmon", 90, days_ago: 1) == 7
     for number in [4, 7] {
       expect wrong_day(ann, number, :thaw, march(8))
         == "A thawing can't be dated before Mar 9, when food in it was frozen."
       _ = thaw(ann, number, 10, on: march(9))
     }
 
-    expect [8, 9].map(it => ends(ann, it)) == ["03-11 Dill #2", "03-11 Salmon #7"]
+    expect [8, 9].map(it => ends(ann, it)) == ["03-11 Basil #2", "03-11 Salmon #7"]
   })
 }
 
@@ -134,10 +133,10 @@ test "an earlier day buys no time for a listed mixture, or after a correction" {
     expect ends(ann, freeze(ann, mixed(ann, "Pâté", parts), 180, on: march(7))) == "03-17 Pâté #3"
     expect ends(ann, thaw(ann, 4, 180)) == "03-11 Pâté #3"
 
-    _ = freeze(ann, deliver(ann, "Dill", 90, days_ago: 2), 90, on: march(8))
-    expect ends(ann, thaw(ann, 7, 90)) == "03-12 Dill #6"
+    _ = freeze(ann, deliver(ann, "Basil", 90, days_ago: 2), 90, on: march(8))
+    expect ends(ann, thaw(ann, 7, 90)) == "03-12 Basil #6"
     correct_delivery(ann, 6, it => { it.delivered_on = march(10) })
-    expect ends(ann, 8) == "03-12 Dill #6"
+    expect ends(ann, 8) == "03-12 Basil #6"
   })
 }
 

@@ -2,11 +2,10 @@
 import server/scenarios { TestClient }
 import ../share/weights { Grams }
 import ./account { new_cook }
-import ./deliveries
 import ./freezer { Process }
 import ./helpers {
-  deliver, delivery_of, ends, freeze, go_to, mixed, open_kitchen_with_freezer, processing, thaw,
-  to_discard, weights_left,
+  deliver, deliver_frozen, delivery_of, ends, freeze, go_to, mixed, open_kitchen_with_freezer,
+  processing, thaw, to_discard, weights_left,
 }
 import ./splitting
 import ./stock
@@ -53,7 +52,7 @@ pub fn make_salmon_paste() -> TestClient {
 // #1 arrives frozen on March 1. It's then March 10, and this returns Bo.
 pub fn stock_frozen_salmon(grams: Grams) -> TestClient {
   ann = open_kitchen_with_freezer()
-  _ = ann.send(Server.deliveries.record(delivery_of(ann, "Salmon", grams), "", true))
+  _ = deliver_frozen(ann, "Salmon", grams)
   _ = go_to("03-10")
   new_cook("Bo")
 }

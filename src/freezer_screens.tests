@@ -2,11 +2,10 @@
 import test_tabs { BrowserTab, css }
 import server/scenarios { wait }
 import ./account { new_chef }
-import ./deliveries { DeliveryDetails }
 import ./freezer_helpers { make_salmon_paste }
 import ./helpers {
-  change_food, column, correct_delivery, deliver, delivery_of, freeze, go_to, jump_to, march, mixed,
-  open_kitchen_with_freezer, reason, thaw,
+  change_food, clear_days, column, correct_delivery, deliver, deliver_frozen, delivery_of, freeze,
+  go_to, jump_to, march, mixed, open_kitchen_with_freezer, reason, thaw,
 }
 import ./main { play }
 
@@ -100,7 +99,7 @@ test "the reason for a date says when a freezing or a thawing doesn't count" {
 
     change_food(chef, "Salmon", it => { it.days_frozen = 7 })
     expect reason(tab, 3) == "frozen Mar 1, keeps 7 days frozen, thawed Mar 9 when past that date"
-    change_food(chef, "Salmon", it => { (it.days_frozen, it.days_thawed) = (none, none) })
+    clear_days(chef, "Salmon")
     expect reason(tab, 3)
       == "delivered Mar 1, keeps 3 days; frozen Mar 1, thawed Mar 9, but has no days frozen"
     correct_delivery(ann, 1, it => { it.delivered_on = march(1).plus_days(-4) else never })
@@ -111,7 +110,7 @@ test "the reason for a date says when a freezing or a thawing doesn't count" {
 test "the reason for a date says that a delivery arrived frozen" {
   play(() => {
     ann = open_kitchen_with_freezer()
-    _ = ann.send(Server.deliveries.record(delivery_of(ann, "Salmon", 500), "", true))
+    _ = deliver_frozen(ann, "Salmon", 500)
     tab = ann.open_tab("/containers")
     expect column(tab, 5) == ["Arrived frozen Mar 1, keeps 60 days frozen"]
     correct_delivery(ann, 1, it => { it.printed_date = march(2) })

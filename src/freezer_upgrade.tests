@@ -42,7 +42,7 @@ const old_database = saved_state.Database<OldState>.new()
 fn OldState.add(edit self, made: Stamp, origin: Origin, source: Source, day: Int, labeled: Int) {
   number = @containers.size() + 1
   @containers.insert(number, Container { origin, sources: [source], made, made_on: march(day) })
-  @labels.insert(number, Label { food_id: "dill", day: march(labeled) })
+  @labels.insert(number, Label { food_id: "tarragon", day: march(labeled) })
 }
 
 fn OldState.pour(edit self, made: Stamp, from: Int, into: Int, grams: weights.Grams) {
@@ -52,14 +52,14 @@ fn OldState.pour(edit self, made: Stamp, from: Int, into: Int, grams: weights.Gr
   _ = @containers.update(into, it => { it.poured_in += grams })
 }
 
-// #1 and #4 are dill, #2 and #5 were frozen from them, and #3 and #6 were thawed from those. #3's
+// #1 and #4 are tarragon, #2 and #5 were frozen from them, and #3 and #6 were thawed from those. #3's
 // label is a day out. A new time zone put #5's freezing on the day before its delivery.
 fn OldState.fill(edit self, made: Stamp) {
   @names.insert(made.user_id, "Rosa")
   freezer_days = FreezerDays { frozen: 20, thawed: 3 }
-  @foods.insert("dill", Food { name: "Dill", keeps_days: 2, freezer_days })
+  @foods.insert("tarragon", Food { name: "Tarragon", keeps_days: 2, freezer_days })
   for (number, delivered, frozen) in [(1, 1, 2), (4, 3, 2)] {
-    delivery = Delivery { food_id: "dill", grams: 300, delivered_on: march(delivered) }
+    delivery = Delivery { food_id: "tarragon", grams: 300, delivered_on: march(delivered) }
     freezing = Freezing { frozen_on: :day(march(frozen)) }
     thawed = Source { number, freezing: Freezing { ..freezing, thawed_on: march(4) } }
     @add(made, :delivery(delivery), Source { number }, delivered, labeled: delivered + 2)
@@ -70,7 +70,7 @@ fn OldState.fill(edit self, made: Stamp) {
   }
 }
 
-fn save_old_kitchen(is_dill_cleared: Bool) {
+fn save_old_kitchen(is_tarragon_cleared: Bool) {
   with saved_state.Store = old_database.open(state.store_options) {
     members.add_admin_from_env_with(
       "ADMIN_EMAIL",
@@ -79,8 +79,8 @@ fn save_old_kitchen(is_dill_cleared: Bool) {
       Role.manager.rank(),
       (draft, admin) => {
         draft.state.fill(Stamp { user_id: admin.id, at: draft.tx.now })
-        if is_dill_cleared {
-          _ = draft.state.foods.update("dill", it => { it.freezer_days = none })
+        if is_tarragon_cleared {
+          _ = draft.state.foods.update("tarragon", it => { it.freezer_days = none })
         }
 
         permission = members.allowed_by_app()
@@ -93,7 +93,7 @@ fn save_old_kitchen(is_dill_cleared: Bool) {
 
 fn either_build() -> u8 {
   if Env.get("BUILD") == "new" { return main.main() }
-  save_old_kitchen(Env.get("DILL") == "cleared") catch _ { return 1 }
+  save_old_kitchen(Env.get("TARRAGON") == "cleared") catch _ { return 1 }
   0
 }
 
@@ -107,30 +107,31 @@ test "older freezings and thawings keep their days" with scenarios, test_tabs {
     rosa = signed_in("manager")
     expect weights_left(rosa) == [(2, 200), (3, 100), (5, 200), (6, 100)]
     expect [2, 3, 5, 6].map(it => ends(rosa, it))
-      == ["03-22 Dill #1", "03-05 Dill #1", "03-22 Dill #4", "03-07 Dill #4"]
+      == ["03-22 Tarragon #1", "03-05 Tarragon #1", "03-22 Tarragon #4", "03-07 Tarragon #4"]
     expect to_relabel(rosa) == [3]
 
     tab = rosa.open_tab("/containers/3")
     expect tab.is_visible("frozen Mar 2 with 1 day left, thawed Mar 4")
     tab.visit("/containers/2")
-    expect tab.texts(css(".history .event")) == ["Frozen from Dill #1", "Thawed into Dill #3"]
+    expect tab.texts(css(".history .event"))
+      == ["Frozen from Tarragon #1", "Thawed into Tarragon #3"]
     expect tab.texts(css(".history small")).all(signed => signed.starts_with("Rosa, "))
-    expect ends(rosa, thaw(rosa, 2, 100, on: march(3))) == "03-04 Dill #1"
+    expect ends(rosa, thaw(rosa, 2, 100, on: march(3))) == "03-04 Tarragon #1"
   })
 }
 
 test "a food whose days were cleared earlier keeps its unfrozen dates" with scenarios {
-  settings = main.scene_settings() + ["DILL=cleared"]
+  settings = main.scene_settings() + ["TARRAGON=cleared"]
   scenarios.run(either_build, autostart: false, settings: settings, () => {
     expect scenarios.start_command("").wait_for_exit(10s) == 0
     start(["BUILD=new"])
     rosa = signed_in("manager")
     if each(false, true) {
-      change_food(rosa, "Dill", _ => {})
+      change_food(rosa, "Tarragon", _ => {})
     }
 
     expect [2, 3, 5, 6].map(it => ends(rosa, it))
-      == ["03-03 Dill #1", "03-03 Dill #1", "03-05 Dill #4", "03-05 Dill #4"]
+      == ["03-03 Tarragon #1", "03-03 Tarragon #1", "03-05 Tarragon #4", "03-05 Tarragon #4"]
   })
 }
 

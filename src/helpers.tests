@@ -18,49 +18,52 @@ import ./stock { Contents }
 import ./summaries { Summary }
 
 // ## Kitchens
+// Each lists some of these foods, and returns a cook called Ann.
 
-// Lists a few foods, and returns a cook called Ann.
-pub fn open_kitchen() -> TestClient {
-  list_foods([("Cream", 5), ("Dill", 3), ("Mustard", 90), ("Herb dip", 2)])
-  new_cook("Ann")
+// A food's days, its days frozen and its days thawed.
+table days_of(food: Str) -> (KeepsDays, KeepsDays?, KeepsDays?) {
+  "Almond cream" => (5, none, none)
+  "Basil"        => (2, 120, 3)
+  "Butter"       => (20, 90, 5)
+  "Cream"        => (5, none, none)
+  "Dill"         => (3, none, none)
+  "Flour"        => (400, none, none)
+  "Herb dip"     => (2, none, none)
+  "Lettuce"      => (4, none, none)
+  "Mustard"      => (90, 30, 10)
+  "Oat cream"    => (5, none, none)
+  "Salmon"       => (3, 60, 2)
+  "Salt"         => (700, none, none)
+  "Yeast"        => (400, none, none)
+  else           => never
 }
 
-// The same for a kitchen whose Monday ends at 08:00 on Tuesday in UTC.
+pub fn open_kitchen() -> TestClient { open_kitchen_with(["Cream", "Dill", "Mustard", "Herb dip"]) }
+
+// Its Monday ends at 08:00 on Tuesday in UTC.
 pub fn open_kitchen_in_los_angeles() -> TestClient {
   signed_in("manager").send(Server.kitchen.set_time_zone("America/Los_Angeles"))
-  list_foods([("Mustard", 90), ("Cream", 5), ("Almond cream", 5), ("Oat cream", 5), ("Dill", 2)])
-  new_cook("Ann")
+  open_kitchen_with(["Mustard", "Cream", "Almond cream", "Oat cream", "Basil"])
 }
 
-// The same with foods that can be frozen, apart from the lettuce.
+// All but the lettuce can be frozen.
 pub fn open_kitchen_with_freezer() -> TestClient {
-  open_kitchen_with([
-    ("Salmon", 3, 60, 2), ("Butter", 20, 90, 5), ("Dill", 2, 120, 3), ("Lettuce", 4, none, none),
-  ])
+  open_kitchen_with(["Salmon", "Butter", "Basil", "Lettuce"])
 }
 
-// The same with dry goods, and with mustard, which keeps longer if it isn't frozen.
+// It has dry goods, and mustard, which keeps longer if it isn't frozen.
 pub fn open_kitchen_with_pantry() -> TestClient {
-  open_kitchen_with([
-    ("Butter", 20, 90, 5), ("Mustard", 90, 30, 10), ("Cream", 5, none, none),
-    ("Salt", 700, none, none), ("Flour", 400, none, none), ("Yeast", 400, none, none),
-  ])
+  open_kitchen_with(["Butter", "Mustard", "Cream", "Salt", "Flour", "Yeast"])
 }
 
-fn open_kitchen_with(listed: [(Text, KeepsDays, KeepsDays?, KeepsDays?)]) -> TestClient {
+pub fn open_kitchen_with(names: [Text]) -> TestClient {
   manager = signed_in("manager")
-  for (name, keeps_days, days_frozen, days_thawed) in listed {
+  for name in names {
+    (keeps_days, days_frozen, days_thawed) = days_of(name)
     _ = manager.send(Server.foods.add(FoodDetails { name, keeps_days, days_frozen, days_thawed }))
   }
 
   new_cook("Ann")
-}
-
-fn list_foods(listed: [(Text, KeepsDays)]) {
-  manager = signed_in("manager")
-  for (name, keeps_days) in listed {
-    _ = manager.send(Server.foods.add(FoodDetails { name, keeps_days }))
-  }
 }
 
 // ## Days
@@ -106,6 +109,11 @@ pub fn delivery_of(
 // Returns the new container's number.
 pub fn deliver(cook: TestClient, name: Str, grams: Grams, days_ago: Int = 0) -> Int {
   cook.send(Server.deliveries.record(delivery_of(cook, name, grams, days_ago), "")).number
+}
+
+pub fn deliver_frozen(cook: TestClient, name: Str, grams: Grams, days_ago: Int = 0) -> Int {
+  details = delivery_of(cook, name, grams, days_ago)
+  cook.send(Server.deliveries.record(details, "", arrived_frozen: true)).number
 }
 
 pub fn correct_delivery(cook: TestClient, number: Int, make_edit: fn(edit DeliveryDetails)) {

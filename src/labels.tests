@@ -97,7 +97,7 @@ test "correcting a delivery's food lists its label and its portions', but not a 
     (ann, bo) = (open_kitchen_in_los_angeles(), new_cook("Bo"))
     cream = deliver(ann, "Cream", 2000)
     portion = ann.send(Server.splitting.split(cream, [300], ""))[0]
-    dip = mixed(ann, "Dip", [(cream, 400), (deliver(ann, "Dill", 200), 100)])
+    dip = mixed(ann, "Dip", [(cream, 400), (deliver(ann, "Basil", 200), 100)])
     correct_food(bo, cream, "Almond cream")
     tab = ann.open_tab("/")
     expect relabel_rows(tab) == [

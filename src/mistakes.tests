@@ -3,7 +3,7 @@ import server/scenarios { TestClient, wait }
 import ./account { new_chef, new_cook, signed_in }
 import ./helpers {
   column, correct_delivery, deliver, jump_to, march, mixed, open_kitchen,
-  open_kitchen_in_los_angeles, seen_contents, weights_left,
+  open_kitchen_in_los_angeles, open_kitchen_with, seen_contents, weights_left,
 }
 import ./history
 import ./kitchen
@@ -104,7 +104,7 @@ test "a container isn't finished or taken back if it has been corrected since th
 
 // All of #1 and some of #2 go into #3.
 fn mix_a_sauce(cook: TestClient) -> Int {
-  mixed(cook, "Sauce", [(deliver(cook, "Mustard", 500), 500), (deliver(cook, "Dill", 200), 50)])
+  mixed(cook, "Sauce", [(deliver(cook, "Mustard", 500), 500), (deliver(cook, "Basil", 200), 50)])
 }
 
 test "a cook takes back their mixture in the last minute of the kitchen's day" with test_tabs {
@@ -158,7 +158,7 @@ test "at midnight, an open screen withdraws its offer to take a mixture back" wi
 
 test "a new time zone leaves a mixture its day of mixing" {
   play(() => {
-    ann = open_kitchen()
+    ann = open_kitchen_with(["Mustard", "Basil"])
     sauce = mix_a_sauce(ann)
 
     // It's still Sunday there.

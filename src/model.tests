@@ -450,7 +450,7 @@ fn send(client: TestClient, model: Model, who: Person, step: Step) {
     }
     :deliver_frozen(food, days_ago, pack_days_left) => {
       details = typed(client, model.delivery(who, food, days_ago, pack_days_left))
-      _ = client.send(Server.deliveries.record(details, "", true))
+      _ = client.send(Server.deliveries.record(details, "", arrived_frozen: true))
     }
     :freeze(pick, grams) => send_process(client, model, who, model.at(pick), grams, :freeze)
     :thaw(pick, grams) => send_process(client, model, who, model.at(pick), grams, :thaw)

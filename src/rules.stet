@@ -74,7 +74,8 @@ pub fn counts_itself(before: State, after: State) -> Bool {
 pub fn has_itself(container: Container, number: Int) -> Bool {
   container.origin.whole() is not none
     or container.sources.has(Source { number })
-    or (container.origin is :delivery(_) and container.sources.has(Source.itself(number, true)))
+    or (container.origin is :delivery(_)
+      and container.sources.has(Source.itself(number, arrived_frozen: true)))
 }
 
 // As in `passes_on_sources`, only what's new has to be tested.

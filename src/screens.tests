@@ -58,7 +58,7 @@ pub fn busy_kitchen() -> TestClient {
 // A food, the days it keeps, its weight, how many days ago it came, its supplier and its place.
 const arrivals: List<(Text, Int, Grams, Int, Text, Text)> = [
   ("Crème fraîche", 7, 5000, 3, "Hill Farm Dairy", "Walk-in, dairy"),
-  ("Dill", 4, 250, 3, "Greenleaf", "Walk-in, herbs"),
+  ("Dill", 3, 250, 2, "Greenleaf", "Walk-in, herbs"),
   ("Salmon fillet", 2, 4215, 1, "Harbour Fish", "Fish drawer"),
   ("Lemon juice", 5, 1000, 2, "Greenleaf", "Cold line"),
   ("Dijon mustard", 90, 2000, 20, "Ortiz Wholesale", "Dry store"),

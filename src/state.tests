@@ -206,7 +206,7 @@ test "a delivery or a mixture counts itself" {
   expect broken_rule("ann", db => force_mixture(edit db, [1])) == rule
 
   // Only a delivery arrives frozen.
-  (unfrozen, arrived) = (Source { number: 1 }, Source.itself(2, true))
+  (unfrozen, arrived) = (Source { number: 1 }, Source.itself(2, arrived_frozen: true))
   expect is_allowed("ann", db => force_container(edit db, 2, Container {
     ..cream(2, "ann"),
     sources: [arrived],

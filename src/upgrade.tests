@@ -58,18 +58,18 @@ fn OldState.draw(edit self, made: Stamp, from: Int, to: Destination) {
   }
 }
 
-// #1 is cream, and #2 is a portion of it. #3 is dill, whose label is a day out. #4 is a dip of the
+// #1 is cream, and #2 is a portion of it. #3 is tarragon, whose label is a day out. #4 is a dip of the
 // two, of which half has been thrown out. #5 was recorded as cream, and corrected to almond cream.
 // #6 is salmon.
 fn OldState.fill(edit self, made: Stamp) {
   @names.insert(made.user_id, "Manager")
   @foods.insert("cream", Food { name: "Cream", keeps_days: 5 })
   @foods.insert("almond", Food { name: "Almond cream", keeps_days: 5 })
-  @foods.insert("dill", Food { name: "Dill", keeps_days: 2 })
+  @foods.insert("tarragon", Food { name: "Tarragon", keeps_days: 2 })
   @foods.insert("salmon", Food { name: "Salmon", keeps_days: 3 })
   @add(made, :delivery(delivery_of("cream")), [1], march(6))
   @add(made, :portion(1), [1], march(6))
-  @add(made, :delivery(delivery_of("dill")), [3], march(4))
+  @add(made, :delivery(delivery_of("tarragon")), [3], march(4))
   @add(made, :mixture(Mixture { name: "Dip", food_id: none }), [1, 3, 4], march(3))
   @add(made, :delivery(delivery_of("almond")), [5], march(6))
   @add(made, :delivery(delivery_of("salmon")), [6], march(4))
@@ -128,8 +128,8 @@ test "an older label names the food that its container was at the upgrade" {
 test "an older loss goes on being blamed on whatever sets its container's date" {
   play_upgraded(() => {
     (manager, reporting) = (signed_in("manager"), Server.waste.report(7))
-    expect manager.send(reporting).by_ingredient == [Tally { name: "Dill", grams: 100 }]
-    change_food(manager, "Dill", it => { it.keeps_days = 8 })
+    expect manager.send(reporting).by_ingredient == [Tally { name: "Tarragon", grams: 100 }]
+    change_food(manager, "Tarragon", it => { it.keeps_days = 8 })
     expect manager.send(reporting).by_ingredient == [Tally { name: "Cream", grams: 100 }]
   })
 }

@@ -53,18 +53,18 @@ test "a loss stays with the delivery that set its date, under that one's present
     with scenarios, test_tabs {
   play(() => {
     ann = open_kitchen_in_los_angeles()
-    (cream, dill) = (deliver(ann, "Cream", 2000), deliver(ann, "Dill", 200))
-    dip = mixed(ann, "Dip", [(cream, 400), (dill, 100)])
+    (cream, basil) = (deliver(ann, "Cream", 2000), deliver(ann, "Basil", 200))
+    dip = mixed(ann, "Dip", [(cream, 400), (basil, 100)])
     jump_to("2027-03-04T10:00:00-08:00")
     loss = ann.send(Server.stock.finish(seen_contents(ann, dip), :lost(:past_date)))
-    expect blamed(ann) == ["Dill 500 g"]
+    expect blamed(ann) == ["Basil 500 g"]
 
-    change_food(new_chef("Ines"), "Dill", it => { it.keeps_days = 8 })
+    change_food(new_chef("Ines"), "Basil", it => { it.keeps_days = 8 })
     kill()
     start([])
-    expect blamed(ann) == ["Dill 500 g"]
+    expect blamed(ann) == ["Basil 500 g"]
 
-    correct_food(new_cook("Bo"), dill, "Almond cream")
+    correct_food(new_cook("Bo"), basil, "Almond cream")
     expect blamed(ann) == ["Almond cream 500 g"]
 
     ann.send(Server.mistakes.take_back_draw(loss))
