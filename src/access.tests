@@ -5,17 +5,17 @@ import server/scenarios { TestClient, anonymous }
 import server/two_worlds
 import ../share/losses { Loss }
 import ../share/values { ShortText }
-import ./account { new_chef, new_cook, signed_in }
+import ./account_helpers { id_of, invited, new_chef, new_cook, signed_in }
 import ./deliveries { DeliveryDetails }
 import ./foods { FoodDetails }
 import ./helpers { correct_delivery, delivery_of, freeze, march, mixed, seen_contents, thaw }
-import ./main { play }
-import ./people { id_of, invited }
 import ./kitchen
-import ./splitting
-import ./mixing
-import ./stock { Fate }
+import ./main { play }
 import ./mistakes
+import ./mixing
+import ./people
+import ./splitting
+import ./stock { Fate }
 
 // This finds each export by itself. Everyone works on the same data, so what it tests is the roles.
 test "each route refuses those that it isn't for" with scenarios {

@@ -1,38 +1,11 @@
-// Scenes get their users from `new_cook`, `new_chef` and `signed_in`.
 import tasks
-import test_tabs { BrowserTab, css, open_tab }
-import server/scenarios {
-  Checkpoint, TestClient, anonymous, as_user, becomes_true, checkpoint, kill, last_as_reply, start,
-}
+import test_tabs { css, open_tab }
+import server/scenarios { TestClient, checkpoint, kill, start }
+import ./account_helpers { joins_by, mailed_code, new_cook, sign_in_by_form, signed_in }
 import ./helpers { deliver, open_kitchen }
 import ./main { play }
-import ./people { invited }
-import ./reset
+import ./people
 import ./roles { Role }
-
-pub fn new_cook(name: Str) -> TestClient { invited(name, :cook).0 }
-pub fn new_chef(name: Str) -> TestClient { invited(name, :chef).0 }
-
-// Returns the code in the newest mail to them, which starts with that or with a link that ends in
-// it.
-pub fn mailed_code(name: Str, since: Checkpoint) -> Text {
-  to_them: Text = "MAIL {name.lower_ascii()}@example.com"
-  expect becomes_true(20s, () => not since.outgoing_calls(to_them).is_empty())
-  line = copy last_as_reply(since.outgoing_calls(to_them)).body.lines()[0]
-  Text(line.cut('#').1 else line)
-}
-
-// The settings in `play` add a manager, who is `signed_in("manager")`.
-pub fn signed_in(name: Str) -> TestClient {
-  signing_in = Server.account.sign_in("{name}@example.com", "a-password")
-  as_user(name).with_login(anonymous().post_call(signing_in))
-}
-
-pub fn sign_in_by_form(tab: BrowserTab, name: Str, password: Str) {
-  tab.type("Email", "{name}@example.com")
-  tab.type("Password", password)
-  tab.click("Sign in")
-}
 
 test "signing in takes the right password, which its owner can change" with scenarios, test_tabs {
   play(() => {
@@ -102,7 +75,7 @@ test "whatever its role, an account can give its name just when it's called Mana
   play(() => {
     (manager, since) = (signed_in("manager"), checkpoint())
     manager.send(Server.people.invite(name, "bo@example.com", role))
-    anonymous().send(Server.reset.set_password(mailed_code("bo", since), "a-password"))
+    expect joins_by(mailed_code("bo", since))
     tab = signed_in("bo").open_tab("/")
     expect tab.is_visible("give your name") == (name == "Manager")
     tab.visit("/account")

@@ -1,6 +1,6 @@
 import test_tabs { css }
 import server/scenarios { becomes_true }
-import ./account { new_cook }
+import ./account_helpers { new_cook }
 import ./helpers { deliver, mixed, open_kitchen }
 import ./main { play }
 import ./splitting

@@ -1,7 +1,7 @@
 // What becomes of frozen and thawed food when a chef clears its food's days frozen and thawed.
 import test_tabs
 import server/scenarios { TestClient, kill, start }
-import ./account { new_chef }
+import ./account_helpers { new_chef }
 import ./helpers {
   change_food, clear_days, deliver, ends, freeze, go_to, mixed, open_kitchen_with_pantry, reason,
   thaw, to_discard, to_relabel,

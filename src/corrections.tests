@@ -1,6 +1,6 @@
 import test_tabs { css }
 import server/scenarios { TestClient, becomes_true, wait }
-import ./account { new_cook, signed_in }
+import ./account_helpers { new_cook, signed_in }
 import ./foods { FoodDetails }
 import ./helpers {
   column, correct_delivery, deliver, delivery_of, food_id, march, mixed, open_kitchen, weights_left,

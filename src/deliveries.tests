@@ -1,9 +1,9 @@
 import test_tabs { css }
 import server/scenarios { kill, start, wait }
-import ./account { signed_in }
+import ./account_helpers { signed_in }
+import ./foods
 import ./helpers { column, deliver, delivery_of, food_id, open_kitchen }
 import ./main { play }
-import ./foods
 import ./stock
 
 with scenarios

@@ -1,6 +1,6 @@
 import test_tabs { css }
 import server/scenarios
-import ./account { new_chef, new_cook }
+import ./account_helpers { new_chef, new_cook }
 import ./helpers { column, deliver, march, mixed, open_kitchen }
 import ./main { play }
 import ./mixing

@@ -2,7 +2,7 @@
 import tasks
 import test_tabs { css }
 import server/scenarios { TestClient, wait }
-import ./account { new_chef, new_cook, signed_in }
+import ./account_helpers { new_chef, new_cook, signed_in }
 import ./foods { FoodDetails }
 import ./freezer_helpers { freeze_and_thaw_salmon, make_salmon_paste, refusal }
 import ./helpers {

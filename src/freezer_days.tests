@@ -3,7 +3,8 @@ import tasks
 import test_tabs { css }
 import time { Date }
 import server/scenarios { TestClient }
-import ./account { new_chef, new_cook, signed_in }
+import ../share/weights { Grams }
+import ./account_helpers { new_chef, new_cook, signed_in }
 import ./foods { FoodDetails }
 import ./freezer { Process }
 import ./freezer_helpers { stock_frozen_salmon }
@@ -12,11 +13,10 @@ import ./helpers {
   mixed, open_kitchen_with_freezer, processing, seen_contents, thaw, to_discard, to_relabel,
   weights_left,
 }
+import ./kitchen
 import ./main { play }
 import ./mistakes
 import ./splitting
-import ../share/weights { Grams }
-import ./kitchen
 
 with scenarios
 

@@ -1,7 +1,7 @@
 // Choosing the day in the form for a freezing or a thawing.
 import test_tabs { BrowserTab, css }
 import server/scenarios { TestClient, wait }
-import ./account { new_chef, signed_in }
+import ./account_helpers { new_chef, signed_in }
 import ./freezer_helpers { stock_frozen_salmon }
 import ./helpers {
   change_food, deliver, ends, go_to, jump_to, open_kitchen_with_freezer, to_discard, weights_left,

@@ -1,7 +1,7 @@
 // The stories that several of the freezer's test files begin with. Each checks its own steps.
 import server/scenarios { TestClient }
 import ../share/weights { Grams }
-import ./account { new_cook }
+import ./account_helpers { new_cook }
 import ./freezer { Process }
 import ./helpers {
   deliver, deliver_frozen, delivery_of, ends, freeze, go_to, mixed, open_kitchen_with_freezer,

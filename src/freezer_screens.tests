@@ -1,7 +1,7 @@
 // How the screens show frozen and thawed food.
 import test_tabs { BrowserTab, css }
 import server/scenarios { wait }
-import ./account { new_chef }
+import ./account_helpers { new_chef }
 import ./freezer_helpers { make_salmon_paste }
 import ./helpers {
   change_food, clear_days, column, correct_delivery, deliver, deliver_frozen, delivery_of, freeze,

@@ -6,17 +6,16 @@ import server/password_reset
 import server/saved_state
 import server/scenarios { checkpoint, start }
 import server/store
-import ./account { mailed_code, signed_in }
+import ../share/weights
+import ./account_helpers { id_of, invited, joins_by, mailed_code, signed_in }
 import ./helpers { change_food, ends, jump_to, march, thaw, to_relabel, weights_left }
-import ./invitations { joins_by }
 import ./main
-import ./people { id_of, invited }
+import ./people
 import ./records {
   Container, Delivery, Draw, Food, FreezerDays, Freezing, Label, Origin, Source, Stamp,
 }
 import ./roles { Role }
 import ./state { UserName }
-import ../share/weights
 
 // ## A stand-in for that release, whose rows had the same form
 

@@ -5,7 +5,7 @@ import time { Date }
 import server/scenarios { TestClient, move_clock, wait }
 import ../share/values { KeepsDays }
 import ../share/weights { Grams }
-import ./account { new_cook, signed_in }
+import ./account_helpers { new_cook, signed_in }
 import ./board
 import ./corrections
 import ./deliveries { DeliveryDetails }

@@ -1,9 +1,9 @@
 import test_tabs { css }
 import server/scenarios { becomes_true, wait }
-import ./account { new_cook, signed_in }
+import ./account_helpers { new_cook, signed_in }
 import ./helpers { correct_delivery, deliver, open_kitchen, weights_left }
-import ./main { play }
 import ./kitchen
+import ./main { play }
 
 with scenarios, test_tabs
 

@@ -2,10 +2,9 @@
 // people try their links, and compares the server with a plain model.
 import random
 import server/scenarios { TestClient, checkpoint }
-import ./account { mailed_code, signed_in }
-import ./invitations { joins_by, send_invitation }
+import ./account_helpers { id_of, joins_by, mailed_code, send_invitation, signed_in }
 import ./main { play }
-import ./people { id_of }
+import ./people
 import ./roles { Role }
 
 data Link { name: Text, sender: Text, code: Text }

@@ -1,6 +1,6 @@
 import test_tabs { css, open_blank_tab }
 import server/scenarios { becomes_true, wait }
-import ./account { new_chef, sign_in_by_form }
+import ./account_helpers { new_chef, sign_in_by_form }
 import ./helpers { deliver, open_kitchen, wait_until_nearly_midnight }
 import ./main { play }
 

@@ -1,6 +1,6 @@
 import test_tabs { BrowserTab, css }
 import server/scenarios { TestClient, wait }
-import ./account { new_chef, new_cook }
+import ./account_helpers { new_chef, new_cook }
 import ./helpers {
   change_food, correct_delivery, correct_food, deliver, food_id, march, mixed, open_kitchen,
   open_kitchen_in_los_angeles,

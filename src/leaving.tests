@@ -1,7 +1,7 @@
 // The page warns someone who leaves it just when a change of theirs hasn't been confirmed.
 import test_tabs { BrowserTab }
 import server/scenarios { wait }
-import ./account { signed_in }
+import ./account_helpers { signed_in }
 import ./helpers {
   correct_delivery, deliver, freeze, march, open_kitchen, open_kitchen_with_pantry, weights_left,
 }

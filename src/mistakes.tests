@@ -1,6 +1,6 @@
 import test_tabs { css }
 import server/scenarios { TestClient, wait }
-import ./account { new_chef, new_cook, signed_in }
+import ./account_helpers { new_chef, new_cook, signed_in }
 import ./helpers {
   column, correct_delivery, deliver, jump_to, march, mixed, open_kitchen,
   open_kitchen_in_los_angeles, open_kitchen_with, seen_contents, weights_left,

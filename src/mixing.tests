@@ -1,7 +1,7 @@
 import tasks
 import test_tabs { BrowserTab, css }
 import server/scenarios { wait }
-import ./account { new_cook }
+import ./account_helpers { new_cook }
 import ./helpers {
   deliver, march, mix_of, mixed, open_kitchen, wait_until_nearly_midnight, weights_left,
 }

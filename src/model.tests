@@ -7,7 +7,7 @@ import server/scenarios { TestClient, wait }
 import ../share/losses { Loss }
 import ../share/values { KeepsDays }
 import ../share/weights
-import ./account { new_chef, new_cook, signed_in }
+import ./account_helpers { new_chef, new_cook, signed_in }
 import ./board
 import ./corrections
 import ./deliveries { DeliveryDetails }

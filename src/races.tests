@@ -3,7 +3,8 @@
 import calls { Edit }
 import tasks
 import server/scenarios
-import ./account { new_chef }
+import ./account_helpers { new_chef }
+import ./board
 import ./corrections
 import ./deliveries { DeliveryDetails }
 import ./helpers { deliver, delivery_of, mix_of, open_kitchen, seen_contents, weights_left }
@@ -11,7 +12,6 @@ import ./main { play }
 import ./mistakes
 import ./splitting
 import ./stock
-import ./board
 
 with scenarios
 

@@ -1,6 +1,7 @@
 import test_tabs { open_tab }
 import server/scenarios { anonymous, checkpoint }
-import ./account { new_cook, mailed_code, sign_in_by_form }
+import ./account
+import ./account_helpers { mailed_code, new_cook, sign_in_by_form }
 import ./main { play }
 
 test "a mailed link replaces a forgotten password, and works once" with scenarios, test_tabs {

@@ -2,7 +2,7 @@
 import test_tabs { css }
 import server/scenarios { TestClient }
 import ../share/weights { Grams }
-import ./account { new_chef, new_cook }
+import ./account_helpers { new_chef, new_cook }
 import ./deliveries { DeliveryDetails }
 import ./foods { FoodDetails }
 import ./helpers { change_food, delivery_of, freeze, mixed, thaw }

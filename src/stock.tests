@@ -1,7 +1,7 @@
 import tasks
 import test_tabs
 import server/scenarios
-import ./account { new_cook }
+import ./account_helpers { new_cook }
 import ./helpers { column, deliver, open_kitchen, seen_contents, weights_left }
 import ./main { play }
 

@@ -1,13 +1,13 @@
 // A screen follows what the other cooks do, so it can change between a look and a press.
 import test_tabs
 import server/scenarios { wait }
-import ./account { new_cook }
+import ../share/weights
+import ./account_helpers { new_cook }
 import ./helpers {
   correct_delivery, correct_food, deliver, march, open_kitchen, open_kitchen_in_los_angeles,
 }
 import ./main { play }
 import ./stock
-import ../share/weights
 
 test "no button saves a weight or a date that came after the cook looked"
     with scenarios, test_tabs {

@@ -5,7 +5,8 @@ import server/members
 import server/saved_state
 import server/scenarios { kill, start }
 import server/store
-import ./account { new_cook, signed_in }
+import ./account
+import ./account_helpers { new_cook, signed_in }
 import ./helpers { change_food, correct_food, freeze, march, mislabeled }
 import ./history
 import ./main
@@ -13,8 +14,8 @@ import ./records {
   ContainerV1, Correction, Delivery, Destination, Draw, Food, Mixture, Origin, Stamp,
 }
 import ./roles { Role }
-import ./stock
 import ./state { UserName }
+import ./stock
 import ./waste { Tally }
 
 with scenarios

@@ -1,7 +1,7 @@
 import random
 import test_tabs { BrowserTab, css }
 import server/scenarios { TestClient, kill, start, wait }
-import ./account { new_chef, new_cook }
+import ./account_helpers { new_chef, new_cook }
 import ./foods { FoodDetails }
 import ./helpers {
   change_food, correct_food, deliver, jump_to, mixed, open_kitchen, open_kitchen_in_los_angeles,
