@@ -1,112 +1,19 @@
-// Starts the server on a kitchen that was saved when a label was just a day, a loss had no
-// blame, and there was no freezer.
-import time { Date }
-import server/members
-import server/saved_state
-import server/scenarios { kill, start }
-import server/store
+// Starts the server on the kitchens in old_kitchens.tests, which says what each container is.
+import test_tabs { css }
+import server/scenarios { checkpoint, kill }
 import ./account
-import ./account_helpers { new_cook, signed_in }
-import ./helpers { change_food, correct_food, freeze, march, mislabeled }
-import ./history
-import ./main
-import ./records {
-  ContainerV1, Correction, Delivery, Destination, Draw, Food, Mixture, Origin, Stamp,
+import ./account_helpers { id_of, invited, joins_by, mailed_code, new_cook, signed_in }
+import ./helpers {
+  change_food, correct_food, ends, freeze, jump_to, march, mislabeled, thaw, to_relabel,
+  weights_left,
 }
-import ./roles { Role }
-import ./state { UserName }
+import ./history
+import ./old_kitchens { OldKitchen, play_before_upgrade, play_upgraded, start_new_build }
+import ./people
 import ./stock
 import ./waste { Tally }
 
 with scenarios
-
-// ## A stand-in for that release
-
-type OldState {
-  names: store.Table<Text, UserName> = store.Table(),
-  foods: store.Table<Text, Food> = store.Table(),
-  containers: store.Table<Int, ContainerV1> = store.Table(),
-  draws: store.Table<Text, Draw> = store.Table(),
-  labels: store.Table<Int, Date> = store.Table(),
-  time_zone: Text? = none,
-}
-
-OldState is store.Tables
-
-OldState is saved_state.Stored {
-  keeps_members = true
-  keeps_jobs = true
-  fn rules(_before: OldState, _after: OldState, edit _tx: saved_state.Tx) {}
-}
-
-const old_database = saved_state.Database<OldState>.new()
-
-fn delivery_of(food_id: Str) -> Delivery {
-  Delivery { food_id, grams: 1000, delivered_on: march(1) }
-}
-
-fn OldState.add(edit self, made: Stamp, origin: Origin, sources: List<Int>, labeled: Date) {
-  number = @containers.size() + 1
-  @containers.insert(number, ContainerV1 { origin, sources, made, made_on: march(1) })
-  @labels.insert(number, labeled)
-}
-
-fn OldState.draw(edit self, made: Stamp, from: Int, to: Destination) {
-  @draws.insert("{@draws.size()}", Draw { from, to, grams: 100, made, made_on: march(1) })
-  _ = @containers.update(from, it => { it.taken += 100 })
-  if to is :container(into) {
-    _ = @containers.update(into, it => { it.poured_in += 100 })
-  }
-}
-
-// #1 is cream, and #2 is a portion of it. #3 is tarragon, whose label is a day out. #4 is a dip of the
-// two, of which half has been thrown out. #5 was recorded as cream, and corrected to almond cream.
-// #6 is salmon.
-fn OldState.fill(edit self, made: Stamp) {
-  @names.insert(made.user_id, "Manager")
-  @foods.insert("cream", Food { name: "Cream", keeps_days: 5 })
-  @foods.insert("almond", Food { name: "Almond cream", keeps_days: 5 })
-  @foods.insert("tarragon", Food { name: "Tarragon", keeps_days: 2 })
-  @foods.insert("salmon", Food { name: "Salmon", keeps_days: 3 })
-  @add(made, :delivery(delivery_of("cream")), [1], march(6))
-  @add(made, :portion(1), [1], march(6))
-  @add(made, :delivery(delivery_of("tarragon")), [3], march(4))
-  @add(made, :mixture(Mixture { name: "Dip", food_id: none }), [1, 3, 4], march(3))
-  @add(made, :delivery(delivery_of("almond")), [5], march(6))
-  @add(made, :delivery(delivery_of("salmon")), [6], march(4))
-  for (from, into) in [(1, 2), (1, 4), (3, 4)] { @draw(made, from, :container(into)) }
-  @draw(made, 4, :lost(:past_date))
-  correction = Correction { was: delivery_of("cream"), now: delivery_of("almond"), made }
-  _ = @containers.update(5, it => it.corrections.push(correction))
-}
-
-fn save_old_kitchen() {
-  with saved_state.Store = old_database.open(state.store_options) {
-    members.add_admin_from_env_with(
-      "ADMIN_EMAIL",
-      "ADMIN_PASSWORD",
-      old_database,
-      Role.manager.rank(),
-      (draft, admin) => draft.state.fill(Stamp { user_id: admin.id, at: draft.tx.now }),
-    )
-  }
-}
-
-fn either_build() -> u8 {
-  if Env.get("BUILD") == "new" { return main.main() }
-  save_old_kitchen() catch _ { return 1 }
-  0
-}
-
-fn play_upgraded(scene: fn()) {
-  scenarios.run(either_build, autostart: false, settings: main.scene_settings(), () => {
-    expect scenarios.start_command("").wait_for_exit(10s) == 0
-    start(["BUILD=new"])
-    scene()
-  })
-}
-
-// ## After the upgrade
 
 // Each mislabeled container's number, and the food on its label if that's wrong.
 fn wrong_labels() -> List<(Int, Text)> {
@@ -114,20 +21,20 @@ fn wrong_labels() -> List<(Int, Text)> {
 }
 
 test "an older label names the food that its container was at the upgrade" {
-  play_upgraded(() => {
+  play_upgraded(:no_freezer, () => {
     expect wrong_labels() == [(3, "")]
     correct_food(signed_in("manager"), 1, "Almond cream")
     correct_food(signed_in("manager"), 5, "Cream")
 
     // A later start isn't another upgrade.
     kill()
-    start(["BUILD=new"])
+    start_new_build()
     expect wrong_labels() == [(3, ""), (1, "Cream"), (2, "Cream"), (5, "Almond cream")]
   })
 }
 
 test "an older loss goes on being blamed on whatever sets its container's date" {
-  play_upgraded(() => {
+  play_upgraded(:no_freezer, () => {
     (manager, reporting) = (signed_in("manager"), Server.waste.report(7))
     expect manager.send(reporting).by_ingredient == [Tally { name: "Tarragon", grams: 100 }]
     change_food(manager, "Tarragon", it => { it.keeps_days = 8 })
@@ -136,7 +43,7 @@ test "an older loss goes on being blamed on whatever sets its container's date" 
 }
 
 test "an older kitchen's Manager gives a name, which their entries then show" {
-  play_upgraded(() => {
+  play_upgraded(:no_freezer, () => {
     (manager, reading) = (signed_in("manager"), Server.history.entries(5))
     expect manager.send(reading).map(it => it.by.name) == ["Manager", "Manager"]
     manager.send(Server.account.give_name("Rosa Marin"))
@@ -145,7 +52,7 @@ test "an older kitchen's Manager gives a name, which their entries then show" {
 }
 
 test "an older kitchen opens as it was, and freezes once the chef has given a food its days" {
-  play_upgraded(() => {
+  play_upgraded(:no_freezer, () => {
     (manager, ann) = (signed_in("manager"), new_cook("Ann"))
     shelves = ann.send(Server.stock.on_shelves())
     expect shelves.map(it => (it.number, it.grams_left, it.last_day.day, it.cause.number)) == [
@@ -163,5 +70,46 @@ test "an older kitchen opens as it was, and freezes once the chef has given a fo
       and e.kind is :forbidden
     change_food(manager, "Salmon", it => { (it.days_frozen, it.days_thawed) = (60, 2) })
     expect "{ann.send(Server.stock.one(freeze(ann, 6, 1000))).last_day}" == "2027-04-30"
+  })
+}
+
+test "older freezings and thawings keep their days" with test_tabs {
+  play_upgraded(:early_freezer, () => {
+    jump_to("2027-03-05T09:00:00Z")
+    rosa = signed_in("manager")
+    expect weights_left(rosa) == [(2, 200), (3, 100), (5, 200), (6, 100)]
+    expect [2, 3, 5, 6].map(it => ends(rosa, it))
+      == ["03-22 Tarragon #1", "03-05 Tarragon #1", "03-22 Tarragon #4", "03-07 Tarragon #4"]
+    expect to_relabel(rosa) == [3]
+
+    tab = rosa.open_tab("/containers/3")
+    expect tab.is_visible("frozen Mar 2 with 1 day left, thawed Mar 4")
+    tab.visit("/containers/2")
+    expect tab.texts(css(".history .event"))
+      == ["Frozen from Tarragon #1", "Thawed into Tarragon #3"]
+    expect tab.texts(css(".history small")).all(signed => signed.starts_with("Rosa, "))
+    expect ends(rosa, thaw(rosa, 2, 100, on: march(3))) == "03-04 Tarragon #1"
+  })
+}
+
+test "a food whose days were cleared earlier keeps its unfrozen dates" {
+  play_upgraded(:days_cleared, () => {
+    rosa = signed_in("manager")
+    if each(false, true) {
+      change_food(rosa, "Tarragon", _ => {})
+    }
+
+    expect [2, 3, 5, 6].map(it => ends(rosa, it))
+      == ["03-03 Tarragon #1", "03-03 Tarragon #1", "03-05 Tarragon #4", "03-05 Tarragon #4"]
+  })
+}
+
+test "an older invitation stays open, whoever is disabled" {
+  play_before_upgrade(each(OldKitchen.no_freezer, :early_freezer), () => {
+    since = checkpoint()  // Cy's link is mailed as the server starts.
+    start_new_build()
+    (link, (pat, _)) = (mailed_code("Cy", since), invited("Pat", :manager))
+    pat.send(Server.people.set_disabled(id_of(pat, "manager"), true))
+    expect joins_by(link)
   })
 }
