@@ -1,6 +1,5 @@
 """What the scripts share: starting the built server, and calling it as the page would."""
 import contextlib
-import datetime
 import http.client
 import json
 import os
@@ -42,16 +41,6 @@ def sign_in_once_started():
             del this_thread.connection
             time.sleep(0.1)
     raise TimeoutError("The server didn't start.")
-
-
-def day_before(days):
-    today = datetime.date.fromisoformat(call("kitchen/calendar")["today"])
-    return str(today - datetime.timedelta(days))
-
-
-def deliver(food_id, kilograms, days_ago=0):
-    details = {"food_id": food_id, "weight": kilograms, "delivered_on": day_before(days_ago)}
-    return call("deliveries/record", details=details, place="")["number"]
 
 
 @contextlib.contextmanager
