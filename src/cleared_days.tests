@@ -1,10 +1,10 @@
 // What becomes of frozen and thawed food when a chef clears its food's days frozen and thawed.
-import test_tabs
+import test_tabs { css }
 import server/scenarios { TestClient, kill, start }
 import ./account_helpers { new_chef }
 import ./helpers {
-  change_food, clear_days, deliver, ends, freeze, go_to, mixed, open_kitchen_with_pantry, reason,
-  thaw, to_discard, to_relabel,
+  change_food, clear_days, correct_food, deliver, deliver_frozen, ends, freeze, go_to, mixed,
+  open_kitchen_with_pantry, reason, thaw, to_discard, to_relabel,
 }
 import ./main { play }
 import ./stock
@@ -78,5 +78,26 @@ test "cleared days outlast other edits, and only the latest ones count" {
     change_food(chef, "Salted butter", it => { (it.days_frozen, it.days_thawed) = (30, 7) })
     clear_days(chef, "Salted butter")
     expect [2, 3].map(it => ends(ann, it)) == ["03-31 Salted butter #1", "03-09 Salted butter #1"]
+  })
+}
+
+test "a frozen delivery that's corrected to a food with cleared days is dated by those"
+    with test_tabs {
+  play(() => {
+    ann = open_kitchen_with_pantry()
+    clear_days(new_chef("Ines"), "Mustard")
+    _ = thaw(ann, deliver_frozen(ann, "Butter", 1000), 200)
+    expect [1, 2].map(it => ends(ann, it)) == ["05-30 Butter #1", "03-06 Butter #1"]
+
+    correct_food(ann, 1, "Mustard")
+    expect ann.send(Server.stock.one(1)).condition is :frozen
+    expect [1, 2].map(it => ends(ann, it)) == ["03-31 Mustard #1", "03-11 Mustard #1"]
+    (tab, cleared) = (ann.open_tab("/"), "by the days that were cleared")
+    expect tab.texts(css(".relabel .why")) == [
+      "Change Butter to Mustard, and Mar 6 to Thu Mar 11",
+      "Change Butter to Mustard, and May 30 to Wed Mar 31",
+    ]
+    expect reason(tab, 1) == "arrived frozen Mar 1, keeps 30 days frozen, {cleared}"
+    expect reason(tab, 2) == "arrived frozen Mar 1, thawed Mar 1, keeps 10 days thawed, {cleared}"
   })
 }

@@ -1,7 +1,9 @@
 import test_tabs { css }
 import server/scenarios
 import ./account_helpers { new_chef, new_cook }
-import ./helpers { column, deliver, march, mixed, open_kitchen }
+import ./helpers {
+  column, deliver, ends, freeze, march, mixed, open_kitchen, open_kitchen_with_pantry,
+}
 import ./main { play }
 import ./mixing
 import ./stock
@@ -142,4 +144,26 @@ test "a saved list that has two foods which read the same still finds each" {
   var db = State {}
   for name in ["Herb dip", "Herb  dip"] { db.foods.insert(name, Food { name, keeps_days: 2 }) }
   for name in ["Herb dip", "Herb  dip"] { expect free_name(db, name, name) == name }
+}
+
+test "a retired food can still be frozen, and is delivered again once it's brought back"
+    with scenarios, test_tabs {
+  play(() => {
+    ann = open_kitchen_with_pantry()
+    expect deliver(ann, "Butter", 1000) == 1
+    foods_tab = new_chef("Ines").open_tab("/foods")
+    foods_tab.click("Retire Butter")
+    expect ends(ann, freeze(ann, 1, 400)) == "05-30 Butter #1"
+
+    tab = ann.open_tab("/deliveries")
+    tab.type("Food", "Butter")
+    expect tab.is_visible("The chef hasn't listed that food.")
+
+    foods_tab.click("Bring back Butter")
+    tab.reload()
+    tab.type("Food", "Butter")
+    tab.type("Weight in kg", "1")
+    tab.click("Record delivery")
+    expect ends(ann, 3) == "03-21 Butter #3"
+  })
 }

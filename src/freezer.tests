@@ -7,8 +7,8 @@ import ./foods { FoodDetails }
 import ./freezer_helpers { freeze_and_thaw_salmon, make_salmon_paste, refusal }
 import ./helpers {
   change_food, clear_days, correct_delivery, correct_food, deliver, deliver_frozen, delivery_of,
-  ends, freeze, go_to, jump_to, march, mixed, open_kitchen_with_freezer, processing, seen_contents,
-  thaw, to_discard, to_relabel, weights_left,
+  ends, freeze, go_to, jump_to, march, mixed, open_kitchen_with_freezer, open_kitchen_with_pantry,
+  processing, seen_contents, thaw, to_discard, to_relabel, weights_left,
 }
 import ./main { play }
 import ./mistakes
@@ -232,5 +232,17 @@ test "a press is stopped once if the new date changes on the cook's screen" with
     expect weights_left(ann) == [(2, 500)]
     tab.click("Thaw it")
     expect ends(ann, 3) == "03-01 Salmon #1"
+  })
+}
+
+test "the refusal names each food that can't be frozen once" with test_tabs {
+  play(() => {
+    ann = open_kitchen_with_pantry()
+    for food in ["Cream", "Cream", "Salt", "Butter"] { _ = deliver(ann, food, 1000) }
+    tab = ann.open_tab("/containers/{mixed(ann, "Base", [(1, 100), (2, 100), (3, 100), (4, 100)])}")
+    tab.click("Freeze")
+    expect tab.is_visible(
+      "Base #5 can't be frozen, since the chef has given no days frozen for Cream or Salt."
+    )
   })
 }

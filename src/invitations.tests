@@ -1,9 +1,11 @@
-// What becomes of open invitations when their sender is disabled or demoted.
+// What becomes of open invitations when they're deleted, or their sender is disabled or demoted.
 import tasks
 import test_tabs
 import server/scenarios { TestClient, anonymous, checkpoint, kill, start, wait }
 import ./account
-import ./account_helpers { id_of, invited, joins_by, mailed_code, send_invitation, signed_in }
+import ./account_helpers {
+  id_of, invited, joins_by, mailed_code, new_chef, new_cook, send_invitation, signed_in,
+}
 import ./main { play }
 import ./people
 import ./reset
@@ -105,5 +107,18 @@ test "no invitation stays open if it's sent or accepted just as its sender is re
       expect are_done[0] and listed(pat).has("Cy") == are_done[2]
       expect pat.send(Server.people.list()).all(it => not it.is_invited)
     })
+  })
+}
+
+test "a chef deletes an open invitation, which ends its link and frees its address" with test_tabs {
+  play(() => {
+    (_, ines) = (new_cook("Ann"), new_chef("Ines"))
+    first_link = send_invitation(ines, "Cy", :cook)
+    tab = ines.open_tab("/people")
+    expect tab.is_visible("Disable ann@example.com")
+      and not tab.is_visible("Delete ann@example.com")
+    tab.click("Delete cy@example.com")
+    expect not tab.screen().contains("cy@example.com") and not joins_by(first_link)
+    expect joins_by(send_invitation(ines, "Cy", :cook))
   })
 }

@@ -1,14 +1,15 @@
 import random
 import test_tabs { BrowserTab, css }
-import server/scenarios { TestClient }
+import server/scenarios { TestClient, wait }
+import ../share/weights
 import ./helpers {
-  deliver, freeze, mixed, open_kitchen, open_kitchen_with_pantry, seen_contents, thaw, weights_left,
+  column, deliver, freeze, mixed, open_kitchen, open_kitchen_with_pantry, seen_contents, thaw,
+  weights_left,
 }
 import ./main { play }
 import ./mistakes
 import ./splitting
 import ./stock
-import ../share/weights
 
 test "a container shows each thing that limits it, and all that was made from it"
     with scenarios, test_tabs {
@@ -116,3 +117,33 @@ test "a page that isn't there shows the first or the last" with scenarios, test_
     expect (shown[0], shown.size) == (first, count)
   })
 }
+
+test "empty portions are paged and searched, and follow what's taken back"
+    with scenarios, test_tabs {
+  play(() => {
+    ann = open_kitchen_with_pantry()
+    _ = ann.send(Server.splitting.split(deliver(ann, "Flour", 3000), List.filled(30, 100), ""))
+    for number in 2..=30 { ann.send(Server.stock.use_some(number, 100)) }
+    ann.send(Server.mistakes.take_back_container(seen_contents(ann, 31)))
+
+    tab = ann.open_tab("/containers?show=emptied")
+    first_column = "tbody tr > :first-child"
+    expect numbers_in(tab, first_column) == counting_down(31, 7)
+    expect column(tab, 1)[..2] == ["Flour #31 Taken back", "Flour #30"]
+    tab.click("Next page")
+    expect numbers_in(tab, first_column) == counting_down(6, 2)
+    tab.type("Search", "flour #2")
+    wait(2s)
+    expect numbers_in(tab, first_column) == counting_down(29, 20) + [2]
+
+    tab.visit("/containers/1")
+    expect tab.is_visible("29 are empty") and numbers_in(tab, ".offspring") == counting_down(30, 6)
+    tab.visit("/containers/30")
+    tab.click("Take back 100 g")
+    tab.visit("/containers/1")
+    expect tab.is_visible("28 are empty")
+    expect tab.texts(css(".offspring .what"))[..2] == ["Flour #30 100 g", "Flour #29 Empty"]
+  })
+}
+
+fn counting_down(from: Int, to: Int) -> List<Int> { List.filled_by(from - to + 1, i => from - i) }

@@ -3,7 +3,8 @@ import test_tabs { BrowserTab, css }
 import server/scenarios { wait }
 import ./account_helpers { new_cook }
 import ./helpers {
-  deliver, march, mix_of, mixed, open_kitchen, wait_until_nearly_midnight, weights_left,
+  deliver, march, mix_of, mixed, open_kitchen, open_kitchen_with_pantry, wait_until_nearly_midnight,
+  weights_left,
 }
 import ./main { play }
 import ./splitting
@@ -240,5 +241,25 @@ test "of three cooks who mix, split and use the same cream at once, two get thei
       dill_left = if replies[0].status() == 200 { 40 } else { 50 }
       expect weights_left(ann)[..2] == [(cream, 200), (dill, dill_left)]
     })
+  })
+}
+
+test "an ingredient that someone empties while the form is open is pointed out, and refused"
+    with test_tabs {
+  play(() => {
+    (ann, bo) = (open_kitchen_with_pantry(), new_cook("Bo"))
+    _ = (deliver(ann, "Cream", 1000), deliver(ann, "Mustard", 1000))
+    tab = ann.open_tab("/mix")
+    tab.type("Name", "Sauce")
+    for title in ["Cream #1", "Mustard #2"] {
+      pick(tab, title)
+      tab.type("Grams of {title}", "100")
+    }
+
+    bo.send(Server.stock.use_some(1, 1000))
+    wait(5s)
+    expect tab.is_visible("#1 is no longer on the shelves.")
+    tab.click("Record mixture")
+    expect tab.is_visible("Cream #1 is already empty.") and weights_left(ann) == [(2, 1000)]
   })
 }

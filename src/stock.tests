@@ -1,8 +1,10 @@
 import tasks
-import test_tabs
-import server/scenarios
+import test_tabs { BrowserTab, css }
+import server/scenarios { wait }
 import ./account_helpers { new_cook }
-import ./helpers { column, deliver, open_kitchen, seen_contents, weights_left }
+import ./helpers {
+  column, deliver, open_kitchen, open_kitchen_with_pantry, seen_contents, weights_left,
+}
 import ./main { play }
 
 with scenarios
@@ -83,5 +85,41 @@ test "a container isn't finished from a screen that's out of date" {
     expect ann.send(Server.stock.finish(seen, :lost(:spoiled))) fails e
       and e.code == "changed_elsewhere"
     expect weights_left(ann) == [(cream, 600)]
+  })
+}
+
+fn suggested_places(tab: BrowserTab) -> List<Text> {
+  List.filled_by(tab.count(css("#places option")), i => {
+    tab.attribute(css("#places option:nth-child({i + 1})"), "value") else never
+  })
+}
+
+test "the places in use are suggested once each, in each form that asks for one" with test_tabs {
+  set_time_limit(3m)
+  play(() => {
+    ann = open_kitchen_with_pantry()
+    tab = ann.open_tab("/deliveries")
+    for (food, place) in [("Cream", "Walk-in"), ("Salt", "Dry store"), ("Butter", "Walk-in")] {
+      tab.type("Food", food)
+      tab.type("Weight in kg", "1")
+      tab.type("Where it's kept", place)
+      tab.click("Record delivery")
+    }
+
+    expect suggested_places(tab) == ["Dry store", "Walk-in"]
+    ann.send(Server.stock.use_some(2, 1000))
+    wait(5s)
+    expect suggested_places(tab) == ["Walk-in"]
+
+    (address, opener, field, place) = each(
+      ("/containers/3", "Split", "Where they're kept", "Walk-in"),
+      ("/containers/3", "Freeze", "Where it's kept", ""),
+      ("/containers/3", "Move", "Where it's kept", "Walk-in"),
+      ("/mix", "", "Where it's kept", ""),
+      ("/deliveries", "", "Where it's kept", ""),
+    )
+    tab.visit(address)
+    if not opener.is_empty() { tab.click(opener) }
+    expect tab.value(field) == place and tab.attribute(field, "list") == "places"
   })
 }

@@ -4,8 +4,8 @@ import server/scenarios { TestClient, kill, start, wait }
 import ./account_helpers { new_chef, new_cook }
 import ./foods { FoodDetails }
 import ./helpers {
-  change_food, correct_food, deliver, jump_to, mixed, open_kitchen, open_kitchen_in_los_angeles,
-  open_kitchen_with_pantry, seen_contents,
+  change_food, correct_delivery, correct_food, deliver, ends, go_to, jump_to, mixed, open_kitchen,
+  open_kitchen_in_los_angeles, open_kitchen_with_pantry, seen_contents,
 }
 import ./main { play }
 import ./mistakes
@@ -166,5 +166,30 @@ test "whatever is lost, each name has one row, with its whole weight and the rig
     expect report.by_food.map(it => (it.name, it.grams)).sorted() == expected.sorted()
     expect report.by_food.map(it => it.grams) == expected.map(it => it.1).sorted().reversed()
     expect report.by_reason == [Tally { name: "Spoiled early", grams: report.grams_lost }]
+  })
+}
+
+test "weight that a correction puts back is discarded, and counts as lost on that day"
+    with scenarios, test_tabs {
+  play(() => {
+    ann = open_kitchen_with_pantry()
+    ann.send(Server.stock.use_some(deliver(ann, "Cream", 1000), 1000))
+    _ = go_to("03-08")
+    bo = new_cook("Bo")
+    correct_delivery(bo, 1, it => { it.weight = 1.2 })
+    tab = bo.open_tab("/")
+    expect tab.texts(css(".discard .what")) == ["Cream #1 200 g"]
+    expect ends(bo, 1) == "03-06 Cream #1"
+
+    tab.visit("/containers/1")
+    tab.click("Throw out")
+    tab.type("Reason", "missing")
+    tab.click("Record")
+    expect tab.texts(css(".history .event")).last() == "Found missing"
+
+    tab.visit("/waste")
+    expect tab.texts(css(".stats dd")) == ["200 g", "0 g", "100%"]
+    tab.click("90 days")
+    expect tab.texts(css(".stats dd")) == ["200 g", "1 kg", "17%"]
   })
 }
