@@ -87,6 +87,15 @@ test "cleared days count only where they end before the unfrozen date" {
   expect life.cold_limit(arrived_frozen()) == ends(6, :pack)
 }
 
+test "a pack is the reason for a date only where it's sooner than the food's own" {
+  expect salmon(printed: 11).cold_limit(arrived_frozen()) == ends(11, :days_frozen(10))
+
+  (printed, limit) = each((4, ends(4, :cannot_be_frozen)), (3, ends(3, :pack)))
+  var life = salmon(printed)
+  life.food.freezer_days = none
+  expect life.cold_limit(arrived_frozen()) == limit
+}
+
 test "days are counted across a leap day and a new year" {
   (start, expected) = each(("2028-02-27", "2028-03-01"), ("2027-12-30", "2028-01-02"))
   dill = Food { name: "Dill", keeps_days: 3 }
