@@ -13,10 +13,17 @@ pub spec fn counts(db: State, number: Int, source: Source) -> Bool {
   db.containers.row(number) is some(container) and container.sources.has(source)
 }
 
-// The listed food of the delivery or mixture that a container is, or is a part of.
+// The number of the delivery or mixture that a container is, or is a part of.
+pub spec fn whole_of(db: State, number: Int) -> Int? {
+  match (try db.containers.row(number)).origin {
+    :delivery(_) | :mixture(_) => number
+    :portion(whole) | :frozen(whole) | :thawed(whole) => whole
+  }
+}
+
+// The listed food of that delivery or mixture.
 pub spec fn food_in(db: State, number: Int) -> Text? {
-  whole = (try db.containers.row(number)).origin.whole() else number
-  match (try db.containers.row(whole)).origin {
+  match (try db.containers.row(try whole_of(db, number))).origin {
     :delivery(delivery) => delivery.food_id
     :mixture(mixture) => mixture.food_id
     :portion(_) | :frozen(_) | :thawed(_) => none

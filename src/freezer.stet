@@ -7,7 +7,7 @@ import ../share/values { ShortText }
 import ../share/weights { Grams }
 import ./access
 import ./dates { Deadline }
-import ./facts { can_supply, grams_in, has_true_label, is_untouched, keeps_sources, was_poured }
+import ./facts { grams_in, is_untouched, keeps_sources, was_poured, whole_of }
 import ./kitchen
 import ./ledger
 import ./records { Container, Freezing, Origin, Source, max_days_back }
@@ -57,7 +57,7 @@ export query outlook(
   day = chosen_day else today
   check_day(db, number, process, day, today) catch refusal { return :wrong_day(refusal.message) }
 
-  origin = process.origin(container.origin.whole() else number)
+  origin = process.origin(container.whole(number))
   deadline = dates.deadline(db, received(origin, container, day, today))
   :good_through(deadline.day, summaries.cause_of(db, deadline.source))
 }
@@ -98,7 +98,7 @@ export mutation carry_out(
   claim if succeeds {
     (old db).containers.row(plan.number) is some(parent)
       and db.containers.row(result) is some(added)
-      and added.origin.whole() == (parent.origin.whole() else plan.number)
+      and added.origin.part_of() == whole_of(old db, plan.number)
       and (added.origin is :frozen(_)) == (plan.process is :freeze)
       and (added.origin is :thawed(_)) == (plan.process is :thaw)
       and added.sources.size == parent.sources.size
@@ -132,7 +132,7 @@ export mutation carry_out(
   day = chosen_day else today
   check_day(db, number, process, day, today)
 
-  origin = process.origin(container.origin.whole() else number)
+  origin = process.origin(container.whole(number))
   sources = received(origin, container, day, today)
   prove sources == container.sources.map(source => processed(source, process, day, today))
   last_day = dates.deadline(db, sources).day
@@ -162,7 +162,7 @@ proof fn keeps_its_date(before: State, after: State, sources: [Source]) {
   require identical(after.foods, before.foods), keeps_sources(before, after)
   require every number: Int {
     if before.containers.row(number) is none and after.containers.row(number) is some(added) {
-      added.origin.whole() is not none
+      not added.origin.is_whole()
     }
   }
 

@@ -30,10 +30,10 @@ pub fn add_container(
   claim db.containers.row(result) is some(added)
     and identical(added.origin, origin)
     and added.sources
-      == (if origin.whole() is not none {
-        inherited
-      } else {
+      == (if origin is :delivery(_) | :mixture(_) {
         inherited + [Source.itself(result, arrived_frozen)]
+      } else {
+        inherited
       })
     and added.made == stamp(tx)
     and added.made_on == kitchen.today(old db, tx.now)
@@ -47,7 +47,7 @@ pub fn add_container(
 
   number = db.containers.size() + 1  // None is ever erased, so this is new.
   var sources: List<Source> = inherited
-  if origin.whole() is none { sources.push(Source.itself(number, arrived_frozen)) }
+  if origin.is_whole() { sources.push(Source.itself(number, arrived_frozen)) }
 
   made_on = kitchen.today(db, tx.now)
   db.containers.insert(number, Container {

@@ -40,8 +40,11 @@ pub data Mixture { name: FoodName, food_id: Text? }
 // lie between them. So does a container that was filled by freezing or by thawing.
 pub type Origin = delivery(Delivery) | mixture(Mixture) | portion(Int) | frozen(Int) | thawed(Int)
 
-// This is none for a delivery or a mixture.
-pub fn Origin.whole(self) -> Int? {
+// A whole is a delivery or a mixture, and every other container is a part of one.
+pub fn Origin.is_whole(self) -> Bool { self is :delivery(_) | :mixture(_) }
+
+// The number of the whole that it's a part of. This is none for a whole.
+pub fn Origin.part_of(self) -> Int? {
   if self is :portion(number) | :frozen(number) | :thawed(number) { number } else { none }
 }
 
@@ -130,6 +133,9 @@ fn delivered_grams(origin: Origin) -> Size {
 fn had_arrived(origin: Origin, day: Date) -> Bool {
   if origin is :delivery(delivery) { delivery.delivered_on <= day } else { true }
 }
+
+// The whole that its food belongs to. `number` is its own, which is the answer if it's a whole.
+pub fn Container.whole(self, number: Int) -> Int { @origin.part_of() else number }
 
 pub fn Container.delivery(self) -> Delivery? {
   if @origin is :delivery(delivery) { delivery } else { none }

@@ -72,7 +72,7 @@ pub fn counts_itself(before: State, after: State) -> Bool {
 }
 
 pub fn has_itself(container: Container, number: Int) -> Bool {
-  container.origin.whole() is not none
+  not container.origin.is_whole()
     or container.sources.has(Source { number })
     or (container.origin is :delivery(_)
       and container.sources.has(Source.itself(number, arrived_frozen: true)))

@@ -3,7 +3,8 @@ import server/backend { Tx, User }
 import ../share/values { ShortText }
 import ../share/weights { Portions }
 import ./access
-import ./facts { can_supply, grams_in, is_untouched, keeps_sources, was_poured }
+import ./dates
+import ./facts { can_supply, grams_in, is_untouched, keeps_sources, was_poured, whole_of }
 import ./kitchen
 import ./ledger
 import ./refusals
@@ -12,7 +13,6 @@ import ./rule_lemmas {
 }
 import ./state { State }
 import ./summaries { summarize }
-import ./dates
 
 // Returns the new containers' numbers. Whatever isn't portioned out stays where it was.
 export mutation split(
@@ -53,9 +53,8 @@ export mutation split(
 
   // Each portion is a part of the same delivery or mixture as the container, and takes its name.
   claim if succeeds {
-    (old db).containers.row(number) is some(parent) and every it in result {
-      db.containers.row(it)?.origin == :portion(parent.origin.whole() else number)
-    }
+    whole_of(old db, number) is some(part_of)
+      and every it in result { db.containers.row(it)?.origin == :portion(part_of) }
   }
 
   // These are for the proofs of `State.rules`.
@@ -71,7 +70,7 @@ export mutation split(
   refusals.check_in_date(summary, kitchen.today(db, tx.now))
   prove dates.is_good_on(db, number, today)
 
-  whole = source.origin.whole() else number
+  whole = source.whole(number)
   var made = List<Int>()
   for done, grams in portions {
     invariant made.size == done

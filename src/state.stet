@@ -49,7 +49,7 @@ pub fn State.container(self, number: Int) -> Container {
 
 // The listed food that a container is now. A portion is whatever it's a part of.
 pub fn State.food_id_of(self, container: Container) -> Text? {
-  if container.origin.whole() is some(whole) {
+  if container.origin.part_of() is some(whole) {
     @containers.get(whole)?.food_id()
   } else {
     container.food_id()

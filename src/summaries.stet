@@ -83,7 +83,7 @@ pub fn summarize(db: State, number: Int, container: Container) -> Summary {
 }
 
 pub fn name_of(db: State, container: Container) -> Text {
-  whole = if container.origin.whole() is some(number) { db.container(number) } else { container }
+  whole = if container.origin.part_of() is some(number) { db.container(number) } else { container }
   match whole.origin {
     :delivery(delivery) => db.food(delivery.food_id).name
     :mixture(mixture) => if mixture.food_id is some(id) { db.food(id).name } else { mixture.name }
