@@ -1,5 +1,8 @@
 // Freezing and thawing. Each moves food into a new container, where its ingredients have new dates.
-import calls { Seen }
+//
+// `today` is the day of entry, which is saved as `made_on`. `day` is when the food was really
+// frozen or thawed, which may be earlier.
+import calls { CallError, Seen }
 import time { Date }
 import zone
 import server/backend { Now, Tx, User }
@@ -35,31 +38,25 @@ export query outlook(
   chosen_day: Date? = none,
 ) -> Outlook {
   // The cook is shown a date just when it can be done, and it's the date that it would give.
-  spec day_of_asking = kitchen.today(db, now)
-  spec done_on = chosen_day else day_of_asking
-  spec can_be_done = is_possible(db, number, process, day_of_asking)
-  spec is_day_fair = is_fair_day(db, number, done_on, day_of_asking)
+  spec today = kitchen.today(db, now)
+  spec day = chosen_day else today
+  spec can_be_done = is_possible(db, number, process, today)
+  spec is_day_fair = is_fair_day(db, number, day, today)
   claim if succeeds {
     match result {
-      :good_through(shown, _) => can_be_done
-        and is_day_fair
-        and new_day(db, number, process, done_on, day_of_asking) == shown
+      :good_through(shown, _) =>
+        can_be_done and is_day_fair and new_day(db, number, process, day, today) == shown
       :wrong_day(_) => can_be_done and not is_day_fair
       :refused(_) => not can_be_done
     }
   }
 
-  (container, today) = (access.container(db, user, number), kitchen.today(db, now))
-  check_possible(db, summarize(db, number, container), process, today) catch refusal {
-    return :refused(refusal.message)
+  container = access.container(db, user, number)
+  match assess(db, container, summarize(db, number, container), process, chosen_day, now) {
+    :allowed(new) => :good_through(new.deadline.day, summaries.cause_of(db, new.deadline.source))
+    :wrong_day(refusal) => :wrong_day(refusal.message)
+    :refused(refusal) => :refused(refusal.message)
   }
-
-  day = chosen_day else today
-  check_day(db, number, process, day, today) catch refusal { return :wrong_day(refusal.message) }
-
-  origin = process.origin(container.whole(number))
-  deadline = dates.deadline(db, received(origin, container, day, today))
-  :good_through(deadline.day, summaries.cause_of(db, deadline.source))
 }
 
 // Returns the new container's number. What stays behind keeps its date.
@@ -72,16 +69,16 @@ export mutation carry_out(
   place: ShortText,
 ) -> Int {
   spec plan = seen.value
-  spec entered_on = kitchen.today(old db, old tx.now)
-  spec done_on = plan.chosen_day else entered_on
+  spec today = kitchen.today(old db, old tx.now)
+  spec day = plan.chosen_day else today
 
   // It's accepted just when it can be done, the day is fair, the food is there, and the cook saw
   // the new date.
   claim succeeds
-    == (is_possible(old db, plan.number, plan.process, entered_on)
-      and is_fair_day(old db, plan.number, done_on, entered_on)
+    == (is_possible(old db, plan.number, plan.process, today)
+      and is_fair_day(old db, plan.number, day, today)
       and grams <= grams_in(old db, plan.number)
-      and new_day(old db, plan.number, plan.process, done_on, entered_on) == plan.last_day)
+      and new_day(old db, plan.number, plan.process, day, today) == plan.last_day)
 
   // The grams move into a new container, what stays keeps its sources, and no other changes.
   claim if succeeds {
@@ -103,7 +100,7 @@ export mutation carry_out(
       and (added.origin is :thawed(_)) == (plan.process is :thaw)
       and added.sources.size == parent.sources.size
       and every i, source in parent.sources {
-        added.sources[i] == processed(source, plan.process, done_on, entered_on)
+        added.sources[i] == processed(source, plan.process, day, today)
       }
   }
 
@@ -115,78 +112,65 @@ export mutation carry_out(
 
   // It has the chosen day, and the real day of entry. `State.rules` sees to its signature.
   claim if succeeds {
-    db.containers.row(result) is some(added)
-      and added.filled_on() == done_on
-      and added.made_on == entered_on
+    db.containers.row(result) is some(added) and added.filled_on() == day and added.made_on == today
   }
 
   // These are for the proofs of `State.rules`.
-  claim if succeeds { keeps_the_rules(old db, db, entered_on) }
+  claim if succeeds { keeps_the_rules(old db, db, today) }
   claim if succeeds { only_adds_traced_containers(old db, db) }
 
   Plan { number, process, chosen_day, .. } = seen.value
-  (container, today) = (access.container(db, user, number), kitchen.today(db, tx.now))
+  container = access.container(db, user, number)
   summary = summarize(db, number, container)
   refusals.check_holds(summary, grams)
-  check_possible(db, summary, process, today)
-  day = chosen_day else today
-  check_day(db, number, process, day, today)
+  new = match assess(db, container, summary, process, chosen_day, tx.now) {
+    :allowed(allowed) => allowed
+    :wrong_day(refusal) | :refused(refusal) => fail refusal
+  }
 
-  origin = process.origin(container.whole(number))
-  sources = received(origin, container, day, today)
-  prove sources == container.sources.map(source => processed(source, process, day, today))
-  last_day = dates.deadline(db, sources).day
-  prove new_day(db, number, process, day, today) == last_day
-  seen.check_unchanged(Plan { number, process, last_day, chosen_day })
+  seen.check_unchanged(Plan { number, process, last_day: new.deadline.day, chosen_day })
 
-  made = ledger.add_container(edit db, tx, origin, sources, place)
+  made = ledger.add_container(edit db, tx, new.origin, new.sources, place)
   prove made != number and grams_in(db, made) == 0 and keeps_sources(old db, db)
   proof is_filled_on(container, db.container(made), day)
   _ = ledger.draw(edit db, edit tx, number, grams, :container(made))
   prove keeps_sources(old db, db)
-  proof keeps_its_date(old db, db, sources)
+  proof keeps_its_date(old db, db, new.sources)
   proof is_traced_to(db, number, made)
   prove dates.inherits(db, number, made)
   proof rule_lemmas.rules_follow(old db, db, today)
   made
 }
 
-proof fn is_filled_on(from: Container, into: Container, day: Date) {
-  require into.sources == from.sources.map(source => into.origin.receive(source, day, into.made_on))
-  require (into.origin is :frozen(_) and from.condition() is :fresh and not from.sources.is_empty())
-    or (into.origin is :thawed(_) and from.condition() is :frozen)
-  claim into.filled_on() == day
-}
+// The container that a freezing or a thawing would fill.
+data NewContainer { origin: Origin, sources: List<Source>, deadline: Deadline }
 
-proof fn keeps_its_date(before: State, after: State, sources: [Source]) {
-  require identical(after.foods, before.foods), keeps_sources(before, after)
-  require every number: Int {
-    if before.containers.row(number) is none and after.containers.row(number) is some(added) {
-      not added.origin.is_whole()
-    }
-  }
+type Assessment = allowed(NewContainer) | wrong_day(CallError) | refused(CallError)
 
-  claim dates.earliest(after, sources)?.day == dates.earliest(before, sources)?.day
+// What a cook is shown and what's saved both come from here, so they can't differ.
+fn assess(
+  db: State,
+  container: Container,
+  summary: Summary,
+  process: Process,
+  chosen_day: Date?,
+  now: Moment,
+) -> Assessment {
+  proved require summaries.is_accurate(db, summary)
+  proved require identical(db.containers.row(summary.number), some(container))
 
-  prove every number: Int {
-    dates.shelf_life_of(after, number) == dates.shelf_life_of(before, number)
-  }
-}
+  today = kitchen.today(db, now)
+  day = chosen_day else today
+  check_possible(db, summary, process, today) catch refusal { return :refused(refusal) }
+  check_day(db, summary.number, process, day, today) catch refusal { return :wrong_day(refusal) }
 
-proof fn is_traced_to(db: State, from: Int, into: Int) {
-  require was_poured(db, from, into)
-  require db.containers.row(from) is some(parent)
-    and db.containers.row(into) is some(added)
-    and added.sources == parent.sources.map(source => added.receive(source))
-  claim facts.is_traced(db, into)
-}
-
-fn Process.origin(self, whole: Int) -> Origin {
-  if self is :freeze { :frozen(whole) } else { :thawed(whole) }
-}
-
-fn received(origin: Origin, from: Container, day: Date, today: Date) -> List<Source> {
-  from.sources.map(source => origin.receive(source, day, today))
+  whole = container.whole(summary.number)
+  origin: Origin = if process is :freeze { :frozen(whole) } else { :thawed(whole) }
+  sources = container.sources.map(source => origin.receive(source, day, today))
+  prove sources == container.sources.map(source => processed(source, process, day, today))
+  deadline = dates.deadline(db, sources)
+  prove new_day(db, summary.number, process, day, today) == deadline.day
+  :allowed(NewContainer { origin, sources, deadline })
 }
 
 fn check_possible(db: State, container: Summary, process: Process, today: Date) {
@@ -301,4 +285,40 @@ spec fn processed(source: Source, process: Process, day: Date, today: Date) -> S
 spec fn new_day(db: State, number: Int, process: Process, day: Date, today: Date) -> Date? {
   sources = (try db.containers.row(number)).sources
   dates.earliest(db, sources.map(source => processed(source, process, day, today)))?.day
+}
+
+// ## Steps in the proof of `carry_out`
+
+// A container's day of freezing or thawing is only saved in its sources, and reads back from them.
+proof fn is_filled_on(from: Container, into: Container, day: Date) {
+  require into.sources == from.sources.map(source => into.origin.receive(source, day, into.made_on))
+  require (into.origin is :frozen(_) and from.condition() is :fresh and not from.sources.is_empty())
+    or (into.origin is :thawed(_) and from.condition() is :frozen)
+  claim into.filled_on() == day
+}
+
+// The date that was worked out before the entry is still right after it, since the entry changes no
+// food and adds no delivery or mixture.
+proof fn keeps_its_date(before: State, after: State, sources: [Source]) {
+  require identical(after.foods, before.foods), keeps_sources(before, after)
+  require every number: Int {
+    if before.containers.row(number) is none and after.containers.row(number) is some(added) {
+      not added.origin.is_whole()
+    }
+  }
+
+  claim dates.earliest(after, sources)?.day == dates.earliest(before, sources)?.day
+
+  prove every number: Int {
+    dates.shelf_life_of(after, number) == dates.shelf_life_of(before, number)
+  }
+}
+
+// The new container counts nothing but what was poured into it, as `State.invariants` asks.
+proof fn is_traced_to(db: State, from: Int, into: Int) {
+  require was_poured(db, from, into)
+  require db.containers.row(from) is some(parent)
+    and db.containers.row(into) is some(added)
+    and added.sources == parent.sources.map(source => added.receive(source))
+  claim facts.is_traced(db, into)
 }

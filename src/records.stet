@@ -51,10 +51,10 @@ pub fn Origin.part_of(self) -> Int? {
 // Whether food has another date in such a container than it had where it came from.
 pub fn Origin.changes_dates(self) -> Bool { self is :mixture(_) | :frozen(_) | :thawed(_) }
 
-// What a source becomes when it's poured into such a container on `day`.
-pub fn Origin.receive(self, source: Source, day: Date, entered_on: Date) -> Source {
+// What a source becomes when it's poured into such a container on `day`, by an entry of `made_on`.
+pub fn Origin.receive(self, source: Source, day: Date, made_on: Date) -> Source {
   match (self, source.freezing) {
-    (:frozen(_), none) => Source { ..source, freezing: Freezing.on(day, entered_on) }
+    (:frozen(_), none) => Source { ..source, freezing: Freezing.on(day, made_on) }
     (:thawed(_), some(freezing)) if freezing.thawed_on is none => Source {
       ..source,
       freezing: Freezing { ..freezing, thawed_on: day },
@@ -68,8 +68,8 @@ pub fn Origin.receive(self, source: Source, day: Date, entered_on: Date) -> Sour
 pub data Freezing { frozen_on: FrozenOn, thawed_on: Date? = none }
 pub type FrozenOn = arrival | day(Date) | backdated(Date)
 
-pub fn Freezing.on(day: Date, entered_on: Date) -> Freezing {
-  Freezing { frozen_on: if day < entered_on { :backdated(day) } else { :day(day) } }
+pub fn Freezing.on(day: Date, made_on: Date) -> Freezing {
+  Freezing { frozen_on: if day < made_on { :backdated(day) } else { :day(day) } }
 }
 
 // How many days before its entry a freezing or a thawing may be dated.
