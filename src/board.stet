@@ -4,7 +4,7 @@ import server/backend { Now, User }
 import ./facts { grams_in }
 import ./kitchen
 import ./state { State }
-import ./stock { is_in_stock, is_listed, is_soonest_first }
+import ./stock { includes, is_in_stock, is_soonest_first }
 import ./summaries { Summary }
 
 // Each list has the soonest date first.
@@ -16,7 +16,7 @@ export query for_today(_user: User, now: Now, db: State) -> Board {
   // Every container that holds anything is on a list.
   claim succeeds and every number: Int {
     if grams_in(db, number) > 0 {
-      is_listed(result.discard, number) or is_listed(result.use_first, number)
+      includes(result.discard, number) or includes(result.use_first, number)
     }
   }
 
@@ -27,19 +27,7 @@ export query for_today(_user: User, now: Now, db: State) -> Board {
     and every it in result.use_first { it.last_day >= result.today and is_in_stock(db, it) }
   claim succeeds and is_soonest_first(result.discard) and is_soonest_first(result.use_first)
 
-  sort_out(stock.by_date(db), kitchen.today(db, now))
-}
-
-fn sort_out(containers: [Summary], today: Date) -> Board {
-  // A cook is never told to use old food, or to throw out good food.
-  claim every container in result.use_first { today <= container.last_day }
-  claim every container in result.discard { container.last_day < today }
-
-  // No container is forgotten.
-  claim every container in containers {
-    result.discard.has(container) or result.use_first.has(container)
-  }
-
+  (containers, today) = (stock.by_date(db), kitchen.today(db, now))
   Board {
     today,
     discard: containers.filter(container => container.last_day < today),

@@ -1,7 +1,7 @@
 // Works out last good days. None is saved, so a corrected delivery or a new shelf life reaches
 // everything that was made from it, with nothing to bring up to date.
 import time { Date }
-import ./facts { came_with_a_pour, counts, is_traced, was_in_a_pour, was_poured }
+import ./facts { came_with_a_pour, counts, is_traced, was_ever_poured, was_in_a_pour }
 import ./records { Container, Draw, Source }
 import ./shelf_life { ShelfLife }
 import ./state { State }
@@ -120,7 +120,7 @@ pub fn counts_only_its_own(db: State, number: Int) -> Bool {
   inherited = Set.of(poured.map(source => container.receive(source)))
 
   // `poured` has just what came with a pour. Without these steps, the proof takes a long search.
-  prove every pour in pours { was_poured(db, pour.from, number) }
+  prove every pour in pours { was_ever_poured(db, pour.from, number) }
   prove every source in poured {
     any pour in pours { counts(db, pour.from, source) }
   }

@@ -103,14 +103,25 @@ pub spec fn came_with_a_pour(db: State, number: Int, source: Source) -> Bool {
   }
 }
 
+// The pour may have been taken back since.
 pub spec fn was_in_a_pour(db: State, number: Int, source: Source) -> Bool {
   any id: Text {
     db.draws.row(id) is some(pour) and pour.into() == number and counts(db, pour.from, source)
   }
 }
 
-pub spec fn was_poured(db: State, from: Int, into: Int) -> Bool {
+// A pour that was taken back counts, since the container that it filled keeps its sources.
+pub spec fn was_ever_poured(db: State, from: Int, into: Int) -> Bool {
   any id: Text {
     db.draws.row(id) is some(pour) and pour.from == from and pour.into() == into
+  }
+}
+
+pub spec fn was_poured_and_not_taken_back(db: State, from: Int, into: Int) -> Bool {
+  any id: Text {
+    db.draws.row(id) is some(pour)
+      and pour.from == from
+      and pour.into() == into
+      and pour.taken_back is none
   }
 }

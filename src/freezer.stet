@@ -10,7 +10,7 @@ import ../share/values { ShortText }
 import ../share/weights { Grams }
 import ./access
 import ./dates { Deadline }
-import ./facts { grams_in, is_untouched, keeps_sources, was_poured, whole_of }
+import ./facts { grams_in, is_untouched, keeps_sources, was_ever_poured, whole_of }
 import ./kitchen
 import ./ledger
 import ./records { Container, Freezing, Origin, Source, max_days_back }
@@ -316,7 +316,7 @@ proof fn keeps_its_date(before: State, after: State, sources: [Source]) {
 
 // The new container counts nothing but what was poured into it, as `State.invariants` asks.
 proof fn is_traced_to(db: State, from: Int, into: Int) {
-  require was_poured(db, from, into)
+  require was_ever_poured(db, from, into)
   require db.containers.row(from) is some(parent)
     and db.containers.row(into) is some(added)
     and added.sources == parent.sources.map(source => added.receive(source))

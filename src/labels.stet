@@ -7,14 +7,14 @@ import server/rules
 import ./access
 import ./facts { food_in }
 import ./records { Label }
-import ./state { database, State }
-import ./stock { is_listed }
+import ./state { State, database }
+import ./stock { includes }
 import ./summaries { Summary, is_accurate, summarize }
 
 export query to_print(user: User, db: State, numbers: List<Int>) -> List<Summary> {
   // Each container that's asked for gets a label, with its true date and ingredient.
   claim if succeeds {
-    every number in numbers { is_listed(result, number) }
+    every number in numbers { includes(result, number) }
   }
 
   claim if succeeds {

@@ -87,17 +87,17 @@ pub fn draw(edit db: State, edit tx: Tx, from: Int, grams: Grams, to: Destinatio
   claim db.draws.row(result) is some(added)
     and (added.from, added.to, added.grams) == (from, to, grams)
 
-  source = db.container(from)
+  drawn_from = db.container(from)
   blamed = if to is :lost(:past_date) {
-    some(dates.deadline(db, source.sources).source.number)
+    some(dates.deadline(db, drawn_from.sources).source.number)
   } else {
     none
   }
 
-  db.containers.put(from, Container { ..source, taken: source.taken + grams })
+  db.containers.put(from, Container { ..drawn_from, taken: drawn_from.taken + grams })
   if to is :container(into) {
-    target = db.container(into)
-    db.containers.put(into, Container { ..target, poured_in: target.poured_in + grams })
+    filled = db.container(into)
+    db.containers.put(into, Container { ..filled, poured_in: filled.poured_in + grams })
   }
 
   (id, made_on) = (tx.new_id(), kitchen.today(db, tx.now))
@@ -115,11 +115,11 @@ pub fn take_back_draw(edit db: State, tx: Tx, id: Str) {
   if saved.taken_back is not none { return }
   access.check_may_take_back(tx, saved.made)
   if saved.to is :container(into) {
-    target = db.container(into)
-    db.containers.put(into, Container { ..target, poured_in: target.poured_in - saved.grams })
+    filled = db.container(into)
+    db.containers.put(into, Container { ..filled, poured_in: filled.poured_in - saved.grams })
   }
 
-  source = db.container(saved.from)
-  db.containers.put(saved.from, Container { ..source, taken: source.taken - saved.grams })
+  drawn_from = db.container(saved.from)
+  db.containers.put(saved.from, Container { ..drawn_from, taken: drawn_from.taken - saved.grams })
   db.draws.put(id, Draw { ..saved, taken_back: stamp(tx) })
 }

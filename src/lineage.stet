@@ -4,10 +4,10 @@ import extra/data_table { Query, ServerPage }
 import server/backend { User }
 import ./access
 import ./dates
-import ./facts { grams_in }
+import ./facts { grams_in, was_poured_and_not_taken_back }
 import ./records { Source }
 import ./state { State }
-import ./stock { is_listed }
+import ./stock { includes }
 import ./summaries { Cause, Summary, summarize }
 
 pub data Limit { cause: Cause, last_day: Date }
@@ -47,7 +47,7 @@ export query made_from(user: User, db: State, number: Int, page: Int = 1) -> Off
       if is_chain_from(db, number, chain)
           and chain.last() is some(last)
           and grams_in(db, last) > 0 {
-        is_listed(result.holding, last)
+        includes(result.holding, last)
       }
     }
   }
@@ -70,7 +70,7 @@ export query made_from(user: User, db: State, number: Int, page: Int = 1) -> Off
 }
 
 fn summarize_each(db: State, numbers: [Int]) -> List<Summary> {
-  claim every number in numbers { is_listed(result, number) }
+  claim every number in numbers { includes(result, number) }
 
   numbers.map(number => summarize(db, number, db.container(number)))
 }
@@ -104,7 +104,7 @@ fn descendants(db: State, number: Int) -> Set<Int> {
 
 fn poured_into(db: State, from: Int) -> List<Int> {
   claim every into: Int {
-    if has_gone_into(db, from, into) { result.has(into) }
+    if was_poured_and_not_taken_back(db, from, into) { result.has(into) }
   }
 
   db.draws
@@ -116,19 +116,10 @@ fn poured_into(db: State, from: Int) -> List<Int> {
 
 // ## The terms of the claims above
 
-spec fn has_gone_into(db: State, from: Int, into: Int) -> Bool {
-  any id: Text {
-    db.draws.row(id) is some(pour)
-      and pour.from == from
-      and pour.into() == into
-      and pour.taken_back is none
-  }
-}
-
 // Whether food went from container `first` into the chain's first, and from each into the next.
 spec fn is_chain_from(db: State, first: Int, chain: [Int]) -> Bool {
   every i, into in chain {
-    has_gone_into(db, if i == 0 { first } else { chain[i - 1] }, into)
+    was_poured_and_not_taken_back(db, if i == 0 { first } else { chain[i - 1] }, into)
   }
 }
 
@@ -137,7 +128,7 @@ spec fn is_chain_from(db: State, first: Int, chain: [Int]) -> Bool {
 spec fn follows_pours(db: State, first: Int, found: Set<Int>, waiting: [Int]) -> Bool {
   every from: Int {
     every into: Int {
-      if (from == first or found.has(from)) and has_gone_into(db, from, into) {
+      if (from == first or found.has(from)) and was_poured_and_not_taken_back(db, from, into) {
         found.has(into) or waiting.has(from)
       }
     }

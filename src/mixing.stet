@@ -6,7 +6,9 @@ import ../share/values { FoodName, ShortText }
 import ../share/weights { Grams, max_grams }
 import ./access
 import ./dates
-import ./facts { can_supply, counts, grams_in, is_frozen, is_untouched, keeps_sources, was_poured }
+import ./facts {
+  can_supply, counts, grams_in, is_frozen, is_untouched, keeps_sources, was_ever_poured,
+}
 import ./foods
 import ./kitchen
 import ./ledger
@@ -112,7 +114,7 @@ export mutation mix(user: User, edit db: State, edit tx: Tx, details: MixtureDet
     }
 
     invariant every it in ingredients { dates.inherits(db, it.number, number) }
-    invariant every it in ingredients[..done] { was_poured(db, it.number, number) }
+    invariant every it in ingredients[..done] { was_ever_poured(db, it.number, number) }
     invariant keeps_sources(old db, db) and keeps_sources(unfilled, db)
     invariant adds_up(old db, db)
     invariant db.containers.row(number)?.sources == inherited + [Source { number }]
@@ -154,7 +156,7 @@ proof fn mixture_is_traced(
     any it in ingredients { counts(before, it.number, source) }
   }
 
-  require every it in ingredients { was_poured(after, it.number, number) }
+  require every it in ingredients { was_ever_poured(after, it.number, number) }
   claim facts.is_traced(after, number)
 }
 

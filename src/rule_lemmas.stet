@@ -1,4 +1,5 @@
-// Carries the store's rules through the mutations that have loops. None of this runs.
+// Carries the store's rules through the mutations that fill or take back containers: splitting,
+// mixing, freezing, thawing and taking a container back. None of this runs.
 import time { Date }
 import ./dates
 import ./facts { counts, is_traced }
@@ -6,8 +7,9 @@ import ./records { Stamp }
 import ./rules
 import ./state { State }
 
-// The rules that a split and a mix prove for themselves. The proofs of `State.rules` then needn't
-// find their way through those loops, which a change elsewhere can keep them from doing.
+// The rules that each mutation which pours food proves for itself. The proofs of `State.rules` then
+// needn't find their way through its steps and loops, which a change elsewhere can keep them from
+// doing.
 pub spec fn keeps_the_rules(before: State, after: State, today: Date) -> Bool {
   rules.taken_adds_up(before, after)
     and rules.poured_adds_up(before, after)
@@ -16,7 +18,7 @@ pub spec fn keeps_the_rules(before: State, after: State, today: Date) -> Bool {
     and rules.pours_only_what_suits(before, after)
 }
 
-// Those follow from these two, which carry over from one pass of a loop to the next.
+// Those follow from these two, which carry over from one pour to the next.
 pub spec fn only_adds_sound_draws(before: State, after: State, today: Date) -> Bool {
   every id: Text {
     if before.draws.row(id) is none and after.draws.row(id) is some(added) {

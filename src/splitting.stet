@@ -4,7 +4,7 @@ import ../share/values { ShortText }
 import ../share/weights { Portions }
 import ./access
 import ./dates
-import ./facts { can_supply, grams_in, is_untouched, keeps_sources, was_poured, whole_of }
+import ./facts { can_supply, grams_in, is_untouched, keeps_sources, was_ever_poured, whole_of }
 import ./kitchen
 import ./ledger
 import ./refusals
@@ -64,26 +64,26 @@ export mutation split(
   claim if succeeds { only_adds_portions(old db, db, ledger.stamp(old tx), today) }
   claim (tx.user_id, tx.role, tx.now) == (old tx.user_id, old tx.role, old tx.now)
 
-  source = access.container(db, user, number)
-  summary = summarize(db, number, source)
+  container = access.container(db, user, number)
+  summary = summarize(db, number, container)
   refusals.check_holds(summary, portions.sum(it => Int(it)))
   refusals.check_in_date(summary, kitchen.today(db, tx.now))
   prove dates.is_good_on(db, number, today)
 
-  whole = source.whole(number)
+  whole = container.whole(number)
   var made = List<Int>()
   for done, grams in portions {
     invariant made.size == done
     invariant every i in 0..done { made[i] != number and grams_in(db, made[i]) == portions[i] }
     invariant grams_in(db, number) == grams_in(old db, number) - portions[..done].sum(it => Int(it))
-    invariant every it in made { db.containers.row(it)?.sources == source.sources }
+    invariant every it in made { db.containers.row(it)?.sources == container.sources }
     invariant every it in made { (old db).containers.row(it) is none }
     invariant every other: Int {
       other == number or made.has(other) or is_untouched(old db, db, other)
     }
 
     invariant every it in made {
-      was_poured(db, number, it) and db.containers.row(it)?.origin == :portion(whole)
+      was_ever_poured(db, number, it) and db.containers.row(it)?.origin == :portion(whole)
     }
 
     invariant adds_up(old db, db)
@@ -91,7 +91,7 @@ export mutation split(
     invariant only_adds_sound_draws(old db, db, today)
     invariant only_adds_portions(old db, db, ledger.stamp(old tx), today)
 
-    portion = ledger.add_container(edit db, tx, :portion(whole), source.sources, place)
+    portion = ledger.add_container(edit db, tx, :portion(whole), container.sources, place)
     prove only_adds_portions(old db, db, ledger.stamp(old tx), today)
     prove (old db).containers.row(portion) is none
     _ = ledger.draw(edit db, edit tx, number, grams, :container(portion))

@@ -186,17 +186,17 @@ pub State is saved_state.Stored {
     )
     proved require kept_filled_once
 
-    kept_fresh = tx.keeps_rule(
+    kept_in_date = tx.keeps_rule(
       "food that's past its date is never used, split, mixed, frozen or thawed",
       rules.uses_only_good_food(before, after, today),
     )
-    proved require kept_fresh
+    proved require kept_in_date
 
-    kept_mixed = tx.keeps_rule(
+    kept_day_to_undo = tx.keeps_rule(
       "no cook undoes a mixture, a freezing or a thawing after its day of entry",
       is_chef or rules.undoes_only_todays(before, after, today),
     )
-    proved require kept_mixed
+    proved require kept_day_to_undo
 
     kept_cold = tx.keeps_rule(
       "only fresh food is frozen, and frozen food is thawed but never mixed",

@@ -7,6 +7,7 @@ import ../share/losses { Loss }
 import ../share/values { ShortText }
 import ../share/weights { Grams }
 import ./access
+import ./dates
 import ./facts { can_supply, changes_only, grams_in, records_draw }
 import ./kitchen
 import ./ledger
@@ -14,7 +15,6 @@ import ./records { Container, Destination }
 import ./refusals
 import ./state { State }
 import ./summaries { Summary, summarize }
-import ./dates
 
 pub type Fate = used | lost(Loss)
 
@@ -35,7 +35,7 @@ pub spec fn is_as_seen(db: State, shown: Contents) -> Bool {
 // The containers that hold something, with the soonest date first.
 pub fn by_date(db: State) -> List<Summary> {
   claim every number: Int {
-    if grams_in(db, number) > 0 { is_listed(result, number) }
+    if grams_in(db, number) > 0 { includes(result, number) }
   }
 
   claim every it in result { is_in_stock(db, it) }
@@ -62,7 +62,8 @@ pub spec fn is_in_stock(db: State, shown: Summary) -> Bool {
   shown.grams_left > 0 and summaries.is_accurate(db, shown)
 }
 
-pub spec fn is_listed(containers: [Summary], number: Int) -> Bool {
+// Whether container `number` is one of these.
+pub spec fn includes(containers: [Summary], number: Int) -> Bool {
   any it in containers { it.number == number }
 }
 

@@ -44,8 +44,8 @@ fn lost_in(db: State, draw: Draw) -> Lost? {
   // A loss that was saved with its cause is shown under that one's present name, whatever the
   // dates are now.
   claim if draw.to is :lost(_)
-      and draw.blamed is some(source)
-      and db.containers.row(source)?.food_id() is some(id) {
+      and draw.blamed is some(blamed)
+      and db.containers.row(blamed)?.food_id() is some(id) {
     result is some(lost) and db.foods.row(id) is some(food) and lost.ingredient == food.name
   }
 
