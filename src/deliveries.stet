@@ -10,6 +10,7 @@ import ./facts { grams_in }
 import ./kitchen
 import ./ledger
 import ./records { Delivery, Source }
+import ./search
 import ./state { State }
 import ./summaries { Summary }
 
@@ -135,20 +136,14 @@ pub fn check_in_use(db: State, food_id: Str) {
 
 // The newest entries come first.
 export query list(_user: User, db: State, query: Query) -> ServerPage<ListedDelivery> {
-  words = query.search_words()
-  var numbers = db.containers.all_by(it => it.delivered).reversed().keys()
-  numbers.retain(number => summaries.has_words(db, number, words))
-  page = query.page_of(numbers)
-  ServerPage {
-    rows: page.rows.filter_map(number => listed(db, number)),
-    total: page.total,
-    query: page.query,
-  }
+  numbers = db.containers.all_by(it => it.delivered).reversed().keys()
+  search.page_of(db, numbers, query, number => listed(db, number))
 }
 
-fn listed(db: State, number: Int) -> ListedDelivery? {
+fn listed(db: State, number: Int) -> ListedDelivery {
   container = db.container(number)
-  Delivery { grams, delivered_on, supplier, .. } = try container.delivery()
+  Delivery { grams, delivered_on, supplier, .. } =
+    container.delivery() else panic("only a delivery is indexed as delivered")
   ListedDelivery {
     container: summaries.summarize(db, number, container),
     grams,

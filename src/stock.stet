@@ -13,6 +13,7 @@ import ./kitchen
 import ./ledger
 import ./records { Container, Destination }
 import ./refusals
+import ./search
 import ./state { State }
 import ./summaries { Summary, summarize }
 
@@ -80,12 +81,8 @@ export query on_shelves(_user: User, db: State) -> List<Summary> { by_date(db) }
 
 // The containers that are finished with, newest first.
 export query emptied(_user: User, db: State, query: Query) -> ServerPage<Summary> {
-  words = query.search_words()
-  var numbers = db.containers.all_by(it => it.emptied).reversed().keys()
-  numbers.retain(number => summaries.has_words(db, number, words))
-  page = query.page_of(numbers)
-  rows = page.rows.map(number => summarize(db, number, db.container(number)))
-  ServerPage { rows, total: page.total, query: page.query }
+  numbers = db.containers.all_by(it => it.emptied).reversed().keys()
+  search.page_of(db, numbers, query, number => summarize(db, number, db.container(number)))
 }
 
 export query one(user: User, db: State, number: Int) -> Summary {

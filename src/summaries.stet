@@ -1,6 +1,5 @@
 // A container as the lists show it, with its last good day and the reason for that.
 import fields
-import text_search
 import time { Date }
 import ../share/values { ShortText }
 import ./dates
@@ -137,12 +136,4 @@ spec fn names_its_food(db: State, cause: Cause) -> Bool {
     and db.foods.row(id) is some(food)
     and cause.name == food.name
     and cause.keeps_days == food.keeps_days
-}
-
-// Whether each word of a search is in a container's number, name or supplier.
-pub fn has_words(db: State, number: Int, words: [Text]) -> Bool {
-  if words.is_empty() { return true }
-  container = db.container(number)
-  text = "#{number} {name_of(db, container)} {container.delivery()?.supplier else ""}"
-  words.all(word => text_search.contains(text, word))
 }
