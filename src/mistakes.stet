@@ -74,7 +74,7 @@ export mutation take_back_container(user: User, edit db: State, edit tx: Tx, see
   container = access.container(db, user, number)
   access.check_may_take_back_container(tx, container, kitchen.today(db, tx.now))
   if obstacle(container) is some(reason) { fail calls.invalid(reason) }
-  seen.check_unchanged(stock.contents_of(summarize(db, number, container)))
+  stock.check_as_seen(seen, summarize(db, number, container))
 
   ids = db.draws.all_with_key(it => it.container, number).keys()
   for done, id in ids {

@@ -22,9 +22,9 @@ pub type Fate = used | lost(Loss)
 // What a cook goes by in deciding that all of a container is gone.
 pub data Contents { number: Int, grams_left: Int, last_day: Date }
 
-pub fn contents_of(container: Summary) -> Contents {
-  Summary { number, grams_left, last_day, .. } = container
-  Contents { number, grams_left, last_day }
+// Refuses a decision if the container's weight or date has changed since the cook saw it.
+pub fn check_as_seen(seen: Seen<Contents>, container: Summary) {
+  seen.check_unchanged(Contents { ..seen.value, grams_left: container.grams_left, last_day: container.last_day })
 }
 
 pub spec fn is_as_seen(db: State, shown: Contents) -> Bool {
@@ -159,7 +159,7 @@ export mutation finish(
   number = seen.value.number
   container = summarize(db, number, access.container(db, user, number))
   grams = Grams.of(container.grams_left) else fail refusals.already_empty(container)
-  seen.check_unchanged(contents_of(container))
+  check_as_seen(seen, container)
   if fate is :used { refusals.check_in_date(container, kitchen.today(db, tx.now)) }
   ledger.draw(edit db, edit tx, number, grams, fate.destination())
 }

@@ -8,6 +8,7 @@ import ../../src/mistakes
 import ../../src/stock { Contents, Fate }
 import ../../src/summaries { Summary }
 
+// What the cook saw, for `stock.check_as_seen` to compare with the container as it is now.
 fn contents_of(container: Summary) -> Contents {
   Summary { number, grams_left, last_day, .. } = container
   Contents { number, grams_left, last_day }
