@@ -24,7 +24,11 @@ pub data Contents { number: Int, grams_left: Int, last_day: Date }
 
 // Refuses a decision if the container's weight or date has changed since the cook saw it.
 pub fn check_as_seen(seen: Seen<Contents>, container: Summary) {
-  seen.check_unchanged(Contents { ..seen.value, grams_left: container.grams_left, last_day: container.last_day })
+  seen.check_unchanged(Contents {
+    ..seen.value,
+    grams_left: container.grams_left,
+    last_day: container.last_day,
+  })
 }
 
 pub spec fn is_as_seen(db: State, shown: Contents) -> Bool {

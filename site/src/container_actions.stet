@@ -9,7 +9,7 @@ import ../../src/summaries { Summary }
 import ./decisions { FinishButton }
 import ./freezer_form { FreezerForm }
 import ./label_sheet { LabelSheet }
-import ./layout { Field, FormButtons, FormDialog }
+import ./layout { Field, FormButtons, FormDialog, PlaceField }
 import ./parts { holds_text }
 import ./split_form { SplitForm }
 
@@ -142,7 +142,7 @@ view MoveForm(container: Summary, on.close) {
         on.close()
       }
     >
-      <Field label="Where it's kept" value={edit @draft} list="places" autocomplete="off"/>
+      <PlaceField value={edit @draft}/>
       <FormButtons submit="Save" on.cancel={on.close()}/>
     </form>
   </FormDialog>

@@ -2,9 +2,11 @@
 import icons { Icon }
 import time { Date }
 import ../../share/weights { weight_text }
+import ../../src/corrections
 import ../../src/history
 import ../../src/kitchen
 import ../../src/lineage
+import ../../src/mistakes
 import ../../src/stock
 import ../../src/summaries { Summary }
 import ./container_actions { ContainerActions }
@@ -14,9 +16,8 @@ import ./history_list { HistoryList }
 import ./label_sheet { LabelSheet, RelabelButton }
 import ./layout { Shell }
 import ./lineage_parts { LimitChart, OffspringLists }
-import ./parts { ContainerLink, Day, basis_text, day_text, label_warning }
-import ../../src/corrections
-import ../../src/mistakes
+import ./parts { ContainerLink, Day, day_text, label_warning }
+import ./reasons { basis_text }
 
 view ContainerScreen(number: Int, edit page: Int = 1) at "/containers/{number}" in Shell {
   live calendar = await Server.kitchen.calendar()

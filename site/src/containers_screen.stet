@@ -9,7 +9,8 @@ import ../../src/kitchen
 import ../../src/stock
 import ../../src/summaries { Summary }
 import ./layout { Shell }
-import ./parts { ContainerLink, Day, FrozenBadge, Reason, Urgency, totals_text }
+import ./parts { ContainerLink, Day, FrozenBadge, Urgency, totals_text }
+import ./reasons { Reason }
 
 table Shelf | label: Str {
   in_stock  | "On the shelves"

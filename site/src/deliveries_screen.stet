@@ -2,15 +2,15 @@
 import editing { Draft }
 import time { Date }
 import extra/data_table { DataTable, Query }
+import ../../share/values
 import ../../share/weights { weight_text }
 import ../../src/deliveries { DeliveryDetails }
 import ../../src/foods { ListedFood }
 import ../../src/kitchen
 import ../../src/summaries { Summary }
 import ./delivery_fields { DeliveryFields }
-import ./layout { Field, Shell }
+import ./layout { PlaceField, Shell }
 import ./parts { ContainerLink, Day, FrozenBadge, day_text }
-import ../../share/values
 
 view DeliveriesScreen(
   edit search: Text = "",
@@ -85,13 +85,7 @@ view NewDeliveryForm(listed: [ListedFood], today: Date) {
   >
     <div class="fields three">
       <DeliveryFields delivery={edit @draft} listed={listed}/>
-      <Field
-        label="Where it's kept"
-        name="place"
-        list="places"
-        autocomplete="off"
-        placeholder="Optional"
-      />
+      <PlaceField name="place" placeholder="Optional"/>
     </div>
     <div><label><input name="arrived_frozen" type="checkbox"/> "Arrived frozen"</label></div>
     <div class="row">

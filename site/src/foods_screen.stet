@@ -2,9 +2,10 @@
 import editing { Draft }
 import icons { Icon }
 import extra/data_table { DataTable }
+import ../../src/account
 import ../../src/foods { FoodDetails, ListedFood }
 import ./layout { Field, FormButtons, FormDialog, Shell }
-import ../../src/account
+import ./parts { days_text }
 
 view FoodsScreen() at "/foods" in Shell {
   live me = await Server.account.me()
@@ -37,9 +38,9 @@ view FoodsScreen() at "/foods" in Shell {
           {food.name}
           if food.is_retired { " " <span class="badge">"Retired"</span> }
         }
-        "keeps_days" => "{keeps_text(food.keeps_days)}"
-        "days_frozen" => "{food.days_frozen.map(keeps_text) else "Can't be frozen"}"
-        "days_thawed" => "{food.days_thawed.map(keeps_text) else ""}"
+        "keeps_days" => "{days_cell(food.keeps_days)}"
+        "days_frozen" => "{food.days_frozen.map(days_cell) else "Can't be frozen"}"
+        "days_thawed" => "{food.days_thawed.map(days_cell) else ""}"
         else => if @me.is_chef {
           <FoodButtons food={food} on.open={@edited_id = food.id}/>
         }
@@ -51,8 +52,8 @@ view FoodsScreen() at "/foods" in Shell {
   }
 }
 
-fn keeps_text(days: Int) -> Text {
-  if days == 0 { "Same day" } else { days.with_noun("day", "days") }
+fn days_cell(days: Int) -> Text {
+  if days == 0 { "Same day" } else { days_text(days) }
 }
 
 view NewFoodForm() {

@@ -3,8 +3,9 @@ import calls
 import time { Date }
 import ../../src/freezer { Outlook, Plan, Process }
 import ../../src/summaries { Summary }
-import ./layout { Field, FormButtons, FormDialog }
-import ./parts { CauseText, Day, holds_text }
+import ./layout { Field, FormButtons, FormDialog, PlaceField }
+import ./parts { Day, holds_text }
+import ./reasons { CauseText }
 
 // A day that's left alone follows the kitchen's midnight, and one that has been chosen doesn't.
 type DayChoice = left_alone | chosen(Date) | blank
@@ -99,13 +100,7 @@ view PlanForm(
         on.input={@choice = value.map(it => DayChoice.chosen(it)) else :blank}
         required
       />
-      <Field
-        label="Where it's kept"
-        name="place"
-        list="places"
-        autocomplete="off"
-        placeholder="Optional"
-      />
+      <PlaceField name="place" placeholder="Optional"/>
     </div>
     <NewDate outlook={outlook} today={today}/>
     <FormButtons

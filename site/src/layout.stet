@@ -7,9 +7,9 @@ import widgets/dialog
 import widgets/menus
 import widgets/toasts
 import ../../src/account { Me }
+import ../../src/stock
 import ./decisions { UndoOffers }
 import ./sign_in { SignInAgain }
-import ../../src/stock
 
 // Goes around every screen.
 pub view Layout(children: view()) {
@@ -56,7 +56,7 @@ pub view Shell(children: view()) in Layout {
     <main class="flow"><drafts.UnsavedDrafts/>children()</main>
   </div>
 
-  // Any field can suggest these, by saying `list="places"`.
+  // Each PlaceField suggests these.
   <datalist id="places">
     for place in @places { <option value={place}></option> }
   </datalist>
@@ -107,6 +107,11 @@ view AccountMenu(me: Me) {
 // An input and its label. If what's typed is refused, Stet puts the reason after the label, inside
 // the div.
 pub view Field(label: Str, ...input) {<div><label>{label} <input .../></label></div>}
+
+// It suggests the places that are in use, from the list that Shell draws.
+pub view PlaceField(label: Str = "Where it's kept", ...Field) {
+  <Field label={label} list="places" autocomplete="off" .../>
+}
 
 pub view FormDialog(title: Str, detail: Str = "", on.close, children: view()) {
   <dialog.Dialog aria-label={title} class="form-dialog" on.close={on.close()}>

@@ -4,7 +4,8 @@ import time { Date }
 import extra/data_table/pagination { Pagination }
 import ../../src/lineage { Limit, Offspring }
 import ../../src/summaries { Summary }
-import ./parts { CauseText, Day, Urgency, WhatAndWhere }
+import ./parts { Day, Urgency, WhatAndWhere }
+import ./reasons { CauseText }
 
 // The chart has a cell for each day of the coming week.
 const days_shown = 7

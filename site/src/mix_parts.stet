@@ -9,7 +9,8 @@ import ../../share/weights { weight_text }
 import ../../src/foods { ListedFood }
 import ../../src/mixing
 import ../../src/summaries { Summary }
-import ./parts { CauseText, Day, keeps_text }
+import ./parts { Day }
+import ./reasons { CauseText, keeps_text }
 
 // `on.pick` is given a container's number.
 pub view IngredientPicker(containers: [Summary], today: Date, on.pick: Int) {

@@ -10,7 +10,7 @@ import ../../src/kitchen
 import ../../src/mixing { Ingredient, MixtureDetails }
 import ../../src/stock
 import ../../src/summaries { Summary }
-import ./layout { Field, Shell }
+import ./layout { PlaceField, Shell }
 import ./mix_parts { ForecastCard, IngredientPicker, MixtureName }
 import ./parts { ContainerLink, Day, FrozenBadge, Urgency }
 
@@ -71,13 +71,7 @@ view MixScreen(first: Int? = none) at "/mix" in Shell {
     <div class="card stack">
       <h2>"What it makes"</h2>
       <MixtureName name={edit @draft.name} listed={@listed}/>
-      <Field
-        label="Where it's kept"
-        value={edit @draft.place}
-        list="places"
-        autocomplete="off"
-        placeholder="Optional"
-      />
+      <PlaceField value={edit @draft.place} placeholder="Optional"/>
       <ForecastCard
         numbers={@numbers}
         name={@draft.name.text()}

@@ -4,7 +4,7 @@ import icons { Icon }
 import ../../share/weights { Grams, Portions, even_shares, max_portions, weight_text }
 import ../../src/splitting
 import ../../src/summaries { Summary }
-import ./layout { Field, FormButtons, FormDialog }
+import ./layout { Field, FormButtons, FormDialog, PlaceField }
 import ./parts { holds_text }
 
 // `on.split` is given the new containers' numbers.
@@ -59,13 +59,7 @@ pub view SplitForm(container: Summary, on.split: List<Int>, on.close) {
         }
       </div>
       <Remainder grams={container.grams_left - @portioned} number={container.number}/>
-      <Field
-        label="Where they're kept"
-        name="place"
-        value={container.place}
-        list="places"
-        autocomplete="off"
-      />
+      <PlaceField label="Where they're kept" name="place" value={container.place}/>
       <FormButtons submit="Split it" on.cancel={on.close()}/>
     </form>
   </FormDialog>

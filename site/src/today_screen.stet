@@ -9,7 +9,8 @@ import ./account_screen { NameReminder }
 import ./decisions { FinishButton }
 import ./label_sheet { LabelSheet, RelabelButton }
 import ./layout { Shell }
-import ./parts { Day, DayDot, Reason, WhatAndWhere, date_text, totals_text }
+import ./parts { Day, DayDot, WhatAndWhere, date_text, totals_text }
+import ./reasons { Reason }
 import ./time_zone_screen { TimeZoneReminder }
 
 // The containers that have one last good day.
