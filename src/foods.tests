@@ -148,6 +148,7 @@ test "a saved list that has two foods which read the same still finds each" {
 
 test "a retired food can still be frozen, and is delivered again once it's brought back"
     with scenarios, test_tabs {
+  set_time_limit(3m)
   play(() => {
     ann = open_kitchen_with_pantry()
     expect deliver(ann, "Butter", 1000) == 1

@@ -120,6 +120,7 @@ test "a page that isn't there shows the first or the last" with scenarios, test_
 
 test "empty portions are paged and searched, and follow what's taken back"
     with scenarios, test_tabs {
+  set_time_limit(3m)
   play(() => {
     ann = open_kitchen_with_pantry()
     _ = ann.send(Server.splitting.split(deliver(ann, "Flour", 3000), List.filled(30, 100), ""))

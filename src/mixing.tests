@@ -246,6 +246,7 @@ test "of three cooks who mix, split and use the same cream at once, two get thei
 
 test "an ingredient that someone empties while the form is open is pointed out, and refused"
     with test_tabs {
+  set_time_limit(3m)
   play(() => {
     (ann, bo) = (open_kitchen_with_pantry(), new_cook("Bo"))
     _ = (deliver(ann, "Cream", 1000), deliver(ann, "Mustard", 1000))

@@ -6,7 +6,12 @@ import ./summaries { name_of }
 
 // One page of the containers among `numbers` that match the search, in the order given. Only that
 // page's rows are built.
-pub fn page_of<T: Owned>(db: State, take numbers: List<Int>, query: Query, row_of: fn(Int) -> T) -> ServerPage<T> {
+pub fn page_of<T: Owned>(
+  db: State,
+  take numbers: List<Int>,
+  query: Query,
+  row_of: fn(Int) -> T,
+) -> ServerPage<T> {
   words = query.search_words()
   numbers.retain(number => has_words(db, number, words))
   page = query.page_of(numbers)
