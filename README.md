@@ -1,19 +1,39 @@
 # Use-By
 
-A restaurant kitchen's container list. It carries use-by dates through splitting, mixing, freezing and thawing, and names the ingredient behind each date.
+Use-By is a web app that keeps a restaurant kitchen's list of containers. One delivery soon becomes a dozen tubs, so the app carries its use-by date through splitting, mixing, freezing and thawing, and names the ingredient behind each date.
 
-The chef lists foods and how long each keeps, fresh, frozen and thawed. Cooks record deliveries, split, mix, freeze and thaw them, and mark them used up or thrown out. A freezing or a thawing can be entered up to three days late, with its real day. The first screen says what to discard, what to use first, and which labels have the wrong food or date after a correction. Each container has a label to print, a history, and a list of all that was made from it. A waste report shows what was lost, and to which ingredient.
+The chef lists foods and how long each keeps. Cooks record deliveries and what they do with them. The first screen, Today, says what to discard, what to use first, and which labels a correction has made wrong. Each container has a label to print, a history, and a list of all that was made from it. A waste report shows what was lost, and to which ingredient.
 
-## Starting it
+## Trying it
+
+Start the server from this folder. The first build takes a minute or two.
 
     ADMIN_EMAIL=you@example.com ADMIN_PASSWORD=a-long-password stet run --watch
 
-Open http://127.0.0.1:8081 and sign in with those, as the manager. Give your name, set the time zone, list some foods, and invite the chefs and cooks from People, in the account menu. With no mail settings, each invitation's link is printed instead of sent. Managers can demote or disable each other, which ends the open invitations that the person could no longer give.
+The dates below are for Monday, March 1, and yours will count from today.
 
-    stet prove             # proves the claims
-    stet test --scripts    # runs the tests, which need Node 22.15 or later, Chromium and Python 3
-    stet accept            # records the saved types, after they change
-    stet release           # writes a release of the server, with the page in it, to out/
+1. Open http://127.0.0.1:8081, and sign in with that address and password. You're the manager.
+2. Press "set the kitchen's time zone", choose yours, and press "Save".
+3. Under **Foods**, add Cream, which keeps 5 days, and Dill, which keeps 3.
+4. Under **Deliveries**, record 2 kg of Cream and then 0.2 kg of Dill. The app tells you what to write on each:
+
+       Label it Cream #1, last good day Sat Mar 6
+       Label it Dill #2, last good day Thu Mar 4
+
+5. Under **Mix**, add 600 g of Cream #1 and 40 g of Dill #2. Name it Green sauce, and press "Record mixture". The screen for Green sauce #3 opens, and shows that it ends with the dill:
+
+       Last good day   Thu Mar 4
+       Because of      Dill #2, delivered Mar 1, keeps 3 days
+
+6. Now suppose that the cream really came four days ago. Type 1 in "Go to #" and press Enter. Press "Correct", set "Delivered on" four days back, and press "Save".
+7. Open Green sauce #3, under "Made from it". It has a new date, and a new ingredient to blame:
+
+       Last good day   Tue Mar 2
+       Because of      Cream #1, delivered Feb 25, keeps 5 days
+
+   **Today** now lists both the cream and the sauce under "Relabel".
+
+For a real kitchen, give your name, and invite the chefs and cooks from People, in the account menu. With no mail settings, each invitation's link is printed instead of sent. NOTES.md has the rest of the rules, including who may do what.
 
 ## Three things to watch for
 
@@ -21,95 +41,46 @@ Open http://127.0.0.1:8081 and sign in with those, as the manager. Give your nam
 - **Press "Relabeled" whenever you rewrite a label.** Printing one doesn't tell the app. Without that press it goes by the old label, so if the correction is then undone, it won't warn you that the new one is wrong.
 - **Invitations from before the app saved their senders stay open,** even if whoever sent one is disabled or demoted. So after that upgrade, look under People, and delete or send again any that's marked "invited".
 
+## Known limits
+
+- **Some changes give food more time, and no chef is told.** Any cook's correction can take food off the discard list. So can a chef's change to a food, which leaves no record. Taking back a thawing makes the food frozen again. A mixture can be frozen for a day before it was mixed, and the form doesn't point that out.
+- **Some slips can't be corrected.** A mixture has its own shelf life only if its name was listed when it was mixed, and "Aioli" isn't "Aïoli". To change its name, or a delivery's "Arrived frozen", you have to take it back and enter it again, after taking back all that came from it. Food that was frozen on its last evening can't be entered the next morning.
+- **Names can mislead.** Renaming a food flags no label, even if it's now another food, and two people can have one name.
+- **The forms have rough edges.** The mixing picker can't find a name with a # in it, so type the container's number or the words before the #. A half-entered mixture that began with "Mix with…" only comes back by that button on the same container. A delivery form that was touched before midnight keeps yesterday's day. On a phone, the Undo notices can cover the lists and the navigation bar.
+- **A huge stock runs out of memory.** The day's lists were refused with 7,300 containers in stock that averaged 730 ingredients each.
+
 ## What's proved and what's tested
 
-NOTES.md has the rules in full. Here, a container's *ingredients* are all the deliveries and mixtures whose food is in it, including itself.
+These are proved of the server, for every input:
 
-### Proved
+- **Dates.** A container's date is the earliest of its ingredients' dates, and the ingredient that's named is really in it and ends on that day. So a mixture never outlasts an ingredient, and a correction reaches all that was made from the delivery. Food that's past its date is never used, split, mixed, frozen or thawed.
+- **Freezing.** Frozen and thawed food is dated as NOTES.md says. A freezing or a thawing is saved with the day that was sent, gives the date that was confirmed, and revives no food that was past its date. Frozen food is never mixed, and nothing is frozen twice, leaving aside entries that were taken back. Clearing a food's days frozen and thawed, and changing no other days, makes no container last longer.
+- **Weights.** Splitting, mixing, freezing, thawing, using and throwing out move just the grams that were asked for, and every gram that leaves a container is on record.
+- **Lists.** Every container that holds food is on the discard list if its day has passed, and otherwise on the use-first list. It's marked as mislabeled just when its saved label has the wrong food or date. "Made from it" leaves out no container that still holds that food.
+- **The record.** Every delivery, split, mixture, freezing, thawing, use, loss and correction is saved with its author and its time, and is never erased. Only its author, a chef or a manager takes an entry back, and only a chef or a manager changes the foods or the time zone.
 
-**Dates**
+It's checked on every call, and not proved, that nobody takes more than a container holds, and that no delivery is dated after the day it was recorded.
 
-- A container has all the ingredients of the food that went into it, and no others but itself. Nothing is added to it once it's made.
-- Its date is the earliest of its ingredients' dates. The ingredient that's named is really in it and ends on that day, and of several it's the first entered. So a mixture never outlasts an ingredient, whatever is corrected later.
-- An unfrozen delivery's date is its day of delivery plus its food's days, or the date on its pack if that's sooner. Every delivery is of a listed food.
-- A mixture has days of its own only if its name was a listed food when it was mixed. They count from that day.
-- The date that's forecast for a mixture is the earliest of its ingredients' and its own.
-- A delivery or a correction is saved with the food, weight and dates that were sent. A correction reaches all that's made from that delivery, whether fresh, frozen or thawed, and rewrites no other entry.
-- A food is saved with the days that the chef sent. Retiring it changes neither its name nor its days.
-- Food that's past its date on the day of entry is never used, split, mixed, frozen or thawed.
+These are only tested:
 
-**Freezing and thawing**
+- Everything that the page does, such as sending what the cook chose and showing what the server said.
+- Which day it is in the kitchen, and which names read the same.
+- Who may read what, who may invite or disable whom, and which invitations then end.
+- Histories, searches, the waste report's totals, the rest of "Made from it", and the rule and the words that explain a date or a refusal.
+- Opening data that an earlier release saved, and how long anything takes.
 
-- Frozen and thawed ingredients are dated by the rules in NOTES.md.
-- Clearing a food's days frozen and thawed makes no container last longer, if its ordinary days are left as they were. The cleared days are kept until it's given others.
-- A freezing or a thawing is saved with the day that was sent, which is the day of entry or up to three days before, and is never changed. The new container has the date that the server gave for that day.
-- Food that has been frozen or thawed is never frozen again, however it was split or mixed. An entry that was taken back doesn't count.
-- Only frozen food is thawed, and frozen food is never mixed.
-- Thawed food, and all that's made from it, has at most the days that it had left on the day that's saved for its freezing.
-- Once thawed, an ingredient that arrived frozen, or was frozen for an earlier day, has at most its ordinary days.
-- Both of those count from the thawing. If a correction or a new time zone has put the delivery, the mixing or the freezing after that, they may count from the later day.
-- If food turns out to have been past its date when it was frozen or thawed, nothing that's made from it outlasts that date.
-- A delivery is saved as frozen just when it was marked so, and no correction changes that.
+The proofs trust Stet's libraries and its store, including that it makes one change at a time. They say nothing of a call that panics, which saves nothing. The tests include cooks racing for one container, lost replies, crashes, midnight, a year's containers in the built server, and random work that's compared with a plain model.
 
-**Weights**
+## Working on it
 
-- Every gram that leaves a container is on record, and every gram that's poured into one left another.
-- Splitting, mixing, freezing, thawing, using and throwing out move just the grams that were asked for, and change no other container. Dividing evenly loses no gram.
-- A portion has its container's food and date. What's frozen or thawed is still the same food, and what stays behind keeps its ingredients.
-- Taking back a use or a loss returns its grams once. Taking back a container returns all that went into it, and undoes no other entry. One ingredient is never taken back out by itself.
-- "Used up", "Thrown out" and taking back a container only work on the weight and the date that the cook saw.
+    stet prove             # proves the claims
+    stet test --scripts    # runs the tests, which need Node 22.15 or later, Chromium and Python 3
+    stet accept            # records the saved types, after they change
+    stet release           # writes a release of the server, with the page in it, to out/
 
-**Lists, labels and waste**
-
-- Every container that holds anything is on the server's discard list if its day has passed, and otherwise on its use-first list. It's there once, with its weight, date and ingredient, and the soonest come first. No empty one is listed.
-- The server also gives the true date and ingredient, and says whether the food is frozen or thawed, for a new delivery, a container's screen and each label to print.
-- The server lists a container under "Made from it" whenever it holds food and a chain of splits, mixtures, freezings or thawings leads to it, none of them taken back.
-- Every container has a label, which is taken to say its true food and date when it's made. "Relabeled" saves the food and the date that were sent, for that label alone. That nothing else changes a label is only tested.
-- On the day's lists and on its own screen, the server marks a container as mislabeled just when that saved food or date is wrong.
-- A new loss that's "Past its date" is blamed for good on the ingredient that set the date then, and is put down to that one's present food.
-
-**The record, and who may do what**
-
-- Every delivery, split, mixture, freezing, thawing, use, loss and correction is saved with the account that made it and the real time, and is never erased. Moves, relabelings and changes to a food have no such record.
-- Only its author, a chef or a manager takes an entry back. No cook takes back a mixture, a freezing or a thawing after its day of entry.
-- Only a chef or a manager changes the foods or the time zone.
-- An invitation's sender is only ever saved as the chef or manager who is making that change.
-- Each kind of entry, and taking one back, is accepted just when the rules allow it. One step is only tested: that a cook who made a container counts as the author of what was poured into it, and so may take it back.
-- An account that's called "Manager" can give its name once, if the new one doesn't read as "Manager". Nobody else's name changes.
-
-The rules in src/state.stet, which include those on signatures, take-backs, old food and lost grams, are proved for any mutation that's added later too. They're also checked as each change is saved.
-
-### Where the proofs stop
-
-- **They cover the server, and not the page.** So it's only tested that a form sends what the cook chose or saw, such as the day of a thawing, and that a screen shows what the server said.
-- **They go by the deliveries and the foods' days as they stand now.** Any cook's correction, or a chef's change to a food, can make a date later and take food off the discard list.
-- They take as given which day it is in the kitchen, how text is trimmed, and which names read the same. Those are only tested.
-- They trust Stet's libraries and its store, including that it makes one change at a time. They say nothing of how long a call takes, or of one that panics, which saves nothing.
-
-### Checked, and not proved
-
-**On every call:** nobody takes more than a container holds, no delivery is dated after the day it was recorded, no label names an unlisted food, and only an account that's called "Manager" changes its own name.
-
-**By the compiler:** no change skips the rules' proofs, and none of the kitchen's routes looks up an account, which is where email addresses are kept.
-
-### Only tested
-
-- That disabling or demoting someone ends the invitations that they could no longer give, and no others. src/invitations_model.tests tries that on random work.
-- Who may read what, who may invite and disable whom, that a chef can't rename someone who has joined, and that no reply gives an email address to a cook or a visitor.
-- Histories, including the earlier day of a freezing or a thawing, and the waste report's totals and rows.
-- The lists of deliveries, of emptied containers, and of how long each part keeps.
-- The rest of "Made from it": that it lists no unrelated container, its order, and the count and the pages of its empty ones.
-- The rule and the days that are given as the reason for a date, and the ingredient that's named before a freezing or a thawing is confirmed.
-- The name that a container is shown by, the old food and date that are given for a wrong label, and the words of a refusal.
-- That the page warns someone who leaves it just when a change hasn't been confirmed.
-- Moving a container, that a fair new or edited food is accepted, and converting older containers and labels at an upgrade.
-
-The tests include people racing for one container, lost replies, crashes, midnight, and 17,000 containers and a frozen tonne in the built server. test/recall.py times the server, but not a browser, on a delivery that has gone into 25,200 containers. slow/topped_up_bin.py, which is run by hand, does that for a bin that was topped up for a year. src/model.tests has four people work in the server and in a plain model, and compares their refusals, lists, wrong labels, histories, each part's date, and totals and blame of waste.
-
-## Reading it
-
-- src/ is the server. Start with records.stet for the data, shelf_life.stet for an ingredient's date, dates.stet for a container's, and state.stet for the rules. Each feature then has a file, with its claims at the top of each export and its tests beside it. freezer_safety.stet has what must never come of freezing, facts.stet has the terms that those claims share, and rule_lemmas.stet only helps the prover.
-- site/src/ is the page, which starts in app.stet. share/ has what both sides use.
+- The server is in src/. Start with records.stet for the data, shelf_life.stet for an ingredient's date, dates.stet for a container's, and state.stet for the rules that every change has to pass. Each feature then has a file, with its claims at the top of each export and its tests beside it. freezer_safety.stet has what must never come of freezing, facts.stet has the terms that the claims share, and rule_lemmas.stet only helps the prover.
+- The page is in site/src/, and starts in app.stet. share/ has what both sides use.
+- The tests get their kitchens from src/helpers.tests, and their people from src/account_helpers.tests. The scripts in test/ load the built server, and slow/topped_up_bin.py is run by hand.
 - No table is private, since everyone in the kitchen may see every row.
 
 The page uses Stet's look, data tables, comboboxes, dialogs, menus, tabs, toasts and icons. It leaves these:
@@ -120,9 +91,11 @@ The page uses Stet's look, data tables, comboboxes, dialogs, menus, tabs, toasts
 - A combobox for places, where the browser's own suggestions serve five forms from one list.
 
 ## Putting it online
-Stet's pages are experimental, and `stet doc KNOWN.pages` lists their known bugs.
 
-For a hosting service, run `stet release --verify --target x86_64-linux-gnu` and then `stet deploy docker`, which adds a Dockerfile and out/backup. Ship everything in out/, and give it these settings. `stet doc DEPLOY BACKUPS` has the rest.
+Stet's pages are experimental.
+
+For a hosting service, run `stet release --verify --target x86_64-linux-gnu` and then `stet deploy docker`, which adds a Dockerfile and out/backup. Ship everything in out/, and give it these settings.
+
 - HOST=0.0.0.0 serves other machines, and PORT is 8080 by default. HOSTS lists the names that people call it by, separated by commas, such as notes.example.com or a router's nas.lan or nas.fritz.box. The server refuses any other, apart from an address or a local name such as localhost.
 - STET_BEHIND_PROXY=https says that a proxy in front of it handles TLS. With no proxy, as on a local network, set it to `none`. Passwords and cookies then travel unencrypted.
 - DATA is the folder that it saves in, which has to be on a disk that lasts. After the first start, set DATA_THERE=1, so that it won't start empty if that disk is missing. Back it up with `out/backup --from FOLDER --to NEW_FOLDER`, and never with cp. Do that before an upgrade, since an earlier release may refuse what this one saves.
