@@ -159,6 +159,14 @@ fn assess(
   proved require summaries.is_accurate(db, summary)
   proved require identical(db.containers.row(summary.number), some(container))
 
+  // Each ingredient is frozen or thawed that day, and the date is the earliest of theirs.
+  claim if result is :allowed(new) {
+    today = kitchen.today(db, now)
+    day = chosen_day else today
+    new.sources == container.sources.map(source => processed(source, process, day, today))
+      and new_day(db, summary.number, process, day, today) == new.deadline.day
+  }
+
   today = kitchen.today(db, now)
   day = chosen_day else today
   check_possible(db, summary, process, today) catch refusal { return :refused(refusal) }
@@ -168,9 +176,7 @@ fn assess(
   origin: Origin = if process is :freeze { :frozen(whole) } else { :thawed(whole) }
   sources = container.sources.map(source => origin.receive(source, day, today))
   prove sources == container.sources.map(source => processed(source, process, day, today))
-  deadline = dates.deadline(db, sources)
-  prove new_day(db, summary.number, process, day, today) == deadline.day
-  :allowed(NewContainer { origin, sources, deadline })
+  :allowed(NewContainer { origin, sources, deadline: dates.deadline(db, sources) })
 }
 
 fn check_possible(db: State, container: Summary, process: Process, today: Date) {

@@ -92,8 +92,8 @@ export mutation split(
     invariant only_adds_portions(old db, db, ledger.stamp(old tx), today)
 
     portion = ledger.add_container(edit db, tx, :portion(whole), container.sources, place)
+    prove (old db).containers.row(portion) is none and db.labels.row(portion) is not none
     prove only_adds_portions(old db, db, ledger.stamp(old tx), today)
-    prove (old db).containers.row(portion) is none
     _ = ledger.draw(edit db, edit tx, number, grams, :container(portion))
     prove dates.inherits(db, number, portion)
     made.push(portion)
