@@ -128,6 +128,7 @@ export mutation carry_out(
     :wrong_day(refusal) | :refused(refusal) => fail refusal
   }
 
+  prove new.origin.part_of() == whole_of(db, number)
   seen.check_unchanged(Plan { number, process, last_day: new.deadline.day, chosen_day })
 
   made = ledger.add_container(edit db, tx, new.origin, new.sources, place)
@@ -135,6 +136,9 @@ export mutation carry_out(
   proof is_filled_on(container, db.container(made), day)
   _ = ledger.draw(edit db, edit tx, number, grams, :container(made))
   prove keeps_sources(old db, db)
+  prove db.containers.row(made) is some(added)
+    and added.origin == new.origin
+    and added.sources == new.sources
   proof keeps_its_date(old db, db, new.sources)
   proof is_traced_to(db, number, made)
   prove dates.inherits(db, number, made)

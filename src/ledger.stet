@@ -42,8 +42,8 @@ pub fn add_container(
     and added.corrections.is_empty()
     and added.taken_back is none
 
-  // Its label is taken to say its food and its date.
-  claim has_true_label(db, result)
+  // Its label is taken to say its food and its date, and no other changes.
+  claim has_true_label(db, result) and db.labels.differs_only_at((old db).labels, result)
 
   number = db.containers.size() + 1  // None is ever erased, so this is new.
   var sources: List<Source> = inherited
