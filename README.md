@@ -6,7 +6,7 @@ The chef lists foods and how long each keeps. Cooks record deliveries and what t
 
 ## Trying it
 
-Start the server from this folder. The first build takes a minute or two.
+Start the server from this folder. The first build can take a minute or two.
 
     ADMIN_EMAIL=you@example.com ADMIN_PASSWORD=a-long-password stet run --watch
 
