@@ -121,6 +121,18 @@ fn Model.ancestor(self, at: Int) -> Int {
   if @tubs[at].parents.first() is some(parent) { @ancestor(parent.0) } else { at }
 }
 
+// A tub and all that went into it, oldest first. Each comes once, though mixtures of mixtures can
+// lead to it by more ways than could ever be followed.
+fn Model.with_ancestors(self, at: Int) -> List<Int> {
+  var found = Set.of([at])
+  for position in reverse 0..=at {
+    if not found.has(position) { continue }
+    for (parent, _) in @tubs[position].parents { found.add(parent) }
+  }
+
+  found.into_list().sorted()
+}
+
 // An ingredient as it is in one tub. `once_thawed` is the days that a thawing would give it, or
 // none if it would keep its date. `cap` is the date on a pack that arrived frozen.
 data Part {
@@ -156,8 +168,18 @@ fn Model.parts(self, at: Int) -> List<Part> {
 }
 
 fn Model.parts_by_last_days(self, at: Int) -> List<Part> {
+  var parts_in = List.filled(at + 1, List<Part>())
+  for position in @with_ancestors(at) {
+    poured = @tubs[position].parents.flat_map(parent => parts_in[parent.0])
+    parts_in[position] = @parts_given(position, Set.of(poured).into_list())
+  }
+
+  parts_in[at]
+}
+
+// A tub's parts, given those that were poured into it.
+fn Model.parts_given(self, at: Int, poured: [Part]) -> List<Part> {
   tub = @tubs[at]
-  poured = tub.parents.flat_map(parent => @parts_by_last_days(parent.0))
   var parts = poured.map(part => match tub.process {
     some(:freeze) => @frozen(part, tub.since, part.day - max(tub.since, @tubs[part.at].since))
     some(:thaw) => part.thawed(tub.since)
@@ -232,7 +254,8 @@ fn Model.frozen_since(self, at: Int) -> Int {
 }
 
 fn Model.last_delivery(self, at: Int) -> Int {
-  @tubs[at].parents.map(parent => @last_delivery(parent.0)).max() else @tubs[at].since
+  deliveries = @with_ancestors(at).filter(it => @tubs[it].parents.is_empty())
+  deliveries.map(it => @tubs[it].since).max() else never
 }
 
 fn Model.process(
@@ -508,13 +531,12 @@ type Row = (Date, Int, Int, Int, Text, Bool, Bool)
 fn Model.shelves(self) -> List<Row> {
   var rows = List<Row>()
   for at, tub in @tubs {
+    if tub.grams == 0 { continue }
     (day, cause) = @deadline(at)
     food = food_names[@tubs[cause].food else never]
-    if tub.grams > 0 {
-      rows.push(
-        (date_of(day), at + 1, tub.grams, cause + 1, food, @has(at, :frozen), @has(at, :thawed))
-      )
-    }
+    rows.push(
+      (date_of(day), at + 1, tub.grams, cause + 1, food, @has(at, :frozen), @has(at, :thawed))
+    )
   }
 
   rows.sorted()
@@ -607,14 +629,12 @@ fn as_line(entry: history.Entry) -> Line {
   (entry.grams, entry.by.name.lower_ascii(), (entry.taken_back?.name else "").lower_ascii(), day)
 }
 
-fn Model.descends_from(self, at: Int, ancestor: Int) -> Bool {
-  @tubs[at].parents.any(((parent, _)) => parent == ancestor or @descends_from(parent, ancestor))
-}
-
 fn Model.made_from(self, ancestor: Int) -> List<Int> {
-  var numbers = List<Int>()
+  var reached = Set.of([ancestor]), numbers = List<Int>()
   for at, tub in @tubs {
-    if tub.taken_back_by is none and @descends_from(at, ancestor) { numbers.push(at + 1) }
+    if not tub.parents.any(parent => reached.has(parent.0)) { continue }
+    reached.add(at)
+    if tub.taken_back_by is none { numbers.push(at + 1) }
   }
 
   numbers
@@ -696,6 +716,14 @@ const opening: List<(Person, Step)> = [
 test "the server agrees with a plain model" (steps: Steps) with scenarios {
   set_time_limit(5m)
   play(() => { _ = compare(opening + steps) })
+}
+
+test "they agree when each mixture is made of two earlier ones" with scenarios {
+  set_time_limit(5m)
+  mixing = (Person.bo, Step.mix(1, 1, 2, 2, is_listed: each(false, true)))
+  play(() => {
+    expect compare(opening + List.filled(163, mixing)).count(it => it is :saved) > 163
+  })
 }
 
 // Generated steps could all be refused, and the two would still agree.
